@@ -1,0 +1,172 @@
+// Points, segments and boxes in a cross section of the line. x runs to the right and y runs up.
+// Everything is in whole micrometers, so a gap of exactly 50 mm is never measured as 49.999.
+
+pub const micrometers_per_mm = 1000
+
+// A kilometer each way. That holds any outline however it's moved, and a product of two
+// differences still fits in an Int.
+pub const max_coordinate = 1_000_000_000
+
+pub type Coordinate = Int where -max_coordinate <= it <= max_coordinate
+
+pub data Point { x: Coordinate, y: Coordinate }
+pub data Segment { start: Point, end: Point }
+pub data Bounds { left: Coordinate, right: Coordinate, bottom: Coordinate, top: Coordinate }
+
+// Rounds down, so an overlap of 0.1 mm is a gap of -1 mm.
+pub fn whole_mm(micrometers: Int) -> Int {
+  claim result * 1000 <= micrometers < (result + 1) * 1000
+
+  micrometers.floor_div(micrometers_per_mm)
+}
+
+// Rounds down.
+pub fn Point.distance_to(self, other: Point) -> Int {
+  ((@x - other.x) * (@x - other.x) + (@y - other.y) * (@y - other.y)).isqrt()
+}
+
+// Twice the area of the triangle that the point makes with the segment. It's positive if the point
+// is to the left, looking from start to end.
+pub fn Segment.cross(self, point: Point) -> Int {
+  (@end.x - @start.x) * (point.y - @start.y) - (@end.y - @start.y) * (point.x - @start.x)
+}
+
+// How far along the segment the point lies. It's 0 abreast of the start, and `length_squared`
+// abreast of the end.
+pub fn Segment.dot(self, point: Point) -> Int {
+  (@end.x - @start.x) * (point.x - @start.x) + (@end.y - @start.y) * (point.y - @start.y)
+}
+
+pub fn Segment.length_squared(self) -> Int { @dot(@end) }
+
+// The distance from the point to the nearest place on the segment, rounded down.
+pub fn Segment.distance_to(self, point: Point) -> Int {
+  along = @dot(point)
+  length_squared = @length_squared()
+  if along <= 0 { return @start.distance_to(point) }
+  if along >= length_squared { return @end.distance_to(point) }
+  height(@cross(point), length_squared)
+}
+
+// The height of a parallelogram, from its area and the square of its base, rounded down.
+fn height(area: Int, base_squared: Int) -> Int {
+  require base_squared > 0
+  claim result >= 0, result * result * base_squared <= area * area
+
+  Int(i128(area) * i128(area) / base_squared).isqrt()
+}
+
+// No place on a segment is nearer to a point than the distance that's measured. The place is
+// `part / whole` of the way along, and both sides are multiplied by `whole` and squared.
+pub proof fn distance_is_never_overstated(
+  segment: Segment,
+  point: Point,
+  distance: Int,
+  part: Int,
+  whole: Int,
+) {
+  require 0 <= part <= whole
+  require distance == segment.distance_to(point)
+
+  spec x = (point.x - segment.start.x) * whole - (segment.end.x - segment.start.x) * part
+  spec y = (point.y - segment.start.y) * whole - (segment.end.y - segment.start.y) * part
+  claim (distance * whole) * (distance * whole) <= x * x + y * y
+
+  run = segment.end.x - segment.start.x
+  rise = segment.end.y - segment.start.y
+  if segment.dot(point) <= 0 {
+    beyond_an_end(
+      point.x - segment.start.x,
+      point.y - segment.start.y,
+      run,
+      rise,
+      distance,
+      part,
+      whole,
+    )
+  } else if segment.dot(point) >= segment.length_squared() {
+    beyond_an_end(
+      point.x - segment.end.x,
+      point.y - segment.end.y,
+      -run,
+      -rise,
+      distance,
+      whole - part,
+      whole,
+    )
+  } else {
+    prove segment.length_squared() == norm(run, rise)
+    prove distance == height(segment.cross(point), segment.length_squared())
+    prove segment.cross(point)
+      == run * (point.y - segment.start.y) - rise * (point.x - segment.start.x)
+    beside(point.x - segment.start.x, point.y - segment.start.y, run, rise, distance, part, whole)
+  }
+}
+
+spec fn norm(x: Int, y: Int) -> Int { x * x + y * y }
+
+// Moving along a segment that leads away from the point (x, y) gets no nearer to it.
+proof fn beyond_an_end(x: Int, y: Int, run: Int, rise: Int, distance: Int, part: Int, whole: Int) {
+  require x * run + y * rise <= 0, distance * distance <= norm(x, y), 0 <= part, 0 <= whole
+  claim (distance * whole) * (distance * whole)
+    <= norm(x * whole - run * part, y * whole - rise * part)
+
+  mul_monotonic(distance * distance, norm(x, y), whole * whole)
+  mul_monotonic(x * run + y * rise, 0, part * whole)
+  prove norm(x * whole - run * part, y * whole - rise * part)
+    == norm(x, y) * (whole * whole)
+      - 2 * (x * run + y * rise) * (part * whole)
+      + norm(run * part, rise * part)
+  prove norm(run * part, rise * part) >= 0
+}
+
+// No place on a line is nearer to the point (x, y) than the foot of the perpendicular.
+proof fn beside(x: Int, y: Int, run: Int, rise: Int, distance: Int, part: Int, whole: Int) {
+  spec area = run * y - rise * x
+  spec apart = norm(x * whole - run * part, y * whole - rise * part)
+
+  require norm(run, rise) > 0, distance * distance * norm(run, rise) <= area * area
+
+  claim (distance * whole) * (distance * whole) <= apart
+
+  along = (x * whole - run * part) * run + (y * whole - rise * part) * rise
+  prove apart * norm(run, rise) == area * area * (whole * whole) + along * along
+  mul_monotonic(distance * distance * norm(run, rise), area * area, whole * whole)
+  prove along * along >= 0
+  prove (distance * whole) * (distance * whole) * norm(run, rise) <= apart * norm(run, rise)
+}
+
+// Whether each segment passes from one side of the other to the far side. Touching doesn't count.
+pub fn Segment.crosses(self, other: Segment) -> Bool {
+  @cross(other.start).sign() * @cross(other.end).sign() < 0
+    and other.cross(@start).sign() * other.cross(@end).sign() < 0
+}
+
+// The place on the segment that's nearest to the point, from 0 at its start to 1 at its end.
+pub fn Segment.nearest_fraction(self, point: Point) -> F64 {
+  along = @dot(point)
+  if along <= 0 { return 0.0 }
+  if along >= @length_squared() { return 1.0 }
+  F64(along) / F64(@length_squared())
+}
+
+pub fn Segment.bounds(self) -> Bounds { Bounds.at(@start).including(@end) }
+
+pub fn Bounds.at(point: Point) -> Bounds {
+  Bounds { left: point.x, right: point.x, bottom: point.y, top: point.y }
+}
+
+pub fn Bounds.including(self, point: Point) -> Bounds {
+  Bounds {
+    left: min(@left, point.x),
+    right: max(@right, point.x),
+    bottom: min(@bottom, point.y),
+    top: max(@top, point.y),
+  }
+}
+
+// A quick lower limit on the gap between anything in one box and anything in the other. If the
+// boxes overlap, it's negative, and nothing in one lies deeper than that inside the other.
+pub fn Bounds.least_gap(self, other: Bounds) -> Int {
+  max(max(other.left - @right, @left - other.right), max(other.bottom - @top, @bottom - other.top))
+}
