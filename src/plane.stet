@@ -142,6 +142,13 @@ pub fn Segment.crosses(self, other: Segment) -> Bool {
     and other.cross(@start).sign() * other.cross(@end).sign() < 0
 }
 
+// Whether the segments have any place in common.
+pub fn Segment.touches(self, other: Segment) -> Bool {
+  @bounds().least_gap(other.bounds()) <= 0
+    and @cross(other.start).sign() * @cross(other.end).sign() <= 0
+    and other.cross(@start).sign() * other.cross(@end).sign() <= 0
+}
+
 // The place on the segment that's nearest to the point, from 0 at its start to 1 at its end.
 pub fn Segment.nearest_fraction(self, point: Point) -> F64 {
   along = @dot(point)

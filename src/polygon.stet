@@ -1,0 +1,92 @@
+// Closed outlines, which may be concave and may run either way around.
+import ./plane { Bounds, Point, Segment }
+
+// An edge runs from each corner to the next, and from the last back to the first.
+pub type Polygon { pub readonly corners: List<Point>, pub readonly bounds: Bounds }
+  where corners.size > 0
+
+pub fn Polygon.new(take corners: List<Point>) -> Polygon {
+  require corners.size > 0
+
+  var bounds = Bounds.at(corners[0])
+  for corner in corners { bounds = bounds.including(corner) }
+  Polygon { corners, bounds }
+}
+
+// The index of the corner at which this edge ends.
+pub fn Polygon.after(self, index: Size) -> Size {
+  if index + 1 < @corners.size { index + 1 } else { 0 }
+}
+
+pub fn Polygon.edge(self, index: Size) -> Segment {
+  Segment { start: @corners[index], end: @corners[@after(index)] }
+}
+
+// Whether the point is inside. The answer for a point on an edge may go either way.
+pub fn Polygon.encloses(self, point: Point) -> Bool {
+  if @bounds.least_gap(Bounds.at(point)) > 0 { return false }
+
+  // A ray from a point inside crosses the outline an odd number of times.
+  var is_inside = false
+  for index in 0..@corners.size {
+    edge = @edge(index)
+    rises_past = edge.end.y > point.y
+    if rises_past != (edge.start.y > point.y) and rises_past == (edge.cross(point) > 0) {
+      is_inside = not is_inside
+    }
+  }
+
+  is_inside
+}
+
+// Whether the corners go once around some area, with no edge touching any but its two neighbors.
+// A corner may be given twice in a row, as when a drawing ends by repeating its first.
+pub fn is_simple(corners: [Point]) -> Bool {
+  var edges = List<Segment>()
+  for index, start in corners {
+    end = corners[(index + 1) % corners.size]
+    if start != end { edges.push(Segment { start, end }) }
+  }
+
+  if edges.size < 3 { return false }
+  if edges.size == 3 { return edges[0].cross(edges[1].end) != 0 }
+
+  // Going from left to right, an edge only has to be tried against those that begin within its
+  // width.
+  order = List.filled_by(edges.size, index => index).sorted_by(index => edges[index].bounds().left)
+  for rank, index in order {
+    for other in order[rank + 1..] {
+      if edges[other].bounds().left > edges[index].bounds().right { break }
+      apart = (index - other).abs()
+      if 1 < apart < edges.size - 1 and edges[index].touches(edges[other]) { return false }
+    }
+  }
+
+  true
+}
+
+// The indexes of the points at the corners of their convex hull, counterclockwise.
+pub fn convex_hull(points: [Point]) -> List<Int> {
+  order = List
+    .filled_by(points.size, index => index)
+    .sorted_by(index => (points[index].x, points[index].y))
+  lower_side(points, order) + lower_side(points, order.reversed())
+}
+
+// Takes the points in order and keeps those at which the path turns left. The last is dropped,
+// since the other side begins with it.
+fn lower_side(points: [Point], order: [Int]) -> List<Int> {
+  var side = List<Int>()
+  for index in order {
+    while side.size >= 2 {
+      last = Segment { start: points[side[side.size - 2]], end: points[side[side.size - 1]] }
+      if last.cross(points[index]) > 0 { break }
+      _ = side.pop()
+    }
+
+    side.push(index)
+  }
+
+  _ = side.pop()
+  side
+}
