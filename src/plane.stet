@@ -136,12 +136,6 @@ proof fn beside(x: Int, y: Int, run: Int, rise: Int, distance: Int, part: Int, w
   prove (distance * whole) * (distance * whole) * norm(run, rise) <= apart * norm(run, rise)
 }
 
-// Whether each segment passes from one side of the other to the far side. Touching doesn't count.
-pub fn Segment.crosses(self, other: Segment) -> Bool {
-  @cross(other.start).sign() * @cross(other.end).sign() < 0
-    and other.cross(@start).sign() * other.cross(@end).sign() < 0
-}
-
 // Whether the segments have any place in common.
 pub fn Segment.touches(self, other: Segment) -> Bool {
   @bounds().least_gap(other.bounds()) <= 0

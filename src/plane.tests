@@ -27,12 +27,13 @@ test "a distance is within a micrometer of what floats give" (line: Segment, poi
   expect -0.001 < x.hypot(y) - F64(line.distance_to(point)) < 1.001
 }
 
-test "segments that only touch don't cross" {
+test "segments touch if they cross, meet or share a stretch" {
   level = segment(0, 0, 100, 0)
-  expect level.crosses(segment(50, -1, 50, 1))
-  expect not level.crosses(segment(50, 0, 50, 1))
-  expect not level.crosses(segment(101, -1, 101, 1))
-  expect not level.crosses(segment(20, 0, 120, 0))
+  expect level.touches(segment(50, -1, 50, 1))
+  expect level.touches(segment(50, 0, 50, 1))
+  expect level.touches(segment(20, 0, 120, 0))
+  expect not level.touches(segment(101, -1, 101, 1))
+  expect not level.touches(segment(101, 0, 120, 0))
 }
 
 test "boxes never promise more room than there is" (line: Segment, point: Point) {
