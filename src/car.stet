@@ -1,0 +1,60 @@
+// What the design team says about a car. A Car that's incomplete can't be made or read.
+import json { Json }
+import ./polygon
+import ./units { Degrees, Millimeters, MovingSpeed, Name, Speed, Spot, to_point }
+
+pub data Car {
+  name: Name,
+  length_mm: Millimeters,
+  top_speed_kmh: MovingSpeed,
+  bogies: Bogies,
+  sections: List<Section>,
+  suspension: Suspension,
+  sway: SwayTable,
+}
+  where bogies.rear_mm <= length_mm, "the bogies must be within the car's length",
+    sections.all(section => section.to_mm <= length_mm), "a section runs past the end of the car",
+    is_covered(length_mm, sections), "the sections must cover the car's whole length",
+    sway.any(row => row.speed_kmh >= top_speed_kmh), "the sway table must reach the top speed"
+
+// The two wheel assemblies. Their pivots are measured from the front of the car, and the wheelbase
+// is between the axles of one of them.
+pub data Bogies { front_mm: Millimeters, rear_mm: Millimeters, wheelbase_mm: Millimeters }
+  where front_mm < rear_mm, "front_mm must be less than rear_mm"
+
+// A cross section that holds for a stretch of the car, measured from its front. Sections may
+// overlap, so a pantograph or a step can have one of its own.
+pub data Section { name: Name, from_mm: Millimeters, to_mm: Millimeters, outline: BodyOutline }
+  where from_mm < to_mm, "from_mm must be less than to_mm"
+
+pub type BodyOutline = List<Corner>
+  where polygon.is_simple(it.map(corner => to_point(corner.at))),
+    "must go once around an area without touching itself"
+
+pub data Corner { name: Name, at: Spot }
+
+// How the body leans on its springs when the track's tilt doesn't balance the curve. It leans by
+// `flexibility` times the unbalanced angle, until it meets its stops at `max_lean_deg`.
+pub data Suspension { roll_center_mm: Millimeters, flexibility: Flexibility, max_lean_deg: Degrees }
+
+pub type Flexibility = Decimal(3) where 0 <= it <= 10
+
+// The most that any part of the body moves, each way, at speeds above the previous row's and up to
+// this one's. That's on top of the overhang and the lean.
+pub data Sway {
+  speed_kmh: Speed,
+  lateral_mm: Millimeters,
+  vertical_mm: Millimeters,
+  roll_deg: Degrees,
+}
+
+pub type SwayTable = List<Sway>
+  where it.size > 0 and it[0].speed_kmh == 0, "must begin with a row for a speed of 0",
+    every i in 1..it.size { it[i - 1].speed_kmh < it[i].speed_kmh },
+    "must be in order of rising speed"
+
+pub Car is Json
+
+fn is_covered(length_mm: Millimeters, sections: [Section]) -> Bool {
+  length_mm.all_below(at => sections.any(section => section.from_mm <= at < section.to_mm))
+}

@@ -1,0 +1,29 @@
+// Cars and places that the tests share. Their numbers are round, so results can be worked by hand.
+import ./car { Bogies, Car, Corner, Section, Suspension, Sway }
+
+// 20 m long and 3 m wide, from 1 m to 3.5 m above the rails. It neither sways nor leans.
+pub fn box_car() -> Car {
+  Car {
+    name: "box",
+    length_mm: 20_000,
+    top_speed_kmh: 120,
+    bogies: Bogies { front_mm: 3000, rear_mm: 17_000, wheelbase_mm: 2000 },
+    sections: [box_section("body", 0, 20_000, 1500)],
+    suspension: Suspension { roll_center_mm: 1000, flexibility: 0, max_lean_deg: 0 },
+    sway: [sideways(0, 0), sideways(120, 0)],
+  }
+}
+
+pub fn box_section(name: Str, from_mm: Int, to_mm: Int, half_width: Int) -> Section {
+  outline: List<Corner> = [
+    Corner { name: "left sill", at: (-half_width, 1000) },
+    Corner { name: "right sill", at: (half_width, 1000) },
+    Corner { name: "right eaves", at: (half_width, 3500) },
+    Corner { name: "left eaves", at: (-half_width, 3500) },
+  ]
+  Section { name, from_mm, to_mm, outline }
+}
+
+pub fn sideways(speed_kmh: Int, lateral_mm: Int) -> Sway {
+  Sway { speed_kmh, lateral_mm, vertical_mm: 0, roll_deg: 0 }
+}
