@@ -1,5 +1,7 @@
 // Cars and places that the tests share. Their numbers are round, so results can be worked by hand.
 import ./car { Bogies, Car, Corner, Section, Suspension, Sway }
+import ./plane { Point }
+import ./track { Bend, Side, Tilt, Track }
 
 // 20 m long and 3 m wide, from 1 m to 3.5 m above the rails. It neither sways nor leans.
 pub fn box_car() -> Car {
@@ -26,4 +28,16 @@ pub fn box_section(name: Str, from_mm: Int, to_mm: Int, half_width: Int) -> Sect
 
 pub fn sideways(speed_kmh: Int, lateral_mm: Int) -> Sway {
   Sway { speed_kmh, lateral_mm, vertical_mm: 0, roll_deg: 0 }
+}
+
+pub fn straight_track() -> Track {
+  Track { center: Point { x: 0, y: 0 }, gauge_mm: 1067, bend: none, tilt: track.level }
+}
+
+pub fn curved_track(toward: Side, radius_m: Int, cant_mm: Int) -> Track {
+  Track {
+    ..straight_track(),
+    bend: Bend { toward, radius: radius_m * 1_000_000 },
+    tilt: Tilt { toward, cant_mm },
+  }
 }

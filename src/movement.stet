@@ -1,0 +1,83 @@
+// Adds up all the ways in which a section of the body can move on its track.
+import ./car { Bogies, Car, Section, Suspension }
+import ./overhang { Shift, can_follow, extreme_places, lies_between }
+import ./plane { micrometers_per_mm }
+import ./speeds { Band }
+import ./track { Bend, Track }
+import ./units { Degrees, Millimeters, Speed }
+
+// The body first rolls about its roll center, and then moves along and square to the rails' plane.
+// It may do any amount of each at once. Lengths are in micrometers and angles in radians, and both
+// are positive to the right.
+pub data Movement {
+  sideways: Sideways,
+  vertical: Int,  // up or down
+  roll_center: Int,
+  least_roll: F64,
+  most_roll: F64,
+}
+
+pub data Sideways { leftmost: Shift, rightmost: Shift }
+
+pub fn Movement.of(car: Car, section: Section, track: Track, band: Band) -> Movement {
+  claim result.sideways == sideways(car.bogies, section, track.bend, band.sway.lateral_mm)
+
+  // The lean only grows one way with speed, so its extremes are at the ends of the band.
+  slow = lean(car.suspension, track, band.from_kmh)
+  fast = lean(car.suspension, track, band.to_kmh)
+  Movement {
+    sideways: sideways(car.bogies, section, track.bend, band.sway.lateral_mm),
+    vertical: band.sway.vertical_mm * micrometers_per_mm,
+    roll_center: car.suspension.roll_center_mm * micrometers_per_mm,
+    least_roll: min(slow, fast) - radians(band.sway.roll_deg),
+    most_roll: max(slow, fast) + radians(band.sway.roll_deg),
+  }
+}
+
+// Every part of a car passes each structure, so one range covers a section's middle and its ends.
+fn sideways(bogies: Bogies, section: Section, bend: Bend?, sway_mm: Millimeters) -> Sideways {
+  require if bend is some(curve) { can_follow(bogies, curve.radius) }
+
+  // With the sway taken off again, the range still holds every place in the section.
+  spec left = result.leftmost.micrometers + sway_mm * 1000
+  spec right = result.rightmost.micrometers - sway_mm * 1000
+  claim if bend is none { left == 0 and right == 0 }
+  claim if bend is some(curve) {
+    every along in section.from_mm * 1000..=section.to_mm * 1000 {
+      match curve.toward {
+        :right => lies_between(bogies, curve.radius, along, -right, -left)
+        :left => lies_between(bogies, curve.radius, along, left, right)
+      }
+    }
+  }
+
+  sway = sway_mm * micrometers_per_mm
+  Sideways { leftmost, rightmost } = thrown_by(bend, bogies, section)
+  Sideways {
+    leftmost: Shift { ..leftmost, micrometers: leftmost.micrometers - sway },
+    rightmost: Shift { ..rightmost, micrometers: rightmost.micrometers + sway },
+  }
+}
+
+fn thrown_by(bend: Bend?, bogies: Bogies, section: Section) -> Sideways {
+  curve = bend else {
+    in_line = Shift { micrometers: 0, along: extreme_places(bogies, section).0 }
+    return Sideways { leftmost: in_line, rightmost: in_line }
+  }
+
+  found = overhang.overhang(bogies, section, curve.radius)
+  match curve.toward {
+    :left => Sideways { leftmost: found.innermost, rightmost: found.outermost }
+    :right => Sideways { leftmost: mirrored(found.outermost), rightmost: mirrored(found.innermost) }
+  }
+}
+
+fn mirrored(shift: Shift) -> Shift { Shift { ..shift, micrometers: -shift.micrometers } }
+
+// A stopped car leans toward the low rail, and a fast one toward the outside of the curve.
+fn lean(suspension: Suspension, track: Track, speed: Speed) -> F64 {
+  stop = radians(suspension.max_lean_deg)
+  (F64(suspension.flexibility.units) / 1000.0 * track.unbalanced_angle(speed)).clamp(-stop, stop)
+}
+
+fn radians(angle: Degrees) -> F64 { (F64(angle.units) / 1000.0).to_radians() }

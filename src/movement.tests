@@ -1,0 +1,42 @@
+import ./car { Sway }
+import ./samples { box_car, curved_track, straight_track }
+import ./track { Side }
+
+const springs = Suspension { roll_center_mm: 1000, flexibility: 0.3, max_lean_deg: 3 }
+
+test "the middle moves toward the inside of either curve, and an end toward the outside" {
+  car = box_car()
+  expect sideways(car.bogies, car.sections[0], curved_track(:right, 400, 0).bend, 10) == Sideways {
+    leftmost: Shift { micrometers: -72_496, along: 0 },
+    rightmost: Shift { micrometers: 72_505, along: 10_000_000 },
+  }
+
+  expect sideways(car.bogies, car.sections[0], curved_track(:left, 400, 0).bend, 10) == Sideways {
+    leftmost: Shift { micrometers: -72_505, along: 10_000_000 },
+    rightmost: Shift { micrometers: 72_496, along: 0 },
+  }
+}
+
+test "a car leans inward when it's stopped, and outward at speed, as far as its stops" {
+  toward = each(Side.all)
+  track = curved_track(toward, 400, 105)
+  inward =
+    [0, 71, 100, 200].map(speed => lean(springs, track, speed).to_degrees() * F64(toward.sign))
+
+  // The track tilts by 5.647 degrees, which balances about 71 km/h.
+  expect inward.map(degrees => degrees.to_fixed(2)) == ["1.69", "-0.00", "-1.64", "-3.00"]
+}
+
+test "a car doesn't lean on straight, level track" {
+  expect lean(springs, straight_track(), each(0, 120)) == 0.0
+}
+
+test "a band's roll covers the lean at both of its ends, and the sway" {
+  car = Car { ..box_car(), suspension: springs }
+  sway = Sway { speed_kmh: 120, lateral_mm: 0, vertical_mm: 20, roll_deg: 0.5 }
+  band = Band { from_kmh: 0, to_kmh: 100, sway }
+  movement = Movement.of(car, car.sections[0], curved_track(:right, 400, 105), band)
+  expect movement.least_roll.to_degrees().to_fixed(2) == "-2.14"
+  expect movement.most_roll.to_degrees().to_fixed(2) == "2.19"
+  expect movement.vertical == 20_000
+}
