@@ -1,0 +1,88 @@
+import ./car { Corner, Suspension, Sway }
+import ./gap { Solid }
+import ./samples { box_car, box_section, curved_track, sideways, straight_track }
+
+// The gap in micrometers from a car to a triangle whose tip is at the first spot.
+fn measure(car: Car, track: Track, sway: Sway, spots: [(Int, Int)]) -> (Int, BodyPoint) {
+  envelope = Envelope.of(car, track, Band { from_kmh: 0, to_kmh: sway.speed_kmh, sway })
+  solid = Solid { outline: Polygon(spots.map(((x, y)) => to_point((x, y)))) }
+  nearest = gap.nearest(envelope.shapes, [solid])
+  (nearest.micrometers, envelope.body_point(car, nearest))
+}
+
+fn spike(x: Int, y: Int) -> List<(Int, Int)> { [(x, y), (2 * x, y - 1), (2 * x, y + 1)] }
+
+fn rolling(roll_deg: units.Degrees) -> Sway { Sway { ..sideways(0, 0), roll_deg } }
+
+test "an upright car's gap is exact, and names the place on its side" {
+  expect measure(box_car(), straight_track(), sideways(0, 30), spike(1580, 1200))
+    == (
+      50_000,
+      BodyPoint {
+        section: "body",
+        nearest_corner: "right sill",
+        at: (1500, 1200),
+        part: :middle,
+        from_front_mm: 10_000,
+      },
+    )
+}
+
+test "the middle is nearest on the inside of a curve, and an end on the outside" {
+  track = curved_track(:right, 400, 0)
+  (inside_gap, inside) = measure(box_car(), track, sideways(0, 0), spike(1600, 3000))
+  expect (inside_gap, inside.part, inside.at) == (37_495, :middle, (1500, 3000))
+  (outside_gap, outside) = measure(box_car(), track, sideways(0, 0), spike(-1600, 3000))
+  expect (outside_gap, outside.part, outside.at) == (37_504, :front_end, (-1500, 3000))
+}
+
+test "with a narrow nose, the rear end is the nearer one" {
+  sections: List<Section> = [
+    box_section("nose", 0, 1000, 1400),
+    box_section("body", 1000, 20_000, 1500),
+  ]
+  car = Car { ..box_car(), sections }
+  (_, point) = measure(car, curved_track(:right, 400, 0), sideways(0, 0), spike(-1600, 3000))
+  expect (point.section, point.part, point.from_front_mm) == ("body", :rear_end, 20_000)
+}
+
+test "a tilted track swings the eaves toward the low rail" {
+  // The sine is 0.28 and the cosine 0.96, so the eaves are at 1500 × 0.96 + 3500 × 0.28 = 2420.
+  track = Track {
+    ..straight_track(),
+    gauge_mm: 1000,
+    tilt: track.Tilt { toward: :right, cant_mm: 280 },
+  }
+
+  (found, point) = measure(box_car(), track, sideways(0, 0), [(2500, 0), (2500, 5000), (3000, 0)])
+  expect 79_990 < found <= 80_000
+  expect (point.nearest_corner, point.at) == ("right eaves", (1500, 3500))
+}
+
+test "something thin between two extreme positions is hit" {
+  horn: List<Corner> = [
+    Corner { name: "left foot", at: (-10, 3500) },
+    Corner { name: "right foot", at: (10, 3500) },
+    Corner { name: "tip", at: (0, 4000) },
+  ]
+  sections: List<Section> = [
+    box_car().sections[0],
+    Section { name: "horn", from_mm: 0, to_mm: 100, outline: horn },
+  ]
+  sway = each(sideways(0, 200), rolling(4))
+  (found, point) = measure(Car { ..box_car(), sections }, straight_track(), sway, [
+    (80, 3900),
+    (82, 3900),
+    (81, 3902),
+  ])
+  expect found < 0 and point.section == "horn"
+}
+
+test "a roll takes no room at the height of the roll center" {
+  suspension = Suspension { roll_center_mm: 2000, flexibility: 0, max_lean_deg: 0 }
+  (found, _) =
+    measure(Car { ..box_car(), suspension }, straight_track(), rolling(2), spike(1600, 2000))
+
+  // The rolled side is 1600 × cos 2° - 1500 away.
+  expect 98_900 < found <= 99_025
+}
