@@ -1,6 +1,7 @@
 // Cars and places that the tests share. Their numbers are round, so results can be worked by hand.
 import ./car { Bogies, Car, Corner, Section, Suspension, Sway }
 import ./plane { Point }
+import ./route { Limits, Location, Outline, Route, Structure }
 import ./track { Bend, Side, Tilt, Track }
 
 // 20 m long and 3 m wide, from 1 m to 3.5 m above the rails. It neither sways nor leans.
@@ -40,4 +41,23 @@ pub fn curved_track(toward: Side, radius_m: Int, cant_mm: Int) -> Track {
     bend: Bend { toward, radius: radius_m * 1_000_000 },
     tilt: Tilt { toward, cant_mm },
   }
+}
+
+pub fn route_of(take locations: List<Location>) -> Route {
+  Route {
+    name: "line",
+    gauge_mm: 1067,
+    limits: Limits { structure_mm: 50, platform_mm: 20 },
+    locations,
+  }
+}
+
+// A straight with a wall on its right.
+pub fn beside_wall(x: Int) -> Location {
+  wall = Structure { name: "wall", outline: rectangle(x, 0, x + 500, 5000) }
+  Location { name: "wall at {x}", speed_kmh: 100, curve: none, structures: [wall] }
+}
+
+pub fn rectangle(left: Int, bottom: Int, right: Int, top: Int) -> Outline {
+  [(left, bottom), (right, bottom), (right, top), (left, top)]
 }

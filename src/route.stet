@@ -1,0 +1,39 @@
+// What's known about a route. Each location is one cross section of the line, seen looking along
+// it. Its outlines are measured level and plumb from midway between the tops of the rails.
+import json { Json }
+import ./polygon
+import ./track { Side, Tilt }
+import ./units { Millimeters, MovingSpeed, Name, Spot, to_point }
+
+pub data Route { name: Name, gauge_mm: Millimeters, limits: Limits, locations: List<Location> }
+  where locations.size > 0, "a route needs at least one location",
+    locations.all(location => location.tilt.cant_mm < gauge_mm),
+    "a cant must be less than the gauge"
+
+// The least gaps that are allowed while passing.
+pub data Limits { structure_mm: Margin, platform_mm: Margin }
+
+// Never 0, since touching something isn't clearing it.
+pub type Margin = Int where 1 <= it <= 100_000
+
+pub data Location {
+  name: Name,
+  speed_kmh: MovingSpeed,
+  curve: Curve?,
+  tilt: Tilt = track.level,
+  tunnels: List<Structure> = [],  // Their outlines are openings.
+  structures: List<Structure> = [],
+  platforms: List<Platform> = [],
+}
+
+pub data Curve { toward: Side, radius_m: Meters }
+
+pub type Meters = Decimal(3) where 1 <= it <= 1_000_000
+
+pub data Structure { name: Name, outline: Outline }
+pub data Platform { name: Name, outline: Outline }
+
+pub type Outline = List<Spot>
+  where polygon.is_simple(it.map(to_point)), "must go once around an area without touching itself"
+
+pub Route is Json

@@ -1,0 +1,30 @@
+import ./samples { beside_wall, route_of }
+
+// Reads a route with one piece of its JSON replaced.
+fn refusal(before: Str, after: Str) -> Text {
+  location = Location { ..beside_wall(1600), curve: Curve { toward: :left, radius_m: 400 } }
+  text = json.encode(route_of([location]))
+  expect text.contains(before)
+  _ = json.decode_strict<Route>(text.replace(before, after)) catch e { return e.public_message() }
+  "accepted"
+}
+
+test "a route that's incomplete or makes no sense is refused" {
+  expect refusal("400.000", "400") == "accepted"
+  expect refusal("400.000", "0") == `"locations[0].curve.radius_m": must be 1 to 1000000`
+  expect refusal(`"cant_mm":0`, `"cant_mm":1067`) == "a cant must be less than the gauge"
+  expect refusal(`"structure_mm":50`, `"structure_mm":0`)
+    == `"limits.structure_mm": must be 1 to 100000`
+  expect refusal(`"structure_mm":50,`, "") == `"limits.structure_mm": is needed`
+  expect refusal("[2100,5000]", "[1000,2000]")
+    == `"locations[0].structures[0].outline": must go once around an area without touching itself`
+}
+
+test "a route with no locations gets no grade" {
+  (head, _) = json.encode(route_of([beside_wall(1600)])).cut('[')
+  text = head + "[]}"
+  expect json.decode_strict<Route>(text) fails json.Error {
+    reason: "a route needs at least one location",
+    ..,
+  }
+}
