@@ -5,39 +5,36 @@ import ./units { Speed }
 // Every speed from `from_kmh` to `to_kmh`, including both.
 pub data Band { from_kmh: Speed, to_kmh: Speed, sway: Sway }
 
-pub spec fn reaches(rows: [Sway], speed: Int) -> Bool {
-  any row in rows { row.speed_kmh >= speed }
-}
-
-// Whether this is the row of the table that applies at this speed.
-pub spec fn applies_at(rows: [Sway], sway: Sway, speed: Int) -> Bool {
-  rows.has(sway)
-    and speed <= sway.speed_kmh
-    and every row in rows { row.speed_kmh < speed or row.speed_kmh >= sway.speed_kmh }
-}
-
-// The speeds that share a row with this one, and aren't above it.
-pub fn band_up_to(rows: SwayTable, speed: Speed) -> Band {
+// The index of the row that applies at this speed.
+pub fn row_for(rows: SwayTable, speed: Speed) -> Size {
   require rows.any(row => row.speed_kmh >= speed)
-  claim result.to_kmh == speed, applies_at(rows, result.sway, speed)
+  claim result < rows.size, speed <= rows[result].speed_kmh
+  claim every index in 0..result { rows[index].speed_kmh < speed }
 
-  index = rows.find_where(row => row.speed_kmh >= speed) else panic("the table reaches this speed")
+  rows.find_where(row => row.speed_kmh >= speed) else panic("the table reaches this speed")
+}
+
+// One row's speeds, as far as the limit.
+pub fn band(rows: SwayTable, index: Size, limit: Speed) -> Band {
   Band {
     from_kmh: if index == 0 { 0 } else { rows[index - 1].speed_kmh },
-    to_kmh: speed,
+    to_kmh: min(rows[index].speed_kmh, limit),
     sway: rows[index],
   }
 }
 
-// The bands from a standstill up to this speed, slowest first.
-pub fn bands_up_to(rows: SwayTable, speed: Speed) -> List<Band> {
-  require rows.any(row => row.speed_kmh >= speed)
+// The bands from a standstill up to the limit, slowest first.
+pub fn bands_up_to(rows: SwayTable, limit: Speed) -> List<Band> {
+  require rows.any(row => row.speed_kmh >= limit)
+  claim result.size == row_for(rows, limit) + 1
+  claim every index, each in result { each == band(rows, index, limit) }
 
-  var bands = List<Band>()
-  for row in rows {
-    bands.push(band_up_to(rows, min(row.speed_kmh, speed)))
-    if row.speed_kmh >= speed { break }
+  // No speed is left out, and each has the sway of its own row.
+  claim every speed in 0..=limit {
+    row_for(rows, speed) < result.size
+      and result[row_for(rows, speed)].from_kmh <= speed <= result[row_for(rows, speed)].to_kmh
+      and result[row_for(rows, speed)].sway == rows[row_for(rows, speed)]
   }
 
-  bands
+  List.filled_by(row_for(rows, limit) + 1, index => band(rows, index, limit))
 }

@@ -1,0 +1,156 @@
+// Decides how fast a car may pass one location.
+import json { Json }
+import ./site { Gap, Site }
+import ./speeds { bands_up_to }
+import ./units { MovingSpeed, Speed }
+
+pub table Grade    | severity: Int | label: Str {
+  clear            | 0             | "clear"
+  speed_restricted | 1             | "speed restricted"
+  blocked          | 2             | "blocked"
+}
+
+pub data Verdict {
+  grade: Grade,
+  wanted_kmh: MovingSpeed,
+  permitted_kmh: Speed,  // 0 if it's blocked
+
+  // The gap that forbids going faster. If nothing does, it's the one with the least to spare, and
+  // it's none only if there's nothing to clear.
+  responsible: Gap?,
+
+  // The least gap to each obstacle, at any speed up to the wanted one.
+  gaps: List<Gap>,
+}
+
+pub Verdict is Json
+
+pub spec fn all_fit(gaps: [Gap]) -> Bool {
+  every gap in gaps { gap.gap_mm >= gap.required_mm }
+}
+
+pub fn judge(site: Site, wanted: MovingSpeed) -> Verdict {
+  require wanted <= site.car.top_speed_kmh
+
+  claim result.wanted_kmh == wanted, result.permitted_kmh <= wanted
+  claim (result.grade is :clear) == (result.permitted_kmh == wanted)
+  claim (result.grade is :blocked) == (result.permitted_kmh == 0)
+
+  // Whoever is given a speed can also go slower, and stop.
+  claim if result.grade is not :blocked {
+    every band in bands_up_to(site.car.sway, result.permitted_kmh) { all_fit(site.gaps(band)) }
+  }
+
+  // A car is only held back by a gap that would be too small if it were permitted 1 km/h more.
+  claim if result.grade is not :clear {
+    result.responsible is some(gap)
+      and gap.gap_mm < gap.required_mm
+      and any band in bands_up_to(site.car.sway, result.permitted_kmh + 1) {
+        site.gaps(band).has(gap)
+      }
+  }
+
+  // No gap that's reported is more than was measured at any speed.
+  claim result.gaps.size == site.obstacles.size
+  claim every band in bands_up_to(site.car.sway, wanted) {
+    every index, gap in site.gaps(band) { result.gaps[index].gap_mm <= gap.gap_mm }
+  }
+
+  // A clear location has no gap that's too small, and any other has one.
+  claim (result.grade is :clear) == all_fit(result.gaps)
+
+  measured = bands_up_to(site.car.sway, wanted).map(band => site.gaps(band))
+  gaps = List.filled_by(site.obstacles.size, obstacle => least(measured, obstacle))
+  row = measured.find_where(each => not fit(each)) else return Verdict {
+    grade: :clear,
+    wanted_kmh: wanted,
+    permitted_kmh: wanted,
+    responsible: tightest(gaps),
+    gaps,
+  }
+
+  (permitted, too_fast) = fastest_within(site, row, wanted, measured[row])
+  spec rows = site.car.sway
+  prove every slower in 0..row {
+    speeds.band(rows, slower, permitted) == speeds.band(rows, slower, wanted)
+  }
+
+  prove every slower in 0..row { all_fit(site.gaps(speeds.band(rows, slower, permitted))) }
+  prove speeds.row_for(rows, permitted) <= row
+  prove if permitted > 0 and speeds.row_for(rows, permitted) == row {
+    all_fit(site.gaps(speeds.band(rows, row, permitted)))
+  }
+
+  prove row <= speeds.row_for(rows, permitted + 1)
+  prove site.gaps(bands_up_to(rows, permitted + 1)[row]) == too_fast
+  prove every index, gap in measured[row] {
+    gaps[index].gap_mm <= gap.gap_mm and gaps[index].required_mm == gap.required_mm
+  }
+
+  prove not all_fit(gaps)
+  Verdict {
+    grade: if permitted == 0 { :blocked } else { :speed_restricted },
+    wanted_kmh: wanted,
+    permitted_kmh: permitted,
+    responsible: tightest(too_fast),
+    gaps,
+  }
+}
+
+// Searches the speeds of the first row that fails, given its gaps. Returns the fastest that's
+// permitted, and the gaps that forbid more.
+fn fastest_within(
+  site: Site,
+  row: Size,
+  wanted: MovingSpeed,
+  failed: List<Gap>,
+) -> (Speed, List<Gap>) {
+  spec rows = site.car.sway
+  proved require row < rows.size, speeds.band(rows, row, wanted).from_kmh < wanted
+  proved require failed == site.gaps(speeds.band(rows, row, wanted)), not all_fit(failed)
+  claim speeds.band(rows, row, wanted).from_kmh <= result.0 < wanted
+  claim if row == 0 { result.0 == 0 } else { result.0 < rows[row].speed_kmh }
+  claim result.0 == speeds.band(rows, row, wanted).from_kmh
+    or all_fit(site.gaps(speeds.band(rows, row, result.0)))
+  claim result.1 == site.gaps(speeds.band(rows, row, result.0 + 1)), not all_fit(result.1)
+
+  whole = speeds.band(site.car.sway, row, wanted)
+  var safe = whole.from_kmh, unsafe = whole.to_kmh, too_fast = failed
+  while unsafe - safe > 1 {
+    invariant whole.from_kmh <= safe <= unsafe <= whole.to_kmh, row == 0 or safe < unsafe
+    invariant safe == whole.from_kmh or all_fit(site.gaps(speeds.band(rows, row, safe)))
+    invariant too_fast == site.gaps(speeds.band(rows, row, unsafe)), not all_fit(too_fast)
+
+    speed = (safe + unsafe) / 2
+    gaps = site.gaps(speeds.band(site.car.sway, row, speed))
+    if fit(gaps) {
+      safe = speed
+    } else {
+      unsafe = speed
+      too_fast = gaps
+    }
+  }
+
+  (safe, too_fast)
+}
+
+fn fit(gaps: [Gap]) -> Bool {
+  claim result == all_fit(gaps)
+
+  gaps.all(gap => gap.spare_mm() >= 0)
+}
+
+fn tightest(gaps: [Gap]) -> Gap? {
+  claim if not all_fit(gaps) {
+    result is some(gap) and gaps.has(gap) and gap.gap_mm < gap.required_mm
+  }
+
+  gaps.min_by(gap => gap.spare_mm())
+}
+
+// Of equal gaps, this takes the slowest band's.
+fn least(measured: [List<Gap>], obstacle: Size) -> Gap {
+  band = measured.find_min_by(gaps => gaps[obstacle].gap_mm)
+    else panic("a standstill is always measured")
+  measured[band][obstacle]
+}

@@ -1,0 +1,69 @@
+import ./car { Car, Suspension, SwayTable }
+import ./route { Curve, Location }
+import ./samples { beside_wall, box_car, route_of, sideways }
+import ./track { Tilt }
+
+fn verdict(car: Car, location: Location) -> Verdict {
+  judge(Site.of(car, route_of([location]), location), location.speed_kmh)
+}
+
+fn swaying(take sway: SwayTable) -> Car { Car { ..box_car(), sway } }
+
+// The grade, the permitted speed, and the responsible gap with the top of its speeds.
+fn Verdict.summary(self) -> (Grade, Int, Int, Int) {
+  gap = @responsible else panic("there's an obstacle")
+  (@grade, @permitted_kmh, gap.gap_mm, gap.to_kmh)
+}
+
+fn leaning_car() -> Car {
+  Car {
+    ..box_car(),
+    suspension: Suspension { roll_center_mm: 1000, flexibility: 0.3, max_lean_deg: 3 },
+  }
+}
+
+test "exactly the required gap is enough, and a millimeter less isn't" {
+  car = swaying([sideways(0, 0), sideways(60, 20), sideways(120, 40)])
+  expect verdict(car, beside_wall(1590)).summary() == (:clear, 100, 50, 100)
+  expect verdict(car, beside_wall(1589)).summary() == (:speed_restricted, 60, 49, 61)
+  expect verdict(car, beside_wall(1570)).summary() == (:speed_restricted, 60, 30, 61)
+  expect verdict(car, beside_wall(1549)).summary() == (:blocked, 0, 49, 0)
+}
+
+test "a car that fits only while it's stopped is blocked" {
+  car = swaying([sideways(0, 0), sideways(120, 20)])
+  expect verdict(car, beside_wall(1569)).summary() == (:blocked, 0, 49, 1)
+}
+
+test "a car that sways most at a middling speed may not run through it" {
+  car = swaying([sideways(0, 0), sideways(30, 0), sideways(50, 60), sideways(120, 0)])
+  found = verdict(car, beside_wall(1600))
+  expect found.summary() == (:speed_restricted, 30, 40, 31)
+  expect found.gaps.map(gap => (gap.gap_mm, gap.from_kmh, gap.to_kmh)) == [(40, 30, 50)]
+}
+
+test "a car that would lean into a wall when it's stopped is blocked, though it clears at speed" {
+  // The eaves reach 1,899 mm with the springs level, as they are at 71 km/h, and 1,968 mm at rest.
+  location = Location {
+    ..beside_wall(2000),
+    curve: Curve { toward: :right, radius_m: 400 },
+    tilt: Tilt { toward: :right, cant_mm: 105 },
+  }
+
+  expect verdict(box_car(), location).summary() == (:clear, 100, 100, 0)
+  expect verdict(leaning_car(), location).summary() == (:blocked, 0, 32, 0)
+}
+
+test "leaning outward restricts a car to a speed between two rows of its table" {
+  // The eaves at an end leave 51.4 mm at 77 km/h, and 49.1 mm at 78.
+  location = Location { ..beside_wall(1700), curve: Curve { toward: :left, radius_m: 400 } }
+  found = verdict(leaning_car(), location)
+  expect found.summary() == (:speed_restricted, 77, 49, 78)
+  expect found.responsible?.body_point.part == :front_end
+}
+
+test "a location with nothing beside the track is clear" {
+  found = verdict(box_car(), Location { name: "field", speed_kmh: 90, curve: none })
+  expect found
+    == Verdict { grade: :clear, wanted_kmh: 90, permitted_kmh: 90, responsible: none, gaps: [] }
+}
