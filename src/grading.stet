@@ -10,18 +10,21 @@ pub table Grade    | severity: Int | label: Str {
   blocked          | 2             | "blocked"
 }
 
-pub data Verdict {
-  grade: Grade,
-  wanted_kmh: MovingSpeed,
-  permitted_kmh: Speed,  // 0 if it's blocked
+pub type Verdict {
+  pub readonly grade: Grade,
+  pub readonly wanted_kmh: MovingSpeed,
+  pub readonly permitted_kmh: Speed,
 
   // The gap that forbids going faster. If nothing does, it's the one with the least to spare, and
   // it's none only if there's nothing to clear.
-  responsible: Gap?,
+  pub readonly responsible: Gap?,
 
   // The least gap to each obstacle, at any speed up to the wanted one.
-  gaps: List<Gap>,
+  pub readonly gaps: List<Gap>,
 }
+  claim @permitted_kmh <= @wanted_kmh
+  claim (@grade is :clear) == (@permitted_kmh == @wanted_kmh)
+  claim (@grade is :blocked) == (@permitted_kmh == 0)
 
 pub Verdict is Json
 
@@ -32,9 +35,7 @@ pub spec fn all_fit(gaps: [Gap]) -> Bool {
 pub fn judge(site: Site, wanted: MovingSpeed) -> Verdict {
   require wanted <= site.car.top_speed_kmh
 
-  claim result.wanted_kmh == wanted, result.permitted_kmh <= wanted
-  claim (result.grade is :clear) == (result.permitted_kmh == wanted)
-  claim (result.grade is :blocked) == (result.permitted_kmh == 0)
+  claim result.wanted_kmh == wanted
 
   // Whoever is given a speed can also go slower, and stop.
   claim if result.grade is not :blocked {

@@ -1,0 +1,53 @@
+// The library's way in: reads a car and a route, and judges whether the one clears the other.
+import json { Json }
+import ./car { Car }
+import ./grading { Grade, Verdict, judge }
+import ./route { Location, Route }
+import ./site { CurveTooTight, Site }
+import ./units { Name }
+
+pub data Assessment { car: Name, route: Name, grade: Grade, locations: List<Finding> }
+pub data Finding { name: Name, verdict: Verdict }
+
+pub Assessment is Json
+
+// These refuse a field that they don't know, since a misspelled "curve" would otherwise be taken
+// for straight track.
+pub fn read_car(text: [u8]) -> Car fails json.Error { json.decode_strict<Car>(text) }
+pub fn read_route(text: [u8]) -> Route fails json.Error { json.decode_strict<Route>(text) }
+
+pub fn assess(car: Car, route: Route) -> Assessment fails CurveTooTight {
+  // Every location is judged, in order.
+  claim if succeeds {
+    result.locations.size == route.locations.size and every index, location in route.locations {
+      result.locations[index] == examine(car, route, location)
+    }
+  }
+
+  // The route has the grade of its worst location.
+  claim if succeeds {
+    every finding in result.locations { result.grade.severity >= finding.verdict.grade.severity }
+  }
+
+  claim if succeeds {
+    any finding in result.locations { finding.verdict.grade == result.grade }
+  }
+
+  // A route that's called clear can be run at full speed, and one that isn't blocked can be run.
+  claim if succeeds {
+    every finding in result.locations {
+      (result.grade is not :clear or finding.verdict.permitted_kmh == finding.verdict.wanted_kmh)
+        and (result.grade is :blocked or finding.verdict.permitted_kmh > 0)
+    }
+  }
+
+  locations = route.locations.map(location => examine(car, route, location))
+  worst =
+    locations.max_by(finding => finding.verdict.grade.severity) else panic("a route has a location")
+  Assessment { car: car.name, route: route.name, grade: worst.verdict.grade, locations }
+}
+
+fn examine(car: Car, route: Route, location: Location) -> Finding fails CurveTooTight {
+  site = Site.of(car, route, location)
+  Finding { name: location.name, verdict: judge(site, min(location.speed_kmh, car.top_speed_kmh)) }
+}
