@@ -1,0 +1,57 @@
+// Writes an assessment for people to read.
+import printf
+import ./clearance { Assessment, Finding }
+import ./envelope { BodyPoint }
+import ./grading { Verdict }
+import ./site { Gap }
+
+pub fn report(assessment: Assessment) -> Text {
+  var lines: List<Text> = ["{assessment.car} on {assessment.route}: {assessment.grade.label}"]
+  for finding in assessment.locations {
+    lines.push("")
+    lines.append(describe(finding))
+  }
+
+  // A line break in a name could otherwise pass for another location's grade.
+  lines.map(line => printf.replace_control_chars(line) + "\n").join("")
+}
+
+fn describe(finding: Finding) -> List<Text> {
+  verdict = finding.verdict
+  var lines: List<Text> = ["{finding.name}: {headline(verdict)}"]
+  if verdict.responsible is some(gap) {
+    lines.push("  body point: {body_point(gap.body_point)}")
+    lines.push("  deciding gap: {measurement(gap)}")
+  }
+
+  for gap in verdict.gaps {
+    if some(gap) != verdict.responsible { lines.push("  least gap: {measurement(gap)}") }
+  }
+
+  lines
+}
+
+fn headline(verdict: Verdict) -> Text {
+  match verdict.grade {
+    :clear => "clear at {verdict.wanted_kmh} km/h"
+    :speed_restricted =>
+      "speed restricted to {verdict.permitted_kmh} km/h, from {verdict.wanted_kmh}"
+    :blocked => "blocked"
+  }
+}
+
+fn measurement(gap: Gap) -> Text {
+  speeds = if gap.to_kmh == 0 { "when stopped" } else { "at up to {gap.to_kmh} km/h" }
+  "{gap.gap_mm} mm to {gap.kind.name} {gap.obstacle} {speeds} (needs {gap.required_mm})"
+}
+
+fn body_point(point: BodyPoint) -> Text {
+  part = match point.part {
+    :front_end => "front end"
+    :middle => "middle of the car"
+    :rear_end => "rear end"
+    :between => "{point.from_front_mm} mm from the front"
+  }
+
+  "({point.at.0}, {point.at.1}) on {point.section}, nearest {point.nearest_corner}, {part}"
+}
