@@ -1,17 +1,24 @@
 // What's known about a route. Each location is one cross section of the line, seen looking along
 // it. Its outlines are measured level and plumb from midway between the tops of the rails.
 import json { Json }
+import ./car { Car }
 import ./polygon
 import ./track { Side, Tilt }
-import ./units { Millimeters, MovingSpeed, Name, Spot, to_point }
+import ./units { Millimeters, MovingSpeed, Name, Speed, Spot, to_point }
 
-pub data Route { name: Name, gauge_mm: Millimeters, limits: Limits, locations: List<Location> }
+pub data Route {
+  name: Name,
+  gauge_mm: Millimeters,
+  limits: Limits,
+  locations: List<Location>,
+  traffic: List<Car> = [],  // the existing cars that run on neighboring tracks
+}
   where locations.size > 0, "a route needs at least one location",
-    locations.all(location => location.tilt.cant_mm < gauge_mm),
+    locations.all(location => location.has_cants_below(gauge_mm)),
     "a cant must be less than the gauge"
 
 // The least gaps that are allowed while passing.
-pub data Limits { structure_mm: Margin, platform_mm: Margin }
+pub data Limits { structure_mm: Margin, platform_mm: Margin, passing_mm: Margin }
 
 // Never 0, since touching something isn't clearing it.
 pub type Margin = Int where 1 <= it <= 100_000
@@ -24,7 +31,15 @@ pub data Location {
   tunnels: List<Structure> = [],  // Their outlines are openings.
   structures: List<Structure> = [],
   platforms: List<Platform> = [],
+  neighbors: List<Neighbor> = [],
 }
+
+fn Location.has_cants_below(self, limit: Millimeters) -> Bool {
+  @tilt.cant_mm < limit and @neighbors.all(neighbor => (neighbor.tilt else @tilt).cant_mm < limit)
+}
+
+// A track that runs parallel. Unless it has a tilt of its own, it has the location's.
+pub data Neighbor { name: Name, center: Spot, speed_kmh: Speed, tilt: Tilt? }
 
 pub data Curve { toward: Side, radius_m: Meters }
 

@@ -9,10 +9,15 @@ fn refusal(before: Str, after: Str) -> Text {
   "accepted"
 }
 
+const steep_neighbor = """
+  "neighbors":[\{"name":"up","center":[4000,0],"speed_kmh":0,"tilt":\{"toward":"left","cant_mm":1067}}]
+  """
+
 test "a route that's incomplete or makes no sense is refused" {
   expect refusal("400.000", "400") == "accepted"
   expect refusal("400.000", "0") == `"locations[0].curve.radius_m": must be 1 to 1000000`
   expect refusal(`"cant_mm":0`, `"cant_mm":1067`) == "a cant must be less than the gauge"
+  expect refusal(`"neighbors":[]`, steep_neighbor) == "a cant must be less than the gauge"
   expect refusal(`"structure_mm":50`, `"structure_mm":0`)
     == `"limits.structure_mm": must be 1 to 100000`
   expect refusal(`"structure_mm":50,`, "") == `"limits.structure_mm": is needed`

@@ -47,7 +47,7 @@ pub fn route_of(take locations: List<Location>) -> Route {
   Route {
     name: "line",
     gauge_mm: 1067,
-    limits: Limits { structure_mm: 50, platform_mm: 20 },
+    limits: Limits { structure_mm: 50, platform_mm: 20, passing_mm: 100 },
     locations,
   }
 }

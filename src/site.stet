@@ -4,17 +4,17 @@ import ./car { Car }
 import ./envelope { BodyPoint, Envelope }
 import ./gap { Solid }
 import ./overhang { can_follow }
-import ./plane { Point }
+import ./plane { micrometers_per_mm }
 import ./polygon { Polygon }
-import ./route { Location, Margin, Outline, Route }
+import ./route { Location, Margin, Neighbor, Outline, Route }
 import ./speeds { Band }
-import ./track { Bend, Track }
-import ./units { Name, Speed, to_point }
+import ./track { Bend, Tilt, Track }
+import ./units { Name, Speed, Spot, to_point }
 
 pub data Site { car: Car, track: Track, obstacles: List<Obstacle> }
 pub data Obstacle { name: Name, kind: Kind, required_mm: Margin, solids: List<Solid> }
 
-pub type Kind = tunnel | structure | platform
+pub type Kind = tunnel | structure | platform | train
 
 // The least gap to one obstacle at any speed from `from_kmh` to `to_kmh`. It's negative for an
 // overlap.
@@ -40,33 +40,61 @@ CurveTooTight is Shown {
 }
 
 pub fn Site.of(car: Car, route: Route, location: Location) -> Site fails CurveTooTight {
-  bend =
-    location.curve.map(curve => Bend { toward: curve.toward, radius: curve.radius_m.units * 1000 })
-  if bend is some(curve) and not can_follow(car.bogies, curve.radius) {
-    fail CurveTooTight { location: location.name, car: car.name }
-  }
-
-  track = Track {
-    center: Point { x: 0, y: 0 },
-    gauge_mm: route.gauge_mm,
-    bend,
-    tilt: location.tilt,
-  }
-
   limits = route.limits
-  obstacles = location.tunnels.map(
-    each => fixed(each.name, :tunnel, limits.structure_mm, each.outline)
-  )
-    + location.structures.map(
-      each => fixed(each.name, :structure, limits.structure_mm, each.outline)
-    )
-    + location.platforms.map(each => fixed(each.name, :platform, limits.platform_mm, each.outline))
-  Site { car, track, obstacles }
+  var obstacles = List<Obstacle>()
+  for tunnel in location.tunnels {
+    obstacles.push(fixed(tunnel.name, :tunnel, limits.structure_mm, tunnel.outline))
+  }
+
+  for structure in location.structures {
+    obstacles.push(fixed(structure.name, :structure, limits.structure_mm, structure.outline))
+  }
+
+  for platform in location.platforms {
+    obstacles.push(fixed(platform.name, :platform, limits.platform_mm, platform.outline))
+  }
+
+  // The proposed car will meet others of its own kind, as well as today's traffic.
+  for neighbor in location.neighbors {
+    obstacles.push(passing(car, route, location, neighbor))
+    for other in route.traffic { obstacles.push(passing(other, route, location, neighbor)) }
+  }
+
+  Site { car, track: track_for(car, route, location, (0, 0), location.tilt), obstacles }
+}
+
+// A track at this location. All of them curve about the same center.
+fn track_for(car: Car, route: Route, location: Location, at: Spot, tilt: Tilt) -> Track {
+  center = to_point(at)
+  var track = Track { center, gauge_mm: route.gauge_mm, bend: none, tilt }
+  if location.curve is some(curve) {
+    radius = curve.radius_m.units * micrometers_per_mm - curve.toward.sign * center.x
+    if radius <= 0 or not can_follow(car.bogies, radius) {
+      fail CurveTooTight { location: location.name, car: car.name }
+    }
+
+    track.bend = Bend { toward: curve.toward, radius }
+  }
+
+  track
 }
 
 fn fixed(name: Name, kind: Kind, required_mm: Margin, outline: Outline) -> Obstacle {
   solid = Solid { outline: Polygon(outline.map(to_point)), is_opening: kind is :tunnel }
   Obstacle { name, kind, required_mm, solids: [solid] }
+}
+
+// All the room that a car on the next track can take, whether it's stopped or at any speed.
+fn passing(car: Car, route: Route, location: Location, neighbor: Neighbor) -> Obstacle {
+  track = track_for(car, route, location, neighbor.center, neighbor.tilt else location.tilt)
+  bands = speeds.bands_up_to(car.sway, min(neighbor.speed_kmh, car.top_speed_kmh))
+  Obstacle {
+    name: "{car.name} on {neighbor.name}",
+    kind: :train,
+    required_mm: route.limits.passing_mm,
+    solids: bands.flat_map(band => Envelope.of(car, track, band).shapes
+      .map(outline => Solid { outline })),
+  }
 }
 
 // One gap for each obstacle, in order.

@@ -1,5 +1,5 @@
 import ./route { Curve, Platform, Structure }
-import ./samples { beside_wall, box_car, rectangle, route_of, sideways }
+import ./samples { beside_wall, box_car, box_section, rectangle, route_of, sideways }
 
 fn stopped_gaps(location: Location) -> List<(Kind, Int, Int)> {
   site = Site.of(box_car(), route_of([location]), location)
@@ -28,4 +28,49 @@ test "on a curve, gaps and overlaps both round down" {
 test "a curve that the bogies can't stand on is refused" {
   location = Location { ..station(), curve: Curve { toward: :left, radius_m: 7 } }
   expect stopped_gaps(location) fails CurveTooTight { location: "wall at 1700", car: "box" }
+}
+
+fn double_track(x: Int) -> Location {
+  neighbor = Neighbor { name: "up", center: (x, 0), speed_kmh: 100, tilt: none }
+  Location { name: "double", speed_kmh: 100, curve: none, neighbors: [neighbor] }
+}
+
+test "a car has to clear its own kind and the existing traffic, at any speed that they may run" {
+  existing = Car {
+    ..box_car(),
+    name: "old",
+    sections: [box_section("body", 0, 20_000, 1400)],
+    sway: [sideways(0, 0), sideways(50, 70), sideways(100, 30), sideways(120, 500)],
+  }
+
+  location = double_track(each(-3600, 3600))
+  site = Site.of(box_car(), Route { ..route_of([location]), traffic: [existing] }, location)
+  gaps = site.gaps(Band { from_kmh: 0, to_kmh: 0, sway: sideways(0, 0) })
+  expect gaps.map(gap => (gap.obstacle, gap.gap_mm, gap.required_mm))
+    == [("box on up", 600, 100), ("old on up", 630, 100)]
+}
+
+test "on a curve, one car's middle meets the other's end, each on its own radius" {
+  // At 100 m the middle takes 250.31 mm and an end 249.69. An end takes 258.99 at 96.4 m, and the
+  // middle 241.59 at 103.6 m.
+  curve = Curve { toward: :right, radius_m: 100 }
+  expect stopped_gaps(Location { ..double_track(3600), curve }) == [(:train, 90, 100)]
+  expect stopped_gaps(Location { ..double_track(-3600), curve }) == [(:train, 108, 100)]
+}
+
+test "a neighbor tilts with the location, unless it has a tilt of its own" {
+  // Side by side, they're 3600 × cos(tilt) - 3000 apart. Alone, the eaves reach 1837.1 mm.
+  var location = Location { ..double_track(3600), tilt: Tilt { toward: :right, cant_mm: 105 } }
+  expect stopped_gaps(location) == [(:train, 582, 100)]
+  location.neighbors[0].tilt = track.level
+  expect stopped_gaps(location) == [(:train, 262, 100)]
+}
+
+test "tracks that are too close overlap by as much as the bodies do" {
+  expect stopped_gaps(double_track(2700)) == [(:train, -300, 100)]
+}
+
+test "a neighbor beyond the center of the curve is refused" {
+  location = Location { ..double_track(60_000), curve: Curve { toward: :right, radius_m: 50 } }
+  expect stopped_gaps(location) fails CurveTooTight { .. }
 }
