@@ -27,6 +27,11 @@ pub data Bogies { front_mm: Millimeters, rear_mm: Millimeters, wheelbase_mm: Mil
 pub data Section { name: Name, from_mm: Millimeters, to_mm: Millimeters, outline: BodyOutline }
   where from_mm < to_mm, "from_mm must be less than to_mm"
 
+pub fn Section.span(self) -> Span { Span { from_mm: @from_mm, to_mm: @to_mm } }
+
+// A stretch of the car, measured from its front.
+pub data Span { from_mm: Millimeters, to_mm: Millimeters } where from_mm < to_mm
+
 pub type BodyOutline = List<Corner>
   where polygon.is_simple(it.map(corner => to_point(corner.at))),
     "must go once around an area without touching itself"

@@ -50,7 +50,7 @@ const rounding_allowance = 3
 pub fn Envelope.of(car: Car, track: Track, band: Band) -> Envelope {
   var envelope = Envelope { shapes: [], sources: [] }
   for index, section in car.sections {
-    envelope.sweep(index, section, Movement.of(car, section, track, band), track)
+    envelope.sweep(index, section, Movement.of(car, section.span(), track, band), track)
   }
 
   envelope

@@ -1,5 +1,5 @@
-// Adds up all the ways in which a section of the body can move on its track.
-import ./car { Bogies, Car, Section, Suspension }
+// Adds up all the ways in which a stretch of the body can move on its track.
+import ./car { Bogies, Car, Span, Suspension }
 import ./overhang { Shift, can_follow, extreme_places, lies_between }
 import ./plane { micrometers_per_mm }
 import ./speeds { Band }
@@ -19,14 +19,14 @@ pub data Movement {
 
 pub data Sideways { leftmost: Shift, rightmost: Shift }
 
-pub fn Movement.of(car: Car, section: Section, track: Track, band: Band) -> Movement {
-  claim result.sideways == sideways(car.bogies, section, track.bend, band.sway.lateral_mm)
+pub fn Movement.of(car: Car, span: Span, track: Track, band: Band) -> Movement {
+  claim result.sideways == sideways(car.bogies, span, track.bend, band.sway.lateral_mm)
 
   // The lean only grows one way with speed, so its extremes are at the ends of the band.
   slow = lean(car.suspension, track, band.from_kmh)
   fast = lean(car.suspension, track, band.to_kmh)
   Movement {
-    sideways: sideways(car.bogies, section, track.bend, band.sway.lateral_mm),
+    sideways: sideways(car.bogies, span, track.bend, band.sway.lateral_mm),
     vertical: band.sway.vertical_mm * micrometers_per_mm,
     roll_center: car.suspension.roll_center_mm * micrometers_per_mm,
     least_roll: min(slow, fast) - radians(band.sway.roll_deg),
@@ -34,16 +34,16 @@ pub fn Movement.of(car: Car, section: Section, track: Track, band: Band) -> Move
   }
 }
 
-// Every part of a car passes each structure, so one range covers a section's middle and its ends.
-fn sideways(bogies: Bogies, section: Section, bend: Bend?, sway_mm: Millimeters) -> Sideways {
+// Every part of a car passes each structure, so one range covers the middle and the ends.
+fn sideways(bogies: Bogies, span: Span, bend: Bend?, sway_mm: Millimeters) -> Sideways {
   require if bend is some(curve) { can_follow(bogies, curve.radius) }
 
-  // With the sway taken off again, the range still holds every place in the section.
+  // With the sway taken off again, the range still holds every place in the stretch.
   spec left = result.leftmost.micrometers + sway_mm * 1000
   spec right = result.rightmost.micrometers - sway_mm * 1000
   claim if bend is none { left == 0 and right == 0 }
   claim if bend is some(curve) {
-    every along in section.from_mm * 1000..=section.to_mm * 1000 {
+    every along in span.from_mm * 1000..=span.to_mm * 1000 {
       match curve.toward {
         :right => lies_between(bogies, curve.radius, along, -right, -left)
         :left => lies_between(bogies, curve.radius, along, left, right)
@@ -52,20 +52,20 @@ fn sideways(bogies: Bogies, section: Section, bend: Bend?, sway_mm: Millimeters)
   }
 
   sway = sway_mm * micrometers_per_mm
-  Sideways { leftmost, rightmost } = thrown_by(bend, bogies, section)
+  Sideways { leftmost, rightmost } = thrown_by(bend, bogies, span)
   Sideways {
     leftmost: Shift { ..leftmost, micrometers: leftmost.micrometers - sway },
     rightmost: Shift { ..rightmost, micrometers: rightmost.micrometers + sway },
   }
 }
 
-fn thrown_by(bend: Bend?, bogies: Bogies, section: Section) -> Sideways {
+fn thrown_by(bend: Bend?, bogies: Bogies, span: Span) -> Sideways {
   curve = bend else {
-    in_line = Shift { micrometers: 0, along: extreme_places(bogies, section).0 }
+    in_line = Shift { micrometers: 0, along: extreme_places(bogies, span).0 }
     return Sideways { leftmost: in_line, rightmost: in_line }
   }
 
-  found = overhang.overhang(bogies, section, curve.radius)
+  found = overhang.overhang(bogies, span, curve.radius)
   match curve.toward {
     :left => Sideways { leftmost: found.innermost, rightmost: found.outermost }
     :right => Sideways { leftmost: mirrored(found.outermost), rightmost: mirrored(found.innermost) }

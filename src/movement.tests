@@ -6,15 +6,17 @@ const springs = Suspension { roll_center_mm: 1000, flexibility: 0.3, max_lean_de
 
 test "the middle moves toward the inside of either curve, and an end toward the outside" {
   car = box_car()
-  expect sideways(car.bogies, car.sections[0], curved_track(:right, 400, 0).bend, 10) == Sideways {
-    leftmost: Shift { micrometers: -72_496, along: 0 },
-    rightmost: Shift { micrometers: 72_505, along: 10_000_000 },
-  }
+  expect sideways(car.bogies, car.sections[0].span(), curved_track(:right, 400, 0).bend, 10)
+    == Sideways {
+      leftmost: Shift { micrometers: -72_496, along: 0 },
+      rightmost: Shift { micrometers: 72_505, along: 10_000_000 },
+    }
 
-  expect sideways(car.bogies, car.sections[0], curved_track(:left, 400, 0).bend, 10) == Sideways {
-    leftmost: Shift { micrometers: -72_505, along: 10_000_000 },
-    rightmost: Shift { micrometers: 72_496, along: 0 },
-  }
+  expect sideways(car.bogies, car.sections[0].span(), curved_track(:left, 400, 0).bend, 10)
+    == Sideways {
+      leftmost: Shift { micrometers: -72_505, along: 10_000_000 },
+      rightmost: Shift { micrometers: 72_496, along: 0 },
+    }
 }
 
 test "a car leans inward when it's stopped, and outward at speed, as far as its stops" {
@@ -35,7 +37,7 @@ test "a band's roll covers the lean at both of its ends, and the sway" {
   car = Car { ..box_car(), suspension: springs }
   sway = Sway { speed_kmh: 120, lateral_mm: 0, vertical_mm: 20, roll_deg: 0.5 }
   band = Band { from_kmh: 0, to_kmh: 100, sway }
-  movement = Movement.of(car, car.sections[0], curved_track(:right, 400, 105), band)
+  movement = Movement.of(car, car.sections[0].span(), curved_track(:right, 400, 105), band)
   expect movement.least_roll.to_degrees().to_fixed(2) == "-2.14"
   expect movement.most_roll.to_degrees().to_fixed(2) == "2.19"
   expect movement.vertical == 20_000

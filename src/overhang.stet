@@ -3,7 +3,7 @@
 //
 // This uses the true circle. The usual formula, length² / 8R, gives too little for the middle on
 // a tight curve.
-import ./car { Bogies, Section }
+import ./car { Bogies, Span }
 
 // In micrometers, up to 1,000 km and a little more for a track beside that.
 pub type Radius = Int where 0 < it <= 1_001_000_000_000
@@ -14,7 +14,7 @@ pub type Position = Int where 0 <= it <= 100_000_000
 // How many micrometers a place on the car is moved to one side.
 pub data Shift { micrometers: Int, along: Position }
 
-// The extremes for a section, both measured toward the outside of the curve.
+// The extremes for a stretch of the car, both measured toward the outside of the curve.
 pub data Overhang { innermost: Shift, outermost: Shift }
 
 // Midway between the bogies.
@@ -42,14 +42,14 @@ pub spec fn lies_between(bogies: Bogies, radius: Int, along: Int, least: Int, mo
     and from_center_squared(bogies, radius, along) <= (radius + most) * (radius + most)
 }
 
-pub fn overhang(bogies: Bogies, section: Section, radius: Radius) -> Overhang {
+pub fn overhang(bogies: Bogies, span: Span, radius: Radius) -> Overhang {
   require can_follow(bogies, radius)
 
   spec least = result.innermost.micrometers
   spec most = result.outermost.micrometers
 
-  // No place in the section goes beyond the extremes.
-  claim every along in section.from_mm * 1000..=section.to_mm * 1000 {
+  // No place in the stretch goes beyond the extremes.
+  claim every along in span.from_mm * 1000..=span.to_mm * 1000 {
     lies_between(bogies, radius, along, least, most)
   }
 
@@ -57,12 +57,12 @@ pub fn overhang(bogies: Bogies, section: Section, radius: Radius) -> Overhang {
   claim lies_between(bogies, radius, result.innermost.along, least, least + 1)
   claim lies_between(bogies, radius, result.outermost.along, most - 1, most)
 
-  (nearest, farthest) = extreme_places(bogies, section)
+  (nearest, farthest) = extreme_places(bogies, span)
   inner = root_rounded_down(distance_squared(bogies, radius, nearest))
   outer = root_rounded_down(distance_squared(bogies, radius, farthest) - 1) + 1
   proof farther_from_middle(bogies, radius, nearest, farthest)
   prove inner <= outer
-  prove every along in section.from_mm * 1000..=section.to_mm * 1000 {
+  prove every along in span.from_mm * 1000..=span.to_mm * 1000 {
     from_center_squared(bogies, radius, nearest)
       <= from_center_squared(bogies, radius, along)
       <= from_center_squared(bogies, radius, farthest)
@@ -88,10 +88,10 @@ proof fn farther_from_middle(bogies: Bogies, radius: Int, near: Int, far: Int) {
   prove (near - center) * (near - center) <= (far - center) * (far - center)
 }
 
-// The places in a section that are nearest to the car's middle, and farthest from it.
-pub fn extreme_places(bogies: Bogies, section: Section) -> (Position, Position) {
-  from = section.from_mm * 1000
-  to = section.to_mm * 1000
+// The places in a stretch of the car that are nearest to the car's middle, and farthest from it.
+pub fn extreme_places(bogies: Bogies, span: Span) -> (Position, Position) {
+  from = span.from_mm * 1000
+  to = span.to_mm * 1000
   center = middle(bogies)
   (center.clamp(from, to), if center - from >= to - center { from } else { to })
 }

@@ -1,10 +1,10 @@
-import ./samples { box_car, box_section }
+import ./samples { box_car }
 
 const meter = 1_000_000
 
 test "the middle cuts inside, and the ends swing outside" {
   // By the usual formulas, (14² + 2²) / 8R is 62.5 mm, and (20² - 14² - 2²) / 8R is too.
-  expect overhang(box_car().bogies, box_car().sections[0], 400 * meter) == Overhang {
+  expect overhang(box_car().bogies, box_car().sections[0].span(), 400 * meter) == Overhang {
     innermost: Shift { micrometers: -62_505, along: 10 * meter },
     outermost: Shift { micrometers: 62_496, along: 0 },
   }
@@ -12,12 +12,12 @@ test "the middle cuts inside, and the ends swing outside" {
 
 test "a tight curve takes more room than the usual formula gives" {
   // That gives 1,250 mm. The circle gives 20 - √350 m.
-  found = overhang(box_car().bogies, box_car().sections[0], 20 * meter)
+  found = overhang(box_car().bogies, box_car().sections[0].span(), 20 * meter)
   expect found.innermost.micrometers == -1_291_714
 }
 
-test "a section beyond the bogies is wholly outside the center line" {
-  expect overhang(box_car().bogies, box_section("tail", 18_000, 20_000, 1), 400 * meter)
+test "a stretch beyond the bogies is wholly outside the center line" {
+  expect overhang(box_car().bogies, Span { from_mm: 18_000, to_mm: 20_000 }, 400 * meter)
     == Overhang {
       innermost: Shift { micrometers: 17_499, along: 18 * meter },
       outermost: Shift { micrometers: 62_496, along: 20 * meter },
@@ -26,7 +26,7 @@ test "a section beyond the bogies is wholly outside the center line" {
 
 test "the longer nose swings farther" {
   bogies = Bogies { front_mm: 2000, rear_mm: 15_000, wheelbase_mm: 2000 }
-  found = overhang(bogies, box_car().sections[0], 400 * meter)
+  found = overhang(bogies, box_car().sections[0].span(), 400 * meter)
   expect found.innermost.along == 8_500_000 and found.outermost.along == 20 * meter
 }
 
