@@ -1,14 +1,17 @@
 {
   "name": "Coast Line",
   "gauge_mm": 1067,
-  "limits": {"structure_mm": 100, "platform_mm": 20, "passing_mm": 150},
+  "limits": {"structure_mm": 100, "platform_mm": 20, "passing_mm": 150, "max_platform_gap_mm": 200},
   "locations": [
     {
       "name": "km 2.4 Minato Station", "speed_kmh": 60,
       "curve": {"toward": "left", "radius_m": 300},
       "tilt": {"toward": "left", "cant_mm": 40},
       "platforms": [
-        {"name": "No. 1", "outline": [[1540, 1100], [4500, 1100], [4500, 0], [1800, 0], [1800, 950], [1540, 950]]}
+        {
+          "name": "No. 1", "edge": [1540, 1100],
+          "outline": [[1540, 1100], [4500, 1100], [4500, 0], [1800, 0], [1800, 950], [1540, 950]]
+        }
       ]
     },
     {
@@ -48,6 +51,7 @@
           ]
         }
       ],
+      "doors": [],
       "suspension": {"roll_center_mm": 600, "flexibility": 0.3, "max_lean_deg": 2.5},
       "sway": [
         {"speed_kmh": 0, "lateral_mm": 20, "vertical_mm": 10, "roll_deg": 0},

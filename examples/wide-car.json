@@ -29,6 +29,11 @@
       ]
     }
   ],
+  "doors": [
+    {"name": "door 1", "from_mm": 2000, "to_mm": 3300, "half_width_mm": 1400, "height_mm": 1130},
+    {"name": "door 2", "from_mm": 9850, "to_mm": 11150, "half_width_mm": 1400, "height_mm": 1130},
+    {"name": "door 3", "from_mm": 17700, "to_mm": 19000, "half_width_mm": 1400, "height_mm": 1130}
+  ],
   "suspension": {"roll_center_mm": 700, "flexibility": 0.25, "max_lean_deg": 2},
   "sway": [
     {"speed_kmh": 0, "lateral_mm": 15, "vertical_mm": 10, "roll_deg": 0},

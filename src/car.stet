@@ -9,11 +9,13 @@ pub data Car {
   top_speed_kmh: MovingSpeed,
   bogies: Bogies,
   sections: List<Section>,
+  doors: List<Door>,
   suspension: Suspension,
   sway: SwayTable,
 }
   where bogies.rear_mm <= length_mm, "the bogies must be within the car's length",
     sections.all(section => section.to_mm <= length_mm), "a section runs past the end of the car",
+    doors.all(door => door.to_mm <= length_mm), "a door runs past the end of the car",
     is_covered(length_mm, sections), "the sections must cover the car's whole length",
     sway.any(row => row.speed_kmh >= top_speed_kmh), "the sway table must reach the top speed"
 
@@ -28,6 +30,17 @@ pub data Section { name: Name, from_mm: Millimeters, to_mm: Millimeters, outline
   where from_mm < to_mm, "from_mm must be less than to_mm"
 
 pub fn Section.span(self) -> Span { Span { from_mm: @from_mm, to_mm: @to_mm } }
+
+// A doorway on both sides of the car. Its sill is `half_width_mm` from the center line.
+pub data Door {
+  name: Name,
+  from_mm: Millimeters,
+  to_mm: Millimeters,
+  half_width_mm: Millimeters,
+  height_mm: Millimeters,
+} where from_mm < to_mm, "from_mm must be less than to_mm"
+
+pub fn Door.span(self) -> Span { Span { from_mm: @from_mm, to_mm: @to_mm } }
 
 // A stretch of the car, measured from its front.
 pub data Span { from_mm: Millimeters, to_mm: Millimeters } where from_mm < to_mm

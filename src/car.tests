@@ -23,6 +23,7 @@ test "a car that's incomplete or makes no sense is refused" {
   expect refusal(`"to_mm":20000`, `"to_mm":19999`)
     == "the sections must cover the car's whole length"
   expect refusal(`"to_mm":20000`, `"to_mm":20001`) == "a section runs past the end of the car"
+  expect refusal(`"to_mm":10500`, `"to_mm":20001`) == "a door runs past the end of the car"
   expect refusal(`"rear_mm":17000`, `"rear_mm":20001`)
     == "the bogies must be within the car's length"
   expect refusal(`"rear_mm":17000`, `"rear_mm":3000`)

@@ -1,5 +1,6 @@
 // The library's way in: reads a car and a route, and judges whether the one clears the other.
 import json { Json }
+import ./boarding { PlatformGap, excessive_gaps }
 import ./car { Car }
 import ./grading { Grade, Verdict, judge }
 import ./route { Location, Route }
@@ -7,7 +8,7 @@ import ./site { CurveTooTight, Site }
 import ./units { Name }
 
 pub data Assessment { car: Name, route: Name, grade: Grade, locations: List<Finding> }
-pub data Finding { name: Name, verdict: Verdict }
+pub data Finding { name: Name, verdict: Verdict, excessive_platform_gaps: List<PlatformGap> }
 
 pub Assessment is Json
 
@@ -49,5 +50,11 @@ pub fn assess(car: Car, route: Route) -> Assessment fails CurveTooTight {
 
 fn examine(car: Car, route: Route, location: Location) -> Finding fails CurveTooTight {
   site = Site.of(car, route, location)
-  Finding { name: location.name, verdict: judge(site, min(location.speed_kmh, car.top_speed_kmh)) }
+  Finding {
+    name: location.name,
+    verdict: judge(site, min(location.speed_kmh, car.top_speed_kmh)),
+    excessive_platform_gaps: excessive_gaps(
+      car, site.track, location.platforms, route.limits.max_platform_gap_mm,
+    ),
+  }
 }

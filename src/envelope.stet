@@ -8,7 +8,7 @@ import ./car { Car, Section }
 import ./gap { Nearest }
 import ./movement { Movement }
 import ./overhang { Position, Shift }
-import ./plane { Coordinate, Point, Segment, max_coordinate, micrometers_per_mm }
+import ./plane { Bounds, Coordinate, Point, Segment, max_coordinate, micrometers_per_mm }
 import ./polygon { Polygon }
 import ./speeds { Band }
 import ./track { Track }
@@ -86,6 +86,14 @@ fn Envelope.sweep(edit self, index: Size, section: Section, movement: Movement, 
       @sources.push(Source { section: index, corners: origins })
     }
   }
+}
+
+// The box that one place on the body stays within.
+pub fn range_of(drawn: Point, movement: Movement, track: Track) -> Bounds {
+  tilt = Turn.by(track.tilt_angle())
+  places = poses_by_roll([drawn], movement, track)
+    .flat_map(poses => poses.map(pose => pose.place(drawn, tilt, track.center)))
+  Polygon(places).bounds
 }
 
 // For each step of the roll, and at least two, the poses at the four extremes of shift and lift.

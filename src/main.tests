@@ -2,7 +2,7 @@
 import server/scenarios { CommandResult, run_command, start_command, write_file }
 import ./car { Car }
 import ./route { Curve, Location }
-import ./samples { beside_wall, box_car, route_of, sideways }
+import ./samples { beside_wall, box_car, platform_at, route_of, sideways }
 
 // Runs a test's commands on a machine that has the files "car" and "route".
 fn with_route(locations: List<Location>, scene: fn()) {
@@ -36,6 +36,17 @@ test "a report has each location's grade, body point and gaps" with scenarios {
     """
   with_route([beside_wall(1600), beside_wall(1560), curved], () => {
     expect run_command("car route") == CommandResult { exit_code: 1, stdout: expected }
+  })
+}
+
+test "an excessive platform gap is reported, and leaves the grade alone" with scenarios {
+  with_route([Location { ..beside_wall(1600), platforms: [platform_at(-1651)] }], () => {
+    ran = run_command("car route")
+    expect ran.exit_code == 0
+    expect ran.stdout.lines().last_items(2) == [
+      "  excessive platform gap: 151 mm from end door to platform up (at most 150)",
+      "  excessive platform gap: 151 mm from middle door to platform up (at most 150)",
+    ]
   })
 }
 

@@ -28,6 +28,12 @@ fn describe(finding: Finding) -> List<Text> {
     if some(gap) != verdict.responsible { lines.push("  least gap: {measurement(gap)}") }
   }
 
+  for gap in finding.excessive_platform_gaps {
+    lines.push(
+      "  excessive platform gap: {gap.gap_mm} mm from {gap.door} to platform {gap.platform} (at most {gap.allowed_mm})"
+    )
+  }
+
   lines
 }
 

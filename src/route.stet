@@ -17,8 +17,13 @@ pub data Route {
     locations.all(location => location.has_cants_below(gauge_mm)),
     "a cant must be less than the gauge"
 
-// The least gaps that are allowed while passing.
-pub data Limits { structure_mm: Margin, platform_mm: Margin, passing_mm: Margin }
+// The least gaps that are allowed while passing, and the widest that's allowed at a door.
+pub data Limits {
+  structure_mm: Margin,
+  platform_mm: Margin,
+  passing_mm: Margin,
+  max_platform_gap_mm: Millimeters,
+}
 
 // Never 0, since touching something isn't clearing it.
 pub type Margin = Int where 1 <= it <= 100_000
@@ -46,7 +51,11 @@ pub data Curve { toward: Side, radius_m: Meters }
 pub type Meters = Decimal(3) where 1 <= it <= 1_000_000
 
 pub data Structure { name: Name, outline: Outline }
-pub data Platform { name: Name, outline: Outline }
+
+// `edge` is the corner that passengers step from.
+pub data Platform { name: Name, outline: Outline, edge: Spot }
+  where outline.has(edge), "the edge must be a corner of the outline",
+    edge.0 != 0, "the edge must be to one side of the track"
 
 pub type Outline = List<Spot>
   where polygon.is_simple(it.map(to_point)), "must go once around an area without touching itself"

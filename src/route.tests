@@ -1,9 +1,9 @@
-import ./samples { beside_wall, route_of }
+import ./samples { beside_wall, platform_at, route_of }
 
 // Reads a route with one piece of its JSON replaced.
 fn refusal(before: Str, after: Str) -> Text {
   location = Location { ..beside_wall(1600), curve: Curve { toward: :left, radius_m: 400 } }
-  text = json.encode(route_of([location]))
+  text = json.encode(route_of([Location { ..location, platforms: [platform_at(-1560)] }]))
   expect text.contains(before)
   _ = json.decode_strict<Route>(text.replace(before, after)) catch e { return e.public_message() }
   "accepted"
@@ -20,6 +20,10 @@ test "a route that's incomplete or makes no sense is refused" {
   expect refusal(`"neighbors":[]`, steep_neighbor) == "a cant must be less than the gauge"
   expect refusal(`"structure_mm":50`, `"structure_mm":0`)
     == `"limits.structure_mm": must be 1 to 100000`
+  expect refusal(`"edge":[-1560,`, `"edge":[-1561,`)
+    == `"locations[0].platforms[0]": the edge must be a corner of the outline`
+  expect refusal("-1560", "0")
+    == `"locations[0].platforms[0]": the edge must be to one side of the track`
   expect refusal(`"structure_mm":50,`, "") == `"limits.structure_mm": is needed`
   expect refusal("[2100,5000]", "[1000,2000]")
     == `"locations[0].structures[0].outline": must go once around an area without touching itself`

@@ -1,7 +1,7 @@
 // Cars and places that the tests share. Their numbers are round, so results can be worked by hand.
-import ./car { Bogies, Car, Corner, Section, Suspension, Sway }
+import ./car { Bogies, Car, Corner, Door, Section, Suspension, Sway }
 import ./plane { Point }
-import ./route { Limits, Location, Outline, Route, Structure }
+import ./route { Limits, Location, Outline, Platform, Route, Structure }
 import ./track { Bend, Side, Tilt, Track }
 
 // 20 m long and 3 m wide, from 1 m to 3.5 m above the rails. It neither sways nor leans.
@@ -12,6 +12,7 @@ pub fn box_car() -> Car {
     top_speed_kmh: 120,
     bogies: Bogies { front_mm: 3000, rear_mm: 17_000, wheelbase_mm: 2000 },
     sections: [box_section("body", 0, 20_000, 1500)],
+    doors: [door("end door", 0, 1000), door("middle door", 9500, 10_500)],
     suspension: Suspension { roll_center_mm: 1000, flexibility: 0, max_lean_deg: 0 },
     sway: [sideways(0, 0), sideways(120, 0)],
   }
@@ -25,6 +26,10 @@ pub fn box_section(name: Str, from_mm: Int, to_mm: Int, half_width: Int) -> Sect
     Corner { name: "left eaves", at: (-half_width, 3500) },
   ]
   Section { name, from_mm, to_mm, outline }
+}
+
+fn door(name: Str, from_mm: Int, to_mm: Int) -> Door {
+  Door { name, from_mm, to_mm, half_width_mm: 1500, height_mm: 1100 }
 }
 
 pub fn sideways(speed_kmh: Int, lateral_mm: Int) -> Sway {
@@ -47,7 +52,7 @@ pub fn route_of(take locations: List<Location>) -> Route {
   Route {
     name: "line",
     gauge_mm: 1067,
-    limits: Limits { structure_mm: 50, platform_mm: 20, passing_mm: 100 },
+    limits: Limits { structure_mm: 50, platform_mm: 20, passing_mm: 100, max_platform_gap_mm: 150 },
     locations,
   }
 }
@@ -56,6 +61,11 @@ pub fn route_of(take locations: List<Location>) -> Route {
 pub fn beside_wall(x: Int) -> Location {
   wall = Structure { name: "wall", outline: rectangle(x, 0, x + 500, 5000) }
   Location { name: "wall at {x}", speed_kmh: 100, curve: none, structures: [wall] }
+}
+
+// Its edge is at x, on either side.
+pub fn platform_at(x: Int) -> Platform {
+  Platform { name: "up", outline: rectangle(x, 0, 2 * x, 1100), edge: (x, 1100) }
 }
 
 pub fn rectangle(left: Int, bottom: Int, right: Int, top: Int) -> Outline {

@@ -1,5 +1,5 @@
-import ./route { Curve, Platform, Structure }
-import ./samples { beside_wall, box_car, box_section, rectangle, route_of, sideways }
+import ./route { Curve, Structure }
+import ./samples { beside_wall, box_car, box_section, platform_at, rectangle, route_of, sideways }
 
 fn stopped_gaps(location: Location) -> List<(Kind, Int, Int)> {
   site = Site.of(box_car(), route_of([location]), location)
@@ -11,7 +11,7 @@ fn station() -> Location {
   Location {
     ..beside_wall(1700),
     tunnels: [Structure { name: "bore", outline: rectangle(-2500, -300, 2500, 3620) }],
-    platforms: [Platform { name: "up", outline: rectangle(-2500, 0, -1560, 1100) }],
+    platforms: [platform_at(-1560)],
   }
 }
 

@@ -1,0 +1,36 @@
+import ./car { Suspension }
+import ./samples { box_car, curved_track, platform_at, sideways, straight_track }
+
+// The end door's and the middle door's.
+fn gaps(car: Car, track: Track, x: Int) -> List<Int> {
+  car.doors.map(door => widest_gap_mm(car, door, track, platform_at(x)))
+}
+
+test "a gap counts the sway of a stopped car, and not of a moving one" {
+  car = Car { ..box_car(), sway: [sideways(0, 10), sideways(120, 50)] }
+  expect gaps(car, straight_track(), each(-1600, 1600)) == [110, 110]
+}
+
+test "the end door is farthest from a platform inside a curve, and the middle from one outside" {
+  // The end door is 38.7 to 62.5 mm outside the center line, and the middle 62.2 to 62.5 inside.
+  toward = each(track.Side.all)
+  expect gaps(box_car(), curved_track(toward, 400, 0), toward.sign * 1600) == [162, 37]
+  expect gaps(box_car(), curved_track(toward, 400, 0), -toward.sign * 1600) == [61, 162]
+}
+
+test "a tilted track and the car's lean both carry a sill away from the high side" {
+  // The middle sill is 1437.5 × cos(tilt) - 1100 × sin(tilt) = 1322.3 mm out, or 1314.3 leaning.
+  tilted = curved_track(:right, 400, 105)
+  expect gaps(box_car(), tilted, -1600)[1] == 277
+  suspension = Suspension { roll_center_mm: 1000, flexibility: 0.3, max_lean_deg: 3 }
+  expect gaps(Car { ..box_car(), suspension }, tilted, -1600)[1] == 285
+}
+
+test "only the doors that are over the limit are reported" {
+  track = curved_track(:right, 400, 0)
+  expect excessive_gaps(box_car(), track, [platform_at(1600), platform_at(-1600)], 162) == []
+  expect excessive_gaps(box_car(), track, [platform_at(1600), platform_at(-1600)], 161) == [
+    PlatformGap { platform: "up", door: "end door", gap_mm: 162, allowed_mm: 161 },
+    PlatformGap { platform: "up", door: "middle door", gap_mm: 162, allowed_mm: 161 },
+  ]
+}
