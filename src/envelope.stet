@@ -166,7 +166,7 @@ fn Turn.apply(self, x: F64, y: F64) -> (F64, F64) { (x * @cos + y * @sin, y * @c
 pub fn Envelope.body_point(self, car: Car, nearest: Nearest) -> BodyPoint {
   shape = @shapes[nearest.shape]
   source = @sources[nearest.shape]
-  edges = List.filled_by(shape.corners.size, index => shape.edge(index))
+  edges = shape.edges()
   index = edges.find_min_by(edge => edge.distance_to(nearest.place)) else panic("a shape has edges")
   fraction = edges[index].nearest_fraction(nearest.place)
   start = source.corners[index]

@@ -70,3 +70,28 @@ test "ruling pairs out by their boxes doesn't change the least gap" (
     shapes.flat_map(shape => solids.map(solid => nearest([shape.polygon()], [solid]).micrometers))
   expect some(nearest(shapes.map(shape => shape.polygon()), solids).micrometers) == alone.min()
 }
+
+// The same rectangle, with enough corners along its sides to fill several runs.
+fn Block.finely(self) -> Polygon {
+  Polygon(@polygon().edges().flat_map(edge => List.filled_by(20, step => Point {
+    x: edge.start.x + (edge.end.x - edge.start.x) / 20 * step,
+    y: edge.start.y + (edge.end.y - edge.start.y) / 20 * step,
+  })))
+}
+
+test "extra corners along an edge don't change a gap" (a: Block, b: Block, is_opening: Bool) {
+  plain = nearest([a.polygon()], [Solid { outline: b.polygon(), is_opening }]).micrometers
+  fine = nearest([a.finely()], [Solid { outline: b.finely(), is_opening }]).micrometers
+
+  // The search for an overlap's depth halves edges down to a micrometer.
+  expect (fine - plain).abs() <= if plain < 0 { 1 } else { 0 }
+}
+
+test "the nearest of many solids is found, wherever it is in the list" {
+  near = each(0..60)
+  solids = List.filled_by(60, index => Solid {
+    outline: rectangle(if index == near { 1100 } else { 1200 + index }, 0, 2000, 10),
+  })
+
+  expect nearest([body()], solids).micrometers == 100
+}

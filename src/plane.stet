@@ -13,6 +13,13 @@ pub data Point { x: Coordinate, y: Coordinate }
 pub data Segment { start: Point, end: Point }
 pub data Bounds { left: Coordinate, right: Coordinate, bottom: Coordinate, top: Coordinate }
 
+pub const everywhere = Bounds {
+  left: -max_coordinate,
+  right: max_coordinate,
+  bottom: -max_coordinate,
+  top: max_coordinate,
+}
+
 // Rounds down, so an overlap of 0.1 mm is a gap of -1 mm.
 pub fn whole_mm(micrometers: Int) -> Int {
   claim result * 1000 <= micrometers < (result + 1) * 1000
@@ -164,6 +171,27 @@ pub fn Bounds.including(self, point: Point) -> Bounds {
     bottom: min(@bottom, point.y),
     top: max(@top, point.y),
   }
+}
+
+pub fn Bounds.union(self, other: Bounds) -> Bounds {
+  @including(Point { x: other.left, y: other.bottom })
+    .including(Point { x: other.right, y: other.top })
+}
+
+// Some items in a row, with one box around them, so that they can be ruled out together.
+pub data Run { start: Size, end: Size, bounds: Bounds }
+
+const run_size = 12
+
+pub fn runs_of(count: Size, bounds_of: fn(Size) -> Bounds) -> List<Run> {
+  var runs = List<Run>()
+  for start in 0..count by run_size {
+    var run = Run { start, end: min(start + run_size, count), bounds: bounds_of(start) }
+    for index in start + 1..run.end { run.bounds = run.bounds.union(bounds_of(index)) }
+    runs.push(run)
+  }
+
+  runs
 }
 
 // A quick lower limit on the gap between anything in one box and anything in the other. If the

@@ -1,16 +1,24 @@
 // Closed outlines, which may be concave and may run either way around.
-import ./plane { Bounds, Point, Segment }
+import ./plane { Bounds, Point, Run, Segment }
 
-// An edge runs from each corner to the next, and from the last back to the first.
-pub type Polygon { pub readonly corners: List<Point>, pub readonly bounds: Bounds }
-  where corners.size > 0
+// An edge runs from each corner to the next, and from the last back to the first. `runs` groups the
+// edges.
+pub type Polygon {
+  pub readonly corners: List<Point>,
+  pub readonly bounds: Bounds,
+  pub readonly runs: List<Run>,
+} where corners.size > 0
 
 pub fn Polygon.new(take corners: List<Point>) -> Polygon {
   require corners.size > 0
 
   var bounds = Bounds.at(corners[0])
   for corner in corners { bounds = bounds.including(corner) }
-  Polygon { corners, bounds }
+  runs = plane.runs_of(
+    corners.size,
+    index => Bounds.at(corners[index]).including(corners[(index + 1) % corners.size]),
+  )
+  Polygon { corners, bounds, runs }
 }
 
 // The index of the corner at which this edge ends.
@@ -28,16 +36,39 @@ pub fn Polygon.encloses(self, point: Point) -> Bool {
 
   // A ray from a point inside crosses the outline an odd number of times.
   var is_inside = false
-  for index in 0..@corners.size {
-    edge = @edge(index)
-    rises_past = edge.end.y > point.y
-    if rises_past != (edge.start.y > point.y) and rises_past == (edge.cross(point) > 0) {
-      is_inside = not is_inside
+  for run in @runs {
+    if point.y < run.bounds.bottom or point.y > run.bounds.top { continue }
+    for index in run.start..run.end {
+      edge = @edge(index)
+      rises_past = edge.end.y > point.y
+      if rises_past != (edge.start.y > point.y) and rises_past == (edge.cross(point) > 0) {
+        is_inside = not is_inside
+      }
     }
   }
 
   is_inside
 }
+
+// Whether an edge passes the test, of those whose boxes come within `reach` of this one.
+pub fn Polygon.any_edge_near(
+  self,
+  bounds: Bounds,
+  reach: Int,
+  passes: fn(Segment) -> Bool,
+) -> Bool {
+  for run in @runs {
+    if run.bounds.least_gap(bounds) > reach { continue }
+    for index in run.start..run.end {
+      edge = @edge(index)
+      if edge.bounds().least_gap(bounds) <= reach and passes(edge) { return true }
+    }
+  }
+
+  false
+}
+
+pub fn Polygon.edges(self) -> List<Segment> { List.filled_by(@corners.size, index => @edge(index)) }
 
 // Whether the corners go once around some area, with no edge touching any but its two neighbors.
 // A corner may be given twice in a row, as when a drawing ends by repeating its first.
