@@ -1,4 +1,7 @@
-import ./samples { beside_wall, box_car, route_of, sideways }
+import ./car { Bogies, Corner, Door, Section, Suspension, Sway }
+import ./route { Curve, Neighbor, Platform, Structure }
+import ./samples { beside_wall, box_car, rectangle, route_of, sideways }
+import ./track { Tilt }
 
 // A wall that gives the swaying car each grade.
 table wall_for(grade: Grade) -> Int {
@@ -33,4 +36,45 @@ test "a misspelled field is refused" {
   expect read_car(
     json.encode(box_car()).replace(`"name":"box"`, `"name":"box","width":1`)
   ) fails json.Error { .. }
+}
+
+test "numbers at the ends of their ranges are judged without overflow" {
+  set_time_limit(120s)
+  most = 100_000
+  outline: List<Corner> = [
+    Corner { name: "a", at: (-most, -most) },
+    Corner { name: "b", at: (most, -most) },
+    Corner { name: "c", at: (most, most) },
+  ]
+  sway = Sway { speed_kmh: 0, lateral_mm: most, vertical_mm: most, roll_deg: each(0, 45) }
+  car = Car {
+    name: "huge",
+    length_mm: most,
+    top_speed_kmh: 1000,
+    bogies: each(
+      Bogies { front_mm: 0, rear_mm: most, wheelbase_mm: most },
+      Bogies { front_mm: 0, rear_mm: 1, wheelbase_mm: 0 },
+    ),
+    sections: [Section { name: "all", from_mm: 0, to_mm: most, outline }],
+    doors: [Door { name: "all", from_mm: 0, to_mm: most, half_width_mm: most, height_mm: most }],
+    suspension: Suspension { roll_center_mm: most, flexibility: 10, max_lean_deg: 45 },
+    sway: [sway, Sway { ..sway, speed_kmh: 1000 }],
+  }
+
+  corners = rectangle(-most, -most, most, most)
+  location = Location {
+    name: "huge",
+    speed_kmh: 1000,
+    curve: Curve { toward: :left, radius_m: each(70.711, 1_000_000) },
+    tilt: Tilt { toward: :right, cant_mm: each(0, most - 1) },
+    tunnels: [Structure { name: "tunnel", outline: corners }],
+    platforms: [Platform { name: "platform", outline: corners, edge: (most, most) }],
+    neighbors: [Neighbor { name: "track", center: (most, most), speed_kmh: 1000, tilt: none }],
+  }
+
+  expect assess(car, Route {
+    ..route_of([beside_wall(0)]),
+    gauge_mm: most,
+    locations: [location],
+  }).grade == :blocked
 }

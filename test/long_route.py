@@ -1,0 +1,28 @@
+#!/usr/bin/env python3
+# Runs the built program, $PROGRAM, on a route of 6,001 locations, of which only one is blocked.
+import json
+import os
+import pathlib
+import subprocess
+
+examples = pathlib.Path(__file__).resolve().parent.parent / "examples"
+route = json.loads((examples / "coast-line.json").read_text())
+route["locations"] *= 2000
+post = {"name": "post", "outline": [[1490, 0], [1600, 0], [1600, 3000], [1490, 3000]]}
+route["locations"].insert(4321, {"name": "the post", "speed_kmh": 30, "structures": [post]})
+pathlib.Path("route.json").write_text(json.dumps(route))
+
+command = [os.environ["PROGRAM"], "--json", examples / "wide-car.json", "route.json"]
+ran = subprocess.run(command, capture_output=True, timeout=120)
+assert ran.returncode == 1, ran.stderr
+assessment = json.loads(ran.stdout)
+assert assessment["grade"] == "blocked"
+
+grades = ["clear", "speed_restricted", "clear"] * 2000
+grades.insert(4321, "blocked")
+assert [finding["verdict"]["grade"] for finding in assessment["locations"]] == grades
+
+# The waist is 1,500 mm out, and a stopped car sways by 15.
+responsible = assessment["locations"][4321]["verdict"]["responsible"]
+assert responsible["gap_mm"] == -25, responsible
+assert responsible["body_point"]["nearest_corner"] == "right waist", responsible
