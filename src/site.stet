@@ -40,6 +40,15 @@ CurveTooTight is Shown {
 }
 
 pub fn Site.of(car: Car, route: Route, location: Location) -> Site fails CurveTooTight {
+  // Nothing at the location is left out.
+  claim if succeeds {
+    result.obstacles.size
+      == location.tunnels.size
+        + location.structures.size
+        + location.platforms.size
+        + location.neighbors.size * (1 + route.traffic.size)
+  }
+
   limits = route.limits
   var obstacles = List<Obstacle>()
   for tunnel in location.tunnels {
@@ -55,7 +64,10 @@ pub fn Site.of(car: Car, route: Route, location: Location) -> Site fails CurveTo
   }
 
   // The proposed car will meet others of its own kind, as well as today's traffic.
-  for neighbor in location.neighbors {
+  spec standing = obstacles.size
+  for index, neighbor in location.neighbors {
+    invariant obstacles.size == standing + index * (1 + route.traffic.size)
+
     obstacles.push(passing(car, route, location, neighbor))
     for other in route.traffic { obstacles.push(passing(other, route, location, neighbor)) }
   }
@@ -102,6 +114,12 @@ pub fn Site.gaps(self, band: Band) -> List<Gap> {
   claim result.size == @obstacles.size
   claim every index, gap in result {
     gap.obstacle == @obstacles[index].name and gap.required_mm == @obstacles[index].required_mm
+  }
+
+  // Each is what was measured, rounded down to a whole millimeter.
+  claim every index, reported in result {
+    measured = gap.nearest(Envelope.of(@car, @track, band).shapes, @obstacles[index].solids)
+    reported.gap_mm * 1000 <= measured.micrometers < (reported.gap_mm + 1) * 1000
   }
 
   swept = Envelope.of(@car, @track, band)
