@@ -17,3 +17,13 @@ SPEC.md is a short brief, so these were decided here. The owner may want them ot
 5. A car that comes too close to anything is never called clear, and I'm told which point of the body does.
 6. Every door that leaves too wide a gap to a platform is reported.
 7. Data that's incomplete or makes no sense is refused, and never graded.
+
+## Other rules that a user would notice
+- A gap that's exactly the limit is enough. A limit is at least 1 mm, so touching is never clear.
+- A restriction is a whole number of km/h. A car that fits only while it's stopped is blocked, and so is one that fits only while it's moving.
+- A negative gap is the depth of the deepest place on either outline inside the other. That can be less than the amount to trim.
+- Where the body rolls, leans or tilts, its outline is widened by a further fraction of a millimeter to cover arcs and rounding. So a gap can read 1 mm low, and a platform gap 1 mm high. Otherwise gaps on straight track are exact.
+- If several body points are equally near, one of them is named. On straight track that's the place in its section nearest the middle of the car.
+- A platform gap is measured level from the sill to the platform's edge, at the worst place in the doorway, with the car stopped and swayed away. The height of the step isn't judged.
+- The whole car is taken to be on the location's curve and tilt, and each cross section moves with its place on the center line. Transitions, reverse curves and vertical curves aren't modeled.
+- A location with nothing beside the track is clear. A route with no locations is refused, and so is one with a curve that a car's bogies can't stand on.
