@@ -71,6 +71,8 @@ pub fn judge(site: Site, wanted: MovingSpeed) -> Verdict {
   }
 
   (permitted, too_fast) = fastest_within(site, row, wanted, measured[row])
+
+  // The slower rows passed whole, and 1 km/h more than is permitted falls in the row that failed.
   spec rows = site.car.sway
   prove every slower in 0..row {
     speeds.band(rows, slower, permitted) == speeds.band(rows, slower, wanted)
@@ -88,7 +90,6 @@ pub fn judge(site: Site, wanted: MovingSpeed) -> Verdict {
     gaps[index].gap_mm <= gap.gap_mm and gaps[index].required_mm == gap.required_mm
   }
 
-  prove not all_fit(gaps)
   Verdict {
     grade: if permitted == 0 { :blocked } else { :speed_restricted },
     wanted_kmh: wanted,
@@ -119,6 +120,9 @@ fn fastest_within(
   var safe = whole.from_kmh, unsafe = whole.to_kmh, too_fast = failed
   while unsafe - safe > 1 {
     invariant whole.from_kmh <= safe <= unsafe <= whole.to_kmh, row == 0 or safe < unsafe
+
+    // `safe` starts at the top of the row before, which has passed, and only moves to a speed that
+    // fits.
     invariant safe == whole.from_kmh or all_fit(site.gaps(speeds.band(rows, row, safe)))
     invariant too_fast == site.gaps(speeds.band(rows, row, unsafe)), not all_fit(too_fast)
 

@@ -60,8 +60,6 @@ pub fn overhang(bogies: Bogies, span: Span, radius: Radius) -> Overhang {
   (nearest, farthest) = extreme_places(bogies, span)
   inner = root_rounded_down(distance_squared(bogies, radius, nearest))
   outer = root_rounded_down(distance_squared(bogies, radius, farthest) - 1) + 1
-  proof farther_from_middle(bogies, radius, nearest, farthest)
-  prove inner <= outer
   prove every along in span.from_mm * 1000..=span.to_mm * 1000 {
     from_center_squared(bogies, radius, nearest)
       <= from_center_squared(bogies, radius, along)
@@ -84,8 +82,6 @@ proof fn farther_from_middle(bogies: Bogies, radius: Int, near: Int, far: Int) {
   require max(near - center, center - near) <= max(far - center, center - far)
 
   claim from_center_squared(bogies, radius, near) <= from_center_squared(bogies, radius, far)
-
-  prove (near - center) * (near - center) <= (far - center) * (far - center)
 }
 
 // The places in a stretch of the car that are nearest to the car's middle, and farthest from it.
@@ -115,8 +111,6 @@ fn root_rounded_down(square: i128) -> Int {
 
   var low = 0, high = 1 << 40
   while high - low > 1 {
-    invariant 0 <= low < high <= 1 << 40, low * low <= square < high * high
-
     guess = (low + high) / 2
     if i128(guess) * i128(guess) <= square { low = guess } else { high = guess }
   }

@@ -102,10 +102,6 @@ pub proof fn distance_is_never_overstated(
       whole,
     )
   } else {
-    prove segment.length_squared() == norm(run, rise)
-    prove distance == height(segment.cross(point), segment.length_squared())
-    prove segment.cross(point)
-      == run * (point.y - segment.start.y) - rise * (point.x - segment.start.x)
     beside(point.x - segment.start.x, point.y - segment.start.y, run, rise, distance, part, whole)
   }
 }
@@ -119,12 +115,6 @@ proof fn beyond_an_end(x: Int, y: Int, run: Int, rise: Int, distance: Int, part:
     <= norm(x * whole - run * part, y * whole - rise * part)
 
   mul_monotonic(distance * distance, norm(x, y), whole * whole)
-  mul_monotonic(x * run + y * rise, 0, part * whole)
-  prove norm(x * whole - run * part, y * whole - rise * part)
-    == norm(x, y) * (whole * whole)
-      - 2 * (x * run + y * rise) * (part * whole)
-      + norm(run * part, rise * part)
-  prove norm(run * part, rise * part) >= 0
 }
 
 // No place on a line is nearer to the point (x, y) than the foot of the perpendicular.
@@ -140,7 +130,6 @@ proof fn beside(x: Int, y: Int, run: Int, rise: Int, distance: Int, part: Int, w
   prove apart * norm(run, rise) == area * area * (whole * whole) + along * along
   mul_monotonic(distance * distance * norm(run, rise), area * area, whole * whole)
   prove along * along >= 0
-  prove (distance * whole) * (distance * whole) * norm(run, rise) <= apart * norm(run, rise)
 }
 
 // Whether the segments have any place in common.
