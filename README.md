@@ -71,7 +71,7 @@ Proved, for any run that gives an answer:
 Only tested:
 
 - Lean, roll and tilt, sweeping an outline over its range, finding the nearest pair of edges, the depth of an overlap, the body point, and measuring a platform gap. All have worked examples. Gaps and speeds are also compared with a separate plain model on generated cars and tracks, in which no gap may be overstated, and none to a tunnel wall understated by 1.5 mm or more.
-- Giving each obstacle the right outline and limit, and each track the right curve.
+- Giving each obstacle the right outline and limit, each track the right curve, and each location the right speed.
 - Reading the input and writing the report.
 
 The rules for valid input, such as that the sections cover the car, are checked whenever a car or a route is read or made.

@@ -57,6 +57,13 @@ pub fn judge(site: Site, wanted: MovingSpeed) -> Verdict {
     every index, gap in site.gaps(band) { result.gaps[index].gap_mm <= gap.gap_mm }
   }
 
+  // And each of them was measured at some speed.
+  claim every index, gap in result.gaps {
+    any band in bands_up_to(site.car.sway, wanted) { site.gaps(band)[index] == gap }
+  }
+
+  claim if result.grade is :clear and result.responsible is some(gap) { result.gaps.has(gap) }
+
   // A clear location has no gap that's too small, and any other has one.
   claim (result.grade is :clear) == all_fit(result.gaps)
 
