@@ -26,4 +26,5 @@ SPEC.md is a short brief, so these were decided here. The owner may want them ot
 - If several body points are equally near, one of them is named. On straight track that's the place in its section nearest the middle of the car.
 - A platform gap is measured level from the sill to the platform's edge, at the worst place in the doorway, with the car stopped and swayed away. The height of the step isn't judged.
 - The whole car is taken to be on the location's curve and tilt, and each cross section moves with its place on the center line. Transitions, reverse curves and vertical curves aren't modeled.
+- A door's sill has to be on or within the sections, on both sides and all along the doorway. So a step that sticks out needs a section of its own, and a sill on a sloping side is rounded inward.
 - A location with nothing beside the track is clear. A route with no locations is refused, and so is one with a curve that a car's bogies can't stand on.

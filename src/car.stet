@@ -1,6 +1,6 @@
 // What the design team says about a car. A Car that's incomplete can't be made or read.
 import json { Json }
-import ./polygon
+import ./polygon { Polygon }
 import ./units { Degrees, Millimeters, MovingSpeed, Name, Speed, Spot, to_point }
 
 pub data Car {
@@ -16,7 +16,9 @@ pub data Car {
   where bogies.rear_mm <= length_mm, "the bogies must be within the car's length",
     sections.all(section => section.to_mm <= length_mm), "a section runs past the end of the car",
     doors.all(door => door.to_mm <= length_mm), "a door runs past the end of the car",
-    is_covered(length_mm, sections), "the sections must cover the car's whole length",
+    is_covered(0, length_mm, sections), "the sections must cover the car's whole length",
+    doors.all(door => door.is_on_body(sections)),
+    "a door's sill must be on or within the body, on both sides and all along the doorway",
     sway.any(row => row.speed_kmh >= top_speed_kmh), "the sway table must reach the top speed"
 
 // The two wheel assemblies. Their pivots are measured from the front of the car, and the wheelbase
@@ -31,6 +33,10 @@ pub data Section { name: Name, from_mm: Millimeters, to_mm: Millimeters, outline
 
 pub fn Section.span(self) -> Span { Span { from_mm: @from_mm, to_mm: @to_mm } }
 
+fn Section.holds(self, spot: Spot) -> Bool {
+  Polygon(@outline.map(corner => to_point(corner.at))).holds(to_point(spot))
+}
+
 // A doorway on both sides of the car. Its sill is `half_width_mm` from the center line.
 pub data Door {
   name: Name,
@@ -41,6 +47,13 @@ pub data Door {
 } where from_mm < to_mm, "from_mm must be less than to_mm"
 
 pub fn Door.span(self) -> Span { Span { from_mm: @from_mm, to_mm: @to_mm } }
+
+// Only the sections are checked for clearance, so a sill outside them could hit a platform unseen.
+fn Door.is_on_body(self, sections: [Section]) -> Bool {
+  [-@half_width_mm, @half_width_mm].all(x => {
+    is_covered(@from_mm, @to_mm, sections.filter(section => section.holds((x, @height_mm))))
+  })
+}
 
 // A stretch of the car, measured from its front.
 pub data Span { from_mm: Millimeters, to_mm: Millimeters } where from_mm < to_mm
@@ -73,6 +86,8 @@ pub type SwayTable = List<Sway>
 
 pub Car is Json
 
-fn is_covered(length_mm: Millimeters, sections: [Section]) -> Bool {
-  length_mm.all_below(at => sections.any(section => section.from_mm <= at < section.to_mm))
+fn is_covered(from_mm: Millimeters, to_mm: Millimeters, sections: [Section]) -> Bool {
+  every at in from_mm..to_mm {
+    sections.any(section => section.from_mm <= at < section.to_mm)
+  }
 }

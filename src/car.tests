@@ -13,9 +13,9 @@ test "a car reads back from JSON" {
 }
 
 test "sections may overlap and come in any order, but may leave no part of the car out" {
-  expect is_covered(20_000, [box_section("b", 900, 20_000, 1), box_section("a", 0, 1000, 1)])
-  expect not is_covered(20_000, [box_section("a", 0, 999, 1), box_section("b", 1000, 20_000, 1)])
-  expect not is_covered(20_000, [])
+  expect is_covered(0, 20_000, [box_section("b", 900, 20_000, 1), box_section("a", 0, 1000, 1)])
+  expect not is_covered(0, 20_000, [box_section("a", 0, 999, 1), box_section("b", 1000, 20_000, 1)])
+  expect not is_covered(0, 20_000, [])
 }
 
 test "a car that's incomplete or makes no sense is refused" {
@@ -36,4 +36,54 @@ test "a car that's incomplete or makes no sense is refused" {
   expect refusal("[1500,3500]", "[-1600,2000]")
     == `"sections[0].outline": must go once around an area without touching itself`
   expect refusal(`"lateral_mm":0`, `"lateral_mm":-1`) == `"sway[0].lateral_mm": must be 0 to 100000`
+}
+
+// Whether the box car can be read with these sections, and with this as its only door.
+fn accepts_door(take sections: List<Section>, door: Door) -> Bool {
+  doors = """
+    "doors":[\{"name":"door","from_mm":{door.from_mm},"to_mm":{door.to_mm},
+      "half_width_mm":{door.half_width_mm},"height_mm":{door.height_mm}}]
+    """
+  text = json.encode(Car { ..box_car(), sections, doors: [] }).replace(`"doors":[]`, doors)
+  _ = json.decode_strict<Car>(text) catch e {
+    expect e.public_message() == off_the_body
+    return false
+  }
+
+  true
+}
+
+const off_the_body =
+  "a door's sill must be on or within the body, on both sides and all along the doorway"
+
+fn door_at(half_width_mm: Int, height_mm: Int, from_mm: Int = 5000, to_mm: Int = 6000) -> Door {
+  Door { name: "door", from_mm, to_mm, half_width_mm, height_mm }
+}
+
+test "a door's sill may be flush or set in, but not outside the body" {
+  body: List<Section> = [box_section("body", 0, 20_000, 1400)]
+  expect accepts_door(body, each(door_at(1400, 1000), door_at(1400, 3500), door_at(1300, 1100)))
+  expect not accepts_door(body, each(door_at(1700, 1000), door_at(1401, 1100)))
+  expect not accepts_door(body, each(door_at(1400, 11_300), door_at(1400, 3501), door_at(0, 999)))
+}
+
+test "a door's sill has to be within a sloping side, on each side of a lopsided body" {
+  // This side is 1,420 mm out at a height of 1,500.
+  var body = box_section("body", 0, 20_000, 1500)
+  sill = each(0, 1)
+  body.outline[sill].at.0 = [-1400, 1400][sill]
+  expect accepts_door([body], door_at(1420, 1500))
+  expect not accepts_door([body], door_at(1420, 1499))
+}
+
+test "a door's sill may be on any sections, if they hold it all along the doorway" {
+  sections: List<Section> = [
+    box_section("body", 0, 20_000, 1400),
+    box_section("second step", 5500, 6000, 1500),
+    box_section("first step", 5000, 5500, 1500),
+    box_section("third step", 6001, 7000, 1500),
+  ]
+  expect accepts_door(sections, door_at(1500, 1000, 5000, 6000))
+  (from_mm, to_mm) = each((4999, 6000), (5000, 6001), (5000, 7000))
+  expect not accepts_door(sections, door_at(1500, 1000, from_mm, to_mm))
 }

@@ -45,6 +45,7 @@ test "numbers at the ends of their ranges are judged without overflow" {
     Corner { name: "a", at: (-most, -most) },
     Corner { name: "b", at: (most, -most) },
     Corner { name: "c", at: (most, most) },
+    Corner { name: "d", at: (-most, most) },
   ]
   sway = Sway { speed_kmh: 0, lateral_mm: most, vertical_mm: most, roll_deg: each(0, 45) }
   car = Car {

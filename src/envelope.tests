@@ -41,7 +41,7 @@ test "with a narrow nose, the rear end is the nearer one" {
     box_section("nose", 0, 1000, 1400),
     box_section("body", 1000, 20_000, 1500),
   ]
-  car = Car { ..box_car(), sections }
+  car = Car { ..box_car(), sections, doors: [] }
   (_, point) = measure(car, curved_track(:right, 400, 0), sideways(0, 0), spike(-1600, 3000))
   expect (point.section, point.part, point.from_front_mm) == ("body", :rear_end, 20_000)
 }

@@ -54,6 +54,7 @@ fn Design.car(self) -> Car {
     ..box_car(),
     bogies: Bogies { front_mm: 50 * @front_bogie, rear_mm: 17_000, wheelbase_mm: 2100 },
     sections: [Section { name: "body", from_mm: 0, to_mm: 20_000, outline }],
+    doors: [],
     suspension: Suspension {
       roll_center_mm: 20 * @roll_center,
       flexibility: Flexibility.units(5 * @flexibility),

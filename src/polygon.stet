@@ -50,6 +50,12 @@ pub fn Polygon.encloses(self, point: Point) -> Bool {
   is_inside
 }
 
+// Whether the point is inside, or exactly on an edge.
+pub fn Polygon.holds(self, point: Point) -> Bool {
+  spot = Segment { start: point, end: point }
+  @encloses(point) or @any_edge_near(spot.bounds(), 0, edge => edge.touches(spot))
+}
+
 // Whether an edge passes the test, of those whose boxes come within `reach` of this one.
 pub fn Polygon.any_edge_near(
   self,

@@ -40,6 +40,7 @@ test "a car has to clear its own kind and the existing traffic, at any speed tha
     ..box_car(),
     name: "old",
     sections: [box_section("body", 0, 20_000, 1400)],
+    doors: [],
     sway: [sideways(0, 0), sideways(50, 70), sideways(100, 30), sideways(120, 500)],
   }
 
