@@ -8,6 +8,7 @@ SPEC.md is a short brief, so these were decided here. The owner may want them ot
 - **Does a platform gap round down too?** Yes, as the brief says of all gaps, and the rounded figure is what's judged. So 200.9 mm isn't excessive under a limit of 200 mm.
 - **Does a restriction slow the trains on the next track?** No. They're taken to run at any speed up to their own limit.
 - **Can a car be turned around?** It's judged as drawn. A lopsided car that may be turned needs a second run with its outlines mirrored.
+- **May an axle be beyond the end of the car?** Only if its bogie pivots at the very end, as one does that's shared with the next car. Any other is refused as a likely slip, and so are bogies whose axles meet or pass each other.
 
 ## Rules that must always hold
 1. A route never gets a better grade than its worst location, and no location is left out.

@@ -14,6 +14,8 @@ pub data Car {
   sway: SwayTable,
 }
   where bogies.rear_mm <= length_mm, "the bogies must be within the car's length",
+    bogies.has_axles_under(length_mm),
+    "a bogie's axles must be within the car's length, unless its pivot is at the very end",
     sections.all(section => section.to_mm <= length_mm), "a section runs past the end of the car",
     doors.all(door => door.to_mm <= length_mm), "a door runs past the end of the car",
     is_covered(0, length_mm, sections), "the sections must cover the car's whole length",
@@ -24,7 +26,15 @@ pub data Car {
 // The two wheel assemblies. Their pivots are measured from the front of the car, and the wheelbase
 // is between the axles of one of them.
 pub data Bogies { front_mm: Millimeters, rear_mm: Millimeters, wheelbase_mm: Millimeters }
-  where front_mm < rear_mm, "front_mm must be less than rear_mm"
+  where front_mm < rear_mm, "front_mm must be less than rear_mm",
+    wheelbase_mm < rear_mm - front_mm,
+    "wheelbase_mm must be less than the distance between the pivots"
+
+// An articulated car shares a bogie with the next one. That pivots at its end, so half of it is
+// under the other car.
+fn Bogies.has_axles_under(self, length_mm: Millimeters) -> Bool {
+  [@front_mm, length_mm - @rear_mm].all(to_end => to_end == 0 or @wheelbase_mm <= 2 * to_end)
+}
 
 // A cross section that holds for a stretch of the car, measured from its front. Sections may
 // overlap, so a pantograph or a step can have one of its own.

@@ -38,6 +38,28 @@ test "a car that's incomplete or makes no sense is refused" {
   expect refusal(`"lateral_mm":0`, `"lateral_mm":-1`) == `"sway[0].lateral_mm": must be 0 to 100000`
 }
 
+fn bogie_refusal(front_mm: Int, rear_mm: Int, wheelbase_mm: Int) -> Text {
+  fields = """
+    "front_mm":{front_mm},"rear_mm":{rear_mm},"wheelbase_mm":{wheelbase_mm}
+    """
+  refusal(`"front_mm":3000,"rear_mm":17000,"wheelbase_mm":2000`, fields)
+}
+
+test "the two bogies can't run into each other" {
+  overlapping = `"bogies": wheelbase_mm must be less than the distance between the pivots`
+  expect bogie_refusal(3000, 17_000, 21_000) == overlapping
+  expect bogie_refusal(9000, 11_000, 2000) == overlapping
+  expect bogie_refusal(9000, 11_000, 1999) == "accepted"
+}
+
+test "only a bogie that's shared with the next car has an axle beyond the end" {
+  beyond = "a bogie's axles must be within the car's length, unless its pivot is at the very end"
+  expect bogie_refusal(3000, 17_000, 12_000) == beyond
+  expect bogie_refusal(each(1, 999), 17_000, 2000) == beyond
+  expect bogie_refusal(3000, each(19_001, 19_999), 2000) == beyond
+  expect bogie_refusal(each(0, 1000), each(19_000, 20_000), 2000) == "accepted"
+}
+
 // Whether the box car can be read with these sections, and with this as its only door.
 fn accepts_door(take sections: List<Section>, door: Door) -> Bool {
   doors = """

@@ -53,7 +53,7 @@ test "numbers at the ends of their ranges are judged without overflow" {
     length_mm: most,
     top_speed_kmh: 1000,
     bogies: each(
-      Bogies { front_mm: 0, rear_mm: most, wheelbase_mm: most },
+      Bogies { front_mm: 0, rear_mm: most, wheelbase_mm: most - 1 },
       Bogies { front_mm: 0, rear_mm: 1, wheelbase_mm: 0 },
     ),
     sections: [Section { name: "all", from_mm: 0, to_mm: most, outline }],

@@ -50,9 +50,12 @@ fn Design.car(self) -> Car {
     }
   })
 
+  // A bogie near the front is shortened to keep its axles under the car.
+  front_mm = 50 * @front_bogie
+  wheelbase_mm = if front_mm == 0 { 2100 } else { min(2100, 2 * front_mm) }
   Car {
     ..box_car(),
-    bogies: Bogies { front_mm: 50 * @front_bogie, rear_mm: 17_000, wheelbase_mm: 2100 },
+    bogies: Bogies { front_mm, rear_mm: 17_000, wheelbase_mm },
     sections: [Section { name: "body", from_mm: 0, to_mm: 20_000, outline }],
     doors: [],
     suspension: Suspension {
