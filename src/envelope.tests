@@ -86,3 +86,15 @@ test "a roll takes no room at the height of the roll center" {
   // The rolled side is 1600 × cos 2° - 1500 away.
   expect 98_900 < found <= 99_025
 }
+
+test "the widest of many sections is found, wherever it is in the list" {
+  widest = each(0..20)
+  sections = List.filled_by(20, index => {
+    half_width = if index == widest { 1500 } else { 1400 }
+    box_section("part {index}", 1000 * index, 1000 * (index + 1), half_width)
+  })
+
+  car = Car { ..box_car(), sections, doors: [] }
+  (found, point) = measure(car, straight_track(), sideways(0, 0), spike(1600, 2000))
+  expect (found, point.section) == (100_000, "part {widest}")
+}

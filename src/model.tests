@@ -1,9 +1,8 @@
 // Compares whole assessments with a plain model, which puts the car in one position at a time. It
 // works in floats and millimeters, and calls none of the library's geometry.
-import ./car { Bogies, Car, Corner, Flexibility, Section, Suspension, Sway }
-import ./clearance { assess }
-import ./grading { Verdict }
-import ./route { Curve, Location, Meters, Neighbor, Outline, Structure }
+import ./car { Bogies, Car, Corner, Flexibility, Section, Span, Suspension, Sway }
+import ./clearance { Finding, assess }
+import ./route { Curve, Location, Meters, Neighbor, Outline, Route, Structure }
 import ./samples { box_car, route_of }
 import ./track { Side, Tilt }
 import ./units { Degrees }
@@ -12,18 +11,30 @@ type Percent = Int where 0 <= it <= 100
 type SignedPercent = Int where -100 <= it <= 100
 type CentiSpeed = Int where 0 <= it <= 10_000  // in hundredths of a km/h
 type Radius = Int where 60 <= it <= 2000
+type Fittings = List<Fitting> where it.size <= 3
+type Place = (F64, F64)
 
 data Design {
   reaches: [Percent; 8],  // of the corners, which lie around a star, so it may be concave
+  fittings: Fittings,
   front_bogie: Percent,
   roll_center: Percent,
   flexibility: Percent,
   sway: [(Percent, Percent, Percent); 3],  // lateral, vertical and roll, at 0, 50 and 120 km/h
 }
 
-data Alignment { curve: (Side, Radius)?, tilt_toward: Side, cant: Percent }
+// A triangular section on part of the car. It points out from the body in one of eight directions.
+data Fitting { ends: (Percent, Percent), direction: u8, reach: Percent }
 
-// One of the positions that a car may be in.
+table Gauge | mm: Int {
+  light     | 762
+  cape      | 1067
+  standard  | 1435
+}
+
+data Alignment { gauge: Gauge, curve: (Side, Radius)?, tilt_toward: Side, cant: Percent }
+
+// One of the positions that a section may be in.
 data Position {
   speed: CentiSpeed,
   along: Percent,
@@ -32,13 +43,20 @@ data Position {
   roll: SignedPercent,
 }
 
+// The same in millimeters and degrees. The roll includes the lean.
+data Stance { along: F64, lateral: F64, vertical: F64, roll_deg: F64 }
+
+const directions = [(2, 0), (2, 2), (0, 2), (-2, 2), (-2, 0), (-2, -2), (0, -2), (2, -2)]
+
 fn Design.car(self) -> Car {
-  directions = [(2, 0), (2, 2), (0, 2), (-2, 2), (-2, 0), (-2, -2), (0, -2), (2, -2)]
   outline = List.filled_by(8, index => {
     (x, y) = directions[index]
     reach = 300 + 5 * @reaches[index]
     Corner { name: "corner {index}", at: (x * reach, 2000 + y * reach) }
   })
+
+  var sections: List<Section> = [Section { name: "body", from_mm: 0, to_mm: 20_000, outline }]
+  for index, fitting in @fittings { sections.push(fitting.section("fitting {index}")) }
 
   sway = List.filled_by(3, index => {
     (lateral, vertical, roll) = @sway[index]
@@ -56,7 +74,7 @@ fn Design.car(self) -> Car {
   Car {
     ..box_car(),
     bogies: Bogies { front_mm, rear_mm: 17_000, wheelbase_mm },
-    sections: [Section { name: "body", from_mm: 0, to_mm: 20_000, outline }],
+    sections,
     doors: [],
     suspension: Suspension {
       roll_center_mm: 20 * @roll_center,
@@ -67,18 +85,31 @@ fn Design.car(self) -> Car {
   }
 }
 
-fn Alignment.location(self) -> Location {
-  curve = @curve.map(((toward, radius)) => Curve { toward, radius_m: Meters.units(radius * 1000) })
-  Location {
-    name: "here",
-    speed_kmh: 100,
-    curve,
-    tilt: Tilt { toward: @tilt_toward, cant_mm: @cant },
+fn Fitting.section(self, name: Str) -> Section {
+  (x, y) = directions[Int(@direction) % 8]
+  reach = 700 + 2 * @reach
+  outline: List<Corner> = [
+    Corner { name: "left foot", at: (-10 * y, 2000 + 10 * x) },
+    Corner { name: "right foot", at: (10 * y, 2000 - 10 * x) },
+    Corner { name: "tip", at: (x * reach, 2000 + y * reach) },
+  ]
+  Section {
+    name,
+    from_mm: 199 * min(@ends.0, @ends.1),
+    to_mm: 199 * max(@ends.0, @ends.1) + 100,
+    outline,
   }
 }
 
-fn verdict(car: Car, location: Location) -> Verdict {
-  assess(car, route_of([location])).locations[0].verdict
+fn Alignment.tilt(self) -> Tilt { Tilt { toward: @tilt_toward, cant_mm: @cant } }
+
+fn Alignment.location(self) -> Location {
+  curve = @curve.map(((toward, radius)) => Curve { toward, radius_m: Meters.units(radius * 1000) })
+  Location { name: "here", speed_kmh: 100, curve, tilt: @tilt() }
+}
+
+fn Alignment.finding(self, car: Car, location: Location, traffic: List<Car> = []) -> Finding {
+  assess(car, Route { ..route_of([location]), gauge_mm: @gauge.mm, traffic }).locations[0]
 }
 
 fn rightward(side: Side) -> F64 {
@@ -88,44 +119,71 @@ fn rightward(side: Side) -> F64 {
 fn share(percent: Int) -> F64 { F64(percent) / 100.0 }
 
 // Clockwise, about the origin.
-fn rotated(x: F64, y: F64, angle: F64) -> (F64, F64) {
+fn rotated(x: F64, y: F64, angle: F64) -> Place {
   direction = y.atan2(x) - angle
   (x.hypot(y) * direction.cos(), x.hypot(y) * direction.sin())
 }
 
-// Where the body's corners are, on a track whose center is `track_x` to the right.
-fn corners_at(
-  car: Car,
-  line: Alignment,
-  position: Position,
-  track_x: F64 = 0.0,
-) -> List<(F64, F64)> {
-  sway =
-    car.sway.first_where(row => row.speed_kmh * 100 >= position.speed) else panic("it reaches 120")
-  tilt = rightward(line.tilt_toward) * (F64(line.cant) / 1067.0).asin()
-  var shift = F64(sway.lateral_mm) * share(position.lateral), unbalanced = tilt
-  if line.curve is some((toward, radius_m)) {
-    radius = F64(radius_m) * 1000.0 - rightward(toward) * track_x
-    to_pivot = radius * (F64(car.bogies.wheelbase_mm) / 2.0 / radius).asin().cos()
-    half_spacing = F64(car.bogies.rear_mm - car.bogies.front_mm) / 2.0
-    to_middle = to_pivot * (half_spacing / to_pivot).asin().cos()
-    from_middle =
-      F64(car.length_mm) * share(position.along) - F64(car.bogies.front_mm) - half_spacing
-    shift += rightward(toward) * (radius - to_middle.hypot(from_middle))
-    unbalanced -= rightward(toward)
-      * ((F64(position.speed) / 360.0).powi(2) * 1000.0 / radius).atan2(9.80665)
+// One car on one track, whose center is `center` from the location's.
+data Model { car: Car, line: Alignment, center: (Int, Int) = (0, 0) }
+
+fn Model.tilt(self) -> F64 {
+  rightward(@line.tilt_toward) * (F64(@line.cant) / F64(@line.gauge.mm)).asin()
+}
+
+// The way that this track turns, which is 1 for the right, and its radius.
+fn Model.turn(self) -> (F64, F64)? {
+  (toward, radius_m) = try @line.curve
+  (rightward(toward), F64(radius_m) * 1000.0 - rightward(toward) * F64(@center.0))
+}
+
+// How far the curve moves a place on the car to the right.
+fn Model.overhang(self, along: F64) -> F64 {
+  (toward, radius) = @turn() else return 0.0
+  bogies = @car.bogies
+  to_pivot = radius * (F64(bogies.wheelbase_mm) / 2.0 / radius).asin().cos()
+  half_spacing = F64(bogies.rear_mm - bogies.front_mm) / 2.0
+  to_middle = to_pivot * (half_spacing / to_pivot).asin().cos()
+  toward * (radius - to_middle.hypot(along - F64(bogies.front_mm) - half_spacing))
+}
+
+fn Model.lean_deg(self, speed: Int) -> F64 {
+  var unbalanced = @tilt()
+  if @turn() is some((toward, radius)) {
+    unbalanced -= toward * ((F64(speed) / 360.0).powi(2) * 1000.0 / radius).atan2(9.80665)
   }
 
-  lean_deg =
-    (unbalanced.to_degrees() * F64(car.suspension.flexibility.units) / 1000.0).clamp(-4.0, 4.0)
-  roll = (lean_deg + F64(sway.roll_deg.units) / 1000.0 * share(position.roll)).to_radians()
-  center = F64(car.suspension.roll_center_mm)
-  car.sections[0].outline.map(corner => {
-    (x, y) = rotated(F64(corner.at.0), F64(corner.at.1) - center, roll)
-    (tilted_x, tilted_y) =
-      rotated(x + shift, y + center + F64(sway.vertical_mm) * share(position.vertical), tilt)
-    (tilted_x + track_x, tilted_y)
+  (unbalanced.to_degrees() * F64(@car.suspension.flexibility.units) / 1000.0).clamp(-4.0, 4.0)
+}
+
+fn Model.sway(self, speed: Int) -> Sway {
+  @car.sway.first_where(row => row.speed_kmh * 100 >= speed) else panic("it reaches 120")
+}
+
+fn Model.stance(self, span: Span, position: Position) -> Stance {
+  sway = @sway(position.speed)
+  Stance {
+    along: F64(span.from_mm) + F64(span.to_mm - span.from_mm) * share(position.along),
+    lateral: F64(sway.lateral_mm) * share(position.lateral),
+    vertical: F64(sway.vertical_mm) * share(position.vertical),
+    roll_deg: @lean_deg(position.speed) + F64(sway.roll_deg.units) / 1000.0 * share(position.roll),
+  }
+}
+
+// Where some spots on the car's drawing are.
+fn Model.placed(self, spots: [(Int, Int)], stance: Stance) -> List<Place> {
+  roll_center = F64(@car.suspension.roll_center_mm)
+  shift = stance.lateral + @overhang(stance.along)
+  tilt = @tilt()
+  spots.map(spot => {
+    (x, y) = rotated(F64(spot.0), F64(spot.1) - roll_center, stance.roll_deg.to_radians())
+    (tilted_x, tilted_y) = rotated(x + shift, y + roll_center + stance.vertical, tilt)
+    (tilted_x + F64(@center.0), tilted_y + F64(@center.1))
   })
+}
+
+fn Model.corners_at(self, section: Section, position: Position) -> List<Place> {
+  @placed(section.outline.map(corner => corner.at), @stance(section.span(), position))
 }
 
 fn whole(mm: F64) -> Int { mm.round().to_int() else panic("it's finite") }
@@ -137,15 +195,18 @@ test "nothing that the body can touch is cleared" (
   edge: u8,
   partway: Percent,
 ) {
-  corners = corners_at(design.car(), line, position)
-  start = corners[Int(edge) % 8]
-  end = corners[(Int(edge) + 1) % 8]
-  x = whole(start.0 + (end.0 - start.0) * share(partway))
-  y = whole(start.1 + (end.1 - start.1) * share(partway))
-  speck = Structure { name: "speck", outline: [(x, y), (x + 1, y), (x, y + 1)] }
-  found = verdict(design.car(), Location { ..line.location(), structures: [speck] })
-  expect found.gaps[0].gap_mm <= 0
-  expect found.grade is :blocked or found.permitted_kmh * 100 < position.speed
+  model = Model { car: design.car(), line }
+  for section in model.car.sections {
+    corners = model.corners_at(section, position)
+    start = corners[Int(edge) % corners.size]
+    end = corners[(Int(edge) + 1) % corners.size]
+    x = whole(start.0 + (end.0 - start.0) * share(partway))
+    y = whole(start.1 + (end.1 - start.1) * share(partway))
+    speck = Structure { name: "speck", outline: [(x, y), (x + 1, y), (x, y + 1)] }
+    found = line.finding(model.car, Location { ..line.location(), structures: [speck] }).verdict
+    expect found.gaps[0].gap_mm <= 0
+    expect found.grade is :blocked or found.permitted_kmh * 100 < position.speed
+  }
 }
 
 test "two passing cars are never nearer than the gap that's reported" (
@@ -155,46 +216,66 @@ test "two passing cars are never nearer than the gap that's reported" (
   theirs: Position,
   side: Side,
 ) {
-  x = whole(rightward(side) * 4200.0)
-  neighbor = Neighbor { name: "other", center: (x, 0), speed_kmh: 100, tilt: none }
-  found = verdict(design.car(), Location { ..line.location(), neighbors: [neighbor] })
-  for a in corners_at(design.car(), line, ours) {
-    for b in corners_at(design.car(), line, theirs, F64(x)) {
-      expect F64(found.gaps[0].gap_mm) <= (a.0 - b.0).hypot(a.1 - b.1) + 1e-6
+  car = design.car()
+  center = (whole(rightward(side) * 4200.0), 0)
+  neighbor = Neighbor { name: "other", center, speed_kmh: 100, tilt: none }
+  found = line.finding(car, Location { ..line.location(), neighbors: [neighbor] }).verdict
+  for a in car.sections.flat_map(section => Model { car, line }.corners_at(section, ours)) {
+    for section in car.sections {
+      for b in Model { car, line, center }.corners_at(section, theirs) {
+        expect F64(found.gaps[0].gap_mm) <= (a.0 - b.0).hypot(a.1 - b.1) + 1e-6
+      }
     }
   }
 }
 
-// How far any corner gets in a direction at one speed. The roll is tried in steps of at most a
-// quarter of a degree, and the middle is at the nearest 1% of the length.
-fn reach(car: Car, line: Alignment, speed: CentiSpeed, toward: (F64, F64)) -> F64 {
-  var farthest = -F64.infinity()
-  for along in [0, (car.bogies.front_mm + car.bogies.rear_mm + 200) / 400, 100] {
-    for (lateral, vertical) in [(-100, -100), (-100, 100), (100, -100), (100, 100)] {
-      for roll in -100..=100 by 10 {
-        for (x, y) in corners_at(car, line, Position { speed, along, lateral, vertical, roll }) {
-          farthest = max(farthest, x * toward.0 + y * toward.1)
-        }
-      }
-    }
-  }
+fn distance_toward(place: Place, toward: Place) -> F64 { place.0 * toward.0 + place.1 * toward.1 }
 
-  farthest
+// The farthest place that some spots get to in a direction, at one speed. The roll is tried in
+// steps of at most a quarter of a degree.
+fn Model.farthest_of(self, spots: [(Int, Int)], span: Span, speed: Int, toward: Place) -> Place {
+  sway = @sway(speed)
+  (across, up) = rotated(toward.0, toward.1, -@tilt())
+  middle = (@car.bogies.front_mm + @car.bogies.rear_mm) / 2
+  along = [span.from_mm, middle.clamp(span.from_mm, span.to_mm), span.to_mm].max_by(
+    along => @overhang(F64(along)) * across
+  ) else panic("there are three")
+  places = List.filled_by(21, step => @placed(spots, Stance {
+    along: F64(along),
+    lateral: F64(if across < 0.0 { -sway.lateral_mm } else { sway.lateral_mm }),
+    vertical: F64(if up < 0.0 { -sway.vertical_mm } else { sway.vertical_mm }),
+    roll_deg: @lean_deg(speed) + F64(sway.roll_deg.units) / 1000.0 * share(10 * step - 100),
+  }))
+
+  farthest_among(places.flat_map(each => each), toward)
+}
+
+fn farthest_among(places: [Place], toward: Place) -> Place {
+  places.max_by(place => distance_toward(place, toward)) else panic("there's a place")
+}
+
+// The same for the whole car.
+fn Model.farthest(self, speed: Int, toward: Place) -> Place {
+  places = @car.sections.map(section => {
+    @farthest_of(section.outline.map(corner => corner.at), section.span(), speed, toward)
+  })
+
+  farthest_among(places, toward)
 }
 
 // The same, at any speed up to the limit. The lean can carry a corner over the top of its arc
 // between two speeds, so each km/h is tried. So is the start of each row, where a new sway meets
 // the lean of the row before.
-fn reach_up_to(car: Car, line: Alignment, limit: Percent, toward: (F64, F64)) -> F64 {
-  var farthest = -F64.infinity()
-  for kmh in 0..=limit {
-    farthest = max(farthest, reach(car, line, kmh * 100, toward))
-    if kmh < limit and car.sway.any(row => row.speed_kmh == kmh) {
-      farthest = max(farthest, reach(car, line, kmh * 100 + 1, toward))
+fn Model.farthest_up_to(self, limit_kmh: Int, toward: Place) -> Place {
+  var places = List<Place>()
+  for kmh in 0..=limit_kmh {
+    places.push(@farthest(kmh * 100, toward))
+    if kmh < limit_kmh and @car.sway.any(row => row.speed_kmh == kmh) {
+      places.push(@farthest(kmh * 100 + 1, toward))
     }
   }
 
-  farthest
+  farthest_among(places, toward)
 }
 
 // The tunnel is so large that only one of its walls is near. That slopes as a 3-4-5 triangle does.
@@ -204,25 +285,27 @@ test "a tunnel wall is cleared up to the permitted speed, and no faster" (
   side: Side,
   room: Percent,
 ) {
-  car = design.car()
+  model = Model { car: design.car(), line }
   toward = (0.8 * rightward(side), 0.6)
-  fifths = whole(reach(car, line, 0, toward) / 5.0) + room / 2
+  fifths = whole(distance_toward(model.farthest(0, toward), toward) / 5.0) + room / 2
   wall = F64(5 * fifths)
   outline: Outline = [(fifths, 3000), (fifths, -3000), (-3000, -3000), (-3000, 3000)].map(
     ((out, across)) => ((4 * out - 3 * across) * whole(rightward(side)), 3 * out + 4 * across)
   )
-  found =
-    verdict(car, Location { ..line.location(), tunnels: [Structure { name: "bore", outline }] })
+  location = Location { ..line.location(), tunnels: [Structure { name: "bore", outline }] }
+  found = line.finding(model.car, location).verdict
 
   for speed in [0, 1, 25, 50, 51, 75, 100, found.permitted_kmh] {
-    gap = wall - reach(car, line, speed * 100, toward)
+    gap = wall - distance_toward(model.farthest(speed * 100, toward), toward)
     expect F64(found.gaps[0].gap_mm) <= gap + 1e-6
     if found.grade is not :blocked and speed <= found.permitted_kmh { expect gap >= 50.0 - 1e-6 }
   }
 
   // The library is cautious by a fraction of a millimeter, and no more.
-  expect wall - reach_up_to(car, line, 100, toward) < F64(found.gaps[0].gap_mm) + 1.5
+  expect wall - distance_toward(model.farthest_up_to(100, toward), toward)
+    < F64(found.gaps[0].gap_mm) + 1.5
   if found.grade is not :clear {
-    expect wall - reach_up_to(car, line, found.permitted_kmh + 1, toward) < 50.5
+    expect wall - distance_toward(model.farthest_up_to(found.permitted_kmh + 1, toward), toward)
+      < 50.5
   }
 }
