@@ -309,3 +309,39 @@ test "a tunnel wall is cleared up to the permitted speed, and no faster" (
       < 50.5
   }
 }
+
+// The next track is raised or lowered to bring the two cars' nearest places level, so that the gap
+// is just the width between them.
+test "the gap to a passing train is for its own build, speed, tilt and height" (
+  designs: (Design, Design),
+  line: Alignment,
+  own_tilt: (Side, Percent)?,
+  side: Side,
+  speeds: (Percent, Percent),
+) {
+  (our_kmh, their_kmh) = (max(speeds.0, 1), speeds.1)
+  ours = Model { car: designs.0.car(), line }
+  (tilt_toward, cant) = own_tilt else (line.tilt_toward, line.cant)
+  x = whole(rightward(side) * 8000.0)
+  theirs = Model {
+    car: designs.1.car(),
+    line: Alignment { ..line, tilt_toward, cant },
+    center: (x, 0),
+  }
+
+  our_place = ours.farthest_up_to(our_kmh, (rightward(side), 0.0))
+  their_place = theirs.farthest_up_to(their_kmh, (-rightward(side), 0.0))
+  neighbor = Neighbor {
+    name: "other",
+    center: (x, whole(our_place.1 - their_place.1)),
+    speed_kmh: their_kmh,
+    tilt: own_tilt.map(_ => theirs.line.tilt()),
+  }
+
+  location = Location { ..line.location(), speed_kmh: our_kmh, neighbors: [neighbor] }
+  found = F64(line.finding(ours.car, location, [theirs.car]).verdict.gaps[1].gap_mm)
+
+  // Each of the two cars is widened by a fraction of a millimeter.
+  width = (their_place.0 - our_place.0).abs()
+  expect width - 2.0 < found <= width + 0.001
+}

@@ -67,6 +67,24 @@ test "a neighbor tilts with the location, unless it has a tilt of its own" {
   expect stopped_gaps(location) == [(:train, 262, 100)]
 }
 
+test "a passing train runs at its own track's speed, or its top speed if that's lower" {
+  sway: car.SwayTable = [sideways(0, 0), sideways(50, 10), sideways(80, 30), sideways(120, 70)]
+  existing = Car { ..box_car(), top_speed_kmh: 80, sway }
+  (speed_kmh, gaps) = each((0, [600, 600]), (50, [590, 590]), (51, [570, 570]), (300, [530, 570]))
+  var location = Location { ..double_track(3600), speed_kmh: each(1, 120) }
+  location.neighbors[0].speed_kmh = speed_kmh
+  route = Route { ..route_of([location]), traffic: [existing] }
+  site = Site.of(Car { ..box_car(), sway }, route, location)
+  expect site.gaps(Band { from_kmh: 0, to_kmh: 0, sway: sway[0] }).map(gap => gap.gap_mm) == gaps
+}
+
+test "a neighbor may be higher or lower" {
+  // The bodies are 2,500 mm tall, so their corners are 600 mm apart across and 800 mm up or down.
+  var location = double_track(3600)
+  location.neighbors[0].center.1 = each(-3300, 3300)
+  expect stopped_gaps(location) == [(:train, 1000, 100)]
+}
+
 test "tracks that are too close overlap by as much as the bodies do" {
   expect stopped_gaps(double_track(2700)) == [(:train, -300, 100)]
 }
