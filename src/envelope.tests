@@ -98,3 +98,59 @@ test "the widest of many sections is found, wherever it is in the list" {
   (found, point) = measure(car, straight_track(), sideways(0, 0), spike(1600, 2000))
   expect (found, point.section) == (100_000, "part {widest}")
 }
+
+test "a roll is swept along its arc, and not along the chord" {
+  // The tip is 4,000 mm up when it's upright, and 0.15 mm lower at each end of its roll.
+  mast: List<Corner> = [
+    Corner { name: "left foot", at: (-10, 0) },
+    Corner { name: "right foot", at: (10, 0) },
+    Corner { name: "tip", at: (0, 4000) },
+  ]
+  car = Car {
+    ..box_car(),
+    sections: [Section { name: "mast", from_mm: 0, to_mm: 20_000, outline: mast }],
+    doors: [],
+    suspension: Suspension { roll_center_mm: 0, flexibility: 0, max_lean_deg: 0 },
+  }
+
+  roof = [(-500, 4050), (500, 4050), (0, 4500)]
+  (found, _) = measure(car, straight_track(), rolling(each(0.5, 1.5, 2.5)), roof)
+  expect 49_990 < found <= 50_000
+}
+
+type Thousandths = Int where 0 <= it <= 1000
+
+// The model's tests are in millimeters, which is too coarse to see an arc or a rounding.
+test "a corner is never a micrometer outside the area that's swept" (
+  roll_center_mm: Thousandths,
+  roll: Thousandths,
+  cant_mm: Thousandths,
+) {
+  car = Car {
+    ..box_car(),
+    suspension: Suspension { roll_center_mm, flexibility: 0, max_lean_deg: 0 },
+  }
+
+  track = Track { ..straight_track(), tilt: track.Tilt { toward: :right, cant_mm } }
+  band = Band { from_kmh: 0, to_kmh: 0, sway: rolling(units.Degrees.units(3 * roll)) }
+  shapes = Envelope.of(car, track, band).shapes
+  movement = Movement.of(car, car.sections[0].span(), track, band)
+  tilt = (F64(cant_mm) / 1067.0).asin()
+  center = F64(roll_center_mm * 1000)
+  for corner in car.sections[0].outline {
+    drawn = to_point(corner.at)
+    range = range_of(drawn, movement, track)
+    for tenths in -10..=10 {
+      angle = (F64(3 * roll * tenths) / 10_000.0).to_radians()
+      direction = F64(drawn.x).atan2(F64(drawn.y) - center) + angle + tilt
+      radius = F64(drawn.x).hypot(F64(drawn.y) - center)
+      place = Point {
+        x: to_coordinate(center * tilt.sin() + radius * direction.sin()),
+        y: to_coordinate(center * tilt.cos() + radius * direction.cos()),
+      }
+
+      expect shapes.any(shape => shape.holds(place))
+      expect range.least_gap(Bounds.at(place)) <= 0
+    }
+  }
+}
