@@ -1,4 +1,4 @@
-import ./car { Suspension }
+import ./car { Suspension, Sway }
 import ./samples { box_car, curved_track, platform_at, sideways, straight_track }
 
 // The end door's and the middle door's.
@@ -9,6 +9,17 @@ fn gaps(car: Car, track: Track, x: Int) -> List<Int> {
 test "a gap counts the sway of a stopped car, and not of a moving one" {
   car = Car { ..box_car(), sway: [sideways(0, 10), sideways(120, 50)] }
   expect gaps(car, straight_track(), each(-1600, 1600)) == [110, 110]
+}
+
+test "a gap counts the roll of a stopped car" {
+  // The sill is 1,000 mm above the roll center, so it comes in to 1500 × cos 2° - 1000 × sin 2°.
+  car = Car {
+    ..box_car(),
+    suspension: Suspension { roll_center_mm: 100, flexibility: 0, max_lean_deg: 0 },
+    sway: [Sway { ..sideways(0, 0), roll_deg: 2 }, sideways(120, 0)],
+  }
+
+  expect gaps(car, straight_track(), each(-1600, 1600)) == [135, 135]
 }
 
 test "the end door is farthest from a platform inside a curve, and the middle from one outside" {

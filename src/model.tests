@@ -1,9 +1,9 @@
 // Compares whole assessments with a plain model, which puts the car in one position at a time. It
 // works in floats and millimeters, and calls none of the library's geometry.
-import ./car { Bogies, Car, Corner, Flexibility, Section, Span, Suspension, Sway }
+import ./car { Bogies, Car, Corner, Door, Flexibility, Section, Span, Suspension, Sway }
 import ./clearance { Finding, assess }
-import ./route { Curve, Location, Meters, Neighbor, Outline, Route, Structure }
-import ./samples { box_car, route_of }
+import ./route { Curve, Location, Meters, Neighbor, Outline, Platform, Route, Structure }
+import ./samples { box_car, platform_at, route_of }
 import ./track { Side, Tilt }
 import ./units { Degrees }
 
@@ -344,4 +344,52 @@ test "the gap to a passing train is for its own build, speed, tilt and height" (
   // Each of the two cars is widened by a fraction of a millimeter.
   width = (their_place.0 - our_place.0).abs()
   expect width - 2.0 < found <= width + 0.001
+}
+
+// Every body that's generated holds a sill like this.
+data Doorway { from: Percent, half_width: Percent, height: Percent }
+
+fn Doorway.door(self, name: Str) -> Door {
+  Door {
+    name,
+    from_mm: 185 * @from,
+    to_mm: 185 * @from + 1500,
+    half_width_mm: 600 - @half_width,
+    height_mm: 1400 + 12 * @height,
+  }
+}
+
+// The limit is near one of the gaps, so that there are doors on both sides of it.
+test "a door is reported if a stopped car can leave too wide a gap at it" (
+  design: Design,
+  doorways: [Doorway; 3],
+  line: Alignment,
+  slack: SignedPercent,
+) {
+  doors = List.filled_by(3, index => doorways[index].door("door {index}"))
+  model = Model { car: Car { ..design.car(), doors }, line }
+  var platforms = List<Platform>(), widest = List<(Text, Text, F64)>()
+  for side in Side.all {
+    platforms.push(Platform { ..platform_at(whole(rightward(side)) * 3000), name: side.name })
+    for door in doors {
+      sill = (whole(rightward(side)) * door.half_width_mm, door.height_mm)
+      away = model.farthest_of([sill], door.span(), 0, (-rightward(side), 0.0))
+      widest.push((side.name, door.name, 3000.0 - away.0 * rightward(side)))
+    }
+  }
+
+  var route = Route {
+    ..route_of([Location { ..line.location(), platforms }]),
+    gauge_mm: line.gauge.mm,
+  }
+
+  limit = whole(widest[0].2) + slack
+  route.limits.max_platform_gap_mm = limit
+  reported = assess(model.car, route).locations[0].excessive_platform_gaps
+  for (platform, door, gap) in widest {
+    match reported.first_where(each => each.platform == platform and each.door == door) {
+      some(found) => expect gap - 1.001 < F64(found.gap_mm) < gap + 0.25 and found.gap_mm > limit
+      none => expect gap < F64(limit) + 1.001
+    }
+  }
 }
