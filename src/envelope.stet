@@ -7,7 +7,7 @@ import math
 import ./car { Car, Section }
 import ./gap { Nearest }
 import ./movement { Movement }
-import ./overhang { Position, Shift }
+import ./overhang { Position }
 import ./plane { Bounds, Coordinate, Point, Segment, max_coordinate, micrometers_per_mm }
 import ./polygon { Polygon }
 import ./speeds { Band }
@@ -15,11 +15,11 @@ import ./track { Track }
 import ./units { Name, to_point }
 
 // Each shape has a source at the same index.
-pub type Envelope { pub readonly shapes: List<Polygon>, sources: List<Source> }
+pub type Envelope { pub readonly shapes: List<Polygon>, sources: List<Source>, track: Track }
 
-// The section that a shape was made from, and where on the car each of the shape's corners is.
+// The section that a shape was made from, and how each of the shape's corners came to be there.
 data Source { section: Size, corners: List<Origin> }
-data Origin { drawn: Point, along: Position }
+data Origin { drawn: Point, shift: Int }
 
 // A place on the body, in the millimeters of its drawing.
 pub data BodyPoint {
@@ -35,7 +35,7 @@ pub type Part = front_end | middle | rear_end | between
 pub BodyPoint is Json
 
 // One position of the body. `shift` is to the right, and `lift` is up.
-data Pose { roll: Turn, roll_center: Int, shift: Shift, lift: Int }
+data Pose { roll: Turn, roll_center: Int, shift: Int, lift: Int }
 
 // A clockwise rotation.
 data Turn { sin: F64, cos: F64 }
@@ -48,7 +48,7 @@ const max_roll_step = math.pi / 180.0
 const rounding_allowance = 3
 
 pub fn Envelope.of(car: Car, track: Track, band: Band) -> Envelope {
-  var envelope = Envelope { shapes: [], sources: [] }
+  var envelope = Envelope { shapes: [], sources: [], track }
   for index, section in car.sections {
     envelope.sweep(index, section, Movement.of(car, section.span(), track, band), track)
   }
@@ -110,12 +110,7 @@ fn poses_by_roll(drawn: [Point], movement: Movement, track: Track) -> List<List<
     bulge(drawn, movement.roll_center, step) + rounding_allowance
   }
 
-  left = movement.sideways.leftmost
-  right = movement.sideways.rightmost
-  shifts = [
-    Shift { ..left, micrometers: left.micrometers - extra },
-    Shift { ..right, micrometers: right.micrometers + extra },
-  ]
+  shifts = [movement.sideways.leftmost - extra, movement.sideways.rightmost + extra]
   lifts = [-movement.vertical - extra, movement.vertical + extra]
 
   List.filled_by(steps + 1, index => {
@@ -152,11 +147,11 @@ fn split_edges(drawn: [Point], roll_center: Int) -> List<Point> {
 
 fn Pose.place(self, drawn: Point, tilt: Turn, track_center: Point) -> Point {
   (rolled_x, rolled_y) = @roll.apply(F64(drawn.x), F64(drawn.y - @roll_center))
-  (x, y) = tilt.apply(rolled_x + F64(@shift.micrometers), rolled_y + F64(@roll_center + @lift))
+  (x, y) = tilt.apply(rolled_x + F64(@shift), rolled_y + F64(@roll_center + @lift))
   Point { x: to_coordinate(x) + track_center.x, y: to_coordinate(y) + track_center.y }
 }
 
-fn Pose.origin(self, drawn: Point) -> Origin { Origin { drawn, along: @shift.along } }
+fn Pose.origin(self, drawn: Point) -> Origin { Origin { drawn, shift: @shift } }
 
 fn Turn.by(radians: F64) -> Turn { Turn { sin: radians.sin(), cos: radians.cos() } }
 
@@ -172,9 +167,10 @@ pub fn Envelope.body_point(self, car: Car, nearest: Nearest) -> BodyPoint {
   start = source.corners[index]
   end = source.corners[shape.after(index)]
   drawn = partway(Segment { start: start.drawn, end: end.drawn }, fraction)
-  along = if fraction <= 0.5 { start.along } else { end.along }
+  shift = start.shift + to_coordinate(F64(end.shift - start.shift) * fraction)
 
   section = car.sections[source.section]
+  along = movement.place_shifted_by(car.bogies, section.span(), @track.bend, shift)
   corner = section.outline.min_by(corner => to_point(corner.at).distance_to(drawn))
     else panic("an outline has corners")
   BodyPoint {

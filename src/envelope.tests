@@ -46,6 +46,28 @@ test "with a narrow nose, the rear end is the nearer one" {
   expect (point.section, point.part, point.from_front_mm) == ("body", :rear_end, 20_000)
 }
 
+// A car that's all one section, with corners at these spots.
+fn car_of(spots: [(Int, Int)]) -> Car {
+  outline = spots.map(((x, y)) => Corner { name: "{x} {y}", at: (x, y) })
+  Car {
+    ..box_car(),
+    sections: [Section { name: "body", from_mm: 0, to_mm: 20_000, outline }],
+    doors: [],
+  }
+}
+
+test "a ridge is named where it passes under a tip, between the middle and an end" {
+  // The ridge crosses the center line 2,929 mm from the front, and is 60 mm off it at the others.
+  car = car_of([(-1400, 200), (1400, 200), (1400, 3000), (0, 4000), (-1400, 3000)])
+  toward = each(track.Side.all)
+  (outward, from_front_mm) = each((0, 2929), (60, 1681), (-60, 4450))
+  x = -toward.sign * outward
+  tip = [(x, 4050), (x + 20, 4500), (x - 20, 4500)]
+  (found, point) = measure(car, curved_track(toward, 160, 0), sideways(0, 0), tip)
+  expect (found, point.at, point.part) == (50_000, (0, 4000), :between)
+  expect point.from_front_mm == from_front_mm
+}
+
 test "a tilted track swings the eaves toward the low rail" {
   // The sine is 0.28 and the cosine 0.96, so the eaves are at 1500 × 0.96 + 3500 × 0.28 = 2420.
   track = Track {
@@ -101,18 +123,8 @@ test "the widest of many sections is found, wherever it is in the list" {
 
 test "a roll is swept along its arc, and not along the chord" {
   // The tip is 4,000 mm up when it's upright, and 0.15 mm lower at each end of its roll.
-  mast: List<Corner> = [
-    Corner { name: "left foot", at: (-10, 0) },
-    Corner { name: "right foot", at: (10, 0) },
-    Corner { name: "tip", at: (0, 4000) },
-  ]
-  car = Car {
-    ..box_car(),
-    sections: [Section { name: "mast", from_mm: 0, to_mm: 20_000, outline: mast }],
-    doors: [],
-    suspension: Suspension { roll_center_mm: 0, flexibility: 0, max_lean_deg: 0 },
-  }
-
+  var car = car_of([(-10, 0), (10, 0), (0, 4000)])
+  car.suspension.roll_center_mm = 0
   roof = [(-500, 4050), (500, 4050), (0, 4500)]
   (found, _) = measure(car, straight_track(), rolling(each(0.5, 1.5, 2.5)), roof)
   expect 49_990 < found <= 50_000

@@ -1,6 +1,6 @@
 // Adds up all the ways in which a stretch of the body can move on its track.
 import ./car { Bogies, Car, Span, Suspension }
-import ./overhang { Shift, can_follow, extreme_places, lies_between }
+import ./overhang { Position, can_follow, extreme_places, lies_between }
 import ./plane { micrometers_per_mm }
 import ./speeds { Band }
 import ./track { Bend, Track }
@@ -17,7 +17,7 @@ pub data Movement {
   most_roll: F64,
 }
 
-pub data Sideways { leftmost: Shift, rightmost: Shift }
+pub data Sideways { leftmost: Int, rightmost: Int }
 
 pub fn Movement.of(car: Car, span: Span, track: Track, band: Band) -> Movement {
   claim result.sideways == sideways(car.bogies, span, track.bend, band.sway.lateral_mm)
@@ -39,8 +39,8 @@ fn sideways(bogies: Bogies, span: Span, bend: Bend?, sway_mm: Millimeters) -> Si
   require if bend is some(curve) { can_follow(bogies, curve.radius) }
 
   // With the sway taken off again, the range still holds every place in the stretch.
-  spec left = result.leftmost.micrometers + sway_mm * 1000
-  spec right = result.rightmost.micrometers - sway_mm * 1000
+  spec left = result.leftmost + sway_mm * 1000
+  spec right = result.rightmost - sway_mm * 1000
   claim if bend is none { left == 0 and right == 0 }
   claim if bend is some(curve) {
     every along in span.from_mm * 1000..=span.to_mm * 1000 {
@@ -52,27 +52,23 @@ fn sideways(bogies: Bogies, span: Span, bend: Bend?, sway_mm: Millimeters) -> Si
   }
 
   sway = sway_mm * micrometers_per_mm
-  Sideways { leftmost, rightmost } = thrown_by(bend, bogies, span)
-  Sideways {
-    leftmost: Shift { ..leftmost, micrometers: leftmost.micrometers - sway },
-    rightmost: Shift { ..rightmost, micrometers: rightmost.micrometers + sway },
-  }
-}
-
-fn thrown_by(bend: Bend?, bogies: Bogies, span: Span) -> Sideways {
-  curve = bend else {
-    in_line = Shift { micrometers: 0, along: extreme_places(bogies, span).0 }
-    return Sideways { leftmost: in_line, rightmost: in_line }
-  }
-
+  curve = bend else return Sideways { leftmost: -sway, rightmost: sway }
   found = overhang.overhang(bogies, span, curve.radius)
+  (inner, outer) = (found.innermost.micrometers - sway, found.outermost.micrometers + sway)
   match curve.toward {
-    :left => Sideways { leftmost: found.innermost, rightmost: found.outermost }
-    :right => Sideways { leftmost: mirrored(found.outermost), rightmost: mirrored(found.innermost) }
+    :left => Sideways { leftmost: inner, rightmost: outer }
+    :right => Sideways { leftmost: -outer, rightmost: -inner }
   }
 }
 
-fn mirrored(shift: Shift) -> Shift { Shift { ..shift, micrometers: -shift.micrometers } }
+// The place in a stretch of the car that needs the least sway to be `shift` to the right. On
+// straight track they're all alike, and this takes the one nearest the middle of the car.
+pub fn place_shifted_by(bogies: Bogies, span: Span, bend: Bend?, shift: Int) -> Position {
+  claim span.from_mm * 1000 <= result <= span.to_mm * 1000
+
+  curve = bend else return extreme_places(bogies, span).0
+  overhang.place_at(bogies, span, curve.radius, -curve.toward.sign * shift)
+}
 
 // A stopped car leans toward the low rail, and a fast one toward the outside of the curve.
 fn lean(suspension: Suspension, track: Track, speed: Speed) -> F64 {

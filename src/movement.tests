@@ -6,17 +6,16 @@ const springs = Suspension { roll_center_mm: 1000, flexibility: 0.3, max_lean_de
 
 test "the middle moves toward the inside of either curve, and an end toward the outside" {
   car = box_car()
-  expect sideways(car.bogies, car.sections[0].span(), curved_track(:right, 400, 0).bend, 10)
-    == Sideways {
-      leftmost: Shift { micrometers: -72_496, along: 0 },
-      rightmost: Shift { micrometers: 72_505, along: 10_000_000 },
-    }
+  span = car.sections[0].span()
+  right = curved_track(:right, 400, 0).bend
+  expect sideways(car.bogies, span, right, 10) == Sideways { leftmost: -72_496, rightmost: 72_505 }
+  expect place_shifted_by(car.bogies, span, right, -72_496) == 0
+  expect place_shifted_by(car.bogies, span, right, 72_505) == 10_000_000
 
-  expect sideways(car.bogies, car.sections[0].span(), curved_track(:left, 400, 0).bend, 10)
-    == Sideways {
-      leftmost: Shift { micrometers: -72_505, along: 10_000_000 },
-      rightmost: Shift { micrometers: 72_496, along: 0 },
-    }
+  left = curved_track(:left, 400, 0).bend
+  expect sideways(car.bogies, span, left, 10) == Sideways { leftmost: -72_505, rightmost: 72_496 }
+  expect place_shifted_by(car.bogies, span, left, -72_505) == 10_000_000
+  expect place_shifted_by(car.bogies, span, left, 72_496) == 0
 }
 
 test "a car leans inward when it's stopped, and outward at speed, as far as its stops" {

@@ -75,6 +75,52 @@ pub fn overhang(bogies: Bogies, span: Span, radius: Radius) -> Overhang {
   }
 }
 
+// The place in a stretch of the car that stands this far outside the track's center line, or else
+// the one that comes nearest to it.
+pub fn place_at(bogies: Bogies, span: Span, radius: Radius, outward: Int) -> Position {
+  require can_follow(bogies, radius)
+
+  spec extremes = overhang(bogies, span, radius)
+  spec reached = outward.clamp(extremes.innermost.micrometers, extremes.outermost.micrometers)
+  claim span.from_mm * 1000 <= result <= span.to_mm * 1000
+  claim lies_between(bogies, radius, result, reached - 1, reached + 1)
+
+  Overhang { innermost, outermost } = overhang(bogies, span, radius)
+  center = middle(bogies)
+  prove (innermost.along, outermost.along) == extreme_places(bogies, span)
+  proof farther_from_middle(bogies, radius, center, innermost.along)
+  prove radius + innermost.micrometers >= 1
+  if outward <= innermost.micrometers { return innermost.along }
+  if outward >= outermost.micrometers { return outermost.along }
+
+  from_center = i128(radius + outward)
+  from_middle =
+    root_rounded_down(from_center * from_center - distance_squared(bogies, radius, center))
+  spec near = max(innermost.along - center, center - innermost.along)
+  spec far = max(outermost.along - center, center - outermost.along)
+  spec base = from_center_squared(bogies, radius, center)
+  spec target = (radius + outward) * (radius + outward)
+  prove from_center_squared(bogies, radius, innermost.along) == base + near * near
+  prove from_center_squared(bogies, radius, outermost.along) == base + far * far
+  proof squares_rise(radius + innermost.micrometers + 1, radius + outward)
+  proof squares_rise(radius + outward, radius + outermost.micrometers - 1)
+  prove base + near * near <= target <= base + far * far
+  proof squares_rise(from_middle + 1, near)
+  proof squares_rise(far + 1, from_middle)
+  prove near <= from_middle <= far
+  proof squares_rise(radius + outward, from_middle)
+  prove from_middle < radius + outward
+  prove from_center_squared(bogies, radius, center - from_middle)
+    == base + from_middle * from_middle
+  prove from_center_squared(bogies, radius, center + from_middle)
+    == base + from_middle * from_middle
+  if outermost.along < center { center - from_middle } else { center + from_middle }
+}
+
+proof fn squares_rise(small: Int, large: Int) {
+  claim if 0 <= small <= large { small * small <= large * large }
+}
+
 // The farther a place is from the car's middle, the farther it is from the curve's center.
 proof fn farther_from_middle(bogies: Bogies, radius: Int, near: Int, far: Int) {
   spec center = middle(bogies)

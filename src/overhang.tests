@@ -34,3 +34,9 @@ test "bogies can't stand on a circle that's too small for them" {
   expect can_follow(box_car().bogies, 7_072_000)
   expect not can_follow(box_car().bogies, 7_071_000)
 }
+
+test "the body crosses the center line just beyond a pivot" {
+  // That's √(7² + 1²) m from the middle, on any curve.
+  (from_mm, to_mm, along) = each((0, 20_000, 2_928_933), (9000, 20_000, 17_071_067))
+  expect place_at(box_car().bogies, Span { from_mm, to_mm }, each(20, 400) * meter, 0) == along
+}
