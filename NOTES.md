@@ -24,6 +24,7 @@ SPEC.md is a short brief, so these were decided here. The owner may want them ot
 - A restriction is a whole number of km/h. A car that fits only while it's stopped is blocked, and so is one that fits only while it's moving.
 - A negative gap is the depth of the deepest place on either outline inside the other. That can be less than the amount to trim.
 - Where the body rolls, leans or tilts, its outline is widened by a further fraction of a millimeter to cover arcs and rounding. So a gap can read 1 mm low, and a platform gap 1 mm high. Otherwise gaps on straight track are exact.
+- The body point, at the place along the car that's named, can come within 3 mm of its gap. In an overlap, the cross section at that place does hit the obstacle, and the point is in it or no farther from it than the overlap's depth.
 - If several body points are equally near, one of them is named. On straight track that's the place in its section nearest the middle of the car.
 - A platform gap is measured level from the sill to the platform's edge, at the worst place in the doorway, with the car stopped and swayed away. The height of the step isn't judged.
 - The whole car is taken to be on the location's curve and tilt, and each cross section moves with its place on the center line. Transitions, reverse curves and vertical curves aren't modeled.

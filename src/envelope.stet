@@ -5,7 +5,7 @@
 import json { Json }
 import math
 import ./car { Car, Section }
-import ./gap { Nearest }
+import ./gap { Nearest, Solid }
 import ./movement { Movement }
 import ./overhang { Position }
 import ./plane { Bounds, Coordinate, Point, Segment, max_coordinate, micrometers_per_mm }
@@ -17,9 +17,12 @@ import ./units { Name, to_point }
 // Each shape has a source at the same index.
 pub type Envelope { pub readonly shapes: List<Polygon>, sources: List<Source>, track: Track }
 
-// The section that a shape was made from, and how each of the shape's corners came to be there.
-data Source { section: Size, corners: List<Origin> }
-data Origin { drawn: Point, shift: Int }
+// What a shape was made from. It's the area that an edge of a section passes over, in all the poses
+// between `least` and `most`. With no edge, it's the section's whole outline in one pose.
+data Source { section: Size, edge: Segment?, least: Pose, most: Pose }
+
+// How near an edge gets to a place, with the point that does so and the pose that it takes.
+data Approach { distance: Int, drawn: Point, pose: Pose }
 
 // A place on the body, in the millimeters of its drawing.
 pub data BodyPoint {
@@ -62,7 +65,7 @@ fn Envelope.sweep(edit self, index: Size, section: Section, movement: Movement, 
   tilt = Turn.by(track.tilt_angle())
   for pose in steps[0] + steps[steps.size - 1] {
     @shapes.push(Polygon(drawn.map(point => pose.place(point, tilt, track.center))))
-    @sources.push(Source { section: index, corners: drawn.map(point => pose.origin(point)) })
+    @sources.push(Source { section: index, edge: none, least: pose, most: pose })
   }
 
   path = Polygon(
@@ -76,14 +79,14 @@ fn Envelope.sweep(edit self, index: Size, section: Section, movement: Movement, 
     poses = steps[step - 1] + steps[step]
     placed = path.corners.map(point => poses.map(pose => pose.place(point, tilt, track.center)))
     for start in 0..path.corners.size {
-      end = path.after(start)
-      points = placed[start] + placed[end]
-      hull = polygon.convex_hull(points)
-      origins = hull.map(
-        at => poses[at % poses.size].origin(path.corners[if at < poses.size { start } else { end }])
-      )
-      @shapes.push(Polygon(hull.map(at => points[at])))
-      @sources.push(Source { section: index, corners: origins })
+      points = placed[start] + placed[path.after(start)]
+      @shapes.push(Polygon(polygon.convex_hull(points).map(at => points[at])))
+      @sources.push(Source {
+        section: index,
+        edge: path.edge(start),
+        least: poses[0],
+        most: poses[poses.size - 1],
+      })
     }
   }
 }
@@ -97,6 +100,7 @@ pub fn range_of(drawn: Point, movement: Movement, track: Track) -> Bounds {
 }
 
 // For each step of the roll, and at least two, the poses at the four extremes of shift and lift.
+// The first has the least of both, and the last has the most.
 fn poses_by_roll(drawn: [Point], movement: Movement, track: Track) -> List<List<Pose>> {
   range = movement.most_roll - movement.least_roll
   steps = max(1, (range / max_roll_step).ceil().to_int() else panic("a roll is finite"))
@@ -151,26 +155,23 @@ fn Pose.place(self, drawn: Point, tilt: Turn, track_center: Point) -> Point {
   Point { x: to_coordinate(x) + track_center.x, y: to_coordinate(y) + track_center.y }
 }
 
-fn Pose.origin(self, drawn: Point) -> Origin { Origin { drawn, shift: @shift } }
-
 fn Turn.by(radians: F64) -> Turn { Turn { sin: radians.sin(), cos: radians.cos() } }
 
 fn Turn.apply(self, x: F64, y: F64) -> (F64, F64) { (x * @cos + y * @sin, y * @cos - x * @sin) }
 
-// The place on the car that comes nearest, given a gap that was measured from these shapes.
-pub fn Envelope.body_point(self, car: Car, nearest: Nearest) -> BodyPoint {
-  shape = @shapes[nearest.shape]
-  source = @sources[nearest.shape]
-  edges = shape.edges()
-  index = edges.find_min_by(edge => edge.distance_to(nearest.place)) else panic("a shape has edges")
-  fraction = edges[index].nearest_fraction(nearest.place)
-  start = source.corners[index]
-  end = source.corners[shape.after(index)]
-  drawn = partway(Segment { start: start.drawn, end: end.drawn }, fraction)
-  shift = start.shift + to_coordinate(F64(end.shift - start.shift) * fraction)
+fn Turn.reversed(self) -> Turn { Turn { sin: -@sin, cos: @cos } }
 
-  section = car.sections[source.section]
-  along = movement.place_shifted_by(car.bogies, section.span(), @track.bend, shift)
+// This follows the chord between the two, as the shapes do.
+fn Turn.toward(self, other: Turn, share: F64) -> Turn {
+  Turn { sin: @sin + (other.sin - @sin) * share, cos: @cos + (other.cos - @cos) * share }
+}
+
+// The place on the car that comes nearest, given a gap that was measured from these shapes to the
+// solids.
+pub fn Envelope.body_point(self, car: Car, nearest: Nearest, solids: [Solid]) -> BodyPoint {
+  section = car.sections[@sources[nearest.shape].section]
+  Approach { drawn, pose, .. } = @nearest_approach(section, nearest, solids)
+  along = movement.place_shifted_by(car.bogies, section.span(), @track.bend, pose.shift)
   corner = section.outline.min_by(corner => to_point(corner.at).distance_to(drawn))
     else panic("an outline has corners")
   BodyPoint {
@@ -180,6 +181,111 @@ pub fn Envelope.body_point(self, car: Car, nearest: Nearest) -> BodyPoint {
     part: part_at(car, along),
     from_front_mm: nearest_mm(along),
   }
+}
+
+fn Envelope.nearest_approach(
+  self,
+  section: Section,
+  nearest: Nearest,
+  solids: [Solid],
+) -> Approach {
+  shape = @shapes[nearest.shape]
+  source = @sources[nearest.shape]
+  sides = shape.edges()
+  index = sides.find_min_by(side => side.distance_to(nearest.place)) else panic("a shape has edges")
+  surface = partway(sides[index], sides[index].nearest_fraction(nearest.place))
+  drawn = Polygon(section.outline.map(corner => to_point(corner.at)))
+  edge = source.edge else drawn.edge(index)
+  outermost = source.approach(edge, over_rails(surface, @track))
+  is_inside = nearest.micrometers < 0 and surface != nearest.place
+  if not is_inside or source.edge is none { return outermost }
+
+  // Something that's inside the swept area may only be hit on the way to its surface, as when a
+  // thin part swings right past it.
+  tilt = Turn.by(@track.tilt_angle())
+  posed = Polygon(drawn.corners.map(point => outermost.pose.place(point, tilt, @track.center)))
+  if gap.nearest([posed], solids).micrometers <= 0 { return outermost }
+  source.approach(edge, over_rails(nearest.place, @track))
+}
+
+// The same place, measured along and square to the plane of this track's rails.
+fn over_rails(place: Point, track: Track) -> Point {
+  untilt = Turn.by(track.tilt_angle()).reversed()
+  (x, y) = untilt.apply(F64(place.x - track.center.x), F64(place.y - track.center.y))
+  Point { x: to_coordinate(x), y: to_coordinate(y) }
+}
+
+// Finds the pose that brings an edge nearest to a place over the rails. A step of the roll is so
+// short that the distance falls and then rises along it, so a third can be ruled out at a time.
+fn Source.approach(self, edge: Segment, place: Point) -> Approach {
+  at_start = @approach_at(0.0, edge, place)
+  if @least.roll == @most.roll { return at_start }
+  at_end = @approach_at(1.0, edge, place)
+  best = if at_end.distance < at_start.distance { at_end } else { at_start }
+  if best.distance <= rounding_allowance { return best }
+
+  var low = 0.0, high = 1.0
+  while high - low > 0.001 {
+    third = (high - low) / 3.0
+    earlier = @approach_at(low + third, edge, place)
+    later = @approach_at(high - third, edge, place)
+    if earlier.distance <= later.distance { high -= third } else { low += third }
+  }
+
+  between = @approach_at(low, edge, place)
+  if between.distance < best.distance - rounding_allowance { between } else { best }
+}
+
+// The same, at one share of the way through the roll.
+fn Source.approach_at(self, share: F64, edge: Segment, place: Point) -> Approach {
+  // The shifts and lifts that would put each point of the edge on the place, and those it can have.
+  pose = Pose { ..@least, roll: @least.roll.toward(@most.roll, share) }
+  needed = Segment {
+    start: pose.offset_to(place, edge.start),
+    end: pose.offset_to(place, edge.end),
+  }
+
+  possible = Bounds { left: @least.shift, right: @most.shift, bottom: @least.lift, top: @most.lift }
+
+  fraction = fraction_nearest_box(needed, possible)
+  offset = partway(needed, fraction)
+  made = possible.nearest_to(offset)
+  Approach {
+    distance: made.distance_to(offset),
+    drawn: partway(edge, fraction),
+    pose: Pose { ..pose, shift: made.x, lift: made.y },
+  }
+}
+
+// The shift and lift that would put a drawn point on a place over the rails, at this pose's roll.
+fn Pose.offset_to(self, place: Point, drawn: Point) -> Point {
+  (x, y) = @roll.apply(F64(drawn.x), F64(drawn.y - @roll_center))
+  Point { x: place.x - to_coordinate(x), y: place.y - @roll_center - to_coordinate(y) }
+}
+
+// A segment is nearest to a box at one of its ends, in line with a side, or abreast of a corner.
+fn fraction_nearest_box(segment: Segment, box: Bounds) -> F64 {
+  Segment { start, end } = segment
+  fractions = [
+    0.0,
+    1.0,
+    fraction_at(box.left, start.x, end.x),
+    fraction_at(box.right, start.x, end.x),
+    fraction_at(box.bottom, start.y, end.y),
+    fraction_at(box.top, start.y, end.y),
+    segment.nearest_fraction(Point { x: box.left, y: box.bottom }),
+    segment.nearest_fraction(Point { x: box.left, y: box.top }),
+    segment.nearest_fraction(Point { x: box.right, y: box.bottom }),
+    segment.nearest_fraction(Point { x: box.right, y: box.top }),
+  ]
+  fractions.min_by(fraction => {
+    point = partway(segment, fraction)
+    box.nearest_to(point).distance_to(point)
+  }) else panic("there are fractions")
+}
+
+fn fraction_at(value: Int, start: Int, end: Int) -> F64 {
+  if start == end { 0.0 } else { (F64(value - start) / F64(end - start)).clamp(0.0, 1.0) }
 }
 
 fn part_at(car: Car, along: Position) -> Part {

@@ -7,7 +7,7 @@ fn measure(car: Car, track: Track, sway: Sway, spots: [(Int, Int)]) -> (Int, Bod
   envelope = Envelope.of(car, track, Band { from_kmh: 0, to_kmh: sway.speed_kmh, sway })
   solid = Solid { outline: Polygon(spots.map(((x, y)) => to_point((x, y)))) }
   nearest = gap.nearest(envelope.shapes, [solid])
-  (nearest.micrometers, envelope.body_point(car, nearest))
+  (nearest.micrometers, envelope.body_point(car, nearest, [solid]))
 }
 
 fn spike(x: Int, y: Int) -> List<(Int, Int)> { [(x, y), (2 * x, y - 1), (2 * x, y + 1)] }
@@ -66,6 +66,30 @@ test "a ridge is named where it passes under a tip, between the middle and an en
   (found, point) = measure(car, curved_track(toward, 160, 0), sideways(0, 0), tip)
   expect (found, point.at, point.part) == (50_000, (0, 4000), :between)
   expect point.from_front_mm == from_front_mm
+}
+
+test "a thin part is named where it hits, and not where it swings farthest past" {
+  // The mast is 4 mm wide at this height. Its center is 100 mm inside the curve at 5,757 mm.
+  car = car_of([(-10, 3500), (10, 3500), (0, 4000)])
+  speck = [(100, 3900), (101, 3900), (100, 3901)]
+  (found, point) = measure(car, curved_track(:right, 160, 0), sideways(0, 0), speck)
+  expect found < 0 and (point.from_front_mm - 5757).abs() <= 120 and point.at.1 == 3900
+}
+
+test "an overlap is named where it's deepest, and not where it begins" {
+  track = curved_track(:right, 400, 0)
+  tip = spike(-1530, each(1050, 1200, 2000))
+  (found, point) = measure(box_car(), track, rolling(each(0, 0.5, 2)), tip)
+  expect found < -32_000 and (point.at.0, point.part) == (-1500, :front_end)
+}
+
+test "a surface that faces the roll center is named where it comes nearest" {
+  // A roll of half a degree takes (750, 1000) on the floor to (758.7, 993.4).
+  var car = box_car()
+  car.suspension.roll_center_mm = 0
+  tip = [(759, 992), (749, 0), (769, 0)]
+  (found, point) = measure(car, straight_track(), rolling(0.5), tip)
+  expect (plane.whole_mm(found), point.at) == (1, (750, 1000))
 }
 
 test "a tilted track swings the eaves toward the low rail" {
@@ -164,5 +188,29 @@ test "a corner is never a micrometer outside the area that's swept" (
       expect shapes.any(shape => shape.holds(place))
       expect range.least_gap(Bounds.at(place)) <= 0
     }
+  }
+}
+
+test "a body point is the same wherever its track is" {
+  track = Track { ..curved_track(:right, 400, 105), center: to_point((4000, -700)) }
+  moved = spike(1900, 2000).map(((x, y)) => (x + 4000, y - 700))
+  expect measure(box_car(), track, rolling(2), moved)
+    == measure(box_car(), curved_track(:right, 400, 105), rolling(2), spike(1900, 2000))
+}
+
+type Cell = Int where -5 <= it <= 5
+
+test "no place on a segment is nearer to a box than the one that's found" (
+  cells: [(Cell, Cell); 4],
+) {
+  points = cells.map(((x, y)) => to_point((x, y)))
+  segment = Segment { start: points[0], end: points[1] }
+  box = Bounds.at(points[2]).including(points[3])
+  found = partway(segment, fraction_nearest_box(segment, box))
+  for step in 0..=100 {
+    other = partway(segment, F64(step) / 100.0)
+
+    // Both places are rounded to whole micrometers.
+    expect box.nearest_to(found).distance_to(found) <= box.nearest_to(other).distance_to(other) + 2
   }
 }

@@ -2,8 +2,10 @@
 // works in floats and millimeters, and calls none of the library's geometry.
 import ./car { Bogies, Car, Corner, Door, Flexibility, Section, Span, Suspension, Sway }
 import ./clearance { Finding, assess }
+import ./envelope { BodyPoint }
 import ./route { Curve, Location, Meters, Neighbor, Outline, Platform, Route, Structure }
 import ./samples { box_car, platform_at, route_of }
+import ./site { Gap }
 import ./track { Side, Tilt }
 import ./units { Degrees }
 
@@ -278,7 +280,15 @@ fn Model.farthest_up_to(self, limit_kmh: Int, toward: Place) -> Place {
   farthest_among(places, toward)
 }
 
-// The tunnel is so large that only one of its walls is near. That slopes as a 3-4-5 triangle does.
+// A tunnel so large that only one of its walls is near. That slopes as a 3-4-5 triangle does, and
+// is five times `fifths` from the track's center.
+fn bore(side: Side, fifths: Int) -> Structure {
+  outline: Outline = [(fifths, 3000), (fifths, -3000), (-3000, -3000), (-3000, 3000)].map(
+    ((out, across)) => ((4 * out - 3 * across) * whole(rightward(side)), 3 * out + 4 * across)
+  )
+  Structure { name: "bore", outline }
+}
+
 test "a tunnel wall is cleared up to the permitted speed, and no faster" (
   design: Design,
   line: Alignment,
@@ -289,10 +299,7 @@ test "a tunnel wall is cleared up to the permitted speed, and no faster" (
   toward = (0.8 * rightward(side), 0.6)
   fifths = whole(distance_toward(model.farthest(0, toward), toward) / 5.0) + room / 2
   wall = F64(5 * fifths)
-  outline: Outline = [(fifths, 3000), (fifths, -3000), (-3000, -3000), (-3000, 3000)].map(
-    ((out, across)) => ((4 * out - 3 * across) * whole(rightward(side)), 3 * out + 4 * across)
-  )
-  location = Location { ..line.location(), tunnels: [Structure { name: "bore", outline }] }
+  location = Location { ..line.location(), tunnels: [bore(side, fifths)] }
   found = line.finding(model.car, location).verdict
 
   for speed in [0, 1, 25, 50, 51, 75, 100, found.permitted_kmh] {
@@ -391,5 +398,186 @@ test "a door is reported if a stopped car can leave too wide a gap at it" (
       some(found) => expect gap - 1.001 < F64(found.gap_mm) < gap + 0.25 and found.gap_mm > limit
       none => expect gap < F64(limit) + 1.001
     }
+  }
+}
+
+fn Model.section_of(self, point: BodyPoint) -> Section {
+  @car.sections.first_where(section => section.name == point.section) else panic("it's the car's")
+}
+
+fn as_place(spot: (Int, Int)) -> Place { (F64(spot.0), F64(spot.1)) }
+
+fn apart(a: Place, b: Place) -> F64 { (a.0 - b.0).hypot(a.1 - b.1) }
+
+fn between(start: Place, end: Place, fraction: F64) -> Place {
+  (start.0 + (end.0 - start.0) * fraction, start.1 + (end.1 - start.1) * fraction)
+}
+
+fn edges(corners: [Place]) -> List<(Place, Place)> {
+  List.filled_by(corners.size, index => (corners[index], corners[(index + 1) % corners.size]))
+}
+
+fn distance_to_edge(place: Place, start: Place, end: Place) -> F64 {
+  run = (end.0 - start.0, end.1 - start.1)
+  ahead = distance_toward((place.0 - start.0, place.1 - start.1), run)
+  apart(place, between(start, end, (ahead / distance_toward(run, run)).clamp(0.0, 1.0)))
+}
+
+// The outline turns once around a place that's inside it.
+fn surrounds(corners: [Place], place: Place) -> Bool {
+  var turned = 0.0
+  for (start, end) in edges(corners) {
+    (x, y) = rotated(end.0 - place.0, end.1 - place.1, (start.1 - place.1).atan2(start.0 - place.0))
+    turned += y.atan2(x)
+  }
+
+  turned.abs() > 3.0
+}
+
+// The point is on its section's outline, and the words that describe it are true.
+fn Model.expect_on_body(self, point: BodyPoint) {
+  section = @section_of(point)
+  at = as_place(point.at)
+  corners = section.outline.map(corner => as_place(corner.at))
+  expect edges(corners).any(((start, end)) => distance_to_edge(at, start, end) < 0.71)
+  named = section.outline.first_where(corner => corner.name == point.nearest_corner)
+    else panic("it's the section's")
+  expect corners.all(corner => apart(at, as_place(named.at)) < apart(at, corner) + 1.5)
+
+  expect section.from_mm <= point.from_front_mm <= section.to_mm
+  match point.part {
+    :front_end => expect point.from_front_mm == 0
+    :middle => expect 2 * point.from_front_mm == @car.bogies.front_mm + @car.bogies.rear_mm
+    :rear_end => expect point.from_front_mm == @car.length_mm
+    :between => {}
+  }
+}
+
+// The stances of a gap's body point at the gap's speeds, without any shift or bounce. The roll goes
+// from least to most in this many steps.
+fn Model.rolling_stances(self, gap: Gap, steps: Int) -> List<Stance> {
+  (slow, fast) = (@lean_deg(gap.from_kmh * 100), @lean_deg(gap.to_kmh * 100))
+  roll_deg = F64(@sway(gap.to_kmh * 100).roll_deg.units) / 1000.0
+  (least, most) = (min(slow, fast) - roll_deg, max(slow, fast) + roll_deg)
+  List.filled_by(steps + 1, step => Stance {
+    along: F64(gap.body_point.from_front_mm),
+    lateral: 0.0,
+    vertical: 0.0,
+    roll_deg: least + (most - least) * F64(step) / F64(steps),
+  })
+}
+
+// How near a gap's body point can get to a place. At each roll, the sway takes it all it can of the
+// rest of the way.
+fn Model.nearest_approach(self, gap: Gap, place: Place) -> F64 {
+  sway = @sway(gap.to_kmh * 100)
+  var least = F64.infinity()
+  for stance in @rolling_stances(gap, 1000) {
+    (x, y) = @placed([gap.body_point.at], stance)[0]
+    (across, up) = rotated(place.0 - x, place.1 - y, -@tilt())
+    short_across = max(across.abs() - F64(sway.lateral_mm), 0.0)
+    least = min(least, short_across.hypot(max(up.abs() - F64(sway.vertical_mm), 0.0)))
+  }
+
+  least
+}
+
+// The same stances, at each of the four extremes of shift and bounce.
+fn Model.swaying_stances(self, gap: Gap, steps: Int) -> List<Stance> {
+  sway = @sway(gap.to_kmh * 100)
+  @rolling_stances(gap, steps)
+    .flat_map(stance => [(-1, -1), (-1, 1), (1, -1), (1, 1)].map(((x, y)) => Stance {
+      ..stance,
+      lateral: F64(x * sway.lateral_mm),
+      vertical: F64(y * sway.vertical_mm),
+    }))
+}
+
+// Whether the cross section at a gap's body point can run into a place. It does if it surrounds it,
+// or if the sway can carry an edge across it.
+fn Model.can_hit(self, gap: Gap, place: Place) -> Bool {
+  sway = @sway(gap.to_kmh * 100)
+  across = F64(sway.lateral_mm) + body_point_tolerance
+  up = F64(sway.vertical_mm) + body_point_tolerance
+  spots: List<(Int, Int)> = @section_of(gap.body_point).outline.map(corner => corner.at)
+  @rolling_stances(gap, 1000).any(stance => {
+    corners = @placed(spots, stance).map(((x, y)) => rotated(x - place.0, y - place.1, -@tilt()))
+    surrounds(corners, (0.0, 0.0)) or edges(corners).any(((start, end)) => {
+      (x, y) = between(start, end, 0.5)
+      (run, rise) = (end.0 - x, end.1 - y)
+      x.abs() <= across + run.abs()
+        and y.abs() <= up + rise.abs()
+        and (x * rise - y * run).abs() <= across * rise.abs() + up * run.abs()
+    })
+  })
+}
+
+fn reported_gaps(finding: Finding) -> List<Gap> {
+  finding.verdict.gaps + [finding.verdict.responsible else panic("there's an obstacle")]
+}
+
+// The gap and the point are both rounded, and the outline is widened by a fraction of a millimeter.
+const body_point_tolerance = 3.0
+
+test "a body point can come as near to a speck as its gap says" (
+  design: Design,
+  line: Alignment,
+  position: Position,
+  edge: u8,
+  partway: Percent,
+  offset: (SignedPercent, SignedPercent),
+) {
+  model = Model { car: design.car(), line }
+  for section in model.car.sections {
+    (start, end) = edges(model.corners_at(section, position))[Int(edge) % section.outline.size]
+    near = between(start, end, share(partway))
+    (x, y) = (whole(near.0) + 3 * offset.0, whole(near.1) + 3 * offset.1)
+    speck = Structure { name: "speck", outline: [(x, y), (x + 1, y), (x, y + 1)] }
+    found = line.finding(model.car, Location { ..line.location(), structures: [speck] })
+    for gap in reported_gaps(found) {
+      model.expect_on_body(gap.body_point)
+      approach = speck.outline.map(spot => model.nearest_approach(gap, as_place(spot))).min()
+        else panic("it has corners")
+      expect approach < F64(gap.gap_mm.abs()) + body_point_tolerance
+      if gap.gap_mm < 0 { expect model.can_hit(gap, as_place((x, y))) }
+    }
+  }
+}
+
+test "a body point can come as near to a tunnel wall as its gap says" (
+  design: Design,
+  line: Alignment,
+  side: Side,
+  room: SignedPercent,
+) {
+  expect_body_point_reaches_wall(design, line, side, room)
+}
+
+// Here the wall is as deep inside the swept area as the corner is inside the wall.
+test "a corner that's rolled into a wall is named, and not a place that only grazes it" {
+  design = Design {
+    reaches: [0, 0, 0, 8, 80, 0, 0, 0],
+    fittings: [],
+    front_bogie: 0,
+    roll_center: 47,
+    flexibility: 0,
+    sway: [(39, 19, 41), (0, 0, 0), (0, 0, 0)],
+  }
+
+  line = Alignment { gauge: :cape, curve: none, tilt_toward: :left, cant: 1 }
+  expect_body_point_reaches_wall(design, line, :left, -1)
+}
+
+fn expect_body_point_reaches_wall(design: Design, line: Alignment, side: Side, room: Int) {
+  model = Model { car: design.car(), line }
+  toward = (0.8 * rightward(side), 0.6)
+  fifths = whole(distance_toward(model.farthest(0, toward), toward) / 5.0) + room
+  location = Location { ..line.location(), tunnels: [bore(side, fifths)] }
+  for gap in reported_gaps(line.finding(model.car, location)) {
+    model.expect_on_body(gap.body_point)
+    places =
+      model.swaying_stances(gap, 100).flat_map(stance => model.placed([gap.body_point.at], stance))
+    approach = F64(5 * fifths) - distance_toward(farthest_among(places, toward), toward)
+    expect approach < F64(gap.gap_mm) + body_point_tolerance
   }
 }

@@ -162,6 +162,10 @@ pub fn Bounds.including(self, point: Point) -> Bounds {
   }
 }
 
+pub fn Bounds.nearest_to(self, point: Point) -> Point {
+  Point { x: point.x.clamp(@left, @right), y: point.y.clamp(@bottom, @top) }
+}
+
 pub fn Bounds.union(self, other: Bounds) -> Bounds {
   @including(Point { x: other.left, y: other.bottom })
     .including(Point { x: other.right, y: other.top })

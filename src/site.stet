@@ -132,7 +132,7 @@ pub fn Site.gaps(self, band: Band) -> List<Gap> {
       required_mm: obstacle.required_mm,
       from_kmh: band.from_kmh,
       to_kmh: band.to_kmh,
-      body_point: swept.body_point(@car, nearest),
+      body_point: swept.body_point(@car, nearest, obstacle.solids),
     }
   })
 }
