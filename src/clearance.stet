@@ -49,6 +49,22 @@ pub fn assess(car: Car, route: Route) -> Assessment fails CurveTooTight {
 }
 
 fn examine(car: Car, route: Route, location: Location) -> Finding fails CurveTooTight {
+  claim if succeeds {
+    result.name == location.name
+      and result.verdict
+        == judge(Site.of(car, route, location), min(location.speed_kmh, car.top_speed_kmh))
+  }
+
+  // Every door is tried at every platform, on the car's own track and against the route's limit.
+  claim if succeeds {
+    result.excessive_platform_gaps == excessive_gaps(
+      car,
+      Site.of(car, route, location).track,
+      location.platforms,
+      route.limits.max_platform_gap_mm,
+    )
+  }
+
   site = Site.of(car, route, location)
   Finding {
     name: location.name,

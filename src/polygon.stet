@@ -11,6 +11,7 @@ pub type Polygon {
 
 pub fn Polygon.new(take corners: List<Point>) -> Polygon {
   require corners.size > 0
+  claim result.corners == old corners
 
   var bounds = Bounds.at(corners[0])
   for corner in corners { bounds = bounds.including(corner) }

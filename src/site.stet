@@ -49,6 +49,41 @@ pub fn Site.of(car: Car, route: Route, location: Location) -> Site fails CurveTo
         + location.neighbors.size * (1 + route.traffic.size)
   }
 
+  // The car is on the location's own track.
+  claim if succeeds {
+    result.car == car and lies_at(result.track, route, location, (0, 0), location.tilt)
+  }
+
+  // Each fixed thing has its own outline, and the limit for its kind.
+  claim if succeeds {
+    every tunnel in location.tunnels {
+      result.obstacles.has(fixed(tunnel.name, :tunnel, route.limits.structure_mm, tunnel.outline))
+    }
+  }
+
+  claim if succeeds {
+    every structure in location.structures {
+      result.obstacles.has(
+        fixed(structure.name, :structure, route.limits.structure_mm, structure.outline)
+      )
+    }
+  }
+
+  claim if succeeds {
+    every platform in location.platforms {
+      result.obstacles.has(
+        fixed(platform.name, :platform, route.limits.platform_mm, platform.outline)
+      )
+    }
+  }
+
+  // So does each train on each neighboring track.
+  claim if succeeds {
+    every neighbor in location.neighbors {
+      every train in trains_on(neighbor, car, route, location) { result.obstacles.has(train) }
+    }
+  }
+
   limits = route.limits
   var obstacles = List<Obstacle>()
   for tunnel in location.tunnels {
@@ -63,20 +98,41 @@ pub fn Site.of(car: Car, route: Route, location: Location) -> Site fails CurveTo
     obstacles.push(fixed(platform.name, :platform, limits.platform_mm, platform.outline))
   }
 
-  // The proposed car will meet others of its own kind, as well as today's traffic.
-  spec standing = obstacles.size
+  spec standing = obstacles
   for index, neighbor in location.neighbors {
-    invariant obstacles.size == standing + index * (1 + route.traffic.size)
+    invariant standing.is_prefix_of(obstacles)
+    invariant obstacles.size == standing.size + index * (1 + route.traffic.size)
+    invariant every done in location.neighbors[..index] {
+      every train in trains_on(done, car, route, location) { obstacles.has(train) }
+    }
 
-    obstacles.push(passing(car, route, location, neighbor))
-    for other in route.traffic { obstacles.push(passing(other, route, location, neighbor)) }
+    obstacles.append(trains_on(neighbor, car, route, location))
   }
 
   Site { car, track: track_for(car, route, location, (0, 0), location.tilt), obstacles }
 }
 
-// A track at this location. All of them curve about the same center.
+// Whether a track is centered on this spot, with this tilt and the route's gauge, and curves about
+// the same center as the location's own.
+pub spec fn lies_at(track: Track, route: Route, location: Location, at: Spot, tilt: Tilt) -> Bool {
+  track.center.x == at.0 * 1000
+    and track.center.y == at.1 * 1000
+    and track.tilt == tilt
+    and track.gauge_mm == route.gauge_mm
+    and match location.curve {
+      none => track.bend is none
+      some(curve) => track.bend is some(bend)
+        and bend.toward == curve.toward
+        and match curve.toward {
+          :left => bend.radius == (curve.radius_m.units + at.0) * 1000
+          :right => bend.radius == (curve.radius_m.units - at.0) * 1000
+        }
+    }
+}
+
 fn track_for(car: Car, route: Route, location: Location, at: Spot, tilt: Tilt) -> Track {
+  claim if succeeds { lies_at(result, route, location, at, tilt) }
+
   center = to_point(at)
   var track = Track { center, gauge_mm: route.gauge_mm, bend: none, tilt }
   if location.curve is some(curve) {
@@ -92,21 +148,68 @@ fn track_for(car: Car, route: Route, location: Location, at: Spot, tilt: Tilt) -
 }
 
 fn fixed(name: Name, kind: Kind, required_mm: Margin, outline: Outline) -> Obstacle {
+  claim result.name == name, result.kind == kind, result.required_mm == required_mm
+  claim result.solids.size == 1, result.solids[0].is_opening == (kind is :tunnel)
+  claim result.solids[0].outline.corners.size == outline.size
+  claim every index, corner in result.solids[0].outline.corners {
+    corner.x == outline[index].0 * 1000 and corner.y == outline[index].1 * 1000
+  }
+
   solid = Solid { outline: Polygon(outline.map(to_point)), is_opening: kind is :tunnel }
   Obstacle { name, kind, required_mm, solids: [solid] }
 }
 
-// All the room that a car on the next track can take, whether it's stopped or at any speed.
+// The proposed car will meet others of its own kind, as well as today's traffic.
+fn trains_on(neighbor: Neighbor, car: Car, route: Route, location: Location) -> List<Obstacle> {
+  claim if succeeds {
+    result.size == 1 + route.traffic.size
+      and result[0] == passing(car, route, location, neighbor)
+      and every index, other in route.traffic {
+        result[1 + index] == passing(other, route, location, neighbor)
+      }
+  }
+
+  [passing(car, route, location, neighbor)]
+    + route.traffic.map(other => passing(other, route, location, neighbor))
+}
+
 fn passing(car: Car, route: Route, location: Location, neighbor: Neighbor) -> Obstacle {
+  claim if succeeds {
+    result.kind is :train and result.required_mm == route.limits.passing_mm
+  }
+
+  // It's on the neighbor's track, and runs at the neighbor's speed if it can.
+  claim if succeeds {
+    theirs = track_for(car, route, location, neighbor.center, neighbor.tilt else location.tilt)
+    result.solids == room_for(car, theirs, min(neighbor.speed_kmh, car.top_speed_kmh))
+  }
+
   track = track_for(car, route, location, neighbor.center, neighbor.tilt else location.tilt)
-  bands = speeds.bands_up_to(car.sway, min(neighbor.speed_kmh, car.top_speed_kmh))
   Obstacle {
     name: "{car.name} on {neighbor.name}",
     kind: :train,
     required_mm: route.limits.passing_mm,
-    solids: bands.flat_map(band => Envelope.of(car, track, band).shapes
-      .map(outline => Solid { outline })),
+    solids: room_for(car, track, min(neighbor.speed_kmh, car.top_speed_kmh)),
   }
+}
+
+// All the room that a car can take on a track, whether it's stopped or at any speed up to a limit.
+fn room_for(car: Car, track: Track, limit: Speed) -> List<Solid> {
+  claim every band in speeds.bands_up_to(car.sway, limit) {
+    every outline in Envelope.of(car, track, band).shapes { result.has(Solid { outline }) }
+  }
+
+  bands = speeds.bands_up_to(car.sway, limit)
+  var solids = List<Solid>()
+  for index, band in bands {
+    invariant every done in bands[..index] {
+      every outline in Envelope.of(car, track, done).shapes { solids.has(Solid { outline }) }
+    }
+
+    solids.append(Envelope.of(car, track, band).shapes.map(outline => Solid { outline }))
+  }
+
+  solids
 }
 
 // One gap for each obstacle, in order.
@@ -114,6 +217,12 @@ pub fn Site.gaps(self, band: Band) -> List<Gap> {
   claim result.size == @obstacles.size
   claim every index, gap in result {
     gap.obstacle == @obstacles[index].name and gap.required_mm == @obstacles[index].required_mm
+  }
+
+  claim every index, gap in result {
+    gap.kind == @obstacles[index].kind
+      and gap.from_kmh == band.from_kmh
+      and gap.to_kmh == band.to_kmh
   }
 
   // Each is what was measured, rounded down to a whole millimeter.
