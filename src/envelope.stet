@@ -51,21 +51,43 @@ const max_roll_step = math.pi / 180.0
 const rounding_allowance = 3
 
 pub fn Envelope.of(car: Car, track: Track, band: Band) -> Envelope {
+  // Every section is swept, over the movement of its own stretch of the car.
+  claim every index, section in car.sections {
+    every shape in sweep(
+      index,
+      section,
+      Movement.of(car, section.span(), track, band),
+      track,
+    ).shapes {
+      result.shapes.has(shape)
+    }
+  }
+
   var envelope = Envelope { shapes: [], sources: [], track }
   for index, section in car.sections {
-    envelope.sweep(index, section, Movement.of(car, section.span(), track, band), track)
+    invariant every at, done in car.sections[..index] {
+      every shape in sweep(at, done, Movement.of(car, done.span(), track, band), track).shapes {
+        envelope.shapes.has(shape)
+      }
+    }
+
+    swept = sweep(index, section, Movement.of(car, section.span(), track, band), track)
+    envelope.shapes.append(take swept.shapes)
+    envelope.sources.append(take swept.sources)
   }
 
   envelope
 }
 
-fn Envelope.sweep(edit self, index: Size, section: Section, movement: Movement, track: Track) {
+// The envelope of one section, which is the car's section at this index.
+pub fn sweep(index: Size, section: Section, movement: Movement, track: Track) -> Envelope {
+  var shapes = List<Polygon>(), sources = List<Source>()
   drawn = section.outline.map(corner => to_point(corner.at))
   steps = poses_by_roll(drawn, movement, track)
   tilt = Turn.by(track.tilt_angle())
   for pose in steps[0] + steps[steps.size - 1] {
-    @shapes.push(Polygon(drawn.map(point => pose.place(point, tilt, track.center))))
-    @sources.push(Source { section: index, edge: none, least: pose, most: pose })
+    shapes.push(Polygon(drawn.map(point => pose.place(point, tilt, track.center))))
+    sources.push(Source { section: index, edge: none, least: pose, most: pose })
   }
 
   path = Polygon(
@@ -80,8 +102,8 @@ fn Envelope.sweep(edit self, index: Size, section: Section, movement: Movement, 
     placed = path.corners.map(point => poses.map(pose => pose.place(point, tilt, track.center)))
     for start in 0..path.corners.size {
       points = placed[start] + placed[path.after(start)]
-      @shapes.push(Polygon(polygon.convex_hull(points).map(at => points[at])))
-      @sources.push(Source {
+      shapes.push(Polygon(polygon.convex_hull(points).map(at => points[at])))
+      sources.push(Source {
         section: index,
         edge: path.edge(start),
         least: poses[0],
@@ -89,6 +111,8 @@ fn Envelope.sweep(edit self, index: Size, section: Section, movement: Movement, 
       })
     }
   }
+
+  Envelope { shapes, sources, track }
 }
 
 // The box that one place on the body stays within.
@@ -169,6 +193,10 @@ fn Turn.toward(self, other: Turn, share: F64) -> Turn {
 // The place on the car that comes nearest, given a gap that was measured from these shapes to the
 // solids.
 pub fn Envelope.body_point(self, car: Car, nearest: Nearest, solids: [Solid]) -> BodyPoint {
+  claim any section in car.sections {
+    section.name == result.section and section.from_mm <= result.from_front_mm <= section.to_mm
+  }
+
   section = car.sections[@sources[nearest.shape].section]
   Approach { drawn, pose, .. } = @nearest_approach(section, nearest, solids)
   along = movement.place_shifted_by(car.bogies, section.span(), @track.bend, pose.shift)

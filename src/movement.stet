@@ -21,6 +21,8 @@ pub data Sideways { leftmost: Int, rightmost: Int }
 
 pub fn Movement.of(car: Car, span: Span, track: Track, band: Band) -> Movement {
   claim result.sideways == sideways(car.bogies, span, track.bend, band.sway.lateral_mm)
+  claim result.vertical == band.sway.vertical_mm * 1000
+  claim result.roll_center == car.suspension.roll_center_mm * 1000
 
   // The lean only grows one way with speed, so its extremes are at the ends of the band.
   slow = lean(car.suspension, track, band.from_kmh)
