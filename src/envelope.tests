@@ -191,6 +191,51 @@ test "a corner is never a micrometer outside the area that's swept" (
   }
 }
 
+// Twenty thin spokes, so that little of what one sweeps is covered by another.
+fn cog() -> List<(Int, Int)> {
+  List.filled_by(40, index => {
+    radius = if index % 2 == 0 { 200.0 } else { 1000.0 + 25.0 * F64(index) }
+    angle = F64(9 * index).to_radians()
+    (to_coordinate(radius * angle.cos()), 2000 + to_coordinate(radius * angle.sin()))
+  })
+}
+
+test "every edge of a detailed outline is inside the swept area, all through a long roll" {
+  section = car_of(cog()).sections[0]
+  (least_deg, most_deg) = each((0.0, 0.0), (-3.0, 0.0), (0.0, 3.0), (-7.5, 7.0))
+  sway = each(0, 30_000)
+  movement = Movement {
+    sideways: movement.Sideways { leftmost: -sway, rightmost: 2 * sway },
+    vertical: sway,
+    roll_center: 2_000_000,
+    least_roll: least_deg.to_radians(),
+    most_roll: most_deg.to_radians(),
+  }
+
+  // An upright outline is exact, so a place that's rounded could fall outside it.
+  cant_mm = if least_deg == most_deg { 105 } else { 0 }
+  track = Track { ..straight_track(), tilt: track.Tilt { toward: :right, cant_mm } }
+  shapes = sweep(0, section, movement, track).shapes
+  tilt = Turn.by(track.tilt_angle())
+  for edge in Polygon(cog().map(((x, y)) => to_point((x, y)))).edges() {
+    for (sevenths, shift, lift) in [(0, -1, 1), (1, 0, 0), (3, 2, -1), (4, 1, 1), (6, 2, 0)] {
+      roll = Turn.by((least_deg + (most_deg - least_deg) * F64(sevenths) / 7.0).to_radians())
+      pose = Pose { roll, roll_center: 2_000_000, shift: shift * sway, lift: lift * sway }
+      for fraction in [0.0, 0.3, 0.9] {
+        place = pose.place(partway(edge, fraction), tilt, track.center)
+        expect shapes.any(shape => shape.holds(place))
+      }
+    }
+  }
+}
+
+test "an overlap is as deep as the roll takes it, to either side" {
+  // At 2,000 mm up, the side is 1500 / cos 2° + 1000 × tan 2° = 1535.8 mm out.
+  tip = spike(each(-1300, 1300), 2000)
+  (found, _) = measure(box_car(), straight_track(), rolling(2), tip)
+  expect plane.whole_mm(found) == -236
+}
+
 test "a body point is the same wherever its track is" {
   track = Track { ..curved_track(:right, 400, 105), center: to_point((4000, -700)) }
   moved = spike(1900, 2000).map(((x, y)) => (x + 4000, y - 700))

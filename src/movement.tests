@@ -41,3 +41,24 @@ test "a band's roll covers the lean at both of its ends, and the sway" {
   expect movement.most_roll.to_degrees().to_fixed(2) == "2.19"
   expect movement.vertical == 20_000
 }
+
+// The lean is worked out here from the load's parts along and square to the floor.
+test "a band's roll holds the lean at every speed in it, and no more" (
+  ends: (Speed, Speed),
+  toward: Side,
+  cant_mm: u8,
+) {
+  (from_kmh, to_kmh) = (min(ends.0, ends.1), max(ends.0, ends.1))
+  car = Car { ..box_car(), suspension: Suspension { ..springs, max_lean_deg: 45 } }
+  band = Band { from_kmh, to_kmh, sway: car.sway[0] }
+  track = curved_track(toward, 4000, Int(cant_mm))
+  movement = Movement.of(car, car.sections[0].span(), track, band)
+  leans = [from_kmh, (from_kmh + to_kmh) / 2, to_kmh].map(kmh => {
+    (sin, cos) = (F64(cant_mm), (1067.0 * 1067.0 - F64(cant_mm).powi(2)).sqrt())
+    (outward, down) = (F64(kmh * kmh) / 12.96 / 4000.0, 9.80665)
+    0.3 * F64(toward.sign) * (down * sin - outward * cos).atan2(down * cos + outward * sin)
+  })
+
+  expect leans.all(lean => movement.least_roll - 1e-9 < lean < movement.most_roll + 1e-9)
+  expect movement.most_roll - movement.least_roll < (leans[0] - leans[2]).abs() + 1e-9
+}
