@@ -59,6 +59,7 @@ pub fn Segment.distance_to(self, point: Point) -> Int {
 fn height(area: Int, base_squared: Int) -> Int {
   require base_squared > 0
   claim result >= 0, result * result * base_squared <= area * area
+  claim area * area < (result + 1) * (result + 1) * base_squared
 
   Int(i128(area) * i128(area) / base_squared).isqrt()
 }
@@ -153,6 +154,14 @@ pub fn Bounds.at(point: Point) -> Bounds {
   Bounds { left: point.x, right: point.x, bottom: point.y, top: point.y }
 }
 
+pub spec fn Bounds.has(self, point: Point) -> Bool {
+  @left <= point.x <= @right and @bottom <= point.y <= @top
+}
+
+pub spec fn Bounds.holds(self, other: Bounds) -> Bool {
+  @left <= other.left and other.right <= @right and @bottom <= other.bottom and other.top <= @top
+}
+
 pub fn Bounds.including(self, point: Point) -> Bounds {
   Bounds {
     left: min(@left, point.x),
@@ -176,19 +185,93 @@ pub data Run { start: Size, end: Size, bounds: Bounds }
 
 const run_size = 12
 
-pub fn runs_of(count: Size, bounds_of: fn(Size) -> Bounds) -> List<Run> {
-  var runs = List<Run>()
-  for start in 0..count by run_size {
-    var run = Run { start, end: min(start + run_size, count), bounds: bounds_of(start) }
-    for index in start + 1..run.end { run.bounds = run.bounds.union(bounds_of(index)) }
-    runs.push(run)
+pub fn runs_of(count: Size, bounds_of: pure fn(Size) -> Bounds) -> List<Run> {
+  // Every item is in a run, and inside its box.
+  claim are_runs_of(result, count)
+  claim every run in result {
+    every index in run.start..run.end { run.bounds.holds(bounds_of(index)) }
   }
 
-  runs
+  List.filled_by(count.ceil_div(run_size), rank => {
+    run_of(rank * run_size, min((rank + 1) * run_size, count), bounds_of)
+  })
+}
+
+fn run_of(start: Size, end: Size, bounds_of: pure fn(Size) -> Bounds) -> Run {
+  claim result.start == start, result.end == end
+  claim every index in start..end { result.bounds.holds(bounds_of(index)) }
+
+  var bounds = bounds_of(start)
+  for index in start + 1..end {
+    invariant every done in start..index { bounds.holds(bounds_of(done)) }
+
+    bounds = bounds.union(bounds_of(index))
+  }
+
+  Run { start, end, bounds }
+}
+
+// Whether the runs have all of this many items, and no others.
+pub spec fn are_runs_of(runs: [Run], count: Int) -> Bool {
+  runs.all(run => run.end <= count) and every index in 0..count {
+    index / run_size < runs.size
+      and runs[index / run_size].start <= index < runs[index / run_size].end
+  }
 }
 
 // A quick lower limit on the gap between anything in one box and anything in the other. If the
 // boxes overlap, it's negative, and nothing in one lies deeper than that inside the other.
 pub fn Bounds.least_gap(self, other: Bounds) -> Int {
   max(max(other.left - @right, @left - other.right), max(other.bottom - @top, @bottom - other.top))
+}
+
+// Two boxes are never farther apart than a segment in one is from a point in the other.
+pub proof fn boxes_are_no_farther(segment: Segment, point: Point) {
+  claim segment.bounds().least_gap(Bounds.at(point)) <= segment.distance_to(point)
+
+  gap = segment.bounds().least_gap(Bounds.at(point))
+  distance = segment.distance_to(point)
+  x = point.x - segment.start.x
+  y = point.y - segment.start.y
+  run = segment.end.x - segment.start.x
+  rise = segment.end.y - segment.start.y
+  if segment.dot(point) <= 0 {
+    no_side_is_longer(x, y, distance + 1)
+  } else if segment.dot(point) >= segment.length_squared() {
+    no_side_is_longer(x - run, y - rise, distance + 1)
+  } else {
+    no_nearer_than_its_box(x, y, run, rise, distance + 1)
+    no_nearer_than_its_box(-x, y, -run, rise, distance + 1)
+    no_nearer_than_its_box(y, x, rise, run, distance + 1)
+    no_nearer_than_its_box(-y, x, -rise, run, distance + 1)
+  }
+}
+
+proof fn no_side_is_longer(x: Int, y: Int, limit: Int) {
+  require 0 < limit, norm(x, y) < limit * limit
+  claim -limit < x < limit, -limit < y < limit
+}
+
+// The point (x, y) is abreast of a segment and within the limit of it, so it's also within the
+// limit of the segment's right end.
+proof fn no_nearer_than_its_box(x: Int, y: Int, run: Int, rise: Int, limit: Int) {
+  spec area = run * y - rise * x
+  spec along = x * run + y * rise
+  spec base = norm(run, rise)
+
+  require 0 < limit, 0 < along < base, area * area < limit * limit * base
+
+  claim x - max(run, 0) < limit
+
+  if x - max(run, 0) >= limit {
+    prove x * base - run * along == -rise * area
+    mul_monotonic(limit, x, base - along)
+    mul_monotonic(limit, x - run, along)
+    prove limit * base <= -rise * area
+    mul_monotonic(limit * base, -rise * area, limit * base)
+    mul_monotonic(limit * base, -rise * area, -rise * area)
+    prove limit * base * (limit * base) <= rise * rise * (area * area)
+    mul_monotonic(rise * rise, base, area * area)
+    mul_monotonic(area * area + 1, limit * limit * base, base)
+  }
 }

@@ -8,13 +8,28 @@ pub type Polygon {
   pub readonly bounds: Bounds,
   pub readonly runs: List<Run>,
 } where corners.size > 0
+  // A search can rule out edges by these boxes, since none is outside them.
+  claim every corner in @corners { @bounds.has(corner) }
+  claim plane.are_runs_of(@runs, @corners.size)
+  claim every run in @runs {
+    every index in run.start..run.end {
+      index < @corners.size
+        and run.bounds.has(@corners[index])
+        and run.bounds.has(@corners[if index + 1 < @corners.size { index + 1 } else { 0 }])
+    }
+  }
 
 pub fn Polygon.new(take corners: List<Point>) -> Polygon {
   require corners.size > 0
   claim result.corners == old corners
 
   var bounds = Bounds.at(corners[0])
-  for corner in corners { bounds = bounds.including(corner) }
+  for index, corner in corners {
+    invariant every done in corners[..index] { bounds.has(done) }
+
+    bounds = bounds.including(corner)
+  }
+
   runs = plane.runs_of(
     corners.size,
     index => Bounds.at(corners[index]).including(corners[(index + 1) % corners.size]),
