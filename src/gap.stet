@@ -10,25 +10,121 @@ pub data Solid { outline: Polygon, is_opening: Bool = false }
 // the index of the shape.
 pub data Nearest { micrometers: Int, place: Point, shape: Size }
 
+// Two edges that don't touch are nearest at an end of one of them. Every corner starts some edge,
+// so over two whole outlines it's enough to measure from the starts.
+pub spec fn apart(edge: Segment, wall: Segment) -> Int {
+  opaque
+
+  claim result >= 0
+
+  if edge.touches(wall) {
+    0
+  } else {
+    min(wall.distance_to(edge.start), edge.distance_to(wall.start))
+  }
+}
+
+// Whether every edge of the shape is at least this far from the wall.
+pub spec fn clears_wall(shape: Polygon, wall: Segment, micrometers: Int) -> Bool {
+  every index in 0..shape.corners.size { micrometers <= apart(shape.edge(index), wall) }
+}
+
+pub spec fn clears(shape: Polygon, solid: Solid, micrometers: Int) -> Bool {
+  every wall in 0..solid.outline.corners.size {
+    clears_wall(shape, solid.outline.edge(wall), micrometers)
+  }
+}
+
 pub fn nearest(shapes: [Polygon], solids: [Solid]) -> Nearest {
   require shapes.size > 0, solids.size > 0
 
+  // Ruling edges out by their boxes never misses a nearer pair.
+  claim every shape in shapes {
+    every solid in solids { clears(shape, solid, result.micrometers) }
+  }
+
   runs = plane.runs_of(solids.size, index => solids[index].bounds())
   var everything = runs[0].bounds
-  for run in runs { everything = everything.union(run.bounds) }
+  for rank, run in runs {
+    invariant every done in runs[..rank] { everything.holds(done.bounds) }
 
+    everything = everything.union(run.bounds)
+  }
+
+  prove every solid in solids { everything.holds(solid.bounds()) }
   var best = Nearest { micrometers: Int.max_value(), place: shapes[0].corners[0], shape: 0 }
   for index, shape in shapes {
-    if not best.may_beat(shape.bounds, everything) { continue }
-    for run in runs {
-      if not best.may_beat(shape.bounds, run.bounds) { continue }
-      for solid in solids[run.start..run.end] {
-        if best.may_beat(shape.bounds, solid.bounds()) { best.measure(index, shape, solid) }
+    invariant every done in shapes[..index] {
+      every solid in solids { clears(done, solid, best.micrometers) }
+    }
+
+    if best.may_beat(shape.bounds, everything) {
+      best.measure_all(index, shape, solids, runs)
+    } else {
+      prove every solid in solids { clears(shape, solid, best.micrometers) } by {
+        far_boxes(shape, solid, everything, best.micrometers)
       }
     }
   }
 
   best
+}
+
+// Keeps the gap from this shape to any of the solids, if it's the least so far.
+fn Nearest.measure_all(edit self, index: Size, shape: Polygon, solids: [Solid], runs: [Run]) {
+  proved require plane.are_runs_of(runs, solids.size)
+  proved require every run in runs {
+    every at in run.start..run.end { run.bounds.holds(solids[at].bounds()) }
+  }
+
+  claim @micrometers <= old @micrometers
+  claim every solid in solids { clears(shape, solid, @micrometers) }
+
+  for rank, run in runs {
+    invariant @micrometers <= old @micrometers
+    invariant every done in runs[..rank] {
+      every at in done.start..done.end { clears(shape, solids[at], @micrometers) }
+    }
+
+    prove every at in run.start..run.end {
+      clears(shape, solids[at], shape.bounds.least_gap(run.bounds))
+    } by {
+      far_boxes(shape, solids[at], run.bounds, shape.bounds.least_gap(run.bounds))
+    }
+
+    if not @may_beat(shape.bounds, run.bounds) { continue }
+    spec before = @micrometers
+    for at in run.start..run.end {
+      invariant @micrometers <= before
+      invariant every done in run.start..at { clears(shape, solids[done], @micrometers) }
+
+      solid = solids[at]
+      proof far_boxes(shape, solid, solid.bounds(), shape.bounds.least_gap(solid.bounds()))
+      if @may_beat(shape.bounds, solid.bounds()) { @measure(index, shape, solid) }
+    }
+  }
+}
+
+// What's ruled out by its box is at least as far away as that box.
+proof fn far_boxes(shape: Polygon, solid: Solid, box: Bounds, micrometers: Int) {
+  require box.holds(solid.bounds()), micrometers <= shape.bounds.least_gap(box)
+  claim clears(shape, solid, micrometers)
+
+  prove every wall in 0..solid.outline.corners.size {
+    every index in 0..shape.corners.size {
+      micrometers <= apart(shape.edge(index), solid.outline.edge(wall))
+    }
+  } by {
+    far_edges(shape.edge(index), solid.outline.edge(wall))
+  }
+}
+
+proof fn far_edges(edge: Segment, wall: Segment) {
+  about apart(edge, wall)
+  claim edge.bounds().least_gap(wall.bounds()) <= apart(edge, wall)
+
+  plane.boxes_are_no_farther(edge, wall.start)
+  plane.boxes_are_no_farther(wall, edge.start)
 }
 
 fn Solid.has(self, point: Point) -> Bool { @outline.encloses(point) != @is_opening }
@@ -51,15 +147,19 @@ fn Nearest.edges_matter(self, a: Bounds, b: Bounds) -> Bool {
 
 // Keeps the gap between this pair, if it's the least so far.
 fn Nearest.measure(edit self, index: Size, shape: Polygon, solid: Solid) {
+  claim @micrometers <= old @micrometers
+  claim clears(shape, solid, @micrometers)
+
   var overlaps = solid.has(shape.corners[0]) or shape.encloses(solid.outline.corners[0])
-  for walls in solid.outline.runs {
-    if not @edges_matter(walls.bounds, shape.bounds) { continue }
-    for edges in shape.runs {
-      if not @edges_matter(walls.bounds, edges.bounds) { continue }
-      for wall in walls.start..walls.end {
-        if @measure_wall(index, shape, edges, solid.outline.edge(wall)) { overlaps = true }
+  for rank, walls in solid.outline.runs {
+    invariant @micrometers <= old @micrometers
+    invariant overlaps or every done in solid.outline.runs[..rank] {
+      every wall in done.start..done.end {
+        clears_wall(shape, solid.outline.edge(wall), @micrometers)
       }
     }
+
+    if @measure_walls(index, shape, solid.outline, walls) { overlaps = true }
   }
 
   if not overlaps { return }
@@ -68,11 +168,64 @@ fn Nearest.measure(edit self, index: Size, shape: Polygon, solid: Solid) {
   @probe_outline(index, solid.outline, Solid { outline: shape })
 }
 
+// Returns whether one of these walls touches the shape.
+fn Nearest.measure_walls(
+  edit self,
+  index: Size,
+  shape: Polygon,
+  outline: Polygon,
+  walls: Run,
+) -> Bool {
+  proved require outline.runs.has(walls)
+  claim @micrometers <= old @micrometers
+  claim result
+    or every wall in walls.start..walls.end { clears_wall(shape, outline.edge(wall), @micrometers) }
+
+  if not @edges_matter(walls.bounds, shape.bounds) { return false }
+  var touches = false
+  for rank, edges in shape.runs {
+    invariant @micrometers <= old @micrometers
+    invariant touches or every done in shape.runs[..rank] {
+      every wall in walls.start..walls.end {
+        clears_run(shape, done, outline.edge(wall), @micrometers)
+      }
+    }
+
+    if not @edges_matter(walls.bounds, edges.bounds) { continue }
+    spec before = @micrometers
+    spec touched = touches
+    for wall in walls.start..walls.end {
+      invariant @micrometers <= before, touches or not touched
+      invariant touches or every done in walls.start..wall {
+        clears_run(shape, edges, outline.edge(done), @micrometers)
+      }
+
+      if @measure_wall(index, shape, edges, outline.edge(wall)) { touches = true }
+    }
+  }
+
+  touches
+}
+
+spec fn clears_run(shape: Polygon, edges: Run, wall: Segment, micrometers: Int) -> Bool {
+  every index in edges.start..min(edges.end, shape.corners.size) {
+    micrometers <= apart(shape.edge(index), wall)
+  }
+}
+
 // Returns whether the wall touches one of these edges.
 fn Nearest.measure_wall(edit self, index: Size, shape: Polygon, edges: Run, wall: Segment) -> Bool {
+  proved require shape.runs.has(edges)
+  claim @micrometers <= old @micrometers
+  claim result or clears_run(shape, edges, wall, @micrometers)
+
   if not @edges_matter(wall.bounds(), edges.bounds) { return false }
   var touches = false
   for edge_index in edges.start..edges.end {
+    invariant @micrometers <= old @micrometers
+    invariant touches
+      or every done in edges.start..edge_index { @micrometers <= apart(shape.edge(done), wall) }
+
     edge = shape.edge(edge_index)
     if not @edges_matter(wall.bounds(), edge.bounds()) { continue }
     if edge.touches(wall) { touches = true }
@@ -81,6 +234,7 @@ fn Nearest.measure_wall(edit self, index: Size, shape: Polygon, edges: Run, wall
     // Every corner starts some edge, so this tries each corner against each edge.
     @consider(wall.distance_to(edge.start), edge.start, index)
     @consider(edge.distance_to(wall.start), wall.start, index)
+    prove touches or @micrometers <= apart(edge, wall) by { unfold apart(edge, wall) 1 }
   }
 
   touches
@@ -88,6 +242,8 @@ fn Nearest.measure_wall(edit self, index: Size, shape: Polygon, edges: Run, wall
 
 // Looks for the place on an outline that's deepest inside the solid.
 fn Nearest.probe_outline(edit self, index: Size, outline: Polygon, solid: Solid) {
+  claim @micrometers <= old @micrometers
+
   for run in outline.runs {
     if not @may_beat(run.bounds, solid.bounds()) { continue }
     for corner in outline.corners[run.start..run.end] { @probe_point(index, corner, solid) }
@@ -100,6 +256,8 @@ fn Nearest.probe_outline(edit self, index: Size, outline: Polygon, solid: Solid)
 }
 
 fn Nearest.probe_point(edit self, index: Size, point: Point, solid: Solid) {
+  claim @micrometers <= old @micrometers
+
   if not solid.has(point) or @is_no_deeper(Segment { start: point, end: point }, solid) { return }
   depth = solid.outline.edges().map(wall => wall.distance_to(point)).min()
     else panic("an outline has edges")
@@ -109,6 +267,8 @@ fn Nearest.probe_point(edit self, index: Size, point: Point, solid: Solid) {
 // The deepest place may be partway along an edge, as when a beam passes right through the body. So
 // the edge is halved for as long as a part of it could be deeper than what's been found.
 fn Nearest.probe_edge(edit self, index: Size, edge: Segment, solid: Solid) {
+  claim @micrometers <= old @micrometers
+
   if edge.length_squared() <= 2 or not @may_beat(edge.bounds(), solid.bounds()) { return }
   is_outside = not solid.has(edge.start)
     and not solid.outline.any_edge_near(edge.bounds(), 0, wall => wall.touches(edge))

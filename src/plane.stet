@@ -7,6 +7,8 @@ pub const micrometers_per_mm = 1000
 // differences still fits in an Int.
 pub const max_coordinate = 1_000_000_000
 
+const max_distance_squared = 8 * max_coordinate * max_coordinate
+
 pub type Coordinate = Int where -max_coordinate <= it <= max_coordinate
 
 pub data Point { x: Coordinate, y: Coordinate }
@@ -48,19 +50,43 @@ pub fn Segment.length_squared(self) -> Int { @dot(@end) }
 
 // The distance from the point to the nearest place on the segment, rounded down.
 pub fn Segment.distance_to(self, point: Point) -> Int {
+  claim never panics
+  claim result >= 0
+  claim if 0 < @dot(point) < @length_squared() {
+    result * result * @length_squared()
+      <= @cross(point) * @cross(point)
+      < (result + 1) * (result + 1) * @length_squared()
+  }
+
   along = @dot(point)
   length_squared = @length_squared()
   if along <= 0 { return @start.distance_to(point) }
   if along >= length_squared { return @end.distance_to(point) }
+  proof area_is_at_most_the_sides(
+    @end.x - @start.x,
+    @end.y - @start.y,
+    point.x - @start.x,
+    point.y - @start.y,
+  )
+  prove norm(point.x - @start.x, point.y - @start.y) <= max_distance_squared
+  proof mul_monotonic(
+    norm(point.x - @start.x, point.y - @start.y),
+    max_distance_squared,
+    length_squared,
+  )
   height(@cross(point), length_squared)
 }
 
 // The height of a parallelogram, from its area and the square of its base, rounded down.
 fn height(area: Int, base_squared: Int) -> Int {
   require base_squared > 0
+  proved require area * area <= base_squared * max_distance_squared
+  claim never panics
   claim result >= 0, result * result * base_squared <= area * area
   claim area * area < (result + 1) * (result + 1) * base_squared
 
+  prove 0 <= area * area
+  prove 0 <= area * area / base_squared <= max_distance_squared
   Int(i128(area) * i128(area) / base_squared).isqrt()
 }
 
@@ -103,11 +129,24 @@ pub proof fn distance_is_never_overstated(
       whole,
     )
   } else {
+    prove segment.length_squared() == norm(run, rise)
+    prove segment.cross(point)
+      == run * (point.y - segment.start.y) - rise * (point.x - segment.start.x)
     beside(point.x - segment.start.x, point.y - segment.start.y, run, rise, distance, part, whole)
   }
 }
 
 spec fn norm(x: Int, y: Int) -> Int { x * x + y * y }
+
+proof fn area_is_at_most_the_sides(run: Int, rise: Int, x: Int, y: Int) {
+  spec area = run * y - rise * x
+  spec along = x * run + y * rise
+
+  claim area * area <= norm(run, rise) * norm(x, y)
+
+  prove norm(run, rise) * norm(x, y) == area * area + along * along
+  prove along * along >= 0
+}
 
 // Moving along a segment that leads away from the point (x, y) gets no nearer to it.
 proof fn beyond_an_end(x: Int, y: Int, run: Int, rise: Int, distance: Int, part: Int, whole: Int) {
@@ -135,6 +174,8 @@ proof fn beside(x: Int, y: Int, run: Int, rise: Int, distance: Int, part: Int, w
 
 // Whether the segments have any place in common.
 pub fn Segment.touches(self, other: Segment) -> Bool {
+  claim never panics
+
   @bounds().least_gap(other.bounds()) <= 0
     and @cross(other.start).sign() * @cross(other.end).sign() <= 0
     and other.cross(@start).sign() * other.cross(@end).sign() <= 0
@@ -240,6 +281,8 @@ pub proof fn boxes_are_no_farther(segment: Segment, point: Point) {
   } else if segment.dot(point) >= segment.length_squared() {
     no_side_is_longer(x - run, y - rise, distance + 1)
   } else {
+    prove segment.length_squared() == norm(run, rise)
+    prove segment.cross(point) == run * y - rise * x
     no_nearer_than_its_box(x, y, run, rise, distance + 1)
     no_nearer_than_its_box(-x, y, -run, rise, distance + 1)
     no_nearer_than_its_box(y, x, rise, run, distance + 1)

@@ -43,6 +43,9 @@ pub fn Polygon.after(self, index: Size) -> Size {
 }
 
 pub fn Polygon.edge(self, index: Size) -> Segment {
+  claim result.start == @corners[index]
+  claim result.end == if index == @corners.size - 1 { @corners[0] } else { @corners[index + 1] }
+
   Segment { start: @corners[index], end: @corners[@after(index)] }
 }
 
