@@ -181,6 +181,72 @@ pub fn Segment.touches(self, other: Segment) -> Bool {
     and other.cross(@start).sign() * other.cross(@end).sign() <= 0
 }
 
+// Segments that have a place in common are found to touch. The place is `part / whole` of the way
+// along the first, and `other_part / whole` along the other.
+pub proof fn a_shared_place_is_found(
+  segment: Segment,
+  other: Segment,
+  part: Int,
+  other_part: Int,
+  whole: Int,
+) {
+  require 0 <= part <= whole, 0 <= other_part <= whole, 0 < whole
+  require blend(segment.start.x, segment.end.x, part, whole)
+    == blend(other.start.x, other.end.x, other_part, whole)
+  require blend(segment.start.y, segment.end.y, part, whole)
+    == blend(other.start.y, other.end.y, other_part, whole)
+
+  claim segment.touches(other)
+
+  ranges_meet(segment.start.x, segment.end.x, part, other.start.x, other.end.x, other_part, whole)
+  ranges_meet(segment.start.y, segment.end.y, part, other.start.y, other.end.y, other_part, whole)
+  straddles(segment, other, part, other_part, whole)
+  straddles(other, segment, other_part, part, whole)
+}
+
+// The value that's `part / whole` of the way from one to the other, multiplied by `whole`.
+pub spec fn blend(from: Int, to: Int, part: Int, whole: Int) -> Int {
+  from * (whole - part) + to * part
+}
+
+proof fn blend_is_between(from: Int, to: Int, part: Int, whole: Int) {
+  require 0 <= part <= whole
+  claim min(from, to) * whole <= blend(from, to, part, whole) <= max(from, to) * whole
+
+  mul_monotonic(min(from, to), max(from, to), part)
+  mul_monotonic(min(from, to), max(from, to), whole - part)
+}
+
+proof fn ranges_meet(a: Int, b: Int, part: Int, c: Int, d: Int, other_part: Int, whole: Int) {
+  require 0 <= part <= whole, 0 <= other_part <= whole, 0 < whole
+  require blend(a, b, part, whole) == blend(c, d, other_part, whole)
+  claim min(a, b) <= max(c, d), min(c, d) <= max(a, b)
+
+  blend_is_between(a, b, part, whole)
+  blend_is_between(c, d, other_part, whole)
+}
+
+// The other segment's ends aren't both to the same side of this one.
+proof fn straddles(segment: Segment, other: Segment, part: Int, other_part: Int, whole: Int) {
+  require 0 <= other_part <= whole, 0 < whole
+  require blend(segment.start.x, segment.end.x, part, whole)
+    == blend(other.start.x, other.end.x, other_part, whole)
+  require blend(segment.start.y, segment.end.y, part, whole)
+    == blend(other.start.y, other.end.y, other_part, whole)
+  claim min(segment.cross(other.start), segment.cross(other.end)) <= 0
+  claim max(segment.cross(other.start), segment.cross(other.end)) >= 0
+
+  run = segment.end.x - segment.start.x
+  rise = segment.end.y - segment.start.y
+  x = blend(other.start.x, other.end.x, other_part, whole) - segment.start.x * whole
+  y = blend(other.start.y, other.end.y, other_part, whole) - segment.start.y * whole
+  prove x == run * part and y == rise * part
+  prove blend(segment.cross(other.start), segment.cross(other.end), other_part, whole)
+    == run * y - rise * x
+  prove run * y - rise * x == 0
+  blend_is_between(segment.cross(other.start), segment.cross(other.end), other_part, whole)
+}
+
 // The place on the segment that's nearest to the point, from 0 at its start to 1 at its end.
 pub fn Segment.nearest_fraction(self, point: Point) -> F64 {
   along = @dot(point)
