@@ -1,6 +1,7 @@
 // Decides how fast a car may pass one location.
 import json { Json }
-import ./site { Gap, Site }
+import ./envelope { Envelope }
+import ./site { Gap, Site, keeps_off }
 import ./speeds { bands_up_to }
 import ./units { MovingSpeed, Speed }
 
@@ -32,6 +33,12 @@ pub spec fn all_fit(gaps: [Gap]) -> Bool {
   every gap in gaps { gap.gap_mm >= gap.required_mm }
 }
 
+pub spec fn is_tightest(gap: Gap, gaps: [Gap]) -> Bool {
+  every other in gaps {
+    gap.gap_mm - gap.required_mm <= other.gap_mm - other.required_mm
+  }
+}
+
 pub fn judge(site: Site, wanted: MovingSpeed) -> Verdict {
   require wanted <= site.car.top_speed_kmh
 
@@ -47,7 +54,7 @@ pub fn judge(site: Site, wanted: MovingSpeed) -> Verdict {
     result.responsible is some(gap)
       and gap.gap_mm < gap.required_mm
       and any band in bands_up_to(site.car.sway, result.permitted_kmh + 1) {
-        site.gaps(band).has(gap)
+        site.gaps(band).has(gap) and is_tightest(gap, site.gaps(band))
       }
   }
 
@@ -62,7 +69,11 @@ pub fn judge(site: Site, wanted: MovingSpeed) -> Verdict {
     any band in bands_up_to(site.car.sway, wanted) { site.gaps(band)[index] == gap }
   }
 
-  claim if result.grade is :clear and result.responsible is some(gap) { result.gaps.has(gap) }
+  // A clear location names the gap with the least to spare, if there's anything to clear.
+  claim (result.responsible is none) == (site.obstacles.size == 0)
+  claim if result.grade is :clear and result.responsible is some(gap) {
+    result.gaps.has(gap) and is_tightest(gap, result.gaps)
+  }
 
   // A clear location has no gap that's too small, and any other has one.
   claim (result.grade is :clear) == all_fit(result.gaps)
@@ -103,6 +114,31 @@ pub fn judge(site: Site, wanted: MovingSpeed) -> Verdict {
     permitted_kmh: permitted,
     responsible: tightest(too_fast),
     gaps,
+  }
+}
+
+// At a speed that's permitted, no edge that's swept comes too close to an edge of anything.
+pub proof fn a_permitted_speed_keeps_its_distance(
+  site: Site,
+  wanted: MovingSpeed,
+  band: speeds.Band,
+) {
+  require wanted <= site.car.top_speed_kmh
+  require judge(site, wanted).grade is not :blocked
+  require bands_up_to(site.car.sway, judge(site, wanted).permitted_kmh).has(band)
+
+  claim if site.gaps(band) returns _ {
+    every obstacle in site.obstacles {
+      keeps_off(Envelope.of(site.car, site.track, band).shapes, obstacle, obstacle.required_mm)
+    }
+  }
+
+  if site.gaps(band) returns gaps {
+    prove all_fit(gaps)
+    prove every index, obstacle in site.obstacles { gaps[index].gap_mm >= obstacle.required_mm }
+    prove every index, obstacle in site.obstacles {
+      keeps_off(Envelope.of(site.car, site.track, band).shapes, obstacle, gaps[index].gap_mm)
+    }
   }
 }
 
@@ -153,6 +189,7 @@ fn fit(gaps: [Gap]) -> Bool {
 }
 
 fn tightest(gaps: [Gap]) -> Gap? {
+  claim if result is some(gap) { gaps.has(gap) and is_tightest(gap, gaps) } else { gaps.size == 0 }
   claim if not all_fit(gaps) {
     result is some(gap) and gaps.has(gap) and gap.gap_mm < gap.required_mm
   }

@@ -1,6 +1,6 @@
 import ./car { Car, Suspension, SwayTable }
-import ./route { Curve, Location }
-import ./samples { beside_wall, box_car, route_of, sideways }
+import ./route { Curve, Location, Structure }
+import ./samples { beside_wall, box_car, platform_at, rectangle, route_of, sideways }
 import ./track { Tilt }
 
 fn verdict(car: Car, location: Location) -> Verdict {
@@ -60,6 +60,17 @@ test "leaning outward restricts a car to a speed between two rows of its table" 
   found = verdict(leaning_car(), location)
   expect found.summary() == (:speed_restricted, 77, 49, 78)
   expect found.responsible?.body_point.part == :front_end
+}
+
+test "the deciding gap is the one with the least to spare, which may not be the narrowest" {
+  // A platform needs 20 mm, and the wall 50.
+  (wall, platform, grade) = each((1560, 1535, Grade.clear), (1530, 1510, Grade.blocked))
+  roof = Structure { name: "roof", outline: rectangle(-500, wall + 2001, 500, 5000) }
+  var location = Location { ..beside_wall(wall), platforms: [platform_at(-platform)] }
+  location.structures.insert(0, roof)
+  found = verdict(box_car(), location)
+  expect found.gaps.map(gap => gap.gap_mm) == [wall - 1499, wall - 1500, platform - 1500]
+  expect (found.grade, found.responsible) == (grade, some(found.gaps[1]))
 }
 
 test "a location with nothing beside the track is clear" {

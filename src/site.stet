@@ -212,6 +212,13 @@ fn room_for(car: Car, track: Track, limit: Speed) -> List<Solid> {
   solids
 }
 
+// Whether every edge of the shapes is at least this far from every edge of the obstacle.
+pub spec fn keeps_off(shapes: [Polygon], obstacle: Obstacle, mm: Int) -> Bool {
+  every shape in shapes {
+    every solid in obstacle.solids { gap.clears(shape, solid, mm * 1000) }
+  }
+}
+
 // One gap for each obstacle, in order.
 pub fn Site.gaps(self, band: Band) -> List<Gap> {
   claim result.size == @obstacles.size
@@ -229,6 +236,11 @@ pub fn Site.gaps(self, band: Band) -> List<Gap> {
   claim every index, reported in result {
     measured = gap.nearest(Envelope.of(@car, @track, band).shapes, @obstacles[index].solids)
     reported.gap_mm * 1000 <= measured.micrometers < (reported.gap_mm + 1) * 1000
+  }
+
+  // So no edge of the swept area is nearer to the obstacle than that.
+  claim every index, reported in result {
+    keeps_off(Envelope.of(@car, @track, band).shapes, @obstacles[index], reported.gap_mm)
   }
 
   swept = Envelope.of(@car, @track, band)
