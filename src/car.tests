@@ -1,8 +1,8 @@
-import ./samples { box_car, box_section }
+import ./samples { box_car, box_section, sideways }
 
-// Reads the box car with one piece of its JSON replaced.
-fn refusal(before: Str, after: Str) -> Text {
-  text = json.encode(box_car())
+// Reads a car with one piece of its JSON replaced.
+fn refusal(before: Str, after: Str, car: Car = box_car()) -> Text {
+  text = json.encode(car)
   expect text.contains(before)
   _ = json.decode_strict<Car>(text.replace(before, after)) catch e { return e.public_message() }
   "accepted"
@@ -36,6 +36,25 @@ test "a car that's incomplete or makes no sense is refused" {
   expect refusal("[1500,3500]", "[-1600,2000]")
     == `"sections[0].outline": must go once around an area without touching itself`
   expect refusal(`"lateral_mm":0`, `"lateral_mm":-1`) == `"sway[0].lateral_mm": must be 0 to 100000`
+}
+
+test "a fault is found in the last section, door or row, as well as the first" {
+  car = Car {
+    ..box_car(),
+    sections: [box_section("body", 0, 20_000, 1500), box_section("pod", 4000, 5000, 1600)],
+    sway: [sideways(0, 0), sideways(50, 0), sideways(120, 0), sideways(130, 0)],
+  }
+
+  backward = "from_mm must be less than to_mm"
+  (before, after, message) = each(
+    (`"to_mm":5000`, `"to_mm":20001`, "a section runs past the end of the car"),
+    (`"to_mm":5000`, `"to_mm":4000`, `"sections[1]": ` + backward),
+    (`"name":"pod"`, `"name":" "`, `"sections[1].name": can't be blank`),
+    (`"to_mm":10500`, `"to_mm":9500`, `"doors[1]": ` + backward),
+    (`10500,"half_width_mm":1500`, `10500,"half_width_mm":1600`, off_the_body),
+    (`"speed_kmh":130`, `"speed_kmh":120`, `"sway": must be in order of rising speed`),
+  )
+  expect refusal(before, after, car) == message
 }
 
 fn bogie_refusal(front_mm: Int, rear_mm: Int, wheelbase_mm: Int) -> Text {

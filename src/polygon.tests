@@ -26,6 +26,30 @@ test "an outline that has no area, crosses itself or doubles back isn't simple" 
   expect not is_simple(points([(0, 0), (8, 0), (8, 8), (4, 0), (0, 8)]))
 }
 
+// A ring of sixteen corners, of which one is moved to anywhere on the grid. So there's often just
+// one pair of edges that touch, and they may be far apart in the list.
+test "an outline is simple if no edge touches any but its neighbors" {
+  ring = [0, 1, 2, 3].flat_map(side => [0, 1, 2, 3].map(step => {
+    [(step, 0), (4, step), (4 - step, 4), (0, 4 - step)][side]
+  }))
+
+  for moved in 0..16 {
+    for x in -1..=9 {
+      for y in -1..=9 {
+        var corners = points(ring.map(spot => (2 * spot.0, 2 * spot.1)))
+        corners[moved] = Point { x, y }
+        edges = Polygon(corners).edges().filter(edge => edge.start != edge.end)
+        count = edges.size
+        is_apart = every a in 0..count {
+          every steps in 2..count - 1 { not edges[a].touches(edges[(a + steps) % count]) }
+        }
+
+        expect is_simple(corners) == is_apart
+      }
+    }
+  }
+}
+
 test "a hull leaves no point outside" (
   first: (Cell, Cell),
   second: (Cell, Cell),

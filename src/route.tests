@@ -29,6 +29,29 @@ test "a route that's incomplete or makes no sense is refused" {
     == `"locations[0].structures[0].outline": must go once around an area without touching itself`
 }
 
+test "too steep a cant is found at any location, and on any neighbor" {
+  neighbor = Neighbor { name: "up", center: (4000, 0), speed_kmh: 0, tilt: track.level }
+  var locations = List.filled(3, Location { ..beside_wall(1600), neighbors: [neighbor, neighbor] })
+  steep = Tilt { toward: :left, cant_mm: 1066 }
+  edit location = locations[each(0..3)]
+  match each(none, 0, 1) {
+    none => location.tilt = steep
+    some(index) => location.neighbors[index].tilt = steep
+  }
+
+  text = json.encode(route_of(locations))
+  expect json.decode_strict<Route>(text) succeeds
+  expect json.decode_strict<Route>(text.replace("1066", "1067")) fails json.Error {
+    reason: "a cant must be less than the gauge",
+    ..,
+  }
+}
+
+test "a curve that's given twice, or a list that's null, is refused" {
+  expect refusal(`"tunnels":[]`, `"curve":null`) == `"locations[0].curve": appears twice`
+  expect refusal(`"tunnels":[]`, `"tunnels":null`) == `"locations[0].tunnels": is null`
+}
+
 test "a route with no locations gets no grade" {
   (head, _) = json.encode(route_of([beside_wall(1600)])).cut('[')
   text = head + "[]}"
