@@ -1,8 +1,8 @@
 // These tests run the real main on a simulated machine.
 import server/scenarios { CommandResult, run_command, start_command, write_file }
 import ./car { Car }
-import ./route { Curve, Location }
-import ./samples { beside_wall, box_car, platform_at, route_of, sideways }
+import ./route { Curve, Location, Neighbor, Structure }
+import ./samples { beside_wall, box_car, platform_at, rectangle, route_of, sideways }
 
 // Runs a test's commands on a machine that has the files "car" and "route".
 fn with_route(locations: List<Location>, scene: fn()) {
@@ -36,6 +36,47 @@ test "a report has each location's grade, body point and gaps" with scenarios {
     """
   with_route([beside_wall(1600), beside_wall(1560), curved], () => {
     expect run_command("car route") == CommandResult { exit_code: 1, stdout: expected }
+  })
+}
+
+test "a report lists every obstacle, with its kind and its limit" with scenarios {
+  busy = Location {
+    ..beside_wall(1900),
+    speed_kmh: 40,
+    tunnels: [Structure { name: "bore", outline: rectangle(-2500, -300, 6000, 3700) }],
+    platforms: [platform_at(-1600)],
+    neighbors: [Neighbor { name: "down", center: (4000, 0), speed_kmh: 0, tilt: none }],
+  }
+
+  with_route([busy], () => {
+    expect run_command("car route").stdout.lines()[2..] == [
+      "wall at 1900: clear at 40 km/h",
+      "  body point: (-1500, 1000) on body, nearest left sill, middle of the car",
+      "  deciding gap: 95 mm to platform up at up to 40 km/h (needs 20)",
+      "  least gap: 200 mm to tunnel bore when stopped (needs 50)",
+      "  least gap: 395 mm to structure wall at up to 40 km/h (needs 50)",
+      "  least gap: 995 mm to train box on down at up to 40 km/h (needs 100)",
+    ]
+  })
+}
+
+test "the JSON has the speeds, the body point and the platform gaps" with scenarios {
+  gap = """
+    \{"obstacle":"up","kind":"platform","gap_mm":111,"required_mm":20,"from_kmh":60,"to_kmh":100,
+    "body_point":\{"section":"body","nearest_corner":"left sill","at":[-1500,1000],
+    "part":"middle","from_front_mm":10000}}
+    """
+  expected = """
+    \{"car":"box","route":"line","grade":"clear","locations":[\{"name":"halt",
+    "verdict":\{"grade":"clear","wanted_kmh":100,"permitted_kmh":100,
+    "responsible":{gap},"gaps":[{gap}]},
+    "excessive_platform_gaps":[
+    \{"platform":"up","door":"end door","gap_mm":151,"allowed_mm":150},
+    \{"platform":"up","door":"middle door","gap_mm":151,"allowed_mm":150}]}]}
+    """
+  halt = Location { name: "halt", speed_kmh: 100, curve: none, platforms: [platform_at(-1651)] }
+  with_route([halt], () => {
+    expect run_command("--json car route").stdout == json.pretty(expected) + "\n"
   })
 }
 

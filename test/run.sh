@@ -26,5 +26,12 @@ expect_text out 'Wide 21 m car on Coast Line: speed restricted'
 expect_exit 2 "$PROGRAM" missing "$examples/coast-line.json"
 expect_text err 'no such file or folder'
 
+# A report that's cut short mustn't be taken for a grade.
+if [ -w /dev/full ]; then
+  expect_exit 3 sh -c '"$@" > /dev/full' sh \
+    "$PROGRAM" "$examples/wide-car.json" "$examples/coast-line.json"
+  expect_text err 'the output is incomplete'
+fi
+
 expect_exit 0 "$PROGRAM" --help
 expect_text out usage
