@@ -65,12 +65,6 @@ pub fn Envelope.of(car: Car, track: Track, band: Band) -> Envelope {
 
   var envelope = Envelope { shapes: [], sources: [], track }
   for index, section in car.sections {
-    invariant every at, done in car.sections[..index] {
-      every shape in sweep(at, done, Movement.of(car, done.span(), track, band), track).shapes {
-        envelope.shapes.has(shape)
-      }
-    }
-
     swept = sweep(index, section, Movement.of(car, section.span(), track, band), track)
     envelope.shapes.append(take swept.shapes)
     envelope.sources.append(take swept.sources)

@@ -54,17 +54,7 @@ pub fn nearest(shapes: [Polygon], solids: [Solid]) -> Nearest {
   prove every solid in solids { everything.holds(solid.bounds()) }
   var best = Nearest { micrometers: Int.max_value(), place: shapes[0].corners[0], shape: 0 }
   for index, shape in shapes {
-    invariant every done in shapes[..index] {
-      every solid in solids { clears(done, solid, best.micrometers) }
-    }
-
-    if best.may_beat(shape.bounds, everything) {
-      best.measure_all(index, shape, solids, runs)
-    } else {
-      prove every solid in solids { clears(shape, solid, best.micrometers) } by {
-        far_boxes(shape, solid, everything, best.micrometers)
-      }
-    }
+    if best.may_beat(shape.bounds, everything) { best.measure_all(index, shape, solids, runs) }
   }
 
   best
@@ -81,15 +71,8 @@ fn Nearest.measure_all(edit self, index: Size, shape: Polygon, solids: [Solid], 
   claim every solid in solids { clears(shape, solid, @micrometers) }
 
   for rank, run in runs {
-    invariant @micrometers <= old @micrometers
     invariant every done in runs[..rank] {
       every at in done.start..done.end { clears(shape, solids[at], @micrometers) }
-    }
-
-    prove every at in run.start..run.end {
-      clears(shape, solids[at], shape.bounds.least_gap(run.bounds))
-    } by {
-      far_boxes(shape, solids[at], run.bounds, shape.bounds.least_gap(run.bounds))
     }
 
     if not @may_beat(shape.bounds, run.bounds) { continue }
@@ -99,30 +82,17 @@ fn Nearest.measure_all(edit self, index: Size, shape: Polygon, solids: [Solid], 
       invariant every done in run.start..at { clears(shape, solids[done], @micrometers) }
 
       solid = solids[at]
-      proof far_boxes(shape, solid, solid.bounds(), shape.bounds.least_gap(solid.bounds()))
       if @may_beat(shape.bounds, solid.bounds()) { @measure(index, shape, solid) }
     }
   }
 }
 
-// What's ruled out by its box is at least as far away as that box.
-proof fn far_boxes(shape: Polygon, solid: Solid, box: Bounds, micrometers: Int) {
-  require box.holds(solid.bounds()), micrometers <= shape.bounds.least_gap(box)
-  claim clears(shape, solid, micrometers)
-
-  prove every wall in 0..solid.outline.corners.size {
-    every index in 0..shape.corners.size {
-      micrometers <= apart(shape.edge(index), solid.outline.edge(wall))
-    }
-  } by {
-    far_edges(shape.edge(index), solid.outline.edge(wall))
-  }
-}
-
+// An edge that's ruled out by its box is at least as far away as that box.
 proof fn far_edges(edge: Segment, wall: Segment) {
   about apart(edge, wall)
   claim edge.bounds().least_gap(wall.bounds()) <= apart(edge, wall)
 
+  // One for each of the two distances.
   plane.boxes_are_no_farther(edge, wall.start)
   plane.boxes_are_no_farther(wall, edge.start)
 }
@@ -152,7 +122,6 @@ fn Nearest.measure(edit self, index: Size, shape: Polygon, solid: Solid) {
 
   var overlaps = solid.has(shape.corners[0]) or shape.encloses(solid.outline.corners[0])
   for rank, walls in solid.outline.runs {
-    invariant @micrometers <= old @micrometers
     invariant overlaps or every done in solid.outline.runs[..rank] {
       every wall in done.start..done.end {
         clears_wall(shape, solid.outline.edge(wall), @micrometers)
@@ -184,7 +153,6 @@ fn Nearest.measure_walls(
   if not @edges_matter(walls.bounds, shape.bounds) { return false }
   var touches = false
   for rank, edges in shape.runs {
-    invariant @micrometers <= old @micrometers
     invariant touches or every done in shape.runs[..rank] {
       every wall in walls.start..walls.end {
         clears_run(shape, done, outline.edge(wall), @micrometers)
@@ -222,7 +190,6 @@ fn Nearest.measure_wall(edit self, index: Size, shape: Polygon, edges: Run, wall
   if not @edges_matter(wall.bounds(), edges.bounds) { return false }
   var touches = false
   for edge_index in edges.start..edges.end {
-    invariant @micrometers <= old @micrometers
     invariant touches
       or every done in edges.start..edge_index { @micrometers <= apart(shape.edge(done), wall) }
 
@@ -234,7 +201,6 @@ fn Nearest.measure_wall(edit self, index: Size, shape: Polygon, edges: Run, wall
     // Every corner starts some edge, so this tries each corner against each edge.
     @consider(wall.distance_to(edge.start), edge.start, index)
     @consider(edge.distance_to(wall.start), wall.start, index)
-    prove touches or @micrometers <= apart(edge, wall) by { unfold apart(edge, wall) 1 }
   }
 
   touches

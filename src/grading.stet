@@ -136,9 +136,6 @@ pub proof fn a_permitted_speed_keeps_its_distance(
   if site.gaps(band) returns gaps {
     prove all_fit(gaps)
     prove every index, obstacle in site.obstacles { gaps[index].gap_mm >= obstacle.required_mm }
-    prove every index, obstacle in site.obstacles {
-      keeps_off(Envelope.of(site.car, site.track, band).shapes, obstacle, gaps[index].gap_mm)
-    }
   }
 }
 

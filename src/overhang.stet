@@ -99,21 +99,16 @@ pub fn place_at(bogies: Bogies, span: Span, radius: Radius, outward: Int) -> Pos
   spec near = max(innermost.along - center, center - innermost.along)
   spec far = max(outermost.along - center, center - outermost.along)
   spec base = from_center_squared(bogies, radius, center)
-  spec target = (radius + outward) * (radius + outward)
   prove from_center_squared(bogies, radius, innermost.along) == base + near * near
   prove from_center_squared(bogies, radius, outermost.along) == base + far * far
   proof squares_rise(radius + innermost.micrometers + 1, radius + outward)
   proof squares_rise(radius + outward, radius + outermost.micrometers - 1)
-  prove base + near * near <= target <= base + far * far
   proof squares_rise(from_middle + 1, near)
   proof squares_rise(far + 1, from_middle)
+
+  // So the place is between the two extremes, and within the stretch.
   prove near <= from_middle <= far
   proof squares_rise(radius + outward, from_middle)
-  prove from_middle < radius + outward
-  prove from_center_squared(bogies, radius, center - from_middle)
-    == base + from_middle * from_middle
-  prove from_center_squared(bogies, radius, center + from_middle)
-    == base + from_middle * from_middle
   if outermost.along < center { center - from_middle } else { center + from_middle }
 }
 

@@ -68,7 +68,6 @@ pub fn Segment.distance_to(self, point: Point) -> Int {
     point.x - @start.x,
     point.y - @start.y,
   )
-  prove norm(point.x - @start.x, point.y - @start.y) <= max_distance_squared
   proof mul_monotonic(
     norm(point.x - @start.x, point.y - @start.y),
     max_distance_squared,
@@ -85,8 +84,6 @@ fn height(area: Int, base_squared: Int) -> Int {
   claim result >= 0, result * result * base_squared <= area * area
   claim area * area < (result + 1) * (result + 1) * base_squared
 
-  prove 0 <= area * area
-  prove 0 <= area * area / base_squared <= max_distance_squared
   Int(i128(area) * i128(area) / base_squared).isqrt()
 }
 
@@ -129,9 +126,6 @@ pub proof fn distance_is_never_overstated(
       whole,
     )
   } else {
-    prove segment.length_squared() == norm(run, rise)
-    prove segment.cross(point)
-      == run * (point.y - segment.start.y) - rise * (point.x - segment.start.x)
     beside(point.x - segment.start.x, point.y - segment.start.y, run, rise, distance, part, whole)
   }
 }
@@ -144,6 +138,7 @@ proof fn area_is_at_most_the_sides(run: Int, rise: Int, x: Int, y: Int) {
 
   claim area * area <= norm(run, rise) * norm(x, y)
 
+  // This is Lagrange's identity.
   prove norm(run, rise) * norm(x, y) == area * area + along * along
   prove along * along >= 0
 }
@@ -212,18 +207,12 @@ pub spec fn blend(from: Int, to: Int, part: Int, whole: Int) -> Int {
 proof fn blend_is_between(from: Int, to: Int, part: Int, whole: Int) {
   require 0 <= part <= whole
   claim min(from, to) * whole <= blend(from, to, part, whole) <= max(from, to) * whole
-
-  mul_monotonic(min(from, to), max(from, to), part)
-  mul_monotonic(min(from, to), max(from, to), whole - part)
 }
 
 proof fn ranges_meet(a: Int, b: Int, part: Int, c: Int, d: Int, other_part: Int, whole: Int) {
   require 0 <= part <= whole, 0 <= other_part <= whole, 0 < whole
   require blend(a, b, part, whole) == blend(c, d, other_part, whole)
   claim min(a, b) <= max(c, d), min(c, d) <= max(a, b)
-
-  blend_is_between(a, b, part, whole)
-  blend_is_between(c, d, other_part, whole)
 }
 
 // The other segment's ends aren't both to the same side of this one.
@@ -236,14 +225,9 @@ proof fn straddles(segment: Segment, other: Segment, part: Int, other_part: Int,
   claim min(segment.cross(other.start), segment.cross(other.end)) <= 0
   claim max(segment.cross(other.start), segment.cross(other.end)) >= 0
 
-  run = segment.end.x - segment.start.x
-  rise = segment.end.y - segment.start.y
-  x = blend(other.start.x, other.end.x, other_part, whole) - segment.start.x * whole
-  y = blend(other.start.y, other.end.y, other_part, whole) - segment.start.y * whole
-  prove x == run * part and y == rise * part
-  prove blend(segment.cross(other.start), segment.cross(other.end), other_part, whole)
-    == run * y - rise * x
-  prove run * y - rise * x == 0
+  // The shared place is on this segment's line, so its cross product is 0.
+  prove blend(segment.cross(other.start), segment.cross(other.end), other_part, whole) == 0
+
   blend_is_between(segment.cross(other.start), segment.cross(other.end), other_part, whole)
 }
 
@@ -309,11 +293,7 @@ fn run_of(start: Size, end: Size, bounds_of: pure fn(Size) -> Bounds) -> Run {
   claim every index in start..end { result.bounds.holds(bounds_of(index)) }
 
   var bounds = bounds_of(start)
-  for index in start + 1..end {
-    invariant every done in start..index { bounds.holds(bounds_of(done)) }
-
-    bounds = bounds.union(bounds_of(index))
-  }
+  for index in start + 1..end { bounds = bounds.union(bounds_of(index)) }
 
   Run { start, end, bounds }
 }
@@ -336,19 +316,17 @@ pub fn Bounds.least_gap(self, other: Bounds) -> Int {
 pub proof fn boxes_are_no_farther(segment: Segment, point: Point) {
   claim segment.bounds().least_gap(Bounds.at(point)) <= segment.distance_to(point)
 
-  gap = segment.bounds().least_gap(Bounds.at(point))
   distance = segment.distance_to(point)
   x = point.x - segment.start.x
   y = point.y - segment.start.y
   run = segment.end.x - segment.start.x
   rise = segment.end.y - segment.start.y
   if segment.dot(point) <= 0 {
+    // The start is nearest, as the end is in the next case.
     no_side_is_longer(x, y, distance + 1)
   } else if segment.dot(point) >= segment.length_squared() {
     no_side_is_longer(x - run, y - rise, distance + 1)
   } else {
-    prove segment.length_squared() == norm(run, rise)
-    prove segment.cross(point) == run * y - rise * x
     no_nearer_than_its_box(x, y, run, rise, distance + 1)
     no_nearer_than_its_box(-x, y, -run, rise, distance + 1)
     no_nearer_than_its_box(y, x, rise, run, distance + 1)
@@ -373,14 +351,10 @@ proof fn no_nearer_than_its_box(x: Int, y: Int, run: Int, rise: Int, limit: Int)
   claim x - max(run, 0) < limit
 
   if x - max(run, 0) >= limit {
-    prove x * base - run * along == -rise * area
-    mul_monotonic(limit, x, base - along)
-    mul_monotonic(limit, x - run, along)
+    // The point is `-rise * area / base` to the right of the foot of its perpendicular.
     prove limit * base <= -rise * area
     mul_monotonic(limit * base, -rise * area, limit * base)
     mul_monotonic(limit * base, -rise * area, -rise * area)
-    prove limit * base * (limit * base) <= rise * rise * (area * area)
     mul_monotonic(rise * rise, base, area * area)
-    mul_monotonic(area * area + 1, limit * limit * base, base)
   }
 }

@@ -24,11 +24,7 @@ pub fn Polygon.new(take corners: List<Point>) -> Polygon {
   claim result.corners == old corners
 
   var bounds = Bounds.at(corners[0])
-  for index, corner in corners {
-    invariant every done in corners[..index] { bounds.has(done) }
-
-    bounds = bounds.including(corner)
-  }
+  for corner in corners { bounds = bounds.including(corner) }
 
   runs = plane.runs_of(
     corners.size,

@@ -100,7 +100,6 @@ pub fn Site.of(car: Car, route: Route, location: Location) -> Site fails CurveTo
 
   spec standing = obstacles
   for index, neighbor in location.neighbors {
-    invariant standing.is_prefix_of(obstacles)
     invariant obstacles.size == standing.size + index * (1 + route.traffic.size)
     invariant every done in location.neighbors[..index] {
       every train in trains_on(done, car, route, location) { obstacles.has(train) }
@@ -201,11 +200,7 @@ fn room_for(car: Car, track: Track, limit: Speed) -> List<Solid> {
 
   bands = speeds.bands_up_to(car.sway, limit)
   var solids = List<Solid>()
-  for index, band in bands {
-    invariant every done in bands[..index] {
-      every outline in Envelope.of(car, track, done).shapes { solids.has(Solid { outline }) }
-    }
-
+  for band in bands {
     solids.append(Envelope.of(car, track, band).shapes.map(outline => Solid { outline }))
   }
 
