@@ -3,6 +3,7 @@
 ## Open questions
 SPEC.md is a short brief, so these were decided here. The owner may want them otherwise.
 
+- **Is a cross section enough of a picture on a tight, tilted curve?** It's taken to be, and rules 2 and 6 hold within that picture. Overhang is applied along the plane of the rails, but a rigid car stays level between its bogies. So its middle is really higher than it's judged, and its ends lower, by the overhang times the sine of the tilt. For a 20 m car with a cant of 105 mm on a gauge of 1067, that's 6 mm at a radius of 400 m and 15 mm at 160 m. An end door also stands up to 3 mm farther from a platform inside the 160 m curve, because the body is askew to the track there. Until that's modeled, the sway table and the limits have to allow for it.
 - **How much room is enough?** The brief gives no figures. Each route states its own least gaps and its widest platform gap, and there are no defaults.
 - **Does an excessive platform gap lower the grade?** No. It's reported beside the grade, because the car still passes and slowing down doesn't close it.
 - **Does a platform gap round down too?** Yes, as the brief says of all gaps, and the rounded figure is what's judged. So 200.9 mm isn't excessive under a limit of 200 mm.
@@ -28,5 +29,5 @@ SPEC.md is a short brief, so these were decided here. The owner may want them ot
 - If several body points are equally near, one of them is named. On straight track that's the place in its section nearest the middle of the car.
 - A platform gap is measured level from the sill to the platform's edge, at the worst place in the doorway, with the car stopped and swayed away. The height of the step isn't judged.
 - The whole car is taken to be on the location's curve and tilt, and each cross section moves with its place on the center line. Transitions, reverse curves and vertical curves aren't modeled.
-- A door's sill has to be on or within the sections, on both sides and all along the doorway. So a step that sticks out needs a section of its own, and a sill on a sloping side is rounded inward.
+- A step that sticks out needs a section of its own, or its door is refused. So is a sill that's even a fraction of a millimeter outside a sloping side.
 - A location with nothing beside the track is clear. A route with no locations is refused, and so is one with a curve that a car's bogies can't stand on.

@@ -36,9 +36,9 @@ The two files in examples/ use every field but a neighbor's `tilt`. Lengths are 
 | A car's | |
 |-|-|
 | `name`, `length_mm`, `top_speed_kmh` | A location is judged at its own speed or this one, whichever is lower. |
-| `bogies` | The two wheel assemblies: where their pivots are, from the car's front, and the wheelbase of one. |
+| `bogies` | The two wheel assemblies: where their pivots are, from the car's front, and the wheelbase of one. That must be less than the distance between the pivots, and keep the axles under the car, unless a pivot is at the very end. |
 | `sections` | Outlines with named corners. Each holds from `from_mm` to `to_mm` along the car, so draw a taper as steps that contain it. They may overlap, and must cover the whole length. |
-| `doors` | Where each doorway is, and its sill's half width and height. A door is on both sides. |
+| `doors` | Where each doorway is, and its sill's half width and height. A door is on both sides, and its sill must be on or within the sections all along the doorway. |
 | `suspension` | The body leans about `roll_center_mm`, by `flexibility` times the angle that the track's tilt leaves unbalanced, up to `max_lean_deg`. |
 | `sway` | Rows from 0 km/h to at least the top speed. Each gives the most that any part of the body shifts, bounces and rolls, each way, at speeds above the row before and up to its own. Include track tolerances, wheel play and yaw here. |
 
@@ -61,17 +61,25 @@ The two files in examples/ use every field but a neighbor's `tilt`. Lengths are 
 
 Proved, for any run that gives an answer:
 
-- Every location is judged, and the route's grade is exactly that of its worst.
-- A speed is only permitted if every gap that's measured meets its limit at that speed, at all lower speeds and when stopped. Each speed is checked with its own row of the sway table.
-- A location is only restricted or blocked by a measured gap that's too small, at no more than 1 km/h above the permitted speed. That gap is the one reported as deciding.
-- A reported gap is the measured one, rounded down to a whole millimeter. The distance from a point to an edge, which those measurements are built on, is never overstated.
-- On a curve, the sideways range that's worked out for a section holds every place along it on the car's center line, plus the sway. That includes the middle and the ends.
-- Every door whose measured platform gap is over the limit is reported, and no gap within the limit is.
+- Every location is judged, at its own speed or the car's top speed if that's lower. The route's grade is exactly that of its worst.
+- Every tunnel, structure and platform is measured, with its own outline and the limit for its kind. So is every kind of car on every neighboring track, from a standstill up to that track's speed or its own top speed.
+- Each track has the route's gauge, and its own center, tilt and radius.
+- Every section of a car is swept, over the movement of its own stretch. On a curve, the sideways range that's worked out for it holds every place along it on the car's center line, plus the sway. That includes the middle and the ends.
+- A reported gap is never more than the distance from any corner of the swept area to any edge of the obstacle, or the other way around. It's 0 or less if any two of their edges have a place in common. It's the measured gap, rounded down to a whole millimeter.
+- A speed is only permitted if every gap meets its limit at that speed, at all lower speeds and when stopped. Each speed is checked with its own row of the sway table.
+- A location is only restricted or blocked by a measured gap that's too small, at no more than 1 km/h above the permitted speed. Of the gaps at those speeds, the one with the least to spare is reported as deciding. A clear location also names the one with the least to spare, if there's anything beside the track.
+- A body point's distance from the front is within the section that it names.
+- Every door is tried at every platform. Each whose measured gap is over the route's limit is reported, and no gap within the limit is.
 
-Only tested:
+The proofs stop where angles begin, so they take the swept area as it's given. They also don't show that a run never panics. These are only tested:
 
-- Lean, roll and tilt, sweeping an outline over its range, finding the nearest pair of edges, the depth of an overlap, the body point, and measuring a platform gap. All have worked examples. Gaps and speeds are also compared with a separate plain model on generated cars and tracks, in which no gap may be overstated, and none to a tunnel wall understated by 1.5 mm or more.
-- Giving each obstacle the right outline and limit, each track the right curve, and each location the right speed.
-- Reading the input and writing the report.
+- That the swept area holds all of the lean, roll, tilt and sway. A separate plain model puts generated cars, with up to four sections, on tracks of three gauges. Nothing that the model can touch may be cleared. Other tests check arcs and rounding to the micrometer.
+- That a gap isn't too small. Against the model, none to a tunnel wall may be understated by 1.5 mm or more, and none to a passing train by 2 mm.
+- An overlap in which no edges cross, as when something is wholly inside the body, and the depth of any overlap. These have worked examples, and generated rectangles.
+- The body point. In the model it has to be on its section's outline, and able to come within 3 mm of its gap, to a speck or to a tunnel wall.
+- Measuring a platform gap, which is compared with the model for generated doors on both sides.
+- Reading the input, and writing the report, the JSON and the exit code.
 
-The rules for valid input, such as that the sections cover the car, are checked whenever a car or a route is read or made.
+The rules for valid input are checked at run time, whenever a car or a route is read or made. They include that the sections cover the car, that each sill is on the body, and that the bogies fit under it. That they refuse the right things is only tested.
+
+The model shares the library's picture of how a car moves, which NOTES.md describes. Neither has been compared with a survey or a published standard.
