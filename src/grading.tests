@@ -1,5 +1,5 @@
 import ./car { Car, Suspension, SwayTable }
-import ./route { Curve, Location, Structure }
+import ./route { Curve, Location, Platform, Structure }
 import ./samples { beside_wall, box_car, platform_at, rectangle, route_of, sideways }
 import ./track { Tilt }
 
@@ -59,6 +59,31 @@ test "leaning outward restricts a car to a speed between two rows of its table" 
   location = Location { ..beside_wall(1700), curve: Curve { toward: :left, radius_m: 400 } }
   found = verdict(leaning_car(), location)
   expect found.summary() == (:speed_restricted, 77, 49, 78)
+  expect found.responsible?.body_point.part == :front_end
+}
+
+fn tight_tilted_curve() -> Location {
+  Location {
+    name: "bend",
+    speed_kmh: 40,
+    curve: Curve { toward: :right, radius_m: 160 },
+    tilt: Tilt { toward: :right, cant_mm: 105 },
+  }
+}
+
+test "the middle of a car doesn't sink as it cuts inside a tilted curve" {
+  // The eaves on the low side are 3,335 mm up all along the car, and 1,993 mm out at its middle.
+  lamp = Structure { name: "lamp", outline: rectangle(1900, 3390, 2100, 3600) }
+  found = verdict(box_car(), Location { ..tight_tilted_curve(), structures: [lamp] })
+  expect found.summary() == (:blocked, 0, 45, 0)
+  expect found.responsible?.body_point.part == :middle
+}
+
+test "the end of a car doesn't rise as it swings over a platform outside a tilted curve" {
+  // The floor at an end is 1,128 mm up where it passes over the platform's edge.
+  platform = Platform { name: "up", outline: rectangle(-3000, 0, -1395, 1110), edge: (-1395, 1110) }
+  found = verdict(box_car(), Location { ..tight_tilted_curve(), platforms: [platform] })
+  expect found.summary() == (:blocked, 0, 17, 0)
   expect found.responsible?.body_point.part == :front_end
 }
 
