@@ -4,7 +4,7 @@ import ./car { Bogies, Car, Corner, Door, Flexibility, Section, Span, Suspension
 import ./clearance { Finding, assess }
 import ./envelope { BodyPoint }
 import ./route { Curve, Location, Meters, Neighbor, Outline, Platform, Route, Structure }
-import ./samples { box_car, platform_at, route_of }
+import ./samples { box_car, platform_at, rectangle, route_of }
 import ./site { Gap }
 import ./track { Side, Tilt }
 import ./units { Degrees }
@@ -172,15 +172,16 @@ fn Model.stance(self, span: Span, position: Position) -> Stance {
   }
 }
 
-// Where some spots on the car's drawing are.
+// Where some spots on the car's drawing are. Both bogies are at one height, so the car between them
+// is level, however the track tilts.
 fn Model.placed(self, spots: [(Int, Int)], stance: Stance) -> List<Place> {
   roll_center = F64(@car.suspension.roll_center_mm)
-  shift = stance.lateral + @overhang(stance.along)
+  overhang = @overhang(stance.along)
   tilt = @tilt()
   spots.map(spot => {
     (x, y) = rotated(F64(spot.0), F64(spot.1) - roll_center, stance.roll_deg.to_radians())
-    (tilted_x, tilted_y) = rotated(x + shift, y + roll_center + stance.vertical, tilt)
-    (tilted_x + F64(@center.0), tilted_y + F64(@center.1))
+    (tilted_x, tilted_y) = rotated(x + stance.lateral, y + roll_center + stance.vertical, tilt)
+    (tilted_x + overhang + F64(@center.0), tilted_y + F64(@center.1))
   })
 }
 
@@ -209,6 +210,19 @@ test "nothing that the body can touch is cleared" (
     expect found.gaps[0].gap_mm <= 0
     expect found.grade is :blocked or found.permitted_kmh * 100 < position.speed
   }
+}
+
+// This needs no model. Without its springs, a car can't tell a curve from straight track.
+test "a curve neither raises nor lowers any part of a car" (design: Design, line: Alignment) {
+  var car = design.car()
+  car.suspension.flexibility = 0
+  structures = [
+    Structure { name: "bridge", outline: rectangle(-9000, 5000, 9000, 6000) },
+    Structure { name: "ground", outline: rectangle(-9000, -2000, 9000, -1000) },
+  ]
+  curved = line.finding(car, Location { ..line.location(), structures })
+  straight = line.finding(car, Location { ..line.location(), curve: none, structures })
+  expect curved.verdict.gaps.map(gap => gap.gap_mm) == straight.verdict.gaps.map(gap => gap.gap_mm)
 }
 
 test "two passing cars are never nearer than the gap that's reported" (
@@ -240,7 +254,7 @@ fn Model.farthest_of(self, spots: [(Int, Int)], span: Span, speed: Int, toward: 
   (across, up) = rotated(toward.0, toward.1, -@tilt())
   middle = (@car.bogies.front_mm + @car.bogies.rear_mm) / 2
   along = [span.from_mm, middle.clamp(span.from_mm, span.to_mm), span.to_mm].max_by(
-    along => @overhang(F64(along)) * across
+    along => @overhang(F64(along)) * toward.0
   ) else panic("there are three")
   places = List.filled_by(21, step => @placed(spots, Stance {
     along: F64(along),
