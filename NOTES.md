@@ -3,7 +3,7 @@
 ## Open questions
 SPEC.md is a short brief, so these were decided here. The owner may want them otherwise.
 
-- **Is a cross section enough of a picture on a tight, tilted curve?** It's taken to be, and rules 2 and 6 hold within that picture. Overhang is applied along the plane of the rails, but a rigid car stays level between its bogies. So its middle is really higher than it's judged, and its ends lower, by the overhang times the sine of the tilt. For a 20 m car with a cant of 105 mm on a gauge of 1067, that's 6 mm at a radius of 400 m and 15 mm at 160 m. An end door also stands up to 3 mm farther from a platform inside the 160 m curve, because the body is askew to the track there. Until that's modeled, the sway table and the limits have to allow for it.
+- **Is a cross section enough of a picture on a tight curve?** It's taken to be, and rules 2 and 6 hold within that picture. An end door stands up to 3 mm farther from a platform inside a curve of 160 m, because the body is askew to the track there. Until that's modeled, the sway table and the limits have to allow for it.
 - **How much room is enough?** The brief gives no figures. Each route states its own least gaps and its widest platform gap, and there are no defaults.
 - **Does an excessive platform gap lower the grade?** No. It's reported beside the grade, because the car still passes and slowing down doesn't close it.
 - **Does a platform gap round down too?** Yes, as the brief says of all gaps, and the rounded figure is what's judged. So 200.9 mm isn't excessive under a limit of 200 mm.

@@ -12,16 +12,16 @@ The report begins:
     Wide 21 m car on Coast Line: speed restricted
 
     km 2.4 Minato Station: clear at 60 km/h
-      body point: (1396, 1105) on body, nearest right sill, front end
-      deciding gap: 46 mm to platform No. 1 at up to 60 km/h (needs 20)
+      body point: (1396, 1108) on body, nearest right sill, front end
+      deciding gap: 45 mm to platform No. 1 at up to 60 km/h (needs 20)
       excessive platform gap: 206 mm from door 1 to platform No. 1 (at most 200)
       excessive platform gap: 292 mm from door 2 to platform No. 1 (at most 200)
       excessive platform gap: 206 mm from door 3 to platform No. 1 (at most 200)
 
     km 5.1 Misaki Tunnel: speed restricted to 85 km/h, from 95
       body point: (-1470, 3300) on body, nearest left eaves, front end
-      deciding gap: 83 mm to tunnel east portal at up to 86 km/h (needs 100)
-      least gap: 71 mm to tunnel east portal at up to 95 km/h (needs 100)
+      deciding gap: 85 mm to tunnel east portal at up to 86 km/h (needs 100)
+      least gap: 73 mm to tunnel east portal at up to 95 km/h (needs 100)
 
 The deciding gap is the one that forbids going faster, or at a clear location the one with the least to spare. The body point is where the car meets it. The least gaps are to each obstacle at any speed up to the full one, and a negative gap is an overlap.
 
@@ -64,7 +64,7 @@ Proved, for any run that gives an answer:
 - Every location is judged, at its own speed or the car's top speed if that's lower. The route's grade is exactly that of its worst.
 - Every tunnel, structure and platform is measured, with its own outline and the limit for its kind. So is every kind of car on every neighboring track, from a standstill up to that track's speed or its own top speed.
 - Each track has the route's gauge, and its own center, tilt and radius.
-- Every section of a car is swept, over the movement of its own stretch. On a curve, the sideways range that's worked out for it holds every place along it on the car's center line, plus the sway. That includes the middle and the ends.
+- Every section of a car is swept, over the movement of its own stretch. On a curve, the sideways range that's worked out for it holds every place along it on the car's center line. That includes the middle and the ends.
 - A reported gap is never more than the distance from any corner of the swept area to any edge of the obstacle, or the other way around. It's 0 or less if any two of their edges have a place in common. It's the measured gap, rounded down to a whole millimeter.
 - A speed is only permitted if every gap meets its limit at that speed, at all lower speeds and when stopped. Each speed is checked with its own row of the sway table.
 - A location is only restricted or blocked by a measured gap that's too small, at no more than 1 km/h above the permitted speed. Of the gaps at those speeds, the one with the least to spare is reported as deciding. A clear location also names the one with the least to spare, if there's anything beside the track.

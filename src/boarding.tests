@@ -30,9 +30,10 @@ test "the end door is farthest from a platform inside a curve, and the middle fr
 }
 
 test "a tilted track and the car's lean both carry a sill away from the high side" {
-  // The middle sill is 1437.5 × cos(tilt) - 1100 × sin(tilt) = 1322.3 mm out, or 1314.3 leaning.
+  // The middle sill is 1500 × cos(tilt) - 1100 × sin(tilt) - 62.5 = 1321.97 mm out, or 1314.01
+  // leaning.
   tilted = curved_track(:right, 400, 105)
-  expect gaps(box_car(), tilted, -1600)[1] == 277
+  expect gaps(box_car(), tilted, -1600)[1] == 278
   suspension = Suspension { roll_center_mm: 1000, flexibility: 0.3, max_lean_deg: 3 }
   expect gaps(Car { ..box_car(), suspension }, tilted, -1600)[1] == 285
 }

@@ -6,7 +6,7 @@ import json { Json }
 import math
 import ./car { Car, Section }
 import ./gap { Nearest, Solid }
-import ./movement { Movement }
+import ./movement { Movement, Sideways }
 import ./overhang { Position }
 import ./plane { Bounds, Coordinate, Point, Segment, max_coordinate, micrometers_per_mm }
 import ./polygon { Polygon }
@@ -18,11 +18,13 @@ import ./units { Name, to_point }
 pub type Envelope { pub readonly shapes: List<Polygon>, sources: List<Source>, track: Track }
 
 // What a shape was made from. It's the area that an edge of a section passes over, in all the poses
-// between `least` and `most`. With no edge, it's the section's whole outline in one pose.
-data Source { section: Size, edge: Segment?, least: Pose, most: Pose }
+// between `least` and `most` and with any of this overhang. With no edge, it's the section's whole
+// outline in one pose.
+data Source { section: Size, edge: Segment?, least: Pose, most: Pose, overhang: Sideways }
 
-// How near an edge gets to a place, with the point that does so and the pose that it takes.
-data Approach { distance: Int, drawn: Point, pose: Pose }
+// How near an edge gets to a place, with the point that does so and the pose that it takes. `share`
+// is of the way from the leftmost overhang to the rightmost.
+data Approach { distance: Int, drawn: Point, pose: Pose, share: F64 }
 
 // A place on the body, in the millimeters of its drawing.
 pub data BodyPoint {
@@ -37,7 +39,7 @@ pub type Part = front_end | middle | rear_end | between
 
 pub BodyPoint is Json
 
-// One position of the body. `shift` is to the right, and `lift` is up.
+// One position of the body on its bogies. `shift` is to the right, and `lift` is up.
 data Pose { roll: Turn, roll_center: Int, shift: Int, lift: Int }
 
 // A clockwise rotation.
@@ -79,9 +81,12 @@ pub fn sweep(index: Size, section: Section, movement: Movement, track: Track) ->
   drawn = section.outline.map(corner => to_point(corner.at))
   steps = poses_by_roll(drawn, movement, track)
   tilt = Turn.by(track.tilt_angle())
-  for pose in steps[0] + steps[steps.size - 1] {
-    shapes.push(Polygon(drawn.map(point => pose.place(point, tilt, track.center))))
-    sources.push(Source { section: index, edge: none, least: pose, most: pose })
+  for poses in [steps[0], steps[steps.size - 1]] {
+    for (pose, shift) in outermost_of(poses, movement.overhang, tilt, track) {
+      shapes.push(Polygon(drawn.map(point => over_track(pose.place(point, tilt), shift, track))))
+      overhang = Sideways { leftmost: shift, rightmost: shift }
+      sources.push(Source { section: index, edge: none, least: pose, most: pose, overhang })
+    }
   }
 
   path = Polygon(
@@ -93,15 +98,16 @@ pub fn sweep(index: Size, section: Section, movement: Movement, track: Track) ->
   )
   for step in 1..steps.size {
     poses = steps[step - 1] + steps[step]
-    placed = path.corners.map(point => poses.map(pose => pose.place(point, tilt, track.center)))
+    placed = path.corners.map(point => poses.map(pose => pose.place(point, tilt)))
     for start in 0..path.corners.size {
-      points = placed[start] + placed[path.after(start)]
-      shapes.push(Polygon(polygon.convex_hull(points).map(at => points[at])))
+      swayed = hull(placed[start] + placed[path.after(start)])
+      shapes.push(Polygon(hull(spread(swayed, movement.overhang, track))))
       sources.push(Source {
         section: index,
         edge: path.edge(start),
         least: poses[0],
         most: poses[poses.size - 1],
+        overhang: movement.overhang,
       })
     }
   }
@@ -109,12 +115,33 @@ pub fn sweep(index: Size, section: Section, movement: Movement, track: Track) ->
   Envelope { shapes, sources, track }
 }
 
+fn hull(points: [Point]) -> List<Point> { polygon.convex_hull(points).map(at => points[at]) }
+
+// Pairs the poses at one roll with each extreme of overhang. A pair in which the two work against
+// each other only puts the body between the others, and is left out.
+fn outermost_of(poses: [Pose], overhang: Sideways, tilt: Turn, track: Track) -> List<(Pose, Int)> {
+  pairs = poses.flat_map(pose => overhang.extremes().map(shift => (pose, shift)))
+  origin = Point { x: 0, y: 0 }
+  places = pairs.map(((pose, shift)) => over_track(pose.place(origin, tilt), shift, track))
+  polygon.convex_hull(places).map(at => pairs[at])
+}
+
 // The box that one place on the body stays within.
 pub fn range_of(drawn: Point, movement: Movement, track: Track) -> Bounds {
   tilt = Turn.by(track.tilt_angle())
   places = poses_by_roll([drawn], movement, track)
-    .flat_map(poses => poses.map(pose => pose.place(drawn, tilt, track.center)))
-  Polygon(places).bounds
+    .flat_map(poses => poses.map(pose => pose.place(drawn, tilt)))
+  Polygon(spread(places, movement.overhang, track)).bounds
+}
+
+// Points whose hull holds the hull of these, with any overhang in the range.
+fn spread(points: [Point], overhang: Sideways, track: Track) -> List<Point> {
+  overhang.extremes().flat_map(shift => points.map(point => over_track(point, shift, track)))
+}
+
+// Where a point that's measured from the car's center line is, given the overhang there.
+fn over_track(point: Point, overhang: Int, track: Track) -> Point {
+  Point { x: point.x + overhang + track.center.x, y: point.y + track.center.y }
 }
 
 // For each step of the roll, and at least two, the poses at the four extremes of shift and lift.
@@ -132,7 +159,7 @@ fn poses_by_roll(drawn: [Point], movement: Movement, track: Track) -> List<List<
     bulge(drawn, movement.roll_center, step) + rounding_allowance
   }
 
-  shifts = [movement.sideways.leftmost - extra, movement.sideways.rightmost + extra]
+  shifts = [-movement.lateral - extra, movement.lateral + extra]
   lifts = [-movement.vertical - extra, movement.vertical + extra]
 
   List.filled_by(steps + 1, index => {
@@ -167,10 +194,11 @@ fn split_edges(drawn: [Point], roll_center: Int) -> List<Point> {
   corners
 }
 
-fn Pose.place(self, drawn: Point, tilt: Turn, track_center: Point) -> Point {
+// Where a drawn point goes, measured level and plumb from the car's center line.
+fn Pose.place(self, drawn: Point, tilt: Turn) -> Point {
   (rolled_x, rolled_y) = @roll.apply(F64(drawn.x), F64(drawn.y - @roll_center))
   (x, y) = tilt.apply(rolled_x + F64(@shift), rolled_y + F64(@roll_center + @lift))
-  Point { x: to_coordinate(x) + track_center.x, y: to_coordinate(y) + track_center.y }
+  Point { x: to_coordinate(x), y: to_coordinate(y) }
 }
 
 fn Turn.by(radians: F64) -> Turn { Turn { sin: radians.sin(), cos: radians.cos() } }
@@ -192,8 +220,8 @@ pub fn Envelope.body_point(self, car: Car, nearest: Nearest, solids: [Solid]) ->
   }
 
   section = car.sections[@sources[nearest.shape].section]
-  Approach { drawn, pose, .. } = @nearest_approach(section, nearest, solids)
-  along = movement.place_shifted_by(car.bogies, section.span(), @track.bend, pose.shift)
+  (drawn, shift) = @nearest_approach(section, nearest, solids)
+  along = movement.place_shifted_by(car.bogies, section.span(), @track.bend, shift)
   corner = section.outline.min_by(corner => to_point(corner.at).distance_to(drawn))
     else panic("an outline has corners")
   BodyPoint {
@@ -205,12 +233,13 @@ pub fn Envelope.body_point(self, car: Car, nearest: Nearest, solids: [Solid]) ->
   }
 }
 
+// The drawn point that comes nearest, and the overhang with which it does.
 fn Envelope.nearest_approach(
   self,
   section: Section,
   nearest: Nearest,
   solids: [Solid],
-) -> Approach {
+) -> (Point, Int) {
   shape = @shapes[nearest.shape]
   source = @sources[nearest.shape]
   sides = shape.edges()
@@ -218,57 +247,71 @@ fn Envelope.nearest_approach(
   surface = partway(sides[index], sides[index].nearest_fraction(nearest.place))
   drawn = Polygon(section.outline.map(corner => to_point(corner.at)))
   edge = source.edge else drawn.edge(index)
-  outermost = source.approach(edge, over_rails(surface, @track))
+  (outermost, shift) = @approach(source, edge, surface)
   is_inside = nearest.micrometers < 0 and surface != nearest.place
-  if not is_inside or source.edge is none { return outermost }
+  if not is_inside or source.edge is none { return (outermost.drawn, shift) }
 
   // Something that's inside the swept area may only be hit on the way to its surface, as when a
   // thin part swings right past it.
   tilt = Turn.by(@track.tilt_angle())
-  posed = Polygon(drawn.corners.map(point => outermost.pose.place(point, tilt, @track.center)))
-  if gap.nearest([posed], solids).micrometers <= 0 { return outermost }
-  source.approach(edge, over_rails(nearest.place, @track))
+  posed = drawn.corners.map(point => over_track(outermost.pose.place(point, tilt), shift, @track))
+  if gap.nearest([Polygon(posed)], solids).micrometers <= 0 { return (outermost.drawn, shift) }
+  (within, its_shift) = @approach(source, edge, nearest.place)
+  (within.drawn, its_shift)
 }
 
-// The same place, measured along and square to the plane of this track's rails.
-fn over_rails(place: Point, track: Track) -> Point {
+// Finds the pose and the overhang that bring an edge nearest to a place.
+fn Envelope.approach(self, source: Source, edge: Segment, place: Point) -> (Approach, Int) {
+  Sideways { leftmost, rightmost } = source.overhang
+  path = Segment {
+    start: over_rails(place, leftmost, @track),
+    end: over_rails(place, rightmost, @track),
+  }
+
+  found = source.approach(edge, path)
+  (found, leftmost + to_coordinate(F64(rightmost - leftmost) * found.share))
+}
+
+// The same place, measured from the center line of a car with this overhang, along and square to
+// the plane of the rails.
+fn over_rails(place: Point, overhang: Int, track: Track) -> Point {
   untilt = Turn.by(track.tilt_angle()).reversed()
-  (x, y) = untilt.apply(F64(place.x - track.center.x), F64(place.y - track.center.y))
+  (x, y) = untilt.apply(F64(place.x - overhang - track.center.x), F64(place.y - track.center.y))
   Point { x: to_coordinate(x), y: to_coordinate(y) }
 }
 
-// Finds the pose that brings an edge nearest to a place over the rails. A step of the roll is so
-// short that the distance falls and then rises along it, so a third can be ruled out at a time.
-fn Source.approach(self, edge: Segment, place: Point) -> Approach {
-  at_start = @approach_at(0.0, edge, place)
+// Finds the pose that brings an edge nearest to the path that a place takes over the rails, as the
+// car passes it. A step of the roll is so short that the distance falls and then rises along it, so
+// a third can be ruled out at a time.
+fn Source.approach(self, edge: Segment, path: Segment) -> Approach {
+  at_start = @approach_at(0.0, edge, path)
   if @least.roll == @most.roll { return at_start }
-  at_end = @approach_at(1.0, edge, place)
+  at_end = @approach_at(1.0, edge, path)
   best = if at_end.distance < at_start.distance { at_end } else { at_start }
   if best.distance <= rounding_allowance { return best }
 
   var low = 0.0, high = 1.0
   while high - low > 0.001 {
     third = (high - low) / 3.0
-    earlier = @approach_at(low + third, edge, place)
-    later = @approach_at(high - third, edge, place)
+    earlier = @approach_at(low + third, edge, path)
+    later = @approach_at(high - third, edge, path)
     if earlier.distance <= later.distance { high -= third } else { low += third }
   }
 
-  between = @approach_at(low, edge, place)
+  between = @approach_at(low, edge, path)
   if between.distance < best.distance - rounding_allowance { between } else { best }
 }
 
 // The same, at one share of the way through the roll.
-fn Source.approach_at(self, share: F64, edge: Segment, place: Point) -> Approach {
-  // The shifts and lifts that would put each point of the edge on the place, and those it can have.
-  pose = Pose { ..@least, roll: @least.roll.toward(@most.roll, share) }
-  needed = Segment {
-    start: pose.offset_to(place, edge.start),
-    end: pose.offset_to(place, edge.end),
-  }
-
+fn Source.approach_at(self, rolled: F64, edge: Segment, path: Segment) -> Approach {
+  // The shifts and lifts that would put each end of the edge on the path, and those it can have.
+  pose = Pose { ..@least, roll: @least.roll.toward(@most.roll, rolled) }
+  first = pose.offsets_to(path, edge.start)
+  last = pose.offsets_to(path, edge.end)
   possible = Bounds { left: @least.shift, right: @most.shift, bottom: @least.lift, top: @most.lift }
 
+  share = share_nearest_box(first, last, possible)
+  needed = rung(first, last, share)
   fraction = fraction_nearest_box(needed, possible)
   offset = partway(needed, fraction)
   made = possible.nearest_to(offset)
@@ -276,13 +319,43 @@ fn Source.approach_at(self, share: F64, edge: Segment, place: Point) -> Approach
     distance: made.distance_to(offset),
     drawn: partway(edge, fraction),
     pose: Pose { ..pose, shift: made.x, lift: made.y },
+    share,
   }
+}
+
+fn Pose.offsets_to(self, path: Segment, drawn: Point) -> Segment {
+  Segment { start: @offset_to(path.start, drawn), end: @offset_to(path.end, drawn) }
 }
 
 // The shift and lift that would put a drawn point on a place over the rails, at this pose's roll.
 fn Pose.offset_to(self, place: Point, drawn: Point) -> Point {
   (x, y) = @roll.apply(F64(drawn.x), F64(drawn.y - @roll_center))
   Point { x: place.x - to_coordinate(x), y: place.y - @roll_center - to_coordinate(y) }
+}
+
+// The segment that joins two parallel ones, this share of the way along both.
+fn rung(first: Segment, last: Segment, share: F64) -> Segment {
+  Segment { start: partway(first, share), end: partway(last, share) }
+}
+
+// The nearest rung to a box is an outer one, or has its nearest place at an end, or passes through
+// the box. An outer one is preferred, so that rounding can't move a point off the end of the car.
+fn share_nearest_box(first: Segment, last: Segment, box: Bounds) -> F64 {
+  if first.start == first.end { return 0.0 }
+  corner = Point { x: box.left, y: box.bottom }
+  shares = [
+    0.0,
+    1.0,
+    fraction_nearest_box(first, box),
+    fraction_nearest_box(last, box),
+    fraction_at(0, rung(first, last, 0.0).cross(corner), rung(first, last, 1.0).cross(corner)),
+  ]
+  shares.min_by(share => {
+    segment = rung(first, last, share)
+    point = partway(segment, fraction_nearest_box(segment, box))
+    box.nearest_to(point).distance_to(point)
+      + if 0.0 < share < 1.0 { rounding_allowance } else { 0 }
+  }) else panic("there are shares")
 }
 
 // A segment is nearest to a box at one of its ends, in line with a side, or abreast of a corner.

@@ -205,7 +205,8 @@ test "every edge of a detailed outline is inside the swept area, all through a l
   (least_deg, most_deg) = each((0.0, 0.0), (-3.0, 0.0), (0.0, 3.0), (-7.5, 7.0))
   sway = each(0, 30_000)
   movement = Movement {
-    sideways: movement.Sideways { leftmost: -sway, rightmost: 2 * sway },
+    overhang: Sideways { leftmost: 0, rightmost: sway },
+    lateral: sway,
     vertical: sway,
     roll_center: 2_000_000,
     least_roll: least_deg.to_radians(),
@@ -217,12 +218,13 @@ test "every edge of a detailed outline is inside the swept area, all through a l
   track = Track { ..straight_track(), tilt: track.Tilt { toward: :right, cant_mm } }
   shapes = sweep(0, section, movement, track).shapes
   tilt = Turn.by(track.tilt_angle())
+  stances = [(0, 0, -1, 1), (1, 0, 0, 0), (3, 1, 1, -1), (4, 1, 0, 1), (5, 0, 1, -1), (6, 1, 1, 0)]
   for edge in Polygon(cog().map(((x, y)) => to_point((x, y)))).edges() {
-    for (sevenths, shift, lift) in [(0, -1, 1), (1, 0, 0), (3, 2, -1), (4, 1, 1), (6, 2, 0)] {
+    for (sevenths, overhang, shift, lift) in stances {
       roll = Turn.by((least_deg + (most_deg - least_deg) * F64(sevenths) / 7.0).to_radians())
       pose = Pose { roll, roll_center: 2_000_000, shift: shift * sway, lift: lift * sway }
       for fraction in [0.0, 0.3, 0.9] {
-        place = pose.place(partway(edge, fraction), tilt, track.center)
+        place = over_track(pose.place(partway(edge, fraction), tilt), overhang * sway, track)
         expect shapes.any(shape => shape.holds(place))
       }
     }
@@ -258,4 +260,28 @@ test "no place on a segment is nearer to a box than the one that's found" (
     // Both places are rounded to whole micrometers.
     expect box.nearest_to(found).distance_to(found) <= box.nearest_to(other).distance_to(other) + 2
   }
+}
+
+test "no rung is nearer to a box than the one that's found" (cells: [(Cell, Cell); 5]) {
+  points = cells.map(((x, y)) => to_point((x, y)))
+  first = Segment { start: points[0], end: points[1] }
+  last = Segment {
+    start: points[2],
+    end: Point {
+      x: points[2].x + points[1].x - points[0].x,
+      y: points[2].y + points[1].y - points[0].y,
+    },
+  }
+
+  box = Bounds.at(points[3]).including(points[4])
+  distances = (
+    [share_nearest_box(first, last, box)] + List.filled_by(51, step => F64(step) / 50.0)
+  ).map(share => {
+    segment = rung(first, last, share)
+    point = partway(segment, fraction_nearest_box(segment, box))
+    box.nearest_to(point).distance_to(point)
+  })
+
+  // An outer rung is preferred by the allowance, and places are rounded to whole micrometers.
+  expect distances.all(other => distances[0] <= other + rounding_allowance + 3)
 }

@@ -43,7 +43,7 @@ test "a car that sways most at a middling speed may not run through it" {
 }
 
 test "a car that would lean into a wall when it's stopped is blocked, though it clears at speed" {
-  // The eaves reach 1,899 mm with the springs level, as they are at 71 km/h, and 1,968 mm at rest.
+  // The eaves reach 1899.6 mm with the springs level, as they are at 71 km/h, and 1968.1 at rest.
   location = Location {
     ..beside_wall(2000),
     curve: Curve { toward: :right, radius_m: 400 },
@@ -51,7 +51,7 @@ test "a car that would lean into a wall when it's stopped is blocked, though it 
   }
 
   expect verdict(box_car(), location).summary() == (:clear, 100, 100, 0)
-  expect verdict(leaning_car(), location).summary() == (:blocked, 0, 32, 0)
+  expect verdict(leaning_car(), location).summary() == (:blocked, 0, 31, 0)
 }
 
 test "leaning outward restricts a car to a speed between two rows of its table" {

@@ -4,13 +4,15 @@ import ./overhang { Position, can_follow, extreme_places, lies_between }
 import ./plane { micrometers_per_mm }
 import ./speeds { Band }
 import ./track { Bend, Track }
-import ./units { Degrees, Millimeters, Speed }
+import ./units { Degrees, Speed }
 
-// The body first rolls about its roll center, and then moves along and square to the rails' plane.
-// It may do any amount of each at once. Lengths are in micrometers and angles in radians, and both
-// are positive to the right.
+// The body first rolls about its roll center, and then sways along and square to the rails' plane.
+// Overhang moves it level, however the rails tilt, because both bogies are at one height. It may do
+// any amount of each at once. Lengths are in micrometers and angles in radians, and both are
+// positive to the right.
 pub data Movement {
-  sideways: Sideways,
+  overhang: Sideways,
+  lateral: Int,   // left or right
   vertical: Int,  // up or down
   roll_center: Int,
   least_roll: F64,
@@ -19,8 +21,13 @@ pub data Movement {
 
 pub data Sideways { leftmost: Int, rightmost: Int }
 
+pub fn Sideways.extremes(self) -> List<Int> {
+  if @leftmost == @rightmost { [@leftmost] } else { [@leftmost, @rightmost] }
+}
+
 pub fn Movement.of(car: Car, span: Span, track: Track, band: Band) -> Movement {
-  claim result.sideways == sideways(car.bogies, span, track.bend, band.sway.lateral_mm)
+  claim result.overhang == sideways(car.bogies, span, track.bend)
+  claim result.lateral == band.sway.lateral_mm * 1000
   claim result.vertical == band.sway.vertical_mm * 1000
   claim result.roll_center == car.suspension.roll_center_mm * 1000
 
@@ -28,7 +35,8 @@ pub fn Movement.of(car: Car, span: Span, track: Track, band: Band) -> Movement {
   slow = lean(car.suspension, track, band.from_kmh)
   fast = lean(car.suspension, track, band.to_kmh)
   Movement {
-    sideways: sideways(car.bogies, span, track.bend, band.sway.lateral_mm),
+    overhang: sideways(car.bogies, span, track.bend),
+    lateral: band.sway.lateral_mm * micrometers_per_mm,
     vertical: band.sway.vertical_mm * micrometers_per_mm,
     roll_center: car.suspension.roll_center_mm * micrometers_per_mm,
     least_roll: min(slow, fast) - radians(band.sway.roll_deg),
@@ -37,12 +45,12 @@ pub fn Movement.of(car: Car, span: Span, track: Track, band: Band) -> Movement {
 }
 
 // Every part of a car passes each structure, so one range covers the middle and the ends.
-fn sideways(bogies: Bogies, span: Span, bend: Bend?, sway_mm: Millimeters) -> Sideways {
+fn sideways(bogies: Bogies, span: Span, bend: Bend?) -> Sideways {
   require if bend is some(curve) { can_follow(bogies, curve.radius) }
 
-  // With the sway taken off again, the range still holds every place in the stretch.
-  spec left = result.leftmost + sway_mm * 1000
-  spec right = result.rightmost - sway_mm * 1000
+  // The range holds every place in the stretch.
+  spec left = result.leftmost
+  spec right = result.rightmost
   claim if bend is none { left == 0 and right == 0 }
   claim if bend is some(curve) {
     every along in span.from_mm * 1000..=span.to_mm * 1000 {
@@ -53,18 +61,17 @@ fn sideways(bogies: Bogies, span: Span, bend: Bend?, sway_mm: Millimeters) -> Si
     }
   }
 
-  sway = sway_mm * micrometers_per_mm
-  curve = bend else return Sideways { leftmost: -sway, rightmost: sway }
+  curve = bend else return Sideways { leftmost: 0, rightmost: 0 }
   found = overhang.overhang(bogies, span, curve.radius)
-  (inner, outer) = (found.innermost.micrometers - sway, found.outermost.micrometers + sway)
+  (inner, outer) = (found.innermost.micrometers, found.outermost.micrometers)
   match curve.toward {
     :left => Sideways { leftmost: inner, rightmost: outer }
     :right => Sideways { leftmost: -outer, rightmost: -inner }
   }
 }
 
-// The place in a stretch of the car that needs the least sway to be `shift` to the right. On
-// straight track they're all alike, and this takes the one nearest the middle of the car.
+// The place in a stretch of the car whose overhang is `shift` to the right. On straight track
+// they're all alike, and this takes the one nearest the middle of the car.
 pub fn place_shifted_by(bogies: Bogies, span: Span, bend: Bend?, shift: Int) -> Position {
   claim span.from_mm * 1000 <= result <= span.to_mm * 1000
 

@@ -8,14 +8,14 @@ test "the middle moves toward the inside of either curve, and an end toward the 
   car = box_car()
   span = car.sections[0].span()
   right = curved_track(:right, 400, 0).bend
-  expect sideways(car.bogies, span, right, 10) == Sideways { leftmost: -72_496, rightmost: 72_505 }
-  expect place_shifted_by(car.bogies, span, right, -72_496) == 0
-  expect place_shifted_by(car.bogies, span, right, 72_505) == 10_000_000
+  expect sideways(car.bogies, span, right) == Sideways { leftmost: -62_496, rightmost: 62_505 }
+  expect place_shifted_by(car.bogies, span, right, -62_496) == 0
+  expect place_shifted_by(car.bogies, span, right, 62_505) == 10_000_000
 
   left = curved_track(:left, 400, 0).bend
-  expect sideways(car.bogies, span, left, 10) == Sideways { leftmost: -72_505, rightmost: 72_496 }
-  expect place_shifted_by(car.bogies, span, left, -72_505) == 10_000_000
-  expect place_shifted_by(car.bogies, span, left, 72_496) == 0
+  expect sideways(car.bogies, span, left) == Sideways { leftmost: -62_505, rightmost: 62_496 }
+  expect place_shifted_by(car.bogies, span, left, -62_505) == 10_000_000
+  expect place_shifted_by(car.bogies, span, left, 62_496) == 0
 }
 
 test "a car leans inward when it's stopped, and outward at speed, as far as its stops" {
@@ -34,12 +34,12 @@ test "a car doesn't lean on straight, level track" {
 
 test "a band's roll covers the lean at both of its ends, and the sway" {
   car = Car { ..box_car(), suspension: springs }
-  sway = Sway { speed_kmh: 120, lateral_mm: 0, vertical_mm: 20, roll_deg: 0.5 }
+  sway = Sway { speed_kmh: 120, lateral_mm: 10, vertical_mm: 20, roll_deg: 0.5 }
   band = Band { from_kmh: 0, to_kmh: 100, sway }
   movement = Movement.of(car, car.sections[0].span(), curved_track(:right, 400, 105), band)
   expect movement.least_roll.to_degrees().to_fixed(2) == "-2.14"
   expect movement.most_roll.to_degrees().to_fixed(2) == "2.19"
-  expect movement.vertical == 20_000
+  expect (movement.lateral, movement.vertical) == (10_000, 20_000)
 }
 
 // The lean is worked out here from the load's parts along and square to the floor.
