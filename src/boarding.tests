@@ -38,6 +38,15 @@ test "a tilted track and the car's lean both carry a sill away from the high sid
   expect gaps(Car { ..box_car(), suspension }, tilted, -1600)[1] == 285
 }
 
+test "a door near an end is askew to the track, which takes its sill farther from a platform" {
+  // The car's middle is √(160² - 7² - 1²) m from the curve's center. The sill at the front end is
+  // 1.5 m nearer and 10 m along, which is 158,659.1 mm from the center.
+  toward = each(track.Side.all)
+  track = curved_track(toward, 160, 0)
+  expect excessive_gaps(box_car(), track, [platform_at(toward.sign * 1600)], 258)
+    == [PlatformGap { platform: "up", door: "end door", gap_mm: 259, allowed_mm: 258 }]
+}
+
 test "only the doors that are over the limit are reported" {
   track = curved_track(:right, 400, 0)
   expect excessive_gaps(box_car(), track, [platform_at(1600), platform_at(-1600)], 162) == []

@@ -1,6 +1,6 @@
 import ./car { Corner, Suspension, Sway }
 import ./gap { Solid }
-import ./samples { box_car, box_section, curved_track, sideways, straight_track }
+import ./samples { box_car, box_section, curved_track, rectangle, sideways, straight_track }
 
 // The gap in micrometers from a car to a triangle whose tip is at the first spot.
 fn measure(car: Car, track: Track, sway: Sway, spots: [(Int, Int)]) -> (Int, BodyPoint) {
@@ -90,6 +90,17 @@ test "a surface that faces the roll center is named where it comes nearest" {
   tip = [(759, 992), (749, 0), (769, 0)]
   (found, point) = measure(car, straight_track(), rolling(0.5), tip)
   expect (plane.whole_mm(found), point.at) == (1, (750, 1000))
+}
+
+test "a part near an end is askew to the track, which draws it toward the center line" {
+  // At 1,000 mm from the front, the car's center line is 96.8 mm outside the track's. The shoe's
+  // inner face is 1,500 mm from the one, but only 1594.5 mm from the other.
+  outline = rectangle(-1600, 200, -1500, 400).map(at => Corner { name: "shoe", at })
+  var car = box_car()
+  car.sections.push(Section { name: "shoe", from_mm: 0, to_mm: 1000, outline })
+  rail = [(-1570, 300), (-1500, 0), (-1500, 300)]
+  (found, point) = measure(car, curved_track(:right, 160, 0), sideways(0, 0), rail)
+  expect (plane.whole_mm(found), point.at.0, point.from_front_mm) == (24, -1500, 1000)
 }
 
 test "a tilted track swings the eaves toward the low rail" {
