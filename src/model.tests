@@ -1,5 +1,5 @@
-// Compares whole assessments with a plain model, which puts the car in one position at a time. It
-// works in floats and millimeters, and calls none of the library's geometry.
+// Compares whole assessments with a plain model, which puts a rigid car in one position at a time.
+// It works in floats and millimeters, and calls none of the library's geometry.
 import ./car { Bogies, Car, Corner, Door, Flexibility, Section, Span, Suspension, Sway }
 import ./clearance { Finding, assess }
 import ./envelope { BodyPoint }
@@ -139,14 +139,30 @@ fn Model.turn(self) -> (F64, F64)? {
   (rightward(toward), F64(radius_m) * 1000.0 - rightward(toward) * F64(@center.0))
 }
 
-// How far the curve moves a place on the car to the right.
-fn Model.overhang(self, along: F64) -> F64 {
-  (toward, radius) = @turn() else return 0.0
+// Seen from above, how far the curve's center is to the right of the car's center line, and how far
+// a place along the car is from the spot that's abreast of it.
+fn Model.from_center(self, toward: F64, radius: F64, along: F64) -> (F64, F64) {
   bogies = @car.bogies
   to_pivot = radius * (F64(bogies.wheelbase_mm) / 2.0 / radius).asin().cos()
   half_spacing = F64(bogies.rear_mm - bogies.front_mm) / 2.0
   to_middle = to_pivot * (half_spacing / to_pivot).asin().cos()
-  toward * (radius - to_middle.hypot(along - F64(bogies.front_mm) - half_spacing))
+  (toward * to_middle, along - F64(bogies.front_mm) - half_spacing)
+}
+
+// How far to the right of the track's center line a place is, if it's `x` to the right of the
+// car's.
+fn Model.off_track(self, x: F64, along: F64) -> F64 {
+  (toward, radius) = @turn() else return x
+  (center, ahead) = @from_center(toward, radius, along)
+  toward * (radius - (center - x).hypot(ahead))
+}
+
+// The other way around: where something beside the track passes through a cross section of the car.
+fn Model.off_car(self, x: F64, along: F64) -> F64 {
+  (toward, radius) = @turn() else return x
+  (center, ahead) = @from_center(toward, radius, along)
+  circle = radius - toward * x
+  center - toward * circle * (ahead / circle).asin().cos()
 }
 
 fn Model.lean_deg(self, speed: Int) -> F64 {
@@ -172,17 +188,28 @@ fn Model.stance(self, span: Span, position: Position) -> Stance {
   }
 }
 
-// Where some spots on the car's drawing are. Both bogies are at one height, so the car between them
-// is level, however the track tilts.
-fn Model.placed(self, spots: [(Int, Int)], stance: Stance) -> List<Place> {
+// Where some spots on the car's drawing are over the rails, measured from the car's center line.
+fn Model.posed(self, spots: [(Int, Int)], stance: Stance) -> List<Place> {
   roll_center = F64(@car.suspension.roll_center_mm)
-  overhang = @overhang(stance.along)
-  tilt = @tilt()
   spots.map(spot => {
     (x, y) = rotated(F64(spot.0), F64(spot.1) - roll_center, stance.roll_deg.to_radians())
-    (tilted_x, tilted_y) = rotated(x + stance.lateral, y + roll_center + stance.vertical, tilt)
-    (tilted_x + overhang + F64(@center.0), tilted_y + F64(@center.1))
+    (x + stance.lateral, y + roll_center + stance.vertical)
   })
+}
+
+// Where they are at the location. Both bogies are at one height, so the car between them is level,
+// however the track tilts.
+fn Model.placed(self, spots: [(Int, Int)], stance: Stance) -> List<Place> {
+  tilt = @tilt()
+  @posed(spots, stance).map(place => {
+    (x, y) = rotated(place.0, place.1, tilt)
+    (@off_track(x, stance.along) + F64(@center.0), y + F64(@center.1))
+  })
+}
+
+// Where a place at the location is over the rails, as one cross section of the car passes it.
+fn Model.passing(self, place: Place, along: F64) -> Place {
+  rotated(@off_car(place.0 - F64(@center.0), along), place.1 - F64(@center.1), -@tilt())
 }
 
 fn Model.corners_at(self, section: Section, position: Position) -> List<Place> {
@@ -254,7 +281,7 @@ fn Model.farthest_of(self, spots: [(Int, Int)], span: Span, speed: Int, toward: 
   (across, up) = rotated(toward.0, toward.1, -@tilt())
   middle = (@car.bogies.front_mm + @car.bogies.rear_mm) / 2
   along = [span.from_mm, middle.clamp(span.from_mm, span.to_mm), span.to_mm].max_by(
-    along => @overhang(F64(along)) * toward.0
+    along => @off_track(0.0, F64(along)) * toward.0
   ) else panic("there are three")
   places = List.filled_by(21, step => @placed(spots, Stance {
     along: F64(along),
@@ -485,12 +512,18 @@ fn Model.rolling_stances(self, gap: Gap, steps: Int) -> List<Stance> {
 // rest of the way.
 fn Model.nearest_approach(self, gap: Gap, place: Place) -> F64 {
   sway = @sway(gap.to_kmh * 100)
+  (across, up) = (F64(sway.lateral_mm), F64(sway.vertical_mm))
+  target = @passing(place, F64(gap.body_point.from_front_mm))
   var least = F64.infinity()
   for stance in @rolling_stances(gap, 1000) {
-    (x, y) = @placed([gap.body_point.at], stance)[0]
-    (across, up) = rotated(place.0 - x, place.1 - y, -@tilt())
-    short_across = max(across.abs() - F64(sway.lateral_mm), 0.0)
-    least = min(least, short_across.hypot(max(up.abs() - F64(sway.vertical_mm), 0.0)))
+    (x, y) = @posed([gap.body_point.at], stance)[0]
+    swayed = Stance {
+      ..stance,
+      lateral: (target.0 - x).clamp(-across, across),
+      vertical: (target.1 - y).clamp(-up, up),
+    }
+
+    least = min(least, apart(@placed([gap.body_point.at], swayed)[0], place))
   }
 
   least
@@ -514,8 +547,9 @@ fn Model.can_hit(self, gap: Gap, place: Place) -> Bool {
   across = F64(sway.lateral_mm) + body_point_tolerance
   up = F64(sway.vertical_mm) + body_point_tolerance
   spots: List<(Int, Int)> = @section_of(gap.body_point).outline.map(corner => corner.at)
+  target = @passing(place, F64(gap.body_point.from_front_mm))
   @rolling_stances(gap, 1000).any(stance => {
-    corners = @placed(spots, stance).map(((x, y)) => rotated(x - place.0, y - place.1, -@tilt()))
+    corners = @posed(spots, stance).map(((x, y)) => (x - target.0, y - target.1))
     surrounds(corners, (0.0, 0.0)) or edges(corners).any(((start, end)) => {
       (x, y) = between(start, end, 0.5)
       (run, rise) = (end.0 - x, end.1 - y)
