@@ -3,7 +3,6 @@
 ## Open questions
 SPEC.md is a short brief, so these were decided here. The owner may want them otherwise.
 
-- **Is a cross section enough of a picture on a tight curve?** It's taken to be, and rules 2 and 6 hold within that picture. An end door stands up to 3 mm farther from a platform inside a curve of 160 m, because the body is askew to the track there. Until that's modeled, the sway table and the limits have to allow for it.
 - **How much room is enough?** The brief gives no figures. Each route states its own least gaps and its widest platform gap, and there are no defaults.
 - **Does an excessive platform gap lower the grade?** No. It's reported beside the grade, because the car still passes and slowing down doesn't close it.
 - **Does a platform gap round down too?** Yes, as the brief says of all gaps, and the rounded figure is what's judged. So 200.9 mm isn't excessive under a limit of 200 mm.
@@ -24,10 +23,11 @@ SPEC.md is a short brief, so these were decided here. The owner may want them ot
 - A gap that's exactly the limit is enough. A limit is at least 1 mm, so touching is never clear.
 - A restriction is a whole number of km/h. A car that fits only while it's stopped is blocked, and so is one that fits only while it's moving.
 - A negative gap is the depth of the deepest place on either outline inside the other. That can be less than the amount to trim.
-- Where the body rolls, leans or tilts, its outline is widened by a further fraction of a millimeter to cover arcs and rounding. So a gap can read 1 mm low, and a platform gap 1 mm high. Otherwise gaps on straight track are exact.
-- The body point, at the place along the car that's named, can come within 3 mm of its gap. In an overlap, the cross section at that place does hit the obstacle, and the point is in it or no farther from it than the overlap's depth.
+- Where the body rolls, leans, tilts or overhangs, its outline is widened by a further fraction of a millimeter to cover arcs and rounding. So a gap can read 1 mm low, and a platform gap 1 mm high. On a curve tighter than 60 m a gap can read several millimeters low. Otherwise gaps on straight track are exact.
+- The body point, at the place along the car that's named, can come within 3 mm of its gap, on curves down to 60 m. In an overlap, the cross section at that place does hit the obstacle, and the point is in it or no farther from it than the overlap's depth.
 - If several body points are equally near, one of them is named. On straight track that's the place in its section nearest the middle of the car.
 - A platform gap is measured level from the sill to the platform's edge, at the worst place in the doorway, with the car stopped and swayed away. The height of the step isn't judged.
-- The whole car is taken to be on the location's curve and tilt, and each cross section moves with its place on the center line. Transitions, reverse curves and vertical curves aren't modeled.
+- A car is rigid. Overhang is level, however the track tilts, and is worked out for each point of the body. So the side of an end takes a little less room than the usual formula gives: 3 mm less for a 20 m car at 160 m.
+- The whole car is taken to be on the location's curve, and to tilt exactly as its track does. Transitions, reverse curves and vertical curves aren't modeled.
 - A step that sticks out needs a section of its own, or its door is refused. So is a sill that's even a fraction of a millimeter outside a sloping side.
 - A location with nothing beside the track is clear. A route with no locations is refused, and so is one with a curve that a car's bogies can't stand on.

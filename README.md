@@ -12,15 +12,15 @@ The report begins:
     Wide 21 m car on Coast Line: speed restricted
 
     km 2.4 Minato Station: clear at 60 km/h
-      body point: (1396, 1108) on body, nearest right sill, front end
-      deciding gap: 45 mm to platform No. 1 at up to 60 km/h (needs 20)
+      body point: (1396, 1109) on body, nearest right sill, front end
+      deciding gap: 46 mm to platform No. 1 at up to 60 km/h (needs 20)
       excessive platform gap: 206 mm from door 1 to platform No. 1 (at most 200)
       excessive platform gap: 292 mm from door 2 to platform No. 1 (at most 200)
       excessive platform gap: 206 mm from door 3 to platform No. 1 (at most 200)
 
     km 5.1 Misaki Tunnel: speed restricted to 85 km/h, from 95
       body point: (-1470, 3300) on body, nearest left eaves, front end
-      deciding gap: 85 mm to tunnel east portal at up to 86 km/h (needs 100)
+      deciding gap: 86 mm to tunnel east portal at up to 86 km/h (needs 100)
       least gap: 73 mm to tunnel east portal at up to 95 km/h (needs 100)
 
 The deciding gap is the one that forbids going faster, or at a clear location the one with the least to spare. The body point is where the car meets it. The least gaps are to each obstacle at any speed up to the full one, and a negative gap is an overlap.
@@ -73,7 +73,7 @@ Proved, for any run that gives an answer:
 
 The proofs stop where angles begin, so they take the swept area as it's given. They also don't show that a run never panics. These are only tested:
 
-- That the swept area holds all of the lean, roll, tilt and sway. A separate plain model puts generated cars, with up to four sections, on tracks of three gauges. Nothing that the model can touch may be cleared. Other tests check arcs and rounding to the micrometer.
+- That the swept area holds all of the lean, roll, tilt and sway, and the overhang of points off the center line. A separate plain model puts generated rigid cars, with up to four sections, on tracks of three gauges and curves down to 60 m. Nothing that the model can touch may be cleared. Other tests check arcs and rounding to the micrometer.
 - That a gap isn't too small. Against the model, none to a tunnel wall may be understated by 1.5 mm or more, and none to a passing train by 2 mm.
 - An overlap in which no edges cross, as when something is wholly inside the body, and the depth of any overlap. These have worked examples, and generated rectangles.
 - The body point. In the model it has to be on its section's outline, and able to come within 3 mm of its gap, to a speck or to a tunnel wall.
@@ -82,4 +82,4 @@ The proofs stop where angles begin, so they take the swept area as it's given. T
 
 The rules for valid input are checked at run time, whenever a car or a route is read or made. They include that the sections cover the car, that each sill is on the body, and that the bogies fit under it. That they refuse the right things is only tested.
 
-The model shares the library's picture of how a car moves, which NOTES.md describes. Neither has been compared with a survey or a published standard.
+The model shares the library's picture of how a car leans and sways, which NOTES.md describes. Neither has been compared with a survey or a published standard.

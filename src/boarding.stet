@@ -1,6 +1,7 @@
 // The gaps that passengers have to step across, between a stopped car and a platform.
 import json { Json }
 import ./car { Car, Door }
+import ./chord { Chord }
 import ./envelope
 import ./movement { Movement }
 import ./plane
@@ -46,7 +47,7 @@ fn widest_gap_mm(car: Car, door: Door, track: Track, platform: Platform) -> Int 
   sill = envelope.range_of(
     to_point((edge.x.sign() * door.half_width_mm, door.height_mm)),
     stopped,
-    track,
+    Chord.of(car.bogies, track),
   )
   plane.whole_mm(if edge.x > 0 { edge.x - sill.left } else { sill.right - edge.x })
 }

@@ -5,17 +5,18 @@
 import json { Json }
 import math
 import ./car { Car, Section }
+import ./chord { Chord }
 import ./gap { Nearest, Solid }
 import ./movement { Movement, Sideways }
 import ./overhang { Position }
-import ./plane { Bounds, Coordinate, Point, Segment, max_coordinate, micrometers_per_mm }
+import ./plane { Bounds, Point, Segment, micrometers_per_mm, to_coordinate }
 import ./polygon { Polygon }
 import ./speeds { Band }
 import ./track { Track }
 import ./units { Name, to_point }
 
 // Each shape has a source at the same index.
-pub type Envelope { pub readonly shapes: List<Polygon>, sources: List<Source>, track: Track }
+pub type Envelope { pub readonly shapes: List<Polygon>, sources: List<Source>, chord: Chord }
 
 // What a shape was made from. It's the area that an edge of a section passes over, in all the poses
 // between `least` and `most` and with any of this overhang. With no edge, it's the section's whole
@@ -59,15 +60,16 @@ pub fn Envelope.of(car: Car, track: Track, band: Band) -> Envelope {
       index,
       section,
       Movement.of(car, section.span(), track, band),
-      track,
+      Chord.of(car.bogies, track),
     ).shapes {
       result.shapes.has(shape)
     }
   }
 
-  var envelope = Envelope { shapes: [], sources: [], track }
+  chord = Chord.of(car.bogies, track)
+  var envelope = Envelope { shapes: [], sources: [], chord }
   for index, section in car.sections {
-    swept = sweep(index, section, Movement.of(car, section.span(), track, band), track)
+    swept = sweep(index, section, Movement.of(car, section.span(), track, band), chord)
     envelope.shapes.append(take swept.shapes)
     envelope.sources.append(take swept.sources)
   }
@@ -76,14 +78,14 @@ pub fn Envelope.of(car: Car, track: Track, band: Band) -> Envelope {
 }
 
 // The envelope of one section, which is the car's section at this index.
-pub fn sweep(index: Size, section: Section, movement: Movement, track: Track) -> Envelope {
+pub fn sweep(index: Size, section: Section, movement: Movement, chord: Chord) -> Envelope {
   var shapes = List<Polygon>(), sources = List<Source>()
   drawn = section.outline.map(corner => to_point(corner.at))
-  steps = poses_by_roll(drawn, movement, track)
-  tilt = Turn.by(track.tilt_angle())
+  steps = poses_by_roll(drawn, movement, chord.track)
+  tilt = Turn.by(chord.track.tilt_angle())
   for poses in [steps[0], steps[steps.size - 1]] {
-    for (pose, shift) in outermost_of(poses, movement.overhang, tilt, track) {
-      shapes.push(Polygon(drawn.map(point => over_track(pose.place(point, tilt), shift, track))))
+    for (pose, shift) in outermost_of(poses, movement.overhang, tilt, chord) {
+      shapes.push(Polygon(drawn.map(point => chord.over_track(pose.place(point, tilt), shift))))
       overhang = Sideways { leftmost: shift, rightmost: shift }
       sources.push(Source { section: index, edge: none, least: pose, most: pose, overhang })
     }
@@ -101,7 +103,7 @@ pub fn sweep(index: Size, section: Section, movement: Movement, track: Track) ->
     placed = path.corners.map(point => poses.map(pose => pose.place(point, tilt)))
     for start in 0..path.corners.size {
       swayed = hull(placed[start] + placed[path.after(start)])
-      shapes.push(Polygon(hull(spread(swayed, movement.overhang, track))))
+      shapes.push(Polygon(hull(chord.spread(swayed, movement.overhang))))
       sources.push(Source {
         section: index,
         edge: path.edge(start),
@@ -112,36 +114,26 @@ pub fn sweep(index: Size, section: Section, movement: Movement, track: Track) ->
     }
   }
 
-  Envelope { shapes, sources, track }
+  Envelope { shapes, sources, chord }
 }
 
 fn hull(points: [Point]) -> List<Point> { polygon.convex_hull(points).map(at => points[at]) }
 
 // Pairs the poses at one roll with each extreme of overhang. A pair in which the two work against
 // each other only puts the body between the others, and is left out.
-fn outermost_of(poses: [Pose], overhang: Sideways, tilt: Turn, track: Track) -> List<(Pose, Int)> {
+fn outermost_of(poses: [Pose], overhang: Sideways, tilt: Turn, chord: Chord) -> List<(Pose, Int)> {
   pairs = poses.flat_map(pose => overhang.extremes().map(shift => (pose, shift)))
   origin = Point { x: 0, y: 0 }
-  places = pairs.map(((pose, shift)) => over_track(pose.place(origin, tilt), shift, track))
+  places = pairs.map(((pose, shift)) => chord.over_track(pose.place(origin, tilt), shift))
   polygon.convex_hull(places).map(at => pairs[at])
 }
 
 // The box that one place on the body stays within.
-pub fn range_of(drawn: Point, movement: Movement, track: Track) -> Bounds {
-  tilt = Turn.by(track.tilt_angle())
-  places = poses_by_roll([drawn], movement, track)
+pub fn range_of(drawn: Point, movement: Movement, chord: Chord) -> Bounds {
+  tilt = Turn.by(chord.track.tilt_angle())
+  places = poses_by_roll([drawn], movement, chord.track)
     .flat_map(poses => poses.map(pose => pose.place(drawn, tilt)))
-  Polygon(spread(places, movement.overhang, track)).bounds
-}
-
-// Points whose hull holds the hull of these, with any overhang in the range.
-fn spread(points: [Point], overhang: Sideways, track: Track) -> List<Point> {
-  overhang.extremes().flat_map(shift => points.map(point => over_track(point, shift, track)))
-}
-
-// Where a point that's measured from the car's center line is, given the overhang there.
-fn over_track(point: Point, overhang: Int, track: Track) -> Point {
-  Point { x: point.x + overhang + track.center.x, y: point.y + track.center.y }
+  Polygon(chord.spread(places, movement.overhang)).bounds
 }
 
 // For each step of the roll, and at least two, the poses at the four extremes of shift and lift.
@@ -221,7 +213,7 @@ pub fn Envelope.body_point(self, car: Car, nearest: Nearest, solids: [Solid]) ->
 
   section = car.sections[@sources[nearest.shape].section]
   (drawn, shift) = @nearest_approach(section, nearest, solids)
-  along = movement.place_shifted_by(car.bogies, section.span(), @track.bend, shift)
+  along = movement.place_shifted_by(car.bogies, section.span(), @chord.track.bend, shift)
   corner = section.outline.min_by(corner => to_point(corner.at).distance_to(drawn))
     else panic("an outline has corners")
   BodyPoint {
@@ -253,8 +245,8 @@ fn Envelope.nearest_approach(
 
   // Something that's inside the swept area may only be hit on the way to its surface, as when a
   // thin part swings right past it.
-  tilt = Turn.by(@track.tilt_angle())
-  posed = drawn.corners.map(point => over_track(outermost.pose.place(point, tilt), shift, @track))
+  tilt = Turn.by(@chord.track.tilt_angle())
+  posed = drawn.corners.map(point => @chord.over_track(outermost.pose.place(point, tilt), shift))
   if gap.nearest([Polygon(posed)], solids).micrometers <= 0 { return (outermost.drawn, shift) }
   (within, its_shift) = @approach(source, edge, nearest.place)
   (within.drawn, its_shift)
@@ -262,21 +254,20 @@ fn Envelope.nearest_approach(
 
 // Finds the pose and the overhang that bring an edge nearest to a place.
 fn Envelope.approach(self, source: Source, edge: Segment, place: Point) -> (Approach, Int) {
-  Sideways { leftmost, rightmost } = source.overhang
   path = Segment {
-    start: over_rails(place, leftmost, @track),
-    end: over_rails(place, rightmost, @track),
+    start: over_rails(place, source.overhang.leftmost, @chord),
+    end: over_rails(place, source.overhang.rightmost, @chord),
   }
 
   found = source.approach(edge, path)
-  (found, leftmost + to_coordinate(F64(rightmost - leftmost) * found.share))
+  (found, @chord.shift_passing(place, source.overhang, found.share))
 }
 
-// The same place, measured from the center line of a car with this overhang, along and square to
+// Where a place passes through the cross section with this overhang, measured along and square to
 // the plane of the rails.
-fn over_rails(place: Point, overhang: Int, track: Track) -> Point {
-  untilt = Turn.by(track.tilt_angle()).reversed()
-  (x, y) = untilt.apply(F64(place.x - overhang - track.center.x), F64(place.y - track.center.y))
+fn over_rails(place: Point, shift: Int, chord: Chord) -> Point {
+  level = chord.over_car(place, shift)
+  (x, y) = Turn.by(chord.track.tilt_angle()).reversed().apply(F64(level.x), F64(level.y))
   Point { x: to_coordinate(x), y: to_coordinate(y) }
 }
 
@@ -397,8 +388,3 @@ fn partway(segment: Segment, fraction: F64) -> Point {
 }
 
 fn nearest_mm(micrometers: Int) -> Int { plane.whole_mm(micrometers + micrometers_per_mm / 2) }
-
-fn to_coordinate(micrometers: F64) -> Coordinate {
-  micrometers.round().to_int(-max_coordinate, max_coordinate)
-    else panic("the ranges in units.stet keep a body within a kilometer")
-}

@@ -33,7 +33,7 @@ test "the middle is nearest on the inside of a curve, and an end on the outside"
   (inside_gap, inside) = measure(box_car(), track, sideways(0, 0), spike(1600, 3000))
   expect (inside_gap, inside.part, inside.at) == (37_495, :middle, (1500, 3000))
   (outside_gap, outside) = measure(box_car(), track, sideways(0, 0), spike(-1600, 3000))
-  expect (outside_gap, outside.part, outside.at) == (37_504, :front_end, (-1500, 3000))
+  expect (outside_gap, outside.part, outside.at) == (37_970, :front_end, (-1500, 3000))
 }
 
 test "with a narrow nose, the rear end is the nearer one" {
@@ -186,7 +186,7 @@ test "a corner is never a micrometer outside the area that's swept" (
   center = F64(roll_center_mm * 1000)
   for corner in car.sections[0].outline {
     drawn = to_point(corner.at)
-    range = range_of(drawn, movement, track)
+    range = range_of(drawn, movement, Chord.of(car.bogies, track))
     for tenths in -10..=10 {
       angle = (F64(3 * roll * tenths) / 10_000.0).to_radians()
       direction = F64(drawn.x).atan2(F64(drawn.y) - center) + angle + tilt
@@ -215,8 +215,14 @@ test "every edge of a detailed outline is inside the swept area, all through a l
   section = car_of(cog()).sections[0]
   (least_deg, most_deg) = each((0.0, 0.0), (-3.0, 0.0), (0.0, 3.0), (-7.5, 7.0))
   sway = each(0, 30_000)
+
+  // An upright outline is exact, so a place that's rounded could fall outside it.
+  cant_mm = if least_deg == most_deg { 105 } else { 0 }
+  curved = curved_track(:right, 800, cant_mm)
+  track = if sway == 0 { Track { ..curved, bend: none } } else { curved }
+  stopped = Band { from_kmh: 0, to_kmh: 0, sway: sideways(0, 0) }
   movement = Movement {
-    overhang: Sideways { leftmost: 0, rightmost: sway },
+    overhang: Movement.of(box_car(), section.span(), track, stopped).overhang,
     lateral: sway,
     vertical: sway,
     roll_center: 2_000_000,
@@ -224,10 +230,8 @@ test "every edge of a detailed outline is inside the swept area, all through a l
     most_roll: most_deg.to_radians(),
   }
 
-  // An upright outline is exact, so a place that's rounded could fall outside it.
-  cant_mm = if least_deg == most_deg { 105 } else { 0 }
-  track = Track { ..straight_track(), tilt: track.Tilt { toward: :right, cant_mm } }
-  shapes = sweep(0, section, movement, track).shapes
+  chord = Chord.of(box_car().bogies, track)
+  shapes = sweep(0, section, movement, chord).shapes
   tilt = Turn.by(track.tilt_angle())
   stances = [(0, 0, -1, 1), (1, 0, 0, 0), (3, 1, 1, -1), (4, 1, 0, 1), (5, 0, 1, -1), (6, 1, 1, 0)]
   for edge in Polygon(cog().map(((x, y)) => to_point((x, y)))).edges() {
@@ -235,7 +239,7 @@ test "every edge of a detailed outline is inside the swept area, all through a l
       roll = Turn.by((least_deg + (most_deg - least_deg) * F64(sevenths) / 7.0).to_radians())
       pose = Pose { roll, roll_center: 2_000_000, shift: shift * sway, lift: lift * sway }
       for fraction in [0.0, 0.3, 0.9] {
-        place = over_track(pose.place(partway(edge, fraction), tilt), overhang * sway, track)
+        place = chord.over_track(pose.place(partway(edge, fraction), tilt), overhang * sway)
         expect shapes.any(shape => shape.holds(place))
       }
     }

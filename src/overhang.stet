@@ -133,7 +133,7 @@ pub fn extreme_places(bogies: Bogies, span: Span) -> (Position, Position) {
   (center.clamp(from, to), if center - from >= to - center { from } else { to })
 }
 
-fn distance_squared(bogies: Bogies, radius: Radius, along: Position) -> i128 {
+pub fn distance_squared(bogies: Bogies, radius: Radius, along: Position) -> i128 {
   claim result == from_center_squared(bogies, radius, along)
 
   half_wheelbase = bogies.wheelbase_mm * 500

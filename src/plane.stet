@@ -23,6 +23,12 @@ pub const everywhere = Bounds {
   top: max_coordinate,
 }
 
+// Rounds to the nearest micrometer.
+pub fn to_coordinate(micrometers: F64) -> Coordinate {
+  micrometers.round().to_int(-max_coordinate, max_coordinate)
+    else panic("the ranges in units.stet keep a body within a kilometer")
+}
+
 // Rounds down, so an overlap of 0.1 mm is a gap of -1 mm.
 pub fn whole_mm(micrometers: Int) -> Int {
   claim result * 1000 <= micrometers < (result + 1) * 1000

@@ -20,7 +20,7 @@ test "each tunnel, structure and platform gets a gap, and its own kind's limit" 
 }
 
 test "on a curve, gaps and overlaps both round down" {
-  // The middle leaves 137.495 mm to the wall, and an end overlaps the platform by 2.496 mm.
+  // The middle leaves 137.495 mm to the wall, and an end overlaps the platform by 2.03 mm.
   location = Location { ..station(), curve: Curve { toward: :right, radius_m: 400 } }
   expect stopped_gaps(location) == [(:tunnel, 120, 50), (:structure, 137, 50), (:platform, -3, 20)]
 }
@@ -52,11 +52,11 @@ test "a car has to clear its own kind and the existing traffic, at any speed tha
 }
 
 test "on a curve, one car's middle meets the other's end, each on its own radius" {
-  // At 100 m the middle takes 250.31 mm and an end 249.69. An end takes 258.99 at 96.4 m, and the
-  // middle 241.59 at 103.6 m.
+  // At 100 m the middle takes 250.31 mm and the outer side of an end 242.32. That takes
+  // 251.06 at 96.4 m, and the middle 241.59 at 103.6 m.
   curve = Curve { toward: :right, radius_m: 100 }
-  expect stopped_gaps(Location { ..double_track(3600), curve }) == [(:train, 90, 100)]
-  expect stopped_gaps(Location { ..double_track(-3600), curve }) == [(:train, 108, 100)]
+  expect stopped_gaps(Location { ..double_track(3600), curve }) == [(:train, 98, 100)]
+  expect stopped_gaps(Location { ..double_track(-3600), curve }) == [(:train, 116, 100)]
 }
 
 test "a neighbor tilts with the location, unless it has a tilt of its own" {
