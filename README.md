@@ -27,7 +27,7 @@ The deciding gap is the one that forbids going faster, or at a clear location th
 
 Add `--json` for the same results as JSON. The exit code is 0 for a clear route, 1 for one that's restricted or blocked, 2 if the input is refused, and 3 if the output couldn't be written.
 
-To use the library, import src/clearance.stet and call `assess(car, route)`. `read_car` and `read_route` read the JSON. [examples/widths.stet](examples/widths.stet) tries a car at several widths.
+To use the library in another Stet project, run `stet add DIR rail/clearance` there, where DIR is this folder. Then `import rail/clearance`, and call `assess(car, route)`. `read_car` and `read_route` read the JSON. [examples/widths.stet](examples/widths.stet) tries a car at several widths.
 
 ## The input
 

@@ -1,5 +1,5 @@
 // Uses the library to ask how wide the example car could be, by moving its upper sides in and out.
-import /src/clearance
+import clearance
 
 const car_json: [u8] = embed "wide-car.json"
 const route_json: [u8] = embed "coast-line.json"

@@ -1,9 +1,9 @@
 // clearance [--json] CAR ROUTE
+import clearance
 import cli
 import io
 import json
 import system
-import ./clearance
 import ./report { report }
 
 // Judges whether a train body clears a route. Exits with 0 if the route is clear, 1 if it's speed

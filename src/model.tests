@@ -1,7 +1,7 @@
 // Compares whole assessments with a plain model, which puts a rigid car in one position at a time.
 // It works in floats and millimeters, and calls none of the library's geometry.
+import clearance { Finding, assess }
 import ./car { Bogies, Car, Corner, Door, Flexibility, Section, Span, Suspension, Sway }
-import ./clearance { Finding, assess }
 import ./envelope { BodyPoint }
 import ./route { Curve, Location, Meters, Neighbor, Outline, Platform, Route, Structure }
 import ./samples { box_car, platform_at, rectangle, route_of }

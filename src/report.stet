@@ -1,9 +1,6 @@
 // Writes an assessment for people to read.
+import clearance { Assessment, BodyPoint, Finding, Gap, Verdict }
 import printf
-import ./clearance { Assessment, Finding }
-import ./envelope { BodyPoint }
-import ./grading { Verdict }
-import ./site { Gap }
 
 pub fn report(assessment: Assessment) -> Text {
   var lines: List<Text> = ["{assessment.car} on {assessment.route}: {assessment.grade.label}"]

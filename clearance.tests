@@ -1,7 +1,7 @@
-import ./car { Bogies, Corner, Door, Section, Suspension, Sway }
-import ./route { Curve, Neighbor, Platform, Structure }
-import ./samples { beside_wall, box_car, rectangle, route_of, sideways }
-import ./track { Tilt }
+import ./src/car { Bogies, Corner, Door, Section, Suspension, Sway }
+import ./src/route { Curve, Neighbor, Platform, Structure }
+import ./src/samples { beside_wall, box_car, rectangle, route_of, sideways }
+import ./src/track { Tilt }
 
 // A wall that gives the swaying car each grade.
 table wall_for(grade: Grade) -> Int {

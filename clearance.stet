@@ -1,11 +1,61 @@
 // The library's way in: reads a car and a route, and judges whether the one clears the other.
+
+pub module
+
 import json { Json }
-import ./boarding { PlatformGap, excessive_gaps }
-import ./car { Car }
-import ./grading { Grade, Verdict, judge }
-import ./route { Location, Route }
-import ./site { CurveTooTight, Site }
-import ./units { Name }
+import ./src/boarding { excessive_gaps }
+import ./src/car
+import ./src/envelope
+import ./src/grading { judge }
+import ./src/route
+import ./src/site { Site }
+import ./src/track
+import ./src/units
+
+// What describes a car.
+pub type Car = car.Car
+pub type Bogies = car.Bogies
+pub type Section = car.Section
+pub type BodyOutline = car.BodyOutline
+pub type Corner = car.Corner
+pub type Span = car.Span
+pub type Door = car.Door
+pub type Suspension = car.Suspension
+pub type Flexibility = car.Flexibility
+pub type SwayTable = car.SwayTable
+pub type Sway = car.Sway
+
+// What describes a route.
+pub type Route = route.Route
+pub type Limits = route.Limits
+pub type Margin = route.Margin
+pub type Location = route.Location
+pub type Curve = route.Curve
+pub type Meters = route.Meters
+pub type Structure = route.Structure
+pub type Platform = route.Platform
+pub type Outline = route.Outline
+pub type Neighbor = route.Neighbor
+pub type Tilt = track.Tilt
+pub type Side = track.Side
+
+// The quantities in both.
+pub type Name = units.Name
+pub type Millimeters = units.Millimeters
+pub type Offset = units.Offset
+pub type Speed = units.Speed
+pub type MovingSpeed = units.MovingSpeed
+pub type Degrees = units.Degrees
+
+// What an assessment finds.
+pub type Grade = grading.Grade
+pub type Verdict = grading.Verdict
+pub type Gap = site.Gap
+pub type Kind = site.Kind
+pub type CurveTooTight = site.CurveTooTight
+pub type BodyPoint = envelope.BodyPoint
+pub type Part = envelope.Part
+pub type PlatformGap = boarding.PlatformGap
 
 pub data Assessment { car: Name, route: Name, grade: Grade, locations: List<Finding> }
 pub data Finding { name: Name, verdict: Verdict, excessive_platform_gaps: List<PlatformGap> }
