@@ -253,6 +253,18 @@ test "an overlap is as deep as the roll takes it, to either side" {
   expect plane.whole_mm(found) == -236
 }
 
+test "an overlap is as deep as the overhang and the sway take it together" {
+  // The middle cuts in by 156.3 mm, which on tilted rails is 15.4 mm toward the roof. The side of
+  // an end swings out by 153.4 mm.
+  (cant_mm, tip, gap_mm) = each(
+    (0, spike(1300, 2000), -387),
+    (0, spike(-1300, 2000), -384),
+    (105, [(325, 3284), (324, 5000), (326, 5000)], -216),
+  )
+  (found, _) = measure(box_car(), curved_track(:right, 160, cant_mm), sideways(0, 30), tip)
+  expect plane.whole_mm(found) == gap_mm
+}
+
 test "a body point is the same wherever its track is" {
   track = Track { ..curved_track(:right, 400, 105), center: to_point((4000, -700)) }
   moved = spike(1900, 2000).map(((x, y)) => (x + 4000, y - 700))
@@ -275,6 +287,13 @@ test "no place on a segment is nearer to a box than the one that's found" (
     // Both places are rounded to whole micrometers.
     expect box.nearest_to(found).distance_to(found) <= box.nearest_to(other).distance_to(other) + 2
   }
+}
+
+test "a rung may be nearest to a box at either of its ends" {
+  near = Segment { start: to_point((0, 1)), end: to_point((8, 1)) }
+  far = Segment { start: to_point((3, 5)), end: to_point((11, 5)) }
+  (first, last) = each((near, far), (far, near))
+  expect share_nearest_box(first, last, Bounds.at(to_point((4, 0)))) == 0.5
 }
 
 test "no rung is nearer to a box than the one that's found" (cells: [(Cell, Cell); 5]) {
