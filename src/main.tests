@@ -1,8 +1,10 @@
 // These tests run the real main on a simulated machine.
 import server/scenarios { CommandResult, run_command, start_command, write_file }
 import ./car { Car }
-import ./route { Curve, Location, Neighbor, Structure }
-import ./samples { beside_wall, box_car, platform_at, rectangle, route_of, sideways }
+import ./route { Curve, Location, Neighbor, Outline, Route, Structure }
+import ./samples {
+  beside_wall, box_car, platform_at, rectangle, route_of, section_of, sideways, tall_car,
+}
 
 // Runs a test's commands on a machine that has the files "car" and "route".
 fn with_route(locations: List<Location>, scene: fn()) {
@@ -130,5 +132,95 @@ test "a reader that goes away ends the tool with 141" with scenarios {
     process = start_command("car route")
     process.close_output()
     expect process.wait_for_exit(1m) == 141
+  })
+}
+
+// Runs a test's commands on a machine that has this JSON in the files "car" and "route".
+fn with_files(car: Str, route: Str, scene: fn()) {
+  scenarios.run(main, autostart: false, files: [("car", car), ("route", route)], scene)
+}
+
+// One location, which needs 100 mm to structures and 150 to passing trains.
+fn line_through(location: Location) -> Route {
+  var route = route_of([location])
+  route.limits.structure_mm = 100
+  route.limits.passing_mm = 150
+  route
+}
+
+fn open_track() -> Location { Location { name: "km 7", speed_kmh: 100, curve: none } }
+
+fn beside_track(x: Int) -> Location {
+  neighbor = Neighbor { name: "up", center: (x, 0), speed_kmh: 100, tilt: none }
+  Location { ..open_track(), neighbors: [neighbor] }
+}
+
+fn on_tight_curve(take outline: Outline) -> Location {
+  Location {
+    ..open_track(),
+    curve: Curve { toward: :right, radius_m: 160 },
+    structures: [Structure { name: "wall", outline }],
+  }
+}
+
+// Sets `may_turn` for the one car in some JSON.
+fn turning(text: Str, may_turn: Bool) -> Text {
+  text.replace(`"length_mm"`, "\"may_turn\":{may_turn},\"length_mm\"")
+}
+
+test "a lopsided car that may turn meets its own kind, wide side to wide side" with scenarios {
+  (may_turn, x, exit_code, gap_mm, point_x, turned) = each(
+    (false, 3300, 0, 300, 1600, false),
+    (false, -3300, 0, 300, -1400, false),
+    (true, 3300, 1, 100, 1600, false),
+    (true, -3300, 1, 100, 1600, true),
+  )
+  car = turning(json.encode(tall_car("wide", 1600)), may_turn)
+  with_files(car, json.encode(line_through(beside_track(x))), () => {
+    ran = run_command("--json car route")
+    expect (ran.stderr, ran.exit_code) == ("", exit_code)
+    assessment = json.parse(ran.stdout)
+    expect assessment.at("grade").text() == if may_turn { "blocked" } else { "clear" }
+    gap = assessment.at("locations").item(0).at("verdict").at("responsible")
+    expect gap.at("gap_mm").int() == gap_mm
+    expect gap.at("body_point").at("at").item(0).int() == point_x
+    expect gap.at("body_point").at("turned").bool() == turned
+  })
+}
+
+test "a car in the traffic that may turn has one gap, which is the lesser" with scenarios {
+  (may_turn, headline, gaps) = each(
+    (false, "km 7: clear at 100 km/h", [(300, "box"), (300, "wide")]),
+    (true, "km 7: blocked", [(100, "wide"), (300, "box")]),
+  )
+  route = Route { ..line_through(beside_track(3100)), traffic: [tall_car("wide", 1600)] }
+  with_files(json.encode(tall_car("box", 1400)), turning(json.encode(route), may_turn), () => {
+    ran = run_command("car route")
+    expect ran.stderr == ""
+    lines = ran.stdout.lines()
+    expect lines[2] == headline
+    expect lines[4..] == [
+      "  deciding gap: {gaps[0].0} mm to train {gaps[0].1} on up when stopped (needs 150)",
+      "  least gap: {gaps[1].0} mm to train {gaps[1].1} on up when stopped (needs 150)",
+    ]
+  })
+}
+
+test "a turned car's body point is in the terms of its own drawing" with scenarios {
+  (may_turn, headline, point, gap_mm) = each(
+    (false, "clear at 100 km/h", "(-1400, 200) on body, nearest a, front end", 346),
+    (true, "blocked", "(1650, 300) on shoe, nearest b, front end, turned around", 97),
+  )
+  var car = tall_car("box", 1400)
+  car.sections.push(section_of("shoe", 0, 1000, [(1400, 200), (1650, 300), (1400, 400)]))
+  route = line_through(on_tight_curve(rectangle(-2400, 0, -1900, 5000)))
+  with_files(turning(json.encode(car), may_turn), json.encode(route), () => {
+    ran = run_command("car route")
+    expect ran.stderr == ""
+    expect ran.stdout.lines()[2..] == [
+      "km 7: {headline}",
+      "  body point: {point}",
+      "  deciding gap: {gap_mm} mm to structure wall when stopped (needs 100)",
+    ]
   })
 }

@@ -28,6 +28,22 @@ pub fn box_section(name: Str, from_mm: Int, to_mm: Int, half_width: Int) -> Sect
   Section { name, from_mm, to_mm, outline }
 }
 
+// The box car without doors, from 200 to 3,600 mm up. Its left side is 1,400 mm out.
+pub fn tall_car(name: Str, right_side: Int) -> Car {
+  body = section_of("body", 0, 20_000, rectangle(-1400, 200, right_side, 3600))
+  Car { ..box_car(), name, top_speed_kmh: 100, sections: [body], doors: [] }
+}
+
+// Its corners are named a, b, c and so on.
+pub fn section_of(name: Str, from_mm: Int, to_mm: Int, spots: Outline) -> Section {
+  outline = List.filled_by(spots.size, index => Corner {
+    name: "{Char(u8('a' + index))}",
+    at: spots[index],
+  })
+
+  Section { name, from_mm, to_mm, outline }
+}
+
 fn door(name: Str, from_mm: Int, to_mm: Int) -> Door {
   Door { name, from_mm, to_mm, half_width_mm: 1500, height_mm: 1100 }
 }

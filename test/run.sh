@@ -23,6 +23,15 @@ examples=$(dirname "$0")/../examples
 expect_exit 1 "$PROGRAM" "$examples/wide-car.json" "$examples/coast-line.json"
 expect_text out 'Wide 21 m car on Coast Line: speed restricted'
 
+# The example car is the same on both sides, so it makes no difference that it may turn.
+mv out as-drawn
+sed 's/"length_mm"/"may_turn": true, &/' "$examples/wide-car.json" > turning.json
+expect_exit 1 "$PROGRAM" turning.json "$examples/coast-line.json"
+diff as-drawn out
+expect_exit 1 "$PROGRAM" --json turning.json "$examples/coast-line.json"
+expect_text out '"turned": false'
+[ "$(grep -c '"turned": false' out)" = "$(grep -c '"body_point"' out)" ]
+
 expect_exit 2 "$PROGRAM" missing "$examples/coast-line.json"
 expect_text err 'no such file or folder'
 
