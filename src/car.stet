@@ -12,6 +12,7 @@ pub data Car {
   doors: List<Door>,
   suspension: Suspension,
   sway: SwayTable,
+  may_turn: Bool = false,  // whether it may also run turned end for end
 }
   where bogies.rear_mm <= length_mm, "the bogies must be within the car's length",
     bogies.has_axles_under(length_mm),

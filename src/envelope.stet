@@ -34,6 +34,7 @@ pub data BodyPoint {
   at: (Int, Int),
   part: Part,
   from_front_mm: Int,
+  turned: Bool = false,  // whether the car comes nearest when it's turned around
 }
 
 pub type Part = front_end | middle | rear_end | between

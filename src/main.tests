@@ -66,7 +66,7 @@ test "the JSON has the speeds, the body point and the platform gaps" with scenar
   gap = """
     \{"obstacle":"up","kind":"platform","gap_mm":111,"required_mm":20,"from_kmh":60,"to_kmh":100,
     "body_point":\{"section":"body","nearest_corner":"left sill","at":[-1500,1000],
-    "part":"middle","from_front_mm":10000}}
+    "part":"middle","from_front_mm":10000,"turned":false}}
     """
   expected = """
     \{"car":"box","route":"line","grade":"clear","locations":[\{"name":"halt",
@@ -163,11 +163,6 @@ fn on_tight_curve(take outline: Outline) -> Location {
   }
 }
 
-// Sets `may_turn` for the one car in some JSON.
-fn turning(text: Str, may_turn: Bool) -> Text {
-  text.replace(`"length_mm"`, "\"may_turn\":{may_turn},\"length_mm\"")
-}
-
 test "a lopsided car that may turn meets its own kind, wide side to wide side" with scenarios {
   (may_turn, x, exit_code, gap_mm, point_x, turned) = each(
     (false, 3300, 0, 300, 1600, false),
@@ -175,8 +170,8 @@ test "a lopsided car that may turn meets its own kind, wide side to wide side" w
     (true, 3300, 1, 100, 1600, false),
     (true, -3300, 1, 100, 1600, true),
   )
-  car = turning(json.encode(tall_car("wide", 1600)), may_turn)
-  with_files(car, json.encode(line_through(beside_track(x))), () => {
+  car = Car { ..tall_car("wide", 1600), may_turn }
+  with_files(json.encode(car), json.encode(line_through(beside_track(x))), () => {
     ran = run_command("--json car route")
     expect (ran.stderr, ran.exit_code) == ("", exit_code)
     assessment = json.parse(ran.stdout)
@@ -193,8 +188,9 @@ test "a car in the traffic that may turn has one gap, which is the lesser" with 
     (false, "km 7: clear at 100 km/h", [(300, "box"), (300, "wide")]),
     (true, "km 7: blocked", [(100, "wide"), (300, "box")]),
   )
-  route = Route { ..line_through(beside_track(3100)), traffic: [tall_car("wide", 1600)] }
-  with_files(json.encode(tall_car("box", 1400)), turning(json.encode(route), may_turn), () => {
+  wide = Car { ..tall_car("wide", 1600), may_turn }
+  route = Route { ..line_through(beside_track(3100)), traffic: [wide] }
+  with_files(json.encode(tall_car("box", 1400)), json.encode(route), () => {
     ran = run_command("car route")
     expect ran.stderr == ""
     lines = ran.stdout.lines()
@@ -211,10 +207,10 @@ test "a turned car's body point is in the terms of its own drawing" with scenari
     (false, "clear at 100 km/h", "(-1400, 200) on body, nearest a, front end", 346),
     (true, "blocked", "(1650, 300) on shoe, nearest b, front end, turned around", 97),
   )
-  var car = tall_car("box", 1400)
+  var car = Car { ..tall_car("box", 1400), may_turn }
   car.sections.push(section_of("shoe", 0, 1000, [(1400, 200), (1650, 300), (1400, 400)]))
   route = line_through(on_tight_curve(rectangle(-2400, 0, -1900, 5000)))
-  with_files(turning(json.encode(car), may_turn), json.encode(route), () => {
+  with_files(json.encode(car), json.encode(route), () => {
     ran = run_command("car route")
     expect ran.stderr == ""
     expect ran.stdout.lines()[2..] == [

@@ -629,3 +629,94 @@ fn expect_body_point_reaches_wall(design: Design, line: Alignment, side: Side, r
     expect approach < F64(gap.gap_mm) + body_point_tolerance
   }
 }
+
+// The drawing of a car that's been turned around: its rear is now its front, and its left its
+// right.
+fn end_for_end(car: Car) -> Car {
+  length = car.length_mm
+  Car {
+    ..car,
+    bogies: Bogies {
+      ..car.bogies,
+      front_mm: length - car.bogies.rear_mm,
+      rear_mm: length - car.bogies.front_mm,
+    },
+    sections: car.sections.map(section => Section {
+      name: section.name,
+      from_mm: length - section.to_mm,
+      to_mm: length - section.from_mm,
+      outline: section.outline.map(corner => Corner { ..corner, at: (-corner.at.0, corner.at.1) }),
+    }),
+    doors: car.doors.map(door => Door {
+      ..door,
+      from_mm: length - door.to_mm,
+      to_mm: length - door.from_mm,
+    }),
+  }
+}
+
+// A car that can't turn, for each way that this one may face. The first is as it's drawn.
+fn drawings(car: Car) -> List<Car> {
+  drawn = Car { ..car, may_turn: false }
+  if car.may_turn { [drawn, end_for_end(drawn)] } else { [drawn] }
+}
+
+fn least_of(numbers: [Int]) -> Int { numbers.min() else panic("there's a number") }
+
+// The tunnel is just clear of the stopped car, so that there are restrictions too.
+test "a car that may turn gets the worst of all the ways that it and a passing car may face" (
+  designs: (Design, Design),
+  may_turn: (Bool, Bool),
+  doorway: Doorway,
+  line: Alignment,
+  side: Side,
+  room: (Percent, Percent),
+) {
+  ours = Car { ..designs.0.car(), doors: [doorway.door("door")], may_turn: may_turn.0 }
+  theirs = Car { ..designs.1.car(), may_turn: may_turn.1 }
+  toward = (0.8 * rightward(side), 0.6)
+  reach = farthest_among(drawings(ours).map(car => Model { car, line }.farthest(0, toward)), toward)
+  center = (-whole(rightward(side)) * (5500 - 25 * room.1), 0)
+  location = Location {
+    ..line.location(),
+    tunnels: [bore(side, whole(distance_toward(reach, toward) / 5.0) + room.0 / 2)],
+    platforms: [platform_at(whole(rightward(side)) * 2000)],
+    neighbors: [Neighbor { name: "other", center, speed_kmh: 100, tilt: none }],
+  }
+
+  found = line.finding(ours, location, [theirs])
+  runs = drawings(ours).map(car => line.finding(car, location, drawings(ours) + drawings(theirs)))
+  expect found.verdict.permitted_kmh == least_of(runs.map(run => run.verdict.permitted_kmh))
+  expect runs.all(run => found.verdict.grade.severity >= run.verdict.grade.severity)
+  expect runs.all(run => found.excessive_platform_gaps == run.excessive_platform_gaps)
+
+  // Where each obstacle's gaps are in a run: the tunnel, the platform, our own kind and theirs.
+  first_of_theirs = 3 + drawings(ours).size
+  ranges = [(0, 1), (1, 2), (2, first_of_theirs), (first_of_theirs, runs[0].verdict.gaps.size)]
+  expect found.verdict.gaps.size == ranges.size
+  for index, gap in found.verdict.gaps {
+    (start, end) = ranges[index]
+    each_way = runs.map(run => least_of(run.verdict.gaps[start..end].map(other => other.gap_mm)))
+    expect gap.gap_mm == least_of(each_way)
+    expect gap.body_point.turned == (gap.gap_mm < each_way[0])
+    Model { car: ours, line }.expect_on_body(gap.body_point)
+  }
+
+  // Against something fixed, it's the same place on the body as in the run that had that gap.
+  for index, gap in found.verdict.gaps[..2] {
+    point = gap.body_point
+    if not point.turned {
+      expect gap == runs[0].verdict.gaps[index]
+      continue
+    }
+
+    other = runs[1].verdict.gaps[index].body_point
+    expect point.section == other.section
+    expect (point.at.0 + other.at.0).abs() <= 1 and point.at.1 == other.at.1
+
+    // Places that are equally far from the middle are equally near, and either may be named.
+    middle = (ours.bogies.front_mm + ours.bogies.rear_mm) / 2
+    from_middle = (ours.length_mm - other.from_front_mm - middle).abs()
+    expect ((point.from_front_mm - middle).abs() - from_middle).abs() <= 1
+  }
+}
