@@ -7,7 +7,6 @@ SPEC.md is a short brief, so these were decided here. The owner may want them ot
 - **Does an excessive platform gap lower the grade?** No. It's reported beside the grade, because the car still passes and slowing down doesn't close it.
 - **Does a platform gap round down too?** Yes, as the brief says of all gaps, and the rounded figure is what's judged. So 200.9 mm isn't excessive under a limit of 200 mm.
 - **Does a restriction slow the trains on the next track?** No. They're taken to run at any speed up to their own limit.
-- **Can a car be turned around?** It's judged as drawn. So is every car on a neighboring track. A lopsided car that may be turned needs a second run with its outlines mirrored, and in both runs `traffic` has to list each lopsided car both ways round, including this one. Otherwise two wide sides never meet, and both runs can be clear for cars that would hit each other. Should the library try the mirror images itself?
 - **How steep may a cant be?** Anything less than the gauge is accepted, since the brief gives no figure. So a slip such as 1050 for 105 lays the car on its side, and can make a blocked location clear.
 - **Should the height of the step to a platform be judged?** It isn't. A sill that's 370 mm above a platform is only reported if the level gap is too wide.
 - **Must one section be the body?** No. Any sections may cover the car's length, so a roof duct that runs all along it would hide that part of the body was left out, unless a door is there.
@@ -21,6 +20,7 @@ SPEC.md is a short brief, so these were decided here. The owner may want them ot
 5. A car that comes too close to anything is never called clear, and I'm told which point of the body does.
 6. Every door that leaves too wide a gap to a platform is reported.
 7. Data that's incomplete or makes no sense is refused, and never graded.
+8. If my car may turn, I'm never given more room, a higher speed or a better grade than it has either way round, against a passing car either way that it may face.
 
 ## Other rules that a user would notice
 - A gap that's exactly the limit is enough. A limit is at least 1 mm, so touching is never clear.
@@ -29,6 +29,7 @@ SPEC.md is a short brief, so these were decided here. The owner may want them ot
 - Where the body rolls, leans, tilts or overhangs, its outline is widened by a further fraction of a millimeter to cover arcs and rounding. So a gap can read 1 mm low, and a platform gap 1 mm high. On a curve tighter than 60 m a gap can read several millimeters low. Otherwise gaps on straight track are exact.
 - The body point, at the place along the car that's named, can come within 3 mm of its gap, on curves down to 60 m. In an overlap, the cross section at that place does hit the obstacle, and the point is in it or no farther from it than the overlap's depth.
 - If several body points are equally near, one of them is named. On straight track that's the place in its section nearest the middle of the car.
+- A gap is named with the car as drawn whenever that's as small, in whole millimeters, even if the turned car has it at a lower speed. Likewise, of two obstacles with as much to spare, one that the car meets as drawn decides. The report doesn't say which way a passing car faces.
 - A platform gap is measured level from the sill to the platform's edge, at the worst place in the doorway, with the car stopped and swayed away.
 - A car is rigid. Overhang is level, however the track tilts, and is worked out for each point of the body. So the side of an end takes a little less room than the usual formula gives: 3 mm less for a 20 m car at 160 m.
 - The whole car is taken to be on the location's curve, and to tilt exactly as its track does. Transitions, reverse curves and vertical curves aren't modeled.

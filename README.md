@@ -25,13 +25,15 @@ The report begins:
 
 The deciding gap is the one that forbids going faster, or at a clear location the one with the least to spare. The body point is where the car meets it. The least gaps are to each obstacle at any speed up to the full one, and a negative gap is an overlap.
 
+A car that may turn still has one gap to each obstacle, which is the least over every way that it and a passing car may face. The body point is always in the terms of the car's own drawing. If the car has to be turned to come that near, the line ends with ", turned around", and `turned` is true in the JSON.
+
 Add `--json` for the same results as JSON. The exit code is 0 for a clear route, 1 for one that's restricted or blocked, 2 if the input is refused, and 3 if the output couldn't be written.
 
 To use the library in another Stet project, run `stet add DIR rail/clearance` there, where DIR is this folder. Then `import rail/clearance`, and call `assess(car, route)`. `read_car` and `read_route` read the JSON. [examples/widths.stet](examples/widths.stet) tries a car at several widths.
 
 ## The input
 
-The two files in examples/ use every field but a neighbor's `tilt`. Lengths are whole millimeters, up to 100 m. A point is `[x, y]`, seen looking along the route: x is to the right of the track's center, and y is above the top of the rails. An outline goes once around an area, in either direction. Unknown fields are refused.
+The two files in examples/ use every field but a car's `may_turn` and a neighbor's `tilt`. Lengths are whole millimeters, up to 100 m. A point is `[x, y]`, seen looking along the route: x is to the right of the track's center, and y is above the top of the rails. An outline goes once around an area, in either direction. Unknown fields are refused.
 
 | A car's | |
 |-|-|
@@ -41,6 +43,7 @@ The two files in examples/ use every field but a neighbor's `tilt`. Lengths are 
 | `doors` | Where each doorway is, and its sill's half width and height. A door is on both sides, and its sill must be on or within the sections all along the doorway. |
 | `suspension` | The body leans about `roll_center_mm`, by `flexibility` times the angle that the track's tilt leaves unbalanced, up to `max_lean_deg`. |
 | `sway` | Rows from 0 km/h to at least the top speed. Each gives the most that any part of the body shifts, bounces and rolls, each way, at speeds above the row before and up to its own. Include track tolerances, wheel play and yaw here. |
+| `may_turn` | Optional. If it's true, the car is judged both as drawn and turned end for end, which swaps its left and right. Otherwise it's judged as drawn. A car in `traffic` may have it too, and two passing cars are tried in every pairing that they allow. |
 
 | A route's | |
 |-|-|
@@ -63,6 +66,7 @@ Proved, for any run that gives an answer:
 
 - Every location is judged, at its own speed or the car's top speed if that's lower. The route's grade is exactly that of its worst.
 - Every tunnel, structure and platform is measured, with its own outline and the limit for its kind. So is every kind of car on every neighboring track, from a standstill up to that track's speed or its own top speed.
+- A car that may turn is swept both ways round, whether it's the proposed one or a passing one. The gap to an obstacle is the lesser of the proposed car's two, and it's only named as turned if the gap as drawn is wider. What follows about gaps and speeds holds for both ways.
 - Each track has the route's gauge, and its own center, tilt and radius.
 - Every section of a car is swept, over the movement of its own stretch. On a curve, the sideways range that's worked out for it holds every place along it on the car's center line. That includes the middle and the ends.
 - A reported gap is never more than the distance from any corner of the swept area to any edge of the obstacle, or the other way around. It's 0 or less if any two of their edges have a place in common. It's the measured gap, rounded down to a whole millimeter.
@@ -74,6 +78,7 @@ Proved, for any run that gives an answer:
 The proofs stop where angles begin, so they take the swept area as it's given. They also don't show that a run never panics. These are only tested:
 
 - That the swept area holds all of the lean, roll, tilt and sway, and the overhang of points off the center line. A separate plain model puts generated rigid cars, with up to four sections, on tracks of three gauges and curves down to 60 m. Nothing that the model can touch may be cleared. Other tests check arcs and rounding to the micrometer.
+- That the area that's swept for a turned car is that of one drawn end for end. Generated cars that may turn get the least gaps, the lowest speed and the worst grade of separate runs for each pairing, with the same body points and platform gaps.
 - That a gap isn't too small. Against the model, none to a tunnel wall may be understated by 1.5 mm or more, and none to a passing train by 2 mm.
 - An overlap in which no edges cross, as when something is wholly inside the body, and the depth of any overlap. These have worked examples, and generated rectangles.
 - The body point. In the model it has to be on its section's outline, and able to come within 3 mm of its gap, to a speck or to a tunnel wall.

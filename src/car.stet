@@ -1,5 +1,6 @@
 // What the design team says about a car. A Car that's incomplete can't be made or read.
 import json { Json }
+import ./plane { Point }
 import ./polygon { Polygon }
 import ./units { Degrees, Millimeters, MovingSpeed, Name, Speed, Spot, to_point }
 
@@ -24,6 +25,25 @@ pub data Car {
     "a door's sill must be on or within the body, on both sides and all along the doorway",
     sway.any(row => row.speed_kmh >= top_speed_kmh), "the sway table must reach the top speed"
 
+// Which way round a car runs. Turning it swaps its left and right. Its ends change places too, but
+// that moves nothing nearer to anything, since the whole car passes each place on the same curve.
+pub type Facing = as_drawn | turned
+
+// The ways that the car may face, with the way that it's drawn first.
+internal fn Car.facings(self) -> List<Facing> {
+  claim result.size > 0, result[0] is :as_drawn, result.has(:turned) == @may_turn
+
+  if @may_turn { [:as_drawn, :turned] } else { [:as_drawn] }
+}
+
+// Takes a point on the drawing to where it is on a car that faces this way, or back again.
+pub fn Facing.apply(self, point: Point) -> Point {
+  match self {
+    :as_drawn => point
+    :turned => Point { x: -point.x, y: point.y }
+  }
+}
+
 // The two wheel assemblies. Their pivots are measured from the front of the car, and the wheelbase
 // is between the axles of one of them.
 pub data Bogies { front_mm: Millimeters, rear_mm: Millimeters, wheelbase_mm: Millimeters }
@@ -44,9 +64,18 @@ pub data Section { name: Name, from_mm: Millimeters, to_mm: Millimeters, outline
 
 pub fn Section.span(self) -> Span { Span { from_mm: @from_mm, to_mm: @to_mm } }
 
-fn Section.holds(self, spot: Spot) -> Bool {
-  Polygon(@outline.map(corner => to_point(corner.at))).holds(to_point(spot))
+// Its corners, seen looking along the route.
+internal fn Section.corners(self, facing: Facing) -> List<Point> {
+  claim result.size == @outline.size
+  claim every index, corner in @outline {
+    result[index].x == corner.at.0 * (if facing is :turned { -1000 } else { 1000 })
+      and result[index].y == corner.at.1 * 1000
+  }
+
+  @outline.map(corner => facing.apply(to_point(corner.at)))
 }
+
+fn Section.holds(self, spot: Spot) -> Bool { Polygon(@corners(:as_drawn)).holds(to_point(spot)) }
 
 // A doorway on both sides of the car. Its sill is `half_width_mm` from the center line.
 pub data Door {

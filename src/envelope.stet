@@ -4,7 +4,7 @@
 // area is also made of a convex piece for each edge, which holds all the places that it passes.
 import json { Json }
 import math
-import ./car { Car, Section }
+import ./car { Car, Facing, Section }
 import ./chord { Chord }
 import ./gap { Nearest, Solid }
 import ./movement { Movement, Sideways }
@@ -16,7 +16,12 @@ import ./track { Track }
 import ./units { Name, to_point }
 
 // Each shape has a source at the same index.
-pub type Envelope { pub readonly shapes: List<Polygon>, sources: List<Source>, chord: Chord }
+pub type Envelope {
+  pub readonly shapes: List<Polygon>,
+  sources: List<Source>,
+  chord: Chord,
+  pub readonly facing: Facing,
+}
 
 // What a shape was made from. It's the area that an edge of a section passes over, in all the poses
 // between `least` and `most` and with any of this overhang. With no edge, it's the section's whole
@@ -54,12 +59,15 @@ const max_roll_step = math.pi / 180.0
 // Covers the rounding of rotated points to whole micrometers.
 const rounding_allowance = 3
 
-pub fn Envelope.of(car: Car, track: Track, band: Band) -> Envelope {
+pub fn Envelope.of(car: Car, track: Track, band: Band, facing: Facing) -> Envelope {
+  claim result.facing == facing
+
   // Every section is swept, over the movement of its own stretch of the car.
   claim every index, section in car.sections {
     every shape in sweep(
       index,
       section,
+      facing,
       Movement.of(car, section.span(), track, band),
       Chord.of(car.bogies, track),
     ).shapes {
@@ -68,9 +76,9 @@ pub fn Envelope.of(car: Car, track: Track, band: Band) -> Envelope {
   }
 
   chord = Chord.of(car.bogies, track)
-  var envelope = Envelope { shapes: [], sources: [], chord }
+  var envelope = Envelope { shapes: [], sources: [], chord, facing }
   for index, section in car.sections {
-    swept = sweep(index, section, Movement.of(car, section.span(), track, band), chord)
+    swept = sweep(index, section, facing, Movement.of(car, section.span(), track, band), chord)
     envelope.shapes.append(take swept.shapes)
     envelope.sources.append(take swept.sources)
   }
@@ -79,9 +87,15 @@ pub fn Envelope.of(car: Car, track: Track, band: Band) -> Envelope {
 }
 
 // The envelope of one section, which is the car's section at this index.
-pub fn sweep(index: Size, section: Section, movement: Movement, chord: Chord) -> Envelope {
+pub fn sweep(
+  index: Size,
+  section: Section,
+  facing: Facing,
+  movement: Movement,
+  chord: Chord,
+) -> Envelope {
   var shapes = List<Polygon>(), sources = List<Source>()
-  drawn = section.outline.map(corner => to_point(corner.at))
+  drawn = section.corners(facing)
   steps = poses_by_roll(drawn, movement, chord.track)
   tilt = Turn.by(chord.track.tilt_angle())
   for poses in [steps[0], steps[steps.size - 1]] {
@@ -115,7 +129,7 @@ pub fn sweep(index: Size, section: Section, movement: Movement, chord: Chord) ->
     }
   }
 
-  Envelope { shapes, sources, chord }
+  Envelope { shapes, sources, chord, facing }
 }
 
 fn hull(points: [Point]) -> List<Point> { polygon.convex_hull(points).map(at => points[at]) }
@@ -212,8 +226,11 @@ pub fn Envelope.body_point(self, car: Car, nearest: Nearest, solids: [Solid]) ->
     section.name == result.section and section.from_mm <= result.from_front_mm <= section.to_mm
   }
 
+  claim result.turned == (@facing is :turned)
+
   section = car.sections[@sources[nearest.shape].section]
-  (drawn, shift) = @nearest_approach(section, nearest, solids)
+  (point, shift) = @nearest_approach(section, nearest, solids)
+  drawn = @facing.apply(point)
   along = movement.place_shifted_by(car.bogies, section.span(), @chord.track.bend, shift)
   corner = section.outline.min_by(corner => to_point(corner.at).distance_to(drawn))
     else panic("an outline has corners")
@@ -223,10 +240,11 @@ pub fn Envelope.body_point(self, car: Car, nearest: Nearest, solids: [Solid]) ->
     at: (nearest_mm(drawn.x), nearest_mm(drawn.y)),
     part: part_at(car, along),
     from_front_mm: nearest_mm(along),
+    turned: @facing is :turned,
   }
 }
 
-// The drawn point that comes nearest, and the overhang with which it does.
+// The point that comes nearest, on the outline as it faces, and the overhang with which it does.
 fn Envelope.nearest_approach(
   self,
   section: Section,
@@ -238,7 +256,7 @@ fn Envelope.nearest_approach(
   sides = shape.edges()
   index = sides.find_min_by(side => side.distance_to(nearest.place)) else panic("a shape has edges")
   surface = partway(sides[index], sides[index].nearest_fraction(nearest.place))
-  drawn = Polygon(section.outline.map(corner => to_point(corner.at)))
+  drawn = Polygon(section.corners(@facing))
   edge = source.edge else drawn.edge(index)
   (outermost, shift) = @approach(source, edge, surface)
   is_inside = nearest.micrometers < 0 and surface != nearest.place

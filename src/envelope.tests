@@ -4,7 +4,7 @@ import ./samples { box_car, box_section, curved_track, rectangle, sideways, stra
 
 // The gap in micrometers from a car to a triangle whose tip is at the first spot.
 fn measure(car: Car, track: Track, sway: Sway, spots: [(Int, Int)]) -> (Int, BodyPoint) {
-  envelope = Envelope.of(car, track, Band { from_kmh: 0, to_kmh: sway.speed_kmh, sway })
+  envelope = Envelope.of(car, track, Band { from_kmh: 0, to_kmh: sway.speed_kmh, sway }, :as_drawn)
   solid = Solid { outline: Polygon(spots.map(((x, y)) => to_point((x, y)))) }
   nearest = gap.nearest(envelope.shapes, [solid])
   (nearest.micrometers, envelope.body_point(car, nearest, [solid]))
@@ -180,7 +180,7 @@ test "a corner is never a micrometer outside the area that's swept" (
 
   track = Track { ..straight_track(), tilt: track.Tilt { toward: :right, cant_mm } }
   band = Band { from_kmh: 0, to_kmh: 0, sway: rolling(units.Degrees.units(3 * roll)) }
-  shapes = Envelope.of(car, track, band).shapes
+  shapes = Envelope.of(car, track, band, :as_drawn).shapes
   movement = Movement.of(car, car.sections[0].span(), track, band)
   tilt = (F64(cant_mm) / 1067.0).asin()
   center = F64(roll_center_mm * 1000)
@@ -231,7 +231,7 @@ test "every edge of a detailed outline is inside the swept area, all through a l
   }
 
   chord = Chord.of(box_car().bogies, track)
-  shapes = sweep(0, section, movement, chord).shapes
+  shapes = sweep(0, section, :as_drawn, movement, chord).shapes
   tilt = Turn.by(track.tilt_angle())
   stances = [(0, 0, -1, 1), (1, 0, 0, 0), (3, 1, 1, -1), (4, 1, 0, 1), (5, 0, 1, -1), (6, 1, 1, 0)]
   for edge in Polygon(cog().map(((x, y)) => to_point((x, y)))).edges() {

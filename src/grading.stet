@@ -1,5 +1,6 @@
 // Decides how fast a car may pass one location.
 import json { Json }
+import ./car { Facing }
 import ./envelope { Envelope }
 import ./site { Gap, Site, keeps_off }
 import ./speeds { bands_up_to }
@@ -69,6 +70,15 @@ pub fn judge(site: Site, wanted: MovingSpeed) -> Verdict {
     any band in bands_up_to(site.car.sway, wanted) { site.gaps(band)[index] == gap }
   }
 
+  // One is only named with the car turned if no speed has as small a gap with it as drawn.
+  claim every band in bands_up_to(site.car.sway, wanted) {
+    every index, gap in site.gaps(band) {
+      if result.gaps[index].body_point.turned and not gap.body_point.turned {
+        result.gaps[index].gap_mm < gap.gap_mm
+      }
+    }
+  }
+
   // A clear location names the gap with the least to spare, if there's anything to clear.
   claim (result.responsible is none) == (site.obstacles.size == 0)
   claim if result.grade is :clear and result.responsible is some(gap) {
@@ -117,19 +127,26 @@ pub fn judge(site: Site, wanted: MovingSpeed) -> Verdict {
   }
 }
 
-// At a speed that's permitted, no edge that's swept comes too close to an edge of anything.
+// At a speed that's permitted, no edge that's swept comes too close to an edge of anything,
+// whichever way the car may face.
 pub proof fn a_permitted_speed_keeps_its_distance(
   site: Site,
   wanted: MovingSpeed,
   band: speeds.Band,
+  facing: Facing,
 ) {
   require wanted <= site.car.top_speed_kmh
   require judge(site, wanted).grade is not :blocked
   require bands_up_to(site.car.sway, judge(site, wanted).permitted_kmh).has(band)
+  require facing is :as_drawn or site.car.may_turn
 
   claim if site.gaps(band) returns _ {
     every obstacle in site.obstacles {
-      keeps_off(Envelope.of(site.car, site.track, band).shapes, obstacle, obstacle.required_mm)
+      keeps_off(
+        Envelope.of(site.car, site.track, band, facing).shapes,
+        obstacle,
+        obstacle.required_mm,
+      )
     }
   }
 
@@ -185,18 +202,19 @@ fn fit(gaps: [Gap]) -> Bool {
   gaps.all(gap => gap.spare_mm() >= 0)
 }
 
+// Of gaps with as much to spare, this prefers one with the car as drawn.
 fn tightest(gaps: [Gap]) -> Gap? {
   claim if result is some(gap) { gaps.has(gap) and is_tightest(gap, gaps) } else { gaps.size == 0 }
   claim if not all_fit(gaps) {
     result is some(gap) and gaps.has(gap) and gap.gap_mm < gap.required_mm
   }
 
-  gaps.min_by(gap => gap.spare_mm())
+  gaps.min_by(gap => (gap.spare_mm(), gap.body_point.turned))
 }
 
-// Of equal gaps, this takes the slowest band's.
+// Of equal gaps, this prefers one with the car as drawn, and then takes the slowest band's.
 fn least(measured: [List<Gap>], obstacle: Size) -> Gap {
-  band = measured.find_min_by(gaps => gaps[obstacle].gap_mm)
+  band = measured.find_min_by(gaps => (gaps[obstacle].gap_mm, gaps[obstacle].body_point.turned))
     else panic("a standstill is always measured")
   measured[band][obstacle]
 }

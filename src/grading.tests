@@ -1,6 +1,8 @@
-import ./car { Car, Suspension, SwayTable }
-import ./route { Curve, Location, Platform, Structure }
-import ./samples { beside_wall, box_car, platform_at, rectangle, route_of, sideways }
+import ./car { Car, Suspension, Sway, SwayTable }
+import ./route { Curve, Location, Outline, Platform, Structure }
+import ./samples {
+  beside_wall, box_car, platform_at, rectangle, route_of, section_of, sideways, tall_car,
+}
 import ./track { Tilt }
 
 fn verdict(car: Car, location: Location) -> Verdict {
@@ -96,6 +98,52 @@ test "the deciding gap is the one with the least to spare, which may not be the 
   found = verdict(box_car(), location)
   expect found.gaps.map(gap => gap.gap_mm) == [wall - 1499, wall - 1500, platform - 1500]
   expect (found.grade, found.responsible) == (grade, some(found.gaps[1]))
+}
+
+// The gap, the top of its speeds, and whether the car is turned.
+fn way(gap: Gap?) -> (Int, Int, Bool)? {
+  gap.map(found => (found.gap_mm, found.to_kmh, found.body_point.turned))
+}
+
+test "a car with the same gap both ways round is named as drawn, even if that's at a higher speed" {
+  // Turned, the pod is 200 mm from the left wall. As drawn, it's that far from the ledge over it
+  // once it bounces.
+  (bounce, expected) = each((50, (200, 100, false)), (49, (200, 0, true)))
+  var car = Car {
+    ..tall_car("box", 1400),
+    sway: [sideways(0, 0), Sway { ..sideways(100, 0), vertical_mm: bounce }],
+    may_turn: true,
+  }
+
+  car.sections.push(section_of("pod", 0, 1000, rectangle(1400, 1000, 2500, 1200)))
+  outline: Outline = [
+    (-2700, -300),
+    (4000, -300),
+    (4000, 1450),
+    (2000, 1450),
+    (2000, 5000),
+    (-2700, 5000),
+  ]
+  location = Location {
+    name: "bore",
+    speed_kmh: 100,
+    curve: none,
+    tunnels: [Structure { name: "bore", outline }],
+  }
+
+  expect way(verdict(car, location).gaps[0]) == expected
+}
+
+test "of two obstacles with as much to spare, one that the car meets as drawn decides" {
+  car = Car { ..tall_car("wide", 1600), may_turn: true }
+  (left, expected) = each((-1700, (100, 0, false)), (-1699, (99, 0, true)))
+  var location = beside_wall(1700)
+  location.structures.insert(0, Structure {
+    name: "left",
+    outline: rectangle(-2000, 0, left, 5000),
+  })
+
+  expect way(verdict(car, location).responsible) == expected
 }
 
 test "a location with nothing beside the track is clear" {

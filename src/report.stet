@@ -56,5 +56,6 @@ fn body_point(point: BodyPoint) -> Text {
     :between => "{point.from_front_mm} mm from the front"
   }
 
-  "({point.at.0}, {point.at.1}) on {point.section}, nearest {point.nearest_corner}, {part}"
+  way = if point.turned { ", turned around" } else { "" }
+  "({point.at.0}, {point.at.1}) on {point.section}, nearest {point.nearest_corner}, {part}{way}"
 }

@@ -192,16 +192,23 @@ fn passing(car: Car, route: Route, location: Location, neighbor: Neighbor) -> Ob
   }
 }
 
-// All the room that a car can take on a track, whether it's stopped or at any speed up to a limit.
+// All the room that a car can take on a track, whichever way it may face, and whether it's stopped
+// or at any speed up to a limit.
 fn room_for(car: Car, track: Track, limit: Speed) -> List<Solid> {
-  claim every band in speeds.bands_up_to(car.sway, limit) {
-    every outline in Envelope.of(car, track, band).shapes { result.has(Solid { outline }) }
+  claim every facing in car.facings() {
+    every band in speeds.bands_up_to(car.sway, limit) {
+      every outline in Envelope.of(car, track, band, facing).shapes {
+        result.has(Solid { outline })
+      }
+    }
   }
 
   bands = speeds.bands_up_to(car.sway, limit)
   var solids = List<Solid>()
-  for band in bands {
-    solids.append(Envelope.of(car, track, band).shapes.map(outline => Solid { outline }))
+  for facing in car.facings() {
+    for band in bands {
+      solids.append(Envelope.of(car, track, band, facing).shapes.map(outline => Solid { outline }))
+    }
   }
 
   solids
@@ -214,7 +221,7 @@ pub spec fn keeps_off(shapes: [Polygon], obstacle: Obstacle, mm: Int) -> Bool {
   }
 }
 
-// One gap for each obstacle, in order.
+// One gap for each obstacle, in order. It's the least of the ways that the car may face.
 pub fn Site.gaps(self, band: Band) -> List<Gap> {
   claim result.size == @obstacles.size
   claim every index, gap in result {
@@ -227,30 +234,59 @@ pub fn Site.gaps(self, band: Band) -> List<Gap> {
       and gap.to_kmh == band.to_kmh
   }
 
-  // Each is what was measured, rounded down to a whole millimeter.
+  // Each is what was measured, rounded down to a whole millimeter, with the car facing as its body
+  // point says.
   claim every index, reported in result {
-    measured = gap.nearest(Envelope.of(@car, @track, band).shapes, @obstacles[index].solids)
+    swept =
+      Envelope.of(@car, @track, band, if reported.body_point.turned { :turned } else { :as_drawn })
+    measured = gap.nearest(swept.shapes, @obstacles[index].solids)
     reported.gap_mm * 1000 <= measured.micrometers < (reported.gap_mm + 1) * 1000
   }
 
-  // So no edge of the swept area is nearer to the obstacle than that.
+  // The car is only named as turned if it may turn, and has a wider gap as drawn.
   claim every index, reported in result {
-    keeps_off(Envelope.of(@car, @track, band).shapes, @obstacles[index], reported.gap_mm)
+    if reported.body_point.turned {
+      drawn =
+        gap.nearest(Envelope.of(@car, @track, band, :as_drawn).shapes, @obstacles[index].solids)
+      @car.may_turn and (reported.gap_mm + 1) * 1000 <= drawn.micrometers
+    }
   }
 
-  swept = Envelope.of(@car, @track, band)
-  @obstacles.map(obstacle => {
-    nearest = gap.nearest(swept.shapes, obstacle.solids)
-    Gap {
-      obstacle: obstacle.name,
-      kind: obstacle.kind,
-      gap_mm: plane.whole_mm(nearest.micrometers),
-      required_mm: obstacle.required_mm,
-      from_kmh: band.from_kmh,
-      to_kmh: band.to_kmh,
-      body_point: swept.body_point(@car, nearest, obstacle.solids),
+  // Neither way round has less.
+  claim every facing in @car.facings() {
+    every index, reported in result {
+      measured =
+        gap.nearest(Envelope.of(@car, @track, band, facing).shapes, @obstacles[index].solids)
+      reported.gap_mm * 1000 <= measured.micrometers
     }
+  }
+
+  // So no edge of either swept area is nearer to the obstacle than that.
+  claim every facing in @car.facings() {
+    every index, reported in result {
+      keeps_off(Envelope.of(@car, @track, band, facing).shapes, @obstacles[index], reported.gap_mm)
+    }
+  }
+
+  envelopes = @car.facings().map(facing => Envelope.of(@car, @track, band, facing))
+  @obstacles.map(obstacle => {
+    // Of equal gaps this takes the first, which is the one as drawn.
+    envelopes.map(swept => @gap_to(obstacle, swept, band)).min_by(gap => gap.gap_mm)
+      else panic("a car faces some way")
   })
+}
+
+fn Site.gap_to(self, obstacle: Obstacle, swept: Envelope, band: Band) -> Gap {
+  nearest = gap.nearest(swept.shapes, obstacle.solids)
+  Gap {
+    obstacle: obstacle.name,
+    kind: obstacle.kind,
+    gap_mm: plane.whole_mm(nearest.micrometers),
+    required_mm: obstacle.required_mm,
+    from_kmh: band.from_kmh,
+    to_kmh: band.to_kmh,
+    body_point: swept.body_point(@car, nearest, obstacle.solids),
+  }
 }
 
 // What's left over after the required gap. It's negative if the car comes too close.
