@@ -5,6 +5,7 @@ import ./route { Curve, Location, Neighbor, Outline, Route, Structure }
 import ./samples {
   beside_wall, box_car, platform_at, rectangle, route_of, section_of, sideways, tall_car,
 }
+import ./track { Tilt }
 
 // Runs a test's commands on a machine that has the files "car" and "route".
 fn with_route(locations: List<Location>, scene: fn()) {
@@ -218,5 +219,45 @@ test "a turned car's body point is in the terms of its own drawing" with scenari
       "  body point: {point}",
       "  deciding gap: {gap_mm} mm to structure wall when stopped (needs 100)",
     ]
+  })
+}
+
+fn too_steep(cant_mm: Int) -> CommandResult {
+  refusal("km 7: a cant of {cant_mm} mm is more than one fifth of the gauge")
+}
+
+test "a slip in a cant is refused, and the message names the location" with scenarios {
+  cant_mm = each(105, 1050, 1067, 10_500)
+  location = Location {
+    ..open_track(),
+    tilt: Tilt { toward: :right, cant_mm: 105 },
+    structures: [Structure { name: "lamp", outline: rectangle(1700, 3000, 2200, 3500) }],
+  }
+
+  route = json.encode(line_through(location)).replace(":105}", ":{cant_mm}}")
+  with_files(json.encode(tall_car("box", 1400)), route, () => {
+    ran = run_command("car route")
+    if cant_mm == 105 {
+      expect (ran.exit_code, ran.stdout.lines()[2]) == (1, "km 7: blocked")
+    } else {
+      expect ran == too_steep(cant_mm)
+    }
+  })
+}
+
+test "a cant may be one fifth of the gauge and no more, on any track" with scenarios {
+  (gauge_mm, cant_mm, is_allowed) =
+    each((1067, 213, true), (1067, 214, false), (1435, 287, true), (1435, 288, false))
+  tilt = Tilt { toward: each(track.Side.all), cant_mm }
+  var double = beside_track(5000)
+  double.neighbors[0].tilt = tilt
+  route = Route { ..line_through(each(Location { ..open_track(), tilt }, double)), gauge_mm }
+  with_files(json.encode(tall_car("box", 1400)), json.encode(route), () => {
+    ran = run_command("car route")
+    if is_allowed {
+      expect (ran.exit_code, ran.stdout.lines()[2]) == (0, "km 7: clear at 100 km/h")
+    } else {
+      expect ran == too_steep(cant_mm)
+    }
   })
 }
