@@ -75,6 +75,15 @@ pub fn assess(car: Car, route: Route) -> Assessment fails CurveTooTight {
     }
   }
 
+  // Nothing is graded if any track tilts by more than a fifth of the gauge.
+  claim if succeeds {
+    every location in route.locations {
+      5 * location.tilt.cant_mm <= route.gauge_mm and every neighbor in location.neighbors {
+        if neighbor.tilt is some(tilt) { 5 * tilt.cant_mm <= route.gauge_mm }
+      }
+    }
+  }
+
   // The route has the grade of its worst location.
   claim if succeeds {
     every finding in result.locations { result.grade.severity >= finding.verdict.grade.severity }
