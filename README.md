@@ -29,7 +29,7 @@ A car that may turn still has one gap to each obstacle, which is the least over 
 
 Add `--json` for the same results as JSON. The exit code is 0 for a clear route, 1 for one that's restricted or blocked, 2 if the input is refused, and 3 if the output couldn't be written.
 
-To use the library in another Stet project, run `stet add DIR rail/clearance` there, where DIR is this folder. Then `import rail/clearance`, and call `assess(car, route)`. `read_car` and `read_route` read the JSON. [examples/widths.stet](examples/widths.stet) tries a car at several widths.
+To use the library in another Stet project, run `stet add DIR rail/clearance` there, where DIR is this folder. Then `import rail/clearance`, and call `assess(car, route)`. `read_car` and `read_route` read the JSON. `assess` fails with `CantTooSteep` or `CurveTooTight`, naming the location, if it refuses a track. [examples/widths.stet](examples/widths.stet) tries a car at several widths.
 
 ## The input
 
@@ -54,7 +54,7 @@ The two files in examples/ use every field but a car's `may_turn` and a neighbor
 
 | A location's | |
 |-|-|
-| `curve`, `tilt` | The side that the track turns toward and its radius, and the side of the lower rail and the cant. Without them it's straight and level. |
+| `curve`, `tilt` | The side that the track turns toward and its radius, and the side of the lower rail and the cant. Without them it's straight and level. A cant may be at most one fifth of the gauge, and so may a neighbor's. |
 | `tunnels` | Outlines of openings, including their floors. These and the other outlines are measured level and plumb, from midway between the tops of the rails. |
 | `structures` | Outlines of solid things. |
 | `platforms` | Solid outlines, each with the corner that's its `edge`. |
@@ -65,6 +65,7 @@ The two files in examples/ use every field but a car's `may_turn` and a neighbor
 Proved, for any run that gives an answer:
 
 - Every location is judged, at its own speed or the car's top speed if that's lower. The route's grade is exactly that of its worst.
+- No track has a cant above one fifth of the gauge, whether it's a location's own or a neighbor's.
 - Every tunnel, structure and platform is measured, with its own outline and the limit for its kind. So is every kind of car on every neighboring track, from a standstill up to that track's speed or its own top speed.
 - A car that may turn is swept both ways round, whether it's the proposed one or a passing one. The gap to an obstacle is the lesser of the proposed car's two, and it's only named as turned if the gap as drawn is wider. What follows about gaps and speeds holds for both ways.
 - Each track has the route's gauge, and its own center, tilt and radius.

@@ -8,7 +8,7 @@ import ./src/car
 import ./src/envelope
 import ./src/grading { judge }
 import ./src/route
-import ./src/site { Site }
+import ./src/site { Site, cants_fit }
 import ./src/track
 import ./src/units
 
@@ -53,6 +53,7 @@ pub type Verdict = grading.Verdict
 pub type Gap = site.Gap
 pub type Kind = site.Kind
 pub type CurveTooTight = site.CurveTooTight
+pub type CantTooSteep = site.CantTooSteep
 pub type BodyPoint = envelope.BodyPoint
 pub type Part = envelope.Part
 pub type PlatformGap = boarding.PlatformGap
@@ -67,7 +68,7 @@ pub Assessment is Json
 pub fn read_car(text: [u8]) -> Car fails json.Error { json.decode_strict<Car>(text) }
 pub fn read_route(text: [u8]) -> Route fails json.Error { json.decode_strict<Route>(text) }
 
-pub fn assess(car: Car, route: Route) -> Assessment fails CurveTooTight {
+pub fn assess(car: Car, route: Route) -> Assessment fails CurveTooTight | CantTooSteep {
   // Every location is judged, in order.
   claim if succeeds {
     result.locations.size == route.locations.size and every index, location in route.locations {
@@ -77,11 +78,7 @@ pub fn assess(car: Car, route: Route) -> Assessment fails CurveTooTight {
 
   // Nothing is graded if any track tilts by more than a fifth of the gauge.
   claim if succeeds {
-    every location in route.locations {
-      5 * location.tilt.cant_mm <= route.gauge_mm and every neighbor in location.neighbors {
-        if neighbor.tilt is some(tilt) { 5 * tilt.cant_mm <= route.gauge_mm }
-      }
-    }
+    every location in route.locations { cants_fit(location, route.gauge_mm) }
   }
 
   // The route has the grade of its worst location.
@@ -107,12 +104,15 @@ pub fn assess(car: Car, route: Route) -> Assessment fails CurveTooTight {
   Assessment { car: car.name, route: route.name, grade: worst.verdict.grade, locations }
 }
 
-fn examine(car: Car, route: Route, location: Location) -> Finding fails CurveTooTight {
+fn examine(car: Car, route: Route, location: Location) -> Finding
+    fails CurveTooTight | CantTooSteep {
   claim if succeeds {
     result.name == location.name
       and result.verdict
         == judge(Site.of(car, route, location), min(location.speed_kmh, car.top_speed_kmh))
   }
+
+  claim if succeeds { cants_fit(location, route.gauge_mm) }
 
   // Every door is tried at every platform, on the car's own track and against the route's limit.
   claim if succeeds {

@@ -29,6 +29,33 @@ test "a location is judged at its line speed, or the car's top speed if that's l
     == [(60, :clear), (61, :speed_restricted), (120, :speed_restricted)]
 }
 
+test "too steep a cant is found at any location, and on any neighbor" {
+  neighbor = Neighbor {
+    name: "up",
+    center: (4000, 0),
+    speed_kmh: 0,
+    tilt: Tilt { toward: :right, cant_mm: 0 },
+  }
+
+  var locations =
+    [1600, 1700, 1800].map(x => Location { ..beside_wall(x), neighbors: [neighbor, neighbor] })
+  cant_mm = each(213, 214, 1066, 1067, 100_000)
+  tilt = Tilt { toward: :left, cant_mm }
+  steep = each(0..3)
+  match each(none, 0, 1) {
+    none => locations[steep].tilt = tilt
+    some(index) => locations[steep].neighbors[index].tilt = tilt
+  }
+
+  route = route_of(locations)
+  if cant_mm == 213 {
+    expect assess(box_car(), route) succeeds
+  } else {
+    expect assess(box_car(), route) fails CantTooSteep(found)
+      and found == CantTooSteep { location: locations[steep].name, cant_mm }
+  }
+}
+
 test "a misspelled field is refused" {
   text = json.encode(route_of([beside_wall(1500)]))
   expect read_route(text) == route_of([beside_wall(1500)])
@@ -67,7 +94,7 @@ test "numbers at the ends of their ranges are judged without overflow" {
     name: "huge",
     speed_kmh: 1000,
     curve: Curve { toward: :left, radius_m: each(70.711, 1_000_000) },
-    tilt: Tilt { toward: :right, cant_mm: each(0, most - 1) },
+    tilt: Tilt { toward: :right, cant_mm: each(0, most / 5) },
     tunnels: [Structure { name: "tunnel", outline: corners }],
     platforms: [Platform { name: "platform", outline: corners, edge: (most, most) }],
     neighbors: [Neighbor { name: "track", center: (most, most), speed_kmh: 1000, tilt: none }],

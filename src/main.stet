@@ -24,7 +24,7 @@ fn assess_files(options: Options) -> clearance.Assessment {
     fail invalid(options.route, e)
   }
 
-  clearance.assess(car, route) catch e { fail Refused { message: e.text() } }
+  clearance.assess(car, route) catch e { fail Refused { message: "{e}" } }
 }
 
 fn read(file: cli.File) -> List<u8> {

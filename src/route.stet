@@ -12,10 +12,7 @@ pub data Route {
   limits: Limits,
   locations: List<Location>,
   traffic: List<Car> = [],  // the existing cars that run on neighboring tracks
-}
-  where locations.size > 0, "a route needs at least one location",
-    locations.all(location => location.has_cants_below(gauge_mm)),
-    "a cant must be less than the gauge"
+} where locations.size > 0, "a route needs at least one location"
 
 // The least gaps that are allowed while passing, and the widest that's allowed at a door.
 pub data Limits {
@@ -37,10 +34,6 @@ pub data Location {
   structures: List<Structure> = [],
   platforms: List<Platform> = [],
   neighbors: List<Neighbor> = [],
-}
-
-fn Location.has_cants_below(self, limit: Millimeters) -> Bool {
-  @tilt.cant_mm < limit and @neighbors.all(neighbor => (neighbor.tilt else @tilt).cant_mm < limit)
 }
 
 // A track that runs parallel. Unless it has a tilt of its own, it has the location's.

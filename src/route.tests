@@ -9,15 +9,9 @@ fn refusal(before: Str, after: Str) -> Text {
   "accepted"
 }
 
-const steep_neighbor = """
-  "neighbors":[\{"name":"up","center":[4000,0],"speed_kmh":0,"tilt":\{"toward":"left","cant_mm":1067}}]
-  """
-
 test "a route that's incomplete or makes no sense is refused" {
   expect refusal("400.000", "400") == "accepted"
   expect refusal("400.000", "0") == `"locations[0].curve.radius_m": must be 1 to 1000000`
-  expect refusal(`"cant_mm":0`, `"cant_mm":1067`) == "a cant must be less than the gauge"
-  expect refusal(`"neighbors":[]`, steep_neighbor) == "a cant must be less than the gauge"
   expect refusal(`"structure_mm":50`, `"structure_mm":0`)
     == `"limits.structure_mm": must be 1 to 100000`
   expect refusal(`"edge":[-1560,`, `"edge":[-1561,`)
@@ -27,24 +21,6 @@ test "a route that's incomplete or makes no sense is refused" {
   expect refusal(`"structure_mm":50,`, "") == `"limits.structure_mm": is needed`
   expect refusal("[2100,5000]", "[1000,2000]")
     == `"locations[0].structures[0].outline": must go once around an area without touching itself`
-}
-
-test "too steep a cant is found at any location, and on any neighbor" {
-  neighbor = Neighbor { name: "up", center: (4000, 0), speed_kmh: 0, tilt: track.level }
-  var locations = List.filled(3, Location { ..beside_wall(1600), neighbors: [neighbor, neighbor] })
-  steep = Tilt { toward: :left, cant_mm: 1066 }
-  edit location = locations[each(0..3)]
-  match each(none, 0, 1) {
-    none => location.tilt = steep
-    some(index) => location.neighbors[index].tilt = steep
-  }
-
-  text = json.encode(route_of(locations))
-  expect json.decode_strict<Route>(text) succeeds
-  expect json.decode_strict<Route>(text.replace("1066", "1067")) fails json.Error {
-    reason: "a cant must be less than the gauge",
-    ..,
-  }
 }
 
 test "a curve that's given twice, or a list that's null, is refused" {

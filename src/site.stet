@@ -9,7 +9,7 @@ import ./polygon { Polygon }
 import ./route { Location, Margin, Neighbor, Outline, Route }
 import ./speeds { Band }
 import ./track { Bend, Tilt, Track }
-import ./units { Name, Speed, Spot, to_point }
+import ./units { Millimeters, Name, Speed, Spot, to_point }
 
 pub data Site { car: Car, track: Track, obstacles: List<Obstacle> }
 pub data Obstacle { name: Name, kind: Kind, required_mm: Margin, solids: List<Solid> }
@@ -39,7 +39,18 @@ CurveTooTight is Shown {
   }
 }
 
-pub fn Site.of(car: Car, route: Route, location: Location) -> Site fails CurveTooTight {
+// No railway tilts its track this far, and a slip that lays the car on its side could take it clear
+// of what it would hit. This isn't a `where` on Route, because that couldn't name the location.
+pub data CantTooSteep { location: Name, cant_mm: Millimeters }
+
+CantTooSteep is Shown {
+  fn text(self) -> Text {
+    "{@location}: a cant of {@cant_mm} mm is more than one fifth of the gauge"
+  }
+}
+
+pub fn Site.of(car: Car, route: Route, location: Location) -> Site
+    fails CurveTooTight | CantTooSteep {
   // Nothing at the location is left out.
   claim if succeeds {
     result.obstacles.size
@@ -53,6 +64,8 @@ pub fn Site.of(car: Car, route: Route, location: Location) -> Site fails CurveTo
   claim if succeeds {
     result.car == car and lies_at(result.track, route, location, (0, 0), location.tilt)
   }
+
+  claim if succeeds { cants_fit(location, route.gauge_mm) }
 
   // Each fixed thing has its own outline, and the limit for its kind.
   claim if succeeds {
@@ -105,10 +118,21 @@ pub fn Site.of(car: Car, route: Route, location: Location) -> Site fails CurveTo
       every train in trains_on(done, car, route, location) { obstacles.has(train) }
     }
 
+    invariant every done in location.neighbors[..index] {
+      if done.tilt is some(tilt) { 5 * tilt.cant_mm <= route.gauge_mm }
+    }
+
     obstacles.append(trains_on(neighbor, car, route, location))
   }
 
   Site { car, track: track_for(car, route, location, (0, 0), location.tilt), obstacles }
+}
+
+// Whether no track at the location tilts by more than a fifth of the gauge.
+pub spec fn cants_fit(location: Location, gauge_mm: Int) -> Bool {
+  5 * location.tilt.cant_mm <= gauge_mm and every neighbor in location.neighbors {
+    if neighbor.tilt is some(tilt) { 5 * tilt.cant_mm <= gauge_mm }
+  }
 }
 
 // Whether a track is centered on this spot, with this tilt and the route's gauge, and curves about
@@ -131,6 +155,10 @@ pub spec fn lies_at(track: Track, route: Route, location: Location, at: Spot, ti
 
 fn track_for(car: Car, route: Route, location: Location, at: Spot, tilt: Tilt) -> Track {
   claim if succeeds { lies_at(result, route, location, at, tilt) }
+
+  if 5 * tilt.cant_mm > route.gauge_mm {
+    fail CantTooSteep { location: location.name, cant_mm: tilt.cant_mm }
+  }
 
   center = to_point(at)
   var track = Track { center, gauge_mm: route.gauge_mm, bend: none, tilt }
