@@ -1,6 +1,6 @@
 // These tests run the real main on a simulated machine.
 import server/scenarios { CommandResult, run_command, start_command, write_file }
-import ./car { Car }
+import ./car { Car, Section }
 import ./route { Curve, Location, Neighbor, Outline, Route, Structure }
 import ./samples {
   beside_wall, box_car, platform_at, rectangle, route_of, section_of, sideways, tall_car,
@@ -259,5 +259,40 @@ test "a cant may be one fifth of the gauge and no more, on any track" with scena
     } else {
       expect ran == too_steep(cant_mm)
     }
+  })
+}
+
+const too_high =
+  "at every place along the car, a section must have a corner 1500 mm or less above the rails"
+
+test "a roof duct doesn't stand in for a missing body" with scenarios {
+  var car = tall_car("box", 1400)
+  car.sections.push(section_of("duct", 0, 20_000, rectangle(-300, 3600, 300, 3800)))
+  whole = json.encode(car)
+  route = line_through(on_tight_curve(rectangle(1600, 0, 2100, 5000)))
+  with_files(whole, json.encode(route), () => {
+    lines = run_command("car route").stdout.lines()
+    expect lines[2] == "km 7: blocked"
+    expect lines[4] == "  deciding gap: 43 mm to structure wall when stopped (needs 100)"
+
+    body = `"body","from_mm":0,"to_mm":`
+    write_file("car", whole.replace(body + "20000", body + "2000"))
+    expect run_command("car route") == refusal("car: {too_high}")
+  })
+}
+
+test "a nose has to reach down to 1,500 mm, on a car in the traffic too" with scenarios {
+  sections: List<Section> = [
+    section_of("body", 1000, 20_000, rectangle(-1400, 200, 1400, 3600)),
+    section_of("nose", 0, 1000, rectangle(-1400, 1500, 1400, 3600)),
+  ]
+  car = Car { ..tall_car("box", 1400), sections }
+  route = Route { ..line_through(open_track()), traffic: [car] }
+  with_files(json.encode(car), json.encode(route), () => {
+    expect run_command("car route").exit_code == 0
+    (file, text, path) =
+      each(("car", json.encode(car), ""), ("route", json.encode(route), `"traffic[0]": `))
+    write_file(file, text.replace(",1500]", ",1501]"))
+    expect run_command("car route") == refusal("{file}: {path}{too_high}")
   })
 }
