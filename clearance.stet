@@ -81,6 +81,9 @@ pub fn assess(car: Car, route: Route) -> Assessment fails CurveTooTight | CantTo
     every location in route.locations { cants_fit(location, route.gauge_mm) }
   }
 
+  // Nor if any car has a stretch with only high sections.
+  claim reaches_down(car), every other in route.traffic { reaches_down(other) }
+
   // The route has the grade of its worst location.
   claim if succeeds {
     every finding in result.locations { result.grade.severity >= finding.verdict.grade.severity }
@@ -102,6 +105,16 @@ pub fn assess(car: Car, route: Route) -> Assessment fails CurveTooTight | CantTo
   worst =
     locations.max_by(finding => finding.verdict.grade.severity) else panic("a route has a location")
   Assessment { car: car.name, route: route.name, grade: worst.verdict.grade, locations }
+}
+
+// Whether each millimeter of the car is in a section that comes down to 1,500 mm above the rails.
+spec fn reaches_down(car: Car) -> Bool {
+  every at in 0..car.length_mm {
+    any section in car.sections {
+      section.from_mm <= at < section.to_mm
+        and any corner in section.outline { corner.at.1 <= 1500 }
+    }
+  }
 }
 
 fn examine(car: Car, route: Route, location: Location) -> Finding
