@@ -8,7 +8,6 @@ SPEC.md is a short brief, so these were decided here. The owner may want them ot
 - **Does a platform gap round down too?** Yes, as the brief says of all gaps, and the rounded figure is what's judged. So 200.9 mm isn't excessive under a limit of 200 mm.
 - **Does a restriction slow the trains on the next track?** No. They're taken to run at any speed up to their own limit.
 - **Should the height of the step to a platform be judged?** It isn't. A sill that's 370 mm above a platform is only reported if the level gap is too wide.
-- **Must one section be the body?** No. Any sections may cover the car's length, so a roof duct that runs all along it would hide that part of the body was left out, unless a door is there.
 - **May an axle be beyond the end of the car?** Only if its bogie pivots at the very end, as one does that's shared with the next car. Any other is refused as a likely slip, and so are bogies whose axles meet or pass each other.
 
 ## Rules that must always hold
@@ -20,7 +19,7 @@ SPEC.md is a short brief, so these were decided here. The owner may want them ot
 6. Every door that leaves too wide a gap to a platform is reported.
 7. Data that's incomplete or makes no sense is refused, and never graded.
 8. If my car may turn, I'm never given more room, a higher speed or a better grade than it has either way round, against a passing car either way that it may face.
-9. A cant above a fifth of the gauge is never graded.
+9. A cant above a fifth of the gauge, or a car with a stretch that has only high sections, is never graded.
 
 ## Other rules that a user would notice
 - A gap that's exactly the limit is enough. A limit is at least 1 mm, so touching is never clear.

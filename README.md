@@ -39,7 +39,7 @@ The two files in examples/ use every field but a car's `may_turn` and a neighbor
 |-|-|
 | `name`, `length_mm`, `top_speed_kmh` | A location is judged at its own speed or this one, whichever is lower. |
 | `bogies` | The two wheel assemblies: where their pivots are, from the car's front, and the wheelbase of one. That must be less than the distance between the pivots, and keep the axles under the car, unless a pivot is at the very end. |
-| `sections` | Outlines with named corners. Each holds from `from_mm` to `to_mm` along the car, so draw a taper as steps that contain it. They may overlap, and must cover the whole length. |
+| `sections` | Outlines with named corners. Each holds from `from_mm` to `to_mm` along the car, so draw a taper as steps that contain it. They may overlap, and must cover the whole length. At every place along the car, at least one of them must have a corner 1,500 mm or less above the rails. Higher ones are checked for clearance too. |
 | `doors` | Where each doorway is, and its sill's half width and height. A door is on both sides, and its sill must be on or within the sections all along the doorway. |
 | `suspension` | The body leans about `roll_center_mm`, by `flexibility` times the angle that the track's tilt leaves unbalanced, up to `max_lean_deg`. |
 | `sway` | Rows from 0 km/h to at least the top speed. Each gives the most that any part of the body shifts, bounces and rolls, each way, at speeds above the row before and up to its own. Include track tolerances, wheel play and yaw here. |
@@ -60,12 +60,15 @@ The two files in examples/ use every field but a car's `may_turn` and a neighbor
 | `platforms` | Solid outlines, each with the corner that's its `edge`. |
 | `neighbors` | Parallel tracks, with their `center` and `speed_kmh`. Each tilts like this one unless it has its own `tilt`. |
 
+The limits on a cant and on high sections can't catch every slip. A cant of 200 typed for 20 gets through, and so does a missing stretch of body above an underfloor pipe that runs the whole length.
+
 ## What's proved, and what's tested
 
 Proved, for any run that gives an answer:
 
 - Every location is judged, at its own speed or the car's top speed if that's lower. The route's grade is exactly that of its worst.
 - No track has a cant above one fifth of the gauge, whether it's a location's own or a neighbor's.
+- No car, whether proposed or in `traffic`, has a stretch where every section is more than 1,500 mm up. That's checked at run time, whenever a car is read or made.
 - Every tunnel, structure and platform is measured, with its own outline and the limit for its kind. So is every kind of car on every neighboring track, from a standstill up to that track's speed or its own top speed.
 - A car that may turn is swept both ways round, whether it's the proposed one or a passing one. The gap to an obstacle is the lesser of the proposed car's two, and it's only named as turned if the gap as drawn is wider. What follows about gaps and speeds holds for both ways.
 - Each track has the route's gauge, and its own center, tilt and radius.

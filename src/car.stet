@@ -21,6 +21,8 @@ pub data Car {
     sections.all(section => section.to_mm <= length_mm), "a section runs past the end of the car",
     doors.all(door => door.to_mm <= length_mm), "a door runs past the end of the car",
     is_covered(0, length_mm, sections), "the sections must cover the car's whole length",
+    is_covered(0, length_mm, sections.filter(section => section.is_low())),
+    "at every place along the car, a section must have a corner 1500 mm or less above the rails",
     doors.all(door => door.is_on_body(sections)),
     "a door's sill must be on or within the body, on both sides and all along the doorway",
     sway.any(row => row.speed_kmh >= top_speed_kmh), "the sway table must reach the top speed"
@@ -74,6 +76,9 @@ internal fn Section.corners(self, facing: Facing) -> List<Point> {
 
   @outline.map(corner => facing.apply(to_point(corner.at)))
 }
+
+// Something on the roof may run the whole length, and mustn't hide that the body was left out.
+fn Section.is_low(self) -> Bool { @outline.any(corner => corner.at.1 <= 1500) }
 
 fn Section.holds(self, spot: Spot) -> Bool { Polygon(@corners(:as_drawn)).holds(to_point(spot)) }
 

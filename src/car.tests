@@ -1,4 +1,4 @@
-import ./samples { box_car, box_section, sideways }
+import ./samples { box_car, box_section, section_of, sideways }
 
 // Reads a car with one piece of its JSON replaced.
 fn refusal(before: Str, after: Str, car: Car = box_car()) -> Text {
@@ -55,6 +55,24 @@ test "a fault is found in the last section, door or row, as well as the first" {
     (`"speed_kmh":130`, `"speed_kmh":120`, `"sway": must be in order of rising speed`),
   )
   expect refusal(before, after, car) == message
+}
+
+test "low sections may share the length, but not one millimeter may have only high ones" {
+  sections: List<Section> = [
+    section_of("duct", 0, 20_000, [(-300, 1501), (300, 1501), (0, 3800)]),
+    section_of("rear", 7000, 20_000, [(-1400, 3600), (1400, 3600), (0, 1500)]),
+    box_section("front", 0, 7000, 1400),
+  ]
+  car = Car { ..box_car(), sections, doors: [] }
+  (before, after) = each(
+    (`"front","from_mm":0`, `"front","from_mm":1`),
+    (`"to_mm":7000`, `"to_mm":6999`),
+    (`7000,"to_mm":20000`, `7000,"to_mm":19999`),
+    ("[0,1500]", "[0,1501]"),
+  )
+  expect refusal(before, before, car) == "accepted"
+  expect refusal(before, after, car)
+    == "at every place along the car, a section must have a corner 1500 mm or less above the rails"
 }
 
 fn bogie_refusal(front_mm: Int, rear_mm: Int, wheelbase_mm: Int) -> Text {

@@ -1,6 +1,8 @@
 import ./car { Corner, Suspension, Sway }
 import ./gap { Solid }
-import ./samples { box_car, box_section, curved_track, rectangle, sideways, straight_track }
+import ./samples {
+  box_car, box_section, curved_track, rectangle, section_of, sideways, straight_track,
+}
 
 // The gap in micrometers from a car to a triangle whose tip is at the first spot.
 fn measure(car: Car, track: Track, sway: Sway, spots: [(Int, Int)]) -> (Int, BodyPoint) {
@@ -70,7 +72,8 @@ test "a ridge is named where it passes under a tip, between the middle and an en
 
 test "a thin part is named where it hits, and not where it swings farthest past" {
   // The mast is 4 mm wide at this height. Its center is 100 mm inside the curve at 5,757 mm.
-  car = car_of([(-10, 3500), (10, 3500), (0, 4000)])
+  var car = box_car()
+  car.sections.push(section_of("mast", 0, 20_000, [(-10, 3500), (10, 3500), (0, 4000)]))
   speck = [(100, 3900), (101, 3900), (100, 3901)]
   (found, point) = measure(car, curved_track(:right, 160, 0), sideways(0, 0), speck)
   expect found < 0 and (point.from_front_mm - 5757).abs() <= 120 and point.at.1 == 3900
