@@ -1,14 +1,7 @@
 # Notes
 
 ## Open questions
-SPEC.md is a short brief, so these were decided here. The owner may want them otherwise.
-
-- **How much room is enough?** The brief gives no figures. Each route states its own least gaps and its widest platform gap, and there are no defaults.
-- **Does an excessive platform gap lower the grade?** No. It's reported beside the grade, because the car still passes and slowing down doesn't close it.
-- **Does a platform gap round down too?** Yes, as the brief says of all gaps, and the rounded figure is what's judged. So 200.9 mm isn't excessive under a limit of 200 mm.
-- **Does a restriction slow the trains on the next track?** No. They're taken to run at any speed up to their own limit.
-- **Should the height of the step to a platform be judged?** It isn't. A sill that's 370 mm above a platform is only reported if the level gap is too wide.
-- **May an axle be beyond the end of the car?** Only if its bogie pivots at the very end, as one does that's shared with the next car. Any other is refused as a likely slip, and so are bogies whose axles meet or pass each other.
+None.
 
 ## Rules that must always hold
 1. A route never gets a better grade than its worst location, and no location is left out.
@@ -22,14 +15,20 @@ SPEC.md is a short brief, so these were decided here. The owner may want them ot
 9. A cant above a fifth of the gauge, or a car with a stretch that has only high sections, is never graded.
 
 ## Other rules that a user would notice
+- Each route gives its own least gaps and its widest platform gap. There are no defaults.
 - A gap that's exactly the limit is enough. A limit is at least 1 mm, so touching is never clear.
 - A restriction is a whole number of km/h. A car that fits only while it's stopped is blocked, and so is one that fits only while it's moving.
+- A restriction doesn't slow the trains on the next track. They're taken to run at any speed up to their own limit.
 - A negative gap is the depth of the deepest place on either outline inside the other. That can be less than the amount to trim.
 - Where the body rolls, leans, tilts or overhangs, its outline is widened by a further fraction of a millimeter to cover arcs and rounding. So a gap can read 1 mm low, and a platform gap 1 mm high. On a curve tighter than 60 m a gap can read several millimeters low. Otherwise gaps on straight track are exact.
 - The body point, at the place along the car that's named, can come within 3 mm of its gap, on curves down to 60 m. In an overlap, the cross section at that place does hit the obstacle, and the point is in it or no farther from it than the overlap's depth.
 - If several body points are equally near, one of them is named. On straight track that's the place in its section nearest the middle of the car.
 - A gap is named with the car as drawn whenever that's as small, in whole millimeters, even if the turned car has it at a lower speed. Likewise, of two obstacles with as much to spare, one that the car meets as drawn decides. The report doesn't say which way a passing car faces.
 - A platform gap is measured level from the sill to the platform's edge, at the worst place in the doorway, with the car stopped and swayed away.
+- A platform gap rounds down too, and the rounded figure is what's judged. So 200.9 mm isn't excessive under a limit of 200 mm.
+- An excessive platform gap is reported beside the grade, and doesn't lower it.
+- The height of the step to a platform isn't judged.
+- An axle may be beyond the end of the car only if its bogie pivots at the very end, as one does that's shared with the next car. Any other is refused as a likely slip, and so are bogies whose axles meet or pass each other.
 - A car is rigid. Overhang is level, however the track tilts, and is worked out for each point of the body. So the side of an end takes a little less room than the usual formula gives: 3 mm less for a 20 m car at 160 m.
 - The whole car is taken to be on the location's curve, and to tilt exactly as its track does. Transitions, reverse curves and vertical curves aren't modeled.
 - A step that sticks out needs a section of its own, or its door is refused. So is a sill that's even a fraction of a millimeter outside a sloping side.
