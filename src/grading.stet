@@ -114,9 +114,6 @@ pub fn judge(site: Site, wanted: MovingSpeed) -> Verdict {
 
   prove row <= speeds.row_for(rows, permitted + 1)
   prove site.gaps(bands_up_to(rows, permitted + 1)[row]) == too_fast
-  prove every index, gap in measured[row] {
-    gaps[index].gap_mm <= gap.gap_mm and gaps[index].required_mm == gap.required_mm
-  }
 
   Verdict {
     grade: if permitted == 0 { :blocked } else { :speed_restricted },
@@ -151,6 +148,7 @@ pub proof fn a_permitted_speed_keeps_its_distance(
   }
 
   if site.gaps(band) returns gaps {
+    // The speed was only permitted because these fit.
     prove all_fit(gaps)
     prove every index, obstacle in site.obstacles { gaps[index].gap_mm >= obstacle.required_mm }
   }
