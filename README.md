@@ -70,7 +70,7 @@ Proved, for any run that gives an answer:
 - No track has a cant above one fifth of the gauge, whether it's a location's own or a neighbor's.
 - No car, whether proposed or in `traffic`, has a stretch where every section is more than 1,500 mm up. That's checked at run time, whenever a car is read or made.
 - Every tunnel, structure and platform is measured, with its own outline and the limit for its kind. So is every kind of car on every neighboring track, from a standstill up to that track's speed or its own top speed.
-- A car that may turn is swept both ways round, whether it's the proposed one or a passing one. The gap to an obstacle is the lesser of the proposed car's two, and it's only named as turned if the gap as drawn is wider. What follows about gaps and speeds holds for both ways.
+- A car that may turn is swept both ways round, whether it's the proposed one or a passing one. The gap to an obstacle is the lesser of the proposed car's two, and it's only named as turned if the gap as drawn is wider. So neither way has less room than is reported, or too little at a permitted speed.
 - Each track has the route's gauge, and its own center, tilt and radius.
 - Every section of a car is swept, over the movement of its own stretch. On a curve, the sideways range that's worked out for it holds every place along it on the car's center line. That includes the middle and the ends.
 - A reported gap is never more than the distance from any corner of the swept area to any edge of the obstacle, or the other way around. It's 0 or less if any two of their edges have a place in common. It's the measured gap, rounded down to a whole millimeter.
@@ -89,6 +89,6 @@ The proofs stop where angles begin, so they take the swept area as it's given. T
 - Measuring a platform gap, which is compared with the model for generated doors on both sides.
 - Reading the input, and writing the report, the JSON and the exit code.
 
-The rules for valid input are checked at run time, whenever a car or a route is read or made. They include that the sections cover the car, that each sill is on the body, and that the bogies fit under it. That they refuse the right things is only tested.
+The rules for valid input are checked at run time. `assess` checks cants and curves. The rest are checked whenever a car or a route is read or made, and a program that makes an invalid one panics there. They include that the sections cover the car, that each sill is on the body, and that the bogies fit under it. Apart from the two that are proved above, it's only tested that they refuse what they should. For all of them, it's only tested that they accept good input.
 
 The model shares the library's picture of how a car leans and sways, which NOTES.md describes. Neither has been compared with a survey or a published standard.
