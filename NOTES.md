@@ -1,7 +1,7 @@
 # Notes
 
 ## Open questions
-None.
+- May two steps of a plan have the same name? "A name repeated in one list" is taken to mean the names in one `widen`, so they may. A message about a bad step gives its number as well as its name.
 
 ## Rules that must always hold
 1. A route never gets a better grade than its worst location, and no location is left out.
@@ -13,6 +13,9 @@ None.
 7. Data that's incomplete or makes no sense is refused, and never graded.
 8. If my car may turn, I'm never given more room, a higher speed or a better grade than it has either way round, against a passing car either way that it may face.
 9. A cant above a fifth of the gauge, or a car with a stretch that has only high sections, is never graded.
+10. If I'm told that my car can grow by an amount, it's clear at that amount and at every smaller one down to 0.
+11. If I'm given a trim, it's enough, and no smaller one is.
+12. The car that I'm handed differs from mine only by the amounts reported, and checking it gives exactly the assessment shown.
 
 ## Other rules that a user would notice
 - Each route gives its own least gaps and its widest platform gap. There are no defaults.
@@ -33,3 +36,8 @@ None.
 - The whole car is taken to be on the location's curve, and to tilt exactly as its track does. Transitions, reverse curves and vertical curves aren't modeled.
 - A step that sticks out needs a section of its own, or its door is refused. So is a sill that's even a fraction of a millimeter outside a sloping side.
 - A location with nothing beside the track is clear. A route with no locations is refused, and so is one with a curve that a car's bogies can't stand on.
+- A whole plan is checked against the car as first drawn, before any step runs. Every step needs a name.
+- A distance that's exactly at a place doesn't move. So lengthening where two sections meet stretches the rear one.
+- A trim may take out more than lies between its place and the next distance from the front, so long as no two distances meet. The front itself is one of them.
+- If an amount is refused, that's what stops the step, even if some location wouldn't be clear there either. If a trim breaks one of its own two rules as well as an ordinary one, its own is the reason given.
+- A step never looks past `up_to_mm`, so it doesn't report a refusal or a location that lies just beyond.
