@@ -7,6 +7,7 @@ import ./src/boarding { excessive_gaps }
 import ./src/car
 import ./src/envelope
 import ./src/grading { judge }
+import ./src/plan
 import ./src/route
 import ./src/site { Site, cants_fit }
 import ./src/track
@@ -39,7 +40,16 @@ pub type Neighbor = route.Neighbor
 pub type Tilt = track.Tilt
 pub type Side = track.Side
 
-// The quantities in both.
+// What describes a plan to widen and lengthen a car.
+pub type Plan = plan.Plan
+pub type Step = plan.Step
+pub type Names = plan.Names
+pub type Places = plan.Places
+pub type Allowance = plan.Allowance
+pub type BadStep = plan.BadStep
+pub type NoSteps = plan.NoSteps
+
+// The quantities in all of them.
 pub type Name = units.Name
 pub type Millimeters = units.Millimeters
 pub type Offset = units.Offset
@@ -67,6 +77,7 @@ pub Assessment is Json
 // for straight track.
 pub fn read_car(text: [u8]) -> Car fails json.Error { json.decode_strict<Car>(text) }
 pub fn read_route(text: [u8]) -> Route fails json.Error { json.decode_strict<Route>(text) }
+pub fn read_plan(text: [u8]) -> Plan fails json.Error | BadStep | NoSteps { plan.read(text) }
 
 pub fn assess(car: Car, route: Route) -> Assessment fails CurveTooTight | CantTooSteep {
   // Every location is judged, in order.
