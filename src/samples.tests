@@ -1,5 +1,6 @@
 // Cars and places that the tests share. Their numbers are round, so results can be worked by hand.
 import ./car { Bogies, Car, Corner, Door, Section, Suspension, Sway }
+import ./plan { Allowance, Names, Places, Step }
 import ./plane { Point }
 import ./route { Limits, Location, Outline, Platform, Route, Structure }
 import ./track { Bend, Side, Tilt, Track }
@@ -86,4 +87,12 @@ pub fn platform_at(x: Int) -> Platform {
 
 pub fn rectangle(left: Int, bottom: Int, right: Int, top: Int) -> Outline {
   [(left, bottom), (right, bottom), (right, top), (left, top)]
+}
+
+pub fn widening(take names: Names, up_to_mm: Allowance) -> Step {
+  Step { name: "width", widen: names, up_to_mm }
+}
+
+pub fn lengthening(take places: Places, up_to_mm: Allowance) -> Step {
+  Step { name: "length", lengthen_at: places, up_to_mm }
 }
