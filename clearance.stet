@@ -6,8 +6,10 @@ import json { Json }
 import ./src/boarding { excessive_gaps }
 import ./src/car
 import ./src/envelope
+import ./src/fitting
 import ./src/grading { judge }
 import ./src/plan
+import ./src/redraw
 import ./src/route
 import ./src/site { Site, cants_fit }
 import ./src/track
@@ -68,6 +70,12 @@ pub type BodyPoint = envelope.BodyPoint
 pub type Part = envelope.Part
 pub type PlatformGap = boarding.PlatformGap
 
+// What a plan finds.
+pub type Fit = fitting.Fit
+pub type Outcome = fitting.Outcome
+pub type Ending = fitting.Ending
+pub type Amount = redraw.Amount
+
 pub data Assessment { car: Name, route: Name, grade: Grade, locations: List<Finding> }
 pub data Finding { name: Name, verdict: Verdict, excessive_platform_gaps: List<PlatformGap> }
 
@@ -116,6 +124,12 @@ pub fn assess(car: Car, route: Route) -> Assessment fails CurveTooTight | CantTo
   worst =
     locations.max_by(finding => finding.verdict.grade.severity) else panic("a route has a location")
   Assessment { car: car.name, route: route.name, grade: worst.verdict.grade, locations }
+}
+
+// Runs the plan's steps in order, each on the car that the last left.
+pub fn fit(car: Car, route: Route, steps: Plan) -> Fit
+    fails BadStep | CurveTooTight | CantTooSteep {
+  fitting.fit(car, route, steps)
 }
 
 // Whether each millimeter of the car is in a section that comes down to 1,500 mm above the rails.

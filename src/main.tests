@@ -3,7 +3,7 @@ import server/scenarios { CommandResult, run_command, start_command, write_file 
 import ./car { Car, Section }
 import ./route { Curve, Location, Neighbor, Outline, Route, Structure }
 import ./samples {
-  beside_wall, box_car, platform_at, rectangle, route_of, section_of, sideways, tall_car,
+  beside_wall, box_car, line_of, platform_at, rectangle, route_of, section_of, sideways, tall_car,
 }
 import ./track { Tilt }
 
@@ -141,13 +141,7 @@ fn with_files(car: Str, route: Str, scene: fn()) {
   scenarios.run(main, autostart: false, files: [("car", car), ("route", route)], scene)
 }
 
-// One location, which needs 100 mm to structures and 150 to passing trains.
-fn line_through(location: Location) -> Route {
-  var route = route_of([location])
-  route.limits.structure_mm = 100
-  route.limits.passing_mm = 150
-  route
-}
+fn line_through(location: Location) -> Route { line_of([location]) }
 
 fn open_track() -> Location { Location { name: "km 7", speed_kmh: 100, curve: none } }
 

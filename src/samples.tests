@@ -74,6 +74,14 @@ pub fn route_of(take locations: List<Location>) -> Route {
   }
 }
 
+// It needs 100 mm to structures and 150 to passing trains.
+pub fn line_of(take locations: List<Location>) -> Route {
+  var route = route_of(locations)
+  route.limits.structure_mm = 100
+  route.limits.passing_mm = 150
+  route
+}
+
 // A straight with a wall on its right.
 pub fn beside_wall(x: Int) -> Location {
   wall = Structure { name: "wall", outline: rectangle(x, 0, x + 500, 5000) }
@@ -95,4 +103,9 @@ pub fn widening(take names: Names, up_to_mm: Allowance) -> Step {
 
 pub fn lengthening(take places: Places, up_to_mm: Allowance) -> Step {
   Step { name: "length", lengthen_at: places, up_to_mm }
+}
+
+// Widens every corner of the tall car.
+pub fn sides(up_to_mm: Allowance) -> Step {
+  Step { name: "sides", widen: ["a", "b", "c", "d"], up_to_mm }
 }
