@@ -1,9 +1,11 @@
 // These tests run the real main on a simulated machine.
 import server/scenarios { CommandResult, run_command, start_command, write_file }
-import ./car { Car, Section }
+import ./car { Car, Door, Section }
+import ./plan { Step }
 import ./route { Curve, Location, Neighbor, Outline, Route, Structure }
 import ./samples {
-  beside_wall, box_car, line_of, platform_at, rectangle, route_of, section_of, sideways, tall_car,
+  beside_wall, box_car, lengthening, line_of, platform_at, rectangle, route_of, section_of, sides,
+  sideways, tall_car, widening,
 }
 import ./track { Tilt }
 
@@ -288,5 +290,122 @@ test "a nose has to reach down to 1,500 mm, on a car in the traffic too" with sc
       each(("car", json.encode(car), ""), ("route", json.encode(route), `"traffic[0]": `))
     write_file(file, text.replace(",1500]", ",1501]"))
     expect run_command("car route") == refusal("{file}: {path}{too_high}")
+  })
+}
+
+// Runs a test's commands on a machine that also has the file "plan", and a wall at x.
+fn with_plan(car: Car, x: Int, plan: Str, scene: fn()) {
+  route = line_through(Location { ..beside_wall(x), name: "here" })
+  with_files(json.encode(car), json.encode(route), () => {
+    write_file("plan", plan)
+    scene()
+  })
+}
+
+fn gap_lines(x: Int, gap_mm: Int) -> Text {
+  "  body point: ({x}, 200) on body, nearest b, middle of the car\n"
+    + "  deciding gap: {gap_mm} mm to structure wall when stopped (needs 100)\n"
+}
+
+test "a step says how it ended, above the report for the car that it left" with scenarios {
+  (wall, up_to, step, x, exit_code) = each(
+    (1650, 500, "sides: +150 mm, stopped by here\n" + gap_lines(1551, 99), 1550, 0),
+    (1650, 150, Text("sides: +150 mm, all that was asked\n"), 1550, 0),
+    (1500, 500, "sides: +0 mm, stopped by here\n" + gap_lines(1401, 99), 1400, 0),
+    (1300, 500, "sides: -200 mm, stopped by here\n" + gap_lines(1201, 99), 1200, 0),
+    (1300, 199, "sides: unchanged, trimming still fails at here\n" + gap_lines(1201, 99), 1400, 1),
+  )
+  car = tall_car("box", 1400)
+  with_plan(car, wall, json.encode([sides(up_to)]), () => {
+    sections: List<Section> = [section_of("body", 0, 20_000, rectangle(-x, 200, x, 3600))]
+    write_file("left", json.encode(Car { ..car, sections }))
+    expect run_command("--fit plan car route")
+      == CommandResult { exit_code, stdout: step + "\n" + run_command("left route").stdout }
+  })
+}
+
+test "a refusal is a step's last line" with scenarios {
+  (wall, step, lines) = each(
+    (1450, sides(500), "sides: unchanged, trimming still fails at here\n" + gap_lines(1400, 50)),
+    (1650, widening(["door"], 500), Text("width: +0 mm, stopped by a refusal\n")),
+  )
+  reason = "a door's sill must be on or within the body, on both sides and all along the doorway"
+  door = Door { name: "door", from_mm: 9000, to_mm: 10_300, half_width_mm: 1400, height_mm: 1100 }
+  with_plan(Car { ..tall_car("box", 1400), doors: [door] }, wall, json.encode([step]), () => {
+    expect run_command("car route --fit plan").stdout
+      == lines + "  refused: {reason}\n\n" + run_command("car route").stdout
+  })
+}
+
+test "a step's name can't add a line to the report" with scenarios {
+  plan = json.encode([Step { ..sides(1), name: "a\nb" }])
+  with_plan(tall_car("box", 1400), 1650, plan, () => {
+    expect run_command("--fit plan car route").stdout.lines()[0]
+      == "a\u{FFFD}b: +1 mm, all that was asked"
+  })
+}
+
+test "a bad plan exits with 2, and names the step at fault" with scenarios {
+  (fields, reason) = each(
+    (`"widen": ["e"], "up_to_mm": 5`, `no corner or door is named "e"`),
+    (`"widen": ["a", "a"], "up_to_mm": 5`, `"widen": can't repeat a name`),
+    (`"lengthen_at": [20000], "up_to_mm": 5`, "the place 20000 must be from 0 to 19999"),
+    (
+      `"widen": ["a"], "lengthen_at": [9], "up_to_mm": 5`,
+      "must have one of widen and lengthen_at, not both",
+    ),
+    (`"widen": ["a"], "up_to_mm": 0`, `"up_to_mm": must be 1 to 10000`),
+    (`"widen": ["a"], "up_to_mm": 10001`, `"up_to_mm": must be 1 to 10000`),
+  )
+  with_plan(tall_car("box", 1400), 1650, `[{"name": "try", ` + fields + "}]", () => {
+    expect run_command("--fit plan car route") == refusal("plan: step 1 (try): {reason}")
+  })
+}
+
+test "a plan that's empty, missing or no list is refused, and so is a bad route" with scenarios {
+  with_plan(tall_car("box", 1400), 1650, "[]", () => {
+    expect run_command("--fit plan car route") == refusal("plan: a plan needs at least one step")
+    expect run_command("--fit x car route") == refusal(`"x": no such file or folder`)
+    expect run_command("--fit car car route") == refusal("car: must be a list")
+
+    write_file("plan", json.encode([lengthening([0], 5), lengthening([19_999], 5)]))
+    expect run_command("--fit plan car route").exit_code == 0
+    steep = Location { ..open_track(), tilt: Tilt { toward: :left, cant_mm: 214 } }
+    write_file("route", json.encode(line_through(steep)))
+    expect run_command("--fit plan car route") == too_steep(214)
+  })
+}
+
+const wide_car: Str = embed "../examples/wide-car.json"
+const coast_line: Str = embed "../examples/coast-line.json"
+const upper_sides: Str = embed "../examples/upper-sides.json"
+
+test "the example car is made clear, and can be saved and checked again" with scenarios {
+  with_files(wide_car, coast_line, () => {
+    write_file("plan", upper_sides)
+    ran = run_command("--fit plan car route")
+    gap = "  deciding gap: 99 mm to tunnel east portal at up to 95 km/h (needs 100)"
+    expect ran.exit_code == 0
+    expect ran.stdout.lines()[..8] == [
+      "eaves: -30 mm, stopped by km 5.1 Misaki Tunnel",
+      "  body point: (-1441, 3300) on body, nearest left eaves, front end",
+      gap,
+      "waist: +62 mm, stopped by km 5.1 Misaki Tunnel",
+      "  body point: (-1563, 1750) on body, nearest left waist, front end",
+      gap,
+      "",
+      "Wide 21 m car on Coast Line: clear",
+    ]
+    expect ran.stdout.count("excessive platform gap") == 3
+
+    fit = json.parse(run_command("--json --fit plan car route").stdout)
+    waist = fit.at("steps").item(1)
+    expect (waist.at("name").text(), waist.at("amount_mm").int()) == ("waist", 62)
+    expect waist.at("ending").text() == "stopped_by_location"
+    expect waist.at("location").text() == "km 5.1 Misaki Tunnel"
+    expect waist.at("deciding_gap").at("body_point").at("at").item(0).int() == -1563
+
+    write_file("saved", fit.at("car").json())
+    expect json.equals(run_command("--json saved route").stdout, fit.at("assessment").json())
   })
 }

@@ -2,6 +2,7 @@
 import json { Json }
 import ./car { Car, Suspension, Sway }
 import ./plan { Step }
+import ./units { Name }
 
 // A negative amount is a trim.
 pub data Change { step: Step, amount_mm: Amount }
@@ -88,7 +89,7 @@ fn along(distance: Int, changes: [Change]) -> Int {
 }
 
 // Where a corner or a sill with this name ends up, if it's drawn `x` right of the center line.
-fn across(name: Str, x: Int, changes: [Change]) -> Int {
+fn across(name: Name, x: Int, changes: [Change]) -> Int {
   outward = changes.sum(change => {
     if change.step.widen is some(names) and names.has(name) { Int(change.amount_mm) } else { 0 }
   })
@@ -103,7 +104,7 @@ fn reaches_center_line(car: Car, changes: [Change]) -> Bool {
     })
 }
 
-fn changes_side(name: Str, x: Int, changes: [Change]) -> Bool {
+fn changes_side(name: Name, x: Int, changes: [Change]) -> Bool {
   across(name, x, changes).sign() != x.sign()
 }
 

@@ -1,5 +1,5 @@
-// Writes an assessment for people to read.
-import clearance { Assessment, BodyPoint, Finding, Gap, Verdict }
+// Writes an assessment, or what a plan found, for people to read.
+import clearance { Assessment, BodyPoint, Finding, Fit, Gap, Outcome, Verdict }
 import printf
 
 pub fn report(assessment: Assessment) -> Text {
@@ -9,18 +9,41 @@ pub fn report(assessment: Assessment) -> Text {
     lines.append(describe(finding))
   }
 
-  // A line break in a name could otherwise pass for another location's grade.
+  printable(lines)
+}
+
+pub fn fit_report(fit: Fit) -> Text {
+  printable(fit.steps.flat_map(describe_step)) + "\n" + report(fit.assessment)
+}
+
+// A line break in a name could otherwise pass for another location's grade.
+fn printable(lines: [Text]) -> Text {
   lines.map(line => printf.replace_control_chars(line) + "\n").join("")
 }
+
+fn describe_step(step: Outcome) -> List<Text> {
+  var lines: List<Text> = ["{step.name}: {step_headline(step)}"]
+  if step.deciding_gap is some(gap) { lines.append(deciding(gap)) }
+  if step.refused is some(reason) { lines.push("  refused: {reason}") }
+  lines
+}
+
+fn step_headline(step: Outcome) -> Text {
+  amount = if step.amount_mm < 0 { "{step.amount_mm} mm" } else { "+{step.amount_mm} mm" }
+  match step.ending {
+    :all_that_was_asked => "{amount}, all that was asked"
+    :stopped_by_location => "{amount}, stopped by {location_of(step)}"
+    :stopped_by_refusal => "{amount}, stopped by a refusal"
+    :still_fails => "unchanged, trimming still fails at {location_of(step)}"
+  }
+}
+
+fn location_of(step: Outcome) -> Str { step.location else panic("this ending has a location") }
 
 fn describe(finding: Finding) -> List<Text> {
   verdict = finding.verdict
   var lines: List<Text> = ["{finding.name}: {headline(verdict)}"]
-  if verdict.responsible is some(gap) {
-    lines.push("  body point: {body_point(gap.body_point)}")
-    lines.push("  deciding gap: {measurement(gap)}")
-  }
-
+  if verdict.responsible is some(gap) { lines.append(deciding(gap)) }
   for gap in verdict.gaps {
     if some(gap) != verdict.responsible { lines.push("  least gap: {measurement(gap)}") }
   }
@@ -41,6 +64,10 @@ fn headline(verdict: Verdict) -> Text {
       "speed restricted to {verdict.permitted_kmh} km/h, from {verdict.wanted_kmh}"
     :blocked => "blocked"
   }
+}
+
+fn deciding(gap: Gap) -> List<Text> {
+  ["  body point: {body_point(gap.body_point)}", "  deciding gap: {measurement(gap)}"]
 }
 
 fn measurement(gap: Gap) -> Text {
