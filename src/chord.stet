@@ -6,6 +6,7 @@ import ./car { Bogies }
 import ./movement { Sideways }
 import ./overhang
 import ./plane { Point, to_coordinate }
+import ./polygon { Polygon }
 import ./track { Track }
 
 pub type Chord { pub readonly track: Track, circle: Circle? }
@@ -75,6 +76,37 @@ pub fn Chord.spread(self, points: [Point], shifts: Sideways) -> List<Point> {
   inside + points.map(point => {
     @at(rounded_toward(circle.outward, circle.off_track(F64(point.x), outer)), point.y)
   })
+}
+
+// How far to either side of this chord's `spread` an earlier stage of a growing car may get, with
+// bogies no closer than the `shorter` chord's. `may_shift` is whether its points may be anywhere in
+// the hull of these. Returns none if they come too near the curve's center to tell.
+pub fn Chord.stray(
+  self,
+  shorter: Chord,
+  points: [Point],
+  shifts: Sideways,
+  may_shift: Bool,
+) -> Int? {
+  (some(circle), some(earlier)) = (@circle, shorter.circle) else return 0
+  bounds = Polygon(copy points).bounds
+  reach = F64(max(-bounds.left, bounds.right))
+  nearest = circle.to_middle - reach
+  if nearest <= reach { return none }
+
+  // With the same overhang, a shorter chord is less askew. That moves a point, and its tangent.
+  var stray = 2.0 * (earlier.to_middle - circle.to_middle) * reach / nearest
+
+  // Other points take the tangent somewhere else, which is within the depth of the bow.
+  if may_shift {
+    along_squared =
+      max(circle.along_squared(shifts.leftmost), circle.along_squared(shifts.rightmost))
+    bend = min(along_squared / nearest.powi(2), 1.0) / nearest
+    stray += bend * F64(bounds.right - bounds.left).powi(2) / 8.0
+  }
+
+  // One more micrometer covers the rounding.
+  if may_shift or stray > 0.0 { to_coordinate(stray.ceil()) + 1 } else { 0 }
 }
 
 fn Chord.at(self, x: F64, y: Int) -> Point {

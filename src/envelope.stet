@@ -2,6 +2,8 @@
 //
 // Trying only the extreme positions would miss something thin that stands between them. So the
 // area is also made of a convex piece for each edge, which holds all the places that it passes.
+part growth
+
 import json { Json }
 import math
 import ./car { Car, Facing, Section }
@@ -86,7 +88,8 @@ pub fn Envelope.of(car: Car, track: Track, band: Band, facing: Facing) -> Envelo
   envelope
 }
 
-// The envelope of one section, which is the car's section at this index.
+// The envelope of one section, which is the car's section at this index. `sweep_growth` has to hold
+// these shapes, so a change here may need one there.
 pub fn sweep(
   index: Size,
   section: Section,
@@ -159,8 +162,7 @@ fn poses_by_roll(drawn: [Point], movement: Movement, track: Track) -> List<List<
   step = range / F64(steps)
 
   // Nothing is added if nothing is rotated, so those gaps are exact.
-  is_upright = movement.least_roll == 0.0 and movement.most_roll == 0.0 and track.tilt.cant_mm == 0
-  extra = if is_upright {
+  extra = if is_upright(movement, track) {
     0
   } else {
     bulge(drawn, movement.roll_center, step) + rounding_allowance
@@ -178,6 +180,10 @@ fn poses_by_roll(drawn: [Point], movement: Movement, track: Track) -> List<List<
       lift,
     }))
   })
+}
+
+fn is_upright(movement: Movement, track: Track) -> Bool {
+  movement.least_roll == 0.0 and movement.most_roll == 0.0 and track.tilt.cant_mm == 0
 }
 
 // The most that a corner's arc stands out from its chord, in one step of the roll.

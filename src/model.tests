@@ -9,14 +9,14 @@ import ./site { Gap }
 import ./track { Side, Tilt }
 import ./units { Degrees }
 
-type Percent = Int where 0 <= it <= 100
+pub type Percent = Int where 0 <= it <= 100
 type SignedPercent = Int where -100 <= it <= 100
 type CentiSpeed = Int where 0 <= it <= 10_000  // in hundredths of a km/h
-type Radius = Int where 60 <= it <= 2000
-type Fittings = List<Fitting> where it.size <= 3
+pub type Radius = Int where 60 <= it <= 2000
+pub type Fittings = List<Fitting> where it.size <= 3
 type Place = (F64, F64)
 
-data Design {
+pub data Design {
   reaches: [Percent; 8],  // of the corners, which lie around a star, so it may be concave
   fittings: Fittings,
   front_bogie: Percent,
@@ -26,15 +26,15 @@ data Design {
 }
 
 // A triangular section on part of the car. It points out from the body in one of eight directions.
-data Fitting { ends: (Percent, Percent), direction: u8, reach: Percent }
+pub data Fitting { ends: (Percent, Percent), direction: u8, reach: Percent }
 
-table Gauge | mm: Int {
-  light     | 762
-  cape      | 1067
-  standard  | 1435
+pub table Gauge | mm: Int {
+  light         | 762
+  cape          | 1067
+  standard      | 1435
 }
 
-data Alignment { gauge: Gauge, curve: (Side, Radius)?, tilt_toward: Side, cant: Percent }
+pub data Alignment { gauge: Gauge, curve: (Side, Radius)?, tilt_toward: Side, cant: Percent }
 
 // One of the positions that a section may be in.
 data Position {
@@ -50,7 +50,7 @@ data Stance { along: F64, lateral: F64, vertical: F64, roll_deg: F64 }
 
 const directions = [(2, 0), (2, 2), (0, 2), (-2, 2), (-2, 0), (-2, -2), (0, -2), (2, -2)]
 
-fn Design.car(self) -> Car {
+pub fn Design.car(self) -> Car {
   outline = List.filled_by(8, index => {
     (x, y) = directions[index]
     reach = 300 + 5 * @reaches[index]
@@ -105,7 +105,7 @@ fn Fitting.section(self, name: Str) -> Section {
 
 fn Alignment.tilt(self) -> Tilt { Tilt { toward: @tilt_toward, cant_mm: @cant } }
 
-fn Alignment.location(self) -> Location {
+pub fn Alignment.location(self) -> Location {
   curve = @curve.map(((toward, radius)) => Curve { toward, radius_m: Meters.units(radius * 1000) })
   Location { name: "here", speed_kmh: 100, curve, tilt: @tilt() }
 }

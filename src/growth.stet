@@ -1,0 +1,128 @@
+// The area that a car can sweep at any stage of growing, which clears many amounts at once.
+//
+// It has to hold the shapes that `sweep` makes at each stage, to the micrometer, or an amount could
+// be cleared that the ordinary check would fail. It should also add nothing where nothing moves,
+// since a gap that it reads as too small has to be checked one amount at a time.
+part of envelope
+
+// One step of a plan grew `small` into `large`. Returns none if the car is so wide, for its curve,
+// that the stages between can't be bounded.
+pub fn sweep_growth(
+  small: Car,
+  large: Car,
+  track: Track,
+  band: Band,
+  facing: Facing,
+) -> List<Polygon>? {
+  (before, after) = (Chord.of(small.bogies, track), Chord.of(large.bogies, track))
+  tilt = Turn.by(track.tilt_angle())
+  var shapes = List<Polygon>()
+  for index, section in small.sections {
+    grown = large.sections[index]
+    movement = either(
+      Movement.of(small, section.span(), track, band),
+      Movement.of(large, grown.span(), track, band),
+    )
+    (first, last) = (Polygon(section.corners(facing)), Polygon(grown.corners(facing)))
+    steps = poses_by_roll(first.corners + last.corners, movement, track)
+
+    // Whatever is wholly inside the body at some stage is inside this outline, or meets an edge.
+    shapes.push(Polygon(first.corners.map(point => {
+      after.over_track(steps[0][0].place(point, tilt), movement.overhang.leftmost)
+    })))
+
+    // A rotated point is rounded, both here and at the stage between.
+    is_exact = first.corners == last.corners or is_upright(movement, track)
+    rounding = if is_exact { 0 } else { 2 * rounding_allowance }
+    for start in 0..first.corners.size {
+      (from, to) = (first.edge(start), last.edge(start))
+      for placed in pieces(from, to, movement, steps, tilt) {
+        sideways = try after.stray(before, placed, movement.overhang, from != to)
+        spread = hull(after.spread(placed, movement.overhang))
+        shapes.push(Polygon(padded(spread, sideways + rounding, rounding)))
+      }
+    }
+  }
+
+  shapes
+}
+
+// As a car is lengthened, a place between its pivots only moves in and any other only moves out. So
+// the overhang of a stage between is within those of the first and the last.
+fn either(first: Movement, last: Movement) -> Movement {
+  overhang = Sideways {
+    leftmost: min(first.overhang.leftmost, last.overhang.leftmost),
+    rightmost: max(first.overhang.rightmost, last.overhang.rightmost),
+  }
+
+  Movement { ..last, overhang }
+}
+
+// For each piece that `sweep` makes of an edge, points whose hull holds it at every stage. The
+// edge's ends move steadily, so the first and last stages are enough.
+fn pieces(
+  first: Segment,
+  last: Segment,
+  movement: Movement,
+  steps: [List<Pose>],
+  tilt: Turn,
+) -> List<List<Point>> {
+  parts = parts_of(first, last, movement)
+  var found = List<List<Point>>()
+  for step in 1..steps.size {
+    for part in parts {
+      found.push(placed_in(steps[step - 1] + steps[step], part, tilt))
+    }
+  }
+
+  // The outlines at the two ends of the roll aren't split.
+  if parts.size > 1 {
+    for poses in [steps[0], steps[steps.size - 1]] {
+      found.push(placed_in(poses, ends_of(first, last, 0.0, 1.0), tilt))
+    }
+  }
+
+  found
+}
+
+fn placed_in(poses: [Pose], drawn: [Point], tilt: Turn) -> List<Point> {
+  drawn.flat_map(point => poses.map(pose => pose.place(point, tilt)))
+}
+
+// The ends of the parts that `split_edges` cuts an edge into. The cut slides along the edge as that
+// moves, so these overlap by as far as it can go.
+fn parts_of(first: Segment, last: Segment, movement: Movement) -> List<List<Point>> {
+  center = Point { x: 0, y: movement.roll_center }
+  cut = first.nearest_fraction(center)
+  slide = cut_slide(first, last, center)
+  if movement.least_roll == movement.most_roll or cut - slide <= 0.0 or cut + slide >= 1.0 {
+    return [ends_of(first, last, 0.0, 1.0)]
+  }
+
+  [ends_of(first, last, 0.0, cut + slide), ends_of(first, last, cut - slide, 1.0)]
+}
+
+// The most that an edge's nearest place to the center can slide, as a fraction of its length. That
+// place is at u·v / |u|², where u is the edge and v runs from its start to the center.
+fn cut_slide(first: Segment, last: Segment, center: Point) -> F64 {
+  v_change = F64((last.start.x - first.start.x).abs())
+  u_change = F64((last.end.x - last.start.x - (first.end.x - first.start.x)).abs())
+  least_u = F64(first.start.distance_to(first.end)) - u_change
+  most_v = F64(first.start.distance_to(center) + 1) + v_change
+  if least_u <= 0.0 { 1.0 } else { (v_change + most_v * u_change / least_u) / least_u }
+}
+
+fn ends_of(first: Segment, last: Segment, from: F64, to: F64) -> List<Point> {
+  edges: List<Segment> = if first == last { [first] } else { [first, last] }
+  edges.flat_map(edge => [partway(edge, from), partway(edge, to)])
+}
+
+fn padded(take corners: List<Point>, x: Int, y: Int) -> List<Point> {
+  if x == 0 and y == 0 { return corners }
+  hull(corners.flat_map(corner => {
+    [(-x, -y), (x, -y), (x, y), (-x, y)].map(((right, up)) => Point {
+      x: corner.x + right,
+      y: corner.y + up,
+    })
+  }))
+}
