@@ -124,6 +124,13 @@ pub fn judge(site: Site, wanted: MovingSpeed) -> Verdict {
   }
 }
 
+// Stops at the first speed that fails, since it doesn't have to say how fast the car may go.
+pub fn is_clear(site: Site, wanted: MovingSpeed) -> Bool {
+  require wanted <= site.car.top_speed_kmh
+
+  bands_up_to(site.car.sway, wanted).all(band => fit(site.gaps(band)))
+}
+
 // At a speed that's permitted, no edge that's swept comes too close to an edge of anything,
 // whichever way the car may face.
 pub proof fn a_permitted_speed_keeps_its_distance(

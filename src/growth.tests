@@ -1,32 +1,10 @@
-import ./model { Design, Percent }
+import ./model { Design, Growth, Percent }
 import ./plan { Step }
 import ./redraw { Change, redraw }
 import ./samples {
   box_car, curved_track, lengthening, section_of, sideways, straight_track, widening,
 }
 import ./track { Side }
-
-type Places = List<Percent> where 1 <= it.size <= 3
-
-// Each bit chooses a corner that's off the center line.
-type Growth = widen(u8) | lengthen(Places)
-
-fn Growth.step(self, car: Car) -> Step {
-  match self {
-    :widen(bits) => {
-      var names: List<Name> = ["corner {[0, 1, 3, 4, 5, 7][Int(bits) % 6]}"]
-      for bit, corner in [0, 1, 3, 4, 5, 7] {
-        if ((bits >> bit) & 1) == 1 { names.push_unique("corner {corner}") }
-      }
-
-      corners = car.sections.flat_map(section => section.outline)
-      tips = corners.filter(corner => corner.name == "tip")
-      if bits >= 128 and tips.all(tip => tip.at.0 != 0) { names.push("tip") }
-      widening(names, 10_000)
-    }
-    :lengthen(places) => lengthening(Set.of(places.map(place => 199 * place)).keys(), 10_000)
-  }
-}
 
 fn grown(car: Car, step: Step, amount_mm: Int) -> Car? {
   redraw(car, [Change { step, amount_mm }]) catch _ { return none }

@@ -3,11 +3,12 @@
 import clearance { Finding, assess }
 import ./car { Bogies, Car, Corner, Door, Flexibility, Section, Span, Suspension, Sway }
 import ./envelope { BodyPoint }
+import ./plan { Step }
 import ./route { Curve, Location, Meters, Neighbor, Outline, Platform, Route, Structure }
-import ./samples { box_car, platform_at, rectangle, route_of }
+import ./samples { box_car, lengthening, platform_at, rectangle, route_of, widening }
 import ./site { Gap }
 import ./track { Side, Tilt }
-import ./units { Degrees }
+import ./units { Degrees, Name }
 
 pub type Percent = Int where 0 <= it <= 100
 type SignedPercent = Int where -100 <= it <= 100
@@ -100,6 +101,28 @@ fn Fitting.section(self, name: Str) -> Section {
     from_mm: 199 * min(@ends.0, @ends.1),
     to_mm: 199 * max(@ends.0, @ends.1) + 100,
     outline,
+  }
+}
+
+pub type Places = List<Percent> where 1 <= it.size <= 3
+
+// A step for a Design's car. Each bit chooses a corner that's off the center line.
+pub type Growth = widen(u8) | lengthen(Places)
+
+pub fn Growth.step(self, car: Car) -> Step {
+  match self {
+    :widen(bits) => {
+      var names: List<Name> = ["corner {[0, 1, 3, 4, 5, 7][Int(bits) % 6]}"]
+      for bit, corner in [0, 1, 3, 4, 5, 7] {
+        if ((bits >> bit) & 1) == 1 { names.push_unique("corner {corner}") }
+      }
+
+      corners = car.sections.flat_map(section => section.outline)
+      tips = corners.filter(corner => corner.name == "tip")
+      if bits >= 128 and tips.all(tip => tip.at.0 != 0) { names.push("tip") }
+      widening(names, 10_000)
+    }
+    :lengthen(places) => lengthening(Set.of(places.map(place => 199 * place)).keys(), 10_000)
   }
 }
 

@@ -149,7 +149,7 @@ pub spec fn lies_at(track: Track, route: Route, location: Location, at: Spot, ti
     }
 }
 
-fn track_for(car: Car, route: Route, location: Location, at: Spot, tilt: Tilt) -> Track {
+internal fn track_for(car: Car, route: Route, location: Location, at: Spot, tilt: Tilt) -> Track {
   claim if succeeds { lies_at(result, route, location, at, tilt) }
 
   if 5 * tilt.cant_mm > route.gauge_mm {

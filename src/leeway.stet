@@ -1,0 +1,58 @@
+// Clears a location for a whole range of amounts, without trying each one.
+import ./car { Car }
+import ./envelope
+import ./gap { Solid }
+import ./plane
+import ./polygon { Polygon }
+import ./route { Location, Margin, Route }
+import ./site { Site, track_for }
+import ./speeds
+import ./track { Track }
+import ./units { Speed }
+
+// Whether the location is sure to be clear at every stage of the step that grew `small` into
+// `large`. It may be clear even if this is false.
+pub fn stays_clear(small: Car, large: Car, route: Route, location: Location) -> Bool {
+  // Bogies only move apart, so a curve that the large car can stand on will do for the rest.
+  site = Site.of(large, route, location) catch _ { return false }
+  ours = room_for(small, large, site.track, location.speed_kmh) else return false
+  for obstacle in site.obstacles {
+    if not fits(ours, obstacle.solids, obstacle.required_mm) { return false }
+  }
+
+  // The car's own kind is growing too, and may be nearest at some other stage than the last.
+  for neighbor in location.neighbors {
+    track = track_for(
+      large,
+      route,
+      location,
+      neighbor.center,
+      neighbor.tilt else location.tilt,
+    ) catch _ {
+      return false
+    }
+
+    theirs = room_for(small, large, track, neighbor.speed_kmh) else return false
+    solids = theirs.map(outline => Solid { outline })
+    if not fits(ours, solids, route.limits.passing_mm) { return false }
+  }
+
+  true
+}
+
+// All the room that any stage can take, whichever way it may face, and at any speed that it may
+// run.
+fn room_for(small: Car, large: Car, track: Track, limit: Speed) -> List<Polygon>? {
+  var shapes = List<Polygon>()
+  for facing in large.facings() {
+    for band in speeds.bands_up_to(large.sway, min(limit, large.top_speed_kmh)) {
+      shapes.append(try envelope.sweep_growth(small, large, track, band, facing))
+    }
+  }
+
+  shapes
+}
+
+fn fits(shapes: [Polygon], solids: [Solid], required_mm: Margin) -> Bool {
+  plane.whole_mm(gap.nearest(shapes, solids).micrometers) >= required_mm
+}

@@ -1,0 +1,60 @@
+import ./route { Curve, Neighbor, Outline, Structure }
+import ./samples { line_of, rectangle, section_of, tall_car }
+
+// The box, with a mirror whose inner side is at x.
+fn with_mirror(x: Int) -> Car {
+  var car = tall_car("box", 1400)
+  car.sections.push(section_of("mirror", 0, 100, rectangle(x, 2000, x + 50, 2100)))
+  car
+}
+
+fn beside(take outline: Outline) -> Location {
+  Location {
+    name: "here",
+    speed_kmh: 100,
+    curve: none,
+    structures: [Structure { name: "it", outline }],
+  }
+}
+
+fn stays_clear_at(small: Car, large: Car, location: Location) -> Bool {
+  stays_clear(small, large, line_of([location]), location)
+}
+
+test "a range is cleared right up to the limit, and not past something on the way" {
+  post = beside(rectangle(1700, 0, 1710, 5000))
+  expect stays_clear_at(with_mirror(1400), with_mirror(1550), post)
+  expect not stays_clear_at(with_mirror(1400), with_mirror(each(1551, 3000)), post)
+  expect stays_clear_at(with_mirror(1810), with_mirror(3000), post)
+}
+
+test "a gap with nothing to spare is cleared at once, if the step doesn't close it" {
+  bridge = Location {
+    ..beside(rectangle(-9000, 3700, 9000, 4000)),
+    curve: each(none, some(Curve { toward: :left, radius_m: 160 })),
+  }
+
+  expect stays_clear_at(tall_car("box", 1400), tall_car("box", 5000), bridge)
+}
+
+test "something that's deep inside the body isn't missed" {
+  speck = beside(rectangle(0, 2000, 10, 2010))
+  expect not stays_clear_at(tall_car("box", 1400), tall_car("box", 1401), speck)
+}
+
+// They're above the roof, so they pass each other without touching either body.
+fn with_high_mirror(x: Int) -> Car {
+  var car = Car { ..tall_car("box", 1400), may_turn: true }
+  car.sections.push(section_of("mirror", 0, 100, rectangle(x, 4000, x + 50, 4100)))
+  car
+}
+
+test "two growing cars whose mirrors meet halfway aren't cleared" {
+  neighbor = Neighbor { name: "up", center: (4000, 0), speed_kmh: 100, tilt: none }
+  double = Location { name: "here", speed_kmh: 100, curve: none, neighbors: [neighbor] }
+  expect stays_clear_at(with_high_mirror(1000), with_high_mirror(1875), double)
+  expect not stays_clear_at(with_high_mirror(1000), with_high_mirror(1876), double)
+
+  // Each ends up beyond the other, and neither ever comes to where the other stops.
+  expect not stays_clear_at(with_high_mirror(1800), with_high_mirror(2500), double)
+}
