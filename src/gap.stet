@@ -60,6 +60,24 @@ pub fn nearest(shapes: [Polygon], solids: [Solid]) -> Nearest {
   best
 }
 
+// Whether some edge of a shape is nearer than this to an edge of a solid. It stops at the first,
+// and doesn't work out how deep an overlap is.
+pub fn comes_within(shapes: [Polygon], solids: [Solid], micrometers: Int) -> Bool {
+  require micrometers > 0
+
+  shapes.any(shape => solids.any(solid => {
+    shape.bounds.least_gap(solid.outline.bounds) < micrometers
+      and any index in 0..shape.corners.size { is_near(shape.edge(index), solid, micrometers) }
+  }))
+}
+
+fn is_near(edge: Segment, solid: Solid, micrometers: Int) -> Bool {
+  solid.outline.any_edge_near(edge.bounds(), micrometers, wall => {
+    edge.touches(wall)
+      or min(wall.distance_to(edge.start), edge.distance_to(wall.start)) < micrometers
+  })
+}
+
 // Keeps the gap from this shape to any of the solids, if it's the least so far.
 fn Nearest.measure_all(edit self, index: Size, shape: Polygon, solids: [Solid], runs: [Run]) {
   proved require plane.are_runs_of(runs, solids.size)

@@ -95,3 +95,19 @@ test "the nearest of many solids is found, wherever it is in the list" {
 
   expect nearest([body()], solids).micrometers == 100
 }
+
+test "the quick test agrees with the gap between things that don't overlap" (
+  ours: Block,
+  theirs: Block,
+  limit: Extent,
+) {
+  solids: List<Solid> = [Solid { outline: theirs.polygon() }]
+  micrometers = nearest([ours.polygon()], solids).micrometers
+  is_near = comes_within([ours.polygon()], solids, limit * 1000)
+  if micrometers >= 0 { expect is_near == (micrometers < limit * 1000) }
+}
+
+test "the quick test finds edges that cross, but not something that's deep inside" {
+  expect comes_within([body()], [Solid { outline: rectangle(-5000, 900, 5000, 950) }], 1)
+  expect not comes_within([body()], [Solid { outline: rectangle(0, 900, 50, 950) }], 900)
+}

@@ -124,11 +124,12 @@ pub fn judge(site: Site, wanted: MovingSpeed) -> Verdict {
   }
 }
 
-// Stops at the first speed that fails, since it doesn't have to say how fast the car may go.
+// Whether `judge` would call it clear. This is far quicker for a car that overlaps something.
 pub fn is_clear(site: Site, wanted: MovingSpeed) -> Bool {
   require wanted <= site.car.top_speed_kmh
 
-  bands_up_to(site.car.sway, wanted).all(band => fit(site.gaps(band)))
+  bands = bands_up_to(site.car.sway, wanted)
+  not bands.any(band => site.is_too_near(band)) and bands.all(band => fit(site.gaps(band)))
 }
 
 // At a speed that's permitted, no edge that's swept comes too close to an edge of anything,

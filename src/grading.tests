@@ -151,3 +151,12 @@ test "a location with nothing beside the track is clear" {
   expect found
     == Verdict { grade: :clear, wanted_kmh: 90, permitted_kmh: 90, responsible: none, gaps: [] }
 }
+
+test "the quick answer is the same as the grade, even for something deep inside the body" {
+  car = swaying([sideways(0, 0), sideways(60, 40), sideways(120, 20)])
+  (x, expected) = each((1590, true), (1589, false), (1400, false), (0, false))
+  speck = Structure { name: "speck", outline: rectangle(x, 2000, x + 10, 2010) }
+  location = Location { ..beside_wall(3000), structures: [speck] }
+  expect is_clear(Site.of(car, route_of([location]), location), 100) == expected
+  expect (verdict(car, location).grade is :clear) == expected
+}

@@ -22,16 +22,8 @@ pub fn stays_clear(small: Car, large: Car, route: Route, location: Location) -> 
 
   // The car's own kind is growing too, and may be nearest at some other stage than the last.
   for neighbor in location.neighbors {
-    track = track_for(
-      large,
-      route,
-      location,
-      neighbor.center,
-      neighbor.tilt else location.tilt,
-    ) catch _ {
-      return false
-    }
-
+    tilt = neighbor.tilt else location.tilt
+    track = track_for(large, route, location, neighbor.center, tilt) catch _ { return false }
     theirs = room_for(small, large, track, neighbor.speed_kmh) else return false
     solids = theirs.map(outline => Solid { outline })
     if not fits(ours, solids, route.limits.passing_mm) { return false }
@@ -40,8 +32,7 @@ pub fn stays_clear(small: Car, large: Car, route: Route, location: Location) -> 
   true
 }
 
-// All the room that any stage can take, whichever way it may face, and at any speed that it may
-// run.
+// All the room that any stage can take, whichever way it may face and at any speed up to a limit.
 fn room_for(small: Car, large: Car, track: Track, limit: Speed) -> List<Polygon>? {
   var shapes = List<Polygon>()
   for facing in large.facings() {

@@ -300,6 +300,16 @@ pub fn Site.gaps(self, band: Band) -> List<Gap> {
   })
 }
 
+// A quick way to find that a gap is too small. It misses something that's deep inside the body.
+pub fn Site.is_too_near(self, band: Band) -> Bool {
+  @car.facings().any(facing => {
+    swept = Envelope.of(@car, @track, band, facing)
+    @obstacles.any(obstacle => {
+      gap.comes_within(swept.shapes, obstacle.solids, obstacle.required_mm * micrometers_per_mm)
+    })
+  })
+}
+
 fn Site.gap_to(self, obstacle: Obstacle, swept: Envelope, band: Band) -> Gap {
   nearest = gap.nearest(swept.shapes, obstacle.solids)
   Gap {
