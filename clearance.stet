@@ -129,6 +129,8 @@ pub fn assess(car: Car, route: Route) -> Assessment fails CurveTooTight | CantTo
 // Runs the plan's steps in order, each on the car that the last left.
 pub fn fit(car: Car, route: Route, steps: Plan) -> Fit
     fails BadStep | CurveTooTight | CantTooSteep {
+  claim if succeeds { result == fitting.fit(car, route, steps) }
+
   fitting.fit(car, route, steps)
 }
 

@@ -3,7 +3,7 @@ import json { Json }
 import ../clearance { Assessment, assess }
 import ./car { Car }
 import ./plan { BadStep, Plan }
-import ./redraw { Amount, Change, redraw }
+import ./redraw { Amount, Change, differs_by, redraw }
 import ./route { Route }
 import ./search { Search }
 import ./site { CantTooSteep, CurveTooTight, Gap }
@@ -31,23 +31,83 @@ pub Fit is Json
 
 pub fn fit(car: Car, route: Route, steps: Plan) -> Fit
     fails BadStep | CurveTooTight | CantTooSteep {
+  claim if succeeds { assess(car, route) succeeds }
+
+  // The car differs only by the amounts that are reported, and the assessment is its own.
+  claim if succeeds {
+    result.steps.size == steps.size
+      and differs_by(result.car, car, changes_of(steps, result.steps))
+      and result.assessment == assess(result.car, route)
+  }
+
+  // Each step runs on the car that those before it left.
+  claim if succeeds {
+    every index, step in steps {
+      result.steps[index] == outcome_of(Search {
+        car,
+        route,
+        earlier: changes_of(steps, result.steps[..index]),
+        step,
+      })
+    }
+  }
+
   plan.check(steps, car)
 
   // A car that's refused as drawn is never trimmed until it isn't.
   _ = assess(car, route)
 
-  var changes = List<Change>(), outcomes = List<Outcome>()
+  var outcomes = List<Outcome>()
   for step in steps {
-    outcome = outcome_of(Search { car, route, earlier: changes, step })
-    changes.push(Change { step, amount_mm: outcome.amount_mm })
-    outcomes.push(outcome)
+    outcomes.push(outcome_of(Search { car, route, earlier: changes_of(steps, outcomes), step }))
   }
 
-  fitted = redraw(car, changes) catch _ { panic("no step ends on a car that's refused") }
+  fitted = redraw(car, changes_of(steps, outcomes)) catch _ {
+    panic("no step ends on a car that's refused")
+  }
+
   Fit { steps: outcomes, assessment: assess(fitted, route), car: fitted }
 }
 
+// What the steps have done that have run so far.
+fn changes_of(steps: Plan, outcomes: [Outcome]) -> List<Change> {
+  claim result.size == outcomes.size
+  claim every index, change in result {
+    change.step == steps[index] and change.amount_mm == outcomes[index].amount_mm
+  }
+
+  List.filled_by(outcomes.size, index => Change {
+    step: steps[index],
+    amount_mm: outcomes[index].amount_mm,
+  })
+}
+
 fn outcome_of(search: Search) -> Outcome {
+  spec answer = result.amount_mm
+  spec up_to = search.step.up_to_mm
+  claim result.name == search.step.name, -up_to <= answer <= up_to
+
+  // A car only grows if it passes as it is, and no amount or location is skipped on the way.
+  claim if search.passes(0) { answer >= 0 } else { answer <= 0 }
+  claim every amount in 1..=answer {
+    search.car_at(amount) succeeds
+      and every location in search.route.locations { search.is_cleared(location, amount) }
+  }
+
+  // It grows by all that was asked, or else 1 mm more doesn't pass.
+  claim if search.passes(0) { answer == up_to or not search.passes(answer + 1) }
+
+  // A trim is enough, and no smaller one is.
+  claim if answer < 0 {
+    search.passes(answer) and every amount in answer + 1..=0 { search.is_ruled_out(amount) }
+  }
+
+  // Unless a refusal ends the count, a step only gives up if no trim would do.
+  claim (result.ending is :still_fails) == (answer == 0 and not search.passes(0))
+  claim if result.ending is :still_fails and result.refused is none {
+    every amount in -up_to..=0 { search.is_ruled_out(amount) }
+  }
+
   if search.trial(0) is :passed { grown(search) } else { trimmed(search) }
 }
 

@@ -64,6 +64,11 @@ pub fn nearest(shapes: [Polygon], solids: [Solid]) -> Nearest {
 // and doesn't work out how deep an overlap is.
 pub fn comes_within(shapes: [Polygon], solids: [Solid], micrometers: Int) -> Bool {
   require micrometers > 0
+  claim if result {
+    any shape in shapes {
+      any solid in solids { not clears(shape, solid, micrometers) }
+    }
+  }
 
   shapes.any(shape => solids.any(solid => {
     shape.bounds.least_gap(solid.outline.bounds) < micrometers
@@ -72,6 +77,13 @@ pub fn comes_within(shapes: [Polygon], solids: [Solid], micrometers: Int) -> Boo
 }
 
 fn is_near(edge: Segment, solid: Solid, micrometers: Int) -> Bool {
+  require micrometers > 0
+  claim if result {
+    any wall in 0..solid.outline.corners.size {
+      apart(edge, solid.outline.edge(wall)) < micrometers
+    }
+  }
+
   solid.outline.any_edge_near(edge.bounds(), micrometers, wall => {
     edge.touches(wall)
       or min(wall.distance_to(edge.start), edge.distance_to(wall.start)) < micrometers

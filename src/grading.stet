@@ -127,9 +127,17 @@ pub fn judge(site: Site, wanted: MovingSpeed) -> Verdict {
 // Whether `judge` would call it clear. This is far quicker for a car that overlaps something.
 pub fn is_clear(site: Site, wanted: MovingSpeed) -> Bool {
   require wanted <= site.car.top_speed_kmh
+  claim if judge(site, wanted) returns verdict { result == (verdict.grade is :clear) }
 
   bands = bands_up_to(site.car.sway, wanted)
-  not bands.any(band => site.is_too_near(band)) and bands.all(band => fit(site.gaps(band)))
+  for band in bands {
+    if site.is_too_near(band) {
+      prove if site.gaps(band) returns gaps { not all_fit(gaps) }
+      return false
+    }
+  }
+
+  bands.all(band => fit(site.gaps(band)))
 }
 
 // At a speed that's permitted, no edge that's swept comes too close to an edge of anything,

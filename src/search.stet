@@ -2,10 +2,10 @@
 import random
 import ../clearance { Finding, assess }
 import ./car { Car }
-import ./grading { is_clear }
+import ./grading { is_clear, judge }
 import ./leeway { stays_clear }
 import ./plan { Step }
-import ./redraw { Amount, Change, Refused, redraw }
+import ./redraw { Amount, Change, Refused, differs_by, redraw }
 import ./route { Location, Route }
 import ./site { Site }
 
@@ -16,6 +16,8 @@ pub data Search { car: read Car, route: read Route, earlier: [Change], step: rea
 pub type Trial = passed | failed(Finding) | refused(Text)
 
 pub fn Search.trial(self, amount: Amount) -> Trial {
+  claim (result is :passed) == @passes(amount)
+
   car = @car_at(amount) catch e { return :refused(e.reason) }
   assessment = assess(car, @route) catch e { return :refused("{e}") }
   finding = assessment.locations.first_where(finding => finding.verdict.grade is not :clear)
@@ -23,13 +25,42 @@ pub fn Search.trial(self, amount: Amount) -> Trial {
   :failed(finding)
 }
 
-fn Search.car_at(self, amount_mm: Amount) -> Car fails Refused {
+// Whether the ordinary check calls the route clear, for the car with this amount.
+pub spec fn Search.passes(self, amount: Amount) -> Bool {
+  @car_at(amount) returns car and assess(car, @route) returns found and found.grade is :clear
+}
+
+// Whether it never does. Unlike `not @passes(amount)`, this needn't show that the check returns.
+pub spec fn Search.is_ruled_out(self, amount: Amount) -> Bool {
+  if @car_at(amount) returns car and assess(car, @route) returns found { found.grade is not :clear }
+}
+
+// Whether the location was graded clear at this amount, or was swept over a range that has it.
+pub spec fn Search.is_cleared(self, location: Location, amount: Amount) -> Bool {
+  opaque
+
+  (@car_at(amount) returns car and @clears(car, location)) or any from in 1..=amount {
+    any to in amount..=10_000 { @sweep_clears(location, from, to) }
+  }
+}
+
+pub fn Search.car_at(self, amount_mm: Amount) -> Car fails Refused {
+  claim if succeeds {
+    differs_by(result, @car, @earlier + [Change { step: @step, amount_mm }])
+  }
+
   redraw(@car, @earlier + [Change { step: @step, amount_mm }])
 }
 
 // The first amount that doesn't pass, counting up from 1. A larger one may pass again, so every
 // amount below it has to be cleared.
 pub fn Search.end_of_growth(self) -> Amount? {
+  claim if result is some(end) { 1 <= end <= @step.up_to_mm }
+  claim every amount in 1..(result else (@step.up_to_mm + 1)) {
+    @car_at(amount) succeeds
+      and every location in @route.locations { @is_cleared(location, amount) }
+  }
+
   // In a random order, few locations have less room than all those before them, and the rest
   // usually take one sweep each. The answer is the same in any order.
   var order = List.filled_by(@route.locations.size, index => index)
@@ -37,8 +68,18 @@ pub fn Search.end_of_growth(self) -> Amount? {
   rng.shuffle(edit order)
 
   var end = @step.up_to_mm + 1
-  for index in order {
+  for rank, index in order {
+    invariant 1 <= end <= @step.up_to_mm + 1
+    invariant every done in order[..rank] {
+      every amount in 1..end { @is_cleared(@route.locations[done], amount) }
+    }
+
     end = @first_unclear(@route.locations[index], 1, end - 1) else end
+  }
+
+  prove every index in 0..@route.locations.size { order.has(index) }
+  prove every location in @route.locations {
+    every amount in 1..end { @is_cleared(location, amount) }
   }
 
   // A sweep doesn't see whether the cars between its two are refused.
@@ -54,6 +95,11 @@ const least_sweep = 8
 
 // The first of these amounts at which the location isn't clear.
 fn Search.first_unclear(self, location: Location, from: Int, to: Int) -> Int? {
+  decreases to - from
+  require 1 <= from, 0 <= to <= 10_000
+  claim if result is some(end) { from <= end <= to }
+  claim every amount in from..(result else (to + 1)) { @is_cleared(location, amount) }
+
   if to - from < least_sweep {
     for amount in from..=to {
       car = @car_at(amount) catch _ { return amount }
@@ -72,19 +118,34 @@ fn Search.sweep_clears(self, location: Location, from: Amount, to: Amount) -> Bo
   stays_clear(@car_at(from), @car_at(to), @route, location) catch _ { false }
 }
 
+// A curve that's too tight for the car isn't clear.
 fn Search.clears(self, car: Car, location: Location) -> Bool {
+  claim if result { Site.of(car, @route, location) succeeds }
+  claim if Site.of(car, @route, location) returns site
+      and judge(site, min(location.speed_kmh, car.top_speed_kmh)) returns verdict {
+    result == (verdict.grade is :clear)
+  }
+
   site = Site.of(car, @route, location) catch _ { return false }
   is_clear(site, min(location.speed_kmh, car.top_speed_kmh))
 }
 
 // The first amount that passes or is refused, counting down from -1.
 pub fn Search.end_of_trim(self) -> Amount? {
+  claim if result is some(end) { -@step.up_to_mm <= end <= -1 }
+  claim every amount in (result else (-@step.up_to_mm - 1)) + 1..0 {
+    @car_at(amount) succeeds and @is_ruled_out(amount)
+  }
+
   var blocker = 0
-  for trim in 1..=@step.up_to_mm {
+  for trim in 1..@step.up_to_mm + 1 {
+    invariant every amount in 1 - trim..0 { @car_at(amount) succeeds and @is_ruled_out(amount) }
+
     car = @car_at(-trim) catch _ { return -trim }
 
     // One location is enough to fail an amount, and it's likely to be the one that failed the last.
     blocker = @next_unclear(car, blocker) else return -trim
+    prove @is_ruled_out(-trim)
   }
 
   none
@@ -92,6 +153,10 @@ pub fn Search.end_of_trim(self) -> Amount? {
 
 // The index of a location that isn't clear, looking on from `start` and then around.
 fn Search.next_unclear(self, car: Car, start: Size) -> Size? {
+  claim if result is some(index) and assess(car, @route) returns found {
+    found.locations[index].verdict.grade is not :clear and found.grade is not :clear
+  }
+
   for index in start..@route.locations.size {
     if not @clears(car, @route.locations[index]) { return index }
   }

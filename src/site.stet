@@ -302,6 +302,18 @@ pub fn Site.gaps(self, band: Band) -> List<Gap> {
 
 // A quick way to find that a gap is too small. It misses something that's deep inside the body.
 pub fn Site.is_too_near(self, band: Band) -> Bool {
+  claim if result {
+    any facing in @car.facings() {
+      any obstacle in @obstacles {
+        not keeps_off(
+          Envelope.of(@car, @track, band, facing).shapes,
+          obstacle,
+          obstacle.required_mm,
+        )
+      }
+    }
+  }
+
   @car.facings().any(facing => {
     swept = Envelope.of(@car, @track, band, facing)
     @obstacles.any(obstacle => {
