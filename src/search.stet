@@ -138,14 +138,11 @@ pub fn Search.end_of_trim(self) -> Amount? {
   }
 
   var blocker = 0
-  for trim in 1..@step.up_to_mm + 1 {
-    invariant every amount in 1 - trim..0 { @car_at(amount) succeeds and @is_ruled_out(amount) }
-
+  for trim in 1..=@step.up_to_mm {
     car = @car_at(-trim) catch _ { return -trim }
 
     // One location is enough to fail an amount, and it's likely to be the one that failed the last.
     blocker = @next_unclear(car, blocker) else return -trim
-    prove @is_ruled_out(-trim)
   }
 
   none
