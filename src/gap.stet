@@ -35,7 +35,8 @@ pub spec fn clears(shape: Polygon, solid: Solid, micrometers: Int) -> Bool {
   }
 }
 
-pub fn nearest(shapes: [Polygon], solids: [Solid]) -> Nearest {
+// A gap that's wider than `most` is given as that, which saves measuring what's farther away.
+pub fn nearest(shapes: [Polygon], solids: [Solid], most: Int = Int.max_value()) -> Nearest {
   require shapes.size > 0, solids.size > 0
 
   // Ruling edges out by their boxes never misses a nearer pair.
@@ -52,7 +53,7 @@ pub fn nearest(shapes: [Polygon], solids: [Solid]) -> Nearest {
   }
 
   prove every solid in solids { everything.holds(solid.bounds()) }
-  var best = Nearest { micrometers: Int.max_value(), place: shapes[0].corners[0], shape: 0 }
+  var best = Nearest { micrometers: most, place: shapes[0].corners[0], shape: 0 }
   for index, shape in shapes {
     if best.may_beat(shape.bounds, everything) { best.measure_all(index, shape, solids, runs) }
   }

@@ -111,3 +111,14 @@ test "the quick test finds edges that cross, but not something that's deep insid
   expect comes_within([body()], [Solid { outline: rectangle(-5000, 900, 5000, 950) }], 1)
   expect not comes_within([body()], [Solid { outline: rectangle(0, 900, 50, 950) }], 900)
 }
+
+test "a search that's limited gives the gap, or the limit if that's less" (
+  ours: Block,
+  theirs: Block,
+  limit: Extent,
+  is_opening: Bool,
+) {
+  solids: List<Solid> = [Solid { outline: theirs.polygon(), is_opening }]
+  expect nearest([ours.polygon()], solids, limit * 500).micrometers
+    == min(nearest([ours.polygon()], solids).micrometers, limit * 500)
+}

@@ -2,7 +2,7 @@
 import ./car { Car }
 import ./envelope
 import ./gap { Solid }
-import ./plane
+import ./plane { micrometers_per_mm }
 import ./polygon { Polygon }
 import ./route { Location, Margin, Route }
 import ./site { Site, track_for }
@@ -45,5 +45,6 @@ fn room_for(small: Car, large: Car, track: Track, limit: Speed) -> List<Polygon>
 }
 
 fn fits(shapes: [Polygon], solids: [Solid], required_mm: Margin) -> Bool {
-  plane.whole_mm(gap.nearest(shapes, solids).micrometers) >= required_mm
+  required = required_mm * micrometers_per_mm
+  gap.nearest(shapes, solids, required).micrometers == required
 }
