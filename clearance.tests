@@ -65,6 +65,14 @@ test "a misspelled field is refused" {
   ) fails json.Error { .. }
 }
 
+test "a plan is read and run, and the car that it leaves can be read again" {
+  route = route_of([beside_wall(1600)])
+  found =
+    fit(box_car(), route, read_plan(`[{"name": "x", "widen": ["right eaves"], "up_to_mm": 99}]`))
+  expect found.steps[0].amount_mm == 50
+  expect assess(read_car(json.encode(found.car)), route) == found.assessment
+}
+
 test "numbers at the ends of their ranges are judged without overflow" {
   set_time_limit(120s)
   most = 100_000
