@@ -29,11 +29,44 @@ A car that may turn still has one gap to each obstacle, which is the least over 
 
 Add `--json` for the same results as JSON. The exit code is 0 for a clear route, 1 for one that's restricted or blocked, 2 if the input is refused, and 3 if the output couldn't be written.
 
-To use the library in another Stet project, run `stet add DIR rail/clearance` there, where DIR is this folder. Then `import rail/clearance`, and call `assess(car, route)`. `read_car` and `read_route` read the JSON. `assess` fails with `CantTooSteep` or `CurveTooTight`, naming the location, if it refuses a track. [examples/widths.stet](examples/widths.stet) tries a car at several widths.
+To use the library in another Stet project, run `stet add DIR rail/clearance` there, where DIR is this folder. Then `import rail/clearance`, and call `assess(car, route)`. `read_car`, `read_route` and `read_plan` read the JSON. `assess` fails with `CantTooSteep` or `CurveTooTight`, naming the location, if it refuses a track. `fit(car, route, plan)` runs a plan, and can also fail with `BadStep`. [examples/widths.stet](examples/widths.stet) tries a car at several widths.
+
+## How much wider and longer can it be?
+
+    tmp/main --fit examples/upper-sides.json examples/wide-car.json examples/coast-line.json
+
+A plan is a list of steps. Each finds one amount in whole millimeters, on the car that the last step left:
+
+    eaves: -30 mm, stopped by km 5.1 Misaki Tunnel
+      body point: (-1441, 3300) on body, nearest left eaves, front end
+      deciding gap: 99 mm to tunnel east portal at up to 95 km/h (needs 100)
+    waist: +62 mm, stopped by km 5.1 Misaki Tunnel
+      body point: (-1563, 1750) on body, nearest left waist, front end
+      deciding gap: 99 mm to tunnel east portal at up to 95 km/h (needs 100)
+
+The ordinary report for the resulting car follows, and sets the exit code.
+
+| A step's | |
+|-|-|
+| `name`, `up_to_mm` | The amount is at most `up_to_mm` either way, which is from 1 to 10,000. |
+| `widen` | Names of corners and doors, none of them on the center line. Each with one of these names, in any section, moves level and away from the center line by the amount. |
+| `lengthen_at` | In place of `widen`: places from the front of the car as first drawn, each less than its length. The amount is inserted at each, so every greater distance grows. |
+
+The car's own kind on the next track changes with it, and `traffic` doesn't. An amount passes if the route is clear, whatever the platform gaps.
+
+- If 0 passes, the step gives the last amount before the first that doesn't, even if there's room again beyond that.
+- Otherwise it trims by the least that passes. If nothing does, the car is unchanged and the plan goes on.
+- Either count ends at a car that would be refused as input, or that can't stand on a curve. A trim also ends where a corner or sill would reach the center line, or two different distances from the front would meet. The step's last line then gives the reason.
+
+The location that's named is the first that isn't clear at 1 mm more, and the two lines below it are for that car. If trimming still fails, they're for the greatest trim that wasn't refused.
+
+With `--json` there are `steps`, the resulting `car`, which can be saved and used as input, and its `assessment`. A step has its `name`, `amount_mm` and `ending`, which is `all_that_was_asked`, `stopped_by_location`, `stopped_by_refusal` or `still_fails`. Where they apply, it also has `location`, `deciding_gap` with its `body_point`, and `refused`.
+
+Four steps on 600 locations take about 15 times as long as one check, which is some 6 s for the example car. A trim tries every amount, which can add a few seconds to a step that runs to 10,000 mm.
 
 ## The input
 
-The two files in examples/ use every field but a car's `may_turn` and a neighbor's `tilt`. Lengths are whole millimeters, up to 100 m. A point is `[x, y]`, seen looking along the route: x is to the right of the track's center, and y is above the top of the rails. An outline goes once around an area, in either direction. Unknown fields are refused.
+The car and the route in examples/ use every field but a car's `may_turn` and a neighbor's `tilt`. Lengths are whole millimeters, up to 100 m. A point is `[x, y]`, seen looking along the route: x is to the right of the track's center, and y is above the top of the rails. An outline goes once around an area, in either direction. Unknown fields are refused.
 
 | A car's | |
 |-|-|
@@ -79,6 +112,13 @@ Proved, for any run that gives an answer:
 - A body point's distance from the front is within the section that it names.
 - Every door is tried at every platform. Each whose measured gap is over the route's limit is reported, and no gap within the limit is.
 
+Proved of a plan, for any run that gives an answer:
+
+- A trim is enough, and no smaller one is. A step only gives up if a refusal ends its count, or no trim up to its limit would do.
+- A car only grows if it's clear as it stands. It grows by all that was asked, or else 1 mm more doesn't pass.
+- Growth skips no amount and no location. At each amount up to the answer, the car is valid input, and each location was either graded clear or cleared by a sweep over a range of amounts that includes it. That such a sweep is right is only tested, as described below.
+- Each step runs on the car that the earlier ones left, and the assessment is that of the car that's handed back. That car differs from the first only by the amounts reported. Part of this is checked on every call: each car is read back from JSON, and has to match what was written.
+
 The proofs stop where angles begin, so they take the swept area as it's given. They also don't show that a run never panics. These are only tested:
 
 - That the swept area holds all of the lean, roll, tilt and sway, and the overhang of points off the center line. A separate plain model puts generated rigid cars, with up to four sections, on tracks of three gauges and curves down to 60 m. Nothing that the model can touch may be cleared. Other tests check arcs and rounding to the micrometer.
@@ -87,6 +127,8 @@ The proofs stop where angles begin, so they take the swept area as it's given. T
 - An overlap in which no edges cross, as when something is wholly inside the body, and the depth of any overlap. These have worked examples, and generated rectangles.
 - The body point. In the model it has to be on its section's outline, and able to come within 3 mm of its gap, to a speck or to a tunnel wall.
 - Measuring a platform gap, which is compared with the model for generated doors on both sides.
+- That a sweep over a range of amounts never clears one that the ordinary check would fail. For generated cars and steps, on curves down to 18 m, its area has to hold the ordinary one at amounts within the range, to the micrometer. Generated searches also have to end where a plain count does.
+- Which plans and which trims are refused, and the location, gap and reason that a step reports.
 - Reading the input, and writing the report, the JSON and the exit code.
 
 The rules for valid input are checked at run time. `assess` checks cants and curves. The rest are checked whenever a car or a route is read or made, and a program that makes an invalid one panics there. They include that the sections cover the car, that each sill is on the body, and that the bogies fit under it. Apart from the two that are proved above, it's only tested that they refuse what they should. For all of them, it's only tested that they accept good input.

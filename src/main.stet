@@ -11,7 +11,7 @@ import ./report { fit_report, report }
 data Options {
   car: cli.File,    // the proposed car, in JSON
   route: cli.File,  // the route, in JSON
-  plan: cli.File?,  // first widen and lengthen the car as far as this plan, in JSON, can
+  plan: cli.File?,  // find how much wider and longer the car can be, by a plan in JSON
   as_json: Bool,    // print the results as JSON
 }
 
