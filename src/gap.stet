@@ -55,6 +55,10 @@ pub fn nearest(shapes: [Polygon], solids: [Solid], most: Int = Int.max_value()) 
   prove every solid in solids { everything.holds(solid.bounds()) }
   var best = Nearest { micrometers: most, place: shapes[0].corners[0], shape: 0 }
   for index, shape in shapes {
+    invariant every done in shapes[..index] {
+      every solid in solids { clears(done, solid, best.micrometers) }
+    }
+
     if best.may_beat(shape.bounds, everything) { best.measure_all(index, shape, solids, runs) }
   }
 
