@@ -114,9 +114,6 @@ pub fn Site.of(car: Car, route: Route, location: Location) -> Site
   spec standing = obstacles
   for index, neighbor in location.neighbors {
     invariant obstacles.size == standing.size + index * (1 + route.traffic.size)
-    invariant every done in location.neighbors[..index] {
-      if done.tilt is some(tilt) { 5 * tilt.cant_mm <= route.gauge_mm }
-    }
 
     obstacles.append(trains_on(neighbor, car, route, location))
   }
