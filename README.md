@@ -62,7 +62,7 @@ The location that's named is the first that isn't clear at 1 mm more, and the tw
 
 With `--json` there are `steps`, the resulting `car`, which can be saved and used as input, and its `assessment`. A step has its `name`, `amount_mm` and `ending`, which is `all_that_was_asked`, `stopped_by_location`, `stopped_by_refusal` or `still_fails`. Where they apply, it also has `location`, `deciding_gap` with its `body_point`, and `refused`.
 
-Four steps on 600 locations take about 15 times as long as one check, which is some 6 s for the example car. A trim tries every amount, which can add a few seconds to a step that runs to 10,000 mm.
+Four steps on 600 locations take 15 to 20 times as long as one check, or about 7 s for the example car. A trim tries every amount, which can add a few seconds to a step that runs to 10,000 mm.
 
 ## The input
 
