@@ -1,7 +1,7 @@
 # Notes
 
 ## Open questions
-- May two steps of a plan have the same name? "A name repeated in one list" is taken to mean the names in one `widen`, so they may. A message about a bad step gives its number as well as its name.
+- Should `--short` skip a clear location that has an excessive platform gap? The ticket says that it skips the clear locations, but rule 6 says that every such door is reported, and the ticket doesn't lift that. So the location is shown in full, and isn't counted as skipped.
 
 ## Rules that must always hold
 1. A route never gets a better grade than its worst location, and no location is left out.
@@ -16,6 +16,9 @@
 10. If I'm told that my car can grow by an amount, it's clear at that amount and at every smaller one down to 0.
 11. If I'm given a trim, it's enough, and no smaller one is.
 12. The car that I'm handed differs from mine only by the amounts reported, and checking it gives exactly the assessment shown.
+13. The short report has the same grade and the same exit code as the full one.
+14. Every restricted or blocked location is in the short report, word for word as in the full one.
+15. Each location of the route is either shown in the short report or counted, and never both.
 
 ## Other rules that a user would notice
 - Each route gives its own least gaps and its widest platform gap. There are no defaults.
@@ -37,7 +40,9 @@
 - A step that sticks out needs a section of its own, or its door is refused. So is a sill that's even a fraction of a millimeter outside a sloping side.
 - A location with nothing beside the track is clear. A route with no locations is refused, and so is one with a curve that a car's bogies can't stand on.
 - A whole plan is checked against the car as first drawn, before any step runs. Every step needs a name.
+- Two steps of a plan may have the same name. A message about a bad step gives its number as well as its name.
 - A distance that's exactly at a place doesn't move. So lengthening where two sections meet stretches the rear one.
 - A trim may take out more than lies between its place and the next distance from the front, so long as no two distances meet. The front itself is one of them.
 - If an amount is refused, that's what stops the step, even if some location wouldn't be clear there either. If a trim breaks one of its own two rules as well as an ordinary one, its own is the reason given.
 - A step never looks past `up_to_mm`, so it doesn't report a refusal or a location that lies just beyond.
+- `--short` with `--json` is refused before any file is read, so that's the message even if the input is bad too.
