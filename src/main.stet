@@ -1,4 +1,4 @@
-// clearance [--json] [--fit PLAN] CAR ROUTE
+// clearance [--json | --short] [--fit PLAN] CAR ROUTE
 import clearance
 import cli
 import io
@@ -13,7 +13,8 @@ data Options {
   route: cli.File,  // the route, in JSON
   plan: cli.File?,  // find how much wider and longer the car can be, by a plan in JSON
   as_json: Bool,    // print the results as JSON
-}
+  short: Bool,      // skip the clear locations, except those with an excessive platform gap
+} where not (short and as_json), "--short can't be used with --json"
 
 Options is cli.Cli {
   car as "CAR", route as "ROUTE", plan as "--fit PLAN", as_json as "--json"
@@ -30,11 +31,13 @@ fn run(options: Options) -> (Text, clearance.Grade) {
 
   if options.plan is some(file) {
     fit = fit_to(file, car, route)
-    return (if options.as_json { pretty(fit) } else { fit_report(fit) }, fit.assessment.grade)
+    output = if options.as_json { pretty(fit) } else { fit_report(fit, options.short) }
+    return (output, fit.assessment.grade)
   }
 
   assessment = clearance.assess(car, route) catch e { fail Refused { message: "{e}" } }
-  (if options.as_json { pretty(assessment) } else { report(assessment) }, assessment.grade)
+  output = if options.as_json { pretty(assessment) } else { report(assessment, options.short) }
+  (output, assessment.grade)
 }
 
 fn fit_to(file: cli.File, car: clearance.Car, route: clearance.Route) -> clearance.Fit {

@@ -409,3 +409,137 @@ test "the example car is made clear, and can be saved and checked again" with sc
     expect json.equals(run_command("--json saved route").stdout, fit.at("assessment").json())
   })
 }
+
+// A straight named A has nothing beside it, and the others have a wall.
+fn place(name: Str) -> Location {
+  if name == "A" { return Location { ..open_track(), name } }
+  x = match name {
+    "B" => 1520  // speed restricted
+    "C" => 1650  // clear
+    "D" => 1450  // blocked
+    "E" => 1550  // clear, with nothing to spare
+    else => panic("no such place")
+  }
+
+  Location { ..beside_wall(x), name }
+}
+
+fn places(names: Str) -> List<Location> { names.words().map(place) }
+
+fn swaying_car() -> Car {
+  Car { ..tall_car("box", 1400), sway: [sideways(0, 0), sideways(60, 0), sideways(100, 50)] }
+}
+
+fn with_line(locations: List<Location>, scene: fn()) {
+  with_files(json.encode(swaying_car()), json.encode(line_of(locations)), scene)
+}
+
+const restricted_at_b = """
+
+  B: speed restricted to 60 km/h, from 100
+    body point: (1400, 200) on body, nearest b, middle of the car
+    deciding gap: 70 mm to structure wall at up to 61 km/h (needs 100)
+    least gap: 70 mm to structure wall at up to 100 km/h (needs 100)
+
+  """
+const blocked_at_d = """
+
+  D: blocked
+    body point: (1400, 200) on body, nearest b, middle of the car
+    deciding gap: 50 mm to structure wall when stopped (needs 100)
+    least gap: 0 mm to structure wall at up to 100 km/h (needs 100)
+
+  """
+
+fn not_shown(count: Int) -> Text { "\nclear locations not shown: {count}\n" }
+
+test "a short report counts the clear locations, and shows the rest in order" with scenarios {
+  (names, exit_code, grade, shown, skipped) = each(
+    ("A B C D E", 1, "blocked", restricted_at_b + blocked_at_d, 3),
+    ("A C E", 0, "clear", Text(""), 3),
+    ("D B", 1, "blocked", blocked_at_d + restricted_at_b, 0),
+    ("C B C", 1, "speed restricted", Text(restricted_at_b), 2),
+  )
+  with_line(places(names), () => {
+    ran = run_command("--short car route")
+    expect ran
+      == CommandResult { exit_code, stdout: "box on line: {grade}\n{shown}{not_shown(skipped)}" }
+    if skipped == 0 {
+      expect ran.stdout == run_command("car route").stdout + not_shown(0)
+    }
+  })
+}
+
+test "a short report keeps a clear location that has an excessive platform gap" with scenarios {
+  halt = Location { name: "halt", speed_kmh: 100, curve: none, platforms: [platform_at(-1651)] }
+  near_enough = Location { ..halt, name: "stop", platforms: [platform_at(-1650)] }
+  expected = """
+    box on line: clear
+
+    halt: clear at 100 km/h
+      body point: (-1500, 1000) on body, nearest left sill, middle of the car
+      deciding gap: 111 mm to platform up at up to 100 km/h (needs 20)
+      excessive platform gap: 151 mm from end door to platform up (at most 150)
+      excessive platform gap: 151 mm from middle door to platform up (at most 150)
+
+    clear locations not shown: 2
+
+    """
+  with_route([near_enough, halt, beside_wall(1600)], () => {
+    expect run_command("--short car route") == CommandResult { exit_code: 0, stdout: expected }
+  })
+}
+
+test "a step still names a location that the short report skips" with scenarios {
+  expected = """
+    sides: +100 mm, stopped by C
+      body point: (1501, 200) on body, nearest b, middle of the car
+      deciding gap: 99 mm to structure wall at up to 61 km/h (needs 100)
+
+    box on line: clear
+
+    clear locations not shown: 2
+
+    """
+  with_line(places("A C"), () => {
+    write_file("plan", json.encode([sides(500)]))
+    expect run_command("--short --fit plan car route")
+      == CommandResult { exit_code: 0, stdout: expected }
+  })
+}
+
+test "a trim that still fails is followed by the short report" with scenarios {
+  start = """
+    sides: unchanged, trimming still fails at B
+      body point: (1390, 200) on body, nearest b, middle of the car
+      deciding gap: 80 mm to structure wall at up to 61 km/h (needs 100)
+
+    box on line: blocked
+
+    """
+  with_line(places("A B C D E"), () => {
+    write_file("plan", json.encode([sides(10)]))
+    expect run_command("--short --fit plan car route") == CommandResult {
+      exit_code: 1,
+      stdout: start + restricted_at_b + blocked_at_d + not_shown(3),
+    }
+  })
+}
+
+test "--short is refused with --json, in either order" with scenarios {
+  options = each("--short --json", "--json --short")
+  (names, rest) = each(("A C E", "car route"), ("A C", "--fit plan car route"), ("A", "x route"))
+  with_line(places(names), () => {
+    write_file("plan", json.encode([sides(500)]))
+    expect run_command("{options} {rest}")
+      == refusal("--short can't be used with --json (see --help)")
+  })
+}
+
+test "--short refuses bad input in the same words" with scenarios {
+  steep = Location { ..place("A"), tilt: Tilt { toward: :left, cant_mm: 214 } }
+  with_line([steep, place("C"), place("E")], () => {
+    expect run_command(each("--short car route", "car route"))
+      == refusal("A: a cant of 214 mm is more than one fifth of the gauge")
+  })
+}

@@ -2,7 +2,24 @@
 import clearance { Assessment, BodyPoint, Finding, Fit, Gap, Outcome, Verdict }
 import printf
 
-pub fn report(assessment: Assessment) -> Text {
+pub fn report(assessment: Assessment, short: Bool) -> Text {
+  if not short { return full_report(assessment) }
+  (shown, skipped) = shorten(assessment)
+  full_report(shown) + "\nclear locations not shown: {skipped}\n"
+}
+
+// Returns the assessment with only the locations that need attention, and how many others it had.
+fn shorten(assessment: Assessment) -> (Assessment, Int) {
+  locations = assessment.locations.filter(needs_attention)
+  (Assessment { ..assessment, locations }, assessment.locations.size - locations.size)
+}
+
+// An excessive platform gap doesn't lower the grade, but it always has to be reported.
+fn needs_attention(finding: Finding) -> Bool {
+  finding.verdict.grade is not :clear or not finding.excessive_platform_gaps.is_empty()
+}
+
+fn full_report(assessment: Assessment) -> Text {
   var lines: List<Text> = ["{assessment.car} on {assessment.route}: {assessment.grade.label}"]
   for finding in assessment.locations {
     lines.push("")
@@ -12,8 +29,8 @@ pub fn report(assessment: Assessment) -> Text {
   printable(lines)
 }
 
-pub fn fit_report(fit: Fit) -> Text {
-  printable(fit.steps.flat_map(describe_step)) + "\n" + report(fit.assessment)
+pub fn fit_report(fit: Fit, short: Bool) -> Text {
+  printable(fit.steps.flat_map(describe_step)) + "\n" + report(fit.assessment, short)
 }
 
 // A line break in a name could otherwise pass for another location's grade.
