@@ -543,3 +543,42 @@ test "--short refuses bad input in the same words" with scenarios {
       == refusal("A: a cant of 214 mm is more than one fifth of the gauge")
   })
 }
+
+type Stop = open | clear | restricted | blocked | wide_gap | blocked_with_wide_gap
+
+fn Stop.location(self, name: Str) -> Location {
+  location = match self {
+    :open => open_track()
+    :clear | :wide_gap => beside_wall(1600)
+    :restricted => beside_wall(1560)
+    :blocked | :blocked_with_wide_gap => beside_wall(1500)
+  }
+
+  edge = if self is :wide_gap | :blocked_with_wide_gap { -1651 } else { -1650 }
+  Location { ..location, name, platforms: if self is :open { [] } else { [platform_at(edge)] } }
+}
+
+type Stops = List<(Stop, Bool)> where 1 <= it.size <= 8
+
+// The names repeat, and one of them reads like a grade.
+test "a short report is the full one, less what it counts" (stops: Stops) with scenarios {
+  locations =
+    stops.map(((stop, is_odd)) => stop.location(if is_odd { "a: clear\n\nb" } else { "a" }))
+  with_route(locations, () => {
+    full = run_command("car route")
+    paragraphs = full.stdout.trim_end().split_text("\n\n").list()
+    expect paragraphs.size == 1 + stops.size
+
+    var expected = "{paragraphs[0]}\n", skipped = 0
+    for index, (stop, _) in stops {
+      if stop is :open | :clear {
+        skipped += 1
+      } else {
+        expected.add("\n{paragraphs[index + 1]}\n")
+      }
+    }
+
+    expect run_command("--short car route")
+      == CommandResult { exit_code: full.exit_code, stdout: expected + not_shown(skipped) }
+  })
+}

@@ -26,3 +26,14 @@ assert [finding["verdict"]["grade"] for finding in assessment["locations"]] == g
 responsible = assessment["locations"][4321]["verdict"]["responsible"]
 assert responsible["gap_mm"] == -25, responsible
 assert responsible["body_point"]["nearest_corner"] == "right waist", responsible
+
+# The short report skips the example's last location. Its station is clear too, but has excessive
+# platform gaps.
+command[1] = "--short"
+ran = subprocess.run(command, capture_output=True, text=True, timeout=120)
+assert ran.returncode == 1, ran.stderr
+first, *shown, last = ran.stdout.split("\n\n")
+assert first == "Wide 21 m car on Coast Line: blocked"
+names = [location["name"] for location in route["locations"]]
+assert [text.split(":")[0] for text in shown] == [name for name in names if name != names[2]]
+assert last == "clear locations not shown: 2000\n"
