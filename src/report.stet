@@ -10,8 +10,29 @@ pub fn report(assessment: Assessment, short: Bool) -> Text {
 
 // Returns the assessment with only the locations that need attention, and how many others it had.
 fn shorten(assessment: Assessment) -> (Assessment, Int) {
+  // The first line has the same names and grade.
+  claim result.0.car == assessment.car and result.0.route == assessment.route
+  claim result.0.grade == assessment.grade
+
+  // Each location is either kept, as it is and in its order, or counted.
+  claim result.0.locations == assessment.locations.filter(finding => not is_all_clear(finding))
+  claim result.1 == assessment.locations.count(finding => is_all_clear(finding))
+  claim result.0.locations.size + result.1 == assessment.locations.size
+
+  // I'm never left unaware of a place where I can't run at full speed, or of a door's wide gap.
+  claim every finding in assessment.locations {
+    if finding.verdict.permitted_kmh < finding.verdict.wanted_kmh
+        or finding.excessive_platform_gaps.size > 0 {
+      result.0.locations.has(finding)
+    }
+  }
+
   locations = assessment.locations.filter(needs_attention)
   (Assessment { ..assessment, locations }, assessment.locations.size - locations.size)
+}
+
+spec fn is_all_clear(finding: Finding) -> Bool {
+  finding.verdict.grade is :clear and finding.excessive_platform_gaps.size == 0
 }
 
 // An excessive platform gap doesn't lower the grade, but it always has to be reported.
