@@ -27,6 +27,8 @@ The deciding gap is the one that forbids going faster, or at a clear location th
 
 A car that may turn still has one gap to each obstacle, which is the least over every way that it and a passing car may face. The body point is always in the terms of the car's own drawing. If the car has to be turned to come that near, the line ends with ", turned around", and `turned` is true in the JSON.
 
+Add `--short` to skip the clear locations. The first line and the exit code are the same, and each restricted or blocked location is printed as in the full report. So is a clear one that has an excessive platform gap, since every such door is reported. The last line counts the rest, as in `clear locations not shown: 597`. With `--fit`, the steps are printed as usual, and the short report follows them. `--short` with `--json` is refused.
+
 Add `--json` for the same results as JSON. The exit code is 0 for a clear route, 1 for one that's restricted or blocked, 2 if the input is refused, and 3 if the output couldn't be written.
 
 To use the library in another Stet project, run `stet add DIR rail/clearance` there, where DIR is this folder. Then `import rail/clearance`, and call `assess(car, route)`. `read_car`, `read_route` and `read_plan` read the JSON. `assess` fails with `CantTooSteep` or `CurveTooTight`, naming the location, if it refuses a track. `fit(car, route, plan)` runs a plan, and can also fail with `BadStep`. [examples/widths.stet](examples/widths.stet) tries a car at several widths.
@@ -118,6 +120,10 @@ Proved of a plan, for any run that gives an answer:
 - A car only grows if it's clear as it stands. It grows by all that was asked, or else 1 mm more doesn't pass.
 - Growth skips no amount and no location. At each amount up to the answer, the car is valid input, and each location was either graded clear or cleared by a sweep over a range of amounts that includes it. That such a sweep is right is only tested, as described below.
 - Each step runs on the car that the earlier ones left, and the assessment is that of the car that's handed back. That car differs from the first only by the amounts reported. Part of this is checked on every call: each car is read back from JSON, and has to match what was written.
+
+Proved of what's chosen for a short report:
+
+- It has the same grade as the full one. It keeps exactly the locations that are restricted, blocked or have an excessive platform gap, unchanged and in order, and counts all the others. Its printed words and its exit code are only tested, by comparing them with the full report's on generated routes.
 
 The proofs stop where angles begin, so they take the swept area as it's given. They also don't show that a run never panics. These are only tested:
 
