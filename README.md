@@ -99,44 +99,47 @@ The limits on a cant and on high sections can't catch every slip. A cant of 200 
 
 ## What's proved, and what's tested
 
-Proved, for any run that gives an answer:
+Gaps are measured from the **swept area**, which is all the room that a car can take at a location, with its overhang, tilt, lean and sway. The proofs take that area as it's given, and measure from its edges. So "a car that's called clear hits nothing" rests on tests as well as proofs. The proofs also cover only runs that give an answer, and don't rule out a panic.
+
+Proved of a check:
 
 - Every location is judged, at its own speed or the car's top speed if that's lower. The route's grade is exactly that of its worst.
-- No track has a cant above one fifth of the gauge, whether it's a location's own or a neighbor's.
+- Nothing is graded if a cant is above one fifth of the gauge, whether it's a location's own or a neighbor's.
 - No car, whether proposed or in `traffic`, has a stretch where every section is more than 1,500 mm up. That's checked at run time, whenever a car is read or made.
 - Every tunnel, structure and platform is measured, with its own outline and the limit for its kind. So is every kind of car on every neighboring track, from a standstill up to that track's speed or its own top speed.
-- A car that may turn is swept both ways round, whether it's the proposed one or a passing one. The gap to an obstacle is the lesser of the proposed car's two, and it's only named as turned if the gap as drawn is wider. So neither way has less room than is reported, or too little at a permitted speed.
+- A car that may turn is swept both ways round, whether it's the proposed one or a passing one. The smaller gap is the one that's reported and judged. The car is only named as turned if its gap as drawn is wider.
 - Each track has the route's gauge, and its own center, tilt and radius.
-- Every section of a car is swept, over the movement of its own stretch. On a curve, the sideways range that's worked out for it holds every place along it on the car's center line. That includes the middle and the ends.
-- A reported gap is never more than the distance from any corner of the swept area to any edge of the obstacle, or the other way around. It's 0 or less if any two of their edges have a place in common. It's the measured gap, rounded down to a whole millimeter.
+- Every section of a car is swept. On a curve, the overhang that's worked out for a section covers every place along its center line, so neither the middle of the car nor an end is missed.
+- A reported gap is never more than the distance between the edges of the swept area and those of the obstacle. It's 0 or less if they touch or cross, and it rounds down to a whole millimeter.
 - A speed is only permitted if every gap meets its limit at that speed, at all lower speeds and when stopped. Each speed is checked with its own row of the sway table.
-- A location is only restricted or blocked by a measured gap that's too small, at no more than 1 km/h above the permitted speed. Of the gaps at those speeds, the one with the least to spare is reported as deciding. A clear location also names the one with the least to spare, if there's anything beside the track.
+- A location is only restricted or blocked if a measured gap is too small, at no more than 1 km/h above the permitted speed. The deciding gap is such a gap, and has the least to spare at the speed that it names. At another speed, a gap may be smaller still.
+- At a clear location, the deciding gap has the least to spare of all.
 - A body point's distance from the front is within the section that it names.
 - Every door is tried at every platform. Each whose measured gap is over the route's limit is reported, and no gap within the limit is.
 
-Proved of a plan, for any run that gives an answer:
+Proved of a plan:
 
-- A trim is enough, and no smaller one is. A step only gives up if a refusal ends its count, or no trim up to its limit would do.
+- A trim is enough, and no smaller one is. If a step gives up without naming a refusal, no trim up to its limit would do.
 - A car only grows if it's clear as it stands. It grows by all that was asked, or else 1 mm more doesn't pass.
-- Growth skips no amount and no location. At each amount up to the answer, the car is valid input, and each location was either graded clear or cleared by a sweep over a range of amounts that includes it. That such a sweep is right is only tested, as described below.
-- Each step runs on the car that the earlier ones left, and the assessment is that of the car that's handed back. That car differs from the first only by the amounts reported. Part of this is checked on every call: each car is read back from JSON, and has to match what was written.
+- Growth skips no amount and no location, and the car is valid input at each amount up to the answer. That it's also clear at each is only tested, because a shortcut clears whole ranges of amounts at once.
+- Each step runs on the car that the earlier ones left, and the assessment is the ordinary check of the car that's handed back. That car differs from the first only by the amounts reported. Part of this is checked on every call: each car is read back from JSON, and has to match what was written.
 
-Proved of what's chosen for a short report:
+Proved of a short report:
 
 - It has the same grade as the full one. It keeps exactly the locations that are restricted, blocked or have an excessive platform gap, unchanged and in order, and counts all the others. Its printed words and its exit code are only tested, by comparing them with the full report's on generated routes.
 
-The proofs stop where angles begin, so they take the swept area as it's given. They also don't show that a run never panics. These are only tested:
+Only tested:
 
-- That the swept area holds all of the lean, roll, tilt and sway, and the overhang of points off the center line. A separate plain model puts generated rigid cars, with up to four sections, on tracks of three gauges and curves down to 60 m. Nothing that the model can touch may be cleared. Other tests check arcs and rounding to the micrometer.
+- That the swept area holds all of the lean, roll, tilt and sway, and the overhang of points off the center line. A separate, simpler model puts generated rigid cars, with up to four sections, on tracks of three gauges and curves down to 60 m. Nothing that the model can touch may be cleared. Other tests check arcs and rounding to the micrometer.
 - That the area that's swept for a turned car is that of one drawn end for end. Generated cars that may turn get the least gaps, the lowest speed and the worst grade of separate runs for each pairing, with the same body points and platform gaps.
-- That a gap isn't too small. Against the model, none to a tunnel wall may be understated by 1.5 mm or more, and none to a passing train by 2 mm.
+- That a car isn't held back when it really has room. Against the model, a gap to a tunnel wall has to read less than 1.5 mm low, and a gap to a passing train less than 2 mm.
 - An overlap in which no edges cross, as when something is wholly inside the body, and the depth of any overlap. These have worked examples, and generated rectangles.
-- The body point. In the model it has to be on its section's outline, and able to come within 3 mm of its gap, to a speck or to a tunnel wall.
+- The body point. In the model it has to be on its section's outline, and able to come within 3 mm of its gap, to a tiny obstacle or to a tunnel wall.
 - Measuring a platform gap, which is compared with the model for generated doors on both sides.
-- That a sweep over a range of amounts never clears one that the ordinary check would fail. For generated cars and steps, on curves down to 18 m, its area has to hold the ordinary one at amounts within the range, to the micrometer. Generated searches also have to end where a plain count does.
+- That the shortcut for growth never clears an amount that the ordinary check would fail. For generated cars and steps, on curves down to 18 m, the area that it uses has to hold the swept area at amounts within its range, to the micrometer. Generated searches also have to end where trying each amount in turn does.
 - Which plans and which trims are refused, and the location, gap and reason that a step reports.
 - Reading the input, and writing the report, the JSON and the exit code.
 
-The rules for valid input are checked at run time. `assess` checks cants and curves. The rest are checked whenever a car or a route is read or made, and a program that makes an invalid one panics there. They include that the sections cover the car, that each sill is on the body, and that the bogies fit under it. Apart from the two that are proved above, it's only tested that they refuse what they should. For all of them, it's only tested that they accept good input.
+The rules for valid input are checked at run time. `assess` checks cants and curves. The rest are checked whenever a car or a route is read or made, and a program that makes an invalid one panics there. They include that the sections cover the car, that each sill is on the body, and that the bogies fit under it. Only the refusals of steep cants and of high sections are proved. That other bad input is refused, and that good input is accepted, is only tested.
 
 The model shares the library's picture of how a car leans and sways, which NOTES.md describes. Neither has been compared with a survey or a published standard.
