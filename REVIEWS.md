@@ -57,3 +57,54 @@ The open question in NOTES.md also stands. `--short` shows a clear location that
 - Files that are empty, cut short, doubled, swapped or in Shift JIS. Repeated keys, nulls, bad plans, Japanese names, names with control characters, and a full disk.
 - Time, with outlines of 200 corners, tunnels of 2,000, up to 100 sections, and a plan on 600 identical locations. That plan took 1.5 s on a curve of 255 m, and 9 s on one of 250 m.
 - The library, added to another project.
+
+## 2027-01-09, of 969100b
+
+A second review of the same code, so the two bugs above still stand. There are two more: a grade that gets worse as the line gets slower, and a slow check. No gap was found to read too high. The box and the route line are as above.
+
+### Bugs
+
+**3. A location that's clear at 100 km/h is blocked when its speed is 80.** Give the box this suspension and sway:
+
+    "suspension": {"roll_center_mm": 600, "flexibility": 0.3, "max_lean_deg": 3},
+    "sway": [{"speed_kmh": 0, "lateral_mm": 0, "vertical_mm": 0, "roll_deg": 0},
+             {"speed_kmh": 100, "lateral_mm": 50, "vertical_mm": 0, "roll_deg": 0.4}]
+
+Check it on line with this one location, and then change only `speed_kmh`:
+
+    {"name": "A", "speed_kmh": 100,
+     "curve": {"toward": "left", "radius_m": 1100}, "tilt": {"toward": "left", "cant_mm": 59},
+     "structures": [{"name": "wall", "outline": [[-1838, 0], [-2338, 0], [-2338, 5000], [-1838, 5000]]}]}
+
+- Right answer: clear at each speed. The least gap works out at 100.07 mm, and 100 is needed. A gap may read 1 mm low, but the answers still have to agree. Rule 4 in NOTES.md says that a car that's given a speed also clears at every lower one.
+- What it did: clear at 100, restricted to 69 at 90, **blocked at 80**, clear at 60, and blocked at 40. At 100 it says that the gap is 100 mm "at up to 100 km/h", and at 80 that it's 99 mm "at up to 1 km/h".
+- The example car does it too. With a radius of 350, a cant of 26 and the wall's face at -1781, it's clear at 120, but restricted to 11 at 35.
+- It errs on the safe side, and was only seen with less than 1 mm to spare, which is where `--fit` leaves a car. Of 2,016 curves with an inside wall at exactly the limit for the example car at 120, 61 weren't clear at some lower speed.
+
+**4. The ordinary check of one location takes two minutes if a neighbor's `center` is typed in meters.** This needs no `--fit`, but does need a detailed car. Add these lines to bug 2's script, before its last loop, and run `tmp/main tmp/car.json tmp/route.json`:
+
+    car["may_turn"] = True
+    car["sway"] = [{"speed_kmh": v, "lateral_mm": 15 + v // 4, "vertical_mm": 10 + v // 6,
+                    "roll_deg": round(v * 0.0075, 3)} for v in range(0, 121, 10)]
+    route["locations"][0]["neighbors"][0]["center"] = [4, 0]
+
+- Right answer: blocked, in seconds. With `[4000, 0]` the check takes 2 s.
+- What it did: blocked, after 123 s, with nothing printed meanwhile. A center of `[500, 0]`, as on interlaced track, took 59 s.
+
+### Gaps that could hurt, for the owner to decide
+
+The command exits with 0 in all of these.
+
+- **A car on a neighboring track is never checked against the walls.** Take a tunnel from (-1700, -300) to (4900, 5000), with a neighbor at 3600. It's clear, and the report lists the box on that track, where it overlaps the tunnel by 150 mm. Each track needs a run of its own, and README.md doesn't say so.
+- **Half a cross section passes for a whole one.** Draw the box from x = 0 to 1400 only, with a wall at -1450. It's clear, with 1,400 mm. The whole box is blocked.
+- **A radius typed in millimeters, like the other lengths, turns blocked into clear.** With a wall at 1600 on a curve to the right, the box is blocked at 160, and clear at 160000.
+- **A trim can make a platform gap excessive.** Give the box a door with its sill at (1400, 1100), a platform edge at 1590, and location D. Trimming the sides and the door by 100 mm takes the gap from 190 to 290 mm. The report lists it, but the step doesn't mention it.
+- **"Middle of the car" means midway between the pivots.** With the box's front pivot at 6,000, the report uses those words for a place 11,500 from the front. Only the JSON gives the distance.
+
+### What was tried
+
+- Changing only a location's speed, on about 4,800 combinations of car, curve and wall. That found bug 3.
+- 1,000 generated cars on 8 locations each, against the same ones mirrored, with their ends swapped, with sections split, doubled or reordered, and with outlines reversed. They had shared bogies, concave parts, high roll centers, and sway that falls with speed. Speeds were equal, and gaps agreed to 1 mm.
+- Time, with up to 121 sway rows, tunnels of 10,000 corners, deep overlaps, and 60,000 locations (51 s). Growing a car of 100 sections by 10,000 mm took 40 s, with nothing beside the track.
+- A byte order mark, UTF-16, odd spellings of numbers, half a surrogate pair, and deeply nested plans. Input through links and pipes, repeated options, and a closed output.
+- A fitted car piped back into its own plan. From another project, a step made in code, and results saved as JSON, altered and read back.
