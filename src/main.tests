@@ -4,8 +4,8 @@ import ./car { Car, Door, Section }
 import ./plan { Step }
 import ./route { Curve, Location, Neighbor, Outline, Route, Structure }
 import ./samples {
-  beside_wall, box_car, lengthening, line_of, platform_at, rectangle, route_of, section_of, sides,
-  sideways, tall_car, widening,
+  beside_wall, box_car, box_json, lengthening, line_of, platform_at, rectangle, route_of,
+  section_of, sides, sideways, tall_car, widening,
 }
 import ./track { Tilt }
 
@@ -580,5 +580,60 @@ test "a short report is the full one, less what it counts" (stops: Stops) with s
 
     expect run_command("--short car route")
       == CommandResult { exit_code: full.exit_code, stdout: expected + not_shown(skipped) }
+  })
+}
+
+// The files "car" and "route" are refused with this message, whatever the options.
+fn expect_refusal(message: Str) {
+  write_file("plan", json.encode([lengthening([10_000], 5)]))
+  for options in ["", " --json", " --short", " --fit plan"] {
+    expect run_command("car route{options}") == refusal(message)
+  }
+}
+
+fn beside_left_wall(x: Int) -> Location {
+  wall = Structure { name: "wall", outline: rectangle(x - 500, 0, x, 5000) }
+  Location { ..open_track(), structures: [wall] }
+}
+
+fn body_between(left: Int, right: Int, to_mm: Int = 20_000) -> Section {
+  section_of("body", 0, to_mm, rectangle(left, 200, right, 3600))
+}
+
+const one_sided = "both sides must be drawn: at every place along the car, the sections that have a corner 1500 mm or less above the rails must have corners left and right of the center line"
+
+test "half a body is refused" with scenarios {
+  duct = section_of("duct", 0, 20_000, rectangle(-300, 3600, 300, 3800))
+  car = box_json(
+    each<List<Section>>(
+      [body_between(0, 1400)],
+      [body_between(-1400, 0)],
+      [body_between(0, 1400), duct],
+      [body_between(0, 1400), body_between(-1400, 0, 19_999)],
+    )
+  )
+  with_files(car, json.encode(line_through(beside_left_wall(-1450))), () => {
+    expect_refusal("car: {one_sided}")
+  })
+}
+
+test "half a body is refused in the traffic too" with scenarios {
+  box = tall_car("box", 1400)
+  route = json.encode(Route { ..line_through(beside_left_wall(-1450)), traffic: [box] })
+  whole = json.encode(box)
+  with_files(whole, route.replace(whole, box_json([body_between(0, 1400)])), () => {
+    expect_refusal(`route: "traffic[0]": ` + one_sided)
+  })
+}
+
+test "the two sides may be separate sections, and a millimeter is a side" with scenarios {
+  (sections, headline, gap_mm) = each<(List<Section>, Str, Int)>(
+    ([body_between(0, 1400), body_between(-1400, 0)], "blocked", 50),
+    ([body_between(-1, 1400)], "clear at 100 km/h", 1449),
+  )
+  with_files(box_json(sections), json.encode(line_through(beside_left_wall(-1450))), () => {
+    lines = run_command("car route").stdout.lines()
+    expect lines[2] == "km 7: {headline}"
+    expect lines[4] == "  deciding gap: {gap_mm} mm to structure wall when stopped (needs 100)"
   })
 }

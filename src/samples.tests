@@ -1,4 +1,5 @@
 // Cars and places that the tests share. Their numbers are round, so results can be worked by hand.
+import json { Json }
 import ./car { Bogies, Car, Corner, Door, Section, Suspension, Sway }
 import ./plan { Allowance, Names, Places, Step }
 import ./plane { Point }
@@ -33,6 +34,20 @@ pub fn box_section(name: Str, from_mm: Int, to_mm: Int, half_width: Int) -> Sect
 pub fn tall_car(name: Str, right_side: Int) -> Car {
   body = section_of("body", 0, 20_000, rectangle(-1400, 200, right_side, 3600))
   Car { ..box_car(), name, top_speed_kmh: 100, sections: [body], doors: [] }
+}
+
+data Drawing { sections: List<Section> }
+
+Drawing is Json
+
+// The tall car's JSON with these sections, which needn't make a valid car.
+pub fn box_json(take sections: List<Section>) -> Text {
+  box = tall_car("box", 1400)
+  json.encode(box).replace(sections_field(box.sections), sections_field(sections))
+}
+
+fn sections_field(take sections: List<Section>) -> Text {
+  json.encode(Drawing { sections }).trim_prefix("\{").trim_suffix("}")
 }
 
 // Its corners are named a, b, c and so on.
