@@ -103,6 +103,9 @@ pub fn assess(car: Car, route: Route) -> Assessment fails CurveTooTight | CantTo
   // Nor if any car has a stretch with only high sections.
   claim reaches_down(car), every other in route.traffic { reaches_down(other) }
 
+  // Nor if any car has a stretch that's drawn on only one side.
+  claim has_both_sides(car), every other in route.traffic { has_both_sides(other) }
+
   // The route has the grade of its worst location.
   claim if succeeds {
     every finding in result.locations { result.grade.severity >= finding.verdict.grade.severity }
@@ -140,6 +143,20 @@ spec fn reaches_down(car: Car) -> Bool {
     any section in car.sections {
       section.from_mm <= at < section.to_mm
         and any corner in section.outline { corner.at.1 <= 1500 }
+    }
+  }
+}
+
+// Whether each millimeter of the car has such a section on the left of the center line, and one on
+// the right.
+spec fn has_both_sides(car: Car) -> Bool { has_side(car, -1) and has_side(car, 1) }
+
+spec fn has_side(car: Car, sign: Int) -> Bool {
+  every at in 0..car.length_mm {
+    any section in car.sections {
+      section.from_mm <= at < section.to_mm
+        and (any corner in section.outline { corner.at.1 <= 1500 })
+        and (any corner in section.outline { corner.at.0 * sign > 0 })
     }
   }
 }

@@ -1,4 +1,5 @@
-import ./samples { box_car, box_section, section_of, sideways }
+import ./route { Outline }
+import ./samples { box_car, box_json, box_section, section_of, sideways }
 
 // Reads a car with one piece of its JSON replaced.
 fn refusal(before: Str, after: Str, car: Car = box_car()) -> Text {
@@ -73,6 +74,38 @@ test "low sections may share the length, but not one millimeter may have only hi
   expect refusal(before, before, car) == "accepted"
   expect refusal(before, after, car)
     == "at every place along the car, a section must have a corner 1500 mm or less above the rails"
+}
+
+type Mark = Int where 0 <= it <= 4
+type Across = Int where -1 <= it <= 1
+
+const marks = [0, 1, 7000, 19_999, 20_000]
+
+// A triangle between two of the marks. Its lowest corner is on the center line.
+data Patch { ends: (Mark, Mark), top: (Across, Across), is_low: Bool }
+
+fn Patch.section(self) -> Section? {
+  if @ends.0 == @ends.1 or @top.0 == @top.1 { return none }
+  outline: Outline = [(0, if @is_low { 1500 } else { 1501 }), (@top.0, 3000), (@top.1, 3000)]
+  section_of("patch", marks[min(@ends.0, @ends.1)], marks[max(@ends.0, @ends.1)], outline)
+}
+
+test "a car is accepted just if its low sections have both sides between them, all along it" (
+  patches: List<Patch>,
+  half: Across,
+) {
+  whole = Patch { ends: (0, 4), top: (0, half), is_low: true }
+  sections = ([whole] + patches).filter_map(patch => patch.section())
+  is_whole = marks[..4].all(at => {
+    low = sections.filter(section => {
+      section.from_mm <= at < section.to_mm and section.outline[0].at.1 == 1500
+    })
+
+    xs = low.flat_map(section => section.outline.map(corner => Int(corner.at.0)))
+    xs.has(-1) and xs.has(1)
+  })
+
+  expect (json.try_decode<Car>(box_json(sections)) is not none) == is_whole
 }
 
 fn bogie_refusal(front_mm: Int, rear_mm: Int, wheelbase_mm: Int) -> Text {
