@@ -74,7 +74,7 @@ The car and the route in examples/ use every field but a car's `may_turn` and a 
 |-|-|
 | `name`, `length_mm`, `top_speed_kmh` | A location is judged at its own speed or this one, whichever is lower. |
 | `bogies` | The two wheel assemblies: where their pivots are, from the car's front, and the wheelbase of one. That must be less than the distance between the pivots, and keep the axles under the car, unless a pivot is at the very end. |
-| `sections` | Outlines with named corners. Each holds from `from_mm` to `to_mm` along the car, so draw a taper as steps that contain it. They may overlap, and must cover the whole length. At every place along the car, at least one of them must have a corner 1,500 mm or less above the rails. Higher ones are checked for clearance too. |
+| `sections` | Outlines with named corners. Each holds from `from_mm` to `to_mm` along the car, so draw a taper as steps that contain it. They may overlap, and must cover the whole length. At every place along the car, at least one of them must have a corner 1,500 mm or less above the rails. Both sides must be drawn: those low sections must have, between them, a corner left of the center line and a corner right of it. A corner on the line is on neither side. Higher sections are checked for clearance too. |
 | `doors` | Where each doorway is, and its sill's half width and height. A door is on both sides, and its sill must be on or within the sections all along the doorway. |
 | `suspension` | The body leans about `roll_center_mm`, by `flexibility` times the angle that the track's tilt leaves unbalanced, up to `max_lean_deg`. |
 | `sway` | Rows from 0 km/h to at least the top speed. Each gives the most that any part of the body shifts, bounces and rolls, each way, at speeds above the row before and up to its own. Include track tolerances, wheel play and yaw here. |
@@ -95,7 +95,10 @@ The car and the route in examples/ use every field but a car's `may_turn` and a 
 | `platforms` | Solid outlines, each with the corner that's its `edge`. |
 | `neighbors` | Parallel tracks, with their `center` and `speed_kmh`. Each tilts like this one unless it has its own `tilt`. |
 
-The limits on a cant and on high sections can't catch every slip. A cant of 200 typed for 20 gets through, and so does a missing stretch of body above an underfloor pipe that runs the whole length.
+These rules can't catch every slip. These get through:
+
+- A cant of 200 typed for 20.
+- A missing stretch of body, or half a body, above an underfloor pipe that runs the whole length and crosses the center line.
 
 ## What's proved, and what's tested
 
@@ -105,7 +108,7 @@ Proved of a check:
 
 - Every location is judged, at its own speed or the car's top speed if that's lower. The route's grade is exactly that of its worst.
 - Nothing is graded if a cant is above one fifth of the gauge, whether it's a location's own or a neighbor's.
-- No car, whether proposed or in `traffic`, has a stretch where every section is more than 1,500 mm up. That's checked at run time, whenever a car is read or made.
+- No car, whether proposed or in `traffic`, has a stretch where every section is more than 1,500 mm up, or where the lower ones are all on one side. That's checked at run time, whenever a car is read or made.
 - Every tunnel, structure and platform is measured, with its own outline and the limit for its kind. So is every kind of car on every neighboring track, from a standstill up to that track's speed or its own top speed.
 - A car that may turn is swept both ways round, whether it's the proposed one or a passing one. The smaller gap is the one that's reported and judged. The car is only named as turned if its gap as drawn is wider.
 - Each track has the route's gauge, and its own center, tilt and radius.
@@ -140,6 +143,6 @@ Only tested:
 - Which plans and which trims are refused, and the location, gap and reason that a step reports.
 - Reading the input, and writing the report, the JSON and the exit code.
 
-The rules for valid input are checked at run time. `assess` checks cants and curves. The rest are checked whenever a car or a route is read or made, and a program that makes an invalid one panics there. They include that the sections cover the car, that each sill is on the body, and that the bogies fit under it. Only the refusals of steep cants and of high sections are proved. That other bad input is refused, and that good input is accepted, is only tested.
+The rules for valid input are checked at run time. `assess` checks cants and curves. The rest are checked whenever a car or a route is read or made, and a program that makes an invalid one panics there. They include that the sections cover the car, that each sill is on the body, and that the bogies fit under it. Only the refusals that are listed under "Proved of a check" are proved. That other bad input is refused, and that good input is accepted, is only tested.
 
 The model shares the library's picture of how a car leans and sways, which NOTES.md describes. Neither has been compared with a survey or a published standard.

@@ -4,7 +4,7 @@ pub module
 
 import json { Json }
 import ./src/boarding { excessive_gaps }
-import ./src/car
+import ./src/car { has_side }
 import ./src/envelope
 import ./src/fitting
 import ./src/grading { judge }
@@ -147,18 +147,8 @@ spec fn reaches_down(car: Car) -> Bool {
   }
 }
 
-// Whether each millimeter of the car has such a section on the left of the center line, and one on
-// the right.
-spec fn has_both_sides(car: Car) -> Bool { has_side(car, -1) and has_side(car, 1) }
-
-spec fn has_side(car: Car, sign: Int) -> Bool {
-  every at in 0..car.length_mm {
-    any section in car.sections {
-      section.from_mm <= at < section.to_mm
-        and (any corner in section.outline { corner.at.1 <= 1500 })
-        and (any corner in section.outline { corner.at.0 * sign > 0 })
-    }
-  }
+spec fn has_both_sides(car: Car) -> Bool {
+  has_side(car.sections, car.length_mm, :left) and has_side(car.sections, car.length_mm, :right)
 }
 
 fn examine(car: Car, route: Route, location: Location) -> Finding

@@ -2,6 +2,7 @@
 import json { Json }
 import ./plane { Point }
 import ./polygon { Polygon }
+import ./track { Side }
 import ./units { Degrees, Millimeters, MovingSpeed, Name, Speed, Spot, to_point }
 
 pub data Car {
@@ -23,6 +24,8 @@ pub data Car {
     is_covered(0, length_mm, sections), "the sections must cover the car's whole length",
     is_covered(0, length_mm, sections.filter(section => section.is_low())),
     "at every place along the car, a section must have a corner 1500 mm or less above the rails",
+    draws_side(sections, length_mm, :left) and draws_side(sections, length_mm, :right),
+    "both sides must be drawn: at every place along the car, the sections that have a corner 1500 mm or less above the rails must have corners left and right of the center line",
     doors.all(door => door.is_on_body(sections)),
     "a door's sill must be on or within the body, on both sides and all along the doorway",
     sway.any(row => row.speed_kmh >= top_speed_kmh), "the sway table must reach the top speed"
@@ -79,6 +82,27 @@ internal fn Section.corners(self, facing: Facing) -> List<Point> {
 
 // Something on the roof may run the whole length, and mustn't hide that the body was left out.
 fn Section.is_low(self) -> Bool { @outline.any(corner => corner.at.1 <= 1500) }
+
+// A symmetric car is often drawn as half a cross section, and its other half would go unchecked.
+fn draws_side(sections: [Section], length_mm: Millimeters, side: Side) -> Bool {
+  claim if result { has_side(sections, length_mm, side) }
+
+  is_covered(0, length_mm, sections.filter(section => {
+    section.is_low() and section.outline.any(corner => corner.at.0 * side.sign > 0)
+  }))
+}
+
+// Whether each millimeter is in a section that comes down to 1,500 mm above the rails, and has a
+// corner on this side of the center line.
+pub spec fn has_side(sections: [Section], length_mm: Int, side: Side) -> Bool {
+  every at in 0..length_mm {
+    any section in sections {
+      section.from_mm <= at < section.to_mm
+        and (any corner in section.outline { corner.at.1 <= 1500 })
+        and (any corner in section.outline { corner.at.0 * side.sign > 0 })
+    }
+  }
+}
 
 fn Section.holds(self, spot: Spot) -> Bool { Polygon(@corners(:as_drawn)).holds(to_point(spot)) }
 
