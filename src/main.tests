@@ -637,3 +637,28 @@ test "the two sides may be separate sections, and a millimeter is a side" with s
     expect lines[4] == "  deciding gap: {gap_mm} mm to structure wall when stopped (needs 100)"
   })
 }
+
+// The route's JSON, with a wall at 1600 inside a curve of this radius.
+fn curve_json(radius_m: Str, take neighbors: List<Neighbor> = []) -> Text {
+  location = Location { ..on_tight_curve(rectangle(1600, 0, 2100, 5000)), neighbors }
+  json.encode(line_through(location)).replace("160.000", radius_m)
+}
+
+test "a radius that's typed in millimeters is refused" with scenarios {
+  with_files(json.encode(tall_car("box", 1400)), curve_json(each("160000", "50000.001")), () => {
+    expect_refusal(`route: "locations[0].curve.radius_m": must be 1 to 50000`)
+  })
+}
+
+test "a radius may be 50,000 m, and a neighbor's may be more" with scenarios {
+  (route, headline, gap_mm) = each(
+    (curve_json("160"), "blocked", 43),
+    (curve_json("50000"), "clear at 100 km/h", 199),
+    (curve_json("50000", beside_track(-4000).neighbors), "clear at 100 km/h", 199),
+  )
+  with_files(json.encode(tall_car("box", 1400)), route, () => {
+    lines = run_command("car route").stdout.lines()
+    expect lines[2] == "km 7: {headline}"
+    expect lines[4] == "  deciding gap: {gap_mm} mm to structure wall when stopped (needs 100)"
+  })
+}
