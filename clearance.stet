@@ -100,6 +100,11 @@ pub fn assess(car: Car, route: Route) -> Assessment fails CurveTooTight | CantTo
     every location in route.locations { cants_fit(location, route.gauge_mm) }
   }
 
+  // Nor if any location's radius is above 50,000 m.
+  claim every location in route.locations {
+    if location.curve is some(curve) { curve.radius_m <= 50_000 }
+  }
+
   // Nor if any car has a stretch with only high sections.
   claim reaches_down(car), every other in route.traffic { reaches_down(other) }
 
