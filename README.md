@@ -89,7 +89,7 @@ The car and the route in examples/ use every field but a car's `may_turn` and a 
 
 | A location's | |
 |-|-|
-| `curve`, `tilt` | The side that the track turns toward and its radius, and the side of the lower rail and the cant. Without them it's straight and level. A cant may be at most one fifth of the gauge, and so may a neighbor's. |
+| `curve`, `tilt` | The side that the track turns toward and its radius, and the side of the lower rail and the cant. Without them it's straight and level. The radius is in meters, and at most 50,000, though a neighbor's may work out at more. A cant may be at most one fifth of the gauge, and so may a neighbor's. |
 | `tunnels` | Outlines of openings, including their floors. These and the other outlines are measured level and plumb, from midway between the tops of the rails. |
 | `structures` | Outlines of solid things. |
 | `platforms` | Solid outlines, each with the corner that's its `edge`. |
@@ -98,6 +98,7 @@ The car and the route in examples/ use every field but a car's `may_turn` and a 
 These rules can't catch every slip. These get through:
 
 - A cant of 200 typed for 20.
+- A radius of 50 m or less that's typed in millimeters.
 - A missing stretch of body, or half a body, above an underfloor pipe that runs the whole length and crosses the center line.
 
 ## What's proved, and what's tested
@@ -107,7 +108,7 @@ Gaps are measured from the **swept area**, which is all the room that a car can 
 Proved of a check:
 
 - Every location is judged, at its own speed or the car's top speed if that's lower. The route's grade is exactly that of its worst.
-- Nothing is graded if a cant is above one fifth of the gauge, whether it's a location's own or a neighbor's.
+- Nothing is graded if a cant is above one fifth of the gauge, whether it's a location's own or a neighbor's, or if a location's radius is above 50,000 m.
 - No car, whether proposed or in `traffic`, has a stretch where every section is more than 1,500 mm up, or where the lower ones are all on one side. That's checked at run time, whenever a car is read or made.
 - Every tunnel, structure and platform is measured, with its own outline and the limit for its kind. So is every kind of car on every neighboring track, from a standstill up to that track's speed or its own top speed.
 - A car that may turn is swept both ways round, whether it's the proposed one or a passing one. The smaller gap is the one that's reported and judged. The car is only named as turned if its gap as drawn is wider.

@@ -101,7 +101,7 @@ test "numbers at the ends of their ranges are judged without overflow" {
   location = Location {
     name: "huge",
     speed_kmh: 1000,
-    curve: Curve { toward: :left, radius_m: each(70.711, 1_000_000) },
+    curve: Curve { toward: :left, radius_m: each(70.711, 50_000) },
     tilt: Tilt { toward: :right, cant_mm: each(0, most / 5) },
     tunnels: [Structure { name: "tunnel", outline: corners }],
     platforms: [Platform { name: "platform", outline: corners, edge: (most, most) }],

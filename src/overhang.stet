@@ -5,8 +5,8 @@
 // a tight curve.
 import ./car { Bogies, Span }
 
-// In micrometers, up to 1,000 km and a little more for a track beside that.
-pub type Radius = Int where 0 < it <= 1_001_000_000_000
+// In micrometers, up to 50 km and a little more for a track beside that.
+pub type Radius = Int where 0 < it <= 50_100_000_000
 
 // In micrometers from the front of the car.
 pub type Position = Int where 0 <= it <= 100_000_000

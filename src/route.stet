@@ -41,7 +41,8 @@ pub data Neighbor { name: Name, center: Spot, speed_kmh: Speed, tilt: Tilt? }
 
 pub data Curve { toward: Side, radius_m: Meters }
 
-pub type Meters = Decimal(3) where 1 <= it <= 1_000_000
+// Every other length is in millimeters, so a greater radius is likely to have been typed in those.
+pub type Meters = Decimal(3) where 1 <= it <= 50_000
 
 pub data Structure { name: Name, outline: Outline }
 

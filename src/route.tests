@@ -11,7 +11,7 @@ fn refusal(before: Str, after: Str) -> Text {
 
 test "a route that's incomplete or makes no sense is refused" {
   expect refusal("400.000", "400") == "accepted"
-  expect refusal("400.000", "0") == `"locations[0].curve.radius_m": must be 1 to 1000000`
+  expect refusal("400.000", "0") == `"locations[0].curve.radius_m": must be 1 to 50000`
   expect refusal(`"structure_mm":50`, `"structure_mm":0`)
     == `"limits.structure_mm": must be 1 to 100000`
   expect refusal(`"edge":[-1560,`, `"edge":[-1561,`)
