@@ -662,3 +662,15 @@ test "a radius may be 50,000 m, and a neighbor's may be more" with scenarios {
     expect lines[4] == "  deciding gap: {gap_mm} mm to structure wall when stopped (needs 100)"
   })
 }
+
+test "a gauge has to be at least 1 mm" with scenarios {
+  gauge_mm = each(0, -1, 1)
+  route = json.encode(line_through(open_track())).replace(":1067,", ":{gauge_mm},")
+  with_files(json.encode(tall_car("box", 1400)), route, () => {
+    if gauge_mm == 1 {
+      expect run_command("car route").stdout == "box on line: clear\n\nkm 7: clear at 100 km/h\n"
+    } else {
+      expect_refusal(`route: "gauge_mm": must be 1 to 100000`)
+    }
+  })
+}
