@@ -100,7 +100,8 @@ pub fn assess(car: Car, route: Route) -> Assessment fails CurveTooTight | CantTo
     every location in route.locations { cants_fit(location, route.gauge_mm) }
   }
 
-  // Nor if any location's radius is above 50,000 m.
+  // Nor if the gauge is 0, or any location's radius is above 50,000 m.
+  claim route.gauge_mm > 0
   claim every location in route.locations {
     if location.curve is some(curve) { curve.radius_m <= 50_000 }
   }

@@ -149,6 +149,9 @@ pub spec fn lies_at(track: Track, route: Route, location: Location, at: Spot, ti
 internal fn track_for(car: Car, route: Route, location: Location, at: Spot, tilt: Tilt) -> Track {
   claim if succeeds { lies_at(result, route, location, at, tilt) }
 
+  // Any route that can be read either makes a track or is refused.
+  claim never panics
+
   if 5 * tilt.cant_mm > route.gauge_mm {
     fail CantTooSteep { location: location.name, cant_mm: tilt.cant_mm }
   }
