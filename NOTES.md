@@ -12,7 +12,7 @@
 6. Every door that leaves too wide a gap to a platform is reported.
 7. Data that's incomplete or makes no sense is refused, and never graded.
 8. If my car may turn, I'm never given more room, a higher speed or a better grade than it has either way round, against a passing car either way that it may face.
-9. A cant above a fifth of the gauge or a location's radius above 50,000 m is never graded, and nor is a car with a stretch that has only high sections or is drawn on only one side.
+9. A gauge of 0, a cant above a fifth of the gauge or a location's radius above 50,000 m is never graded, and nor is a car with a stretch that has only high sections or is drawn on only one side.
 10. If I'm told that my car can grow by an amount, it's clear at that amount and at every smaller one down to 0.
 11. If I'm given a trim, it's enough, and no smaller one is.
 12. The car that I'm handed differs from mine only by the amounts reported, and checking it gives exactly the assessment shown.

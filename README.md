@@ -82,7 +82,7 @@ The car and the route in examples/ use every field but a car's `may_turn` and a 
 
 | A route's | |
 |-|-|
-| `name`, `gauge_mm` | The gauge is the distance that cant is measured over. |
+| `name`, `gauge_mm` | The gauge is the distance that cant is measured over, and can't be 0. |
 | `limits` | The least gaps to tunnels and structures, to platforms and to passing trains, and the widest gap at a door. |
 | `traffic` | Optional. Existing cars that run on the neighboring tracks. The proposed car is always tried against its own kind too. |
 | `locations` | Each has a `name` and a `speed_kmh`, and may have any of the following. |
@@ -108,7 +108,7 @@ Gaps are measured from the **swept area**, which is all the room that a car can 
 Proved of a check:
 
 - Every location is judged, at its own speed or the car's top speed if that's lower. The route's grade is exactly that of its worst.
-- Nothing is graded if a cant is above one fifth of the gauge, whether it's a location's own or a neighbor's, or if a location's radius is above 50,000 m.
+- Nothing is graded if a cant is above one fifth of the gauge, whether it's a location's own or a neighbor's. Nor is it if the gauge is 0, or a location's radius is above 50,000 m.
 - No car, whether proposed or in `traffic`, has a stretch where every section is more than 1,500 mm up, or where the lower ones are all on one side. That's checked at run time, whenever a car is read or made.
 - Every tunnel, structure and platform is measured, with its own outline and the limit for its kind. So is every kind of car on every neighboring track, from a standstill up to that track's speed or its own top speed.
 - A car that may turn is swept both ways round, whether it's the proposed one or a passing one. The smaller gap is the one that's reported and judged. The car is only named as turned if its gap as drawn is wider.

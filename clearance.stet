@@ -39,6 +39,7 @@ pub type Structure = route.Structure
 pub type Platform = route.Platform
 pub type Outline = route.Outline
 pub type Neighbor = route.Neighbor
+pub type Gauge = track.Gauge
 pub type Tilt = track.Tilt
 pub type Side = track.Side
 

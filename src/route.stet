@@ -3,12 +3,12 @@
 import json { Json }
 import ./car { Car }
 import ./polygon
-import ./track { Side, Tilt }
+import ./track { Gauge, Side, Tilt }
 import ./units { Millimeters, MovingSpeed, Name, Speed, Spot, to_point }
 
 pub data Route {
   name: Name,
-  gauge_mm: Millimeters,
+  gauge_mm: Gauge,
   limits: Limits,
   locations: List<Location>,
   traffic: List<Car> = [],  // the existing cars that run on neighboring tracks

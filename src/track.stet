@@ -10,8 +10,10 @@ pub table Side | sign: Int {
 }
 
 // `center` is midway between the tops of the rails, and the track tilts about it.
-pub data Track { center: Point, gauge_mm: Millimeters, bend: Bend?, tilt: Tilt }
+pub data Track { center: Point, gauge_mm: Gauge, bend: Bend?, tilt: Tilt }
   where tilt.cant_mm < gauge_mm
+
+pub type Gauge = Int where 1 <= it <= 100_000  // in millimeters
 
 pub data Bend { toward: Side, radius: Radius }
 
