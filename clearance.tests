@@ -1,6 +1,6 @@
 import ./src/car { Bogies, Corner, Door, Section, Suspension, Sway }
 import ./src/route { Curve, Neighbor, Platform, Structure }
-import ./src/samples { beside_wall, box_car, rectangle, route_of, sideways }
+import ./src/samples { beside_wall, box_car, line_of, rectangle, route_of, sideways, tall_car }
 import ./src/track { Tilt }
 
 // A wall that gives the swaying car each grade.
@@ -27,6 +27,59 @@ test "a location is judged at its line speed, or the car's top speed if that's l
   verdicts = assess(swaying_car(), route).locations.map(finding => finding.verdict)
   expect verdicts.map(verdict => (verdict.wanted_kmh, verdict.grade))
     == [(60, :clear), (61, :speed_restricted), (120, :speed_restricted)]
+}
+
+fn leaning_box() -> Car {
+  Car {
+    ..tall_car("box", 1400),
+    suspension: Suspension { roll_center_mm: 600, flexibility: 0.3, max_lean_deg: 3 },
+    sway: [sideways(0, 0), Sway { ..sideways(100, 50), roll_deg: 0.4 }],
+  }
+}
+
+const wide_car: Str = embed "examples/wide-car.json"
+
+fn left_curve(radius_m: Meters, cant_mm: Int) -> Location {
+  Location {
+    name: "bend",
+    speed_kmh: 100,
+    curve: Curve { toward: :left, radius_m },
+    tilt: Tilt { toward: :left, cant_mm },
+  }
+}
+
+// The different grades at the car's speeds, with a wall on the left whose face is at x.
+fn grades_beside(car: Car, location: Location, x: Int) -> List<Grade> {
+  structures = [Structure { name: "wall", outline: rectangle(x - 500, 0, x, 5000) }]
+  route = line_of(List.filled_by(car.top_speed_kmh, index => Location {
+    ..location,
+    speed_kmh: index + 1,
+    structures,
+  }))
+
+  Set.of(assess(car, route).locations.map(finding => finding.verdict.grade)).keys()
+}
+
+test "every speed agrees about a wall that leaves under a millimeter to spare" {
+  (car, location, x) = each(
+    (leaning_box(), left_curve(1100, 59), -1838),
+    (read_car(wide_car), left_curve(350, 26), -1781),
+  )
+  expect grades_beside(car, location, x + 1) == [:blocked]
+  expect grades_beside(car, location, x - 1) == [:clear]
+  grades = grades_beside(car, location, x)
+  expect grades == [:clear] or grades == [:blocked]
+}
+
+test "slowing the next track never lowers the permitted speed" {
+  route = line_of(List.filled_by(100, index => Location {
+    ..left_curve(410, 56),
+    neighbors: [Neighbor { name: "up", center: (3380, 0), speed_kmh: 100 - index, tilt: none }],
+  }))
+
+  verdicts = assess(leaning_box(), route).locations.map(finding => finding.verdict)
+  expect verdicts.map(verdict => verdict.permitted_kmh).is_sorted()
+  expect verdicts.map(verdict => -verdict.grade.severity).is_sorted()
 }
 
 test "too steep a cant is found at any location, and on any neighbor" {
