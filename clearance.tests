@@ -1,4 +1,5 @@
 import ./src/car { Bogies, Corner, Door, Section, Suspension, Sway }
+import ./src/model { Design, Percent }
 import ./src/route { Curve, Neighbor, Platform, Structure }
 import ./src/samples { beside_wall, box_car, line_of, rectangle, route_of, sideways, tall_car }
 import ./src/track { Tilt }
@@ -80,6 +81,65 @@ test "slowing the next track never lowers the permitted speed" {
   verdicts = assess(leaning_box(), route).locations.map(finding => finding.verdict)
   expect verdicts.map(verdict => verdict.permitted_kmh).is_sorted()
   expect verdicts.map(verdict => -verdict.grade.severity).is_sorted()
+}
+
+// A gap that reads 1 mm less would change the grade under some limit. That's seldom so of any one
+// obstacle, so there are posts all around the car.
+test "lowering any speed never narrows a gap, or gives a worse grade" (
+  design: Design,
+  bend: (Side, Percent, Percent),
+  side: Side,
+  speeds: (Percent, Percent),
+  too_much: Bool,
+) {
+  set_time_limit(120s)
+
+  // It leans, and all its speeds share one row, so that no other row hides what that one does.
+  var car = Design { ..design, flexibility: 50 + design.flexibility / 2 }.car()
+  car.sway = [sideways(0, 0), car.sway[2]]
+  posts = List.filled_by(32, index => {
+    (x, y) = (if index % 2 == 0 { -2800 } else { 2800 }, 150 * index)
+    Structure { name: "post", outline: rectangle(x, y, x + 10, y + 10) }
+  })
+
+  center = (side.sign * 5600, 0)
+  location = Location {
+    name: "bend",
+    speed_kmh: 120 - speeds.0,
+    curve: Curve { toward: bend.0, radius_m: Meters.units(200_000 + 20_000 * bend.1) },
+    tilt: Tilt { toward: bend.0, cant_mm: bend.2 },
+    structures: posts,
+    neighbors: [Neighbor { name: "up", center, speed_kmh: 120 - speeds.1, tilt: none }],
+  }
+
+  // The limits leave nothing to spare at full speed, or ask 1 mm too much.
+  var route = line_of([location])
+  gaps = assess(car, route).locations[0].verdict.gaps.map(gap => gap.gap_mm)
+  nearest_post = gaps[..posts.size].min() else panic("there are posts")
+  route.limits.structure_mm = max(1, nearest_post + if too_much { 1 } else { 0 })
+  route.limits.passing_mm = max(1, gaps[posts.size])
+  permitted = verdict_no_nearer(car, route, gaps).permitted_kmh
+  for thirds in 1..=3 {
+    var slower = copy route
+    slower.locations[0].neighbors[0].speed_kmh = (119 - speeds.1) * thirds / 3
+    expect verdict_no_nearer(car, slower, gaps).permitted_kmh >= permitted
+
+    speed_kmh = permitted * thirds / 3
+    if speed_kmh == 0 { continue }
+    slower.locations[0] = Location { ..location, speed_kmh }
+    expect verdict_no_nearer(car, slower, gaps).grade == :clear
+    expect verdict_no_nearer(Car { ..car, top_speed_kmh: speed_kmh }, route, gaps).grade == :clear
+  }
+}
+
+// The verdict at the route's one location, where no gap that was open may be less than it was.
+fn verdict_no_nearer(car: Car, route: Route, before: [Int]) -> Verdict {
+  verdict = assess(car, route).locations[0].verdict
+  for index, gap in verdict.gaps {
+    if before[index] > 0 { expect gap.gap_mm >= before[index] }
+  }
+
+  verdict
 }
 
 test "too steep a cant is found at any location, and on any neighbor" {

@@ -1,7 +1,8 @@
 import ./car { Corner, Suspension, Sway }
 import ./gap { Solid }
+import ./model { Design, Percent, track_of }
 import ./samples {
-  box_car, box_section, curved_track, rectangle, section_of, sideways, straight_track,
+  box_car, box_section, curved_track, holds_edges, rectangle, section_of, sideways, straight_track,
 }
 
 // The gap in micrometers from a car to a triangle whose tip is at the first spot.
@@ -201,6 +202,29 @@ test "a corner is never a micrometer outside the area that's swept" (
 
       expect shapes.any(shape => shape.holds(place))
       expect range.least_gap(Bounds.at(place)) <= 0
+    }
+  }
+}
+
+// Then no obstacle, of any shape, can be nearer to the slower car. A gap may be exactly its limit,
+// so a micrometer is enough to change a grade.
+test "the area at a speed holds the area at any lower one, to the micrometer" (
+  design: Design,
+  line: (track.Side, Percent, Percent),
+  facing: Facing,
+  speed: Percent,
+  share: Percent,
+) {
+  car = design.car()
+  track = track_of(line.0, line.1, line.2)
+  limit = 20 + speed
+  row = speeds.row_for(car.sway, limit)
+  band = speeds.band(car.sway, row, limit)
+  cover = Envelope.of(car, track, band, facing).shapes
+  slowest = band.from_kmh + 1
+  for lower in [slowest, slowest + (limit - slowest) * share / 100, max(slowest, limit - 1)] {
+    for shape in Envelope.of(car, track, speeds.band(car.sway, row, lower), facing).shapes {
+      expect holds_edges(cover, shape)
     }
   }
 }

@@ -1,23 +1,13 @@
-import ./model { Design, Growth, Percent }
+import ./model { Design, Growth, Percent, track_of }
 import ./plan { Step }
 import ./redraw { Change, redraw }
 import ./samples {
-  box_car, curved_track, lengthening, section_of, sideways, straight_track, widening,
+  box_car, curved_track, holds_edges, lengthening, section_of, sideways, straight_track, widening,
 }
 import ./track { Side }
 
 fn grown(car: Car, step: Step, amount_mm: Int) -> Car? {
   redraw(car, [Change { step, amount_mm }]) catch _ { return none }
-}
-
-fn holds_edges(cover: [Polygon], shape: Polygon) -> Bool {
-  shape.edges().all(edge => cover.any(piece => piece.holds(edge.start) and piece.holds(edge.end)))
-}
-
-// A track is straight if its radius is 0, and otherwise may be as tight as 18 m.
-fn track_of(toward: Side, radius: Percent, cant_mm: Percent) -> Track {
-  track = curved_track(toward, 18 + radius * radius, cant_mm)
-  if radius == 0 { Track { ..track, bend: none } } else { track }
 }
 
 test "the area holds every shape of every stage between, to the micrometer" (

@@ -5,9 +5,9 @@ import ./car { Bogies, Car, Corner, Door, Flexibility, Section, Span, Suspension
 import ./envelope { BodyPoint }
 import ./plan { Step }
 import ./route { Curve, Location, Meters, Neighbor, Outline, Platform, Route, Structure }
-import ./samples { box_car, lengthening, platform_at, rectangle, route_of, widening }
+import ./samples { box_car, curved_track, lengthening, platform_at, rectangle, route_of, widening }
 import ./site { Gap }
-import ./track { Side, Tilt }
+import ./track { Side, Tilt, Track }
 import ./units { Degrees, Name }
 
 pub type Percent = Int where 0 <= it <= 100
@@ -124,6 +124,12 @@ pub fn Growth.step(self, car: Car) -> Step {
     }
     :lengthen(places) => lengthening(Set.of(places.map(place => 199 * place)).keys(), 10_000)
   }
+}
+
+// A track is straight if its radius is 0, and otherwise may be as tight as 18 m.
+pub fn track_of(toward: Side, radius: Percent, cant_mm: Percent) -> Track {
+  track = curved_track(toward, 18 + radius * radius, cant_mm)
+  if radius == 0 { Track { ..track, bend: none } } else { track }
 }
 
 fn Alignment.tilt(self) -> Tilt { Tilt { toward: @tilt_toward, cant_mm: @cant } }

@@ -3,6 +3,7 @@ import json { Json }
 import ./car { Bogies, Car, Corner, Door, Section, Suspension, Sway }
 import ./plan { Allowance, Names, Places, Step }
 import ./plane { Point }
+import ./polygon { Polygon }
 import ./route { Limits, Location, Outline, Platform, Route, Structure }
 import ./track { Bend, Side, Tilt, Track }
 
@@ -123,4 +124,9 @@ pub fn lengthening(take places: Places, up_to_mm: Allowance) -> Step {
 // Widens every corner of the tall car.
 pub fn sides(up_to_mm: Allowance) -> Step {
   Step { name: "sides", widen: ["a", "b", "c", "d"], up_to_mm }
+}
+
+// Whether each edge of the shape has both ends in one piece of the cover.
+pub fn holds_edges(cover: [Polygon], shape: Polygon) -> Bool {
+  shape.edges().all(edge => cover.any(piece => piece.holds(edge.start) and piece.holds(edge.end)))
 }
