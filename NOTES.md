@@ -7,7 +7,7 @@
 1. A route never gets a better grade than its worst location, and no location is left out.
 2. I'm never told that there's more room than there is. Gaps round down to whole millimeters.
 3. The middle and both ends of my car are checked on every curve, and so is all that lies between them.
-4. If I'm given a speed, the car also clears at every lower one, and when it's stopped.
+4. If I'm given a speed, the car also clears at every lower one, and when it's stopped. Lowering a location's speed, the car's top speed or a neighbor's speed never gives me a worse grade, and slowing a neighbor never lowers a permitted speed.
 5. A car that comes too close to anything is never called clear, and I'm told which point of the body does.
 6. Every door that leaves too wide a gap to a platform is reported.
 7. Data that's incomplete or makes no sense is refused, and never graded.
@@ -25,7 +25,7 @@
 - A gap that's exactly the limit is enough. A limit is at least 1 mm, so touching is never clear.
 - A restriction is a whole number of km/h. A car that fits only while it's stopped is blocked, and so is one that fits only while it's moving.
 - A restriction doesn't slow the trains on the next track. They're taken to run at any speed up to their own limit.
-- A negative gap is the depth of the deepest place on either outline inside the other. That can be less than the amount to trim.
+- A negative gap is the depth of the deepest place on either outline inside the other. That can be less than the amount to trim, above all for a thin part, whose swept area is measured a step of its roll at a time.
 - Where the body rolls, leans, tilts or overhangs, its outline is widened by a further fraction of a millimeter to cover arcs and rounding. So a gap can read 1 mm low, and a platform gap 1 mm high. On a curve tighter than 60 m a gap can read several millimeters low. Otherwise gaps on straight track are exact.
 - The body point, at the place along the car that's named, can come within 3 mm of its gap, on curves down to 60 m. In an overlap, the cross section at that place does hit the obstacle, and the point is in it or no farther from it than the overlap's depth.
 - If several body points are equally near, one of them is named. On straight track that's the place in its section nearest the middle of the car.

@@ -25,6 +25,8 @@ The report begins:
 
 The deciding gap is the one that forbids going faster, or at a clear location the one with the least to spare. The body point is where the car meets it. The least gaps are to each obstacle at any speed up to the full one, and a negative gap is an overlap.
 
+A location that's clear at a speed, or restricted to it, is clear when its speed or the car's top speed is lowered to that or anything less. Slowing a neighboring track never worsens a grade or lowers a permitted speed.
+
 A car that may turn still has one gap to each obstacle, which is the least over every way that it and a passing car may face. The body point is always in the terms of the car's own drawing. If the car has to be turned to come that near, the line ends with ", turned around", and `turned` is true in the JSON.
 
 Add `--short` to skip the clear locations. The first line and the exit code are the same, and each restricted or blocked location is printed as in the full report. So is a clear one that has an excessive platform gap, since every such door is reported. The last line counts the rest, as in `clear locations not shown: 597`. With `--fit`, the steps are printed as usual, and the short report follows them. `--short` with `--json` is refused.
@@ -115,7 +117,7 @@ Proved of a check:
 - Each track has the route's gauge, and its own center, tilt and radius.
 - Every section of a car is swept. On a curve, the overhang that's worked out for a section covers every place along its center line, so neither the middle of the car nor an end is missed.
 - A reported gap is never more than the distance between the edges of the swept area and those of the obstacle. It's 0 or less if they touch or cross, and it rounds down to a whole millimeter.
-- A speed is only permitted if every gap meets its limit at that speed, at all lower speeds and when stopped. Each speed is checked with its own row of the sway table.
+- A speed is only permitted if every gap meets its limit at that speed, at all lower speeds and when stopped, as they're measured in that run. Each speed is checked with its own row of the sway table.
 - A location is only restricted or blocked if a measured gap is too small, at no more than 1 km/h above the permitted speed. The deciding gap is such a gap, and has the least to spare at the speed that it names. At another speed, a gap may be smaller still.
 - At a clear location, the deciding gap has the least to spare of all.
 - A body point's distance from the front is within the section that it names.
@@ -135,6 +137,7 @@ Proved of a short report:
 Only tested:
 
 - That the swept area holds all of the lean, roll, tilt and sway, and the overhang of points off the center line. A separate, simpler model puts generated rigid cars, with up to four sections, on tracks of three gauges and curves down to 60 m. Nothing that the model can touch may be cleared. Other tests check arcs and rounding to the micrometer.
+- That lowering a speed in the input never gives a worse grade. For generated cars, the area that's swept at one speed has to hold that at a lower one, to the micrometer. Generated locations with nothing to spare are also checked again with each kind of speed lowered.
 - That the area that's swept for a turned car is that of one drawn end for end. Generated cars that may turn get the least gaps, the lowest speed and the worst grade of separate runs for each pairing, with the same body points and platform gaps.
 - That a car isn't held back when it really has room. Against the model, a gap to a tunnel wall has to read less than 1.5 mm low, and a gap to a passing train less than 2 mm.
 - An overlap in which no edges cross, as when something is wholly inside the body, and the depth of any overlap. These have worked examples, and generated rectangles.

@@ -55,7 +55,15 @@ pub fn Chord.shift_passing(self, place: Point, shifts: Sideways, share: F64) -> 
 }
 
 // Points at the location whose hull holds the hull of these, in every cross section of a stretch.
-pub fn Chord.spread(self, points: [Point], shifts: Sideways) -> List<Point> {
+// They're part of what `whole` spans, and the spread of a part lies within that of the whole. On a
+// curve, it's widened by `margin` to each side.
+pub fn Chord.spread(
+  self,
+  points: [Point],
+  shifts: Sideways,
+  whole: [Point],
+  margin: Int = 0,
+) -> List<Point> {
   circle = @circle else return points.map(point => @over_track(point, 0))
   (inner, outer) = if circle.outward > 0.0 {
     (shifts.leftmost, shifts.rightmost)
@@ -64,17 +72,20 @@ pub fn Chord.spread(self, points: [Point], shifts: Sideways) -> List<Point> {
   }
 
   // Between its ends, an edge that's askew bows toward the curve's center. So its ends are enough
-  // on the outside, and on the inside this takes the tangent at the middle of the bow.
-  xs = points.map(point => point.x)
+  // on the outside, and on the inside this takes the tangent at the middle of the whole bow.
+  xs = whole.map(point => point.x)
   middle =
     F64((xs.min() else panic("there are points")) + (xs.max() else panic("there are points"))) / 2.0
   (at_middle, slope) = (circle.off_track(middle, inner), circle.slope(middle, inner))
   inside = points.map(point => {
-    @at(rounded_toward(-circle.outward, at_middle + slope * (F64(point.x) - middle)), point.y)
+    @at(
+      rounded_toward(-circle.outward, at_middle + slope * (F64(point.x) - middle), margin),
+      point.y,
+    )
   })
 
   inside + points.map(point => {
-    @at(rounded_toward(circle.outward, circle.off_track(F64(point.x), outer)), point.y)
+    @at(rounded_toward(circle.outward, circle.off_track(F64(point.x), outer), margin), point.y)
   })
 }
 
@@ -113,8 +124,8 @@ fn Chord.at(self, x: F64, y: Int) -> Point {
   Point { x: to_coordinate(x) + @track.center.x, y: y + @track.center.y }
 }
 
-fn rounded_toward(side: F64, x: F64) -> F64 {
-  if side > 0.0 { x.ceil() } else { x.floor() }
+fn rounded_toward(side: F64, x: F64, margin: Int) -> F64 {
+  if side > 0.0 { x.ceil() + F64(margin) } else { x.floor() - F64(margin) }
 }
 
 // How far to the right of the track's center line a point is, if it's `x` to the right of the

@@ -38,7 +38,7 @@ test "no place on an edge is a micrometer outside its spread, anywhere in the st
 ) {
   (start, end) = (xs.0 * 1000, xs.1 * 1000)
   ends = [Point { x: start, y: 0 }, Point { x: end, y: 1_000_000 }]
-  points = stretch.chord().spread(ends, stretch.shifts())
+  points = stretch.chord().spread(ends, stretch.shifts(), ends)
   area = Polygon(polygon.convex_hull(points).map(at => points[at]))
   span = stretch.span()
   for along_mm in span.from_mm..=span.to_mm by 500 {

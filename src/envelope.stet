@@ -2,14 +2,14 @@
 //
 // Trying only the extreme positions would miss something thin that stands between them. So the
 // area is also made of a convex piece for each edge, which holds all the places that it passes.
-part growth
+part growth, poses
 
 import json { Json }
 import math
 import ./car { Car, Facing, Section }
 import ./chord { Chord }
 import ./gap { Nearest, Solid }
-import ./movement { Movement, Sideways }
+import ./movement { Movement, Roll, Sideways }
 import ./overhang { Position }
 import ./plane { Bounds, Point, Segment, micrometers_per_mm, to_coordinate }
 import ./polygon { Polygon }
@@ -27,8 +27,15 @@ pub type Envelope {
 
 // What a shape was made from. It's the area that an edge of a section passes over, in all the poses
 // between `least` and `most` and with any of this overhang. With no edge, it's the section's whole
-// outline in one pose.
-data Source { section: Size, edge: Segment?, least: Pose, most: Pose, overhang: Sideways }
+// outline in one pose. `roll` is the one that `path_of` was given.
+data Source {
+  section: Size,
+  edge: Segment?,
+  roll: Roll,
+  least: Pose,
+  most: Pose,
+  overhang: Sideways,
+}
 
 // How near an edge gets to a place, with the point that does so and the pose that it takes. `share`
 // is of the way from the leftmost overhang to the rightmost.
@@ -53,10 +60,6 @@ data Pose { roll: Turn, roll_center: Int, shift: Int, lift: Int }
 
 // A clockwise rotation.
 data Turn { sin: F64, cos: F64 }
-
-// The roll is swept a degree at a time. Over that, a corner 3 m from the roll center strays about
-// 0.1 mm from a straight line.
-const max_roll_step = math.pi / 180.0
 
 // Covers the rounding of rotated points to whole micrometers.
 const rounding_allowance = 3
@@ -99,36 +102,41 @@ pub fn sweep(
 ) -> Envelope {
   var shapes = List<Polygon>(), sources = List<Source>()
   drawn = section.corners(facing)
-  steps = poses_by_roll(drawn, movement, chord.track)
+  Movement { overhang, roll, roll_center, .. } = movement
+  path = path_of(drawn, roll, roll_center)
+  Poses { first, last, steps } = Poses.of(drawn, movement, chord.track)
   tilt = Turn.by(chord.track.tilt_angle())
-  for poses in [steps[0], steps[steps.size - 1]] {
-    for (pose, shift) in outermost_of(poses, movement.overhang, tilt, chord) {
-      shapes.push(Polygon(drawn.map(point => chord.over_track(pose.place(point, tilt), shift))))
-      overhang = Sideways { leftmost: shift, rightmost: shift }
-      sources.push(Source { section: index, edge: none, least: pose, most: pose, overhang })
+  for poses in [first, last] {
+    for (pose, shift) in outermost_of(poses, overhang, tilt, chord) {
+      shapes.push(
+        Polygon(path.corners.map(point => chord.over_track(pose.place(point, tilt), shift)))
+      )
+      sources.push(Source {
+        section: index,
+        edge: none,
+        roll,
+        least: pose,
+        most: pose,
+        overhang: Sideways { leftmost: shift, rightmost: shift },
+      })
     }
   }
 
-  path = Polygon(
-    if movement.least_roll < movement.most_roll {
-      split_edges(drawn, movement.roll_center)
-    } else {
-      drawn
-    }
-  )
-  for step in 1..steps.size {
-    poses = steps[step - 1] + steps[step]
-    placed = path.corners.map(point => poses.map(pose => pose.place(point, tilt)))
-    for start in 0..path.corners.size {
-      swayed = hull(placed[start] + placed[path.after(start)])
-      shapes.push(Polygon(hull(chord.spread(swayed, movement.overhang))))
-      sources.push(Source {
-        section: index,
-        edge: path.edge(start),
-        least: poses[0],
-        most: poses[poses.size - 1],
-        overhang: movement.overhang,
-      })
+  for step in steps {
+    for edge in path.edges() {
+      whole = placed_in(step.whole, [edge.start, edge.end], tilt)
+      for RollPart { poses, rank } in step.parts {
+        swayed = hull(placed_in(poses, [edge.start, edge.end], tilt))
+        shapes.push(Polygon(hull(chord.spread(swayed, overhang, whole, rank))))
+        sources.push(Source {
+          section: index,
+          edge,
+          roll,
+          least: poses[0],
+          most: poses[poses.size - 1],
+          overhang,
+        })
+      }
     }
   }
 
@@ -149,48 +157,24 @@ fn outermost_of(poses: [Pose], overhang: Sideways, tilt: Turn, chord: Chord) -> 
 // The box that one place on the body stays within.
 pub fn range_of(drawn: Point, movement: Movement, chord: Chord) -> Bounds {
   tilt = Turn.by(chord.track.tilt_angle())
-  places = poses_by_roll([drawn], movement, chord.track)
-    .flat_map(poses => poses.map(pose => pose.place(drawn, tilt)))
-  Polygon(chord.spread(places, movement.overhang)).bounds
+  parts = Poses.of([drawn], movement, chord.track).steps.flat_map(step => step.parts)
+  places = parts.flat_map(part => placed_in(part.poses, [drawn], tilt))
+  Polygon(chord.spread(places, movement.overhang, places)).bounds
 }
 
-// For each step of the roll, and at least two, the poses at the four extremes of shift and lift.
-// The first has the least of both, and the last has the most.
-fn poses_by_roll(drawn: [Point], movement: Movement, track: Track) -> List<List<Pose>> {
-  range = movement.most_roll - movement.least_roll
-  steps = max(1, (range / max_roll_step).ceil().to_int() else panic("a roll is finite"))
-  step = range / F64(steps)
-
-  // Nothing is added if nothing is rotated, so those gaps are exact.
-  extra = if is_upright(movement, track) {
-    0
-  } else {
-    bulge(drawn, movement.roll_center, step) + rounding_allowance
+fn placed_in(poses: [Pose], drawn: [Point], tilt: Turn) -> List<Point> {
+  var places = List<Point>()
+  places.reserve(drawn.size * poses.size)
+  for point in drawn {
+    for pose in poses { places.push(pose.place(point, tilt)) }
   }
 
-  shifts = [-movement.lateral - extra, movement.lateral + extra]
-  lifts = [-movement.vertical - extra, movement.vertical + extra]
-
-  List.filled_by(steps + 1, index => {
-    roll = Turn.by(movement.least_roll + step * F64(index))
-    shifts.flat_map(shift => lifts.map(lift => Pose {
-      roll,
-      roll_center: movement.roll_center,
-      shift,
-      lift,
-    }))
-  })
+  places
 }
 
-fn is_upright(movement: Movement, track: Track) -> Bool {
-  movement.least_roll == 0.0 and movement.most_roll == 0.0 and track.tilt.cant_mm == 0
-}
-
-// The most that a corner's arc stands out from its chord, in one step of the roll.
-fn bulge(drawn: [Point], roll_center: Int, step: F64) -> Int {
-  center = Point { x: 0, y: roll_center }
-  radius = drawn.map(point => point.distance_to(center)).max() else panic("an outline has corners")
-  to_coordinate((F64(radius) * (1.0 - (step / 2.0).cos())).ceil())
+// The outline that's swept.
+fn path_of(drawn: [Point], roll: Roll, roll_center: Int) -> Polygon {
+  Polygon(if roll.is_still() { copy drawn } else { split_edges(drawn, roll_center) })
 }
 
 // Adds a corner where an edge passes nearest to the roll center. A roll moves the two sides of that
@@ -262,7 +246,7 @@ fn Envelope.nearest_approach(
   sides = shape.edges()
   index = sides.find_min_by(side => side.distance_to(nearest.place)) else panic("a shape has edges")
   surface = partway(sides[index], sides[index].nearest_fraction(nearest.place))
-  drawn = Polygon(section.corners(@facing))
+  drawn = path_of(section.corners(@facing), source.roll, source.least.roll_center)
   edge = source.edge else drawn.edge(index)
   (outermost, shift) = @approach(source, edge, surface)
   is_inside = nearest.micrometers < 0 and surface != nearest.place

@@ -215,9 +215,25 @@ test "the area at a speed holds the area at any lower one, to the micrometer" (
   speed: Percent,
   share: Percent,
 ) {
-  car = design.car()
-  track = track_of(line.0, line.1, line.2)
-  limit = 20 + speed
+  expect_holds_slower(design.car(), track_of(line.0, line.1, line.2), facing, 20 + speed, share)
+}
+
+// There, widening the body hardly moves it across the track.
+test "so does the area of a car whose end lies across its curve" {
+  design = Design {
+    reaches: [100; 8],
+    fittings: [],
+    front_bogie: 0,
+    roll_center: 30,
+    flexibility: 3,
+    sway: [(0, 0, 0); 3],
+  }
+
+  expect_holds_slower(design.car(), curved_track(:left, 9, 0), :as_drawn, each(7, 8, 11), 50)
+}
+
+// Tries the slowest speed in the limit's row, the fastest below the limit, and one between.
+fn expect_holds_slower(car: Car, track: Track, facing: Facing, limit: Int, share: Percent) {
   row = speeds.row_for(car.sway, limit)
   band = speeds.band(car.sway, row, limit)
   cover = Envelope.of(car, track, band, facing).shapes
@@ -225,6 +241,33 @@ test "the area at a speed holds the area at any lower one, to the micrometer" (
   for lower in [slowest, slowest + (limit - slowest) * share / 100, max(slowest, limit - 1)] {
     for shape in Envelope.of(car, track, speeds.band(car.sway, row, lower), facing).shapes {
       expect holds_edges(cover, shape)
+    }
+  }
+}
+
+test "a step that's cut short still holds a corner's whole arc, to the micrometer" (
+  limit: Percent,
+  cant_mm: Percent,
+  toward: track.Side,
+) {
+  car = Car {
+    ..box_car(),
+    suspension: Suspension { roll_center_mm: 0, flexibility: 0.3, max_lean_deg: 45 },
+  }
+
+  track = curved_track(toward, 500, cant_mm)
+  band = speeds.band(car.sway, 1, 1 + limit)
+  shapes = Envelope.of(car, track, band, :as_drawn).shapes
+  Movement { overhang, roll, .. } = Movement.of(car, car.sections[0].span(), track, band)
+  chord = Chord.of(car.bogies, track)
+  for corner in car.sections[0].corners(:as_drawn) {
+    for twentieths in 0..=20 {
+      angle = roll.start + (roll.end - roll.start) * F64(twentieths) / 20.0
+      pose = Pose { roll: Turn.by(angle), roll_center: 0, shift: 0, lift: 0 }
+      for shift in overhang.extremes() {
+        place = chord.over_track(pose.place(corner, Turn.by(track.tilt_angle())), shift)
+        expect shapes.any(shape => shape.holds(place))
+      }
     }
   }
 }
@@ -242,6 +285,7 @@ test "every edge of a detailed outline is inside the swept area, all through a l
   section = car_of(cog()).sections[0]
   (least_deg, most_deg) = each((0.0, 0.0), (-3.0, 0.0), (0.0, 3.0), (-7.5, 7.0))
   sway = each(0, 30_000)
+  beyond_deg = each(0.0, 0.77)
 
   // An upright outline is exact, so a place that's rounded could fall outside it.
   cant_mm = if least_deg == most_deg { 105 } else { 0 }
@@ -253,8 +297,12 @@ test "every edge of a detailed outline is inside the swept area, all through a l
     lateral: sway,
     vertical: sway,
     roll_center: 2_000_000,
-    least_roll: least_deg.to_radians(),
-    most_roll: most_deg.to_radians(),
+    roll: Roll {
+      start: least_deg.to_radians(),
+      end: most_deg.to_radians(),
+      row_end: (most_deg + beyond_deg).to_radians(),
+      grows_with_speed: beyond_deg > 0.0,
+    },
   }
 
   chord = Chord.of(box_car().bogies, track)

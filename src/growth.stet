@@ -24,11 +24,11 @@ pub fn sweep_growth(
       Movement.of(large, grown.span(), track, band),
     )
     (first, last) = (Polygon(section.corners(facing)), Polygon(grown.corners(facing)))
-    steps = poses_by_roll(first.corners + last.corners, movement, track)
+    poses = Poses.of(first.corners + last.corners, movement, track)
 
     // Whatever is wholly inside the body at some stage is inside this outline, or meets an edge.
     shapes.push(Polygon(first.corners.map(point => {
-      after.over_track(steps[0][0].place(point, tilt), movement.overhang.leftmost)
+      after.over_track(poses.first[0].place(point, tilt), movement.overhang.leftmost)
     })))
 
     // A rotated point is rounded, both here and at the stage between.
@@ -36,10 +36,16 @@ pub fn sweep_growth(
     rounding = if is_exact { 0 } else { 2 * rounding_allowance }
     for start in 0..first.corners.size {
       (from, to) = (first.edge(start), last.edge(start))
-      for placed in pieces(from, to, movement, steps, tilt) {
-        sideways = try after.stray(before, placed, movement.overhang, from != to)
-        spread = hull(after.spread(placed, movement.overhang))
-        shapes.push(Polygon(padded(spread, sideways + rounding, rounding)))
+      for ends in parts_of(from, to, movement) {
+        for step in poses.steps {
+          whole = placed_in(step.whole, ends, tilt)
+          sideways = try after.stray(before, whole, movement.overhang, from != to)
+          for part in step.parts {
+            placed = placed_in(part.poses, ends, tilt)
+            spread = hull(after.spread(placed, movement.overhang, whole, part.rank))
+            shapes.push(Polygon(padded(spread, sideways + rounding, rounding)))
+          }
+        }
       }
     }
   }
@@ -58,44 +64,14 @@ fn either(first: Movement, last: Movement) -> Movement {
   Movement { ..last, overhang }
 }
 
-// For each piece that `sweep` makes of an edge, points whose hull holds it at every stage. The
-// edge's ends move steadily, so the first and last stages are enough.
-fn pieces(
-  first: Segment,
-  last: Segment,
-  movement: Movement,
-  steps: [List<Pose>],
-  tilt: Turn,
-) -> List<List<Point>> {
-  parts = parts_of(first, last, movement)
-  var found = List<List<Point>>()
-  for step in 1..steps.size {
-    for part in parts {
-      found.push(placed_in(steps[step - 1] + steps[step], part, tilt))
-    }
-  }
-
-  // The outlines at the two ends of the roll aren't split.
-  if parts.size > 1 {
-    for poses in [steps[0], steps[steps.size - 1]] {
-      found.push(placed_in(poses, ends_of(first, last, 0.0, 1.0), tilt))
-    }
-  }
-
-  found
-}
-
-fn placed_in(poses: [Pose], drawn: [Point], tilt: Turn) -> List<Point> {
-  drawn.flat_map(point => poses.map(pose => pose.place(point, tilt)))
-}
-
 // The ends of the parts that `split_edges` cuts an edge into. The cut slides along the edge as that
-// moves, so these overlap by as far as it can go.
+// moves, so these overlap by as far as it can go. The edge's ends move steadily, so the first and
+// last stages are enough.
 fn parts_of(first: Segment, last: Segment, movement: Movement) -> List<List<Point>> {
   center = Point { x: 0, y: movement.roll_center }
   cut = first.nearest_fraction(center)
   slide = cut_slide(first, last, center)
-  if movement.least_roll == movement.most_roll or cut - slide <= 0.0 or cut + slide >= 1.0 {
+  if movement.roll.is_still() or cut - slide <= 0.0 or cut + slide >= 1.0 {
     return [ends_of(first, last, 0.0, 1.0)]
   }
 

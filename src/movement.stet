@@ -15,9 +15,12 @@ pub data Movement {
   lateral: Int,   // left or right
   vertical: Int,  // up or down
   roll_center: Int,
-  least_roll: F64,
-  most_roll: F64,
+  roll: Roll,
 }
+
+// It runs from `start`, on the side that the body leans to at a band's lowest speed, to `end`. A
+// higher speed only takes `end` farther, as far as `row_end` at the top of the band's sway row.
+pub data Roll { start: F64, end: F64, row_end: F64, grows_with_speed: Bool }
 
 pub data Sideways { leftmost: Int, rightmost: Int }
 
@@ -31,18 +34,31 @@ pub fn Movement.of(car: Car, span: Span, track: Track, band: Band) -> Movement {
   claim result.vertical == band.sway.vertical_mm * 1000
   claim result.roll_center == car.suspension.roll_center_mm * 1000
 
-  // The lean only grows one way with speed, so its extremes are at the ends of the band.
-  slow = lean(car.suspension, track, band.from_kmh)
-  fast = lean(car.suspension, track, band.to_kmh)
   Movement {
     overhang: sideways(car.bogies, span, track.bend),
     lateral: band.sway.lateral_mm * micrometers_per_mm,
     vertical: band.sway.vertical_mm * micrometers_per_mm,
     roll_center: car.suspension.roll_center_mm * micrometers_per_mm,
-    least_roll: min(slow, fast) - radians(band.sway.roll_deg),
-    most_roll: max(slow, fast) + radians(band.sway.roll_deg),
+    roll: Roll.of(car.suspension, track, band),
   }
 }
+
+fn Roll.of(suspension: Suspension, track: Track, band: Band) -> Roll {
+  // The lean only grows one way with speed, so its extremes are at the ends of the band.
+  slow = lean(suspension, track, band.from_kmh)
+  fast = lean(suspension, track, band.to_kmh)
+  fastest = lean(suspension, track, band.sway.speed_kmh)
+  sway = if fastest < slow { -radians(band.sway.roll_deg) } else { radians(band.sway.roll_deg) }
+  Roll {
+    start: slow - sway,
+    end: fast + sway,
+    row_end: fastest + sway,
+    grows_with_speed: fastest != slow,
+  }
+}
+
+// Whether the body has just one angle, at every speed in the row.
+pub fn Roll.is_still(self) -> Bool { @start == @row_end }
 
 // Every part of a car passes each structure, so one range covers the middle and the ends.
 fn sideways(bogies: Bogies, span: Span, bend: Bend?) -> Sideways {

@@ -32,13 +32,16 @@ test "a car doesn't lean on straight, level track" {
   expect lean(springs, straight_track(), each(0, 120)) == 0.0
 }
 
+fn Roll.least(self) -> F64 { min(@start, @end) }
+fn Roll.most(self) -> F64 { max(@start, @end) }
+
 test "a band's roll covers the lean at both of its ends, and the sway" {
   car = Car { ..box_car(), suspension: springs }
   sway = Sway { speed_kmh: 120, lateral_mm: 10, vertical_mm: 20, roll_deg: 0.5 }
   band = Band { from_kmh: 0, to_kmh: 100, sway }
   movement = Movement.of(car, car.sections[0].span(), curved_track(:right, 400, 105), band)
-  expect movement.least_roll.to_degrees().to_fixed(2) == "-2.14"
-  expect movement.most_roll.to_degrees().to_fixed(2) == "2.19"
+  expect movement.roll.least().to_degrees().to_fixed(2) == "-2.14"
+  expect movement.roll.most().to_degrees().to_fixed(2) == "2.19"
   expect (movement.lateral, movement.vertical) == (10_000, 20_000)
 }
 
@@ -50,7 +53,7 @@ test "a band's roll holds the lean at every speed in it, and no more" (
 ) {
   (from_kmh, to_kmh) = (min(ends.0, ends.1), max(ends.0, ends.1))
   car = Car { ..box_car(), suspension: Suspension { ..springs, max_lean_deg: 45 } }
-  band = Band { from_kmh, to_kmh, sway: car.sway[0] }
+  band = Band { from_kmh, to_kmh, sway: Sway { ..car.sway[0], speed_kmh: 1000 } }
   track = curved_track(toward, 4000, Int(cant_mm))
   movement = Movement.of(car, car.sections[0].span(), track, band)
   leans = [from_kmh, (from_kmh + to_kmh) / 2, to_kmh].map(kmh => {
@@ -59,6 +62,6 @@ test "a band's roll holds the lean at every speed in it, and no more" (
     0.3 * F64(toward.sign) * (down * sin - outward * cos).atan2(down * cos + outward * sin)
   })
 
-  expect leans.all(lean => movement.least_roll - 1e-9 < lean < movement.most_roll + 1e-9)
-  expect movement.most_roll - movement.least_roll < (leans[0] - leans[2]).abs() + 1e-9
+  expect leans.all(lean => movement.roll.least() - 1e-9 < lean < movement.roll.most() + 1e-9)
+  expect movement.roll.most() - movement.roll.least() < (leans[0] - leans[2]).abs() + 1e-9
 }

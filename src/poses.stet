@@ -1,0 +1,110 @@
+// Cuts a body's roll into steps, so that the area at a lower speed is inside that at a higher one.
+//
+// That has to hold to the micrometer, or a gap with nothing to spare could pass at one speed and
+// fail at a lower one. So the steps are those of the whole sway row, and a lower speed only stops
+// sooner. Its last step is in parts: some tenths, then some hundredths and some thousandths. Each
+// part is either one that a higher speed has too, or lies inside one that has a higher rank, and
+// each rank is widened by enough to hide the rounding of those below it.
+part of envelope
+
+// Each list of poses has the four extremes of shift and lift, at one roll or at each of two. Its
+// first pose has the least of both, and its last has the most.
+data Poses { first: List<Pose>, last: List<Pose>, steps: List<RollStep> }
+
+// `parts` cover as much of the whole step as the band's speeds reach.
+data RollStep { whole: List<Pose>, parts: List<RollPart> }
+
+// The poses cover their own rounding. Overhang is rounded again, which takes 1 µm for each rank.
+data RollPart { poses: List<Pose>, rank: Int }
+
+// Some thousandths of a step.
+data Stretch { from: Int, to: Int, rank: Int }
+
+// The roll is swept a degree at a time. Over that, a corner 3 m from the roll center strays about
+// 0.1 mm from a straight line.
+const max_roll_step = math.pi / 180.0
+
+const whole_step = Stretch { from: 0, to: 1000, rank: 28 }
+
+// In micrometers. A part's corners may be rounded outward, and those around it inward.
+const margin_per_rank = 2
+
+fn Poses.of(drawn: [Point], movement: Movement, track: Track) -> Poses {
+  roll = movement.roll
+  range = roll.row_end - roll.start
+  count = max(1, rounded_up(range.abs() / max_roll_step))
+  angle = range / F64(count)
+  share = if roll.grows_with_speed { (roll.end - roll.start) / range } else { 1.0 }
+  thousandths = max(1, rounded_up(share * F64(1000 * count)))
+
+  // Nothing is added if nothing is rotated, so those gaps are exact.
+  extra = if is_upright(movement, track) {
+    0
+  } else {
+    bulge(drawn, movement.roll_center, angle) + rounding_allowance
+  }
+
+  cutter = Cutter { movement, angle, extra }
+  steps = List.filled_by(thousandths.ceil_div(1000), step => RollStep {
+    whole: cutter.part(step, whole_step).poses,
+    parts: stretches_to(thousandths - 1000 * step).map(stretch => cutter.part(step, stretch)),
+  })
+
+  last = steps.size - 1
+  Poses {
+    first: cutter.poses_at(0, 0, 0),
+    last: cutter.poses_at(last, thousandths - 1000 * last, 0),
+    steps,
+  }
+}
+
+// One stretch for each digit that isn't 0. A longer stretch has a higher rank, from 1 up.
+fn stretches_to(thousandths: Int) -> List<Stretch> {
+  if thousandths >= 1000 { return [whole_step] }
+  var stretches = List<Stretch>(), from = 0
+  for (unit, ranks_below) in [(100, 18), (10, 9), (1, 0)] {
+    digit = (thousandths - from) / unit
+    if digit > 0 {
+      stretches.push(Stretch { from, to: from + digit * unit, rank: ranks_below + digit })
+    }
+
+    from += digit * unit
+  }
+
+  stretches
+}
+
+// Each step turns by `angle`, and every pose is widened by `extra`.
+data Cutter { movement: Movement, angle: F64, extra: Int }
+
+fn Cutter.part(self, step: Int, stretch: Stretch) -> RollPart {
+  // If all the speeds have the same roll, they have the same parts too.
+  rank = if @movement.roll.grows_with_speed { stretch.rank } else { 0 }
+  RollPart { poses: @poses_at(step, stretch.from, rank) + @poses_at(step, stretch.to, rank), rank }
+}
+
+fn Cutter.poses_at(self, step: Int, thousandths: Int, rank: Int) -> List<Pose> {
+  start = @movement.roll.start + @angle * F64(step)
+  roll = Turn.by(start).toward(Turn.by(start + @angle), F64(thousandths) / 1000.0)
+  shift = @movement.lateral + @extra + margin_per_rank * rank
+  lift = @movement.vertical + @extra + margin_per_rank * rank
+  [(-1, -1), (-1, 1), (1, -1), (1, 1)].map(((right, up)) => Pose {
+    roll,
+    roll_center: @movement.roll_center,
+    shift: right * shift,
+    lift: up * lift,
+  })
+}
+
+fn rounded_up(steps: F64) -> Int { steps.ceil().to_int() else panic("a roll is finite") }
+
+fn is_upright(movement: Movement, track: Track) -> Bool {
+  movement.roll.is_still() and movement.roll.start == 0.0 and track.tilt.cant_mm == 0
+}
+
+// The most that a corner's arc stands out from its chord, in one step of the roll.
+fn bulge(drawn: [Point], roll_center: Int, step: F64) -> Int {
+  center = Point { x: 0, y: roll_center }
+  radius = drawn.map(point => point.distance_to(center)).max() else panic("an outline has corners")
+  to_coordinate((F64(radius) * (1.0 - (step / 2.0).cos())).ceil())
+}
