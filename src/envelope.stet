@@ -27,7 +27,8 @@ pub type Envelope {
 
 // What a shape was made from. It's the area that an edge of a section passes over, in all the poses
 // between `least` and `most` and with any of this overhang. With no edge, it's the section's whole
-// outline in one pose. `roll` is the one that `path_of` was given.
+// outline in one pose. `roll` is the one that `path_of` was given, and `margin` the one for
+// `spread`.
 data Source {
   section: Size,
   edge: Segment?,
@@ -35,6 +36,7 @@ data Source {
   least: Pose,
   most: Pose,
   overhang: Sideways,
+  margin: Int = 0,
 }
 
 // How near an edge gets to a place, with the point that does so and the pose that it takes. `share`
@@ -135,6 +137,7 @@ pub fn sweep(
           least: poses[0],
           most: poses[poses.size - 1],
           overhang,
+          margin: rank,
         })
       }
     }
@@ -288,7 +291,7 @@ fn Source.approach(self, edge: Segment, path: Segment) -> Approach {
   if @least.roll == @most.roll { return at_start }
   at_end = @approach_at(1.0, edge, path)
   best = if at_end.distance < at_start.distance { at_end } else { at_start }
-  if best.distance <= rounding_allowance { return best }
+  if best.distance <= rounding_allowance + @margin { return best }
 
   var low = 0.0, high = 1.0
   while high - low > 0.001 {
