@@ -53,7 +53,8 @@ pub fn nearest(shapes: [Polygon], solids: [Solid], most: Int = Int.max_value()) 
   }
 
   prove every solid in solids { everything.holds(solid.bounds()) }
-  var best = Nearest { micrometers: most, place: shapes[0].corners[0], shape: 0 }
+  start = min(most, beyond_least(shapes, solids, everything))
+  var best = Nearest { micrometers: start, place: shapes[0].corners[0], shape: 0 }
   for index, shape in shapes {
     invariant every done in shapes[..index] {
       every solid in solids { clears(done, solid, best.micrometers) }
@@ -63,6 +64,17 @@ pub fn nearest(shapes: [Polygon], solids: [Solid], most: Int = Int.max_value()) 
   }
 
   best
+}
+
+// A distance that's more than the least gap, from a pair that's likely to be near. A search that
+// starts from it rules out more by their boxes, and still ends at the same place.
+fn beyond_least(shapes: [Polygon], solids: [Solid], everything: Bounds) -> Int {
+  shape = shapes.min_by(shape => shape.bounds.least_gap(everything)) else panic("there's a shape")
+  solid =
+    solids.min_by(solid => solid.bounds().least_gap(shape.bounds)) else panic("there's a solid")
+  var found = Nearest { micrometers: Int.max_value(), place: shape.corners[0], shape: 0 }
+  for walls in solid.outline.runs { _ = found.measure_walls(0, shape, solid.outline, walls) }
+  found.micrometers + 1
 }
 
 // Whether some edge of a shape is nearer than this to an edge of a solid. It stops at the first,
