@@ -24,13 +24,15 @@ for step in range(25):
 route = json.loads((examples / "coast-line.json").read_text())
 route["locations"] = route["locations"][2:]
 [bend] = route["locations"]
-plan = [{"name": "length", "lengthen_at": [10000], "up_to_mm": 10000}]
+length = {"name": "length", "lengthen_at": [10000], "up_to_mm": 10000}
 
 
-# Checking the whole car at each amount takes over two minutes for any of these trims.
-def run(exit_code, car, *options):
-    for name, value in ("car", car), ("route", route), ("plan", plan):
+# Checking the whole car at each amount takes minutes for such trims.
+def run(exit_code, car, *options, step=None):
+    for name, value in ("car", car), ("route", route), ("plan", [step]):
         pathlib.Path(name).write_text(json.dumps(value))
+    if step:
+        options += ("--fit", "plan")
     command = [os.environ["PROGRAM"], *options, "car", "route"]
     ran = subprocess.run(command, capture_output=True, text=True, timeout=60)
     assert ran.returncode == exit_code, ran.stderr
@@ -46,13 +48,33 @@ def shortened(trim):
 
 
 bend["neighbors"][0]["center"] = [3100, 0]
-first = run(1, car, "--fit", "plan").splitlines()[0]
+first = run(1, car, step=length).splitlines()[0]
 assert first == "length: unchanged, trimming still fails at km 8.0 Shiomi Bend", first
 
 bend["neighbors"][0]["center"] = [3340, 0]
-[step] = json.loads(run(0, car, "--json", "--fit", "plan"))["steps"]
+[step] = json.loads(run(0, car, "--json", step=length))["steps"]
 assert (step["ending"], step["location"]) == ("stopped_by_location", "km 8.0 Shiomi Bend"), step
 trim = -step["amount_mm"]
 run(0, shortened(trim))
 for smaller in [*range(0, trim, 100), *range(trim - 10, trim)]:
     run(1, shortened(smaller))
+
+# Any kind of trim is as quick, whatever is in the way, for a car with many more sweeps.
+car["may_turn"] = True
+car["sway"] = [
+    {"speed_kmh": 10 * n, "lateral_mm": 15 + 3 * n, "vertical_mm": 10 + 2 * n, "roll_deg": n / 10}
+    for n in range(13)
+]
+route["traffic"] = [dict(car, name="Their nosed car")]
+ring = [[round(1600 * math.cos(i / 32)), round(1900 + 2200 * math.sin(i / 32))] for i in range(200)]
+far = dict(bend["neighbors"][0], center=[5000, 0])
+width = {"name": "width", "widen": ["c0", "c20"], "up_to_mm": 500}
+for in_the_way in [
+    {"neighbors": [dict(far, center=[3100, 0])]},
+    {"tunnels": [{"name": "bore", "outline": ring}]},
+    {"structures": [{"name": "inside the body", "outline": [[0, 900], [10, 900], [0, 910]]}]},
+]:
+    route["locations"] = [{**bend, "neighbors": [far], **in_the_way}]
+    for step in dict(length, up_to_mm=1000), width:
+        [found] = json.loads(run(1, car, "--json", step=step))["steps"]
+        assert found["ending"] == "still_fails" and "refused" not in found, found
