@@ -156,7 +156,20 @@ pub type SwayTable = List<Sway>
 pub Car is Json
 
 fn is_covered(from_mm: Millimeters, to_mm: Millimeters, sections: [Section]) -> Bool {
-  every at in from_mm..to_mm {
-    sections.any(section => section.from_mm <= at < section.to_mm)
+  claim result == every at in from_mm..to_mm {
+    any section in sections { section.from_mm <= at < section.to_mm }
   }
+
+  var reached = from_mm
+  while reached < to_mm {
+    invariant every at in from_mm..reached {
+      any section in sections { section.from_mm <= at < section.to_mm }
+    }
+
+    next =
+      sections.first_where(section => section.from_mm <= reached < section.to_mm) else return false
+    reached = next.to_mm
+  }
+
+  true
 }

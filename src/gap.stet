@@ -29,10 +29,20 @@ pub spec fn clears_wall(shape: Polygon, wall: Segment, micrometers: Int) -> Bool
   every index in 0..shape.corners.size { micrometers <= apart(shape.edge(index), wall) }
 }
 
+// Whether their edges are this far apart, and if there's any gap, neither is inside the other.
 pub spec fn clears(shape: Polygon, solid: Solid, micrometers: Int) -> Bool {
-  every wall in 0..solid.outline.corners.size {
-    clears_wall(shape, solid.outline.edge(wall), micrometers)
-  }
+  (micrometers <= 0 or not starts_inside(shape, solid))
+    and every wall in 0..solid.outline.corners.size {
+      clears_wall(shape, solid.outline.edge(wall), micrometers)
+    }
+}
+
+// Whether a corner of either is inside the other. That finds an overlap in which no edges cross.
+fn starts_inside(shape: Polygon, solid: Solid) -> Bool {
+  claim never panics
+  claim if result { shape.bounds.least_gap(solid.bounds()) <= 0 }
+
+  solid.has(shape.corners[0]) or shape.encloses(solid.outline.corners[0])
 }
 
 // A gap that's wider than `most` is given as that, which saves measuring what's farther away.
@@ -77,8 +87,8 @@ fn beyond_least(shapes: [Polygon], solids: [Solid], everything: Bounds) -> Int {
   found.micrometers + 1
 }
 
-// Whether some edge of a shape is nearer than this to an edge of a solid. It stops at the first,
-// and doesn't work out how deep an overlap is.
+// Whether some shape is nearer than this to a solid. It stops at the first, and doesn't work out
+// how deep an overlap is.
 pub fn comes_within(shapes: [Polygon], solids: [Solid], micrometers: Int) -> Bool {
   require micrometers > 0
   claim if result {
@@ -87,10 +97,20 @@ pub fn comes_within(shapes: [Polygon], solids: [Solid], micrometers: Int) -> Boo
     }
   }
 
-  shapes.any(shape => solids.any(solid => {
-    shape.bounds.least_gap(solid.outline.bounds) < micrometers
-      and any index in 0..shape.corners.size { is_near(shape.edge(index), solid, micrometers) }
+  runs = plane.runs_of(solids.size, index => solids[index].bounds())
+  shapes.any(shape => runs.any(run => {
+    shape.bounds.least_gap(run.bounds) < micrometers
+      and any at in run.start..run.end { is_too_near(shape, solids[at], micrometers) }
   }))
+}
+
+fn is_too_near(shape: Polygon, solid: Solid, micrometers: Int) -> Bool {
+  require micrometers > 0
+  claim if result { not clears(shape, solid, micrometers) }
+
+  if shape.bounds.least_gap(solid.bounds()) >= micrometers { return false }
+  starts_inside(shape, solid)
+    or any index in 0..shape.corners.size { is_near(shape.edge(index), solid, micrometers) }
 }
 
 fn is_near(edge: Segment, solid: Solid, micrometers: Int) -> Bool {
@@ -167,7 +187,7 @@ fn Nearest.measure(edit self, index: Size, shape: Polygon, solid: Solid) {
   claim @micrometers <= old @micrometers
   claim clears(shape, solid, @micrometers)
 
-  var overlaps = solid.has(shape.corners[0]) or shape.encloses(solid.outline.corners[0])
+  var overlaps = starts_inside(shape, solid)
   for rank, walls in solid.outline.runs {
     invariant overlaps or every done in solid.outline.runs[..rank] {
       every wall in done.start..done.end {

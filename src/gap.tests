@@ -96,20 +96,21 @@ test "the nearest of many solids is found, wherever it is in the list" {
   expect nearest([body()], solids).micrometers == 100
 }
 
-test "the quick test agrees with the gap between things that don't overlap" (
+test "the quick test agrees with the gap" (
   ours: Block,
   theirs: Block,
   limit: Extent,
+  is_opening: Bool,
 ) {
-  solids: List<Solid> = [Solid { outline: theirs.polygon() }]
+  solids: List<Solid> = [Solid { outline: theirs.polygon(), is_opening }]
   micrometers = nearest([ours.polygon()], solids).micrometers
   is_near = comes_within([ours.polygon()], solids, limit * 1000)
-  if micrometers >= 0 { expect is_near == (micrometers < limit * 1000) }
+  expect is_near == (micrometers < limit * 1000)
 }
 
-test "the quick test finds edges that cross, but not something that's deep inside" {
+test "the quick test finds edges that cross, and something that's deep inside" {
   expect comes_within([body()], [Solid { outline: rectangle(-5000, 900, 5000, 950) }], 1)
-  expect not comes_within([body()], [Solid { outline: rectangle(0, 900, 50, 950) }], 900)
+  expect comes_within([body()], [Solid { outline: rectangle(0, 900, 50, 950) }], 1)
 }
 
 test "a search that's limited gives the gap, or the limit if that's less" (

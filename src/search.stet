@@ -7,7 +7,7 @@ import ./leeway { stays_clear }
 import ./plan { Step }
 import ./redraw { Amount, Change, Refused, differs_by, redraw }
 import ./route { Location, Route }
-import ./site { Site }
+import ./site { Clash, Site }
 
 // `car` is as first drawn, and `earlier` is what the steps before this one have done to it.
 pub data Search { car: read Car, route: read Route, earlier: [Change], step: read Step }
@@ -137,15 +137,26 @@ pub fn Search.end_of_trim(self) -> Amount? {
     @car_at(amount) succeeds and @is_ruled_out(amount)
   }
 
-  var blocker = 0
+  var blocker = 0, clash: Clash? = none
   for trim in 1..=@step.up_to_mm {
     car = @car_at(-trim) catch _ { return -trim }
 
-    // One location is enough to fail an amount, and it's likely to be the one that failed the last.
+    // One clash is enough to fail an amount, and it's likely to be the one that failed the last.
+    if clash is some(last) and @is_stopped_by(last, car, blocker) { continue }
     blocker = @next_unclear(car, blocker) else return -trim
+    clash = Clash.worst(car, @route, @route.locations[blocker]) catch _ { none }
   }
 
   none
+}
+
+// Whether the clash remains at the location with this index.
+fn Search.is_stopped_by(self, clash: Clash, car: Car, index: Size) -> Bool {
+  claim if result and assess(car, @route) returns found {
+    found.locations[index].verdict.grade is not :clear and found.grade is not :clear
+  }
+
+  clash.remains(car, @route, @route.locations[index]) catch _ { false }
 }
 
 // The index of a location that isn't clear, looking on from `start` and then around.

@@ -1,8 +1,12 @@
 // A car at one location, with all that it has to clear there.
+part clash
+
 import json { Json }
-import ./car { Car }
+import ./car { Car, Facing }
+import ./chord { Chord }
 import ./envelope { BodyPoint, Envelope }
 import ./gap { Solid }
+import ./movement { Movement }
 import ./overhang { can_follow }
 import ./plane { micrometers_per_mm }
 import ./polygon { Polygon }
@@ -238,7 +242,7 @@ fn room_for(car: Car, track: Track, limit: Speed) -> List<Solid> {
   solids
 }
 
-// Whether every edge of the shapes is at least this far from every edge of the obstacle.
+// Whether every shape is at least this far from the obstacle.
 pub spec fn keeps_off(shapes: [Polygon], obstacle: Obstacle, mm: Int) -> Bool {
   every shape in shapes {
     every solid in obstacle.solids { gap.clears(shape, solid, mm * 1000) }
@@ -300,7 +304,7 @@ pub fn Site.gaps(self, band: Band) -> List<Gap> {
   })
 }
 
-// A quick way to find that a gap is too small. It misses something that's deep inside the body.
+// A quick way to find that a gap is too small.
 pub fn Site.is_too_near(self, band: Band) -> Bool {
   claim if result {
     any facing in @car.facings() {

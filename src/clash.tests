@@ -1,0 +1,55 @@
+import ./route { Structure }
+import ./samples { beside_wall, line_of, platform_at, rectangle, section_of, sideways, tall_car }
+
+// Its widest part is the second section's right side, and it sways most at a middling speed.
+fn podded(right_side: Int) -> Car {
+  var car = Car {
+    ..tall_car("box", 1400),
+    sway: [sideways(0, 0), sideways(50, 30), sideways(100, 10)],
+    may_turn: true,
+  }
+
+  car.sections.push(section_of("pod", 0, 1000, rectangle(0, 900, right_side, 1000)))
+  car
+}
+
+fn open_track() -> Location { Location { name: "here", speed_kmh: 100, curve: none } }
+
+fn pod(facing: Facing) -> Slice { Slice { section: 1, facing, band: 1 } }
+
+test "the worst clash is found, and remains until the pair has its whole gap" {
+  bore = Structure { name: "bore", outline: rectangle(-1630, -300, 3000, 5000) }
+  neighbor = Neighbor { name: "up", center: (3210, 0), speed_kmh: 100, tilt: none }
+  double = Location { ..open_track(), neighbors: [neighbor] }
+  (location, traffic, expected) = each<(Location, List<Car>, Clash)>(
+    (beside_wall(1630), [], Clash { ours: pod(:as_drawn), target: :structure(0) }),
+    (
+      Location { ..beside_wall(1700), tunnels: [bore] },
+      [],
+      Clash { ours: pod(:turned), target: :tunnel(0) },
+    ),
+    (
+      Location { ..open_track(), platforms: [platform_at(1640), platform_at(-1550)] },
+      [],
+      Clash { ours: pod(:turned), target: :platform(1) },
+    ),
+    (double, [], Clash { ours: pod(:as_drawn), target: :train(0, none, pod(:turned)) }),
+    (
+      Location { ..double, neighbors: [Neighbor { ..neighbor, center: (3410, 0) }] },
+      [podded(1400), podded(1700)],
+      Clash { ours: pod(:as_drawn), target: :train(0, 1, pod(:turned)) },
+    ),
+  )
+  route = Route { ..line_of([location]), traffic }
+  expect Clash.worst(podded(1600), route, location) == expected
+  expect expected.remains(podded(1501), route, location)
+  expect not expected.remains(podded(1500), route, location)
+  expect Clash.worst(podded(1500), route, location) is none
+}
+
+test "something that's deep inside the body is a clash" {
+  speck = Structure { name: "speck", outline: rectangle(0, 2000, 10, 2010) }
+  location = Location { ..open_track(), structures: [speck] }
+  clash = Clash.worst(podded(1600), line_of([location]), location) else panic("it's blocked")
+  expect clash.remains(podded(1500), line_of([location]), location)
+}
