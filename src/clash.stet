@@ -18,13 +18,34 @@ type Target =
 // Whether this pair is still too near, so that the location can't be clear.
 pub fn Clash.remains(self, car: Car, route: Route, location: Location) -> Bool
     fails CurveTooTight | CantTooSteep {
+  claim if succeeds {
+    if result and Site.of(car, route, location) returns site {
+      any band in speeds.bands_up_to(car.sway, min(location.speed_kmh, car.top_speed_kmh)) {
+        if site.gaps(band) returns gaps {
+          any found in gaps { found.gap_mm < found.required_mm }
+        }
+      }
+    }
+  }
+
   track = track_for(car, route, location, (0, 0), location.tilt)
   obstacle = @target.obstacle(car, route, location)
-  gap.comes_within(
-    @ours.shapes(car, track, location.speed_kmh),
-    obstacle.solids,
-    obstacle.required_mm * micrometers_per_mm,
-  )
+  shapes = @ours.shapes(car, track, location.speed_kmh)
+  is_near = gap.comes_within(shapes, obstacle.solids, obstacle.required_mm * micrometers_per_mm)
+  spec band = bands_of(car, location.speed_kmh)[@ours.band]
+  prove if is_near { not keeps_off(shapes, obstacle, obstacle.required_mm) }
+  prove if Site.of(car, route, location) returns site { site.track == track }
+  prove if is_near and Site.of(car, route, location) returns site and site.gaps(band) returns _ {
+    any whole in site.obstacles {
+      not keeps_off(Envelope.of(car, track, band, @ours.facing).shapes, whole, whole.required_mm)
+    }
+  }
+
+  prove if is_near and Site.of(car, route, location) returns site and site.gaps(band) returns gaps {
+    any found in gaps { found.gap_mm < found.required_mm }
+  }
+
+  is_near
 }
 
 // The pair that has the least to spare, which should be the last to clear. It's none if the
@@ -76,6 +97,11 @@ fn slices_of(car: Car, limit: Speed) -> List<Slice> {
 }
 
 fn Slice.shapes(self, car: Car, track: Track, limit: Speed) -> List<Polygon> {
+  require car.facings().has(@facing), @band < bands_of(car, limit).size
+  claim if Envelope.of(car, track, bands_of(car, limit)[@band], @facing) returns swept {
+    every shape in result { swept.shapes.has(shape) }
+  }
+
   section = car.sections[@section]
   movement = Movement.of(car, section.span(), track, bands_of(car, limit)[@band])
   envelope.sweep(@section, section, @facing, movement, Chord.of(car.bogies, track)).shapes
@@ -98,6 +124,12 @@ fn targets_at(car: Car, route: Route, location: Location) -> List<Target> {
 
 // One of the location's obstacles, or for a train, just a slice of it.
 fn Target.obstacle(self, car: Car, route: Route, location: Location) -> Obstacle {
+  claim if succeeds {
+    if Site.of(car, route, location) returns site {
+      any whole in site.obstacles { is_part_of(result, whole) }
+    }
+  }
+
   limits = route.limits
   match self {
     :tunnel(index) => {
@@ -119,6 +151,10 @@ fn Target.obstacle(self, car: Car, route: Route, location: Location) -> Obstacle
 }
 
 fn Slice.passing(self, car: Car, route: Route, location: Location, neighbor: Neighbor) -> Obstacle {
+  claim if succeeds {
+    if passing(car, route, location, neighbor) returns whole { is_part_of(result, whole) }
+  }
+
   track = track_for(car, route, location, neighbor.center, neighbor.tilt else location.tilt)
   Obstacle {
     name: car.name,
@@ -126,4 +162,8 @@ fn Slice.passing(self, car: Car, route: Route, location: Location, neighbor: Nei
     required_mm: route.limits.passing_mm,
     solids: @shapes(car, track, neighbor.speed_kmh).map(outline => Solid { outline }),
   }
+}
+
+spec fn is_part_of(part: Obstacle, whole: Obstacle) -> Bool {
+  part.required_mm == whole.required_mm and every solid in part.solids { whole.solids.has(solid) }
 }

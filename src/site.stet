@@ -101,6 +101,17 @@ pub fn Site.of(car: Car, route: Route, location: Location) -> Site
     }
   }
 
+  claim if succeeds {
+    every neighbor in location.neighbors {
+      passing(car, route, location, neighbor) returns _
+        and result.obstacles.has(passing(car, route, location, neighbor))
+        and every other in route.traffic {
+          passing(other, route, location, neighbor) returns _
+            and result.obstacles.has(passing(other, route, location, neighbor))
+        }
+    }
+  }
+
   limits = route.limits
   var obstacles = List<Obstacle>()
   for tunnel in location.tunnels {
@@ -190,9 +201,11 @@ fn fixed(name: Name, kind: Kind, required_mm: Margin, outline: Outline) -> Obsta
 fn trains_on(neighbor: Neighbor, car: Car, route: Route, location: Location) -> List<Obstacle> {
   claim if succeeds {
     result.size == 1 + route.traffic.size
+      and passing(car, route, location, neighbor) returns _
       and result[0] == passing(car, route, location, neighbor)
       and every index, other in route.traffic {
-        result[1 + index] == passing(other, route, location, neighbor)
+        passing(other, route, location, neighbor) returns _
+          and result[1 + index] == passing(other, route, location, neighbor)
       }
   }
 
@@ -225,9 +238,10 @@ fn passing(car: Car, route: Route, location: Location, neighbor: Neighbor) -> Ob
 fn room_for(car: Car, track: Track, limit: Speed) -> List<Solid> {
   claim every facing in car.facings() {
     every band in speeds.bands_up_to(car.sway, limit) {
-      every outline in Envelope.of(car, track, band, facing).shapes {
-        result.has(Solid { outline })
-      }
+      Envelope.of(car, track, band, facing) returns _
+        and every outline in Envelope.of(car, track, band, facing).shapes {
+          result.has(Solid { outline })
+        }
     }
   }
 
@@ -281,6 +295,7 @@ pub fn Site.gaps(self, band: Band) -> List<Gap> {
   }
 
   // Neither way round has less.
+  claim every facing in @car.facings() { Envelope.of(@car, @track, band, facing) returns _ }
   claim every facing in @car.facings() {
     every index, reported in result {
       measured =
