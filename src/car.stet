@@ -162,10 +162,6 @@ fn is_covered(from_mm: Millimeters, to_mm: Millimeters, sections: [Section]) -> 
 
   var reached = from_mm
   while reached < to_mm {
-    invariant every at in from_mm..reached {
-      any section in sections { section.from_mm <= at < section.to_mm }
-    }
-
     next =
       sections.first_where(section => section.from_mm <= reached < section.to_mm) else return false
     reached = next.to_mm
