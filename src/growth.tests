@@ -17,11 +17,13 @@ test "the area holds every shape of every stage between, to the micrometer" (
   facing: Facing,
   reach: Percent,
   share: Percent,
+  slower_by: Percent,
 ) {
   car = design.car()
   step = growth.step(car)
   track = track_of(line.0, line.1, line.2)
-  band = speeds.band(car.sway, share % 3, 120)
+  row = speeds.band(car.sway, share % 3, 120)
+  band = Band { ..row, to_kmh: row.to_kmh - (row.to_kmh - row.from_kmh) * slower_by / 101 }
   most = 2 + reach * reach / 4
   large = grown(car, step, most) else return
   cover = sweep_growth(car, large, track, band, facing) else return
