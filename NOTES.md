@@ -1,7 +1,7 @@
 # Notes
 
 ## Open questions
-- Should `--short` skip a clear location that has an excessive platform gap? The ticket says that it skips the clear locations, but rule 6 says that every such door is reported, and the ticket doesn't lift that. So the location is shown in full, and isn't counted as skipped.
+- May the depth of an overlap move by more than 1 mm? The ticket on lower speeds allows a gap to move by 1 mm. But a thin part's depth, such as a mast's, is measured within one step of its roll, and rule 4 needs steps that don't depend on the speed. So about 1 overlap in 200 reads up to some 20 mm deeper or shallower than it did. It's an overlap either way, so no grade or speed depends on it.
 
 ## Rules that must always hold
 1. A route never gets a better grade than its worst location, and no location is left out.

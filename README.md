@@ -23,13 +23,13 @@ The report begins:
       deciding gap: 86 mm to tunnel east portal at up to 86 km/h (needs 100)
       least gap: 73 mm to tunnel east portal at up to 95 km/h (needs 100)
 
-The deciding gap is the one that forbids going faster, or at a clear location the one with the least to spare. The body point is where the car meets it. The least gaps are to each obstacle at any speed up to the full one, and a negative gap is an overlap.
+The deciding gap is the one that forbids going faster, or at a clear location the one with the least to spare. The body point is where the car meets it, and "middle of the car" means midway between the pivots. The least gaps are to each obstacle at any speed up to the full one, and a negative gap is an overlap.
 
 A location that's clear at a speed, or restricted to it, is clear when its speed or the car's top speed is lowered to that or anything less. Slowing a neighboring track never worsens a grade or lowers a permitted speed.
 
 A car that may turn still has one gap to each obstacle, which is the least over every way that it and a passing car may face. The body point is always in the terms of the car's own drawing. If the car has to be turned to come that near, the line ends with ", turned around", and `turned` is true in the JSON.
 
-Add `--short` to skip the clear locations. The first line and the exit code are the same, and each restricted or blocked location is printed as in the full report. So is a clear one that has an excessive platform gap, since every such door is reported. The last line counts the rest, as in `clear locations not shown: 597`. With `--fit`, the steps are printed as usual, and the short report follows them. `--short` with `--json` is refused.
+Add `--short` to skip the clear locations. The first line and the exit code are the same, and each restricted or blocked location is printed as in the full report. So is a clear one that has an excessive platform gap, since every such door is reported, and it isn't counted as skipped. The last line counts the rest, as in `clear locations not shown: 597`. With `--fit`, the steps are printed as usual, and the short report follows them. `--short` with `--json` is refused.
 
 Add `--json` for the same results as JSON. The exit code is 0 for a clear route, 1 for one that's restricted or blocked, 2 if the input is refused, and 3 if the output couldn't be written.
 
@@ -66,7 +66,15 @@ The location that's named is the first that isn't clear at 1 mm more, and the tw
 
 With `--json` there are `steps`, the resulting `car`, which can be saved and used as input, and its `assessment`. A step has its `name`, `amount_mm` and `ending`, which is `all_that_was_asked`, `stopped_by_location`, `stopped_by_refusal` or `still_fails`. Where they apply, it also has `location`, `deciding_gap` with its `body_point`, and `refused`.
 
-Four steps on 600 locations take 15 to 20 times as long as one check, or about 7 s for the example car. A trim tries every amount, which can add a few seconds to a step that runs to 10,000 mm.
+Four steps on 600 locations take about 15 times as long as one check, or 5 s for the example car. A trim tries every amount, so its time depends on how detailed the car is. These were measured on one location, beside a passing train:
+
+| Car | Trim of 1,000 mm | Of 10,000 mm |
+|-|-|-|
+| The example car | under 0.1 s | 0.2 s |
+| 25 sections of 40 corners | 0.6 s | 4 s |
+| 100 sections of 40 corners | 1.5 s | 9 s |
+
+A plan also runs the ordinary check several times. Two detailed cars that overlap deeply, as when a neighbor's `center` is typed in meters, can take a minute or more for each check.
 
 ## The input
 
@@ -97,7 +105,9 @@ The car and the route in examples/ use every field but a car's `may_turn` and a 
 | `platforms` | Solid outlines, each with the corner that's its `edge`. |
 | `neighbors` | Parallel tracks, with their `center` and `speed_kmh`. Each tilts like this one unless it has its own `tilt`. |
 
-These rules can't catch every slip. These get through:
+A car on a neighboring track isn't checked against the walls or anything else beside it, so each track needs its own run.
+
+The rules for the input can't catch every slip. These get through:
 
 - A cant of 200 typed for 20.
 - A radius of 50 m or less that's typed in millimeters.
