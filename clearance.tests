@@ -1,7 +1,7 @@
 import ./src/car { Bogies, Corner, Door, Section, Suspension, Sway }
 import ./src/model { Design, Percent }
 import ./src/route { Curve, Neighbor, Platform, Structure }
-import ./src/samples { beside_wall, box_car, line_of, rectangle, route_of, sideways, tall_car }
+import ./src/samples { beside_wall, box, coach, line_of, rectangle, route_of, sideways }
 import ./src/track { Tilt }
 
 // A wall that gives the swaying car each grade.
@@ -12,7 +12,7 @@ table wall_for(grade: Grade) -> Int {
 }
 
 fn swaying_car() -> Car {
-  Car { ..box_car(), sway: [sideways(0, 0), sideways(60, 5), sideways(120, 40)] }
+  Car { ..coach(), sway: [sideways(0, 0), sideways(60, 5), sideways(120, 40)] }
 }
 
 test "a route has its worst location's grade, wherever that is" (first: Grade, rest: List<Grade>) {
@@ -32,7 +32,7 @@ test "a location is judged at its line speed, or the car's top speed if that's l
 
 fn leaning_box() -> Car {
   Car {
-    ..tall_car("box", 1400),
+    ..box(),
     suspension: Suspension { roll_center_mm: 600, flexibility: 0.3, max_lean_deg: 3 },
     sway: [sideways(0, 0), Sway { ..sideways(100, 50), roll_deg: 0.4 }],
   }
@@ -162,9 +162,9 @@ test "too steep a cant is found at any location, and on any neighbor" {
 
   route = route_of(locations)
   if cant_mm == 213 {
-    expect assess(box_car(), route) succeeds
+    expect assess(coach(), route) succeeds
   } else {
-    expect assess(box_car(), route) fails CantTooSteep(found)
+    expect assess(coach(), route) fails CantTooSteep(found)
       and found == CantTooSteep { location: locations[steep].name, cant_mm }
   }
 }
@@ -174,14 +174,14 @@ test "a misspelled field is refused" {
   expect read_route(text) == route_of([beside_wall(1500)])
   expect read_route(text.replace(`"structures"`, `"structure"`)) fails json.Error { .. }
   expect read_car(
-    json.encode(box_car()).replace(`"name":"box"`, `"name":"box","width":1`)
+    json.encode(coach()).replace(`"name":"coach"`, `"name":"coach","width":1`)
   ) fails json.Error { .. }
 }
 
 test "a plan is read and run, and the car that it leaves can be read again" {
   route = route_of([beside_wall(1600)])
   found =
-    fit(box_car(), route, read_plan(`[{"name": "x", "widen": ["right eaves"], "up_to_mm": 99}]`))
+    fit(coach(), route, read_plan(`[{"name": "x", "widen": ["right eaves"], "up_to_mm": 99}]`))
   expect found.steps[0].amount_mm == 50
   expect assess(read_car(json.encode(found.car)), route) == found.assessment
 }

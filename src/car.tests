@@ -1,8 +1,8 @@
 import ./route { Outline }
-import ./samples { box_car, box_json, box_section, section_of, sideways }
+import ./samples { box_json, coach, coach_section, section_of, sideways }
 
 // Reads a car with one piece of its JSON replaced.
-fn refusal(before: Str, after: Str, car: Car = box_car()) -> Text {
+fn refusal(before: Str, after: Str, car: Car = coach()) -> Text {
   text = json.encode(car)
   expect text.contains(before)
   _ = json.decode_strict<Car>(text.replace(before, after)) catch e { return e.public_message() }
@@ -10,12 +10,15 @@ fn refusal(before: Str, after: Str, car: Car = box_car()) -> Text {
 }
 
 test "a car reads back from JSON" {
-  expect json.decode_strict<Car>(json.encode(box_car())) == box_car()
+  expect json.decode_strict<Car>(json.encode(coach())) == coach()
 }
 
 test "sections may overlap and come in any order, but may leave no part of the car out" {
-  expect is_covered(0, 20_000, [box_section("b", 900, 20_000, 1), box_section("a", 0, 1000, 1)])
-  expect not is_covered(0, 20_000, [box_section("a", 0, 999, 1), box_section("b", 1000, 20_000, 1)])
+  expect is_covered(0, 20_000, [coach_section("b", 900, 20_000, 1), coach_section("a", 0, 1000, 1)])
+  expect not is_covered(0, 20_000, [
+    coach_section("a", 0, 999, 1),
+    coach_section("b", 1000, 20_000, 1),
+  ])
   expect not is_covered(0, 20_000, [])
 }
 
@@ -41,8 +44,8 @@ test "a car that's incomplete or makes no sense is refused" {
 
 test "a fault is found in the last section, door or row, as well as the first" {
   car = Car {
-    ..box_car(),
-    sections: [box_section("body", 0, 20_000, 1500), box_section("pod", 4000, 5000, 1600)],
+    ..coach(),
+    sections: [coach_section("body", 0, 20_000, 1500), coach_section("pod", 4000, 5000, 1600)],
     sway: [sideways(0, 0), sideways(50, 0), sideways(120, 0), sideways(130, 0)],
   }
 
@@ -62,9 +65,9 @@ test "low sections may share the length, but not one millimeter may have only hi
   sections: List<Section> = [
     section_of("duct", 0, 20_000, [(-300, 1501), (300, 1501), (0, 3800)]),
     section_of("rear", 7000, 20_000, [(-1400, 3600), (1400, 3600), (0, 1500)]),
-    box_section("front", 0, 7000, 1400),
+    coach_section("front", 0, 7000, 1400),
   ]
-  car = Car { ..box_car(), sections, doors: [] }
+  car = Car { ..coach(), sections, doors: [] }
   (before, after) = each(
     (`"front","from_mm":0`, `"front","from_mm":1`),
     (`"to_mm":7000`, `"to_mm":6999`),
@@ -130,13 +133,13 @@ test "only a bogie that's shared with the next car has an axle beyond the end" {
   expect bogie_refusal(each(0, 1000), each(19_000, 20_000), 2000) == "accepted"
 }
 
-// Whether the box car can be read with these sections, and with this as its only door.
+// Whether the coach can be read with these sections, and with this as its only door.
 fn accepts_door(take sections: List<Section>, door: Door) -> Bool {
   doors = """
     "doors":[\{"name":"door","from_mm":{door.from_mm},"to_mm":{door.to_mm},
       "half_width_mm":{door.half_width_mm},"height_mm":{door.height_mm}}]
     """
-  text = json.encode(Car { ..box_car(), sections, doors: [] }).replace(`"doors":[]`, doors)
+  text = json.encode(Car { ..coach(), sections, doors: [] }).replace(`"doors":[]`, doors)
   _ = json.decode_strict<Car>(text) catch e {
     expect e.public_message() == off_the_body
     return false
@@ -153,7 +156,7 @@ fn door_at(half_width_mm: Int, height_mm: Int, from_mm: Int = 5000, to_mm: Int =
 }
 
 test "a door's sill may be flush or set in, but not outside the body" {
-  body: List<Section> = [box_section("body", 0, 20_000, 1400)]
+  body: List<Section> = [coach_section("body", 0, 20_000, 1400)]
   expect accepts_door(body, each(door_at(1400, 1000), door_at(1400, 3500), door_at(1300, 1100)))
   expect not accepts_door(body, each(door_at(1700, 1000), door_at(1401, 1100)))
   expect not accepts_door(body, each(door_at(1400, 11_300), door_at(1400, 3501), door_at(0, 999)))
@@ -161,7 +164,7 @@ test "a door's sill may be flush or set in, but not outside the body" {
 
 test "a door's sill has to be within a sloping side, on each side of a lopsided body" {
   // This side is 1,420 mm out at a height of 1,500.
-  var body = box_section("body", 0, 20_000, 1500)
+  var body = coach_section("body", 0, 20_000, 1500)
   sill = each(0, 1)
   body.outline[sill].at.0 = [-1400, 1400][sill]
   expect accepts_door([body], door_at(1420, 1500))
@@ -170,10 +173,10 @@ test "a door's sill has to be within a sloping side, on each side of a lopsided 
 
 test "a door's sill may be on any sections, if they hold it all along the doorway" {
   sections: List<Section> = [
-    box_section("body", 0, 20_000, 1400),
-    box_section("second step", 5500, 6000, 1500),
-    box_section("first step", 5000, 5500, 1500),
-    box_section("third step", 6001, 7000, 1500),
+    coach_section("body", 0, 20_000, 1400),
+    coach_section("second step", 5500, 6000, 1500),
+    coach_section("first step", 5000, 5500, 1500),
+    coach_section("third step", 6001, 7000, 1500),
   ]
   expect accepts_door(sections, door_at(1500, 1000, 5000, 6000))
   (from_mm, to_mm) = each((4999, 6000), (5000, 6001), (5000, 7000))

@@ -1,7 +1,7 @@
 import ./car { Span }
 import ./movement { Movement }
 import ./polygon { Polygon }
-import ./samples { box_car, curved_track, sideways }
+import ./samples { coach, curved_track, sideways }
 import ./speeds { Band }
 import ./track { Side }
 
@@ -9,7 +9,7 @@ type Radius = Int where 10 <= it <= 1000
 type Across = Int where -2000 <= it <= 2000
 type Meter = Int where 0 <= it <= 19
 
-// The box car's cross sections between two places, which are whole meters from its front.
+// The coach's cross sections between two places, which are whole meters from its front.
 data Stretch { toward: Side, radius_m: Radius, ends: (Meter, Meter) }
 
 fn Stretch.span(self) -> Span {
@@ -17,12 +17,12 @@ fn Stretch.span(self) -> Span {
 }
 
 fn Stretch.chord(self) -> Chord {
-  Chord.of(box_car().bogies, curved_track(@toward, @radius_m, 0))
+  Chord.of(coach().bogies, curved_track(@toward, @radius_m, 0))
 }
 
 fn Stretch.shifts(self) -> Sideways {
   band = Band { from_kmh: 0, to_kmh: 0, sway: sideways(0, 0) }
-  Movement.of(box_car(), @span(), @chord().track, band).overhang
+  Movement.of(coach(), @span(), @chord().track, band).overhang
 }
 
 // In micrometers. The pivots are 7 m from the middle, and the axles 1 m from the pivots.

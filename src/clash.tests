@@ -1,10 +1,10 @@
 import ./route { Structure }
-import ./samples { beside_wall, line_of, platform_at, rectangle, section_of, sideways, tall_car }
+import ./samples { beside_wall, box, line_of, platform_at, rectangle, section_of, sideways }
 
 // Its widest part is the second section's right side, and it sways most at a middling speed.
 fn podded(right_side: Int) -> Car {
   var car = Car {
-    ..tall_car("box", 1400),
+    ..box(),
     sway: [sideways(0, 0), sideways(50, 30), sideways(100, 10)],
     may_turn: true,
   }

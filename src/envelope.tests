@@ -2,7 +2,7 @@ import ./car { Corner, Suspension, Sway }
 import ./gap { Solid }
 import ./model { Design, Percent, track_of }
 import ./samples {
-  box_car, box_section, curved_track, holds_edges, rectangle, section_of, sideways, straight_track,
+  coach, coach_section, curved_track, holds_edges, rectangle, section_of, sideways, straight_track,
 }
 
 // The gap in micrometers from a car to a triangle whose tip is at the first spot.
@@ -18,7 +18,7 @@ fn spike(x: Int, y: Int) -> List<(Int, Int)> { [(x, y), (2 * x, y - 1), (2 * x, 
 fn rolling(roll_deg: units.Degrees) -> Sway { Sway { ..sideways(0, 0), roll_deg } }
 
 test "an upright car's gap is exact, and names the place on its side" {
-  expect measure(box_car(), straight_track(), sideways(0, 30), spike(1580, 1200))
+  expect measure(coach(), straight_track(), sideways(0, 30), spike(1580, 1200))
     == (
       50_000,
       BodyPoint {
@@ -33,18 +33,18 @@ test "an upright car's gap is exact, and names the place on its side" {
 
 test "the middle is nearest on the inside of a curve, and an end on the outside" {
   track = curved_track(:right, 400, 0)
-  (inside_gap, inside) = measure(box_car(), track, sideways(0, 0), spike(1600, 3000))
+  (inside_gap, inside) = measure(coach(), track, sideways(0, 0), spike(1600, 3000))
   expect (inside_gap, inside.part, inside.at) == (37_495, :middle, (1500, 3000))
-  (outside_gap, outside) = measure(box_car(), track, sideways(0, 0), spike(-1600, 3000))
+  (outside_gap, outside) = measure(coach(), track, sideways(0, 0), spike(-1600, 3000))
   expect (outside_gap, outside.part, outside.at) == (37_970, :front_end, (-1500, 3000))
 }
 
 test "with a narrow nose, the rear end is the nearer one" {
   sections: List<Section> = [
-    box_section("nose", 0, 1000, 1400),
-    box_section("body", 1000, 20_000, 1500),
+    coach_section("nose", 0, 1000, 1400),
+    coach_section("body", 1000, 20_000, 1500),
   ]
-  car = Car { ..box_car(), sections, doors: [] }
+  car = Car { ..coach(), sections, doors: [] }
   (_, point) = measure(car, curved_track(:right, 400, 0), sideways(0, 0), spike(-1600, 3000))
   expect (point.section, point.part, point.from_front_mm) == ("body", :rear_end, 20_000)
 }
@@ -53,7 +53,7 @@ test "with a narrow nose, the rear end is the nearer one" {
 fn car_of(spots: [(Int, Int)]) -> Car {
   outline = spots.map(((x, y)) => Corner { name: "{x} {y}", at: (x, y) })
   Car {
-    ..box_car(),
+    ..coach(),
     sections: [Section { name: "body", from_mm: 0, to_mm: 20_000, outline }],
     doors: [],
   }
@@ -73,7 +73,7 @@ test "a ridge is named where it passes under a tip, between the middle and an en
 
 test "a thin part is named where it hits, and not where it swings farthest past" {
   // The mast is 4 mm wide at this height. Its center is 100 mm inside the curve at 5,757 mm.
-  var car = box_car()
+  var car = coach()
   car.sections.push(section_of("mast", 0, 20_000, [(-10, 3500), (10, 3500), (0, 4000)]))
   speck = [(100, 3900), (101, 3900), (100, 3901)]
   (found, point) = measure(car, curved_track(:right, 160, 0), sideways(0, 0), speck)
@@ -83,13 +83,13 @@ test "a thin part is named where it hits, and not where it swings farthest past"
 test "an overlap is named where it's deepest, and not where it begins" {
   track = curved_track(:right, 400, 0)
   tip = spike(-1530, each(1050, 1200, 2000))
-  (found, point) = measure(box_car(), track, rolling(each(0, 0.5, 2)), tip)
+  (found, point) = measure(coach(), track, rolling(each(0, 0.5, 2)), tip)
   expect found < -32_000 and (point.at.0, point.part) == (-1500, :front_end)
 }
 
 test "a surface that faces the roll center is named where it comes nearest" {
   // A roll of half a degree takes (750, 1000) on the floor to (758.7, 993.4).
-  var car = box_car()
+  var car = coach()
   car.suspension.roll_center_mm = 0
   tip = [(759, 992), (749, 0), (769, 0)]
   (found, point) = measure(car, straight_track(), rolling(0.5), tip)
@@ -100,7 +100,7 @@ test "a part near an end is askew to the track, which draws it toward the center
   // At 1,000 mm from the front, the car's center line is 96.8 mm outside the track's. The shoe's
   // inner face is 1,500 mm from the one, but only 1594.5 mm from the other.
   outline = rectangle(-1600, 200, -1500, 400).map(at => Corner { name: "shoe", at })
-  var car = box_car()
+  var car = coach()
   car.sections.push(Section { name: "shoe", from_mm: 0, to_mm: 1000, outline })
   rail = [(-1570, 300), (-1500, 0), (-1500, 300)]
   (found, point) = measure(car, curved_track(:right, 160, 0), sideways(0, 0), rail)
@@ -115,7 +115,7 @@ test "a tilted track swings the eaves toward the low rail" {
     tilt: track.Tilt { toward: :right, cant_mm: 280 },
   }
 
-  (found, point) = measure(box_car(), track, sideways(0, 0), [(2500, 0), (2500, 5000), (3000, 0)])
+  (found, point) = measure(coach(), track, sideways(0, 0), [(2500, 0), (2500, 5000), (3000, 0)])
   expect 79_990 < found <= 80_000
   expect (point.nearest_corner, point.at) == ("right eaves", (1500, 3500))
 }
@@ -127,11 +127,11 @@ test "something thin between two extreme positions is hit" {
     Corner { name: "tip", at: (0, 4000) },
   ]
   sections: List<Section> = [
-    box_car().sections[0],
+    coach().sections[0],
     Section { name: "horn", from_mm: 0, to_mm: 100, outline: horn },
   ]
   sway = each(sideways(0, 200), rolling(4))
-  (found, point) = measure(Car { ..box_car(), sections }, straight_track(), sway, [
+  (found, point) = measure(Car { ..coach(), sections }, straight_track(), sway, [
     (80, 3900),
     (82, 3900),
     (81, 3902),
@@ -142,7 +142,7 @@ test "something thin between two extreme positions is hit" {
 test "a roll takes no room at the height of the roll center" {
   suspension = Suspension { roll_center_mm: 2000, flexibility: 0, max_lean_deg: 0 }
   (found, _) =
-    measure(Car { ..box_car(), suspension }, straight_track(), rolling(2), spike(1600, 2000))
+    measure(Car { ..coach(), suspension }, straight_track(), rolling(2), spike(1600, 2000))
 
   // The rolled side is 1600 × cos 2° - 1500 away.
   expect 98_900 < found <= 99_025
@@ -152,10 +152,10 @@ test "the widest of many sections is found, wherever it is in the list" {
   widest = each(0..20)
   sections = List.filled_by(20, index => {
     half_width = if index == widest { 1500 } else { 1400 }
-    box_section("part {index}", 1000 * index, 1000 * (index + 1), half_width)
+    coach_section("part {index}", 1000 * index, 1000 * (index + 1), half_width)
   })
 
-  car = Car { ..box_car(), sections, doors: [] }
+  car = Car { ..coach(), sections, doors: [] }
   (found, point) = measure(car, straight_track(), sideways(0, 0), spike(1600, 2000))
   expect (found, point.section) == (100_000, "part {widest}")
 }
@@ -178,7 +178,7 @@ test "a corner is never a micrometer outside the area that's swept" (
   cant_mm: Thousandths,
 ) {
   car = Car {
-    ..box_car(),
+    ..coach(),
     suspension: Suspension { roll_center_mm, flexibility: 0, max_lean_deg: 0 },
   }
 
@@ -251,7 +251,7 @@ test "a step that's cut short still holds a corner's whole arc, to the micromete
   toward: track.Side,
 ) {
   car = Car {
-    ..box_car(),
+    ..coach(),
     suspension: Suspension { roll_center_mm: 0, flexibility: 0.3, max_lean_deg: 45 },
   }
 
@@ -293,7 +293,7 @@ test "every edge of a detailed outline is inside the swept area, all through a l
   track = if sway == 0 { Track { ..curved, bend: none } } else { curved }
   stopped = Band { from_kmh: 0, to_kmh: 0, sway: sideways(0, 0) }
   movement = Movement {
-    overhang: Movement.of(box_car(), section.span(), track, stopped).overhang,
+    overhang: Movement.of(coach(), section.span(), track, stopped).overhang,
     lateral: sway,
     vertical: sway,
     roll_center: 2_000_000,
@@ -305,7 +305,7 @@ test "every edge of a detailed outline is inside the swept area, all through a l
     },
   }
 
-  chord = Chord.of(box_car().bogies, track)
+  chord = Chord.of(coach().bogies, track)
   shapes = sweep(0, section, :as_drawn, movement, chord).shapes
   tilt = Turn.by(track.tilt_angle())
   stances = [(0, 0, -1, 1), (1, 0, 0, 0), (3, 1, 1, -1), (4, 1, 0, 1), (5, 0, 1, -1), (6, 1, 1, 0)]
@@ -324,7 +324,7 @@ test "every edge of a detailed outline is inside the swept area, all through a l
 test "an overlap is as deep as the roll takes it, to either side" {
   // At 2,000 mm up, the side is 1500 / cos 2° + 1000 × tan 2° = 1535.8 mm out.
   tip = spike(each(-1300, 1300), 2000)
-  (found, _) = measure(box_car(), straight_track(), rolling(2), tip)
+  (found, _) = measure(coach(), straight_track(), rolling(2), tip)
   expect plane.whole_mm(found) == -236
 }
 
@@ -336,15 +336,15 @@ test "an overlap is as deep as the overhang and the sway take it together" {
     (0, spike(-1300, 2000), -384),
     (105, [(325, 3284), (324, 5000), (326, 5000)], -216),
   )
-  (found, _) = measure(box_car(), curved_track(:right, 160, cant_mm), sideways(0, 30), tip)
+  (found, _) = measure(coach(), curved_track(:right, 160, cant_mm), sideways(0, 30), tip)
   expect plane.whole_mm(found) == gap_mm
 }
 
 test "a body point is the same wherever its track is" {
   track = Track { ..curved_track(:right, 400, 105), center: to_point((4000, -700)) }
   moved = spike(1900, 2000).map(((x, y)) => (x + 4000, y - 700))
-  expect measure(box_car(), track, rolling(2), moved)
-    == measure(box_car(), curved_track(:right, 400, 105), rolling(2), spike(1900, 2000))
+  expect measure(coach(), track, rolling(2), moved)
+    == measure(coach(), curved_track(:right, 400, 105), rolling(2), spike(1900, 2000))
 }
 
 type Cell = Int where -5 <= it <= 5

@@ -1,11 +1,7 @@
 import ./car { Bogies, Door }
 import ./plan { Step }
 import ./route { Curve, Location, Neighbor, Structure }
-import ./samples {
-  beside_wall, lengthening, line_of, rectangle, section_of, sides, tall_car, widening,
-}
-
-fn box() -> Car { tall_car("box", 1400) }
+import ./samples { beside_wall, box, lengthening, line_of, rectangle, section_of, sides, widening }
 
 fn open_track() -> Location { Location { name: "here", speed_kmh: 100, curve: none } }
 

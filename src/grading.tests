@@ -1,7 +1,7 @@
 import ./car { Car, Suspension, Sway, SwayTable }
 import ./route { Curve, Location, Outline, Platform, Structure }
 import ./samples {
-  beside_wall, box_car, platform_at, rectangle, route_of, section_of, sideways, tall_car,
+  beside_wall, box, coach, platform_at, rectangle, route_of, section_of, sideways, wide_box,
 }
 import ./track { Tilt }
 
@@ -9,7 +9,7 @@ fn verdict(car: Car, location: Location) -> Verdict {
   judge(Site.of(car, route_of([location]), location), location.speed_kmh)
 }
 
-fn swaying(take sway: SwayTable) -> Car { Car { ..box_car(), sway } }
+fn swaying(take sway: SwayTable) -> Car { Car { ..coach(), sway } }
 
 // The grade, the permitted speed, and the responsible gap with the top of its speeds.
 fn Verdict.summary(self) -> (Grade, Int, Int, Int) {
@@ -19,7 +19,7 @@ fn Verdict.summary(self) -> (Grade, Int, Int, Int) {
 
 fn leaning_car() -> Car {
   Car {
-    ..box_car(),
+    ..coach(),
     suspension: Suspension { roll_center_mm: 1000, flexibility: 0.3, max_lean_deg: 3 },
   }
 }
@@ -52,7 +52,7 @@ test "a car that would lean into a wall when it's stopped is blocked, though it 
     tilt: Tilt { toward: :right, cant_mm: 105 },
   }
 
-  expect verdict(box_car(), location).summary() == (:clear, 100, 100, 0)
+  expect verdict(coach(), location).summary() == (:clear, 100, 100, 0)
   expect verdict(leaning_car(), location).summary() == (:blocked, 0, 31, 0)
 }
 
@@ -76,7 +76,7 @@ fn tight_tilted_curve() -> Location {
 test "the middle of a car doesn't sink as it cuts inside a tilted curve" {
   // The eaves on the low side are 3,335 mm up all along the car, and 1,993 mm out at its middle.
   lamp = Structure { name: "lamp", outline: rectangle(1900, 3390, 2100, 3600) }
-  found = verdict(box_car(), Location { ..tight_tilted_curve(), structures: [lamp] })
+  found = verdict(coach(), Location { ..tight_tilted_curve(), structures: [lamp] })
   expect found.summary() == (:blocked, 0, 45, 0)
   expect found.responsible?.body_point.part == :middle
 }
@@ -84,7 +84,7 @@ test "the middle of a car doesn't sink as it cuts inside a tilted curve" {
 test "the end of a car doesn't rise as it swings over a platform outside a tilted curve" {
   // The floor at an end is 1,128 mm up where it passes over the platform's edge.
   platform = Platform { name: "up", outline: rectangle(-3000, 0, -1395, 1110), edge: (-1395, 1110) }
-  found = verdict(box_car(), Location { ..tight_tilted_curve(), platforms: [platform] })
+  found = verdict(coach(), Location { ..tight_tilted_curve(), platforms: [platform] })
   expect found.summary() == (:blocked, 0, 17, 0)
   expect found.responsible?.body_point.part == :front_end
 }
@@ -95,7 +95,7 @@ test "the deciding gap is the one with the least to spare, which may not be the 
   roof = Structure { name: "roof", outline: rectangle(-500, wall + 2001, 500, 5000) }
   var location = Location { ..beside_wall(wall), platforms: [platform_at(-platform)] }
   location.structures.insert(0, roof)
-  found = verdict(box_car(), location)
+  found = verdict(coach(), location)
   expect found.gaps.map(gap => gap.gap_mm) == [wall - 1499, wall - 1500, platform - 1500]
   expect (found.grade, found.responsible) == (grade, some(found.gaps[1]))
 }
@@ -110,7 +110,7 @@ test "a car with the same gap both ways round is named as drawn, even if that's 
   // once it bounces.
   (bounce, expected) = each((50, (200, 100, false)), (49, (200, 0, true)))
   var car = Car {
-    ..tall_car("box", 1400),
+    ..box(),
     sway: [sideways(0, 0), Sway { ..sideways(100, 0), vertical_mm: bounce }],
     may_turn: true,
   }
@@ -135,7 +135,7 @@ test "a car with the same gap both ways round is named as drawn, even if that's 
 }
 
 test "of two obstacles with as much to spare, one that the car meets as drawn decides" {
-  car = Car { ..tall_car("wide", 1600), may_turn: true }
+  car = Car { ..wide_box(1600), may_turn: true }
   (left, expected) = each((-1700, (100, 0, false)), (-1699, (99, 0, true)))
   var location = beside_wall(1700)
   location.structures.insert(0, Structure {
@@ -147,7 +147,7 @@ test "of two obstacles with as much to spare, one that the car meets as drawn de
 }
 
 test "a location with nothing beside the track is clear" {
-  found = verdict(box_car(), Location { name: "field", speed_kmh: 90, curve: none })
+  found = verdict(coach(), Location { name: "field", speed_kmh: 90, curve: none })
   expect found
     == Verdict { grade: :clear, wanted_kmh: 90, permitted_kmh: 90, responsible: none, gaps: [] }
 }

@@ -2,7 +2,7 @@ import ./model { Design, Growth, Percent, track_of }
 import ./plan { Step }
 import ./redraw { Change, redraw }
 import ./samples {
-  box_car, curved_track, holds_edges, lengthening, section_of, sideways, straight_track, widening,
+  coach, curved_track, holds_edges, lengthening, section_of, sideways, straight_track, widening,
 }
 import ./track { Side }
 
@@ -35,7 +35,7 @@ test "the area holds every shape of every stage between, to the micrometer" (
 
 // Its cross section is askew, and has hardly any range of overhang to hide a bow in.
 test "the area holds a long, sloping edge on the very nose" {
-  var car = Car { ..box_car(), doors: [] }
+  var car = Car { ..coach(), doors: [] }
   car.sections.push(section_of("vane", 0, 1, [(-1500, 1000), (1500, 3000), (-1500, 3000)]))
   step = widening([each("a", "b")], 10_000)
   track = curved_track(each(Side.all), 20, 0)
@@ -51,7 +51,7 @@ fn bounds_of(shapes: [Polygon]) -> Bounds {
 }
 
 test "the area is no larger on a side where nothing moves" {
-  car = Car { ..box_car(), doors: [] }
+  car = Car { ..coach(), doors: [] }
   band = Band { from_kmh: 0, to_kmh: 100, sway: sideways(100, 20) }
   (step, track) = each(
     (widening(["left eaves"], 500), straight_track()),
@@ -67,7 +67,7 @@ test "the area is no larger on a side where nothing moves" {
 }
 
 test "there's no area for a car that reaches toward the center of its curve" {
-  car = Car { ..box_car(), doors: [] }
+  car = Car { ..coach(), doors: [] }
   large = grown(car, widening(["right sill"], 10_000), 9000) else panic("it can grow")
   band = Band { from_kmh: 0, to_kmh: 0, sway: sideways(0, 0) }
   expect sweep_growth(car, large, curved_track(:right, 15, 0), band, :as_drawn) is none

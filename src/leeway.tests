@@ -1,9 +1,9 @@
 import ./route { Curve, Neighbor, Outline, Structure }
-import ./samples { line_of, rectangle, section_of, tall_car }
+import ./samples { box, line_of, rectangle, section_of, wide_box }
 
 // The box, with a mirror whose inner side is at x.
 fn with_mirror(x: Int) -> Car {
-  var car = tall_car("box", 1400)
+  var car = box()
   car.sections.push(section_of("mirror", 0, 100, rectangle(x, 2000, x + 50, 2100)))
   car
 }
@@ -34,17 +34,17 @@ test "a gap with nothing to spare is cleared at once, if the step doesn't close 
     curve: each(none, some(Curve { toward: :left, radius_m: 160 })),
   }
 
-  expect stays_clear_at(tall_car("box", 1400), tall_car("box", 5000), bridge)
+  expect stays_clear_at(box(), wide_box(5000), bridge)
 }
 
 test "something that's deep inside the body isn't missed" {
   speck = beside(rectangle(0, 2000, 10, 2010))
-  expect not stays_clear_at(tall_car("box", 1400), tall_car("box", 1401), speck)
+  expect not stays_clear_at(box(), wide_box(1401), speck)
 }
 
 // They're above the roof, so they pass each other without touching either body.
 fn with_high_mirror(x: Int) -> Car {
-  var car = Car { ..tall_car("box", 1400), may_turn: true }
+  var car = Car { ..box(), may_turn: true }
   car.sections.push(section_of("mirror", 0, 100, rectangle(x, 4000, x + 50, 4100)))
   car
 }

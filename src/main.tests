@@ -4,14 +4,14 @@ import ./car { Car, Door, Section }
 import ./plan { Step }
 import ./route { Curve, Location, Neighbor, Outline, Route, Structure }
 import ./samples {
-  beside_wall, box_car, box_json, lengthening, line_of, platform_at, rectangle, route_of,
-  section_of, sides, sideways, tall_car, widening,
+  beside_wall, box, box_json, coach, lengthening, line_of, platform_at, rectangle, route_of,
+  section_of, sides, sideways, wide_box, widening,
 }
 import ./track { Tilt }
 
 // Runs a test's commands on a machine that has the files "car" and "route".
 fn with_route(locations: List<Location>, scene: fn()) {
-  car = Car { ..box_car(), sway: [sideways(0, 0), sideways(60, 5), sideways(120, 40)] }
+  car = Car { ..coach(), sway: [sideways(0, 0), sideways(60, 5), sideways(120, 40)] }
   scenarios.run(main, autostart: false, () => {
     write_file("car", json.encode(car))
     write_file("route", json.encode(route_of(locations)))
@@ -22,7 +22,7 @@ fn with_route(locations: List<Location>, scene: fn()) {
 test "a report has each location's grade, body point and gaps" with scenarios {
   curved = Location { ..beside_wall(1540), curve: Curve { toward: :left, radius_m: 400 } }
   expected = """
-    box on line: blocked
+    coach on line: blocked
 
     wall at 1600: clear at 100 km/h
       body point: (1500, 1000) on body, nearest right sill, middle of the car
@@ -60,7 +60,7 @@ test "a report lists every obstacle, with its kind and its limit" with scenarios
       "  deciding gap: 95 mm to platform up at up to 40 km/h (needs 20)",
       "  least gap: 200 mm to tunnel bore when stopped (needs 50)",
       "  least gap: 395 mm to structure wall at up to 40 km/h (needs 50)",
-      "  least gap: 995 mm to train box on down at up to 40 km/h (needs 100)",
+      "  least gap: 995 mm to train coach on down at up to 40 km/h (needs 100)",
     ]
   })
 }
@@ -72,7 +72,7 @@ test "the JSON has the speeds, the body point and the platform gaps" with scenar
     "part":"middle","from_front_mm":10000,"turned":false}}
     """
   expected = """
-    \{"car":"box","route":"line","grade":"clear","locations":[\{"name":"halt",
+    \{"car":"coach","route":"line","grade":"clear","locations":[\{"name":"halt",
     "verdict":\{"grade":"clear","wanted_kmh":100,"permitted_kmh":100,
     "responsible":{gap},"gaps":[{gap}]},
     "excessive_platform_gaps":[
@@ -114,7 +114,7 @@ test "input that's refused prints no grade" with scenarios {
       expect run_command("route route")
         == refusal(`route: "gauge_mm": line 1: the name at column 16 isn't allowed here`)
       expect run_command("car route")
-        == refusal("wall at 1600: the curve is too tight for the bogies of box")
+        == refusal("wall at 1600: the curve is too tight for the bogies of coach")
       expect run_command("car").exit_code == 2
     },
   )
@@ -167,7 +167,7 @@ test "a lopsided car that may turn meets its own kind, wide side to wide side" w
     (true, 3300, 1, 100, 1600, false),
     (true, -3300, 1, 100, 1600, true),
   )
-  car = Car { ..tall_car("wide", 1600), may_turn }
+  car = Car { ..wide_box(1600), may_turn }
   with_files(json.encode(car), json.encode(line_through(beside_track(x))), () => {
     ran = run_command("--json car route")
     expect (ran.stderr, ran.exit_code) == ("", exit_code)
@@ -185,9 +185,9 @@ test "a car in the traffic that may turn has one gap, which is the lesser" with 
     (false, "km 7: clear at 100 km/h", [(300, "box"), (300, "wide")]),
     (true, "km 7: blocked", [(100, "wide"), (300, "box")]),
   )
-  wide = Car { ..tall_car("wide", 1600), may_turn }
+  wide = Car { ..wide_box(1600), may_turn }
   route = Route { ..line_through(beside_track(3100)), traffic: [wide] }
-  with_files(json.encode(tall_car("box", 1400)), json.encode(route), () => {
+  with_files(json.encode(box()), json.encode(route), () => {
     ran = run_command("car route")
     expect ran.stderr == ""
     lines = ran.stdout.lines()
@@ -204,7 +204,7 @@ test "a turned car's body point is in the terms of its own drawing" with scenari
     (false, "clear at 100 km/h", "(-1400, 200) on body, nearest a, front end", 346),
     (true, "blocked", "(1650, 300) on shoe, nearest b, front end, turned around", 97),
   )
-  var car = Car { ..tall_car("box", 1400), may_turn }
+  var car = Car { ..box(), may_turn }
   car.sections.push(section_of("shoe", 0, 1000, [(1400, 200), (1650, 300), (1400, 400)]))
   route = line_through(on_tight_curve(rectangle(-2400, 0, -1900, 5000)))
   with_files(json.encode(car), json.encode(route), () => {
@@ -231,7 +231,7 @@ test "a slip in a cant is refused, and the message names the location" with scen
   }
 
   route = json.encode(line_through(location)).replace(":105}", ":{cant_mm}}")
-  with_files(json.encode(tall_car("box", 1400)), route, () => {
+  with_files(json.encode(box()), route, () => {
     ran = run_command("car route")
     if cant_mm == 105 {
       expect (ran.exit_code, ran.stdout.lines()[2]) == (1, "km 7: blocked")
@@ -248,7 +248,7 @@ test "a cant may be one fifth of the gauge and no more, on any track" with scena
   var double = beside_track(5000)
   double.neighbors[0].tilt = tilt
   route = Route { ..line_through(each(Location { ..open_track(), tilt }, double)), gauge_mm }
-  with_files(json.encode(tall_car("box", 1400)), json.encode(route), () => {
+  with_files(json.encode(box()), json.encode(route), () => {
     ran = run_command("car route")
     if is_allowed {
       expect (ran.exit_code, ran.stdout.lines()[2]) == (0, "km 7: clear at 100 km/h")
@@ -262,7 +262,7 @@ const too_high =
   "at every place along the car, a section must have a corner 1500 mm or less above the rails"
 
 test "a roof duct doesn't stand in for a missing body" with scenarios {
-  var car = tall_car("box", 1400)
+  var car = box()
   car.sections.push(section_of("duct", 0, 20_000, rectangle(-300, 3600, 300, 3800)))
   whole = json.encode(car)
   route = line_through(on_tight_curve(rectangle(1600, 0, 2100, 5000)))
@@ -282,7 +282,7 @@ test "a nose has to reach down to 1,500 mm, on a car in the traffic too" with sc
     section_of("body", 1000, 20_000, rectangle(-1400, 200, 1400, 3600)),
     section_of("nose", 0, 1000, rectangle(-1400, 1500, 1400, 3600)),
   ]
-  car = Car { ..tall_car("box", 1400), sections }
+  car = Car { ..box(), sections }
   route = Route { ..line_through(open_track()), traffic: [car] }
   with_files(json.encode(car), json.encode(route), () => {
     expect run_command("car route").exit_code == 0
@@ -315,7 +315,7 @@ test "a step says how it ended, above the report for the car that it left" with 
     (1300, 500, "sides: -200 mm, stopped by here\n" + gap_lines(1201, 99), 1200, 0),
     (1300, 199, "sides: unchanged, trimming still fails at here\n" + gap_lines(1201, 99), 1400, 1),
   )
-  car = tall_car("box", 1400)
+  car = box()
   with_plan(car, wall, json.encode([sides(up_to)]), () => {
     sections: List<Section> = [section_of("body", 0, 20_000, rectangle(-x, 200, x, 3600))]
     write_file("left", json.encode(Car { ..car, sections }))
@@ -331,7 +331,7 @@ test "a refusal is a step's last line" with scenarios {
   )
   reason = "a door's sill must be on or within the body, on both sides and all along the doorway"
   door = Door { name: "door", from_mm: 9000, to_mm: 10_300, half_width_mm: 1400, height_mm: 1100 }
-  with_plan(Car { ..tall_car("box", 1400), doors: [door] }, wall, json.encode([step]), () => {
+  with_plan(Car { ..box(), doors: [door] }, wall, json.encode([step]), () => {
     expect run_command("car route --fit plan").stdout
       == lines + "  refused: {reason}\n\n" + run_command("car route").stdout
   })
@@ -339,7 +339,7 @@ test "a refusal is a step's last line" with scenarios {
 
 test "a step's name can't add a line to the report" with scenarios {
   plan = json.encode([Step { ..sides(1), name: "a\nb" }])
-  with_plan(tall_car("box", 1400), 1650, plan, () => {
+  with_plan(box(), 1650, plan, () => {
     expect run_command("--fit plan car route").stdout.lines()[0]
       == "a\u{FFFD}b: +1 mm, all that was asked"
   })
@@ -357,13 +357,13 @@ test "a bad plan exits with 2, and names the step at fault" with scenarios {
     (`"widen": ["a"], "up_to_mm": 0`, `"up_to_mm": must be 1 to 10000`),
     (`"widen": ["a"], "up_to_mm": 10001`, `"up_to_mm": must be 1 to 10000`),
   )
-  with_plan(tall_car("box", 1400), 1650, `[{"name": "try", ` + fields + "}]", () => {
+  with_plan(box(), 1650, `[{"name": "try", ` + fields + "}]", () => {
     expect run_command("--fit plan car route") == refusal("plan: step 1 (try): {reason}")
   })
 }
 
 test "a plan that's empty, missing or no list is refused, and so is a bad route" with scenarios {
-  with_plan(tall_car("box", 1400), 1650, "[]", () => {
+  with_plan(box(), 1650, "[]", () => {
     expect run_command("--fit plan car route") == refusal("plan: a plan needs at least one step")
     expect run_command("--fit x car route") == refusal(`"x": no such file or folder`)
     expect run_command("--fit car car route") == refusal("car: must be a list")
@@ -427,7 +427,7 @@ fn place(name: Str) -> Location {
 fn places(names: Str) -> List<Location> { names.words().map(place) }
 
 fn swaying_car() -> Car {
-  Car { ..tall_car("box", 1400), sway: [sideways(0, 0), sideways(60, 0), sideways(100, 50)] }
+  Car { ..box(), sway: [sideways(0, 0), sideways(60, 0), sideways(100, 50)] }
 }
 
 fn with_line(locations: List<Location>, scene: fn()) {
@@ -474,7 +474,7 @@ test "a short report keeps a clear location that has an excessive platform gap" 
   halt = Location { name: "halt", speed_kmh: 100, curve: none, platforms: [platform_at(-1651)] }
   near_enough = Location { ..halt, name: "stop", platforms: [platform_at(-1650)] }
   expected = """
-    box on line: clear
+    coach on line: clear
 
     halt: clear at 100 km/h
       body point: (-1500, 1000) on body, nearest left sill, middle of the car
@@ -618,9 +618,8 @@ test "half a body is refused" with scenarios {
 }
 
 test "half a body is refused in the traffic too" with scenarios {
-  box = tall_car("box", 1400)
-  route = json.encode(Route { ..line_through(beside_left_wall(-1450)), traffic: [box] })
-  whole = json.encode(box)
+  route = json.encode(Route { ..line_through(beside_left_wall(-1450)), traffic: [box()] })
+  whole = json.encode(box())
   with_files(whole, route.replace(whole, box_json([body_between(0, 1400)])), () => {
     expect_refusal(`route: "traffic[0]": ` + one_sided)
   })
@@ -645,7 +644,7 @@ fn curve_json(radius_m: Str, take neighbors: List<Neighbor> = []) -> Text {
 }
 
 test "a radius that's typed in millimeters is refused" with scenarios {
-  with_files(json.encode(tall_car("box", 1400)), curve_json(each("160000", "50000.001")), () => {
+  with_files(json.encode(box()), curve_json(each("160000", "50000.001")), () => {
     expect_refusal(`route: "locations[0].curve.radius_m": must be 1 to 50000`)
   })
 }
@@ -656,7 +655,7 @@ test "a radius may be 50,000 m, and a neighbor's may be more" with scenarios {
     (curve_json("50000"), "clear at 100 km/h", 199),
     (curve_json("50000", beside_track(-4000).neighbors), "clear at 100 km/h", 199),
   )
-  with_files(json.encode(tall_car("box", 1400)), route, () => {
+  with_files(json.encode(box()), route, () => {
     lines = run_command("car route").stdout.lines()
     expect lines[2] == "km 7: {headline}"
     expect lines[4] == "  deciding gap: {gap_mm} mm to structure wall when stopped (needs 100)"
@@ -666,7 +665,7 @@ test "a radius may be 50,000 m, and a neighbor's may be more" with scenarios {
 test "a gauge has to be at least 1 mm" with scenarios {
   gauge_mm = each(0, -1, 1)
   route = json.encode(line_through(open_track())).replace(":1067,", ":{gauge_mm},")
-  with_files(json.encode(tall_car("box", 1400)), route, () => {
+  with_files(json.encode(box()), route, () => {
     if gauge_mm == 1 {
       expect run_command("car route").stdout == "box on line: clear\n\nkm 7: clear at 100 km/h\n"
     } else {

@@ -5,7 +5,7 @@ import ./car { Bogies, Car, Corner, Door, Flexibility, Section, Span, Suspension
 import ./envelope { BodyPoint }
 import ./plan { Step }
 import ./route { Curve, Location, Meters, Neighbor, Outline, Platform, Route, Structure }
-import ./samples { box_car, curved_track, lengthening, platform_at, rectangle, route_of, widening }
+import ./samples { coach, curved_track, lengthening, platform_at, rectangle, route_of, widening }
 import ./site { Gap }
 import ./track { Side, Tilt, Track }
 import ./units { Degrees, Name }
@@ -75,7 +75,7 @@ pub fn Design.car(self) -> Car {
   front_mm = 50 * @front_bogie
   wheelbase_mm = if front_mm == 0 { 2100 } else { min(2100, 2 * front_mm) }
   Car {
-    ..box_car(),
+    ..coach(),
     bogies: Bogies { front_mm, rear_mm: 17_000, wheelbase_mm },
     sections,
     doors: [],

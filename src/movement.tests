@@ -1,11 +1,11 @@
 import ./car { Sway }
-import ./samples { box_car, curved_track, straight_track }
+import ./samples { coach, curved_track, straight_track }
 import ./track { Side }
 
 const springs = Suspension { roll_center_mm: 1000, flexibility: 0.3, max_lean_deg: 3 }
 
 test "the middle moves toward the inside of either curve, and an end toward the outside" {
-  car = box_car()
+  car = coach()
   span = car.sections[0].span()
   right = curved_track(:right, 400, 0).bend
   expect sideways(car.bogies, span, right) == Sideways { leftmost: -62_496, rightmost: 62_505 }
@@ -36,7 +36,7 @@ fn Roll.least(self) -> F64 { min(@start, @end) }
 fn Roll.most(self) -> F64 { max(@start, @end) }
 
 test "a band's roll covers the lean at both of its ends, and the sway" {
-  car = Car { ..box_car(), suspension: springs }
+  car = Car { ..coach(), suspension: springs }
   sway = Sway { speed_kmh: 120, lateral_mm: 10, vertical_mm: 20, roll_deg: 0.5 }
   band = Band { from_kmh: 0, to_kmh: 100, sway }
   movement = Movement.of(car, car.sections[0].span(), curved_track(:right, 400, 105), band)
@@ -52,7 +52,7 @@ test "a band's roll holds the lean at every speed in it, and no more" (
   cant_mm: u8,
 ) {
   (from_kmh, to_kmh) = (min(ends.0, ends.1), max(ends.0, ends.1))
-  car = Car { ..box_car(), suspension: Suspension { ..springs, max_lean_deg: 45 } }
+  car = Car { ..coach(), suspension: Suspension { ..springs, max_lean_deg: 45 } }
   band = Band { from_kmh, to_kmh, sway: Sway { ..car.sway[0], speed_kmh: 1000 } }
   track = curved_track(toward, 4000, Int(cant_mm))
   movement = Movement.of(car, car.sections[0].span(), track, band)

@@ -1,9 +1,9 @@
 import ./car { Door }
-import ./samples { section_of, tall_car }
+import ./samples { box, section_of }
 
 // The box, with a ridge and a hatch on its center line.
 fn ridged_car() -> Car {
-  var car = tall_car("box", 1400)
+  var car = box()
   car.sections.push(section_of("roof", 0, 900, [(-90, 3600), (90, 3600), (90, 3700), (0, 3800)]))
   car.sections[1].outline[3].name = "ridge"
   car.doors = [

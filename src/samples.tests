@@ -8,20 +8,20 @@ import ./route { Limits, Location, Outline, Platform, Route, Structure }
 import ./track { Bend, Side, Tilt, Track }
 
 // 20 m long and 3 m wide, from 1 m to 3.5 m above the rails. It neither sways nor leans.
-pub fn box_car() -> Car {
+pub fn coach() -> Car {
   Car {
-    name: "box",
+    name: "coach",
     length_mm: 20_000,
     top_speed_kmh: 120,
     bogies: Bogies { front_mm: 3000, rear_mm: 17_000, wheelbase_mm: 2000 },
-    sections: [box_section("body", 0, 20_000, 1500)],
+    sections: [coach_section("body", 0, 20_000, 1500)],
     doors: [door("end door", 0, 1000), door("middle door", 9500, 10_500)],
     suspension: Suspension { roll_center_mm: 1000, flexibility: 0, max_lean_deg: 0 },
     sway: [sideways(0, 0), sideways(120, 0)],
   }
 }
 
-pub fn box_section(name: Str, from_mm: Int, to_mm: Int, half_width: Int) -> Section {
+pub fn coach_section(name: Str, from_mm: Int, to_mm: Int, half_width: Int) -> Section {
   outline: List<Corner> = [
     Corner { name: "left sill", at: (-half_width, 1000) },
     Corner { name: "right sill", at: (half_width, 1000) },
@@ -31,20 +31,26 @@ pub fn box_section(name: Str, from_mm: Int, to_mm: Int, half_width: Int) -> Sect
   Section { name, from_mm, to_mm, outline }
 }
 
-// The box car without doors, from 200 to 3,600 mm up. Its left side is 1,400 mm out.
-pub fn tall_car(name: Str, right_side: Int) -> Car {
-  body = section_of("body", 0, 20_000, rectangle(-1400, 200, right_side, 3600))
-  Car { ..box_car(), name, top_speed_kmh: 100, sections: [body], doors: [] }
+// As long as the coach, but 2.8 m wide, from 200 to 3,600 mm up, and with no doors. Its corners are
+// a and b at the bottom, and c and d at the top, with b and c on the right.
+pub fn box() -> Car {
+  body = section_of("body", 0, 20_000, rectangle(-1400, 200, 1400, 3600))
+  Car { ..coach(), name: "box", top_speed_kmh: 100, sections: [body], doors: [] }
+}
+
+// The box with just its right side moved out, to x.
+pub fn wide_box(x: Int) -> Car {
+  body = section_of("body", 0, 20_000, rectangle(-1400, 200, x, 3600))
+  Car { ..box(), name: "wide", sections: [body] }
 }
 
 data Drawing { sections: List<Section> }
 
 Drawing is Json
 
-// The tall car's JSON with these sections, which needn't make a valid car.
+// The box's JSON with these sections, which needn't make a valid car.
 pub fn box_json(take sections: List<Section>) -> Text {
-  box = tall_car("box", 1400)
-  json.encode(box).replace(sections_field(box.sections), sections_field(sections))
+  json.encode(box()).replace(sections_field(box().sections), sections_field(sections))
 }
 
 fn sections_field(take sections: List<Section>) -> Text {
@@ -121,7 +127,7 @@ pub fn lengthening(take places: Places, up_to_mm: Allowance) -> Step {
   Step { name: "length", lengthen_at: places, up_to_mm }
 }
 
-// Widens every corner of the tall car.
+// Widens every corner of the box.
 pub fn sides(up_to_mm: Allowance) -> Step {
   Step { name: "sides", widen: ["a", "b", "c", "d"], up_to_mm }
 }

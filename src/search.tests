@@ -1,6 +1,6 @@
 import ./model { Alignment, Design, Growth, Percent }
 import ./route { Neighbor, Structure }
-import ./samples { beside_wall, line_of, rectangle, sides, tall_car }
+import ./samples { beside_wall, box, line_of, rectangle, sides }
 import ./track { Side }
 
 // The ticket's words: the ordinary check of the whole route, at one amount after another.
@@ -54,7 +54,7 @@ test "growth ends at the location with the least room, and a trim at the last to
   walls[each(0, 5, 11)] = each(1637, 1363)
   walls[3] = each(1638, 1364)
   route = line_of(walls.map(beside_wall))
-  search = Search { car: tall_car("box", 1400), route, earlier: [], step: sides(10_000) }
+  search = Search { car: box(), route, earlier: [], step: sides(10_000) }
   room = (walls.min() else panic("there are walls")) - 1500
   expect search.found() == if room < 0 { room } else { room + 1 }
 }

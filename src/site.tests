@@ -1,8 +1,8 @@
 import ./route { Curve, Structure }
-import ./samples { beside_wall, box_car, box_section, platform_at, rectangle, route_of, sideways }
+import ./samples { beside_wall, coach, coach_section, platform_at, rectangle, route_of, sideways }
 
 fn stopped_gaps(location: Location) -> List<(Kind, Int, Int)> {
-  site = Site.of(box_car(), route_of([location]), location)
+  site = Site.of(coach(), route_of([location]), location)
   site.gaps(Band { from_kmh: 0, to_kmh: 0, sway: sideways(0, 0) })
     .map(gap => (gap.kind, gap.gap_mm, gap.required_mm))
 }
@@ -27,7 +27,7 @@ test "on a curve, gaps and overlaps both round down" {
 
 test "a curve that the bogies can't stand on is refused" {
   location = Location { ..station(), curve: Curve { toward: :left, radius_m: 7 } }
-  expect stopped_gaps(location) fails CurveTooTight { location: "wall at 1700", car: "box" }
+  expect stopped_gaps(location) fails CurveTooTight { location: "wall at 1700", car: "coach" }
 }
 
 fn double_track(x: Int) -> Location {
@@ -37,18 +37,18 @@ fn double_track(x: Int) -> Location {
 
 test "a car has to clear its own kind and the existing traffic, at any speed that they may run" {
   existing = Car {
-    ..box_car(),
+    ..coach(),
     name: "old",
-    sections: [box_section("body", 0, 20_000, 1400)],
+    sections: [coach_section("body", 0, 20_000, 1400)],
     doors: [],
     sway: [sideways(0, 0), sideways(50, 70), sideways(100, 30), sideways(120, 500)],
   }
 
   location = double_track(each(-3600, 3600))
-  site = Site.of(box_car(), Route { ..route_of([location]), traffic: [existing] }, location)
+  site = Site.of(coach(), Route { ..route_of([location]), traffic: [existing] }, location)
   gaps = site.gaps(Band { from_kmh: 0, to_kmh: 0, sway: sideways(0, 0) })
   expect gaps.map(gap => (gap.obstacle, gap.gap_mm, gap.required_mm))
-    == [("box on up", 600, 100), ("old on up", 630, 100)]
+    == [("coach on up", 600, 100), ("old on up", 630, 100)]
 }
 
 test "on a curve, one car's middle meets the other's end, each on its own radius" {
@@ -69,12 +69,12 @@ test "a neighbor tilts with the location, unless it has a tilt of its own" {
 
 test "a passing train runs at its own track's speed, or its top speed if that's lower" {
   sway: car.SwayTable = [sideways(0, 0), sideways(50, 10), sideways(80, 30), sideways(120, 70)]
-  existing = Car { ..box_car(), top_speed_kmh: 80, sway }
+  existing = Car { ..coach(), top_speed_kmh: 80, sway }
   (speed_kmh, gaps) = each((0, [600, 600]), (50, [590, 590]), (51, [570, 570]), (300, [530, 570]))
   var location = Location { ..double_track(3600), speed_kmh: each(1, 120) }
   location.neighbors[0].speed_kmh = speed_kmh
   route = Route { ..route_of([location]), traffic: [existing] }
-  site = Site.of(Car { ..box_car(), sway }, route, location)
+  site = Site.of(Car { ..coach(), sway }, route, location)
   expect site.gaps(Band { from_kmh: 0, to_kmh: 0, sway: sway[0] }).map(gap => gap.gap_mm) == gaps
 }
 
