@@ -1,31 +1,29 @@
 import ./src/car { Bogies, Corner, Door, Section, Suspension, Sway }
 import ./src/model { Design, Percent }
 import ./src/route { Curve, Neighbor, Platform, Structure }
-import ./src/samples { beside_wall, box, coach, line_of, rectangle, route_of, sideways }
+import ./src/samples {
+  beside_wall, box, coach, lenient_route, rectangle, sideways, strict_route, swaying_coach,
+}
 import ./src/track { Tilt }
 
-// A wall that gives the swaying car each grade.
+// A wall that gives the swaying coach each grade.
 table wall_for(grade: Grade) -> Int {
   :clear            => 1600
   :speed_restricted => 1560
   :blocked          => 1500
 }
 
-fn swaying_car() -> Car {
-  Car { ..coach(), sway: [sideways(0, 0), sideways(60, 5), sideways(120, 40)] }
-}
-
 test "a route has its worst location's grade, wherever that is" (first: Grade, rest: List<Grade>) {
   grades = [first] + rest
-  found = assess(swaying_car(), route_of(grades.map(grade => beside_wall(wall_for(grade)))))
+  found = assess(swaying_coach(), lenient_route(grades.map(grade => beside_wall(wall_for(grade)))))
   expect found.locations.map(finding => finding.verdict.grade) == grades
   expect (found.grade is :blocked) == grades.has(:blocked)
   expect (found.grade is :clear) == grades.all(grade => grade is :clear)
 }
 
 test "a location is judged at its line speed, or the car's top speed if that's lower" {
-  route = route_of([60, 61, 300].map(speed_kmh => Location { ..beside_wall(1560), speed_kmh }))
-  verdicts = assess(swaying_car(), route).locations.map(finding => finding.verdict)
+  route = lenient_route([60, 61, 300].map(speed_kmh => Location { ..beside_wall(1560), speed_kmh }))
+  verdicts = assess(swaying_coach(), route).locations.map(finding => finding.verdict)
   expect verdicts.map(verdict => (verdict.wanted_kmh, verdict.grade))
     == [(60, :clear), (61, :speed_restricted), (120, :speed_restricted)]
 }
@@ -52,7 +50,7 @@ fn left_curve(radius_m: Meters, cant_mm: Int) -> Location {
 // The different grades at the car's speeds, with a wall on the left whose face is at x.
 fn grades_beside(car: Car, location: Location, x: Int) -> List<Grade> {
   structures = [Structure { name: "wall", outline: rectangle(x - 500, 0, x, 5000) }]
-  route = line_of(List.filled_by(car.top_speed_kmh, index => Location {
+  route = strict_route(List.filled_by(car.top_speed_kmh, index => Location {
     ..location,
     speed_kmh: index + 1,
     structures,
@@ -73,7 +71,7 @@ test "every speed agrees about a wall that leaves under a millimeter to spare" {
 }
 
 test "slowing the next track never lowers the permitted speed" {
-  route = line_of(List.filled_by(100, index => Location {
+  route = strict_route(List.filled_by(100, index => Location {
     ..left_curve(410, 56),
     neighbors: [Neighbor { name: "up", center: (3380, 0), speed_kmh: 100 - index, tilt: none }],
   }))
@@ -113,7 +111,7 @@ test "lowering any speed never narrows a gap, or gives a worse grade" (
   }
 
   // The limits leave nothing to spare at full speed, or ask 1 mm too much.
-  var route = line_of([location])
+  var route = strict_route([location])
   gaps = assess(car, route).locations[0].verdict.gaps.map(gap => gap.gap_mm)
   nearest_post = gaps[..posts.size].min() else panic("there are posts")
   route.limits.structure_mm = max(1, nearest_post + if too_much { 1 } else { 0 })
@@ -160,7 +158,7 @@ test "too steep a cant is found at any location, and on any neighbor" {
     some(index) => locations[steep].neighbors[index].tilt = tilt
   }
 
-  route = route_of(locations)
+  route = lenient_route(locations)
   if cant_mm == 213 {
     expect assess(coach(), route) succeeds
   } else {
@@ -170,8 +168,8 @@ test "too steep a cant is found at any location, and on any neighbor" {
 }
 
 test "a misspelled field is refused" {
-  text = json.encode(route_of([beside_wall(1500)]))
-  expect read_route(text) == route_of([beside_wall(1500)])
+  text = json.encode(lenient_route([beside_wall(1500)]))
+  expect read_route(text) == lenient_route([beside_wall(1500)])
   expect read_route(text.replace(`"structures"`, `"structure"`)) fails json.Error { .. }
   expect read_car(
     json.encode(coach()).replace(`"name":"coach"`, `"name":"coach","width":1`)
@@ -179,7 +177,7 @@ test "a misspelled field is refused" {
 }
 
 test "a plan is read and run, and the car that it leaves can be read again" {
-  route = route_of([beside_wall(1600)])
+  route = lenient_route([beside_wall(1600)])
   found =
     fit(coach(), route, read_plan(`[{"name": "x", "widen": ["right eaves"], "up_to_mm": 99}]`))
   expect found.steps[0].amount_mm == 50
@@ -222,7 +220,7 @@ test "numbers at the ends of their ranges are judged without overflow" {
   }
 
   expect assess(car, Route {
-    ..route_of([beside_wall(0)]),
+    ..lenient_route([beside_wall(0)]),
     gauge_mm: most,
     locations: [location],
   }).grade == :blocked

@@ -1,5 +1,8 @@
 import ./route { Structure }
-import ./samples { beside_wall, box, line_of, platform_at, rectangle, section_of, sideways }
+import ./samples {
+  beside_track, beside_wall, box, open_track, platform_at, rectangle, section_of, sideways,
+  strict_route,
+}
 
 // Its widest part is the second section's right side, and it sways most at a middling speed.
 fn podded(right_side: Int) -> Car {
@@ -13,14 +16,10 @@ fn podded(right_side: Int) -> Car {
   car
 }
 
-fn open_track() -> Location { Location { name: "here", speed_kmh: 100, curve: none } }
-
 fn pod(facing: Facing) -> Slice { Slice { section: 1, facing, band: 1 } }
 
 test "the worst clash is found, and remains until the pair has its whole gap" {
   bore = Structure { name: "bore", outline: rectangle(-1630, -300, 3000, 5000) }
-  neighbor = Neighbor { name: "up", center: (3210, 0), speed_kmh: 100, tilt: none }
-  double = Location { ..open_track(), neighbors: [neighbor] }
   (location, traffic, expected) = each<(Location, List<Car>, Clash)>(
     (beside_wall(1630), [], Clash { ours: pod(:as_drawn), target: :structure(0) }),
     (
@@ -33,14 +32,14 @@ test "the worst clash is found, and remains until the pair has its whole gap" {
       [],
       Clash { ours: pod(:turned), target: :platform(1) },
     ),
-    (double, [], Clash { ours: pod(:as_drawn), target: :train(0, none, pod(:turned)) }),
+    (beside_track(3210), [], Clash { ours: pod(:as_drawn), target: :train(0, none, pod(:turned)) }),
     (
-      Location { ..double, neighbors: [Neighbor { ..neighbor, center: (3410, 0) }] },
+      beside_track(3410),
       [podded(1400), podded(1700)],
       Clash { ours: pod(:as_drawn), target: :train(0, 1, pod(:turned)) },
     ),
   )
-  route = Route { ..line_of([location]), traffic }
+  route = Route { ..strict_route([location]), traffic }
   expect Clash.worst(podded(1600), route, location) == expected
   expect expected.remains(podded(1501), route, location)
   expect not expected.remains(podded(1500), route, location)
@@ -50,6 +49,6 @@ test "the worst clash is found, and remains until the pair has its whole gap" {
 test "something that's deep inside the body is a clash" {
   speck = Structure { name: "speck", outline: rectangle(0, 2000, 10, 2010) }
   location = Location { ..open_track(), structures: [speck] }
-  clash = Clash.worst(podded(1600), line_of([location]), location) else panic("it's blocked")
-  expect clash.remains(podded(1500), line_of([location]), location)
+  clash = Clash.worst(podded(1600), strict_route([location]), location) else panic("it's blocked")
+  expect clash.remains(podded(1500), strict_route([location]), location)
 }

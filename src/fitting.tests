@@ -1,14 +1,15 @@
-import ./car { Bogies, Door }
+import ./car { Bogies }
 import ./plan { Step }
-import ./route { Curve, Location, Neighbor, Structure }
-import ./samples { beside_wall, box, lengthening, line_of, rectangle, section_of, sides, widening }
-
-fn open_track() -> Location { Location { name: "here", speed_kmh: 100, curve: none } }
+import ./route { Curve, Location, Structure }
+import ./samples {
+  beside_track, beside_wall, box, box_with_door, box_with_mirror, lengthening, open_track,
+  rectangle, section_of, sides, strict_route, widening,
+}
 
 fn walled(x: Int) -> Location { Location { ..beside_wall(x), name: "here" } }
 
 fn only_step(car: Car, location: Location, step: Step) -> Outcome {
-  fit(car, line_of([location]), [step]).steps[0]
+  fit(car, strict_route([location]), [step]).steps[0]
 }
 
 fn Outcome.gap(self) -> Gap { @deciding_gap else panic("a location stopped the step") }
@@ -28,7 +29,7 @@ test "a car grows until 1 mm more wouldn't be clear, or is trimmed until it is" 
     (1300, 200, -200, :stopped_by_location, 1201),
     (1300, 199, 0, :still_fails, 1201),
   )
-  found = fit(box(), line_of([walled(wall)]), [sides(up_to)])
+  found = fit(box(), strict_route([walled(wall)]), [sides(up_to)])
   outcome = found.steps[0]
   expect outcome.summary() == (amount, ending, x.map(_ => 99))
   expect outcome.deciding_gap.map(gap => gap.body_point.at.0) == x
@@ -40,14 +41,13 @@ test "a car grows until 1 mm more wouldn't be clear, or is trimmed until it is" 
 }
 
 test "a door that's left behind ends a trim, and one that goes ahead ends growth" {
-  door = Door { name: "door", from_mm: 9000, to_mm: 10_300, half_width_mm: 1400, height_mm: 1100 }
-  car = Car { ..box(), doors: [door] }
+  car = box_with_door()
   off_the_body = "a door's sill must be on or within the body"
   behind = only_step(car, walled(1450), sides(500))
   expect behind.summary() == (0, :still_fails, 50)
   expect (behind.refused else "").starts_with(off_the_body)
 
-  along = fit(car, line_of([walled(1450)]), [widening(["a", "b", "c", "d", "door"], 500)])
+  along = fit(car, strict_route([walled(1450)]), [widening(["a", "b", "c", "d", "door"], 500)])
   expect (along.steps[0].amount_mm, along.car.doors[0].half_width_mm) == (-50, 1350)
 
   ahead = only_step(car, walled(1650), widening(["door"], 500))
@@ -56,15 +56,18 @@ test "a door that's left behind ends a trim, and one that goes ahead ends growth
 }
 
 test "the car's own kind changes with it, and the traffic doesn't" {
-  neighbor = Neighbor { name: "up", center: (3300, 0), speed_kmh: 100, tilt: none }
-  double = Location { ..open_track(), neighbors: [neighbor] }
+  double = beside_track(3300)
   right = widening(["b", "c"], 500)
   expect only_step(box(), double, right).summary() == (350, :stopped_by_location, 149)
   expect only_step(Car { ..box(), may_turn: true }, double, right).summary()
     == (175, :stopped_by_location, 148)
 
   body = section_of("body", 0, 20_000, rectangle(-1700, 200, 1700, 3600))
-  route = Route { ..line_of([double]), traffic: [Car { ..box(), name: "wide", sections: [body] }] }
+  route = Route {
+    ..strict_route([double]),
+    traffic: [Car { ..box(), name: "wide", sections: [body] }],
+  }
+
   outcome = fit(box(), route, [sides(500)]).steps[0]
   expect outcome.summary() == (50, :stopped_by_location, 149)
   expect outcome.gap().obstacle == "wide on up"
@@ -73,7 +76,7 @@ test "the car's own kind changes with it, and the traffic doesn't" {
 fn curved_line() -> Route {
   var location = Location { ..walled(1700), curve: Curve { toward: :right, radius_m: 160 } }
   location.structures.push(Structure { name: "outer", outline: rectangle(-2250, 0, -1750, 5000) })
-  line_of([location])
+  strict_route([location])
 }
 
 fn Fit.amounts(self) -> List<Int> { @steps.map(step => Int(step.amount_mm)) }
@@ -103,12 +106,6 @@ test "width and length compete for the same room" {
   expect fit(box(), curved_line(), [sides(500), lengthening([10_000], 1000)]).amounts() == [43, 30]
 }
 
-fn with_mirror(left: Int) -> Car {
-  var mirror = section_of("mirror", 0, 100, rectangle(left, 2000, left + 50, 2100))
-  for index, name in ["e", "f", "g", "h"] { mirror.outline[index].name = name }
-  Car { ..box(), sections: box().sections + [mirror] }
-}
-
 fn beside_post() -> Location {
   Location {
     ..open_track(),
@@ -118,25 +115,26 @@ fn beside_post() -> Location {
 
 test "growth stops at a post, although there's room beyond it" {
   outward = widening(["e", "f", "g", "h"], 2000)
-  expect only_step(with_mirror(1400), beside_post(), outward).amount_mm == 150
-  expect only_step(with_mirror(1810), beside_post(), outward).amount_mm == 2000
+  expect only_step(box_with_mirror(1400), beside_post(), outward).amount_mm == 150
+  expect only_step(box_with_mirror(1810), beside_post(), outward).amount_mm == 2000
 }
 
 test "a trim takes the first room that it comes to" {
   var location = beside_post()
   location.structures.append(walled(2060).structures)
   inward = widening(["e", "f", "g", "h"], 2000)
-  expect only_step(with_mirror(2000), location, inward).amount_mm == -90
+  expect only_step(box_with_mirror(2000), location, inward).amount_mm == -90
 }
 
 test "a plan goes on after a step that's no help" {
-  found = fit(box(), line_of([walled(1300)]), [widening(["a", "d"], 50), sides(500), sides(500)])
+  found =
+    fit(box(), strict_route([walled(1300)]), [widening(["a", "d"], 50), sides(500), sides(500)])
   expect found.steps.map(step => step.summary())
     == [(0, :still_fails, -100), (-200, :stopped_by_location, 99), (0, :stopped_by_location, 99)]
 }
 
 test "the location that's named is the first that isn't clear, and not the worst" {
-  route = line_of([1900, 1390, 1300, 1390].map(beside_wall))
+  route = strict_route([1900, 1390, 1300, 1390].map(beside_wall))
   expect fit(box(), route, [sides(50)]).steps[0].location == "wall at 1390"
   expect fit(box(), route, [sides(150)]).steps[0].location == "wall at 1300"
 }
@@ -149,7 +147,8 @@ test "a trim that reaches the center line reports the last car before it" {
 }
 
 test "a curve that's too tight ends growth, but isn't trimmed for" {
-  loop_line = line_of([Location { ..open_track(), curve: Curve { toward: :left, radius_m: 7.1 } }])
+  loop_line =
+    strict_route([Location { ..open_track(), curve: Curve { toward: :left, radius_m: 7.1 } }])
   outcome = fit(box(), loop_line, [lengthening([10_000], 500)]).steps[0]
   expect outcome.summary() == (58, :stopped_by_refusal, none)
   expect outcome.refused == "here: the curve is too tight for the bogies of box"
@@ -159,7 +158,7 @@ test "a curve that's too tight ends growth, but isn't trimmed for" {
 }
 
 test "a bad step is refused, wherever it is in the plan" {
-  expect fit(box(), line_of([open_track()]), [sides(1), widening(["e"], 1)]) fails BadStep {
+  expect fit(box(), strict_route([open_track()]), [sides(1), widening(["e"], 1)]) fails BadStep {
     number: 2,
     ..,
   }

@@ -1,12 +1,12 @@
 import ./car { Car, Suspension, Sway, SwayTable }
 import ./route { Curve, Location, Outline, Platform, Structure }
 import ./samples {
-  beside_wall, box, coach, platform_at, rectangle, route_of, section_of, sideways, wide_box,
+  beside_wall, box, coach, lenient_route, platform_at, rectangle, section_of, sideways, wide_box,
 }
 import ./track { Tilt }
 
 fn verdict(car: Car, location: Location) -> Verdict {
-  judge(Site.of(car, route_of([location]), location), location.speed_kmh)
+  judge(Site.of(car, lenient_route([location]), location), location.speed_kmh)
 }
 
 fn swaying(take sway: SwayTable) -> Car { Car { ..coach(), sway } }
@@ -157,6 +157,6 @@ test "the quick answer is the same as the grade, even for something deep inside 
   (x, expected) = each((1590, true), (1589, false), (1400, false), (0, false))
   speck = Structure { name: "speck", outline: rectangle(x, 2000, x + 10, 2010) }
   location = Location { ..beside_wall(3000), structures: [speck] }
-  expect is_clear(Site.of(car, route_of([location]), location), 100) == expected
+  expect is_clear(Site.of(car, lenient_route([location]), location), 100) == expected
   expect (verdict(car, location).grade is :clear) == expected
 }

@@ -1,31 +1,21 @@
-import ./route { Curve, Neighbor, Outline, Structure }
-import ./samples { box, line_of, rectangle, section_of, wide_box }
-
-// The box, with a mirror whose inner side is at x.
-fn with_mirror(x: Int) -> Car {
-  var car = box()
-  car.sections.push(section_of("mirror", 0, 100, rectangle(x, 2000, x + 50, 2100)))
-  car
+import ./route { Curve, Outline, Structure }
+import ./samples {
+  beside_track, box, box_with_mirror, open_track, rectangle, strict_route, wide_box,
 }
 
 fn beside(take outline: Outline) -> Location {
-  Location {
-    name: "here",
-    speed_kmh: 100,
-    curve: none,
-    structures: [Structure { name: "it", outline }],
-  }
+  Location { ..open_track(), structures: [Structure { name: "it", outline }] }
 }
 
 fn stays_clear_at(small: Car, large: Car, location: Location) -> Bool {
-  stays_clear(small, large, line_of([location]), location)
+  stays_clear(small, large, strict_route([location]), location)
 }
 
 test "a range is cleared right up to the limit, and not past something on the way" {
   post = beside(rectangle(1700, 0, 1710, 5000))
-  expect stays_clear_at(with_mirror(1400), with_mirror(1550), post)
-  expect not stays_clear_at(with_mirror(1400), with_mirror(each(1551, 3000)), post)
-  expect stays_clear_at(with_mirror(1810), with_mirror(3000), post)
+  expect stays_clear_at(box_with_mirror(1400), box_with_mirror(1550), post)
+  expect not stays_clear_at(box_with_mirror(1400), box_with_mirror(each(1551, 3000)), post)
+  expect stays_clear_at(box_with_mirror(1810), box_with_mirror(3000), post)
 }
 
 test "a gap with nothing to spare is cleared at once, if the step doesn't close it" {
@@ -43,15 +33,10 @@ test "something that's deep inside the body isn't missed" {
 }
 
 // They're above the roof, so they pass each other without touching either body.
-fn with_high_mirror(x: Int) -> Car {
-  var car = Car { ..box(), may_turn: true }
-  car.sections.push(section_of("mirror", 0, 100, rectangle(x, 4000, x + 50, 4100)))
-  car
-}
+fn with_high_mirror(x: Int) -> Car { Car { ..box_with_mirror(x, 4000), may_turn: true } }
 
 test "two growing cars whose mirrors meet halfway aren't cleared" {
-  neighbor = Neighbor { name: "up", center: (4000, 0), speed_kmh: 100, tilt: none }
-  double = Location { name: "here", speed_kmh: 100, curve: none, neighbors: [neighbor] }
+  double = beside_track(4000)
   expect stays_clear_at(with_high_mirror(1000), with_high_mirror(1875), double)
   expect not stays_clear_at(with_high_mirror(1000), with_high_mirror(1876), double)
 

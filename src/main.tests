@@ -1,20 +1,20 @@
 // These tests run the real main on a simulated machine.
 import server/scenarios { CommandResult, run_command, start_command, write_file }
-import ./car { Car, Door, Section }
+import ./car { Car, Section }
 import ./plan { Step }
 import ./route { Curve, Location, Neighbor, Outline, Route, Structure }
 import ./samples {
-  beside_wall, box, box_json, coach, lengthening, line_of, platform_at, rectangle, route_of,
-  section_of, sides, sideways, wide_box, widening,
+  beside_track, beside_wall, box, box_json, box_with_door, lengthening, lenient_route, open_track,
+  platform_at, rectangle, section_of, sides, sideways, strict_route, swaying_coach, wide_box,
+  widening,
 }
 import ./track { Tilt }
 
 // Runs a test's commands on a machine that has the files "car" and "route".
 fn with_route(locations: List<Location>, scene: fn()) {
-  car = Car { ..coach(), sway: [sideways(0, 0), sideways(60, 5), sideways(120, 40)] }
   scenarios.run(main, autostart: false, () => {
-    write_file("car", json.encode(car))
-    write_file("route", json.encode(route_of(locations)))
+    write_file("car", json.encode(swaying_coach()))
+    write_file("route", json.encode(lenient_route(locations)))
     scene()
   })
 }
@@ -143,15 +143,6 @@ fn with_files(car: Str, route: Str, scene: fn()) {
   scenarios.run(main, autostart: false, files: [("car", car), ("route", route)], scene)
 }
 
-fn line_through(location: Location) -> Route { line_of([location]) }
-
-fn open_track() -> Location { Location { name: "km 7", speed_kmh: 100, curve: none } }
-
-fn beside_track(x: Int) -> Location {
-  neighbor = Neighbor { name: "up", center: (x, 0), speed_kmh: 100, tilt: none }
-  Location { ..open_track(), neighbors: [neighbor] }
-}
-
 fn on_tight_curve(take outline: Outline) -> Location {
   Location {
     ..open_track(),
@@ -168,7 +159,7 @@ test "a lopsided car that may turn meets its own kind, wide side to wide side" w
     (true, -3300, 1, 100, 1600, true),
   )
   car = Car { ..wide_box(1600), may_turn }
-  with_files(json.encode(car), json.encode(line_through(beside_track(x))), () => {
+  with_files(json.encode(car), json.encode(strict_route([beside_track(x)])), () => {
     ran = run_command("--json car route")
     expect (ran.stderr, ran.exit_code) == ("", exit_code)
     assessment = json.parse(ran.stdout)
@@ -182,11 +173,11 @@ test "a lopsided car that may turn meets its own kind, wide side to wide side" w
 
 test "a car in the traffic that may turn has one gap, which is the lesser" with scenarios {
   (may_turn, headline, gaps) = each(
-    (false, "km 7: clear at 100 km/h", [(300, "box"), (300, "wide")]),
-    (true, "km 7: blocked", [(100, "wide"), (300, "box")]),
+    (false, "here: clear at 100 km/h", [(300, "box"), (300, "wide")]),
+    (true, "here: blocked", [(100, "wide"), (300, "box")]),
   )
   wide = Car { ..wide_box(1600), may_turn }
-  route = Route { ..line_through(beside_track(3100)), traffic: [wide] }
+  route = Route { ..strict_route([beside_track(3100)]), traffic: [wide] }
   with_files(json.encode(box()), json.encode(route), () => {
     ran = run_command("car route")
     expect ran.stderr == ""
@@ -206,12 +197,12 @@ test "a turned car's body point is in the terms of its own drawing" with scenari
   )
   var car = Car { ..box(), may_turn }
   car.sections.push(section_of("shoe", 0, 1000, [(1400, 200), (1650, 300), (1400, 400)]))
-  route = line_through(on_tight_curve(rectangle(-2400, 0, -1900, 5000)))
+  route = strict_route([on_tight_curve(rectangle(-2400, 0, -1900, 5000))])
   with_files(json.encode(car), json.encode(route), () => {
     ran = run_command("car route")
     expect ran.stderr == ""
     expect ran.stdout.lines()[2..] == [
-      "km 7: {headline}",
+      "here: {headline}",
       "  body point: {point}",
       "  deciding gap: {gap_mm} mm to structure wall when stopped (needs 100)",
     ]
@@ -219,7 +210,7 @@ test "a turned car's body point is in the terms of its own drawing" with scenari
 }
 
 fn too_steep(cant_mm: Int) -> CommandResult {
-  refusal("km 7: a cant of {cant_mm} mm is more than one fifth of the gauge")
+  refusal("here: a cant of {cant_mm} mm is more than one fifth of the gauge")
 }
 
 test "a slip in a cant is refused, and the message names the location" with scenarios {
@@ -230,11 +221,11 @@ test "a slip in a cant is refused, and the message names the location" with scen
     structures: [Structure { name: "lamp", outline: rectangle(1700, 3000, 2200, 3500) }],
   }
 
-  route = json.encode(line_through(location)).replace(":105}", ":{cant_mm}}")
+  route = json.encode(strict_route([location])).replace(":105}", ":{cant_mm}}")
   with_files(json.encode(box()), route, () => {
     ran = run_command("car route")
     if cant_mm == 105 {
-      expect (ran.exit_code, ran.stdout.lines()[2]) == (1, "km 7: blocked")
+      expect (ran.exit_code, ran.stdout.lines()[2]) == (1, "here: blocked")
     } else {
       expect ran == too_steep(cant_mm)
     }
@@ -247,11 +238,11 @@ test "a cant may be one fifth of the gauge and no more, on any track" with scena
   tilt = Tilt { toward: each(track.Side.all), cant_mm }
   var double = beside_track(5000)
   double.neighbors[0].tilt = tilt
-  route = Route { ..line_through(each(Location { ..open_track(), tilt }, double)), gauge_mm }
+  route = Route { ..strict_route([each(Location { ..open_track(), tilt }, double)]), gauge_mm }
   with_files(json.encode(box()), json.encode(route), () => {
     ran = run_command("car route")
     if is_allowed {
-      expect (ran.exit_code, ran.stdout.lines()[2]) == (0, "km 7: clear at 100 km/h")
+      expect (ran.exit_code, ran.stdout.lines()[2]) == (0, "here: clear at 100 km/h")
     } else {
       expect ran == too_steep(cant_mm)
     }
@@ -265,10 +256,10 @@ test "a roof duct doesn't stand in for a missing body" with scenarios {
   var car = box()
   car.sections.push(section_of("duct", 0, 20_000, rectangle(-300, 3600, 300, 3800)))
   whole = json.encode(car)
-  route = line_through(on_tight_curve(rectangle(1600, 0, 2100, 5000)))
+  route = strict_route([on_tight_curve(rectangle(1600, 0, 2100, 5000))])
   with_files(whole, json.encode(route), () => {
     lines = run_command("car route").stdout.lines()
-    expect lines[2] == "km 7: blocked"
+    expect lines[2] == "here: blocked"
     expect lines[4] == "  deciding gap: 43 mm to structure wall when stopped (needs 100)"
 
     body = `"body","from_mm":0,"to_mm":`
@@ -283,7 +274,7 @@ test "a nose has to reach down to 1,500 mm, on a car in the traffic too" with sc
     section_of("nose", 0, 1000, rectangle(-1400, 1500, 1400, 3600)),
   ]
   car = Car { ..box(), sections }
-  route = Route { ..line_through(open_track()), traffic: [car] }
+  route = Route { ..strict_route([open_track()]), traffic: [car] }
   with_files(json.encode(car), json.encode(route), () => {
     expect run_command("car route").exit_code == 0
     (file, text, path) =
@@ -295,7 +286,7 @@ test "a nose has to reach down to 1,500 mm, on a car in the traffic too" with sc
 
 // Runs a test's commands on a machine that also has the file "plan", and a wall at x.
 fn with_plan(car: Car, x: Int, plan: Str, scene: fn()) {
-  route = line_through(Location { ..beside_wall(x), name: "here" })
+  route = strict_route([Location { ..beside_wall(x), name: "here" }])
   with_files(json.encode(car), json.encode(route), () => {
     write_file("plan", plan)
     scene()
@@ -330,8 +321,7 @@ test "a refusal is a step's last line" with scenarios {
     (1650, widening(["door"], 500), Text("width: +0 mm, stopped by a refusal\n")),
   )
   reason = "a door's sill must be on or within the body, on both sides and all along the doorway"
-  door = Door { name: "door", from_mm: 9000, to_mm: 10_300, half_width_mm: 1400, height_mm: 1100 }
-  with_plan(Car { ..box(), doors: [door] }, wall, json.encode([step]), () => {
+  with_plan(box_with_door(), wall, json.encode([step]), () => {
     expect run_command("car route --fit plan").stdout
       == lines + "  refused: {reason}\n\n" + run_command("car route").stdout
   })
@@ -371,7 +361,7 @@ test "a plan that's empty, missing or no list is refused, and so is a bad route"
     write_file("plan", json.encode([lengthening([0], 5), lengthening([19_999], 5)]))
     expect run_command("--fit plan car route").exit_code == 0
     steep = Location { ..open_track(), tilt: Tilt { toward: :left, cant_mm: 214 } }
-    write_file("route", json.encode(line_through(steep)))
+    write_file("route", json.encode(strict_route([steep])))
     expect run_command("--fit plan car route") == too_steep(214)
   })
 }
@@ -426,12 +416,12 @@ fn place(name: Str) -> Location {
 
 fn places(names: Str) -> List<Location> { names.words().map(place) }
 
-fn swaying_car() -> Car {
+fn swaying_box() -> Car {
   Car { ..box(), sway: [sideways(0, 0), sideways(60, 0), sideways(100, 50)] }
 }
 
 fn with_line(locations: List<Location>, scene: fn()) {
-  with_files(json.encode(swaying_car()), json.encode(line_of(locations)), scene)
+  with_files(json.encode(swaying_box()), json.encode(strict_route(locations)), scene)
 }
 
 const restricted_at_b = """
@@ -612,13 +602,13 @@ test "half a body is refused" with scenarios {
       [body_between(0, 1400), body_between(-1400, 0, 19_999)],
     )
   )
-  with_files(car, json.encode(line_through(beside_left_wall(-1450))), () => {
+  with_files(car, json.encode(strict_route([beside_left_wall(-1450)])), () => {
     expect_refusal("car: {one_sided}")
   })
 }
 
 test "half a body is refused in the traffic too" with scenarios {
-  route = json.encode(Route { ..line_through(beside_left_wall(-1450)), traffic: [box()] })
+  route = json.encode(Route { ..strict_route([beside_left_wall(-1450)]), traffic: [box()] })
   whole = json.encode(box())
   with_files(whole, route.replace(whole, box_json([body_between(0, 1400)])), () => {
     expect_refusal(`route: "traffic[0]": ` + one_sided)
@@ -630,9 +620,9 @@ test "the two sides may be separate sections, and a millimeter is a side" with s
     ([body_between(0, 1400), body_between(-1400, 0)], "blocked", 50),
     ([body_between(-1, 1400)], "clear at 100 km/h", 1449),
   )
-  with_files(box_json(sections), json.encode(line_through(beside_left_wall(-1450))), () => {
+  with_files(box_json(sections), json.encode(strict_route([beside_left_wall(-1450)])), () => {
     lines = run_command("car route").stdout.lines()
-    expect lines[2] == "km 7: {headline}"
+    expect lines[2] == "here: {headline}"
     expect lines[4] == "  deciding gap: {gap_mm} mm to structure wall when stopped (needs 100)"
   })
 }
@@ -640,7 +630,7 @@ test "the two sides may be separate sections, and a millimeter is a side" with s
 // The route's JSON, with a wall at 1600 inside a curve of this radius.
 fn curve_json(radius_m: Str, take neighbors: List<Neighbor> = []) -> Text {
   location = Location { ..on_tight_curve(rectangle(1600, 0, 2100, 5000)), neighbors }
-  json.encode(line_through(location)).replace("160.000", radius_m)
+  json.encode(strict_route([location])).replace("160.000", radius_m)
 }
 
 test "a radius that's typed in millimeters is refused" with scenarios {
@@ -657,17 +647,17 @@ test "a radius may be 50,000 m, and a neighbor's may be more" with scenarios {
   )
   with_files(json.encode(box()), route, () => {
     lines = run_command("car route").stdout.lines()
-    expect lines[2] == "km 7: {headline}"
+    expect lines[2] == "here: {headline}"
     expect lines[4] == "  deciding gap: {gap_mm} mm to structure wall when stopped (needs 100)"
   })
 }
 
 test "a gauge has to be at least 1 mm" with scenarios {
   gauge_mm = each(0, -1, 1)
-  route = json.encode(line_through(open_track())).replace(":1067,", ":{gauge_mm},")
+  route = json.encode(strict_route([open_track()])).replace(":1067,", ":{gauge_mm},")
   with_files(json.encode(box()), route, () => {
     if gauge_mm == 1 {
-      expect run_command("car route").stdout == "box on line: clear\n\nkm 7: clear at 100 km/h\n"
+      expect run_command("car route").stdout == "box on line: clear\n\nhere: clear at 100 km/h\n"
     } else {
       expect_refusal(`route: "gauge_mm": must be 1 to 100000`)
     }

@@ -5,7 +5,9 @@ import ./car { Bogies, Car, Corner, Door, Flexibility, Section, Span, Suspension
 import ./envelope { BodyPoint }
 import ./plan { Step }
 import ./route { Curve, Location, Meters, Neighbor, Outline, Platform, Route, Structure }
-import ./samples { coach, curved_track, lengthening, platform_at, rectangle, route_of, widening }
+import ./samples {
+  coach, curved_track, lengthening, lenient_route, platform_at, rectangle, widening,
+}
 import ./site { Gap }
 import ./track { Side, Tilt, Track }
 import ./units { Degrees, Name }
@@ -140,7 +142,7 @@ pub fn Alignment.location(self) -> Location {
 }
 
 fn Alignment.finding(self, car: Car, location: Location, traffic: List<Car> = []) -> Finding {
-  assess(car, Route { ..route_of([location]), gauge_mm: @gauge.mm, traffic }).locations[0]
+  assess(car, Route { ..lenient_route([location]), gauge_mm: @gauge.mm, traffic }).locations[0]
 }
 
 fn rightward(side: Side) -> F64 {
@@ -456,7 +458,7 @@ test "a door is reported if a stopped car can leave too wide a gap at it" (
   }
 
   var route = Route {
-    ..route_of([Location { ..line.location(), platforms }]),
+    ..lenient_route([Location { ..line.location(), platforms }]),
     gauge_mm: line.gauge.mm,
   }
 

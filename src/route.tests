@@ -1,9 +1,9 @@
-import ./samples { beside_wall, platform_at, route_of }
+import ./samples { beside_wall, lenient_route, platform_at }
 
 // Reads a route with one piece of its JSON replaced.
 fn refusal(before: Str, after: Str) -> Text {
   location = Location { ..beside_wall(1600), curve: Curve { toward: :left, radius_m: 400 } }
-  text = json.encode(route_of([Location { ..location, platforms: [platform_at(-1560)] }]))
+  text = json.encode(lenient_route([Location { ..location, platforms: [platform_at(-1560)] }]))
   expect text.contains(before)
   _ = json.decode_strict<Route>(text.replace(before, after)) catch e { return e.public_message() }
   "accepted"
@@ -29,7 +29,7 @@ test "a curve that's given twice, or a list that's null, is refused" {
 }
 
 test "a route with no locations gets no grade" {
-  (head, _) = json.encode(route_of([beside_wall(1600)])).cut('[')
+  (head, _) = json.encode(lenient_route([beside_wall(1600)])).cut('[')
   text = head + "[]}"
   expect json.decode_strict<Route>(text) fails json.Error {
     reason: "a route needs at least one location",

@@ -4,7 +4,7 @@ import ./car { Bogies, Car, Corner, Door, Section, Suspension, Sway }
 import ./plan { Allowance, Names, Places, Step }
 import ./plane { Point }
 import ./polygon { Polygon }
-import ./route { Limits, Location, Outline, Platform, Route, Structure }
+import ./route { Limits, Location, Neighbor, Outline, Platform, Route, Structure }
 import ./track { Bend, Side, Tilt, Track }
 
 // 20 m long and 3 m wide, from 1 m to 3.5 m above the rails. It neither sways nor leans.
@@ -19,6 +19,11 @@ pub fn coach() -> Car {
     suspension: Suspension { roll_center_mm: 1000, flexibility: 0, max_lean_deg: 0 },
     sway: [sideways(0, 0), sideways(120, 0)],
   }
+}
+
+// It sways by 5 mm at up to 60 km/h, and by 40 above that.
+pub fn swaying_coach() -> Car {
+  Car { ..coach(), sway: [sideways(0, 0), sideways(60, 5), sideways(120, 40)] }
 }
 
 pub fn coach_section(name: Str, from_mm: Int, to_mm: Int, half_width: Int) -> Section {
@@ -42,6 +47,19 @@ pub fn box() -> Car {
 pub fn wide_box(x: Int) -> Car {
   body = section_of("body", 0, 20_000, rectangle(-1400, 200, x, 3600))
   Car { ..box(), name: "wide", sections: [body] }
+}
+
+// The box with a door in the middle, whose sill is flush with its sides.
+pub fn box_with_door() -> Car {
+  Car { ..box(), doors: [Door { ..door("door", 9000, 10_300), half_width_mm: 1400 }] }
+}
+
+// The box with a mirror on its nose, whose bottom left corner is at this spot. The mirror is 50 mm
+// wide and 100 tall, and its corners are e, f, g and h.
+pub fn box_with_mirror(x: Int, y: Int = 2000) -> Car {
+  var mirror = section_of("mirror", 0, 100, rectangle(x, y, x + 50, y + 100))
+  for index, name in ["e", "f", "g", "h"] { mirror.outline[index].name = name }
+  Car { ..box(), sections: box().sections + [mirror] }
 }
 
 data Drawing { sections: List<Section> }
@@ -87,7 +105,8 @@ pub fn curved_track(toward: Side, radius_m: Int, cant_mm: Int) -> Track {
   }
 }
 
-pub fn route_of(take locations: List<Location>) -> Route {
+// It needs 50 mm to structures and 100 to passing trains.
+pub fn lenient_route(take locations: List<Location>) -> Route {
   Route {
     name: "line",
     gauge_mm: 1067,
@@ -97,17 +116,26 @@ pub fn route_of(take locations: List<Location>) -> Route {
 }
 
 // It needs 100 mm to structures and 150 to passing trains.
-pub fn line_of(take locations: List<Location>) -> Route {
-  var route = route_of(locations)
+pub fn strict_route(take locations: List<Location>) -> Route {
+  var route = lenient_route(locations)
   route.limits.structure_mm = 100
   route.limits.passing_mm = 150
   route
 }
 
+// A level straight with nothing beside it.
+pub fn open_track() -> Location { Location { name: "here", speed_kmh: 100, curve: none } }
+
+// A straight with another track, whose center is at x.
+pub fn beside_track(x: Int) -> Location {
+  neighbor = Neighbor { name: "up", center: (x, 0), speed_kmh: 100, tilt: none }
+  Location { ..open_track(), neighbors: [neighbor] }
+}
+
 // A straight with a wall on its right.
 pub fn beside_wall(x: Int) -> Location {
   wall = Structure { name: "wall", outline: rectangle(x, 0, x + 500, 5000) }
-  Location { name: "wall at {x}", speed_kmh: 100, curve: none, structures: [wall] }
+  Location { ..open_track(), name: "wall at {x}", structures: [wall] }
 }
 
 // Its edge is at x, on either side.

@@ -1,9 +1,9 @@
 import ./model { Alignment, Design, Growth, Percent }
 import ./route { Neighbor, Structure }
-import ./samples { beside_wall, box, line_of, rectangle, sides }
+import ./samples { beside_wall, box, rectangle, sides, strict_route }
 import ./track { Side }
 
-// The ticket's words: the ordinary check of the whole route, at one amount after another.
+// The slow model of a search: the ordinary check of the whole route, at one amount after another.
 fn Search.counted(self) -> Int? {
   is_growing = @trial(0) is :passed
   for count in 1..=@step.up_to_mm {
@@ -36,7 +36,7 @@ test "a search ends where a plain count does" (
   (x, y) = (side.sign * 2600, 40 * height)
   post = Structure { name: "post", outline: rectangle(x, y, x + 10, y + 10) }
   neighbor = Neighbor { name: "up", center: (-2 * x, 0), speed_kmh: 30, tilt: none }
-  var route = line_of([
+  var route = strict_route([
     Location { ..lines.0.location(), speed_kmh: 40, structures: [post] },
     Location { ..lines.1.location(), speed_kmh: 40, neighbors: [neighbor] },
   ])
@@ -53,7 +53,7 @@ test "growth ends at the location with the least room, and a trim at the last to
   var walls = List.filled_by(12, index => 1700 + 40 * index)
   walls[each(0, 5, 11)] = each(1637, 1363)
   walls[3] = each(1638, 1364)
-  route = line_of(walls.map(beside_wall))
+  route = strict_route(walls.map(beside_wall))
   search = Search { car: box(), route, earlier: [], step: sides(10_000) }
   room = (walls.min() else panic("there are walls")) - 1500
   expect search.found() == if room < 0 { room } else { room + 1 }

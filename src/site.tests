@@ -1,8 +1,10 @@
 import ./route { Curve, Structure }
-import ./samples { beside_wall, coach, coach_section, platform_at, rectangle, route_of, sideways }
+import ./samples {
+  beside_track, beside_wall, coach, coach_section, lenient_route, platform_at, rectangle, sideways,
+}
 
 fn stopped_gaps(location: Location) -> List<(Kind, Int, Int)> {
-  site = Site.of(coach(), route_of([location]), location)
+  site = Site.of(coach(), lenient_route([location]), location)
   site.gaps(Band { from_kmh: 0, to_kmh: 0, sway: sideways(0, 0) })
     .map(gap => (gap.kind, gap.gap_mm, gap.required_mm))
 }
@@ -30,11 +32,6 @@ test "a curve that the bogies can't stand on is refused" {
   expect stopped_gaps(location) fails CurveTooTight { location: "wall at 1700", car: "coach" }
 }
 
-fn double_track(x: Int) -> Location {
-  neighbor = Neighbor { name: "up", center: (x, 0), speed_kmh: 100, tilt: none }
-  Location { name: "double", speed_kmh: 100, curve: none, neighbors: [neighbor] }
-}
-
 test "a car has to clear its own kind and the existing traffic, at any speed that they may run" {
   existing = Car {
     ..coach(),
@@ -44,8 +41,8 @@ test "a car has to clear its own kind and the existing traffic, at any speed tha
     sway: [sideways(0, 0), sideways(50, 70), sideways(100, 30), sideways(120, 500)],
   }
 
-  location = double_track(each(-3600, 3600))
-  site = Site.of(coach(), Route { ..route_of([location]), traffic: [existing] }, location)
+  location = beside_track(each(-3600, 3600))
+  site = Site.of(coach(), Route { ..lenient_route([location]), traffic: [existing] }, location)
   gaps = site.gaps(Band { from_kmh: 0, to_kmh: 0, sway: sideways(0, 0) })
   expect gaps.map(gap => (gap.obstacle, gap.gap_mm, gap.required_mm))
     == [("coach on up", 600, 100), ("old on up", 630, 100)]
@@ -55,13 +52,13 @@ test "on a curve, one car's middle meets the other's end, each on its own radius
   // At 100 m the middle takes 250.31 mm and the outer side of an end 242.32. That takes
   // 251.06 at 96.4 m, and the middle 241.59 at 103.6 m.
   curve = Curve { toward: :right, radius_m: 100 }
-  expect stopped_gaps(Location { ..double_track(3600), curve }) == [(:train, 98, 100)]
-  expect stopped_gaps(Location { ..double_track(-3600), curve }) == [(:train, 116, 100)]
+  expect stopped_gaps(Location { ..beside_track(3600), curve }) == [(:train, 98, 100)]
+  expect stopped_gaps(Location { ..beside_track(-3600), curve }) == [(:train, 116, 100)]
 }
 
 test "a neighbor tilts with the location, unless it has a tilt of its own" {
   // Side by side, they're 3600 × cos(tilt) - 3000 apart. Alone, the eaves reach 1837.1 mm.
-  var location = Location { ..double_track(3600), tilt: Tilt { toward: :right, cant_mm: 105 } }
+  var location = Location { ..beside_track(3600), tilt: Tilt { toward: :right, cant_mm: 105 } }
   expect stopped_gaps(location) == [(:train, 582, 100)]
   location.neighbors[0].tilt = track.level
   expect stopped_gaps(location) == [(:train, 262, 100)]
@@ -71,25 +68,25 @@ test "a passing train runs at its own track's speed, or its top speed if that's 
   sway: car.SwayTable = [sideways(0, 0), sideways(50, 10), sideways(80, 30), sideways(120, 70)]
   existing = Car { ..coach(), top_speed_kmh: 80, sway }
   (speed_kmh, gaps) = each((0, [600, 600]), (50, [590, 590]), (51, [570, 570]), (300, [530, 570]))
-  var location = Location { ..double_track(3600), speed_kmh: each(1, 120) }
+  var location = Location { ..beside_track(3600), speed_kmh: each(1, 120) }
   location.neighbors[0].speed_kmh = speed_kmh
-  route = Route { ..route_of([location]), traffic: [existing] }
+  route = Route { ..lenient_route([location]), traffic: [existing] }
   site = Site.of(Car { ..coach(), sway }, route, location)
   expect site.gaps(Band { from_kmh: 0, to_kmh: 0, sway: sway[0] }).map(gap => gap.gap_mm) == gaps
 }
 
 test "a neighbor may be higher or lower" {
   // The bodies are 2,500 mm tall, so their corners are 600 mm apart across and 800 mm up or down.
-  var location = double_track(3600)
+  var location = beside_track(3600)
   location.neighbors[0].center.1 = each(-3300, 3300)
   expect stopped_gaps(location) == [(:train, 1000, 100)]
 }
 
 test "tracks that are too close overlap by as much as the bodies do" {
-  expect stopped_gaps(double_track(2700)) == [(:train, -300, 100)]
+  expect stopped_gaps(beside_track(2700)) == [(:train, -300, 100)]
 }
 
 test "a neighbor beyond the center of the curve is refused" {
-  location = Location { ..double_track(60_000), curve: Curve { toward: :right, radius_m: 50 } }
+  location = Location { ..beside_track(60_000), curve: Curve { toward: :right, radius_m: 50 } }
   expect stopped_gaps(location) fails CurveTooTight { .. }
 }
