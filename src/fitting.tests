@@ -3,10 +3,8 @@ import ./plan { Step }
 import ./route { Curve, Location, Structure }
 import ./samples {
   beside_track, beside_wall, box, box_with_door, box_with_mirror, lengthening, open_track,
-  rectangle, section_of, sides, strict_route, widening,
+  rectangle, section_of, sides, strict_route, wall_here, widening,
 }
-
-fn walled(x: Int) -> Location { Location { ..beside_wall(x), name: "here" } }
 
 fn only_step(car: Car, location: Location, step: Step) -> Outcome {
   fit(car, strict_route([location]), [step]).steps[0]
@@ -29,7 +27,7 @@ test "a car grows until 1 mm more wouldn't be clear, or is trimmed until it is" 
     (1300, 200, -200, :stopped_by_location, 1201),
     (1300, 199, 0, :still_fails, 1201),
   )
-  found = fit(box(), strict_route([walled(wall)]), [sides(up_to)])
+  found = fit(box(), strict_route([wall_here(wall)]), [sides(up_to)])
   outcome = found.steps[0]
   expect outcome.summary() == (amount, ending, x.map(_ => 99))
   expect outcome.deciding_gap.map(gap => gap.body_point.at.0) == x
@@ -43,14 +41,14 @@ test "a car grows until 1 mm more wouldn't be clear, or is trimmed until it is" 
 test "a door that's left behind ends a trim, and one that goes ahead ends growth" {
   car = box_with_door()
   off_the_body = "a door's sill must be on or within the body"
-  behind = only_step(car, walled(1450), sides(500))
+  behind = only_step(car, wall_here(1450), sides(500))
   expect behind.summary() == (0, :still_fails, 50)
   expect (behind.refused else "").starts_with(off_the_body)
 
-  along = fit(car, strict_route([walled(1450)]), [widening(["a", "b", "c", "d", "door"], 500)])
+  along = fit(car, strict_route([wall_here(1450)]), [widening(["a", "b", "c", "d", "door"], 500)])
   expect (along.steps[0].amount_mm, along.car.doors[0].half_width_mm) == (-50, 1350)
 
-  ahead = only_step(car, walled(1650), widening(["door"], 500))
+  ahead = only_step(car, wall_here(1650), widening(["door"], 500))
   expect ahead.summary() == (0, :stopped_by_refusal, none)
   expect (ahead.refused else "").starts_with(off_the_body)
 }
@@ -74,7 +72,7 @@ test "the car's own kind changes with it, and the traffic doesn't" {
 }
 
 fn curved_line() -> Route {
-  var location = Location { ..walled(1700), curve: Curve { toward: :right, radius_m: 160 } }
+  var location = Location { ..wall_here(1700), curve: Curve { toward: :right, radius_m: 160 } }
   location.structures.push(Structure { name: "outer", outline: rectangle(-2250, 0, -1750, 5000) })
   strict_route([location])
 }
@@ -121,14 +119,14 @@ test "growth stops at a post, although there's room beyond it" {
 
 test "a trim takes the first room that it comes to" {
   var location = beside_post()
-  location.structures.append(walled(2060).structures)
+  location.structures.append(wall_here(2060).structures)
   inward = widening(["e", "f", "g", "h"], 2000)
   expect only_step(box_with_mirror(2000), location, inward).amount_mm == -90
 }
 
 test "a plan goes on after a step that's no help" {
   found =
-    fit(box(), strict_route([walled(1300)]), [widening(["a", "d"], 50), sides(500), sides(500)])
+    fit(box(), strict_route([wall_here(1300)]), [widening(["a", "d"], 50), sides(500), sides(500)])
   expect found.steps.map(step => step.summary())
     == [(0, :still_fails, -100), (-200, :stopped_by_location, 99), (0, :stopped_by_location, 99)]
 }
@@ -140,10 +138,10 @@ test "the location that's named is the first that isn't clear, and not the worst
 }
 
 test "a trim that reaches the center line reports the last car before it" {
-  outcome = only_step(box(), walled(50), sides(2000))
+  outcome = only_step(box(), wall_here(50), sides(2000))
   expect (outcome.summary(), outcome.gap().body_point.at.0) == ((0, :still_fails, 49), 1)
   expect outcome.refused == "a trim can't take a corner or a sill to the center line"
-  expect only_step(box(), walled(50), sides(1399)).refused is none
+  expect only_step(box(), wall_here(50), sides(1399)).refused is none
 }
 
 test "a curve that's too tight ends growth, but isn't trimmed for" {

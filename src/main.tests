@@ -5,19 +5,10 @@ import ./plan { Step }
 import ./route { Curve, Location, Neighbor, Outline, Route, Structure }
 import ./samples {
   beside_track, beside_wall, box, box_json, box_with_door, lengthening, lenient_route, open_track,
-  platform_at, rectangle, section_of, sides, sideways, strict_route, swaying_coach, wide_box,
-  widening,
+  platform_at, rectangle, section_of, sides, sideways, strict_route, swaying_coach, wall_here,
+  wide_box, widening,
 }
 import ./track { Tilt }
-
-// Runs a test's commands on a machine that has the files "car" and "route".
-fn with_route(locations: List<Location>, scene: fn()) {
-  scenarios.run(main, autostart: false, () => {
-    write_file("car", json.encode(swaying_coach()))
-    write_file("route", json.encode(lenient_route(locations)))
-    scene()
-  })
-}
 
 test "a report has each location's grade, body point and gaps" with scenarios {
   curved = Location { ..beside_wall(1540), curve: Curve { toward: :left, radius_m: 400 } }
@@ -39,7 +30,8 @@ test "a report has each location's grade, body point and gaps" with scenarios {
       least gap: -63 mm to structure wall at up to 100 km/h (needs 50)
 
     """
-  with_route([beside_wall(1600), beside_wall(1560), curved], () => {
+  route = lenient_route([beside_wall(1600), beside_wall(1560), curved])
+  with_files(json.encode(swaying_coach()), json.encode(route), () => {
     expect run_command("car route") == CommandResult { exit_code: 1, stdout: expected }
   })
 }
@@ -53,7 +45,8 @@ test "a report lists every obstacle, with its kind and its limit" with scenarios
     neighbors: [Neighbor { name: "down", center: (4000, 0), speed_kmh: 0, tilt: none }],
   }
 
-  with_route([busy], () => {
+  route = lenient_route([busy])
+  with_files(json.encode(swaying_coach()), json.encode(route), () => {
     expect run_command("car route").stdout.lines()[2..] == [
       "wall at 1900: clear at 40 km/h",
       "  body point: (-1500, 1000) on body, nearest left sill, middle of the car",
@@ -80,13 +73,15 @@ test "the JSON has the speeds, the body point and the platform gaps" with scenar
     \{"platform":"up","door":"middle door","gap_mm":151,"allowed_mm":150}]}]}
     """
   halt = Location { name: "halt", speed_kmh: 100, curve: none, platforms: [platform_at(-1651)] }
-  with_route([halt], () => {
+  route = lenient_route([halt])
+  with_files(json.encode(swaying_coach()), json.encode(route), () => {
     expect run_command("--json car route").stdout == json.pretty(expected) + "\n"
   })
 }
 
 test "an excessive platform gap is reported, and leaves the grade alone" with scenarios {
-  with_route([Location { ..beside_wall(1600), platforms: [platform_at(-1651)] }], () => {
+  route = lenient_route([Location { ..beside_wall(1600), platforms: [platform_at(-1651)] }])
+  with_files(json.encode(swaying_coach()), json.encode(route), () => {
     ran = run_command("car route")
     expect ran.exit_code == 0
     expect ran.stdout.lines().last_items(2) == [
@@ -99,7 +94,8 @@ test "an excessive platform gap is reported, and leaves the grade alone" with sc
 test "only a clear route exits with 0" with scenarios {
   (wall, exit_code, grade) =
     each((1600, 0, "clear"), (1560, 1, "speed_restricted"), (1500, 1, "blocked"))
-  with_route([beside_wall(wall)], () => {
+  route = lenient_route([beside_wall(wall)])
+  with_files(json.encode(swaying_coach()), json.encode(route), () => {
     ran = run_command("--json car route")
     expect ran.exit_code == exit_code
     expect json.parse(ran.stdout).at("grade").text() == grade
@@ -107,17 +103,16 @@ test "only a clear route exits with 0" with scenarios {
 }
 
 test "input that's refused prints no grade" with scenarios {
-  with_route(
-    [Location { ..beside_wall(1600), curve: Curve { toward: :left, radius_m: 5 } }],
-    () => {
-      expect run_command("x route") == refusal(`"x": no such file or folder`)
-      expect run_command("route route")
-        == refusal(`route: "gauge_mm": line 1: the name at column 16 isn't allowed here`)
-      expect run_command("car route")
-        == refusal("wall at 1600: the curve is too tight for the bogies of coach")
-      expect run_command("car").exit_code == 2
-    },
-  )
+  too_tight = Location { ..beside_wall(1600), curve: Curve { toward: :left, radius_m: 5 } }
+  route = lenient_route([too_tight])
+  with_files(json.encode(swaying_coach()), json.encode(route), () => {
+    expect run_command("x route") == refusal(`"x": no such file or folder`)
+    expect run_command("route route")
+      == refusal(`route: "gauge_mm": line 1: the name at column 16 isn't allowed here`)
+    expect run_command("car route")
+      == refusal("wall at 1600: the curve is too tight for the bogies of coach")
+    expect run_command("car").exit_code == 2
+  })
 }
 
 fn refusal(message: Str) -> CommandResult {
@@ -125,13 +120,15 @@ fn refusal(message: Str) -> CommandResult {
 }
 
 test "a name can't add a line to the report" with scenarios {
-  with_route([Location { ..beside_wall(1500), name: "a: clear\nb" }], () => {
+  route = lenient_route([Location { ..beside_wall(1500), name: "a: clear\nb" }])
+  with_files(json.encode(swaying_coach()), json.encode(route), () => {
     expect run_command("car route").stdout.lines()[2] == "a: clear\u{FFFD}b: blocked"
   })
 }
 
 test "a reader that goes away ends the tool with 141" with scenarios {
-  with_route([beside_wall(1600)], () => {
+  route = lenient_route([beside_wall(1600)])
+  with_files(json.encode(swaying_coach()), json.encode(route), () => {
     process = start_command("car route")
     process.close_output()
     expect process.wait_for_exit(1m) == 141
@@ -284,15 +281,6 @@ test "a nose has to reach down to 1,500 mm, on a car in the traffic too" with sc
   })
 }
 
-// Runs a test's commands on a machine that also has the file "plan", and a wall at x.
-fn with_plan(car: Car, x: Int, plan: Str, scene: fn()) {
-  route = strict_route([Location { ..beside_wall(x), name: "here" }])
-  with_files(json.encode(car), json.encode(route), () => {
-    write_file("plan", plan)
-    scene()
-  })
-}
-
 fn gap_lines(x: Int, gap_mm: Int) -> Text {
   "  body point: ({x}, 200) on body, nearest b, middle of the car\n"
     + "  deciding gap: {gap_mm} mm to structure wall when stopped (needs 100)\n"
@@ -307,7 +295,8 @@ test "a step says how it ended, above the report for the car that it left" with 
     (1300, 199, "sides: unchanged, trimming still fails at here\n" + gap_lines(1201, 99), 1400, 1),
   )
   car = box()
-  with_plan(car, wall, json.encode([sides(up_to)]), () => {
+  with_files(json.encode(car), json.encode(strict_route([wall_here(wall)])), () => {
+    write_file("plan", json.encode([sides(up_to)]))
     sections: List<Section> = [section_of("body", 0, 20_000, rectangle(-x, 200, x, 3600))]
     write_file("left", json.encode(Car { ..car, sections }))
     expect run_command("--fit plan car route")
@@ -321,7 +310,8 @@ test "a refusal is a step's last line" with scenarios {
     (1650, widening(["door"], 500), Text("width: +0 mm, stopped by a refusal\n")),
   )
   reason = "a door's sill must be on or within the body, on both sides and all along the doorway"
-  with_plan(box_with_door(), wall, json.encode([step]), () => {
+  with_files(json.encode(box_with_door()), json.encode(strict_route([wall_here(wall)])), () => {
+    write_file("plan", json.encode([step]))
     expect run_command("car route --fit plan").stdout
       == lines + "  refused: {reason}\n\n" + run_command("car route").stdout
   })
@@ -329,7 +319,8 @@ test "a refusal is a step's last line" with scenarios {
 
 test "a step's name can't add a line to the report" with scenarios {
   plan = json.encode([Step { ..sides(1), name: "a\nb" }])
-  with_plan(box(), 1650, plan, () => {
+  with_files(json.encode(box()), json.encode(strict_route([wall_here(1650)])), () => {
+    write_file("plan", plan)
     expect run_command("--fit plan car route").stdout.lines()[0]
       == "a\u{FFFD}b: +1 mm, all that was asked"
   })
@@ -347,13 +338,15 @@ test "a bad plan exits with 2, and names the step at fault" with scenarios {
     (`"widen": ["a"], "up_to_mm": 0`, `"up_to_mm": must be 1 to 10000`),
     (`"widen": ["a"], "up_to_mm": 10001`, `"up_to_mm": must be 1 to 10000`),
   )
-  with_plan(box(), 1650, `[{"name": "try", ` + fields + "}]", () => {
+  with_files(json.encode(box()), json.encode(strict_route([wall_here(1650)])), () => {
+    write_file("plan", `[{"name": "try", ` + fields + "}]")
     expect run_command("--fit plan car route") == refusal("plan: step 1 (try): {reason}")
   })
 }
 
 test "a plan that's empty, missing or no list is refused, and so is a bad route" with scenarios {
-  with_plan(box(), 1650, "[]", () => {
+  with_files(json.encode(box()), json.encode(strict_route([wall_here(1650)])), () => {
+    write_file("plan", "[]")
     expect run_command("--fit plan car route") == refusal("plan: a plan needs at least one step")
     expect run_command("--fit x car route") == refusal(`"x": no such file or folder`)
     expect run_command("--fit car car route") == refusal("car: must be a list")
@@ -420,10 +413,6 @@ fn swaying_box() -> Car {
   Car { ..box(), sway: [sideways(0, 0), sideways(60, 0), sideways(100, 50)] }
 }
 
-fn with_line(locations: List<Location>, scene: fn()) {
-  with_files(json.encode(swaying_box()), json.encode(strict_route(locations)), scene)
-}
-
 const restricted_at_b = """
 
   B: speed restricted to 60 km/h, from 100
@@ -450,7 +439,7 @@ test "a short report counts the clear locations, and shows the rest in order" wi
     ("D B", 1, "blocked", blocked_at_d + restricted_at_b, 0),
     ("C B C", 1, "speed restricted", Text(restricted_at_b), 2),
   )
-  with_line(places(names), () => {
+  with_files(json.encode(swaying_box()), json.encode(strict_route(places(names))), () => {
     ran = run_command("--short car route")
     expect ran
       == CommandResult { exit_code, stdout: "box on line: {grade}\n{shown}{not_shown(skipped)}" }
@@ -475,7 +464,8 @@ test "a short report keeps a clear location that has an excessive platform gap" 
     clear locations not shown: 2
 
     """
-  with_route([near_enough, halt, beside_wall(1600)], () => {
+  route = lenient_route([near_enough, halt, beside_wall(1600)])
+  with_files(json.encode(swaying_coach()), json.encode(route), () => {
     expect run_command("--short car route") == CommandResult { exit_code: 0, stdout: expected }
   })
 }
@@ -491,7 +481,7 @@ test "a step still names a location that the short report skips" with scenarios 
     clear locations not shown: 2
 
     """
-  with_line(places("A C"), () => {
+  with_files(json.encode(swaying_box()), json.encode(strict_route(places("A C"))), () => {
     write_file("plan", json.encode([sides(500)]))
     expect run_command("--short --fit plan car route")
       == CommandResult { exit_code: 0, stdout: expected }
@@ -507,7 +497,7 @@ test "a trim that still fails is followed by the short report" with scenarios {
     box on line: blocked
 
     """
-  with_line(places("A B C D E"), () => {
+  with_files(json.encode(swaying_box()), json.encode(strict_route(places("A B C D E"))), () => {
     write_file("plan", json.encode([sides(10)]))
     expect run_command("--short --fit plan car route") == CommandResult {
       exit_code: 1,
@@ -519,7 +509,7 @@ test "a trim that still fails is followed by the short report" with scenarios {
 test "--short is refused with --json, in either order" with scenarios {
   options = each("--short --json", "--json --short")
   (names, rest) = each(("A C E", "car route"), ("A C", "--fit plan car route"), ("A", "x route"))
-  with_line(places(names), () => {
+  with_files(json.encode(swaying_box()), json.encode(strict_route(places(names))), () => {
     write_file("plan", json.encode([sides(500)]))
     expect run_command("{options} {rest}")
       == refusal("--short can't be used with --json (see --help)")
@@ -528,10 +518,14 @@ test "--short is refused with --json, in either order" with scenarios {
 
 test "--short refuses bad input in the same words" with scenarios {
   steep = Location { ..place("A"), tilt: Tilt { toward: :left, cant_mm: 214 } }
-  with_line([steep, place("C"), place("E")], () => {
-    expect run_command(each("--short car route", "car route"))
-      == refusal("A: a cant of 214 mm is more than one fifth of the gauge")
-  })
+  with_files(
+    json.encode(swaying_box()),
+    json.encode(strict_route([steep, place("C"), place("E")])),
+    () => {
+      expect run_command(each("--short car route", "car route"))
+        == refusal("A: a cant of 214 mm is more than one fifth of the gauge")
+    },
+  )
 }
 
 type Stop = open | clear | restricted | blocked | wide_gap | blocked_with_wide_gap
@@ -554,7 +548,8 @@ type Stops = List<(Stop, Bool)> where 1 <= it.size <= 8
 test "a short report is the full one, less what it counts" (stops: Stops) with scenarios {
   locations =
     stops.map(((stop, is_odd)) => stop.location(if is_odd { "a: clear\n\nb" } else { "a" }))
-  with_route(locations, () => {
+  route = lenient_route(locations)
+  with_files(json.encode(swaying_coach()), json.encode(route), () => {
     full = run_command("car route")
     paragraphs = full.stdout.trim_end().split_text("\n\n").list()
     expect paragraphs.size == 1 + stops.size

@@ -133,10 +133,13 @@ pub fn beside_track(x: Int) -> Location {
 }
 
 // A straight with a wall on its right.
-pub fn beside_wall(x: Int) -> Location {
+pub fn wall_here(x: Int) -> Location {
   wall = Structure { name: "wall", outline: rectangle(x, 0, x + 500, 5000) }
-  Location { ..open_track(), name: "wall at {x}", structures: [wall] }
+  Location { ..open_track(), structures: [wall] }
 }
+
+// The same, named for its wall, so that a route can have several.
+pub fn beside_wall(x: Int) -> Location { Location { ..wall_here(x), name: "wall at {x}" } }
 
 // Its edge is at x, on either side.
 pub fn platform_at(x: Int) -> Platform {
