@@ -10,6 +10,25 @@ import ./samples {
 }
 import ./track { Tilt }
 
+// Runs a test's commands on a machine that has this JSON in the files "car" and "route".
+fn with_files(car: Str, route: Str, scene: fn()) {
+  scenarios.run(main, autostart: false, files: [("car", car), ("route", route)], scene)
+}
+
+fn refusal(message: Str) -> CommandResult {
+  CommandResult { exit_code: 2, stderr: "clearance: {message}\n" }
+}
+
+fn on_tight_curve(take outline: Outline) -> Location {
+  Location {
+    ..open_track(),
+    curve: Curve { toward: :right, radius_m: 160 },
+    structures: [Structure { name: "wall", outline }],
+  }
+}
+
+// ---- The full report, the JSON and the exit code ----
+
 test "a report has each location's grade, body point and gaps" with scenarios {
   curved = Location { ..beside_wall(1540), curve: Curve { toward: :left, radius_m: 400 } }
   expected = """
@@ -58,6 +77,25 @@ test "a report lists every obstacle, with its kind and its limit" with scenarios
   })
 }
 
+test "an excessive platform gap is reported, and leaves the grade alone" with scenarios {
+  route = lenient_route([Location { ..beside_wall(1600), platforms: [platform_at(-1651)] }])
+  with_files(json.encode(swaying_coach()), json.encode(route), () => {
+    ran = run_command("car route")
+    expect ran.exit_code == 0
+    expect ran.stdout.lines().last_items(2) == [
+      "  excessive platform gap: 151 mm from end door to platform up (at most 150)",
+      "  excessive platform gap: 151 mm from middle door to platform up (at most 150)",
+    ]
+  })
+}
+
+test "a name can't add a line to the report" with scenarios {
+  route = lenient_route([Location { ..beside_wall(1500), name: "a: clear\nb" }])
+  with_files(json.encode(swaying_coach()), json.encode(route), () => {
+    expect run_command("car route").stdout.lines()[2] == "a: clear\u{FFFD}b: blocked"
+  })
+}
+
 test "the JSON has the speeds, the body point and the platform gaps" with scenarios {
   gap = """
     \{"obstacle":"up","kind":"platform","gap_mm":111,"required_mm":20,"from_kmh":60,"to_kmh":100,
@@ -79,18 +117,6 @@ test "the JSON has the speeds, the body point and the platform gaps" with scenar
   })
 }
 
-test "an excessive platform gap is reported, and leaves the grade alone" with scenarios {
-  route = lenient_route([Location { ..beside_wall(1600), platforms: [platform_at(-1651)] }])
-  with_files(json.encode(swaying_coach()), json.encode(route), () => {
-    ran = run_command("car route")
-    expect ran.exit_code == 0
-    expect ran.stdout.lines().last_items(2) == [
-      "  excessive platform gap: 151 mm from end door to platform up (at most 150)",
-      "  excessive platform gap: 151 mm from middle door to platform up (at most 150)",
-    ]
-  })
-}
-
 test "only a clear route exits with 0" with scenarios {
   (wall, exit_code, grade) =
     each((1600, 0, "clear"), (1560, 1, "speed_restricted"), (1500, 1, "blocked"))
@@ -99,30 +125,6 @@ test "only a clear route exits with 0" with scenarios {
     ran = run_command("--json car route")
     expect ran.exit_code == exit_code
     expect json.parse(ran.stdout).at("grade").text() == grade
-  })
-}
-
-test "input that's refused prints no grade" with scenarios {
-  too_tight = Location { ..beside_wall(1600), curve: Curve { toward: :left, radius_m: 5 } }
-  route = lenient_route([too_tight])
-  with_files(json.encode(swaying_coach()), json.encode(route), () => {
-    expect run_command("x route") == refusal(`"x": no such file or folder`)
-    expect run_command("route route")
-      == refusal(`route: "gauge_mm": line 1: the name at column 16 isn't allowed here`)
-    expect run_command("car route")
-      == refusal("wall at 1600: the curve is too tight for the bogies of coach")
-    expect run_command("car").exit_code == 2
-  })
-}
-
-fn refusal(message: Str) -> CommandResult {
-  CommandResult { exit_code: 2, stderr: "clearance: {message}\n" }
-}
-
-test "a name can't add a line to the report" with scenarios {
-  route = lenient_route([Location { ..beside_wall(1500), name: "a: clear\nb" }])
-  with_files(json.encode(swaying_coach()), json.encode(route), () => {
-    expect run_command("car route").stdout.lines()[2] == "a: clear\u{FFFD}b: blocked"
   })
 }
 
@@ -135,18 +137,7 @@ test "a reader that goes away ends the tool with 141" with scenarios {
   })
 }
 
-// Runs a test's commands on a machine that has this JSON in the files "car" and "route".
-fn with_files(car: Str, route: Str, scene: fn()) {
-  scenarios.run(main, autostart: false, files: [("car", car), ("route", route)], scene)
-}
-
-fn on_tight_curve(take outline: Outline) -> Location {
-  Location {
-    ..open_track(),
-    curve: Curve { toward: :right, radius_m: 160 },
-    structures: [Structure { name: "wall", outline }],
-  }
-}
+// ---- Cars that may turn ----
 
 test "a lopsided car that may turn meets its own kind, wide side to wide side" with scenarios {
   (may_turn, x, exit_code, gap_mm, point_x, turned) = each(
@@ -206,6 +197,122 @@ test "a turned car's body point is in the terms of its own drawing" with scenari
   })
 }
 
+// ---- Input that is refused ----
+
+test "input that's refused prints no grade" with scenarios {
+  too_tight = Location { ..beside_wall(1600), curve: Curve { toward: :left, radius_m: 5 } }
+  route = lenient_route([too_tight])
+  with_files(json.encode(swaying_coach()), json.encode(route), () => {
+    expect run_command("x route") == refusal(`"x": no such file or folder`)
+    expect run_command("route route")
+      == refusal(`route: "gauge_mm": line 1: the name at column 16 isn't allowed here`)
+    expect run_command("car route")
+      == refusal("wall at 1600: the curve is too tight for the bogies of coach")
+    expect run_command("car").exit_code == 2
+  })
+}
+
+// The files "car" and "route" are refused with this message, whatever the options.
+fn expect_refusal(message: Str) {
+  write_file("plan", json.encode([lengthening([10_000], 5)]))
+  for options in ["", " --json", " --short", " --fit plan"] {
+    expect run_command("car route{options}") == refusal(message)
+  }
+}
+
+const too_high =
+  "at every place along the car, a section must have a corner 1500 mm or less above the rails"
+
+test "a roof duct doesn't stand in for a missing body" with scenarios {
+  var car = box()
+  car.sections.push(section_of("duct", 0, 20_000, rectangle(-300, 3600, 300, 3800)))
+  whole = json.encode(car)
+  route = strict_route([on_tight_curve(rectangle(1600, 0, 2100, 5000))])
+  with_files(whole, json.encode(route), () => {
+    lines = run_command("car route").stdout.lines()
+    expect lines[2] == "here: blocked"
+    expect lines[4] == "  deciding gap: 43 mm to structure wall when stopped (needs 100)"
+
+    body = `"body","from_mm":0,"to_mm":`
+    write_file("car", whole.replace(body + "20000", body + "2000"))
+    expect run_command("car route") == refusal("car: {too_high}")
+  })
+}
+
+test "a nose has to reach down to 1,500 mm, on a car in the traffic too" with scenarios {
+  sections: List<Section> = [
+    section_of("body", 1000, 20_000, rectangle(-1400, 200, 1400, 3600)),
+    section_of("nose", 0, 1000, rectangle(-1400, 1500, 1400, 3600)),
+  ]
+  car = Car { ..box(), sections }
+  route = Route { ..strict_route([open_track()]), traffic: [car] }
+  with_files(json.encode(car), json.encode(route), () => {
+    expect run_command("car route").exit_code == 0
+    (file, text, path) =
+      each(("car", json.encode(car), ""), ("route", json.encode(route), `"traffic[0]": `))
+    write_file(file, text.replace(",1500]", ",1501]"))
+    expect run_command("car route") == refusal("{file}: {path}{too_high}")
+  })
+}
+
+fn beside_left_wall(x: Int) -> Location {
+  wall = Structure { name: "wall", outline: rectangle(x - 500, 0, x, 5000) }
+  Location { ..open_track(), structures: [wall] }
+}
+
+fn body_between(left: Int, right: Int, to_mm: Int = 20_000) -> Section {
+  section_of("body", 0, to_mm, rectangle(left, 200, right, 3600))
+}
+
+const one_sided = "both sides must be drawn: at every place along the car, the sections that have a corner 1500 mm or less above the rails must have corners left and right of the center line"
+
+test "half a body is refused" with scenarios {
+  duct = section_of("duct", 0, 20_000, rectangle(-300, 3600, 300, 3800))
+  car = box_json(
+    each<List<Section>>(
+      [body_between(0, 1400)],
+      [body_between(-1400, 0)],
+      [body_between(0, 1400), duct],
+      [body_between(0, 1400), body_between(-1400, 0, 19_999)],
+    )
+  )
+  with_files(car, json.encode(strict_route([beside_left_wall(-1450)])), () => {
+    expect_refusal("car: {one_sided}")
+  })
+}
+
+test "half a body is refused in the traffic too" with scenarios {
+  route = json.encode(Route { ..strict_route([beside_left_wall(-1450)]), traffic: [box()] })
+  whole = json.encode(box())
+  with_files(whole, route.replace(whole, box_json([body_between(0, 1400)])), () => {
+    expect_refusal(`route: "traffic[0]": ` + one_sided)
+  })
+}
+
+test "the two sides may be separate sections, and a millimeter is a side" with scenarios {
+  (sections, headline, gap_mm) = each<(List<Section>, Str, Int)>(
+    ([body_between(0, 1400), body_between(-1400, 0)], "blocked", 50),
+    ([body_between(-1, 1400)], "clear at 100 km/h", 1449),
+  )
+  with_files(box_json(sections), json.encode(strict_route([beside_left_wall(-1450)])), () => {
+    lines = run_command("car route").stdout.lines()
+    expect lines[2] == "here: {headline}"
+    expect lines[4] == "  deciding gap: {gap_mm} mm to structure wall when stopped (needs 100)"
+  })
+}
+
+test "a gauge has to be at least 1 mm" with scenarios {
+  gauge_mm = each(0, -1, 1)
+  route = json.encode(strict_route([open_track()])).replace(":1067,", ":{gauge_mm},")
+  with_files(json.encode(box()), route, () => {
+    if gauge_mm == 1 {
+      expect run_command("car route").stdout == "box on line: clear\n\nhere: clear at 100 km/h\n"
+    } else {
+      expect_refusal(`route: "gauge_mm": must be 1 to 100000`)
+    }
+  })
+}
+
 fn too_steep(cant_mm: Int) -> CommandResult {
   refusal("here: a cant of {cant_mm} mm is more than one fifth of the gauge")
 }
@@ -246,40 +353,32 @@ test "a cant may be one fifth of the gauge and no more, on any track" with scena
   })
 }
 
-const too_high =
-  "at every place along the car, a section must have a corner 1500 mm or less above the rails"
+// The route's JSON, with a wall at 1600 inside a curve of this radius.
+fn curve_json(radius_m: Str, take neighbors: List<Neighbor> = []) -> Text {
+  location = Location { ..on_tight_curve(rectangle(1600, 0, 2100, 5000)), neighbors }
+  json.encode(strict_route([location])).replace("160.000", radius_m)
+}
 
-test "a roof duct doesn't stand in for a missing body" with scenarios {
-  var car = box()
-  car.sections.push(section_of("duct", 0, 20_000, rectangle(-300, 3600, 300, 3800)))
-  whole = json.encode(car)
-  route = strict_route([on_tight_curve(rectangle(1600, 0, 2100, 5000))])
-  with_files(whole, json.encode(route), () => {
+test "a radius that's typed in millimeters is refused" with scenarios {
+  with_files(json.encode(box()), curve_json(each("160000", "50000.001")), () => {
+    expect_refusal(`route: "locations[0].curve.radius_m": must be 1 to 50000`)
+  })
+}
+
+test "a radius may be 50,000 m, and a neighbor's may be more" with scenarios {
+  (route, headline, gap_mm) = each(
+    (curve_json("160"), "blocked", 43),
+    (curve_json("50000"), "clear at 100 km/h", 199),
+    (curve_json("50000", beside_track(-4000).neighbors), "clear at 100 km/h", 199),
+  )
+  with_files(json.encode(box()), route, () => {
     lines = run_command("car route").stdout.lines()
-    expect lines[2] == "here: blocked"
-    expect lines[4] == "  deciding gap: 43 mm to structure wall when stopped (needs 100)"
-
-    body = `"body","from_mm":0,"to_mm":`
-    write_file("car", whole.replace(body + "20000", body + "2000"))
-    expect run_command("car route") == refusal("car: {too_high}")
+    expect lines[2] == "here: {headline}"
+    expect lines[4] == "  deciding gap: {gap_mm} mm to structure wall when stopped (needs 100)"
   })
 }
 
-test "a nose has to reach down to 1,500 mm, on a car in the traffic too" with scenarios {
-  sections: List<Section> = [
-    section_of("body", 1000, 20_000, rectangle(-1400, 200, 1400, 3600)),
-    section_of("nose", 0, 1000, rectangle(-1400, 1500, 1400, 3600)),
-  ]
-  car = Car { ..box(), sections }
-  route = Route { ..strict_route([open_track()]), traffic: [car] }
-  with_files(json.encode(car), json.encode(route), () => {
-    expect run_command("car route").exit_code == 0
-    (file, text, path) =
-      each(("car", json.encode(car), ""), ("route", json.encode(route), `"traffic[0]": `))
-    write_file(file, text.replace(",1500]", ",1501]"))
-    expect run_command("car route") == refusal("{file}: {path}{too_high}")
-  })
-}
+// ---- Plans, with --fit ----
 
 fn gap_lines(x: Int, gap_mm: Int) -> Text {
   "  body point: ({x}, 200) on body, nearest b, middle of the car\n"
@@ -326,39 +425,6 @@ test "a step's name can't add a line to the report" with scenarios {
   })
 }
 
-test "a bad plan exits with 2, and names the step at fault" with scenarios {
-  (fields, reason) = each(
-    (`"widen": ["e"], "up_to_mm": 5`, `no corner or door is named "e"`),
-    (`"widen": ["a", "a"], "up_to_mm": 5`, `"widen": can't repeat a name`),
-    (`"lengthen_at": [20000], "up_to_mm": 5`, "the place 20000 must be from 0 to 19999"),
-    (
-      `"widen": ["a"], "lengthen_at": [9], "up_to_mm": 5`,
-      "must have one of widen and lengthen_at, not both",
-    ),
-    (`"widen": ["a"], "up_to_mm": 0`, `"up_to_mm": must be 1 to 10000`),
-    (`"widen": ["a"], "up_to_mm": 10001`, `"up_to_mm": must be 1 to 10000`),
-  )
-  with_files(json.encode(box()), json.encode(strict_route([wall_here(1650)])), () => {
-    write_file("plan", `[{"name": "try", ` + fields + "}]")
-    expect run_command("--fit plan car route") == refusal("plan: step 1 (try): {reason}")
-  })
-}
-
-test "a plan that's empty, missing or no list is refused, and so is a bad route" with scenarios {
-  with_files(json.encode(box()), json.encode(strict_route([wall_here(1650)])), () => {
-    write_file("plan", "[]")
-    expect run_command("--fit plan car route") == refusal("plan: a plan needs at least one step")
-    expect run_command("--fit x car route") == refusal(`"x": no such file or folder`)
-    expect run_command("--fit car car route") == refusal("car: must be a list")
-
-    write_file("plan", json.encode([lengthening([0], 5), lengthening([19_999], 5)]))
-    expect run_command("--fit plan car route").exit_code == 0
-    steep = Location { ..open_track(), tilt: Tilt { toward: :left, cant_mm: 214 } }
-    write_file("route", json.encode(strict_route([steep])))
-    expect run_command("--fit plan car route") == too_steep(214)
-  })
-}
-
 const wide_car: Str = embed "../examples/wide-car.json"
 const coast_line: Str = embed "../examples/coast-line.json"
 const upper_sides: Str = embed "../examples/upper-sides.json"
@@ -393,6 +459,41 @@ test "the example car is made clear, and can be saved and checked again" with sc
   })
 }
 
+test "a bad plan exits with 2, and names the step at fault" with scenarios {
+  (fields, reason) = each(
+    (`"widen": ["e"], "up_to_mm": 5`, `no corner or door is named "e"`),
+    (`"widen": ["a", "a"], "up_to_mm": 5`, `"widen": can't repeat a name`),
+    (`"lengthen_at": [20000], "up_to_mm": 5`, "the place 20000 must be from 0 to 19999"),
+    (
+      `"widen": ["a"], "lengthen_at": [9], "up_to_mm": 5`,
+      "must have one of widen and lengthen_at, not both",
+    ),
+    (`"widen": ["a"], "up_to_mm": 0`, `"up_to_mm": must be 1 to 10000`),
+    (`"widen": ["a"], "up_to_mm": 10001`, `"up_to_mm": must be 1 to 10000`),
+  )
+  with_files(json.encode(box()), json.encode(strict_route([wall_here(1650)])), () => {
+    write_file("plan", `[{"name": "try", ` + fields + "}]")
+    expect run_command("--fit plan car route") == refusal("plan: step 1 (try): {reason}")
+  })
+}
+
+test "a plan that's empty, missing or no list is refused, and so is a bad route" with scenarios {
+  with_files(json.encode(box()), json.encode(strict_route([wall_here(1650)])), () => {
+    write_file("plan", "[]")
+    expect run_command("--fit plan car route") == refusal("plan: a plan needs at least one step")
+    expect run_command("--fit x car route") == refusal(`"x": no such file or folder`)
+    expect run_command("--fit car car route") == refusal("car: must be a list")
+
+    write_file("plan", json.encode([lengthening([0], 5), lengthening([19_999], 5)]))
+    expect run_command("--fit plan car route").exit_code == 0
+    steep = Location { ..open_track(), tilt: Tilt { toward: :left, cant_mm: 214 } }
+    write_file("route", json.encode(strict_route([steep])))
+    expect run_command("--fit plan car route") == too_steep(214)
+  })
+}
+
+// ---- The short report, with --short ----
+
 // A straight named A has nothing beside it, and the others have a wall.
 fn place(name: Str) -> Location {
   if name == "A" { return Location { ..open_track(), name } }
@@ -421,6 +522,7 @@ const restricted_at_b = """
     least gap: 70 mm to structure wall at up to 100 km/h (needs 100)
 
   """
+
 const blocked_at_d = """
 
   D: blocked
@@ -565,96 +667,5 @@ test "a short report is the full one, less what it counts" (stops: Stops) with s
 
     expect run_command("--short car route")
       == CommandResult { exit_code: full.exit_code, stdout: expected + not_shown(skipped) }
-  })
-}
-
-// The files "car" and "route" are refused with this message, whatever the options.
-fn expect_refusal(message: Str) {
-  write_file("plan", json.encode([lengthening([10_000], 5)]))
-  for options in ["", " --json", " --short", " --fit plan"] {
-    expect run_command("car route{options}") == refusal(message)
-  }
-}
-
-fn beside_left_wall(x: Int) -> Location {
-  wall = Structure { name: "wall", outline: rectangle(x - 500, 0, x, 5000) }
-  Location { ..open_track(), structures: [wall] }
-}
-
-fn body_between(left: Int, right: Int, to_mm: Int = 20_000) -> Section {
-  section_of("body", 0, to_mm, rectangle(left, 200, right, 3600))
-}
-
-const one_sided = "both sides must be drawn: at every place along the car, the sections that have a corner 1500 mm or less above the rails must have corners left and right of the center line"
-
-test "half a body is refused" with scenarios {
-  duct = section_of("duct", 0, 20_000, rectangle(-300, 3600, 300, 3800))
-  car = box_json(
-    each<List<Section>>(
-      [body_between(0, 1400)],
-      [body_between(-1400, 0)],
-      [body_between(0, 1400), duct],
-      [body_between(0, 1400), body_between(-1400, 0, 19_999)],
-    )
-  )
-  with_files(car, json.encode(strict_route([beside_left_wall(-1450)])), () => {
-    expect_refusal("car: {one_sided}")
-  })
-}
-
-test "half a body is refused in the traffic too" with scenarios {
-  route = json.encode(Route { ..strict_route([beside_left_wall(-1450)]), traffic: [box()] })
-  whole = json.encode(box())
-  with_files(whole, route.replace(whole, box_json([body_between(0, 1400)])), () => {
-    expect_refusal(`route: "traffic[0]": ` + one_sided)
-  })
-}
-
-test "the two sides may be separate sections, and a millimeter is a side" with scenarios {
-  (sections, headline, gap_mm) = each<(List<Section>, Str, Int)>(
-    ([body_between(0, 1400), body_between(-1400, 0)], "blocked", 50),
-    ([body_between(-1, 1400)], "clear at 100 km/h", 1449),
-  )
-  with_files(box_json(sections), json.encode(strict_route([beside_left_wall(-1450)])), () => {
-    lines = run_command("car route").stdout.lines()
-    expect lines[2] == "here: {headline}"
-    expect lines[4] == "  deciding gap: {gap_mm} mm to structure wall when stopped (needs 100)"
-  })
-}
-
-// The route's JSON, with a wall at 1600 inside a curve of this radius.
-fn curve_json(radius_m: Str, take neighbors: List<Neighbor> = []) -> Text {
-  location = Location { ..on_tight_curve(rectangle(1600, 0, 2100, 5000)), neighbors }
-  json.encode(strict_route([location])).replace("160.000", radius_m)
-}
-
-test "a radius that's typed in millimeters is refused" with scenarios {
-  with_files(json.encode(box()), curve_json(each("160000", "50000.001")), () => {
-    expect_refusal(`route: "locations[0].curve.radius_m": must be 1 to 50000`)
-  })
-}
-
-test "a radius may be 50,000 m, and a neighbor's may be more" with scenarios {
-  (route, headline, gap_mm) = each(
-    (curve_json("160"), "blocked", 43),
-    (curve_json("50000"), "clear at 100 km/h", 199),
-    (curve_json("50000", beside_track(-4000).neighbors), "clear at 100 km/h", 199),
-  )
-  with_files(json.encode(box()), route, () => {
-    lines = run_command("car route").stdout.lines()
-    expect lines[2] == "here: {headline}"
-    expect lines[4] == "  deciding gap: {gap_mm} mm to structure wall when stopped (needs 100)"
-  })
-}
-
-test "a gauge has to be at least 1 mm" with scenarios {
-  gauge_mm = each(0, -1, 1)
-  route = json.encode(strict_route([open_track()])).replace(":1067,", ":{gauge_mm},")
-  with_files(json.encode(box()), route, () => {
-    if gauge_mm == 1 {
-      expect run_command("car route").stdout == "box on line: clear\n\nhere: clear at 100 km/h\n"
-    } else {
-      expect_refusal(`route: "gauge_mm": must be 1 to 100000`)
-    }
   })
 }
