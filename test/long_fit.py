@@ -2,25 +2,12 @@
 # Runs the built program, $PROGRAM, with four steps of the most that's allowed on 600 locations.
 # Trying each amount at each location would take over an hour.
 import copy
-import json
-import os
-import pathlib
 import random
-import subprocess
 
-examples = pathlib.Path(__file__).resolve().parent.parent / "examples"
-car = json.loads((examples / "wide-car.json").read_text())
-route = json.loads((examples / "coast-line.json").read_text())
+from program import example, run_json
 
-
-def run(exit_code, car, plan=None):
-    for name, value in ("car", car), ("route", route), ("plan", plan):
-        pathlib.Path(name).write_text(json.dumps(value))
-    options = ["--fit", "plan"] if plan else []
-    command = [os.environ["PROGRAM"], "--json", *options, "car", "route"]
-    ran = subprocess.run(command, capture_output=True, timeout=120)
-    assert ran.returncode == exit_code, ran.stderr
-    return json.loads(ran.stdout)
+car = example("wide-car.json")
+route = example("coast-line.json")
 
 
 def bridge(y):
@@ -44,7 +31,7 @@ for index, location in enumerate(route["locations"]):
     location.setdefault("structures", []).append(bridge(6000))
 
 # Every location also has a gap with nothing to spare, which no step closes.
-for location, finding in zip(route["locations"], run(0, car)["locations"]):
+for location, finding in zip(route["locations"], run_json(0, car, route)["locations"]):
     [gap] = [gap for gap in finding["verdict"]["gaps"] if gap["obstacle"] == "bridge"]
     location["structures"][-1] = bridge(6000 - gap["gap_mm"] + gap["required_mm"])
 
@@ -54,10 +41,10 @@ plan = [
     {"name": "waist", "widen": ["left waist", "right waist"], "up_to_mm": 10000},
     {"name": "rear", "lengthen_at": [20000], "up_to_mm": 10000},
 ]
-fit = run(0, car, plan)
+fit = run_json(0, car, route, plan=plan)
 endings = [step["ending"] for step in fit["steps"]]
 assert endings == ["all_that_was_asked"] + ["stopped_by_location"] * 3, fit["steps"]
-assert run(0, fit["car"]) == fit["assessment"]
+assert run_json(0, fit["car"], route) == fit["assessment"]
 
 longer = fit["car"]
 assert longer["length_mm"] == 21000 + 2 * 10000 + fit["steps"][3]["amount_mm"]
@@ -65,7 +52,7 @@ assert longer["length_mm"] == 21000 + 2 * 10000 + fit["steps"][3]["amount_mm"]
 # One more millimeter at the rear is stopped where the last step says.
 longer["length_mm"] += 1
 longer["sections"][0]["to_mm"] += 1
-findings = run(1, longer)["locations"]
+findings = run_json(1, longer, route)["locations"]
 first = next(finding for finding in findings if finding["verdict"]["grade"] != "clear")
 assert first["name"] == fit["steps"][3]["location"]
 assert first["verdict"]["responsible"] == fit["steps"][3]["deciding_gap"]

@@ -1,21 +1,14 @@
 #!/usr/bin/env python3
 # Runs the built program, $PROGRAM, on a route of 6,001 locations, of which only one is blocked.
-import json
-import os
-import pathlib
-import subprocess
+from program import example, run, run_json
 
-examples = pathlib.Path(__file__).resolve().parent.parent / "examples"
-route = json.loads((examples / "coast-line.json").read_text())
+car = example("wide-car.json")
+route = example("coast-line.json")
 route["locations"] *= 2000
 post = {"name": "post", "outline": [[1490, 0], [1600, 0], [1600, 3000], [1490, 3000]]}
 route["locations"].insert(4321, {"name": "the post", "speed_kmh": 30, "structures": [post]})
-pathlib.Path("route.json").write_text(json.dumps(route))
 
-command = [os.environ["PROGRAM"], "--json", examples / "wide-car.json", "route.json"]
-ran = subprocess.run(command, capture_output=True, timeout=120)
-assert ran.returncode == 1, ran.stderr
-assessment = json.loads(ran.stdout)
+assessment = run_json(1, car, route)
 assert assessment["grade"] == "blocked"
 
 grades = ["clear", "speed_restricted", "clear"] * 2000
@@ -29,10 +22,7 @@ assert responsible["body_point"]["nearest_corner"] == "right waist", responsible
 
 # The short report skips the example's last location. Its station is clear too, but has excessive
 # platform gaps.
-command[1] = "--short"
-ran = subprocess.run(command, capture_output=True, text=True, timeout=120)
-assert ran.returncode == 1, ran.stderr
-first, *shown, last = ran.stdout.split("\n\n")
+first, *shown, last = run(1, car, route, "--short").split("\n\n")
 assert first == "Wide 21 m car on Coast Line: blocked"
 names = [location["name"] for location in route["locations"]]
 assert [text.split(":")[0] for text in shown] == [name for name in names if name != names[2]]

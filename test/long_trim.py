@@ -1,14 +1,14 @@
 #!/usr/bin/env python3
 # Runs the built program, $PROGRAM, with long trims of a car whose nose is drawn in 25 steps.
 import copy
-import json
 import math
-import os
-import pathlib
-import subprocess
 
-examples = pathlib.Path(__file__).resolve().parent.parent / "examples"
-car = json.loads((examples / "wide-car.json").read_text())
+from program import example, run, run_json
+
+# Checking the whole car at each amount takes minutes for such trims.
+seconds = 60
+
+car = example("wide-car.json")
 car["doors"], car["sections"] = [], []
 for step in range(25):
     scale = 0.4 + 0.6 * (step + 1) / 25
@@ -21,22 +21,10 @@ for step in range(25):
         "outline": [{"name": f"c{i}", "at": [round(x), round(y)]} for i, (x, y) in enumerate(spots)],
     })
 
-route = json.loads((examples / "coast-line.json").read_text())
+route = example("coast-line.json")
 route["locations"] = route["locations"][2:]
 [bend] = route["locations"]
 length = {"name": "length", "lengthen_at": [10000], "up_to_mm": 10000}
-
-
-# Checking the whole car at each amount takes minutes for such trims.
-def run(exit_code, car, *options, step=None):
-    for name, value in ("car", car), ("route", route), ("plan", [step]):
-        pathlib.Path(name).write_text(json.dumps(value))
-    if step:
-        options += ("--fit", "plan")
-    command = [os.environ["PROGRAM"], *options, "car", "route"]
-    ran = subprocess.run(command, capture_output=True, text=True, timeout=60)
-    assert ran.returncode == exit_code, ran.stderr
-    return ran.stdout
 
 
 def shortened(trim):
@@ -48,16 +36,16 @@ def shortened(trim):
 
 
 bend["neighbors"][0]["center"] = [3100, 0]
-first = run(1, car, step=length).splitlines()[0]
+first = run(1, car, route, plan=[length], seconds=seconds).splitlines()[0]
 assert first == "length: unchanged, trimming still fails at km 8.0 Shiomi Bend", first
 
 bend["neighbors"][0]["center"] = [3340, 0]
-[step] = json.loads(run(0, car, "--json", step=length))["steps"]
+[step] = run_json(0, car, route, plan=[length], seconds=seconds)["steps"]
 assert (step["ending"], step["location"]) == ("stopped_by_location", "km 8.0 Shiomi Bend"), step
 trim = -step["amount_mm"]
-run(0, shortened(trim))
+run(0, shortened(trim), route, seconds=seconds)
 for smaller in [*range(0, trim, 100), *range(trim - 10, trim)]:
-    run(1, shortened(smaller))
+    run(1, shortened(smaller), route, seconds=seconds)
 
 # Any kind of trim is as quick, whatever is in the way, for a car with many more sweeps.
 car["may_turn"] = True
@@ -76,5 +64,5 @@ for in_the_way in [
 ]:
     route["locations"] = [{**bend, "neighbors": [far], **in_the_way}]
     for step in dict(length, up_to_mm=1000), width:
-        [found] = json.loads(run(1, car, "--json", step=step))["steps"]
+        [found] = run_json(1, car, route, plan=[step], seconds=seconds)["steps"]
         assert found["ending"] == "still_fails" and "refused" not in found, found
