@@ -1,4 +1,4 @@
-import ./car { Bogies }
+import ./car { Bogies, Section }
 import ./plan { Step }
 import ./route { Curve, Location, Structure }
 import ./samples {
@@ -95,6 +95,20 @@ test "length is stopped at the middle or the ends, by where it's put" {
 
   both = fit(box(), curved_line(), [lengthening([10_000], 5000), lengthening([1000, 17_500], 5000)])
   expect (both.amounts(), both.lengths()) == ([1869, 1118], (24_105, 4118, 19_987))
+}
+
+test "lengthening where two sections meet stretches the rear one" {
+  (place, joint) = each((8000, 8000), (7999, 8500))
+  body = box().sections[0]
+  car = Car {
+    ..box(),
+    sections: [Section { ..body, to_mm: 8000 }, Section { ..body, from_mm: 8000 }],
+  }
+
+  found = fit(car, strict_route([open_track()]), [lengthening([place], 500)])
+  expect found.car.sections.map(section => (section.from_mm, section.to_mm))
+    == [(0, joint), (joint, 20_500)]
+  expect found.lengths() == (20_500, 3000, 17_500)
 }
 
 test "width and length compete for the same room" {

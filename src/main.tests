@@ -1,12 +1,12 @@
 // These tests run the real main on a simulated machine.
 import server/scenarios { CommandResult, run_command, start_command, write_file }
-import ./car { Car, Section }
+import ./car { Car, Section, Sway }
 import ./plan { Step }
 import ./route { Curve, Location, Neighbor, Outline, Route, Structure }
 import ./samples {
-  beside_track, beside_wall, box, box_json, box_with_door, lengthening, lenient_route, open_track,
-  platform_at, rectangle, section_of, sides, sideways, strict_route, swaying_coach, wall_here,
-  wide_box, widening,
+  beside_track, beside_wall, box, box_json, box_with_door, box_with_mirror, lengthening,
+  lenient_route, open_track, platform_at, rectangle, section_of, sides, sideways, strict_route,
+  swaying_coach, wall_here, wide_box, widening,
 }
 import ./track { Tilt }
 
@@ -73,6 +73,35 @@ test "a report lists every obstacle, with its kind and its limit" with scenarios
       "  least gap: 200 mm to tunnel bore when stopped (needs 50)",
       "  least gap: 395 mm to structure wall at up to 40 km/h (needs 50)",
       "  least gap: 995 mm to train coach on down at up to 40 km/h (needs 100)",
+    ]
+  })
+}
+
+test "the middle of the car is midway between the pivots" with scenarios {
+  var car = box()
+  car.bogies.front_mm = 6000
+  route = strict_route([on_tight_curve(rectangle(1600, 0, 2100, 5000))])
+  with_files(json.encode(car), json.encode(route), () => {
+    expect run_command("car route").stdout.lines()[2..] == [
+      "here: clear at 100 km/h",
+      "  body point: (1400, 200) on body, nearest b, middle of the car",
+      "  deciding gap: 102 mm to structure wall when stopped (needs 100)",
+    ]
+    assessment = json.parse(run_command("--json car route").stdout)
+    point = assessment.at("locations").item(0).at("verdict").at("responsible").at("body_point")
+    expect (point.at("part").text(), point.at("from_front_mm").int()) == ("middle", 11_500)
+  })
+}
+
+test "a car on the next track isn't checked against the walls" with scenarios {
+  bore = Structure { name: "bore", outline: rectangle(-1700, -300, 4900, 5000) }
+  route = strict_route([Location { ..beside_track(3600), tunnels: [bore] }])
+  with_files(json.encode(box()), json.encode(route), () => {
+    ran = run_command("car route")
+    expect (ran.exit_code, ran.stdout.lines()[2]) == (0, "here: clear at 100 km/h")
+    expect ran.stdout.lines()[4..] == [
+      "  deciding gap: 300 mm to tunnel bore when stopped (needs 100)",
+      "  least gap: 800 mm to train box on up when stopped (needs 150)",
     ]
   })
 }
@@ -403,17 +432,90 @@ test "a step says how it ended, above the report for the car that it left" with 
   })
 }
 
+const off_the_body =
+  "a door's sill must be on or within the body, on both sides and all along the doorway"
+
 test "a refusal is a step's last line" with scenarios {
   (wall, step, lines) = each(
     (1450, sides(500), "sides: unchanged, trimming still fails at here\n" + gap_lines(1400, 50)),
     (1650, widening(["door"], 500), Text("width: +0 mm, stopped by a refusal\n")),
   )
-  reason = "a door's sill must be on or within the body, on both sides and all along the doorway"
   with_files(json.encode(box_with_door()), json.encode(strict_route([wall_here(wall)])), () => {
     write_file("plan", json.encode([step]))
     expect run_command("car route --fit plan").stdout
-      == lines + "  refused: {reason}\n\n" + run_command("car route").stdout
+      == lines + "  refused: {off_the_body}\n\n" + run_command("car route").stdout
   })
+}
+
+test "a refusal stops a step even where a location would too" with scenarios {
+  with_files(json.encode(box_with_door()), json.encode(strict_route([wall_here(1500)])), () => {
+    write_file("plan", json.encode([Step { ..sides(500), widen: ["b", "c", "door"] }]))
+    refused = run_command("--json --fit plan car route")
+    expect refused.exit_code == 0
+    expect json.equals(json.parse(refused.stdout).at("steps").item(0).json(), """
+      \{"name": "sides", "amount_mm": 0, "ending": "stopped_by_refusal", "refused": "{off_the_body}"}
+      """)
+
+    write_file("plan", json.encode([Step { ..sides(500), widen: ["a", "b", "c", "d", "door"] }]))
+    stopped = run_command("--json --fit plan car route")
+    expect stopped.exit_code == 0
+    fit = json.parse(stopped.stdout)
+    step = fit.at("steps").item(0)
+    expect (step.at("amount_mm").int(), step.at("ending").text()) == (0, "stopped_by_location")
+    expect step.at("deciding_gap").at("gap_mm").int() == 99
+    expect not step.json().contains(`"refused"`)
+  })
+}
+
+test "a trim that still fails has both its location and its refusal in the JSON" with scenarios {
+  with_files(json.encode(box_with_door()), json.encode(strict_route([wall_here(1450)])), () => {
+    write_file("plan", json.encode([sides(500)]))
+    ran = run_command("--json --fit plan car route")
+    expect ran.exit_code == 1
+    fit = json.parse(ran.stdout)
+    step = fit.at("steps").item(0)
+    expect (step.at("amount_mm").int(), step.at("ending").text()) == (0, "still_fails")
+    expect (step.at("location").text(), step.at("deciding_gap").at("gap_mm").int()) == ("here", 50)
+    expect step.at("refused").text() == off_the_body
+    expect clearance.read_car(fit.at("car").json()) == box_with_door()
+  })
+}
+
+// Moves the car's mirror out by up to 2,000 mm. `gap_mm` is to the train that stops it, if one
+// does.
+fn expect_mirror_to_grow(car: Car, location: Location, headline: Str, gap_mm: Int?) {
+  with_files(json.encode(car), json.encode(strict_route([location])), () => {
+    write_file("plan", json.encode([
+      Step { ..widening(["e", "f", "g", "h"], 2000), name: "mirror" },
+    ]))
+    lines = run_command("--fit plan car route").stdout.lines()
+    expect lines[0] == "mirror: {headline}"
+    if gap_mm is some(gap) {
+      expect lines[2].starts_with("  deciding gap: {gap} mm to train")
+    }
+  })
+}
+
+test "growth heeds a neighbor's own tilt" with scenarios {
+  (tilt, headline, gap_mm) = each<(Tilt?, Str, Int?)>(
+    (Tilt { toward: :left, cant_mm: 100 }, "+768 mm, stopped by here", 149),
+    (none, "+2000 mm, all that was asked", none),
+  )
+  car = Car { ..box_with_mirror(1400, 4500), may_turn: true }
+  neighbor = Neighbor { name: "up", center: (5000, 330), speed_kmh: 100, tilt }
+  expect_mirror_to_grow(car, Location { ..open_track(), neighbors: [neighbor] }, headline, gap_mm)
+}
+
+test "growth heeds a neighbor's own speed" with scenarios {
+  (speed_kmh, headline, gap_mm) = each<(Int, Str, Int?)>(
+    (100, "+1012 mm, stopped by here", 149),
+    (30, "+2000 mm, all that was asked", none),
+  )
+  var car = Car { ..box_with_mirror(1400, 4500), may_turn: true }
+  car.sway = [sideways(0, 0), sideways(30, 0), Sway { ..sideways(100, 0), vertical_mm: 100 }]
+  neighbor = Neighbor { name: "up", center: (5000, 330), speed_kmh, tilt: none }
+  location = Location { ..open_track(), speed_kmh: 30, neighbors: [neighbor] }
+  expect_mirror_to_grow(car, location, headline, gap_mm)
 }
 
 test "a step's name can't add a line to the report" with scenarios {
