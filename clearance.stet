@@ -11,8 +11,9 @@ import ./src/grading { judge }
 import ./src/plan
 import ./src/redraw
 import ./src/route
-import ./src/site { Site, cants_fit }
+import ./src/site { Site }
 import ./src/track
+import ./src/train { cants_fit }
 import ./src/units
 
 // What describes a car.
@@ -65,8 +66,8 @@ pub type Grade = grading.Grade
 pub type Verdict = grading.Verdict
 pub type Gap = site.Gap
 pub type Kind = site.Kind
-pub type CurveTooTight = site.CurveTooTight
-pub type CantTooSteep = site.CantTooSteep
+pub type CurveTooTight = train.CurveTooTight
+pub type CantTooSteep = train.CantTooSteep
 pub type BodyPoint = envelope.BodyPoint
 pub type Part = envelope.Part
 pub type PlatformGap = boarding.PlatformGap

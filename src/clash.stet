@@ -2,11 +2,11 @@
 // and trying just that pair again is far quicker than sweeping every section at every speed.
 part of site
 
-// It only has indexes, so it can be tried on the same car with any other amount.
+// It holds nothing that a plan changes, so it can be tried on the same car with any other amount.
 pub data Clash { ours: Slice, target: Target }
 
-// One section of a car, facing one way, in one of its bands.
-data Slice { section: Size, facing: Facing, band: Size }
+// One section of a train's car, in one of its conditions.
+data Slice { section: Size, condition: Condition }
 
 // `kind` is none for the proposed car's own kind, and otherwise an index into the traffic.
 type Target =
@@ -28,16 +28,18 @@ pub fn Clash.remains(self, car: Car, route: Route, location: Location) -> Bool
     }
   }
 
-  track = track_for(car, route, location, (0, 0), location.tilt)
+  train = Train.on_own_track(car, route, location)
   obstacle = @target.obstacle(car, route, location)
-  shapes = @ours.shapes(car, track, location.speed_kmh)
+  shapes = @ours.shapes(train)
   is_near = gap.comes_within(shapes, obstacle.solids, obstacle.required_mm * micrometers_per_mm)
-  spec band = bands_of(car, location.speed_kmh)[@ours.band]
+  spec track = train.track
+  spec band = @ours.condition.band
+  spec facing = @ours.condition.facing
   prove if is_near { not keeps_off(shapes, obstacle, obstacle.required_mm) }
   prove if Site.of(car, route, location) returns site { site.track == track }
   prove if is_near and Site.of(car, route, location) returns site and site.gaps(band) returns _ {
     any whole in site.obstacles {
-      not keeps_off(Envelope.of(car, track, band, @ours.facing).shapes, whole, whole.required_mm)
+      not keeps_off(Envelope.of(car, track, band, facing).shapes, whole, whole.required_mm)
     }
   }
 
@@ -53,16 +55,17 @@ pub fn Clash.remains(self, car: Car, route: Route, location: Location) -> Bool
 pub fn Clash.worst(car: Car, route: Route, location: Location) -> Clash?
     fails CurveTooTight | CantTooSteep {
   site = Site.of(car, route, location)
+  train = Train.on_own_track(car, route, location)
   var worst: Slice? = none, least = 0
-  for slice in slices_of(car, location.speed_kmh) {
-    shapes = slice.shapes(car, site.track, location.speed_kmh)
+  for slice in slices_of(train) {
+    shapes = slice.shapes(train)
     for obstacle in site.obstacles {
       if has_less_to_spare(shapes, obstacle, edit least) { worst = slice }
     }
   }
 
   ours = try worst
-  shapes = ours.shapes(car, site.track, location.speed_kmh)
+  shapes = ours.shapes(train)
   var clash: Clash? = none
   least = 0
   for target in targets_at(car, route, location) {
@@ -80,31 +83,23 @@ fn has_less_to_spare(shapes: [Polygon], obstacle: Obstacle, edit least: Int) -> 
   spare < replace(edit least, spare)
 }
 
-fn bands_of(car: Car, limit: Speed) -> List<Band> {
-  speeds.bands_up_to(car.sway, min(limit, car.top_speed_kmh))
-}
-
 // The fastest bands are first. They tend to be the widest, and then the rest are soon ruled out.
-fn slices_of(car: Car, limit: Speed) -> List<Slice> {
-  var slices = List<Slice>()
-  for band in reverse 0..bands_of(car, limit).size {
-    for facing in car.facings() {
-      for section in 0..car.sections.size { slices.push(Slice { section, facing, band }) }
-    }
-  }
-
-  slices
+fn slices_of(train: Train) -> List<Slice> {
+  train.conditions().sorted_by(condition => -condition.band.to_kmh).flat_map(condition => {
+    List.filled_by(train.car.sections.size, section => Slice { section, condition })
+  })
 }
 
-fn Slice.shapes(self, car: Car, track: Track, limit: Speed) -> List<Polygon> {
-  require car.facings().has(@facing), @band < bands_of(car, limit).size
-  claim if Envelope.of(car, track, bands_of(car, limit)[@band], @facing) returns swept {
+fn Slice.shapes(self, train: Train) -> List<Polygon> {
+  require train.conditions().has(@condition)
+  claim if Envelope.of(train.car, train.track, @condition.band, @condition.facing) returns swept {
     every shape in result { swept.shapes.has(shape) }
   }
 
-  section = car.sections[@section]
-  movement = Movement.of(car, section.span(), track, bands_of(car, limit)[@band])
-  envelope.sweep(@section, section, @facing, movement, Chord.of(car.bogies, track)).shapes
+  section = train.car.sections[@section]
+  movement = Movement.of(train.car, section.span(), train.track, @condition.band)
+  chord = Chord.of(train.car.bogies, train.track)
+  envelope.sweep(@section, section, @condition.facing, movement, chord).shapes
 }
 
 fn targets_at(car: Car, route: Route, location: Location) -> List<Target> {
@@ -113,9 +108,14 @@ fn targets_at(car: Car, route: Route, location: Location) -> List<Target> {
   for index in 0..location.structures.size { targets.push(:structure(index)) }
   for index in 0..location.platforms.size { targets.push(:platform(index)) }
   for index, neighbor in location.neighbors {
-    for slice in slices_of(car, neighbor.speed_kmh) { targets.push(:train(index, none, slice)) }
+    for slice in slices_of(Train.on_neighbor(car, route, location, neighbor)) {
+      targets.push(:train(index, none, slice))
+    }
+
     for kind, other in route.traffic {
-      for slice in slices_of(other, neighbor.speed_kmh) { targets.push(:train(index, kind, slice)) }
+      for slice in slices_of(Train.on_neighbor(other, route, location, neighbor)) {
+        targets.push(:train(index, kind, slice))
+      }
     }
   }
 
@@ -155,12 +155,12 @@ fn Slice.passing(self, car: Car, route: Route, location: Location, neighbor: Nei
     if passing(car, route, location, neighbor) returns whole { is_part_of(result, whole) }
   }
 
-  track = track_for(car, route, location, neighbor.center, neighbor.tilt else location.tilt)
+  train = Train.on_neighbor(car, route, location, neighbor)
   Obstacle {
     name: car.name,
     kind: :train,
     required_mm: route.limits.passing_mm,
-    solids: @shapes(car, track, neighbor.speed_kmh).map(outline => Solid { outline }),
+    solids: @shapes(train).map(outline => Solid { outline }),
   }
 }
 

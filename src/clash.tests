@@ -1,3 +1,4 @@
+import ./car { Facing }
 import ./route { Structure }
 import ./samples {
   beside_track, beside_wall, box, open_track, platform_at, rectangle, section_of, sideways,
@@ -16,7 +17,10 @@ fn podded(right_side: Int) -> Car {
   car
 }
 
-fn pod(facing: Facing) -> Slice { Slice { section: 1, facing, band: 1 } }
+fn pod(facing: Facing) -> Slice {
+  band = Band { from_kmh: 0, to_kmh: 50, sway: sideways(50, 30) }
+  Slice { section: 1, condition: Condition { facing, band } }
+}
 
 test "the worst clash is found, and remains until the pair has its whole gap" {
   bore = Structure { name: "bore", outline: rectangle(-1630, -300, 3000, 5000) }

@@ -6,7 +6,8 @@ import ./plan { BadStep, Plan }
 import ./redraw { Amount, Change, differs_by, redraw }
 import ./route { Route }
 import ./search { Search }
-import ./site { CantTooSteep, CurveTooTight, Gap }
+import ./site { Gap }
+import ./train { CantTooSteep, CurveTooTight }
 import ./units { Name }
 
 // `car` is the one that the last step left.

@@ -5,26 +5,24 @@ import ./gap { Solid }
 import ./plane { micrometers_per_mm }
 import ./polygon { Polygon }
 import ./route { Location, Margin, Route }
-import ./site { Site, track_for }
-import ./speeds
-import ./track { Track }
-import ./units { Speed }
+import ./site { Site }
+import ./train { Condition, Train }
 
 // Whether the location is sure to be clear at every stage of the step that grew `small` into
 // `large`. It may be clear even if this is false.
 pub fn stays_clear(small: Car, large: Car, route: Route, location: Location) -> Bool {
   // Bogies only move apart, so a curve that the large car can stand on will do for the rest.
   site = Site.of(large, route, location) catch _ { return false }
-  ours = room_for(small, large, site.track, location.speed_kmh) else return false
+  train = Train.on_own_track(large, route, location) catch _ { return false }
+  ours = room_while_growing(small, train) else return false
   for obstacle in site.obstacles {
     if not fits(ours, obstacle.solids, obstacle.required_mm) { return false }
   }
 
   // The car's own kind is growing too, and may be nearest at some other stage than the last.
   for neighbor in location.neighbors {
-    tilt = neighbor.tilt else location.tilt
-    track = track_for(large, route, location, neighbor.center, tilt) catch _ { return false }
-    theirs = room_for(small, large, track, neighbor.speed_kmh) else return false
+    passing = Train.on_neighbor(large, route, location, neighbor) catch _ { return false }
+    theirs = room_while_growing(small, passing) else return false
     solids = theirs.map(outline => Solid { outline })
     if not fits(ours, solids, route.limits.passing_mm) { return false }
   }
@@ -32,13 +30,11 @@ pub fn stays_clear(small: Car, large: Car, route: Route, location: Location) -> 
   true
 }
 
-// All the room that any stage can take, whichever way it may face and at any speed up to a limit.
-fn room_for(small: Car, large: Car, track: Track, limit: Speed) -> List<Polygon>? {
+// All the room that any stage can take, from `small` up to the train's own car.
+fn room_while_growing(small: Car, train: Train) -> List<Polygon>? {
   var shapes = List<Polygon>()
-  for facing in large.facings() {
-    for band in speeds.bands_up_to(large.sway, min(limit, large.top_speed_kmh)) {
-      shapes.append(try envelope.sweep_growth(small, large, track, band, facing))
-    }
+  for Condition { facing, band } in train.conditions() {
+    shapes.append(try envelope.sweep_growth(small, train.car, train.track, band, facing))
   }
 
   shapes

@@ -2,18 +2,18 @@
 part clash
 
 import json { Json }
-import ./car { Car, Facing }
+import ./car { Car }
 import ./chord { Chord }
 import ./envelope { BodyPoint, Envelope }
 import ./gap { Solid }
 import ./movement { Movement }
-import ./overhang { can_follow }
 import ./plane { micrometers_per_mm }
 import ./polygon { Polygon }
 import ./route { Location, Margin, Neighbor, Outline, Route }
 import ./speeds { Band }
-import ./track { Bend, Tilt, Track }
-import ./units { Millimeters, Name, Speed, Spot, to_point }
+import ./track { Track }
+import ./train { CantTooSteep, Condition, CurveTooTight, Train, cants_fit, lies_at }
+import ./units { Name, Speed, to_point }
 
 pub data Site { car: Car, track: Track, obstacles: List<Obstacle> }
 pub data Obstacle { name: Name, kind: Kind, required_mm: Margin, solids: List<Solid> }
@@ -33,25 +33,6 @@ pub data Gap {
 }
 
 pub Gap is Json
-
-// The car's axles can't all stand on the curve, so it has no overhang to work out.
-pub data CurveTooTight { location: Name, car: Name }
-
-CurveTooTight is Shown {
-  fn text(self) -> Text {
-    "{@location}: the curve is too tight for the bogies of {@car}"
-  }
-}
-
-// No railway tilts its track this far, and a slip that lays the car on its side could take it clear
-// of what it would hit. This isn't a `where` on Route, because that couldn't name the location.
-pub data CantTooSteep { location: Name, cant_mm: Millimeters }
-
-CantTooSteep is Shown {
-  fn text(self) -> Text {
-    "{@location}: a cant of {@cant_mm} mm is more than one fifth of the gauge"
-  }
-}
 
 pub fn Site.of(car: Car, route: Route, location: Location) -> Site
     fails CurveTooTight | CantTooSteep {
@@ -133,56 +114,7 @@ pub fn Site.of(car: Car, route: Route, location: Location) -> Site
     obstacles.append(trains_on(neighbor, car, route, location))
   }
 
-  Site { car, track: track_for(car, route, location, (0, 0), location.tilt), obstacles }
-}
-
-// Whether no track at the location tilts by more than a fifth of the gauge.
-pub spec fn cants_fit(location: Location, gauge_mm: Int) -> Bool {
-  5 * location.tilt.cant_mm <= gauge_mm and every neighbor in location.neighbors {
-    if neighbor.tilt is some(tilt) { 5 * tilt.cant_mm <= gauge_mm }
-  }
-}
-
-// Whether a track is centered on this spot, with this tilt and the route's gauge, and curves about
-// the same center as the location's own.
-pub spec fn lies_at(track: Track, route: Route, location: Location, at: Spot, tilt: Tilt) -> Bool {
-  track.center.x == at.0 * 1000
-    and track.center.y == at.1 * 1000
-    and track.tilt == tilt
-    and track.gauge_mm == route.gauge_mm
-    and match location.curve {
-      none => track.bend is none
-      some(curve) => track.bend is some(bend)
-        and bend.toward == curve.toward
-        and match curve.toward {
-          :left => bend.radius == (curve.radius_m.units + at.0) * 1000
-          :right => bend.radius == (curve.radius_m.units - at.0) * 1000
-        }
-    }
-}
-
-internal fn track_for(car: Car, route: Route, location: Location, at: Spot, tilt: Tilt) -> Track {
-  claim if succeeds { lies_at(result, route, location, at, tilt) }
-
-  // Any route that can be read either makes a track or is refused.
-  claim never panics
-
-  if 5 * tilt.cant_mm > route.gauge_mm {
-    fail CantTooSteep { location: location.name, cant_mm: tilt.cant_mm }
-  }
-
-  center = to_point(at)
-  var track = Track { center, gauge_mm: route.gauge_mm, bend: none, tilt }
-  if location.curve is some(curve) {
-    radius = curve.radius_m.units * micrometers_per_mm - curve.toward.sign * center.x
-    if radius <= 0 or not can_follow(car.bogies, radius) {
-      fail CurveTooTight { location: location.name, car: car.name }
-    }
-
-    track.bend = Bend { toward: curve.toward, radius }
-  }
-
-  track
+  Site { car, track: Train.on_own_track(car, route, location).track, obstacles }
 }
 
 fn fixed(name: Name, kind: Kind, required_mm: Margin, outline: Outline) -> Obstacle {
@@ -218,39 +150,33 @@ fn passing(car: Car, route: Route, location: Location, neighbor: Neighbor) -> Ob
     result.kind is :train and result.required_mm == route.limits.passing_mm
   }
 
-  // It's on the neighbor's track, and runs at the neighbor's speed if it can.
   claim if succeeds {
-    theirs = track_for(car, route, location, neighbor.center, neighbor.tilt else location.tilt)
-    result.solids == room_for(car, theirs, min(neighbor.speed_kmh, car.top_speed_kmh))
+    result.solids == room_for(Train.on_neighbor(car, route, location, neighbor))
   }
 
-  track = track_for(car, route, location, neighbor.center, neighbor.tilt else location.tilt)
   Obstacle {
     name: "{car.name} on {neighbor.name}",
     kind: :train,
     required_mm: route.limits.passing_mm,
-    solids: room_for(car, track, min(neighbor.speed_kmh, car.top_speed_kmh)),
+    solids: room_for(Train.on_neighbor(car, route, location, neighbor)),
   }
 }
 
-// All the room that a car can take on a track, whichever way it may face, and whether it's stopped
-// or at any speed up to a limit.
-fn room_for(car: Car, track: Track, limit: Speed) -> List<Solid> {
-  claim every facing in car.facings() {
-    every band in speeds.bands_up_to(car.sway, limit) {
-      Envelope.of(car, track, band, facing) returns _
-        and every outline in Envelope.of(car, track, band, facing).shapes {
+// All the room that a train can take, whichever way it may face and at any of its speeds.
+fn room_for(train: Train) -> List<Solid> {
+  claim every facing in train.car.facings() {
+    every band in speeds.bands_up_to(train.car.sway, train.limit_kmh) {
+      Envelope.of(train.car, train.track, band, facing) returns _
+        and every outline in Envelope.of(train.car, train.track, band, facing).shapes {
           result.has(Solid { outline })
         }
     }
   }
 
-  bands = speeds.bands_up_to(car.sway, limit)
   var solids = List<Solid>()
-  for facing in car.facings() {
-    for band in bands {
-      solids.append(Envelope.of(car, track, band, facing).shapes.map(outline => Solid { outline }))
-    }
+  for Condition { facing, band } in train.conditions() {
+    swept = Envelope.of(train.car, train.track, band, facing)
+    solids.append(swept.shapes.map(outline => Solid { outline }))
   }
 
   solids

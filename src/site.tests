@@ -2,6 +2,7 @@ import ./route { Curve, Structure }
 import ./samples {
   beside_track, beside_wall, coach, coach_section, lenient_route, platform_at, rectangle, sideways,
 }
+import ./track { Tilt }
 
 fn stopped_gaps(location: Location) -> List<(Kind, Int, Int)> {
   site = Site.of(coach(), lenient_route([location]), location)
