@@ -8,6 +8,7 @@ import ./src/car { has_side }
 import ./src/envelope
 import ./src/fitting
 import ./src/grading { judge }
+import ./src/obstacles
 import ./src/plan
 import ./src/redraw
 import ./src/route
@@ -65,7 +66,7 @@ pub type Degrees = units.Degrees
 pub type Grade = grading.Grade
 pub type Verdict = grading.Verdict
 pub type Gap = site.Gap
-pub type Kind = site.Kind
+pub type Kind = obstacles.Kind
 pub type CurveTooTight = train.CurveTooTight
 pub type CantTooSteep = train.CantTooSteep
 pub type BodyPoint = envelope.BodyPoint

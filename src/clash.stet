@@ -8,12 +8,7 @@ pub data Clash { ours: Slice, target: Target }
 // One section of a train's car, in one of its conditions.
 data Slice { section: Size, condition: Condition }
 
-// `kind` is none for the proposed car's own kind, and otherwise an index into the traffic.
-type Target =
-  | tunnel(Size)
-  | structure(Size)
-  | platform(Size)
-  | train(neighbor: Size, kind: Size?, slice: Slice)
+type Target = fixture(Fixture) | train(Meeting, Slice)
 
 // Whether this pair is still too near, so that the location can't be clear.
 pub fn Clash.remains(self, car: Car, route: Route, location: Location) -> Bool
@@ -103,19 +98,10 @@ fn Slice.shapes(self, train: Train) -> List<Polygon> {
 }
 
 fn targets_at(car: Car, route: Route, location: Location) -> List<Target> {
-  var targets = List<Target>()
-  for index in 0..location.tunnels.size { targets.push(:tunnel(index)) }
-  for index in 0..location.structures.size { targets.push(:structure(index)) }
-  for index in 0..location.platforms.size { targets.push(:platform(index)) }
-  for index, neighbor in location.neighbors {
-    for slice in slices_of(Train.on_neighbor(car, route, location, neighbor)) {
-      targets.push(:train(index, none, slice))
-    }
-
-    for kind, other in route.traffic {
-      for slice in slices_of(Train.on_neighbor(other, route, location, neighbor)) {
-        targets.push(:train(index, kind, slice))
-      }
+  var targets = fixtures_at(location).map(fixture => Target.fixture(fixture))
+  for meeting in meetings_at(route, location) {
+    for slice in slices_of(meeting.train(car, route, location)) {
+      targets.push(:train(meeting, slice))
     }
   }
 
@@ -130,37 +116,12 @@ fn Target.obstacle(self, car: Car, route: Route, location: Location) -> Obstacle
     }
   }
 
-  limits = route.limits
   match self {
-    :tunnel(index) => {
-      tunnel = location.tunnels[index]
-      fixed(tunnel.name, :tunnel, limits.structure_mm, tunnel.outline)
+    :fixture(fixture) => fixture.obstacle(route, location)
+    :train(meeting, slice) => {
+      train = meeting.train(car, route, location)
+      moving(train.car.name, route.limits, slice.shapes(train))
     }
-    :structure(index) => {
-      structure = location.structures[index]
-      fixed(structure.name, :structure, limits.structure_mm, structure.outline)
-    }
-    :platform(index) => {
-      platform = location.platforms[index]
-      fixed(platform.name, :platform, limits.platform_mm, platform.outline)
-    }
-    :train(index, none, slice) => slice.passing(car, route, location, location.neighbors[index])
-    :train(index, some(kind), slice) =>
-      slice.passing(route.traffic[kind], route, location, location.neighbors[index])
-  }
-}
-
-fn Slice.passing(self, car: Car, route: Route, location: Location, neighbor: Neighbor) -> Obstacle {
-  claim if succeeds {
-    if passing(car, route, location, neighbor) returns whole { is_part_of(result, whole) }
-  }
-
-  train = Train.on_neighbor(car, route, location, neighbor)
-  Obstacle {
-    name: car.name,
-    kind: :train,
-    required_mm: route.limits.passing_mm,
-    solids: @shapes(train).map(outline => Solid { outline }),
   }
 }
 

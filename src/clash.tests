@@ -25,22 +25,32 @@ fn pod(facing: Facing) -> Slice {
 test "the worst clash is found, and remains until the pair has its whole gap" {
   bore = Structure { name: "bore", outline: rectangle(-1630, -300, 3000, 5000) }
   (location, traffic, expected) = each<(Location, List<Car>, Clash)>(
-    (beside_wall(1630), [], Clash { ours: pod(:as_drawn), target: :structure(0) }),
+    (beside_wall(1630), [], Clash { ours: pod(:as_drawn), target: :fixture(:structure(0)) }),
     (
       Location { ..beside_wall(1700), tunnels: [bore] },
       [],
-      Clash { ours: pod(:turned), target: :tunnel(0) },
+      Clash { ours: pod(:turned), target: :fixture(:tunnel(0)) },
     ),
     (
       Location { ..open_track(), platforms: [platform_at(1640), platform_at(-1550)] },
       [],
-      Clash { ours: pod(:turned), target: :platform(1) },
+      Clash { ours: pod(:turned), target: :fixture(:platform(1)) },
     ),
-    (beside_track(3210), [], Clash { ours: pod(:as_drawn), target: :train(0, none, pod(:turned)) }),
+    (
+      beside_track(3210),
+      [],
+      Clash {
+        ours: pod(:as_drawn),
+        target: :train(Meeting { neighbor: 0, traffic: none }, pod(:turned)),
+      },
+    ),
     (
       beside_track(3410),
       [podded(1400), podded(1700)],
-      Clash { ours: pod(:as_drawn), target: :train(0, 1, pod(:turned)) },
+      Clash {
+        ours: pod(:as_drawn),
+        target: :train(Meeting { neighbor: 0, traffic: 1 }, pod(:turned)),
+      },
     ),
   )
   route = Route { ..strict_route([location]), traffic }

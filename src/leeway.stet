@@ -1,10 +1,11 @@
 // Clears a location for a whole range of amounts, without trying each one.
 import ./car { Car }
 import ./envelope
-import ./gap { Solid }
+import ./gap
+import ./obstacles { Obstacle, moving }
 import ./plane { micrometers_per_mm }
 import ./polygon { Polygon }
-import ./route { Location, Margin, Route }
+import ./route { Location, Route }
 import ./site { Site }
 import ./train { Condition, Train }
 
@@ -16,15 +17,14 @@ pub fn stays_clear(small: Car, large: Car, route: Route, location: Location) -> 
   train = Train.on_own_track(large, route, location) catch _ { return false }
   ours = room_while_growing(small, train) else return false
   for obstacle in site.obstacles {
-    if not fits(ours, obstacle.solids, obstacle.required_mm) { return false }
+    if not fits(ours, obstacle) { return false }
   }
 
   // The car's own kind is growing too, and may be nearest at some other stage than the last.
   for neighbor in location.neighbors {
     passing = Train.on_neighbor(large, route, location, neighbor) catch _ { return false }
     theirs = room_while_growing(small, passing) else return false
-    solids = theirs.map(outline => Solid { outline })
-    if not fits(ours, solids, route.limits.passing_mm) { return false }
+    if not fits(ours, moving(large.name, route.limits, theirs)) { return false }
   }
 
   true
@@ -40,7 +40,7 @@ fn room_while_growing(small: Car, train: Train) -> List<Polygon>? {
   shapes
 }
 
-fn fits(shapes: [Polygon], solids: [Solid], required_mm: Margin) -> Bool {
-  required = required_mm * micrometers_per_mm
-  gap.nearest(shapes, solids, required).micrometers == required
+fn fits(shapes: [Polygon], obstacle: Obstacle) -> Bool {
+  required = obstacle.required_mm * micrometers_per_mm
+  gap.nearest(shapes, obstacle.solids, required).micrometers == required
 }

@@ -5,20 +5,20 @@ import json { Json }
 import ./car { Car }
 import ./chord { Chord }
 import ./envelope { BodyPoint, Envelope }
-import ./gap { Solid }
+import ./gap
 import ./movement { Movement }
+import ./obstacles {
+  Fixture, Kind, Meeting, Obstacle, fixed, fixtures_at, meetings_at, moving, passing,
+}
 import ./plane { micrometers_per_mm }
 import ./polygon { Polygon }
-import ./route { Location, Margin, Neighbor, Outline, Route }
+import ./route { Location, Margin, Route }
 import ./speeds { Band }
 import ./track { Track }
 import ./train { CantTooSteep, Condition, CurveTooTight, Train, cants_fit, lies_at }
-import ./units { Name, Speed, to_point }
+import ./units { Name, Speed }
 
 pub data Site { car: Car, track: Track, obstacles: List<Obstacle> }
-pub data Obstacle { name: Name, kind: Kind, required_mm: Margin, solids: List<Solid> }
-
-pub type Kind = tunnel | structure | platform | train
 
 // The least gap to one obstacle at any speed from `from_kmh` to `to_kmh`. It's negative for an
 // overlap.
@@ -78,12 +78,6 @@ pub fn Site.of(car: Car, route: Route, location: Location) -> Site
   // So does each train on each neighboring track.
   claim if succeeds {
     every neighbor in location.neighbors {
-      every train in trains_on(neighbor, car, route, location) { result.obstacles.has(train) }
-    }
-  }
-
-  claim if succeeds {
-    every neighbor in location.neighbors {
       passing(car, route, location, neighbor) returns _
         and result.obstacles.has(passing(car, route, location, neighbor))
         and every other in route.traffic {
@@ -93,93 +87,12 @@ pub fn Site.of(car: Car, route: Route, location: Location) -> Site
     }
   }
 
-  limits = route.limits
-  var obstacles = List<Obstacle>()
-  for tunnel in location.tunnels {
-    obstacles.push(fixed(tunnel.name, :tunnel, limits.structure_mm, tunnel.outline))
-  }
-
-  for structure in location.structures {
-    obstacles.push(fixed(structure.name, :structure, limits.structure_mm, structure.outline))
-  }
-
-  for platform in location.platforms {
-    obstacles.push(fixed(platform.name, :platform, limits.platform_mm, platform.outline))
-  }
-
-  spec standing = obstacles
-  for index, neighbor in location.neighbors {
-    invariant obstacles.size == standing.size + index * (1 + route.traffic.size)
-
-    obstacles.append(trains_on(neighbor, car, route, location))
+  var obstacles = fixtures_at(location).map(fixture => fixture.obstacle(route, location))
+  for meeting in meetings_at(route, location) {
+    obstacles.push(meeting.obstacle(car, route, location))
   }
 
   Site { car, track: Train.on_own_track(car, route, location).track, obstacles }
-}
-
-fn fixed(name: Name, kind: Kind, required_mm: Margin, outline: Outline) -> Obstacle {
-  claim result.name == name, result.kind == kind, result.required_mm == required_mm
-  claim result.solids.size == 1, result.solids[0].is_opening == (kind is :tunnel)
-  claim result.solids[0].outline.corners.size == outline.size
-  claim every index, corner in result.solids[0].outline.corners {
-    corner.x == outline[index].0 * 1000 and corner.y == outline[index].1 * 1000
-  }
-
-  solid = Solid { outline: Polygon(outline.map(to_point)), is_opening: kind is :tunnel }
-  Obstacle { name, kind, required_mm, solids: [solid] }
-}
-
-// The proposed car will meet others of its own kind, as well as today's traffic.
-fn trains_on(neighbor: Neighbor, car: Car, route: Route, location: Location) -> List<Obstacle> {
-  claim if succeeds {
-    result.size == 1 + route.traffic.size
-      and passing(car, route, location, neighbor) returns _
-      and result[0] == passing(car, route, location, neighbor)
-      and every index, other in route.traffic {
-        passing(other, route, location, neighbor) returns _
-          and result[1 + index] == passing(other, route, location, neighbor)
-      }
-  }
-
-  [passing(car, route, location, neighbor)]
-    + route.traffic.map(other => passing(other, route, location, neighbor))
-}
-
-fn passing(car: Car, route: Route, location: Location, neighbor: Neighbor) -> Obstacle {
-  claim if succeeds {
-    result.kind is :train and result.required_mm == route.limits.passing_mm
-  }
-
-  claim if succeeds {
-    result.solids == room_for(Train.on_neighbor(car, route, location, neighbor))
-  }
-
-  Obstacle {
-    name: "{car.name} on {neighbor.name}",
-    kind: :train,
-    required_mm: route.limits.passing_mm,
-    solids: room_for(Train.on_neighbor(car, route, location, neighbor)),
-  }
-}
-
-// All the room that a train can take, whichever way it may face and at any of its speeds.
-fn room_for(train: Train) -> List<Solid> {
-  claim every facing in train.car.facings() {
-    every band in speeds.bands_up_to(train.car.sway, train.limit_kmh) {
-      Envelope.of(train.car, train.track, band, facing) returns _
-        and every outline in Envelope.of(train.car, train.track, band, facing).shapes {
-          result.has(Solid { outline })
-        }
-    }
-  }
-
-  var solids = List<Solid>()
-  for Condition { facing, band } in train.conditions() {
-    swept = Envelope.of(train.car, train.track, band, facing)
-    solids.append(swept.shapes.map(outline => Solid { outline }))
-  }
-
-  solids
 }
 
 // Whether every shape is at least this far from the obstacle.
