@@ -7,6 +7,12 @@
 // each rank is widened by enough to hide the rounding of those below it.
 part of envelope
 
+// One position of the body on its bogies. `shift` is to the right, and `lift` is up.
+data Pose { roll: Turn, roll_center: Int, shift: Int, lift: Int }
+
+// A clockwise rotation.
+data Turn { sin: F64, cos: F64 }
+
 // Each list of poses has the four extremes of shift and lift, at one roll or at each of two. Its
 // first pose has the least of both, and its last has the most.
 data Poses { first: List<Pose>, last: List<Pose>, steps: List<RollStep> }
@@ -107,4 +113,22 @@ fn bulge(drawn: [Point], roll_center: Int, step: F64) -> Int {
   center = Point { x: 0, y: roll_center }
   radius = drawn.map(point => point.distance_to(center)).max() else panic("an outline has corners")
   to_coordinate((F64(radius) * (1.0 - (step / 2.0).cos())).ceil())
+}
+
+// Where a drawn point goes, measured level and plumb from the car's center line.
+fn Pose.place(self, drawn: Point, tilt: Turn) -> Point {
+  (rolled_x, rolled_y) = @roll.apply(F64(drawn.x), F64(drawn.y - @roll_center))
+  (x, y) = tilt.apply(rolled_x + F64(@shift), rolled_y + F64(@roll_center + @lift))
+  Point { x: to_coordinate(x), y: to_coordinate(y) }
+}
+
+fn Turn.by(radians: F64) -> Turn { Turn { sin: radians.sin(), cos: radians.cos() } }
+
+fn Turn.apply(self, x: F64, y: F64) -> (F64, F64) { (x * @cos + y * @sin, y * @cos - x * @sin) }
+
+fn Turn.reversed(self) -> Turn { Turn { sin: -@sin, cos: @cos } }
+
+// This follows the chord between the two, as the shapes do.
+fn Turn.toward(self, other: Turn, share: F64) -> Turn {
+  Turn { sin: @sin + (other.sin - @sin) * share, cos: @cos + (other.cos - @cos) * share }
 }
