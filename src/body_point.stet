@@ -31,7 +31,7 @@ pub fn Envelope.body_point(self, car: Car, nearest: Nearest, solids: [Solid]) ->
 
   claim result.turned == (@facing is :turned)
 
-  section = car.sections[@sources[nearest.shape].section]
+  section = car.sections[@sections[nearest.shape]]
   (point, shift) = @nearest_approach(section, nearest, solids)
   drawn = @facing.apply(point)
   along = movement.place_shifted_by(car.bogies, section.span(), @chord.track.bend, shift)
@@ -59,7 +59,7 @@ fn Envelope.nearest_approach(
   sides = shape.edges()
   index = sides.find_min_by(side => side.distance_to(nearest.place)) else panic("a shape has edges")
   surface = partway(sides[index], sides[index].nearest_fraction(nearest.place))
-  drawn = path_of(section.corners(@facing), source.roll, source.least.roll_center)
+  drawn = outline_to_sweep(section.corners(@facing), source.roll, source.least.roll_center)
   edge = source.edge else drawn.edge(index)
   (outermost, shift) = @approach(source, edge, surface)
   is_inside = nearest.micrometers < 0 and surface != nearest.place

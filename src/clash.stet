@@ -94,7 +94,7 @@ fn Slice.shapes(self, train: Train) -> List<Polygon> {
   section = train.car.sections[@section]
   movement = Movement.of(train.car, section.span(), train.track, @condition.band)
   chord = Chord.of(train.car.bogies, train.track)
-  envelope.sweep(@section, section, @condition.facing, movement, chord).shapes
+  envelope.sweep(section, @condition.facing, movement, chord).shapes
 }
 
 fn targets_at(car: Car, route: Route, location: Location) -> List<Target> {

@@ -20,20 +20,23 @@ import ./speeds { Band }
 import ./track { Track }
 import ./units { Name, to_point }
 
-// Each shape has a source at the same index.
+// Each shape has its source, and the index of its section in the car, at the same position.
 pub type Envelope {
   pub readonly shapes: List<Polygon>,
   sources: List<Source>,
+  sections: List<Size>,
   chord: Chord,
   pub readonly facing: Facing,
 }
 
+// One section's share of an envelope.
+pub type Sweep { pub readonly shapes: List<Polygon>, sources: List<Source> }
+
 // What a shape was made from. It's the area that an edge of a section passes over, in all the poses
 // between `least` and `most` and with any of this overhang. With no edge, it's the section's whole
-// outline in one pose. `roll` is the one that `path_of` was given, and `margin` the one for
-// `spread`.
+// outline in one pose. `roll` is the one that `outline_to_sweep` was given, and `margin` the one
+// for `spread`.
 data Source {
-  section: Size,
   edge: Segment?,
   roll: Roll,
   least: Pose,
@@ -49,9 +52,8 @@ pub fn Envelope.of(car: Car, track: Track, band: Band, facing: Facing) -> Envelo
   claim result.facing == facing
 
   // Every section is swept, over the movement of its own stretch of the car.
-  claim every index, section in car.sections {
+  claim every section in car.sections {
     every shape in sweep(
-      index,
       section,
       facing,
       Movement.of(car, section.span(), track, band),
@@ -62,38 +64,31 @@ pub fn Envelope.of(car: Car, track: Track, band: Band, facing: Facing) -> Envelo
   }
 
   chord = Chord.of(car.bogies, track)
-  var envelope = Envelope { shapes: [], sources: [], chord, facing }
+  var envelope = Envelope { shapes: [], sources: [], sections: [], chord, facing }
   for index, section in car.sections {
-    swept = sweep(index, section, facing, Movement.of(car, section.span(), track, band), chord)
+    swept = sweep(section, facing, Movement.of(car, section.span(), track, band), chord)
     envelope.shapes.append(take swept.shapes)
     envelope.sources.append(take swept.sources)
+    envelope.sections.grow_to(envelope.shapes.size, index)
   }
 
   envelope
 }
 
-// The envelope of one section, which is the car's section at this index. `sweep_growth` has to hold
-// these shapes, so a change here may need one there.
-pub fn sweep(
-  index: Size,
-  section: Section,
-  facing: Facing,
-  movement: Movement,
-  chord: Chord,
-) -> Envelope {
+// `sweep_growth` has to hold these shapes, so a change here may need one there.
+pub fn sweep(section: Section, facing: Facing, movement: Movement, chord: Chord) -> Sweep {
   var shapes = List<Polygon>(), sources = List<Source>()
   drawn = section.corners(facing)
   Movement { overhang, roll, roll_center, .. } = movement
-  path = path_of(drawn, roll, roll_center)
+  outline = outline_to_sweep(drawn, roll, roll_center)
   Poses { first, last, steps } = Poses.of(drawn, movement, chord.track)
   tilt = Turn.by(chord.track.tilt_angle())
   for poses in [first, last] {
     for (pose, shift) in outermost_of(poses, overhang, tilt, chord) {
       shapes.push(
-        Polygon(path.corners.map(point => chord.over_track(pose.place(point, tilt), shift)))
+        Polygon(outline.corners.map(point => chord.over_track(pose.place(point, tilt), shift)))
       )
       sources.push(Source {
-        section: index,
         edge: none,
         roll,
         least: pose,
@@ -104,13 +99,12 @@ pub fn sweep(
   }
 
   for step in steps {
-    for edge in path.edges() {
+    for edge in outline.edges() {
       whole = placed_in(step.whole, [edge.start, edge.end], tilt)
       for RollPart { poses, rank } in step.parts {
         swayed = hull(placed_in(poses, [edge.start, edge.end], tilt))
         shapes.push(Polygon(hull(chord.spread(swayed, overhang, whole, rank))))
         sources.push(Source {
-          section: index,
           edge,
           roll,
           least: poses[0],
@@ -122,7 +116,7 @@ pub fn sweep(
     }
   }
 
-  Envelope { shapes, sources, chord, facing }
+  Sweep { shapes, sources }
 }
 
 fn hull(points: [Point]) -> List<Point> { polygon.convex_hull(points).map(at => points[at]) }
@@ -154,8 +148,7 @@ fn placed_in(poses: [Pose], drawn: [Point], tilt: Turn) -> List<Point> {
   places
 }
 
-// The outline that's swept.
-fn path_of(drawn: [Point], roll: Roll, roll_center: Int) -> Polygon {
+fn outline_to_sweep(drawn: [Point], roll: Roll, roll_center: Int) -> Polygon {
   Polygon(if roll.is_still() { copy drawn } else { split_edges(drawn, roll_center) })
 }
 

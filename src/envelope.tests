@@ -306,7 +306,7 @@ test "every edge of a detailed outline is inside the swept area, all through a l
   }
 
   chord = Chord.of(coach().bogies, track)
-  shapes = sweep(0, section, :as_drawn, movement, chord).shapes
+  shapes = sweep(section, :as_drawn, movement, chord).shapes
   tilt = Turn.by(track.tilt_angle())
   stances = [(0, 0, -1, 1), (1, 0, 0, 0), (3, 1, 1, -1), (4, 1, 0, 1), (5, 0, 1, -1), (6, 1, 1, 0)]
   for edge in Polygon(cog().map(((x, y)) => to_point((x, y)))).edges() {
