@@ -101,7 +101,7 @@ fn Source.approach(self, edge: Segment, path: Segment) -> Approach {
   if @least.roll == @most.roll { return at_start }
   at_end = @approach_at(1.0, edge, path)
   best = if at_end.distance < at_start.distance { at_end } else { at_start }
-  if best.distance <= rounding_allowance + @margin { return best }
+  if best.distance <= rounding_allowance + @overhang_margin { return best }
 
   var low = 0.0, high = 1.0
   while high - low > 0.001 {

@@ -56,7 +56,7 @@ pub fn Chord.shift_passing(self, place: Point, shifts: Sideways, share: F64) -> 
 
 // Points at the location whose hull holds the hull of these, in every cross section of a stretch.
 // They're part of what `whole` spans, and the spread of a part lies within that of the whole. On a
-// curve, it's widened by `margin` to each side.
+// curve, it's widened by `margin` micrometers to each side.
 pub fn Chord.spread(
   self,
   points: [Point],

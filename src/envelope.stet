@@ -33,16 +33,16 @@ pub type Envelope {
 pub type Sweep { pub readonly shapes: List<Polygon>, sources: List<Source> }
 
 // What a shape was made from. It's the area that an edge of a section passes over, in all the poses
-// between `least` and `most` and with any of this overhang. With no edge, it's the section's whole
-// outline in one pose. `roll` is the one that `outline_to_sweep` was given, and `margin` the one
-// for `spread`.
+// between `least` and `most` and with any of this overhang, widened by `overhang_margin`
+// micrometers. With no edge, it's the section's whole outline in one pose. `roll` is the section's
+// whole roll, which decides where its edges were split.
 data Source {
   edge: Segment?,
   roll: Roll,
   least: Pose,
   most: Pose,
   overhang: Sideways,
-  margin: Int = 0,
+  overhang_margin: Int = 0,
 }
 
 // Covers the rounding of rotated points to whole micrometers.
@@ -101,16 +101,16 @@ pub fn sweep(section: Section, facing: Facing, movement: Movement, chord: Chord)
   for step in steps {
     for edge in outline.edges() {
       whole = placed_in(step.whole, [edge.start, edge.end], tilt)
-      for RollPart { poses, rank } in step.parts {
+      for RollPart { poses, overhang_margin } in step.parts {
         swayed = hull(placed_in(poses, [edge.start, edge.end], tilt))
-        shapes.push(Polygon(hull(chord.spread(swayed, overhang, whole, rank))))
+        shapes.push(Polygon(hull(chord.spread(swayed, overhang, whole, overhang_margin))))
         sources.push(Source {
           edge,
           roll,
           least: poses[0],
           most: poses[poses.size - 1],
           overhang,
-          margin: rank,
+          overhang_margin,
         })
       }
     }

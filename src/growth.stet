@@ -42,7 +42,7 @@ pub fn sweep_growth(
           sideways = try after.stray(before, whole, movement.overhang, from != to)
           for part in step.parts {
             placed = placed_in(part.poses, ends, tilt)
-            spread = hull(after.spread(placed, movement.overhang, whole, part.rank))
+            spread = hull(after.spread(placed, movement.overhang, whole, part.overhang_margin))
             shapes.push(Polygon(padded(spread, sideways + rounding, rounding)))
           }
         }

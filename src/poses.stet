@@ -20,20 +20,28 @@ data Poses { first: List<Pose>, last: List<Pose>, steps: List<RollStep> }
 // `parts` cover as much of the whole step as the band's speeds reach.
 data RollStep { whole: List<Pose>, parts: List<RollPart> }
 
-// The poses cover their own rounding. Overhang is rounded again, which takes 1 µm for each rank.
-data RollPart { poses: List<Pose>, rank: Int }
+// The poses are already widened for the part's rank. Their overhang has yet to be, by
+// `overhang_margin` micrometers to each side.
+data RollPart { poses: List<Pose>, overhang_margin: Int }
 
 // Some thousandths of a step.
-data Stretch { from: Int, to: Int, rank: Int }
+data Portion { from: Int, to: Int, rank: Int }
 
 // The roll is swept a degree at a time. Over that, a corner 3 m from the roll center strays about
 // 0.1 mm from a straight line.
 const max_roll_step = math.pi / 180.0
 
-const whole_step = Stretch { from: 0, to: 1000, rank: 28 }
+// A step that's cut short is counted in these units, which are numbers of thousandths. One portion
+// has from 1 to 9 of a unit, and a longer portion has a higher rank. So the thousandths have ranks
+// 1 to 9, the hundredths 10 to 18, the tenths 19 to 27, and a whole step 28.
+const portion_units = [1, 10, 100]
+const ranks_per_unit = 9
+const whole_step = Portion { from: 0, to: 1000, rank: portion_units.size * ranks_per_unit + 1 }
 
-// In micrometers. A part's corners may be rounded outward, and those around it inward.
-const margin_per_rank = 2
+// How many micrometers each rank adds. A part's posed corners may be rounded outward, and those of
+// the part around it inward. They're rounded again when they're moved by the overhang.
+const pose_margin_per_rank = 2
+const overhang_margin_per_rank = 1
 
 fn Poses.of(drawn: [Point], movement: Movement, track: Track) -> Poses {
   roll = movement.roll
@@ -53,47 +61,53 @@ fn Poses.of(drawn: [Point], movement: Movement, track: Track) -> Poses {
   cutter = Cutter { movement, angle, extra }
   steps = List.filled_by(thousandths.ceil_div(1000), step => RollStep {
     whole: cutter.part(step, whole_step).poses,
-    parts: stretches_to(thousandths - 1000 * step).map(stretch => cutter.part(step, stretch)),
+    parts: portions_to(thousandths - 1000 * step).map(portion => cutter.part(step, portion)),
   })
 
   last = steps.size - 1
   Poses {
-    first: cutter.poses_at(0, 0, 0),
-    last: cutter.poses_at(last, thousandths - 1000 * last, 0),
+    first: cutter.poses_at(0, 0),
+    last: cutter.poses_at(last, thousandths - 1000 * last),
     steps,
   }
 }
 
-// One stretch for each digit that isn't 0. A longer stretch has a higher rank, from 1 up.
-fn stretches_to(thousandths: Int) -> List<Stretch> {
+// One portion for each digit that isn't 0, from the tenths down.
+fn portions_to(thousandths: Int) -> List<Portion> {
   if thousandths >= 1000 { return [whole_step] }
-  var stretches = List<Stretch>(), from = 0
-  for (unit, ranks_below) in [(100, 18), (10, 9), (1, 0)] {
+  var portions = List<Portion>(), from = 0
+  for smaller_units, unit in reverse portion_units {
     digit = (thousandths - from) / unit
+    to = from + digit * unit
     if digit > 0 {
-      stretches.push(Stretch { from, to: from + digit * unit, rank: ranks_below + digit })
+      portions.push(Portion { from, to, rank: smaller_units * ranks_per_unit + digit })
     }
 
-    from += digit * unit
+    from = to
   }
 
-  stretches
+  portions
 }
 
 // Each step turns by `angle`, and every pose is widened by `extra`.
 data Cutter { movement: Movement, angle: F64, extra: Int }
 
-fn Cutter.part(self, step: Int, stretch: Stretch) -> RollPart {
+fn Cutter.part(self, step: Int, portion: Portion) -> RollPart {
   // If all the speeds have the same roll, they have the same parts too.
-  rank = if @movement.roll.grows_with_speed { stretch.rank } else { 0 }
-  RollPart { poses: @poses_at(step, stretch.from, rank) + @poses_at(step, stretch.to, rank), rank }
+  rank = if @movement.roll.grows_with_speed { portion.rank } else { 0 }
+  margin = rank * pose_margin_per_rank
+  RollPart {
+    poses: @poses_at(step, portion.from, margin) + @poses_at(step, portion.to, margin),
+    overhang_margin: rank * overhang_margin_per_rank,
+  }
 }
 
-fn Cutter.poses_at(self, step: Int, thousandths: Int, rank: Int) -> List<Pose> {
+// These are widened by a further `margin` micrometers.
+fn Cutter.poses_at(self, step: Int, thousandths: Int, margin: Int = 0) -> List<Pose> {
   start = @movement.roll.start + @angle * F64(step)
   roll = Turn.by(start).toward(Turn.by(start + @angle), F64(thousandths) / 1000.0)
-  shift = @movement.lateral + @extra + margin_per_rank * rank
-  lift = @movement.vertical + @extra + margin_per_rank * rank
+  shift = @movement.lateral + @extra + margin
+  lift = @movement.vertical + @extra + margin
   [(-1, -1), (-1, 1), (1, -1), (1, 1)].map(((right, up)) => Pose {
     roll,
     roll_center: @movement.roll_center,
