@@ -15,38 +15,82 @@ pub fn sweep_growth(
   facing: Facing,
 ) -> List<Polygon>? {
   (before, after) = (Chord.of(small.bogies, track), Chord.of(large.bogies, track))
-  tilt = Turn.by(track.tilt_angle())
   var shapes = List<Polygon>()
   for index, section in small.sections {
     grown = large.sections[index]
-    movement = either(
-      Movement.of(small, section.span(), track, band),
-      Movement.of(large, grown.span(), track, band),
-    )
-    (first, last) = (Polygon(section.corners(facing)), Polygon(grown.corners(facing)))
-    poses = Poses.of(first.corners + last.corners, movement, track)
+    growing = GrowingSection {
+      first: Polygon(section.corners(facing)),
+      last: Polygon(grown.corners(facing)),
+      before,
+      after,
+      tilt: Turn.by(track.tilt_angle()),
+      movement: either(
+        Movement.of(small, section.span(), track, band),
+        Movement.of(large, grown.span(), track, band),
+      ),
+    }
 
-    // Whatever is wholly inside the body at some stage is inside this outline, or meets an edge.
-    shapes.push(Polygon(first.corners.map(point => {
-      after.over_track(poses.first[0].place(point, tilt), movement.overhang.leftmost)
-    })))
+    shapes.append(try growing.sweep())
+  }
 
-    // A rotated point is rounded, both here and at the stage between.
-    is_exact = first.corners == last.corners or is_upright(movement, track)
-    rounding = if is_exact { 0 } else { 2 * rounding_allowance }
-    for start in 0..first.corners.size {
-      (from, to) = (first.edge(start), last.edge(start))
-      for ends in parts_of(from, to, movement) {
-        for step in poses.steps {
-          whole = placed_in(step.whole, ends, tilt)
-          sideways = try after.stray(before, whole, movement.overhang, from != to)
-          for part in step.parts {
-            placed = placed_in(part.poses, ends, tilt)
-            spread = hull(after.spread(placed, movement.overhang, whole, part.overhang_margin))
-            shapes.push(Polygon(padded(spread, sideways + rounding, rounding)))
-          }
-        }
-      }
+  shapes
+}
+
+// One section's outline and its car's chord, at the first stage and at the last. `movement` covers
+// every stage.
+data GrowingSection {
+  first: Polygon,
+  last: Polygon,
+  before: Chord,
+  after: Chord,
+  tilt: Turn,
+  movement: Movement,
+}
+
+fn GrowingSection.sweep(self) -> List<Polygon>? {
+  poses = Poses.of(@first.corners + @last.corners, @movement, @after.track)
+
+  // Whatever is wholly inside the body at some stage is inside this outline, or meets an edge.
+  outline = Polygon(@first.corners.map(point => {
+    @after.over_track(poses.first[0].place(point, @tilt), @movement.overhang.leftmost)
+  }))
+
+  var shapes: List<Polygon> = [outline]
+  rounding = @rounding()
+  for edge in 0..@first.corners.size {
+    (from, to) = (@first.edge(edge), @last.edge(edge))
+    for ends in parts_of(from, to, @movement) {
+      shapes.append(try @sweep_edge(ends, from != to, poses.steps, rounding))
+    }
+  }
+
+  shapes
+}
+
+// In micrometers. A rotated point is rounded, both here and at the stage between.
+fn GrowingSection.rounding(self) -> Int {
+  is_exact = @first.corners == @last.corners or is_upright(@movement, @after.track)
+  if is_exact { 0 } else { 2 * rounding_allowance }
+}
+
+// A convex piece for each part of the roll, which holds the edge that has these ends. `moves` is
+// whether the growth moves that edge.
+fn GrowingSection.sweep_edge(
+  self,
+  ends: [Point],
+  moves: Bool,
+  steps: [RollStep],
+  rounding: Int,
+) -> List<Polygon>? {
+  overhang = @movement.overhang
+  var shapes = List<Polygon>()
+  for step in steps {
+    whole = placed_in(step.whole, ends, @tilt)
+    sideways = try @after.stray(@before, whole, overhang, moves)
+    for part in step.parts {
+      placed = placed_in(part.poses, ends, @tilt)
+      spread = hull(@after.spread(placed, overhang, whole, part.overhang_margin))
+      shapes.push(Polygon(padded(spread, sideways + rounding, rounding)))
     }
   }
 
