@@ -55,7 +55,8 @@ pub fn Clash.worst(car: Car, route: Route, location: Location) -> Clash?
   for slice in slices_of(train) {
     shapes = slice.shapes(train)
     for obstacle in site.obstacles {
-      if has_less_to_spare(shapes, obstacle, edit least) { worst = slice }
+      spare = spare_up_to(least, shapes, obstacle)
+      if spare < least { (worst, least) = (slice, spare) }
     }
   }
 
@@ -64,18 +65,17 @@ pub fn Clash.worst(car: Car, route: Route, location: Location) -> Clash?
   var clash: Clash? = none
   least = 0
   for target in targets_at(car, route, location) {
-    obstacle = target.obstacle(car, route, location)
-    if has_less_to_spare(shapes, obstacle, edit least) { clash = Clash { ours, target } }
+    spare = spare_up_to(least, shapes, target.obstacle(car, route, location))
+    if spare < least { (clash, least) = (Clash { ours, target }, spare) }
   }
 
   clash
 }
 
-// If so, this lowers `least` to what they have, in micrometers.
-fn has_less_to_spare(shapes: [Polygon], obstacle: Obstacle, edit least: Int) -> Bool {
+// The micrometers that are left after the required gap, or `most` if that's less.
+fn spare_up_to(most: Int, shapes: [Polygon], obstacle: Obstacle) -> Int {
   required = obstacle.required_mm * micrometers_per_mm
-  spare = gap.nearest(shapes, obstacle.solids, required + least).micrometers - required
-  spare < replace(edit least, spare)
+  gap.nearest(shapes, obstacle.solids, required + most).micrometers - required
 }
 
 // The fastest bands are first. They tend to be the widest, and then the rest are soon ruled out.

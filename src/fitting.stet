@@ -89,22 +89,26 @@ fn outcome_of(search: Search) -> Outcome {
   claim result.name == search.step.name, -up_to <= answer <= up_to
 
   // A car only grows if it passes as it is, and no amount or location is skipped on the way.
-  claim if search.passes(0) { answer >= 0 } else { answer <= 0 }
+  claim if search.route_is_clear_at(0) { answer >= 0 } else { answer <= 0 }
   claim every amount in 1..=answer {
-    search.car_at(amount) succeeds
-      and every location in search.route.locations { search.is_cleared(location, amount) }
+    search.car_at(amount) succeeds and every location in search.route.locations {
+      search.is_graded_or_swept_clear(location, amount)
+    }
   }
 
   // It grows by all that was asked, or else 1 mm more doesn't pass.
-  claim if search.passes(0) { answer == up_to or not search.passes(answer + 1) }
+  claim if search.route_is_clear_at(0) {
+    answer == up_to or not search.route_is_clear_at(answer + 1)
+  }
 
   // A trim is enough, and no smaller one is.
   claim if answer < 0 {
-    search.passes(answer) and every amount in answer + 1..=0 { search.is_ruled_out(amount) }
+    search.route_is_clear_at(answer)
+      and every amount in answer + 1..=0 { search.is_ruled_out(amount) }
   }
 
   // Unless a refusal ends the count, a step only gives up if no trim would do.
-  claim (result.ending is :still_fails) == (answer == 0 and not search.passes(0))
+  claim (result.ending is :still_fails) == (answer == 0 and not search.route_is_clear_at(0))
   claim if result.ending is :still_fails and result.refused is none {
     every amount in -up_to..=0 { search.is_ruled_out(amount) }
   }

@@ -30,7 +30,7 @@ pub type Verdict {
 
 pub Verdict is Json
 
-pub spec fn all_fit(gaps: [Gap]) -> Bool {
+pub spec fn all_meet_limits(gaps: [Gap]) -> Bool {
   every gap in gaps { gap.gap_mm >= gap.required_mm }
 }
 
@@ -47,7 +47,9 @@ pub fn judge(site: Site, wanted: MovingSpeed) -> Verdict {
 
   // Whoever is given a speed can also go slower, and stop.
   claim if result.grade is not :blocked {
-    every band in bands_up_to(site.car.sway, result.permitted_kmh) { all_fit(site.gaps(band)) }
+    every band in bands_up_to(site.car.sway, result.permitted_kmh) {
+      all_meet_limits(site.gaps(band))
+    }
   }
 
   // A car is only held back by a gap that would be too small if it were permitted 1 km/h more.
@@ -86,11 +88,11 @@ pub fn judge(site: Site, wanted: MovingSpeed) -> Verdict {
   }
 
   // A clear location has no gap that's too small, and any other has one.
-  claim (result.grade is :clear) == all_fit(result.gaps)
+  claim (result.grade is :clear) == all_meet_limits(result.gaps)
 
   measured = bands_up_to(site.car.sway, wanted).map(band => site.gaps(band))
   gaps = List.filled_by(site.obstacles.size, obstacle => least(measured, obstacle))
-  row = measured.find_where(each => not fit(each)) else return Verdict {
+  row = measured.find_where(each => not are_wide_enough(each)) else return Verdict {
     grade: :clear,
     wanted_kmh: wanted,
     permitted_kmh: wanted,
@@ -106,10 +108,13 @@ pub fn judge(site: Site, wanted: MovingSpeed) -> Verdict {
     speeds.band(rows, slower, permitted) == speeds.band(rows, slower, wanted)
   }
 
-  prove every slower in 0..row { all_fit(site.gaps(speeds.band(rows, slower, permitted))) }
+  prove every slower in 0..row {
+    all_meet_limits(site.gaps(speeds.band(rows, slower, permitted)))
+  }
+
   prove speeds.row_for(rows, permitted) <= row
   prove if permitted > 0 and speeds.row_for(rows, permitted) == row {
-    all_fit(site.gaps(speeds.band(rows, row, permitted)))
+    all_meet_limits(site.gaps(speeds.band(rows, row, permitted)))
   }
 
   prove row <= speeds.row_for(rows, permitted + 1)
@@ -129,15 +134,18 @@ pub fn is_clear(site: Site, wanted: MovingSpeed) -> Bool {
   require wanted <= site.car.top_speed_kmh
   claim if judge(site, wanted) returns verdict { result == (verdict.grade is :clear) }
 
+  // Measuring an overlap's depth is slow, so first look in every band for anything that's too near.
   bands = bands_up_to(site.car.sway, wanted)
   for band in bands {
     if site.is_too_near(band) {
-      prove if site.gaps(band) returns gaps { not all_fit(gaps) }
+      prove if site.gaps(band) returns gaps { not all_meet_limits(gaps) }
       return false
     }
   }
 
-  bands.all(band => fit(site.gaps(band)))
+  // That search is only proved right when it finds something. So before it says yes, this measures
+  // the gaps just as `judge` does, which is quick now that nothing overlaps.
+  bands.all(band => are_wide_enough(site.gaps(band)))
 }
 
 // At a speed that's permitted, no edge that's swept comes too close to an edge of anything,
@@ -165,7 +173,7 @@ pub proof fn a_permitted_speed_keeps_its_distance(
 
   if site.gaps(band) returns gaps {
     // The speed was only permitted because these fit.
-    prove all_fit(gaps)
+    prove all_meet_limits(gaps)
     prove every index, obstacle in site.obstacles { gaps[index].gap_mm >= obstacle.required_mm }
   }
 }
@@ -180,12 +188,12 @@ fn fastest_within(
 ) -> (Speed, List<Gap>) {
   spec rows = site.car.sway
   proved require row < rows.size, speeds.band(rows, row, wanted).from_kmh < wanted
-  proved require failed == site.gaps(speeds.band(rows, row, wanted)), not all_fit(failed)
+  proved require failed == site.gaps(speeds.band(rows, row, wanted)), not all_meet_limits(failed)
   claim speeds.band(rows, row, wanted).from_kmh <= result.0 < wanted
   claim if row == 0 { result.0 == 0 } else { result.0 < rows[row].speed_kmh }
   claim result.0 == speeds.band(rows, row, wanted).from_kmh
-    or all_fit(site.gaps(speeds.band(rows, row, result.0)))
-  claim result.1 == site.gaps(speeds.band(rows, row, result.0 + 1)), not all_fit(result.1)
+    or all_meet_limits(site.gaps(speeds.band(rows, row, result.0)))
+  claim result.1 == site.gaps(speeds.band(rows, row, result.0 + 1)), not all_meet_limits(result.1)
 
   whole = speeds.band(site.car.sway, row, wanted)
   var safe = whole.from_kmh, unsafe = whole.to_kmh, too_fast = failed
@@ -194,12 +202,12 @@ fn fastest_within(
 
     // `safe` starts at the top of the row before, which has passed, and only moves to a speed that
     // fits.
-    invariant safe == whole.from_kmh or all_fit(site.gaps(speeds.band(rows, row, safe)))
-    invariant too_fast == site.gaps(speeds.band(rows, row, unsafe)), not all_fit(too_fast)
+    invariant safe == whole.from_kmh or all_meet_limits(site.gaps(speeds.band(rows, row, safe)))
+    invariant too_fast == site.gaps(speeds.band(rows, row, unsafe)), not all_meet_limits(too_fast)
 
     speed = (safe + unsafe) / 2
     gaps = site.gaps(speeds.band(site.car.sway, row, speed))
-    if fit(gaps) {
+    if are_wide_enough(gaps) {
       safe = speed
     } else {
       unsafe = speed
@@ -210,8 +218,8 @@ fn fastest_within(
   (safe, too_fast)
 }
 
-fn fit(gaps: [Gap]) -> Bool {
-  claim result == all_fit(gaps)
+fn are_wide_enough(gaps: [Gap]) -> Bool {
+  claim result == all_meet_limits(gaps)
 
   gaps.all(gap => gap.spare_mm() >= 0)
 }
@@ -219,7 +227,7 @@ fn fit(gaps: [Gap]) -> Bool {
 // Of gaps with as much to spare, this prefers one with the car as drawn.
 fn tightest(gaps: [Gap]) -> Gap? {
   claim if result is some(gap) { gaps.has(gap) and is_tightest(gap, gaps) } else { gaps.size == 0 }
-  claim if not all_fit(gaps) {
+  claim if not all_meet_limits(gaps) {
     result is some(gap) and gaps.has(gap) and gap.gap_mm < gap.required_mm
   }
 

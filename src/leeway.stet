@@ -17,14 +17,14 @@ pub fn stays_clear(small: Car, large: Car, route: Route, location: Location) -> 
   train = Train.on_own_track(large, route, location) catch _ { return false }
   ours = room_while_growing(small, train) else return false
   for obstacle in site.obstacles {
-    if not fits(ours, obstacle) { return false }
+    if not keeps_its_gap(ours, obstacle) { return false }
   }
 
   // The car's own kind is growing too, and may be nearest at some other stage than the last.
   for neighbor in location.neighbors {
     passing = Train.on_neighbor(large, route, location, neighbor) catch _ { return false }
     theirs = room_while_growing(small, passing) else return false
-    if not fits(ours, moving(large.name, route.limits, theirs)) { return false }
+    if not keeps_its_gap(ours, moving(large.name, route.limits, theirs)) { return false }
   }
 
   true
@@ -40,7 +40,7 @@ fn room_while_growing(small: Car, train: Train) -> List<Polygon>? {
   shapes
 }
 
-fn fits(shapes: [Polygon], obstacle: Obstacle) -> Bool {
+fn keeps_its_gap(shapes: [Polygon], obstacle: Obstacle) -> Bool {
   required = obstacle.required_mm * micrometers_per_mm
   gap.nearest(shapes, obstacle.solids, required).micrometers == required
 }
