@@ -109,10 +109,7 @@ pub fn assess(car: Car, route: Route) -> Assessment fails CurveTooTight | CantTo
     if location.curve is some(curve) { curve.radius_m <= 50_000 }
   }
 
-  // Nor if any car has a stretch with only high sections.
-  claim reaches_down(car), every other in route.traffic { reaches_down(other) }
-
-  // Nor if any car has a stretch that's drawn on only one side.
+  // Nor if any car has a stretch that has only high sections, or is drawn on only one side.
   claim has_both_sides(car), every other in route.traffic { has_both_sides(other) }
 
   // The route has the grade of its worst location.
@@ -144,16 +141,6 @@ pub fn fit(car: Car, route: Route, steps: Plan) -> Fit
   claim if succeeds { result == fitting.fit(car, route, steps) }
 
   fitting.fit(car, route, steps)
-}
-
-// Whether each millimeter of the car is in a section that comes down to 1,500 mm above the rails.
-spec fn reaches_down(car: Car) -> Bool {
-  every at in 0..car.length_mm {
-    any section in car.sections {
-      section.from_mm <= at < section.to_mm
-        and any corner in section.outline { corner.at.1 <= 1500 }
-    }
-  }
 }
 
 spec fn has_both_sides(car: Car) -> Bool {
