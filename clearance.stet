@@ -2,19 +2,20 @@
 
 pub module
 
-import json { Json }
-import ./src/boarding { excessive_gaps }
-import ./src/car { has_side }
+import json
+import ./src/assessing
+import ./src/boarding
+import ./src/car
 import ./src/envelope
 import ./src/fitting
-import ./src/grading { judge }
+import ./src/grading
 import ./src/obstacles
 import ./src/plan
 import ./src/redraw
 import ./src/route
-import ./src/site { Site }
+import ./src/site
 import ./src/track
-import ./src/train { cants_fit }
+import ./src/train
 import ./src/units
 
 // What describes a car.
@@ -63,6 +64,8 @@ pub type MovingSpeed = units.MovingSpeed
 pub type Degrees = units.Degrees
 
 // What an assessment finds.
+pub type Assessment = assessing.Assessment
+pub type Finding = assessing.Finding
 pub type Grade = grading.Grade
 pub type Verdict = grading.Verdict
 pub type Gap = site.Gap
@@ -79,60 +82,17 @@ pub type Outcome = fitting.Outcome
 pub type Ending = fitting.Ending
 pub type Amount = redraw.Amount
 
-pub data Assessment { car: Name, route: Name, grade: Grade, locations: List<Finding> }
-pub data Finding { name: Name, verdict: Verdict, excessive_platform_gaps: List<PlatformGap> }
-
-pub Assessment is Json
-
 // These refuse a field that they don't know, since a misspelled "curve" would otherwise be taken
 // for straight track.
 pub fn read_car(text: [u8]) -> Car fails json.Error { json.decode_strict<Car>(text) }
 pub fn read_route(text: [u8]) -> Route fails json.Error { json.decode_strict<Route>(text) }
 pub fn read_plan(text: [u8]) -> Plan fails json.Error | BadStep | NoSteps { plan.read(text) }
 
+// Grades each location, and the route by its worst. What's proved of that is in src/assessing.stet.
 pub fn assess(car: Car, route: Route) -> Assessment fails CurveTooTight | CantTooSteep {
-  // Every location is judged, in order.
-  claim if succeeds {
-    result.locations.size == route.locations.size and every index, location in route.locations {
-      result.locations[index] == examine(car, route, location)
-    }
-  }
+  claim if succeeds { result == assessing.assess(car, route) }
 
-  // Nothing is graded if any track tilts by more than a fifth of the gauge.
-  claim if succeeds {
-    every location in route.locations { cants_fit(location, route.gauge_mm) }
-  }
-
-  // Nor if the gauge is 0, or any location's radius is above 50,000 m.
-  claim route.gauge_mm > 0
-  claim every location in route.locations {
-    if location.curve is some(curve) { curve.radius_m <= 50_000 }
-  }
-
-  // Nor if any car has a stretch that has only high sections, or is drawn on only one side.
-  claim has_both_sides(car), every other in route.traffic { has_both_sides(other) }
-
-  // The route has the grade of its worst location.
-  claim if succeeds {
-    every finding in result.locations { result.grade.severity >= finding.verdict.grade.severity }
-  }
-
-  claim if succeeds {
-    any finding in result.locations { finding.verdict.grade == result.grade }
-  }
-
-  // A route that's called clear can be run at full speed, and one that isn't blocked can be run.
-  claim if succeeds {
-    every finding in result.locations {
-      (result.grade is not :clear or finding.verdict.permitted_kmh == finding.verdict.wanted_kmh)
-        and (result.grade is :blocked or finding.verdict.permitted_kmh > 0)
-    }
-  }
-
-  locations = route.locations.map(location => examine(car, route, location))
-  worst =
-    locations.max_by(finding => finding.verdict.grade.severity) else panic("a route has a location")
-  Assessment { car: car.name, route: route.name, grade: worst.verdict.grade, locations }
+  assessing.assess(car, route)
 }
 
 // Runs the plan's steps in order, each on the car that the last left.
@@ -141,38 +101,4 @@ pub fn fit(car: Car, route: Route, steps: Plan) -> Fit
   claim if succeeds { result == fitting.fit(car, route, steps) }
 
   fitting.fit(car, route, steps)
-}
-
-spec fn has_both_sides(car: Car) -> Bool {
-  has_side(car.sections, car.length_mm, :left) and has_side(car.sections, car.length_mm, :right)
-}
-
-fn examine(car: Car, route: Route, location: Location) -> Finding
-    fails CurveTooTight | CantTooSteep {
-  claim if succeeds {
-    result.name == location.name
-      and result.verdict
-        == judge(Site.of(car, route, location), min(location.speed_kmh, car.top_speed_kmh))
-  }
-
-  claim if succeeds { cants_fit(location, route.gauge_mm) }
-
-  // Every door is tried at every platform, on the car's own track and against the route's limit.
-  claim if succeeds {
-    result.excessive_platform_gaps == excessive_gaps(
-      car,
-      Site.of(car, route, location).track,
-      location.platforms,
-      route.limits.max_platform_gap_mm,
-    )
-  }
-
-  site = Site.of(car, route, location)
-  Finding {
-    name: location.name,
-    verdict: judge(site, min(location.speed_kmh, car.top_speed_kmh)),
-    excessive_platform_gaps: excessive_gaps(
-      car, site.track, location.platforms, route.limits.max_platform_gap_mm,
-    ),
-  }
 }

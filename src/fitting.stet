@@ -1,6 +1,6 @@
 // Runs a plan, to find how much wider and longer a car can be on a route.
 import json { Json }
-import ../clearance { Assessment, assess }
+import ./assessing { Assessment, Finding, assess }
 import ./car { Car }
 import ./plan { BadStep, Plan }
 import ./redraw { Amount, Change, differs_by, redraw }
@@ -144,6 +144,6 @@ fn trimmed(search: Search) -> Outcome {
   outcome.at(finding)
 }
 
-fn Outcome.at(self, finding: clearance.Finding) -> Outcome {
+fn Outcome.at(self, finding: Finding) -> Outcome {
   Outcome { ..self, location: finding.name, deciding_gap: finding.verdict.responsible }
 }

@@ -1,6 +1,6 @@
 // Counts up or down to the amount at which one step of a plan ends.
 import random
-import ../clearance { Finding, assess }
+import ./assessing { Finding, assess }
 import ./car { Car }
 import ./grading { is_clear, judge }
 import ./leeway { stays_clear }
