@@ -8,7 +8,8 @@ pub data Clash { ours: Slice, target: Target }
 // One section of a train's car, in one of its conditions.
 data Slice { section: Size, condition: Condition }
 
-type Target = fixture(Fixture) | train(Meeting, Slice)
+// `meeting` is an index into the location's meetings.
+type Target = fixture(Fixture) | train(meeting: Size, slice: Slice)
 
 // Whether this pair is still too near, so that the location can't be clear.
 pub fn Clash.remains(self, car: Car, route: Route, location: Location) -> Bool
@@ -99,10 +100,9 @@ fn Slice.shapes(self, train: Train) -> List<Polygon> {
 
 fn targets_at(car: Car, route: Route, location: Location) -> List<Target> {
   var targets = fixtures_at(location).map(fixture => Target.fixture(fixture))
-  for meeting in meetings_at(route, location) {
-    for slice in slices_of(meeting.train(car, route, location)) {
-      targets.push(:train(meeting, slice))
-    }
+  for index, meeting in meetings_at(car, route, location) {
+    train = Train.on_neighbor(meeting.car, route, location, meeting.neighbor)
+    for slice in slices_of(train) { targets.push(:train(index, slice)) }
   }
 
   targets
@@ -118,11 +118,41 @@ fn Target.obstacle(self, car: Car, route: Route, location: Location) -> Obstacle
 
   match self {
     :fixture(fixture) => fixture.obstacle(route, location)
-    :train(meeting, slice) => {
-      train = meeting.train(car, route, location)
-      moving(train.car.name, route.limits, slice.shapes(train))
+    :train(index, slice) => {
+      meetings = meetings_at(car, route, location)
+      slice.obstacle(meetings[index], route, location)
     }
   }
+}
+
+fn Slice.obstacle(self, meeting: Meeting, route: Route, location: Location) -> Obstacle {
+  claim if succeeds {
+    if passing(meeting.car, route, location, meeting.neighbor) returns whole {
+      is_part_of(result, whole)
+    }
+  }
+
+  train = Train.on_neighbor(meeting.car, route, location, meeting.neighbor)
+  shapes = @shapes(train)
+  prove train.car.facings().has(@condition.facing)
+  prove speeds.bands_up_to(train.car.sway, train.limit_kmh).has(@condition.band)
+  prove if room_for(train) returns _ {
+    Envelope.of(train.car, train.track, @condition.band, @condition.facing) returns _
+  }
+
+  prove if room_for(train) returns room {
+    every shape in shapes { room.has(shape) }
+  }
+
+  prove if passing(meeting.car, route, location, meeting.neighbor) returns whole {
+    room_for(train) returns _ and are_solids_of(whole.solids, room_for(train))
+  }
+
+  prove if passing(meeting.car, route, location, meeting.neighbor) returns whole {
+    every outline in shapes { whole.solids.has(Solid { outline }) }
+  }
+
+  moving(meeting.car.name, route.limits, shapes)
 }
 
 spec fn is_part_of(part: Obstacle, whole: Obstacle) -> Bool {

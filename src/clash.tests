@@ -36,21 +36,11 @@ test "the worst clash is found, and remains until the pair has its whole gap" {
       [],
       Clash { ours: pod(:turned), target: :fixture(:platform(1)) },
     ),
-    (
-      beside_track(3210),
-      [],
-      Clash {
-        ours: pod(:as_drawn),
-        target: :train(Meeting { neighbor: 0, traffic: none }, pod(:turned)),
-      },
-    ),
+    (beside_track(3210), [], Clash { ours: pod(:as_drawn), target: :train(0, pod(:turned)) }),
     (
       beside_track(3410),
       [podded(1400), podded(1700)],
-      Clash {
-        ours: pod(:as_drawn),
-        target: :train(Meeting { neighbor: 0, traffic: 1 }, pod(:turned)),
-      },
+      Clash { ours: pod(:as_drawn), target: :train(2, pod(:turned)) },
     ),
   )
   route = Route { ..strict_route([location]), traffic }

@@ -15,9 +15,8 @@ pub type Kind = tunnel | structure | platform | train
 // Something that stands still, by its index in one of the location's lists.
 pub type Fixture = tunnel(Size) | structure(Size) | platform(Size)
 
-// One kind of car on one neighboring track, by their indexes in the route's traffic and the
-// location's neighbors. `traffic` is none for the proposed car's own kind.
-pub data Meeting { neighbor: Size, traffic: Size? }
+// One kind of car on one neighboring track.
+pub data Meeting { car: read Car, neighbor: read Neighbor }
 
 pub fn fixtures_at(location: Location) -> List<Fixture> {
   List.filled_by(location.tunnels.size, index => Fixture.tunnel(index))
@@ -26,11 +25,23 @@ pub fn fixtures_at(location: Location) -> List<Fixture> {
 }
 
 // The proposed car will meet others of its own kind, as well as today's traffic.
-pub fn meetings_at(route: Route, location: Location) -> List<Meeting> {
+pub fn meetings_at(car: Car, route: Route, location: Location) -> List<Meeting> {
+  claim result.size == location.neighbors.size * (1 + route.traffic.size)
+  claim every neighbor in location.neighbors {
+    result.has(Meeting { car, neighbor })
+      and every other in route.traffic { result.has(Meeting { car: other, neighbor }) }
+  }
+
+  // And there are no others.
+  claim every meeting in result {
+    location.neighbors.has(meeting.neighbor)
+      and (meeting.car == car or route.traffic.has(meeting.car))
+  }
+
   var meetings = List<Meeting>()
-  for neighbor in 0..location.neighbors.size {
-    meetings.push(Meeting { neighbor, traffic: none })
-    for traffic in 0..route.traffic.size { meetings.push(Meeting { neighbor, traffic }) }
+  for neighbor in location.neighbors {
+    meetings.push(Meeting { car, neighbor })
+    for other in route.traffic { meetings.push(Meeting { car: other, neighbor }) }
   }
 
   meetings
@@ -53,20 +64,6 @@ pub fn Fixture.obstacle(self, route: Route, location: Location) -> Obstacle {
   }
 }
 
-pub fn Meeting.obstacle(self, proposed: Car, route: Route, location: Location) -> Obstacle
-    fails CurveTooTight | CantTooSteep {
-  passing(@car(proposed, route), route, location, location.neighbors[@neighbor])
-}
-
-pub fn Meeting.train(self, proposed: Car, route: Route, location: Location) -> Train
-    fails CurveTooTight | CantTooSteep {
-  Train.on_neighbor(@car(proposed, route), route, location, location.neighbors[@neighbor])
-}
-
-fn Meeting.car(self, proposed: Car, route: Route) -> read Car {
-  if @traffic is some(index) { route.traffic[index] } else { proposed }
-}
-
 pub fn fixed(name: Name, kind: Kind, required_mm: Margin, outline: Outline) -> Obstacle {
   claim result.name == name, result.kind == kind, result.required_mm == required_mm
   claim result.solids.size == 1, result.solids[0].is_opening == (kind is :tunnel)
@@ -86,9 +83,8 @@ pub fn passing(car: Car, route: Route, location: Location, neighbor: Neighbor) -
   }
 
   claim if succeeds {
-    result.solids
-      == room_for(Train.on_neighbor(car, route, location, neighbor))
-        .map(outline => Solid { outline })
+    theirs = Train.on_neighbor(car, route, location, neighbor)
+    room_for(theirs) returns _ and are_solids_of(result.solids, room_for(theirs))
   }
 
   train = Train.on_neighbor(car, route, location, neighbor)
@@ -97,13 +93,22 @@ pub fn passing(car: Car, route: Route, location: Location, neighbor: Neighbor) -
 
 // A passing train that takes up these shapes.
 pub fn moving(take name: Name, limits: Limits, take shapes: List<Polygon>) -> Obstacle {
+  claim result.kind is :train, result.required_mm == limits.passing_mm
+  claim are_solids_of(result.solids, old shapes)
+
   var solids = List<Solid>()
   for outline in take shapes { solids.push(Solid { outline }) }
   Obstacle { name, kind: :train, required_mm: limits.passing_mm, solids }
 }
 
+// Whether each solid fills the shape at the same index.
+pub spec fn are_solids_of(solids: [Solid], shapes: [Polygon]) -> Bool {
+  solids.size == shapes.size
+    and every index, outline in shapes { solids[index] == Solid { outline } }
+}
+
 // All the room that a train can take, whichever way it may face and at any of its speeds.
-fn room_for(train: Train) -> List<Polygon> {
+pub fn room_for(train: Train) -> List<Polygon> {
   claim every facing in train.car.facings() {
     every band in speeds.bands_up_to(train.car.sway, train.limit_kmh) {
       Envelope.of(train.car, train.track, band, facing) returns _
@@ -114,7 +119,15 @@ fn room_for(train: Train) -> List<Polygon> {
   }
 
   var shapes = List<Polygon>()
-  for Condition { facing, band } in train.conditions() {
+  conditions = train.conditions()
+  for index, Condition { facing, band } in conditions {
+    invariant every done in conditions[..index] {
+      Envelope.of(train.car, train.track, done.band, done.facing) returns _
+        and every shape in Envelope.of(train.car, train.track, done.band, done.facing).shapes {
+          shapes.has(shape)
+        }
+    }
+
     shapes.extend(Envelope.of(train.car, train.track, band, facing).shapes)
   }
 

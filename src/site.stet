@@ -5,10 +5,11 @@ import json { Json }
 import ./car { Car }
 import ./chord { Chord }
 import ./envelope { BodyPoint, Envelope }
-import ./gap
+import ./gap { Solid }
 import ./movement { Movement }
 import ./obstacles {
-  Fixture, Kind, Meeting, Obstacle, fixed, fixtures_at, meetings_at, moving, passing,
+  Fixture, Kind, Meeting, Obstacle, are_solids_of, room_for, fixed, fixtures_at, meetings_at,
+  moving, passing,
 }
 import ./plane { micrometers_per_mm }
 import ./polygon { Polygon }
@@ -88,10 +89,8 @@ pub fn Site.of(car: Car, route: Route, location: Location) -> Site
   }
 
   var obstacles = fixtures_at(location).map(fixture => fixture.obstacle(route, location))
-  for meeting in meetings_at(route, location) {
-    obstacles.push(meeting.obstacle(car, route, location))
-  }
-
+  meetings = meetings_at(car, route, location)
+  obstacles.append(meetings.map(meeting => passing(meeting.car, route, location, meeting.neighbor)))
   Site { car, track: Train.on_own_track(car, route, location).track, obstacles }
 }
 
