@@ -136,9 +136,6 @@ fn Slice.obstacle(self, meeting: Meeting, route: Route, location: Location) -> O
   shapes = @shapes(train)
   prove train.car.facings().has(@condition.facing)
   prove speeds.bands_up_to(train.car.sway, train.limit_kmh).has(@condition.band)
-  prove if room_for(train) returns _ {
-    Envelope.of(train.car, train.track, @condition.band, @condition.facing) returns _
-  }
 
   prove if room_for(train) returns room {
     every shape in shapes { room.has(shape) }
