@@ -16,22 +16,19 @@
 - Each route gives its own least gaps and its widest platform gap. There are no defaults.
 - A gap that's exactly the limit is enough. A limit is at least 1 mm, so touching is never clear.
 - A restriction is a whole number of km/h. A car that fits only while it's stopped is blocked, and so is one that fits only while it's moving.
-- A restriction doesn't slow the trains on the next track. They're taken to run at any speed up to their own limit.
+- A restriction doesn't slow the trains on the next track. They're taken to run at any speed up to their track's, or their own top speed if that's lower.
 - A negative gap is the depth of the deepest place on either outline inside the other. That can be less than the amount to trim, above all for a thin part, whose swept area is measured a step of its roll at a time. No grade or speed depends on the depth.
 - Where the body rolls, leans, tilts or overhangs, its outline is widened by a further fraction of a millimeter to cover arcs and rounding. So a gap can read 1 mm low, and a platform gap 1 mm high. On a curve tighter than 60 m a gap can read several millimeters low. Otherwise gaps on straight track are exact.
 - The body point, at the place along the car that's named, can come within 3 mm of its gap, on curves down to 60 m. In an overlap, the cross section at that place does hit the obstacle, and the point is in it or no farther from it than the overlap's depth.
 - If several body points are equally near, one of them is named. On straight track that's the place in its section nearest the middle of the car.
 - A gap is named with the car as drawn whenever that's as small, in whole millimeters, even if the turned car has it at a lower speed. Likewise, of two obstacles with as much to spare, one that the car meets as drawn decides. The report doesn't say which way a passing car faces.
 - A platform gap is measured level from the sill to the platform's edge, at the worst place in the doorway, with the car stopped and swayed away. It's judged after it's rounded down, so 200.9 mm isn't excessive under a limit of 200 mm.
-- An excessive platform gap is reported beside the grade, and doesn't lower it.
-- The height of the step to a platform isn't judged.
 - A car is rigid. Overhang is level, however the track tilts, and is worked out for each point of the body. So the side of an end takes a little less room than the usual formula gives: 3 mm less for a 20 m car at 160 m.
-- The whole car is taken to be on the location's curve, and to tilt exactly as its track does. Transitions, reverse curves and vertical curves aren't modeled.
 - A step that sticks out needs a section of its own, or its door is refused. So is a sill that's even a fraction of a millimeter outside a sloping side.
 - A location with nothing beside the track is clear. A route with no locations is refused, and so is one with a curve that a car's bogies can't stand on.
 - A whole plan is checked against the car as first drawn, before any step runs. Every step needs a name.
 - Two steps of a plan may have the same name. A message about a bad step gives its number as well as its name.
-- A distance that's exactly at a place doesn't move. So lengthening where two sections meet stretches the rear one.
+- Lengthening where two sections meet stretches the rear one.
 - A trim may take out more than lies between its place and the next distance from the front, so long as no two distances meet. The front itself is one of them.
 - If an amount is refused, that's what stops the step, even if some location wouldn't be clear there either. If a trim breaks one of its own two rules as well as an ordinary one, its own is the reason given.
 - A step never looks past `up_to_mm`, so it doesn't report a refusal or a location that lies just beyond.

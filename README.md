@@ -1,54 +1,91 @@
 # Train Body Clearance
 
-Judges whether a proposed train body clears a route's platforms, tunnels and neighboring tracks. At each location it widens the car's cross sections for overhang and sway, tilts them with the track, and measures the gaps that remain. The location is **clear**, **speed restricted** or **blocked**, and the route gets the grade of its worst location.
+This program tells a car's designer whether a proposed train body clears the platforms, tunnels and neighboring tracks of an existing route. It can also find how much wider or longer the car could be. It's a library, with a small command that drives it.
 
-## Running it
+You give it the car's cross sections and the outlines of what stands beside the track. At each location it widens the cross sections for overhang and sway, tilts them with the track, and measures the gaps that remain. The location is **clear**, **speed restricted** or **blocked**, and the route gets the grade of its worst location.
 
-    stet build
-    tmp/main examples/wide-car.json examples/coast-line.json
+## Checking a car
 
-The report begins:
+This car is a box that's 20 m long and 2.8 m wide, and it sways more as it goes faster. The route passes two walls that are 1,600 mm from the center of the track, and the second is on the inside of a curve. Run these commands in this folder:
 
-    Wide 21 m car on Coast Line: speed restricted
+```sh
+stet build
+cat > tmp/car.json <<'END'
+{"name": "New car", "length_mm": 20000, "top_speed_kmh": 100,
+ "bogies": {"front_mm": 3000, "rear_mm": 17000, "wheelbase_mm": 2000},
+ "sections": [{"name": "body", "from_mm": 0, "to_mm": 20000, "outline": [
+   {"name": "left floor", "at": [-1400, 200]}, {"name": "right floor", "at": [1400, 200]},
+   {"name": "right roof", "at": [1400, 3600]}, {"name": "left roof", "at": [-1400, 3600]}]}],
+ "doors": [],
+ "suspension": {"roll_center_mm": 600, "flexibility": 0, "max_lean_deg": 0},
+ "sway": [{"speed_kmh": 0, "lateral_mm": 0, "vertical_mm": 0, "roll_deg": 0},
+          {"speed_kmh": 60, "lateral_mm": 20, "vertical_mm": 0, "roll_deg": 0},
+          {"speed_kmh": 100, "lateral_mm": 50, "vertical_mm": 0, "roll_deg": 0}]}
+END
+cat > tmp/route.json <<'END'
+{"name": "Branch Line", "gauge_mm": 1067,
+ "limits": {"structure_mm": 100, "platform_mm": 20, "passing_mm": 150, "max_platform_gap_mm": 200},
+ "locations": [
+   {"name": "Straight", "speed_kmh": 100, "structures": [
+     {"name": "wall", "outline": [[1600, 0], [2100, 0], [2100, 5000], [1600, 5000]]}]},
+   {"name": "Curve", "speed_kmh": 80, "curve": {"toward": "right", "radius_m": 400}, "structures": [
+     {"name": "wall", "outline": [[1600, 0], [2100, 0], [2100, 5000], [1600, 5000]]}]}]}
+END
+tmp/main tmp/car.json tmp/route.json
+```
 
-    km 2.4 Minato Station: clear at 60 km/h
-      body point: (1396, 1109) on body, nearest right sill, front end
-      deciding gap: 46 mm to platform No. 1 at up to 60 km/h (needs 20)
-      excessive platform gap: 206 mm from door 1 to platform No. 1 (at most 200)
-      excessive platform gap: 292 mm from door 2 to platform No. 1 (at most 200)
-      excessive platform gap: 206 mm from door 3 to platform No. 1 (at most 200)
+The last one prints this report:
 
-    km 5.1 Misaki Tunnel: speed restricted to 85 km/h, from 95
-      body point: (-1470, 3300) on body, nearest left eaves, front end
-      deciding gap: 86 mm to tunnel east portal at up to 86 km/h (needs 100)
-      least gap: 73 mm to tunnel east portal at up to 95 km/h (needs 100)
+```text
+New car on Branch Line: speed restricted
 
-The deciding gap is the one that forbids going faster, or at a clear location the one with the least to spare. The body point is where the car meets it, and "middle of the car" means midway between the pivots. The least gaps are to each obstacle at any speed up to the full one, and a negative gap is an overlap.
+Straight: clear at 100 km/h
+  body point: (1400, 200) on body, nearest right floor, middle of the car
+  deciding gap: 150 mm to structure wall at up to 100 km/h (needs 100)
 
-A location that's clear at a speed, or restricted to it, is clear when its speed or the car's top speed is lowered to that or anything less. Slowing a neighboring track never worsens a grade or lowers a permitted speed.
+Curve: speed restricted to 60 km/h, from 80
+  body point: (1400, 200) on body, nearest right floor, middle of the car
+  deciding gap: 87 mm to structure wall at up to 61 km/h (needs 100)
+  least gap: 87 mm to structure wall at up to 80 km/h (needs 100)
+```
 
-A car that may turn still has one gap to each obstacle, which is the least over every way that it and a passing car may face. The body point is always in the terms of the car's own drawing. If the car has to be turned to come that near, the line ends with ", turned around", and `turned` is true in the JSON.
+On the curve, the middle of the car cuts 63 mm toward the wall. Above 60 km/h it also sways by 50 mm, which leaves 87 mm where the route needs 100.
+
+- The **deciding gap** is the one that forbids going faster, though a gap may be smaller still at another speed. At a clear location, it's the one with the least to spare.
+- The **body point** is the place on the car that has that gap. "Middle of the car" means midway between the bogies' pivots, which may not be halfway along the body.
+- A **least gap** is the smallest to one obstacle at any speed up to the full one. A negative gap is an overlap.
+- An **excessive platform gap** is listed for each door that's too far from a platform.
+
+The exit code is 0 for a clear route, 1 for one that's restricted or blocked, 2 if the input is refused, and 3 if the output couldn't be written. Add `--json` to get the same results as JSON.
 
 Add `--short` to skip the clear locations. The first line and the exit code are the same, and each restricted or blocked location is printed as in the full report. So is a clear one that has an excessive platform gap, since every such door is reported, and it isn't counted as skipped. The last line counts the rest, as in `clear locations not shown: 597`. With `--fit`, the steps are printed as usual, and the short report follows them. `--short` with `--json` is refused.
 
-Add `--json` for the same results as JSON. The exit code is 0 for a clear route, 1 for one that's restricted or blocked, 2 if the input is refused, and 3 if the output couldn't be written.
-
-To use the library in another Stet project, run `stet add DIR rail/clearance` there, where DIR is this folder. Then `import rail/clearance`, and call `assess(car, route)`. `read_car`, `read_route` and `read_plan` read the JSON. `assess` fails with `CantTooSteep` or `CurveTooTight`, naming the location, if it refuses a track. `fit(car, route, plan)` runs a plan, and can also fail with `BadStep`. [examples/widths.stet](examples/widths.stet) tries a car at several widths.
+For a fuller example, with doors, a platform, a tunnel and passing trains, run `tmp/main examples/wide-car.json examples/coast-line.json`.
 
 ## How much wider and longer can it be?
 
-    tmp/main --fit examples/upper-sides.json examples/wide-car.json examples/coast-line.json
+A plan is a list of steps. Each finds one amount in whole millimeters, on the car that the last step left. This plan asks how far the right side of the car above can move:
 
-A plan is a list of steps. Each finds one amount in whole millimeters, on the car that the last step left:
+```sh
+cat > tmp/plan.json <<'END'
+[{"name": "right side", "widen": ["right floor", "right roof"], "up_to_mm": 100}]
+END
+tmp/main --short --fit tmp/plan.json tmp/car.json tmp/route.json
+```
 
-    eaves: -30 mm, stopped by km 5.1 Misaki Tunnel
-      body point: (-1441, 3300) on body, nearest left eaves, front end
-      deciding gap: 99 mm to tunnel east portal at up to 95 km/h (needs 100)
-    waist: +62 mm, stopped by km 5.1 Misaki Tunnel
-      body point: (-1563, 1750) on body, nearest left waist, front end
-      deciding gap: 99 mm to tunnel east portal at up to 95 km/h (needs 100)
+That side has to come in by 13 mm:
 
-The ordinary report for the resulting car follows, and sets the exit code.
+```text
+right side: -13 mm, stopped by Curve
+  body point: (1388, 200) on body, nearest right floor, middle of the car
+  deciding gap: 99 mm to structure wall at up to 61 km/h (needs 100)
+
+New car on Branch Line: clear
+
+clear locations not shown: 2
+```
+
+The report for the resulting car follows the steps, and sets the exit code. examples/upper-sides.json is a plan for the fuller example.
 
 | A step's | |
 |-|-|
@@ -66,15 +103,46 @@ The location that's named is the first that isn't clear at 1 mm more, and the tw
 
 With `--json` there are `steps`, the resulting `car`, which can be saved and used as input, and its `assessment`. A step has its `name`, `amount_mm` and `ending`, which is `all_that_was_asked`, `stopped_by_location`, `stopped_by_refusal` or `still_fails`. Where they apply, it also has `location`, `deciding_gap` with its `body_point`, and `refused`.
 
-Four steps on 600 locations take about 15 times as long as one check, or 5 s for the example car. A trim tries every amount, so its time depends on how detailed the car is. These were measured on one location, beside a passing train:
+## What you can rely on
 
-| Car | Trim of 1,000 mm | Of 10,000 mm |
-|-|-|-|
-| The example car | under 0.1 s | 0.2 s |
-| 25 sections of 40 corners | 0.6 s | 4 s |
-| 100 sections of 40 corners | 1.5 s | 9 s |
+Some of what follows is **proved**, which means that the compiler has shown it for every input that gets an answer. The proofs don't rule out a panic. The rest is only **tested**, on worked examples and generated cars.
 
-A plan also runs the ordinary check several times. Two detailed cars that overlap deeply, as when a neighbor's `center` is typed in meters, can take a minute or more for each check.
+Gaps are measured from the **swept area**, which is all the room that a car can take at a location, with its overhang, tilt, lean and sway. The proofs take that area as it's given, so "a car that's called clear hits nothing" rests on tests as well as proofs.
+
+**Nothing on your route is skipped.** It's proved that every location is judged, at its own speed or the car's top speed if that's lower, and that the route gets exactly the grade of its worst. It's also proved that every tunnel, structure, platform and passing car is measured, each with its own outline or track, and the limit for its kind, and that every section of your car is swept. The overhang of a section's center line is proved to cover the middle, the ends and all that's between them.
+
+**You aren't told that there's more room than there is.** It's proved that a gap rounds down, and is never more than the distance between the edges of the swept area and those of the obstacle. That the swept area holds the whole moving car is only tested, against a separate, simpler model, on curves down to 60 m. So are the depth of an overlap, and finding one in which no edges cross.
+
+**A speed that you're given is safe at every lower speed, and when the car is stopped.** It's proved that every gap meets its limit at those speeds, as they're measured in that run. It's only tested that another run, with a lower speed for the location, the car or a neighbor, never gives a worse grade.
+
+**You aren't held back without a reason.** It's proved that a location is only restricted or blocked if a measured gap is too small at no more than 1 km/h above the permitted speed, and that the deciding gap is such a gap. It's only tested that a gap reads less than 1.5 mm low to a tunnel wall, and less than 2 mm low to a passing train. The body point is only tested too, apart from its being within the length of the section that it names.
+
+**A car that may turn is judged both ways round.** It's proved that both ways are swept, for your car and for a passing one, and that the smaller gap is reported and judged. It's only tested that this matches a car that's drawn end for end.
+
+**You hear of every door that's too far from a platform.** It's proved that every door is tried at every platform, and is reported just if its measured gap is over the limit. Measuring that gap is only tested.
+
+**Some slips in the input are never graded.** That's proved of a gauge of 0, a cant above one fifth of the gauge and a location's radius above 50,000 m. It's also proved of a car with a stretch that has only high sections, or is drawn on only one side. Each of these rests on a check that's made on every run. It's only tested that other bad input is refused, and that good input is accepted.
+
+**A trim is enough, and no smaller one is.** That's proved, and so is that a step which gives up without naming a refusal has no trim up to its limit that would do.
+
+**A car grows by all that was asked, or else 1 mm more doesn't pass.** That's proved, and so is that it only grows if it's clear as it stands, and that no amount or location is skipped on the way. That it's clear at each of those amounts is only tested, because a shortcut clears whole ranges of them at once. Which plans are refused is only tested too, as are the location, gap and reason that a step reports.
+
+**The car that you're handed differs from yours only by the amounts reported.** That's proved, with the help of a check that's made on every call. It's also proved that its assessment is the ordinary check of that car.
+
+**The short report hides nothing that needs attention.** It's proved to have the same grade as the full one, to keep every location that's restricted, blocked or has an excessive platform gap, and to count the rest.
+
+Reading the input and writing the reports, the JSON and the exit code are only tested. The tests' model shares the library's picture of how a car leans and sways, and neither has been compared with a survey or a published standard.
+
+## What it doesn't catch
+
+In each of these cases, the route may be called clear.
+
+- The whole car is taken to be on the location's curve, and to tilt exactly as its track does. Transitions, reverse curves and vertical curves aren't modeled. So a location just short of a curve is judged as straight, although a car that's entering the curve swings out there.
+- A car on a neighboring track isn't checked against the walls or anything else beside it, so each track needs its own run.
+- An excessive platform gap is reported, but doesn't change the grade or the exit code. The height of the step to a platform isn't judged at all.
+- A trim can make a platform gap excessive. The report that follows lists the gap, but the step doesn't mention it.
+- A cant of 200 that's typed for 20 isn't refused, and nor is a radius of 50 m or less that's typed in millimeters.
+- A missing stretch of body, or half a body, isn't refused if it's above an underfloor pipe that runs the whole length and crosses the center line.
 
 ## The input
 
@@ -105,58 +173,22 @@ The car and the route in examples/ use every field but a car's `may_turn` and a 
 | `platforms` | Solid outlines, each with the corner that's its `edge`. |
 | `neighbors` | Parallel tracks, with their `center` and `speed_kmh`. Each tilts like this one unless it has its own `tilt`. |
 
-A car on a neighboring track isn't checked against the walls or anything else beside it, so each track needs its own run.
+A car that may turn still has one gap to each obstacle, which is the least over every way that it and a passing car may face. The body point is always in the terms of the car's own drawing. If the car has to be turned to come that near, the line ends with ", turned around", and `turned` is true in the JSON.
 
-The rules for the input can't catch every slip. These get through:
+## How long it takes
 
-- A cant of 200 typed for 20.
-- A radius of 50 m or less that's typed in millimeters.
-- A missing stretch of body, or half a body, above an underfloor pipe that runs the whole length and crosses the center line.
+Four steps on 600 locations take about 15 times as long as one check, or 5 s for the car in examples/. A trim tries every amount, so its time depends on how detailed the car is. These were measured on one location, beside a passing train:
 
-## What's proved, and what's tested
+| Car | Trim of 1,000 mm | Of 10,000 mm |
+|-|-|-|
+| The car in examples/ | under 0.1 s | 0.2 s |
+| 25 sections of 40 corners | 0.6 s | 4 s |
+| 100 sections of 40 corners | 1.5 s | 9 s |
 
-Gaps are measured from the **swept area**, which is all the room that a car can take at a location, with its overhang, tilt, lean and sway. The proofs take that area as it's given, and measure from its edges. So "a car that's called clear hits nothing" rests on tests as well as proofs. The proofs also cover only runs that give an answer, and don't rule out a panic.
+Growing a car of 100 such sections by 10,000 mm takes about 10 s, even with nothing beside the track. A plan also runs the ordinary check several times. Two detailed cars that overlap deeply, as when a neighbor's `center` is typed in meters, can take a minute or more for each check.
 
-Proved of a check:
+## Using the library
 
-- Every location is judged, at its own speed or the car's top speed if that's lower. The route's grade is exactly that of its worst.
-- Nothing is graded if a cant is above one fifth of the gauge, whether it's a location's own or a neighbor's. Nor is it if the gauge is 0, or a location's radius is above 50,000 m.
-- No car, whether proposed or in `traffic`, has a stretch where every section is more than 1,500 mm up, or where the lower ones are all on one side. That's checked at run time, whenever a car is read or made.
-- Every tunnel, structure and platform is measured, with its own outline and the limit for its kind. So is every kind of car on every neighboring track, from a standstill up to that track's speed or its own top speed.
-- A car that may turn is swept both ways round, whether it's the proposed one or a passing one. The smaller gap is the one that's reported and judged. The car is only named as turned if its gap as drawn is wider.
-- Each track has the route's gauge, and its own center, tilt and radius.
-- Every section of a car is swept. On a curve, the overhang that's worked out for a section covers every place along its center line, so neither the middle of the car nor an end is missed.
-- A reported gap is never more than the distance between the edges of the swept area and those of the obstacle. It's 0 or less if they touch or cross, and it rounds down to a whole millimeter.
-- A speed is only permitted if every gap meets its limit at that speed, at all lower speeds and when stopped, as they're measured in that run. Each speed is checked with its own row of the sway table.
-- A location is only restricted or blocked if a measured gap is too small, at no more than 1 km/h above the permitted speed. The deciding gap is such a gap, and has the least to spare at the speed that it names. At another speed, a gap may be smaller still.
-- At a clear location, the deciding gap has the least to spare of all.
-- A body point's distance from the front is within the section that it names.
-- Every door is tried at every platform. Each whose measured gap is over the route's limit is reported, and no gap within the limit is.
+To use the library in another Stet project, run `stet add DIR rail/clearance` there, where DIR is this folder. Then `import rail/clearance`, and call `assess(car, route)`. `read_car`, `read_route` and `read_plan` read the JSON. `assess` fails with `CantTooSteep` or `CurveTooTight`, naming the location, if it refuses a track. `fit(car, route, plan)` runs a plan, and can also fail with `BadStep`. [examples/widths.stet](examples/widths.stet) tries a car at several widths.
 
-Proved of a plan:
-
-- A trim is enough, and no smaller one is. If a step gives up without naming a refusal, no trim up to its limit would do.
-- A car only grows if it's clear as it stands. It grows by all that was asked, or else 1 mm more doesn't pass.
-- Growth skips no amount and no location, and the car is valid input at each amount up to the answer. That it's also clear at each is only tested, because a shortcut clears whole ranges of amounts at once.
-- Each step runs on the car that the earlier ones left, and the assessment is the ordinary check of the car that's handed back. That car differs from the first only by the amounts reported. Part of this is checked on every call: each car is read back from JSON, and has to match what was written.
-
-Proved of a short report:
-
-- It has the same grade as the full one. It keeps exactly the locations that are restricted, blocked or have an excessive platform gap, unchanged and in order, and counts all the others. Its printed words and its exit code are only tested, by comparing them with the full report's on generated routes.
-
-Only tested:
-
-- That the swept area holds all of the lean, roll, tilt and sway, and the overhang of points off the center line. A separate, simpler model puts generated rigid cars, with up to four sections, on tracks of three gauges and curves down to 60 m. Nothing that the model can touch may be cleared. Other tests check arcs and rounding to the micrometer.
-- That lowering a speed in the input never gives a worse grade. For generated cars, the area that's swept at one speed has to hold that at a lower one, to the micrometer. Generated locations with nothing to spare are also checked again with each kind of speed lowered.
-- That the area that's swept for a turned car is that of one drawn end for end. Generated cars that may turn get the least gaps, the lowest speed and the worst grade of separate runs for each pairing, with the same body points and platform gaps.
-- That a car isn't held back when it really has room. Against the model, a gap to a tunnel wall has to read less than 1.5 mm low, and a gap to a passing train less than 2 mm.
-- An overlap in which no edges cross, as when something is wholly inside the body, and the depth of any overlap. These have worked examples, and generated rectangles.
-- The body point. In the model it has to be on its section's outline, and able to come within 3 mm of its gap, to a tiny obstacle or to a tunnel wall.
-- Measuring a platform gap, which is compared with the model for generated doors on both sides.
-- That the shortcut for growth never clears an amount that the ordinary check would fail. For generated cars and steps, on curves down to 18 m, the area that it uses has to hold the swept area at amounts within its range, to the micrometer. Generated searches also have to end where trying each amount in turn does.
-- Which plans and which trims are refused, and the location, gap and reason that a step reports.
-- Reading the input, and writing the report, the JSON and the exit code.
-
-The rules for valid input are checked at run time. `assess` checks cants and curves. The rest are checked whenever a car or a route is read or made, and a program that makes an invalid one panics there. They include that the sections cover the car, that each sill is on the body, and that the bogies fit under it. Only the refusals that are listed under "Proved of a check" are proved. That other bad input is refused, and that good input is accepted, is only tested.
-
-The model shares the library's picture of how a car leans and sways, which NOTES.md describes. Neither has been compared with a survey or a published standard.
+The rules for a valid car or route are checked whenever one is read or made, and a program that makes an invalid one panics there. AGENTS.md says what each module does, and NOTES.md has the finer rules.
