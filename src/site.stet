@@ -8,8 +8,8 @@ import ./envelope { BodyPoint, Envelope }
 import ./gap { Solid }
 import ./movement { Movement }
 import ./obstacles {
-  Fixture, Kind, Meeting, Obstacle, are_solids_of, room_for, fixed, fixtures_at, meetings_at,
-  moving, passing,
+  Fixture, Kind, Meeting, Obstacle, are_solids_of, fixed, fixtures_at, meetings_at, moving, passing,
+  room_for,
 }
 import ./plane { micrometers_per_mm }
 import ./polygon { Polygon }
